@@ -1,0 +1,52 @@
+# Notes
+
+## Open questions
+The brief is silent on these. Each says what the app does today.
+
+- **When has a night "changed"?** When it has moved to the other home, even if it has moved back since. A new pattern that leaves the night where it was doesn't make a swap lapse.
+- **Does a new pattern undo earlier swaps?** No. An agreed swap overrides every pattern, even one that's agreed after it.
+- **Whose are the nights before the first pattern?** Nobody's. The calendar begins on the first night of an agreed pattern, and shows nothing earlier.
+- **Over what period is a swap measured?** From 14 nights before its first night to 14 after its last. A stretch away that reaches into that period is counted whole. A pattern is measured over its first 12 weeks.
+- **May one parent remove a caregiver whom the other invited?** Yes, since the calendar says where their children sleep.
+
+## Rules that must always hold
+### Nights
+1. Once the calendar has begun, every night belongs to exactly one home.
+2. The latest agreed swap that names a night decides it. Otherwise the pattern does.
+3. A night that has passed never changes home.
+
+### Proposals
+4. No night changes unless one parent proposed it and the other accepted. Nobody accepts or declines their own proposal.
+5. A swap takes effect whole, exactly as it was proposed, and moves no other night.
+6. A swap lapses if any of its nights has changed since it was proposed, and can never be accepted after that.
+7. Nobody accepts a proposal on figures that are out of date.
+8. Nobody rewrites what was proposed, answered or agreed.
+
+### People
+9. A calendar's two parents are different people, and neither can be removed or replaced.
+10. Nobody joins a calendar without a parent's invitation to their email address.
+11. Each person sees and does only what this table says.
+
+| | Parent | Caregiver | Anyone else |
+|-|-|-|-|
+| See the nights, the pattern, the agreed swaps and who has access | yes | yes | no |
+| See proposals that aren't agreed, notes, replies, invitations and email addresses | yes | no | no |
+| Propose, withdraw their own, and answer the other parent's | yes | no | no |
+| Invite people, remove caregivers, and change the names or the time zone | yes | no | no |
+| Leave | no | yes | |
+| Delete the calendar | until the other parent joins | no | no |
+
+Nobody is in charge of the site, so no account can look into other people's calendars.
+
+## Other rules that a user would notice
+- A night is named by the date of its evening. A handover is a day whose night is at a different home from the night before.
+- Today is the date in the calendar's time zone. Tonight can be swapped until midnight.
+- A pattern repeats every 1 to 4 weeks, counted from the Monday of the week that it starts in, and gives each home at least one night.
+- From its first night, a newly agreed pattern replaces all earlier ones, including any that hasn't started yet.
+- The first pattern may start up to a year ago. Nothing else can be proposed for the past, or for more than two years ahead.
+- A swap has 1 to 62 nights, and moves each to the other home. It needn't be even. To undo a swap, agree another.
+- A proposal expires if its first night passes unanswered. A first pattern doesn't, since it moves no night.
+- A proposed pattern lapses if another pattern is agreed first.
+- Suggesting a change to an open proposal closes it in the same step: it's withdrawn if it's your own, and otherwise declined.
+- The other parent is emailed when something is proposed, answered or withdrawn. The mail has a link, and no dates or notes.
+- One person can make 40 calendars, invitations and proposals in a day (UTC), so that nobody can flood an inbox. Answers aren't limited.
