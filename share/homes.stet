@@ -1,0 +1,29 @@
+// The two homes, and what a family calls them.
+import unicode
+
+// The first is the home of the parent who started the calendar. That gives them no extra say.
+pub type Home = first | second
+
+pub table Home.other(self) -> Home {
+  :first  => :second
+  :second => :first
+}
+
+pub type ParentName = Text
+  where not it.is_blank() and it.char_count() <= 20, "Enter a name of up to 20 characters."
+
+pub type ChildrenNames = Text
+  where not it.is_blank() and it.char_count() <= 60, "Enter their names, in up to 60 characters."
+
+pub data Names { children: ChildrenNames, first: ParentName, second: ParentName }
+
+pub fn Names.parent(self, home: Home) -> Text {
+  match home {
+    :first => @first
+    :second => @second
+  }
+}
+
+pub fn Names.tell_homes_apart(self) -> Bool {
+  unicode.name_key(@first) != unicode.name_key(@second)
+}

@@ -1,0 +1,93 @@
+// A person's list of calendars, and the form that starts one.
+import icons { Icon }
+import locale
+import router
+import widgets/combobox
+import ../../share/homes { ChildrenNames, Names, ParentName }
+import ../../src/families { ListedFamily }
+import ../../src/family { Details }
+import ./layout { Field, Lobby }
+
+view FirstScreen() at "/" in Lobby {
+  live mine = await Server.families.mine()
+
+  <Calendars mine={@mine}/>
+}
+
+view CalendarsScreen() at "/calendars" in Lobby {
+  live mine = await Server.families.mine()
+
+  <Calendars mine={@mine}/>
+}
+
+view Calendars(mine: [ListedFamily]) {
+  <title>"Your calendars"</title>
+  <header>
+    <h1>"Your calendars"</h1>
+    <a class="button" href="/start"><Icon name={icons.plus}/>"Start a calendar"</a>
+  </header>
+  if mine.is_empty() {
+    <p class="empty">
+      "You have no calendar yet. Start one and invite the other parent, or ask a parent to invite you at the address that you signed in with."
+    </p>
+  } else {
+    <ul class="list calendars">
+      for listed in mine {
+        <li>
+          <div>
+            <a href="/calendars/{listed.id}">{listed.names.children}</a>
+            <small>"With {listed.names.first} and {listed.names.second}"</small>
+          </div>
+          <span class="badge">
+            if listed.my_home is none { "Caregiver" } else { "Parent" }
+          </span>
+        </li>
+      }
+    </ul>
+  }
+}
+
+pub fn zone_option(zone: Str) -> combobox.Option {
+  combobox.Option { value: zone, label: zone.replace("_", " ") }
+}
+
+view StartScreen() at "/start" in Lobby {
+  var zone_search = ""
+  live zones = Server.families.zones(@zone_search)
+
+  fn start(children: ChildrenNames, first: ParentName, second: ParentName, zone: Text) {
+    _ = await Server.families.start(Details { names: Names { children, first, second }, zone })
+    router.push("/calendars")
+  }
+
+  <title>"Start a calendar"</title>
+  <hgroup>
+    <h1>"Start a calendar"</h1>
+    <p>
+      "Next you'll suggest a pattern and invite the other parent. Nothing counts until you both agree."
+    </p>
+  </hgroup>
+  <form class="card" on.submit={await start(form)}>
+    <Field label="The children's first names" name="children" placeholder="Mia and Leo" required/>
+    <Field
+      label="Your name on the calendar"
+      name="first"
+      placeholder="Mum, Dad or a first name"
+      required
+    />
+    <Field label="The other parent's name" name="second" required/>
+    <div>
+      <label>
+        "The children's time zone"
+        <combobox.SearchableSelect
+          name="zone"
+          initial={zone_option(locale.zone_name() else "UTC")}
+          options={@zones.map(found => found.map(zone => zone_option(zone)))}
+          on.search={@zone_search = value}
+          required
+        />
+      </label>
+    </div>
+    <footer><button class="primary">"Start the calendar"</button></footer>
+  </form>
+}

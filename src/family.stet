@@ -1,0 +1,36 @@
+// A family's calendar as it's saved: what it's called, and who belongs to it.
+import time { Date }
+import tzdata
+import ../share/homes { Home, Names }
+
+pub data Details { names: Names, zone: Text }
+
+// The people are account ids. The second parent is none until they accept their invitation.
+pub data Family {
+  details: Details,
+  first_parent: Text,
+  second_parent: Text? = none,
+  caregivers: List<Text> = [],
+} where second_parent != some(first_parent)
+
+pub fn Family.parent_at(self, home: Home) -> Text? {
+  match home {
+    :first => @first_parent
+    :second => @second_parent
+  }
+}
+
+// Returns none for anyone but the two parents.
+pub fn Family.home_of(self, user_id: Str) -> Home? {
+  if user_id == @first_parent { return :first }
+  if @second_parent is some(id) and id == user_id { :second } else { none }
+}
+
+pub fn Family.has_member(self, user_id: Str) -> Bool {
+  @home_of(user_id) is not none or @caregivers.has(user_id)
+}
+
+pub fn Family.today(self, now: Moment) -> Date {
+  zone = tzdata.load(@details.zone) else panic("a time zone is checked before it's saved")
+  zone.to_local(now).date
+}
