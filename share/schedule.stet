@@ -1,0 +1,106 @@
+// What two parents have agreed, and which home that gives each night.
+import time { Date }
+import ./homes { Home }
+
+pub const max_pattern_weeks = 4
+pub const max_swap_nights = 62
+
+// Whole weeks of nights, beginning with a Monday's.
+pub type Cycle = List<Home>
+  where it.size % 7 == 0
+      and 7 <= it.size <= 7 * max_pattern_weeks
+      and it.has(:first)
+      and it.has(:second),
+    "A pattern is 1 to 4 weeks long, and has at least one night at each home."
+
+// The cycle's first week is the one that `starts` is in.
+pub data Pattern { starts: Date, cycle: Cycle }
+
+pub data Move { night: Date, to: Home }
+
+pub type Moves = List<Move>
+  where 1 <= it.size <= max_swap_nights and is_in_order(it), "Choose from 1 to 62 different nights."
+
+pub fn is_in_order(moves: [Move]) -> Bool {
+  every i in 0..moves.size {
+    every j in 0..i { moves[j].night < moves[i].night }
+  }
+}
+
+pub type Terms = pattern(Pattern) | swap(Moves)
+
+// A family's agreements are always listed in the order that they were made.
+pub data Agreement { terms: Terms, proposed_by: Home, agreed_on: Date }
+
+// `source` is the position of the agreement that decides the night.
+pub data Night { home: Home, source: Int }
+
+pub fn Pattern.home_on(self, date: Date) -> Home? {
+  claim (result is none) == (date < @starts)
+
+  if date < @starts { return none }
+  @cycle[time.days_between(@starts.monday(), date).floor_mod(@cycle.size)]
+}
+
+// Returns none if these terms say nothing about that night.
+pub fn Terms.home_on(self, date: Date) -> Home? {
+  match self {
+    :pattern(pattern) => pattern.home_on(date)
+    :swap(moves) => moves.first_where(move => move.night == date)?.to
+  }
+}
+
+pub fn Terms.first_night(self) -> Date {
+  match self {
+    :pattern(pattern) => pattern.starts
+    :swap(moves) => moves[0].night
+  }
+}
+
+// Returns none for a night before the calendar begins.
+pub fn night_on(agreements: [Agreement], date: Date) -> Night? {
+  // Every night has a home once a pattern has started.
+  claim every agreed in agreements {
+    if agreed.terms is :pattern(pattern) and pattern.starts <= date { result is not none }
+  }
+
+  claim (result is none) == (every agreed in agreements { agreed.terms.home_on(date) is none })
+
+  // The source really gives that home, and outranks every other agreement about the night.
+  claim if result is some(night) {
+    0 <= night.source < agreements.size
+      and agreements[night.source].terms.home_on(date) == night.home
+      and every i in 0..agreements.size {
+        if i != night.source and agreements[i].terms.home_on(date) is not none {
+          outranks(agreements, night.source, i)
+        }
+      }
+  }
+
+  latest_swap =
+    agreements.find_last_where(it => it.terms is :swap(_) and it.terms.home_on(date) is not none)
+  source = latest_swap else try agreements.find_last_where(it => it.terms.home_on(date) is not none)
+  Night { home: try agreements[source].terms.home_on(date), source }
+}
+
+// A swap outranks any pattern. Between two of a kind, the later one wins.
+spec fn outranks(agreements: [Agreement], winner: Int, loser: Int) -> Bool {
+  match (agreements.get(winner)?.terms, agreements.get(loser)?.terms) {
+    (some(:swap(_)), some(:pattern(_))) => true
+    (some(:pattern(_)), some(:swap(_))) => false
+    else => winner > loser
+  }
+}
+
+pub fn home_on(agreements: [Agreement], date: Date) -> Home? { night_on(agreements, date)?.home }
+
+// Swaps are numbered in the order that they were agreed, so the higher number wins a night.
+pub fn source_name(agreements: [Agreement], source: Int) -> Text {
+  if agreements[source].terms is :pattern(_) { return "Pattern" }
+  "Swap {agreements[..source + 1].count(it => it.terms is :swap(_))}"
+}
+
+// Reads nights that are written as in "AABBAAA", where A is the first home.
+pub fn homes_from_letters(letters: Str) -> List<Home> {
+  letters.bytes.filter(it => it != ' ').map(it => if it == 'A' { Home.first } else { Home.second })
+}

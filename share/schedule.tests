@@ -1,0 +1,62 @@
+import ./dates { shifted }
+
+// March 1, 2027 is a Monday. Days past the month's ends run on into the next one, or the last.
+pub fn march(day: Int) -> Date { shifted(Date { year: 2027, month: 3, day: 1 }, day - 1) }
+
+pub const two_two_three = "AABBAAA BBAABBB"
+
+pub fn pattern(starts: Int, letters: Str) -> Terms {
+  :pattern(Pattern { starts: march(starts), cycle: homes_from_letters(letters) })
+}
+
+pub fn swap(to_first: [Int] = [], to_second: [Int] = []) -> Terms {
+  moves = to_first.map(day => Move { night: march(day), to: :first })
+    + to_second.map(day => Move { night: march(day), to: :second })
+  :swap(moves.sorted_by(move => move.night))
+}
+
+pub fn agreed(all_terms: [Terms]) -> List<Agreement> {
+  all_terms.map(terms => Agreement { terms, proposed_by: :first, agreed_on: march(1) })
+}
+
+// Writes the homes from March 1 on, with a dot for a night that has none.
+pub fn letters_of(agreements: [Agreement], nights: Int) -> Text {
+  march(1).through(march(nights)).map(date => letter(home_on(agreements, date))).join("")
+}
+
+table letter(home: Home?) -> Text {
+  some(:first)  => "A"
+  some(:second) => "B"
+  none          => "."
+}
+
+test "a pattern repeats from its first night, and keeps to its weekdays" {
+  expect letters_of([], 3) == "..."
+  expect letters_of(agreed([pattern(1, two_two_three)]), 18) == "AABBAAABBAABBBAABB"
+  expect letters_of(agreed([pattern(4, two_two_three)]), 18) == "...BAAABBAABBBAABB"
+  expect letters_of(agreed([pattern(-6, two_two_three)]), 9) == "BBAABBBAA"
+}
+
+test "the latest swap wins a night, and is named as its source" {
+  agreements = agreed([pattern(1, two_two_three), swap(to_second: [1, 2]), swap(to_first: [2, 3])])
+  expect letters_of(agreements, 5) == "BAABA"
+  sources = [1, 2, 3, 4].filter_map(day => night_on(agreements, march(day))?.source)
+  expect sources.map(it => source_name(agreements, it)) == ["Swap 1", "Swap 2", "Swap 2", "Pattern"]
+}
+
+test "a new pattern leaves earlier nights and agreed swaps alone" {
+  agreements = agreed([pattern(1, two_two_three), swap(to_second: [10]), pattern(8, "AAAAAAB")])
+  expect letters_of(agreements, 14) == "AABBAAAAABAAAB"
+}
+
+test "a new pattern replaces one that hasn't started yet" {
+  agreements = agreed([pattern(1, "AAAAAAB"), pattern(8, "ABBBBBB"), pattern(3, "BABABAB")])
+  expect letters_of(agreements, 14) == "AABABABBABABAB"
+}
+
+test "a pattern needs whole weeks and both homes, and a swap needs different nights" {
+  expect Cycle.of(homes_from_letters(each("", "AB", "AAAAAAA", "ABABABAB"))) is none
+  expect Cycle.of(homes_from_letters("AAAAAAB".repeat(5))) is none
+  move = Move { night: march(1), to: :first }
+  expect Moves.of([]) is none and Moves.of([move, Move { ..move, to: :second }]) is none
+}
