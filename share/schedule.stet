@@ -94,6 +94,20 @@ spec fn outranks(agreements: [Agreement], winner: Int, loser: Int) -> Bool {
 
 pub fn home_on(agreements: [Agreement], date: Date) -> Home? { night_on(agreements, date)?.home }
 
+fn patterns(agreements: [Agreement]) -> List<Pattern> {
+  agreements.filter_map(it => if it.terms is :pattern(pattern) { some(pattern) } else { none })
+}
+
+// The pattern that lies under any swap on that night.
+pub fn pattern_on(agreements: [Agreement], date: Date) -> Pattern? {
+  patterns(agreements).last_where(pattern => pattern.starts <= date)
+}
+
+// The night on which the calendar begins.
+pub fn first_night(agreements: [Agreement]) -> Date? {
+  patterns(agreements).map(pattern => pattern.starts).min()
+}
+
 // Swaps are numbered in the order that they were agreed, so the higher number wins a night.
 pub fn source_name(agreements: [Agreement], source: Int) -> Text {
   if agreements[source].terms is :pattern(_) { return "Pattern" }

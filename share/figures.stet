@@ -1,0 +1,113 @@
+// Counts nights, handovers and time away over a period.
+import time { Date }
+import ./dates { shifted }
+import ./homes { Home }
+import ./schedule { Agreement, Pattern }
+
+// Nights in a row at one home, which the children spend away from the other parent.
+pub data Stay { home: Home, first: Date, nights: Int }
+
+pub fn Stay.last(self) -> Date { shifted(@first, @nights - 1) }
+
+pub data HomeFigures { nights: Int, longest_away: Stay? }
+pub data Figures { first: HomeFigures, second: HomeFigures, handovers: Int }
+
+pub fn Figures.at(self, home: Home) -> HomeFigures {
+  if home is :first { @first } else { @second }
+}
+
+// The period includes both `from` and `to`. A stay that runs past either is counted whole, since
+// cutting it short would understate the time away.
+pub fn between(agreements: [Agreement], from: Date, to: Date) -> Figures {
+  start = shifted(stay_around(agreements, from)?.first else from, -1)
+  end = stay_around(agreements, to)?.last() else to
+  widened = start.through(end).map(date => schedule.home_on(agreements, date))
+  (low, high) = (time.days_between(start, from), time.days_between(start, to) + 1)
+
+  // The extra night at the start only shows whether the period begins with a handover.
+  (period, whole_stays) = (widened[low..high], widened[1..])
+  Figures {
+    first: home_figures(:first, period, whole_stays, shifted(start, 1)),
+    second: home_figures(:second, period, whole_stays, shifted(start, 1)),
+    handovers: count_handovers(widened[low - 1..high]),
+  }
+}
+
+fn home_figures(
+  home: Home,
+  period: [Home?],
+  whole_stays: [Home?],
+  stays_begin: Date,
+) -> HomeFigures {
+  away = longest_run(whole_stays, home.other())
+  stay = Stay { home: home.other(), first: shifted(stays_begin, away.start), nights: away.size }
+  HomeFigures {
+    nights: period.count(it => it == home),
+    longest_away: if away.size > 0 { stay } else { none },
+  }
+}
+
+fn count_handovers(nights: [Home?]) -> Int {
+  var count = 0
+  for i in 1..nights.size {
+    if nights[i - 1] is some(home) and nights[i] == home.other() { count += 1 }
+  }
+
+  count
+}
+
+// Both searches end, since a calendar has a first night and every pattern uses both homes.
+pub fn stay_around(agreements: [Agreement], date: Date) -> Stay? {
+  home = try schedule.home_on(agreements, date)
+  var first = date, last = date
+  while schedule.home_on(agreements, shifted(first, -1)) == home { first = shifted(first, -1) }
+  while schedule.home_on(agreements, shifted(last, 1)) == home { last = shifted(last, 1) }
+  Stay { home, first, nights: time.days_between(first, last) + 1 }
+}
+
+// The longest stay that a pattern gives a home by itself, which may span the end of its cycle.
+pub fn longest_in_pattern(pattern: Pattern, home: Home) -> Int {
+  once = pattern.cycle.map(it => some(it))
+  longest_run(once + once, home).size
+}
+
+pub fn handovers_in_pattern(pattern: Pattern) -> Int {
+  count_handovers(pattern.cycle.map(it => some(it)) + [pattern.cycle.first()])
+}
+
+data Run { start: Int, size: Int }
+
+// Of runs that tie, this gives the first.
+fn longest_run(nights: [Home?], home: Home) -> Run {
+  claim is_run(nights, home, result.start, result.start + result.size)
+
+  // The time away is never understated.
+  claim every start in 0..=nights.size {
+    every end in start..=nights.size {
+      if is_run(nights, home, start, end) { end - start <= result.size }
+    }
+  }
+
+  var longest = Run { start: 0, size: 0 }, began = 0
+  for i, night in nights {
+    invariant is_run(nights, home, longest.start, longest.start + longest.size)
+    invariant is_run(nights, home, began, i) and (began == 0 or nights[began - 1] != home)
+    invariant every start in 0..=i {
+      every end in start..=i {
+        if is_run(nights, home, start, end) { end - start <= longest.size }
+      }
+    }
+
+    if night != home {
+      began = i + 1
+    } else if i + 1 - began > longest.size {
+      longest = Run { start: began, size: i + 1 - began }
+    }
+  }
+
+  longest
+}
+
+spec fn is_run(nights: [Home?], home: Home, start: Int, end: Int) -> Bool {
+  0 <= start <= end <= nights.size and every i in start..end { nights[i] == home }
+}

@@ -1,0 +1,69 @@
+// What a proposal would do to the children's nights. The page previews a draft with this, and the
+// server uses it for the figures that the other parent answers.
+import time { Date }
+import ./dates { shifted }
+import ./figures { Figures, Stay }
+import ./schedule { Agreement, Terms }
+
+const nights_around_a_swap = 14
+
+// Twelve weeks hold a whole number of cycles of any pattern.
+const nights_of_a_pattern = 84
+
+// A stay that the proposal makes or lengthens, beyond the `usual` longest in the pattern. It's
+// listed by itself, since a holiday nearby would hide it in the figures.
+pub data LongStay { stay: Stay, usual: Int }
+
+// `before` is none for a calendar's first pattern.
+pub data Impact {
+  from: Date,
+  to: Date,
+  before: Figures?,
+  after: Figures,
+  long_stays: List<LongStay>,
+}
+
+pub fn of(before: [Agreement], terms: Terms) -> Impact {
+  after = supposing(before, terms)
+  (earliest, to) = period(terms)
+  from = max(earliest, schedule.first_night(after) else earliest)
+  Impact {
+    from,
+    to,
+    before: if before.is_empty() { none } else { figures.between(before, from, to) },
+    after: figures.between(after, from, to),
+    long_stays: long_stays(before, after, from, to),
+  }
+}
+
+// The agreements as they'd be with these terms. Who proposed them, and when, affects no night.
+pub fn supposing(agreements: [Agreement], terms: Terms) -> List<Agreement> {
+  agreements + [Agreement { terms, proposed_by: :first, agreed_on: terms.first_night() }]
+}
+
+fn period(terms: Terms) -> (Date, Date) {
+  match terms {
+    :pattern(pattern) => (pattern.starts, shifted(pattern.starts, nights_of_a_pattern - 1))
+    :swap(moves) => (
+      shifted(moves[0].night, -nights_around_a_swap),
+      shifted(moves[moves.size - 1].night, nights_around_a_swap),
+    )
+  }
+}
+
+fn long_stays(before: [Agreement], after: [Agreement], from: Date, to: Date) -> List<LongStay> {
+  var found = List<LongStay>(), next_to_check = from
+  for date in from.through(to) {
+    if date < next_to_check or schedule.home_on(before, date) == schedule.home_on(after, date) {
+      continue
+    }
+
+    stay = figures.stay_around(after, date) else continue
+    pattern = schedule.pattern_on(after, date) else continue
+    usual = figures.longest_in_pattern(pattern, stay.home)
+    next_to_check = shifted(stay.last(), 1)
+    if stay.nights > usual { found.push(LongStay { stay, usual }) }
+  }
+
+  found
+}
