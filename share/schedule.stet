@@ -44,6 +44,8 @@ pub fn Pattern.home_on(self, date: Date) -> Home? {
 
 // Returns none if these terms say nothing about that night.
 pub fn Terms.home_on(self, date: Date) -> Home? {
+  claim if date < @first_night() { result is none }
+
   match self {
     :pattern(pattern) => pattern.home_on(date)
     :swap(moves) => moves.first_where(move => move.night == date)?.to

@@ -1,0 +1,195 @@
+// How two parents get from proposals to agreements. There's no storage or clock here, so each rule
+// is claimed for every history and every date.
+import time { Date }
+import ../share/homes { Home }
+import ../share/schedule { Agreement, Terms, home_on }
+import ./proposal { Ending, Note, Outcome, Proposal }
+
+const max_days_ahead = 731
+const max_days_back = 366
+
+// A proposal's id is its position.
+pub data Plan { proposals: List<Proposal> = [], agreements: List<Agreement> = [] }
+
+pub type Refusal =
+  | unknown
+  | ended(Outcome)
+  | own_proposal
+  | not_own_proposal
+  | has_passed(Date)
+  | too_far_ahead
+  | too_far_back
+  | before_the_pattern(Date)
+  | already_there(Date)
+
+// Returns the new proposal's id.
+pub fn Plan.propose(edit self, author: Home, terms: Terms, note: Note, today: Date) -> Int {
+  claim @agreements == old @agreements
+  claim if succeeds {
+    @proposals == old @proposals + [Proposal { author, terms, note, date: today }]
+  }
+
+  claim if succeeds and terms is :swap(moves) {
+    every move in moves { home_on(@agreements, move.night) == move.to.other() }
+  }
+
+  check_terms(@agreements, terms, today)
+  @proposals.push(Proposal { author, terms, note, date: today })
+  @proposals.size - 1
+}
+
+fn check_terms(agreements: [Agreement], terms: Terms, today: Date) {
+  if is_too_late(agreements, terms, today) { fail Refusal.has_passed(terms.first_night()) }
+  if time.days_between(terms.first_night(), today) > max_days_back { fail Refusal.too_far_back }
+  if time.days_between(today, terms.first_night()) > max_days_ahead { fail Refusal.too_far_ahead }
+  :swap(moves) = terms else return
+  for move in moves {
+    if time.days_between(today, move.night) > max_days_ahead { fail Refusal.too_far_ahead }
+    home = home_on(agreements, move.night) else fail Refusal.before_the_pattern(move.night)
+    if home == move.to { fail Refusal.already_there(move.night) }
+  }
+}
+
+// A first pattern may start in the past, since no night has a home yet.
+fn is_too_late(agreements: [Agreement], terms: Terms, today: Date) -> Bool {
+  not agreements.is_empty() and terms.first_night() < today
+}
+
+pub fn Plan.accept(edit self, id: Int, parent: Home, reply: Note, today: Date) {
+  // The other parent can always accept an open proposal in time, and nobody else ever can.
+  claim succeeds
+    == ((old @proposals).get(id) is some(it)
+      and it.ending is none
+      and it.author != parent
+      and ((old @agreements).is_empty() or today <= it.terms.first_night()))
+  claim if fails { identical(self, old self) }
+
+  // A swap takes effect whole, and moves no other night.
+  claim if succeeds and (old @proposals)[id].terms is :swap(moves) {
+    every move in moves { home_on(@agreements, move.night) == move.to }
+  }
+
+  claim if succeeds and (old @proposals)[id].terms is :swap(moves) {
+    every night: Date {
+      if moves.all(move => move.night != night) {
+        home_on(@agreements, night) == home_on(old @agreements, night)
+      }
+    }
+  }
+
+  // The record of where the children have already slept is never rewritten.
+  claim every night: Date {
+    if night < today and home_on(old @agreements, night) is some(home) {
+      home_on(@agreements, night) == home
+    }
+  }
+
+  // Any other open swap lapses if one of its nights has changed, and otherwise stays open.
+  claim @proposals.size == (old @proposals).size
+  claim every i in 0..@proposals.size {
+    if i != id
+        and (old @proposals)[i].ending is none
+        and (old @proposals)[i].terms is :swap(moves) {
+      if any move in moves {
+        home_on(@agreements, move.night) != home_on(old @agreements, move.night)
+      } {
+        @proposals[i].ending?.outcome == :lapsed
+      } else {
+        @proposals[i].ending is none
+      }
+    }
+  }
+
+  // What has ended stays ended, so a swap stays lapsed even if its nights move back.
+  claim every i in 0..@proposals.size {
+    if (old @proposals)[i].ending is not none { @proposals[i] == (old @proposals)[i] }
+  }
+
+  accepted = @open_proposal(id)
+  if accepted.author == parent { fail Refusal.own_proposal }
+  if is_too_late(@agreements, accepted.terms, today) { fail Refusal.ended(:expired) }
+
+  before = copy @agreements
+  lapse = @ending(:lapsed, today)
+  @proposals[id].ending = @ending(:agreed, today, reply)
+  add_agreement(edit @agreements, Agreement {
+    terms: accepted.terms,
+    proposed_by: accepted.author,
+    agreed_on: today,
+  })
+
+  for edit other in @proposals {
+    if other.is_open() and is_overtaken(other.terms, accepted.terms, before, @agreements) {
+      other.ending = lapse
+    }
+  }
+}
+
+fn add_agreement(edit agreements: List<Agreement>, added: Agreement) {
+  claim agreements == old agreements + [added]
+  claim every night: Date {
+    if added.terms.home_on(night) is none {
+      home_on(agreements, night) == home_on(old agreements, night)
+    }
+  }
+
+  claim every night: Date {
+    if night < added.terms.first_night() {
+      home_on(agreements, night) == home_on(old agreements, night)
+    }
+  }
+
+  claim if added.terms is :swap(moves) {
+    every move in moves { home_on(agreements, move.night) == move.to }
+  }
+
+  agreements.push(added)
+}
+
+fn is_overtaken(waiting: Terms, accepted: Terms, before: [Agreement], after: [Agreement]) -> Bool {
+  match waiting {
+    :pattern(_) => accepted is :pattern(_)
+    :swap(moves) => moves.any(move => home_on(before, move.night) != home_on(after, move.night))
+  }
+}
+
+pub fn Plan.decline(edit self, id: Int, parent: Home, reply: Note, today: Date) {
+  claim succeeds
+    == ((old @proposals).get(id) is some(it) and it.ending is none and it.author != parent)
+  claim @agreements == old @agreements
+
+  if @open_proposal(id).author == parent { fail Refusal.own_proposal }
+  @proposals[id].ending = @ending(:declined, today, reply)
+}
+
+pub fn Plan.withdraw(edit self, id: Int, parent: Home, today: Date) {
+  claim succeeds
+    == ((old @proposals).get(id) is some(it) and it.ending is none and it.author == parent)
+  claim @agreements == old @agreements
+
+  if @open_proposal(id).author != parent { fail Refusal.not_own_proposal }
+  @proposals[id].ending = @ending(:withdrawn, today)
+}
+
+// Ends each proposal whose first night has passed. This runs whenever a plan is read, so nothing
+// depends on a job having run at midnight.
+pub fn Plan.expire(edit self, today: Date) {
+  claim @agreements == old @agreements
+
+  for edit waiting in @proposals {
+    if waiting.is_open() and is_too_late(@agreements, waiting.terms, today) {
+      date = waiting.terms.first_night()
+      waiting.ending = Ending { outcome: :expired, date, agreements_before: @agreements.size }
+    }
+  }
+}
+
+pub fn Plan.open_proposal(self, id: Int) -> Proposal {
+  found = @proposals.get(id) else fail Refusal.unknown
+  if found.ending is some(ending) { fail Refusal.ended(ending.outcome) }
+  found
+}
+
+fn Plan.ending(self, outcome: Outcome, date: Date, reply: Note = "") -> Ending {
+  Ending { outcome, date, agreements_before: @agreements.size, reply }
+}

@@ -1,0 +1,71 @@
+import ../share/schedule { letters_of, march, pattern, swap, two_two_three }
+
+// The first week is AABBAAA.
+pub fn plan_with_pattern() -> Plan {
+  var plan = Plan {}
+  agree(edit plan, pattern(1, two_two_three))
+  plan
+}
+
+fn propose(edit plan: Plan, terms: Terms) -> Int { plan.propose(:first, terms, "", march(1)) }
+
+fn agree(edit plan: Plan, terms: Terms) {
+  id = propose(edit plan, terms)
+  plan.accept(id, :second, "", march(1))
+}
+
+test "a swap moves its nights once the other parent accepts it" {
+  var plan = plan_with_pattern()
+  id = propose(edit plan, swap(to_first: [3], to_second: [6, 7]))
+  expect plan.accept(id, :first, "", march(1)) fails Refusal.own_proposal
+  expect letters_of(plan.agreements, 7) == "AABBAAA"
+  plan.accept(id, :second, "", march(3))
+  expect letters_of(plan.agreements, 7) == "AAABABB"
+  expect plan.withdraw(id, :first, march(3)) fails Refusal.ended(:agreed)
+}
+
+test "a swap stays lapsed when its night moves back" {
+  var plan = plan_with_pattern()
+  (overlapping, apart) =
+    (propose(edit plan, swap(to_second: [5, 6])), propose(edit plan, swap(to_first: [4])))
+  agree(edit plan, swap(to_second: [6]))
+  agree(edit plan, swap(to_first: [6]))
+  expect plan.accept(overlapping, :second, "", march(1)) fails Refusal.ended(:lapsed)
+  plan.accept(apart, :second, "", march(1))
+  expect letters_of(plan.agreements, 7) == "AABAAAA"
+}
+
+test "a new pattern ends rival patterns, and just the swaps whose nights it moves" {
+  var plan = plan_with_pattern()
+  for terms in [swap(to_first: [3]), swap(to_second: [5]), pattern(8, "ABABABA")] {
+    _ = propose(edit plan, terms)
+  }
+
+  agree(edit plan, pattern(2, "AAAAAAB"))
+  expect plan.proposals[1..4].map(it => it.ending?.outcome.name else "open")
+    == ["lapsed", "open", "lapsed"]
+}
+
+test "a proposal expires when its first night has passed, unless it's the first pattern" {
+  var plan = Plan {}
+  first = propose(edit plan, pattern(1, two_two_three))
+  plan.expire(march(2))
+  plan.accept(first, :second, "", march(2))
+
+  id = propose(edit plan, each(swap(to_first: [3, 12]), pattern(3, "AAAAAAB")))
+  plan.expire(march(3))
+  expect plan.proposals[id].is_open()
+  plan.expire(march(4))
+  expect plan.proposals[id].ending?.outcome == :expired
+}
+
+test "terms that can't apply are refused" {
+  var empty = Plan {}, plan = plan_with_pattern()
+  expect propose(edit empty, swap(to_first: [3])) fails Refusal.before_the_pattern(_)
+  expect propose(edit empty, pattern(-366, two_two_three)) fails Refusal.too_far_back
+  expect propose(edit empty, pattern(733, two_two_three)) fails Refusal.too_far_ahead
+  expect propose(edit plan, swap(to_first: [3, 5])) fails Refusal.already_there(_)
+  expect propose(edit plan, swap(to_first: [3, 733])) fails Refusal.too_far_ahead
+  expect propose(edit plan, pattern(0, "AAAAAAB")) fails Refusal.has_passed(_)
+  expect plan.propose(:first, swap(to_first: [3, 4]), "", march(4)) fails Refusal.has_passed(_)
+}
