@@ -13,6 +13,14 @@ pub data Family {
   caregivers: List<Text> = [],
 } where second_parent != some(first_parent)
 
+pub type Role = parent | caregiver
+pub data Invitation { role: Role, sender_id: Text }
+
+// Everyone's account id, with the parents first.
+pub fn Family.members(self) -> List<Text> {
+  Home.all.filter_map(home => @parent_at(home)) + @caregivers
+}
+
 pub fn Family.parent_at(self, home: Home) -> Text? {
   match home {
     :first => @first_parent
@@ -26,8 +34,9 @@ pub fn Family.home_of(self, user_id: Str) -> Home? {
   if @second_parent is some(id) and id == user_id { :second } else { none }
 }
 
-pub fn Family.has_member(self, user_id: Str) -> Bool {
-  @home_of(user_id) is not none or @caregivers.has(user_id)
+pub fn Family.role_of(self, user_id: Str) -> Role? {
+  if @home_of(user_id) is not none { return :parent }
+  if @caregivers.has(user_id) { :caregiver } else { none }
 }
 
 pub fn Family.today(self, now: Moment) -> Date {

@@ -4,6 +4,8 @@ import server/http
 import ./account
 import ./account_mail
 import ./families
+import ./invitations
+import ./people
 import ./reset
 import ./state { database }
 
@@ -17,6 +19,8 @@ pub fn config() -> http.Config {
 pub fn add(edit router: backend.Router) {
   account.add_routes(edit router)
   families.add_routes(edit router)
+  invitations.add_routes(edit router)
+  people.add_routes(edit router)
   reset.add_routes(edit router)
   backend.add_sign_out(edit router, database)
   router.background(() => account_mail.send_codes(database))

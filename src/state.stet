@@ -3,27 +3,42 @@
 import server/members
 import server/saved_state
 import server/store
-import ./family { Family }
+import ./family { Family, Invitation }
 
 pub type UserName = Text
   where not it.is_blank() and it.char_count() <= 100, "Enter a name of up to 100 characters."
+
+// The address is in lower case, and has been confirmed.
+pub data Person { name: UserName, email: Text }
 
 pub data FamilyIndexes { member: store.Index<Text> }
 
 pub FamilyIndexes is store.Indexes<Text, Family> {
   fn add_keys(edit self, _id: Text, saved: Family) {
-    @member.add(saved.first_parent)
-    if saved.second_parent is some(id) { @member.add(id) }
-    for id in saved.caregivers { @member.add(id) }
+    for id in saved.members() { @member.add(id) }
   }
 }
 
+pub data InvitationIndexes { email: store.Index<Text> }
+
+pub InvitationIndexes is store.Indexes<(Text, Text), Invitation> {
+  fn add_keys(edit self, key: (Text, Text), _invitation: Invitation) { @email.add(key.1) }
+}
+
 pub type State {
-  pub names: store.Table<Text, UserName> = store.Table(),  // by account id
+  pub people: store.Table<Text, Person> = store.Table(),  // by account id
   pub families: store.Table<Text, Family, store.InMemory, FamilyIndexes> = store.Table(),
+
+  // By family and email address.
+  pub invitations: store.Table<(Text, Text), Invitation, store.InMemory, InvitationIndexes> =
+    store.Table(),
 }
 
 pub State is store.Tables
+
+pub fn State.person(self, id: Str) -> Person {
+  @people.get(id) else panic("joining saves a person")
+}
 
 pub const database = saved_state.Database<State>.new()
 
@@ -39,9 +54,9 @@ pub State is saved_state.Stored {
   // This runs after every change, whichever mutation, job or sign-up made it. If a rule is broken,
   // nothing is saved. It's also proved that no mutation breaks one that has a `proved require`.
   fn rules(before: State, after: State, edit tx: saved_state.Tx) {
-    State { names, families } = after
+    State { people, families, invitations } = after
 
-    only_own_name = names.all_changes(before.names, (id, _, _) => id == tx.user_id)
+    only_own_name = people.all_changes(before.people, (id, _, _) => id == tx.user_id)
     tx.guard_rule("nobody sets someone else's name", only_own_name)
 
     parents_stay = families.all_changes(before.families, (_, was, now) => {
@@ -50,7 +65,28 @@ pub State is saved_state.Stored {
 
     kept_parents = tx.keeps_rule("a parent joins by themselves, and stays for good", parents_stay)
     proved require kept_parents
+
+    parents_invite = invitations.all_changes(before.invitations, (key, _, now) => {
+      now is none or before.families.get(key.0)?.home_of(tx.user_id) is not none
+    })
+
+    kept_inviting = tx.keeps_rule("only a parent invites people", parents_invite)
+    proved require kept_inviting
+
+    were_invited = families.all_changes(before.families, (id, was, now) => {
+      (some(smaller), some(larger)) = (was, now) else return true
+      larger.members().all(member => {
+        role = larger.role_of(member)
+        role == smaller.role_of(member) or role == before.invited_role(id, member)
+      })
+    })
+
+    tx.guard_rule("nobody joins without an invitation", were_invited)
   }
+}
+
+fn State.invited_role(self, family_id: Str, user_id: Str) -> family.Role? {
+  @invitations.get((family_id, try @people.get(user_id)?.email))?.role
 }
 
 fn keeps_parents(before: Family?, after: Family?, user_id: Str) -> Bool {
