@@ -1,4 +1,5 @@
 // What two parents have agreed, and which home that gives each night.
+import json { Json }
 import time { Date }
 import ./homes { Home }
 
@@ -31,6 +32,9 @@ pub type Terms = pattern(Pattern) | swap(Moves)
 
 // A family's agreements are always listed in the order that they were made.
 pub data Agreement { terms: Terms, proposed_by: Home, agreed_on: Date }
+
+// Caregivers are sent all of an Agreement, so keep anything that's between the parents out of it.
+pub Agreement is Json
 
 // `source` is the position of the agreement that decides the night.
 pub data Night { home: Home, source: Int }

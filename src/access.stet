@@ -2,8 +2,12 @@
 // test the user themselves.
 import calls
 import server/backend { User }
+import server/private_rows { Reader }
 import ../share/homes { Home }
+import ../share/schedule { Agreement }
 import ./family { Family, Invitation }
+import ./plan { Plan }
+import ./proposal { Proposal }
 import ./state { State }
 
 // Someone who belongs to a calendar. Only this module can make one. A caregiver has no `home`.
@@ -11,6 +15,7 @@ pub check Viewer {
   pub readonly family_id: Text,
   pub readonly family: Family,
   pub readonly home: Home?,
+  reader: Reader,
 }
 
 // One of a calendar's two parents.
@@ -18,6 +23,7 @@ pub check Parent {
   pub readonly family_id: Text,
   pub readonly family: Family,
   pub readonly home: Home,
+  reader: Reader,
 }
 
 // A stranger is told the same whether or not the calendar exists.
@@ -27,11 +33,18 @@ pub fn viewer(db: State, user_id: Str, family_id: Str) -> Viewer {
   claim succeeds
     == (db.families.row(family_id) is some(it)
       and (it.first_parent == user_id or it.second_parent == user_id or it.caregivers.has(user_id)))
-  claim if succeeds { result.family_id == family_id }
+  claim if succeeds {
+    result.family_id == family_id and result.reader.owner == family_id
+  }
 
   saved = db.families.get(family_id) else fail calls.not_found(no_calendar)
   if saved.role_of(user_id) is none { fail calls.not_found(no_calendar) }
-  Viewer { family_id, family: saved, home: saved.home_of(user_id) }
+  Viewer {
+    family_id,
+    family: saved,
+    home: saved.home_of(user_id),
+    reader: private_rows.read_as(family_id),
+  }
 }
 
 pub fn parent(db: State, user_id: Str, family_id: Str) -> Parent {
@@ -39,12 +52,28 @@ pub fn parent(db: State, user_id: Str, family_id: Str) -> Parent {
     == (db.families.row(family_id) is some(it)
       and (it.first_parent == user_id or it.second_parent == user_id))
   claim if succeeds {
-    result.family_id == family_id and db.families.row(family_id)?.parent_at(result.home) == user_id
+    result.family_id == family_id
+      and result.reader.owner == family_id
+      and db.families.row(family_id)?.parent_at(result.home) == user_id
   }
 
   asking = viewer(db, user_id, family_id)
   home = asking.home else fail calls.forbidden("That's only for the two parents.")
-  Parent { family_id, family: asking.family, home }
+  Parent { family_id, family: asking.family, home, reader: asking.reader }
+}
+
+pub fn Viewer.agreements(self, db: State) -> List<Agreement> { db.read_agreements(@reader) }
+
+pub fn Parent.plan(self, db: State, now: Moment) -> Plan {
+  var current = db.read_plan(@reader)
+  current.expire(@family.today(now))
+  current
+}
+
+// A caregiver gets an empty list, so that the same screens work for them.
+pub fn visible_proposals(db: State, user_id: Str, family_id: Str, now: Moment) -> List<Proposal> {
+  if viewer(db, user_id, family_id).home is none { return [] }
+  parent(db, user_id, family_id).plan(db, now).proposals
 }
 
 // Parents can remove any caregiver, and a caregiver can remove only themselves.

@@ -1,9 +1,12 @@
 import server/access_test { Customer }
 import server/scenarios
+import server/two_worlds
+import ../share/schedule { pattern, swap, two_two_three }
 import ./account { joined }
 import ./families { details_for }
 import ./main { play }
-import ./scenes { add_member, invite, own_id }
+import ./proposals
+import ./scenes { Household, add_member, household_with_pattern, invite, own_id }
 import ./people
 
 // This finds each export by itself, and fails if one lets a user see or change another family's
@@ -16,18 +19,61 @@ test "each route keeps families apart" with scenarios {
 }
 
 fn set_up_family(name: Str) -> Customer {
-  (first, signed_out) = (joined(name), joined("old-{name}"))
+  (ann, signed_out) = (joined(name), joined("old-{name}"))
   expect signed_out.post("/_calls/sign_out", "").status() == 204
-  id = first.send(Server.families.start(details_for("{name}'s children")))
-  second = add_member(first, id, "second-{name}", :parent)
-  caregiver = add_member(first, id, "nanny-{name}", :caregiver)
-  leaver = add_member(second, id, "left-{name}", :caregiver)
-  invited = joined("invited-{name}")
-  invite(first, id, "invited-{name}", :caregiver)
-  removal = first.new_call(Server.people.remove(id, own_id(leaver, id)))
+  id = ann.send(Server.families.start(details_for("{name}'s children")))
+  leaver = add_member(ann, id, "left-{name}", :caregiver)
+  removal = ann.new_call(Server.people.remove(id, own_id(leaver, id)))
+  cy = add_member(ann, id, "nanny-{name}", :caregiver)
+  bo = add_member(ann, id, "second-{name}", :parent)
+  negotiate(Household { id, ann, bo, cy }, note: "A note of {name}'s")
+
+  // This leaves the first person with an invitation to answer.
+  invite(bo, bo.send(Server.families.start(details_for("{name}'s cousins"))), name, :caregiver)
   Customer {
-    people: [first, second, caregiver, invited],
-    refused: [(signed_out, "/_calls/account/my_name")],
+    people: [ann, bo, copy cy],
+    refused: [
+      (signed_out, "/_calls/account/my_name"),
+      (cy, "/_calls/proposals/* except /_calls/proposals/list"),
+    ],
     leavers: [(leaver, removal)],
   }
+}
+
+// Leaves a proposal with each kind of answer, and one that's open.
+fn negotiate(them: Household, note: Str) {
+  them.bo.send(them.accepting(them.ann_proposes(pattern(1, two_two_three), note)))
+  ids = [17, 18, 22].map(day => them.ann_proposes(swap(to_first: [day]), note))
+  them.bo.send(Server.proposals.decline(them.id, ids[0], note))
+  them.ann.send(Server.proposals.withdraw(them.id, ids[1]))
+  _ = them.ann.send(Server.proposals.propose(them.id, swap(to_first: [23]), ids[2], note))
+}
+
+// This plays a scene with the proposals and without them, and fails if any route then sends an
+// outsider something different.
+test "nobody but the parents can tell what's been proposed or declined" with scenarios {
+  set_time_limit(5m)
+  two_worlds.run(play, worlds => {
+    them = household_with_pattern()
+    _ = worlds.secretly(owner: them.ann, outsiders: [them.cy, joined("mal")], () => {
+      declined = them.ann_proposes(swap(to_first: [3]), "Hospital")
+      them.bo.send(Server.proposals.decline(them.id, declined, "Interview"))
+      them.ann.post_call(Server.proposals.propose(them.id, swap(to_first: [4]), none, "Again"))
+    })
+  })
+}
+
+test "a caregiver sees an agreed swap, but not its note" with scenarios {
+  set_time_limit(5m)
+  two_worlds.run(play, worlds => {
+    (them, terms) = (household_with_pattern(), swap(to_first: [3]))
+    _ = worlds.secretly_either(
+      owner: them.ann,
+      outsiders: [them.cy],
+      () => them.ann.post_call(Server.proposals.propose(them.id, terms, none, "Hospital")),
+      () => them.ann.post_call(Server.proposals.propose(them.id, terms, none, "Holidays")),
+    )
+    them.bo.send(them.accepting(1))
+    expect them.first_week() == "AAABAAA"
+  })
 }

@@ -171,6 +171,15 @@ pub fn Plan.withdraw(edit self, id: Int, parent: Home, today: Date) {
   @proposals[id].ending = @ending(:withdrawn, today)
 }
 
+// Closes an open proposal, because this parent is making another in its place.
+pub fn Plan.make_way(edit self, id: Int, parent: Home, today: Date) {
+  if @open_proposal(id).author == parent {
+    @withdraw(id, parent, today)
+  } else {
+    @decline(id, parent, "", today)
+  }
+}
+
 // Ends each proposal whose first night has passed. This runs whenever a plan is read, so nothing
 // depends on a job having run at midnight.
 pub fn Plan.expire(edit self, today: Date) {
@@ -184,7 +193,7 @@ pub fn Plan.expire(edit self, today: Date) {
   }
 }
 
-pub fn Plan.open_proposal(self, id: Int) -> Proposal {
+fn Plan.open_proposal(self, id: Int) -> Proposal {
   found = @proposals.get(id) else fail Refusal.unknown
   if found.ending is some(ending) { fail Refusal.ended(ending.outcome) }
   found

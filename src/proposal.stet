@@ -1,4 +1,5 @@
 // A swap or a pattern that one parent has put to the other.
+import json { Json }
 import time { Date }
 import ../share/homes { Home }
 import ../share/schedule { Terms }
@@ -13,5 +14,8 @@ pub data Ending { outcome: Outcome, date: Date, agreements_before: Int, reply: N
 
 // A proposal is open until it has an ending.
 pub data Proposal { author: Home, terms: Terms, note: Note, date: Date, ending: Ending? = none }
+
+// Both parents are sent all of a Proposal.
+pub Proposal is Json
 
 pub fn Proposal.is_open(self) -> Bool { @ending is none }

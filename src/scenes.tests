@@ -1,12 +1,15 @@
 // The people whom most scenes begin with.
-import calls { Seen }
+import calls { ExportCall, Seen }
 import email { Email }
 import server/scenarios { TestClient }
+import ../share/schedule { Terms, letters_of, pattern, two_two_three }
 import ./account { joined }
+import ./calendar
 import ./families { details_for }
 import ./family { Role }
 import ./invitations
 import ./people
+import ./proposals
 
 // Ann has the first home and Bo the second. Cy is a caregiver.
 pub data Household { id: Text, ann: TestClient, bo: TestClient, cy: TestClient }
@@ -31,4 +34,33 @@ pub fn invite(parent: TestClient, id: Str, name: Str, role: Role) {
 
 pub fn own_id(member: TestClient, id: Str) -> Text {
   copy (member.send(Server.people.list(id)).members.first_where(it => it.is_me) else never).id
+}
+
+// A scene starts on Monday, March 1. From then the nights are AABBAAA BBAABBB, where A is Ann's.
+pub fn household_with_pattern(zone: Str = "UTC") -> Household {
+  them = household(zone)
+  them.agree(pattern(1, two_two_three))
+  them
+}
+
+pub fn Household.ann_proposes(self, terms: Terms, note: Str = "") -> Int {
+  @ann.send(Server.proposals.propose(@id, terms, none, note))
+}
+
+// The call that accepts a proposal, on the figures that it has now.
+pub fn Household.accepting(self, proposal_id: Int) -> ExportCall<()> {
+  figures = @bo.send(Server.proposals.review(@id, proposal_id)).impact
+  Server.proposals.accept(@id, proposal_id, Seen.of(figures), "")
+}
+
+pub fn Household.agree(self, terms: Terms) { @bo.send(@accepting(@ann_proposes(terms))) }
+
+// The first week of March, as the caregiver is sent it.
+pub fn Household.first_week(self) -> Text {
+  letters_of(@cy.send(Server.calendar.get(@id)).agreements, 7)
+}
+
+pub fn Household.outcomes(self) -> List<Text> {
+  @ann.send(Server.proposals.list(@id))
+    .map(it => Text(it.proposal.ending?.outcome.name else "open"))
 }

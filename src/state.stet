@@ -1,9 +1,13 @@
 // What the server saves, and the rules that it follows. Rows are held in memory, and each change is
 // synced to a log on disk before the reply is sent.
 import server/members
+import server/private_rows { Private, Reader }
 import server/saved_state
 import server/store
+import ../share/schedule { Agreement }
 import ./family { Family, Invitation }
+import ./plan { Plan }
+import ./proposal { Proposal }
 
 pub type UserName = Text
   where not it.is_blank() and it.char_count() <= 100, "Enter a name of up to 100 characters."
@@ -32,12 +36,50 @@ pub type State {
   // By family and email address.
   pub invitations: store.Table<(Text, Text), Invitation, store.InMemory, InvitationIndexes> =
     store.Table(),
+
+  // A family's Plan has a row for each item, by family and position, so that a change writes
+  // little.
+  agreements: store.Table<(Text, Int), Private<Agreement>> = store.Table(),
+  proposals: store.Table<(Text, Int), Private<Proposal>> = store.Table(),
 }
 
 pub State is store.Tables
 
 pub fn State.person(self, id: Str) -> Person {
   @people.get(id) else panic("joining saves a person")
+}
+
+pub fn State.read_agreements(self, reader: Reader) -> List<Agreement> {
+  read_rows(@agreements, reader)
+}
+
+pub fn State.read_plan(self, reader: Reader) -> Plan {
+  Plan { proposals: read_rows(@proposals, reader), agreements: @read_agreements(reader) }
+}
+
+pub fn State.save_plan(edit self, family_id: Str, changed: Plan) {
+  save_rows(edit @proposals, family_id, changed.proposals)
+  save_rows(edit @agreements, family_id, changed.agreements)
+}
+
+fn read_rows<T: store.Row + Owned + Copy>(
+  rows: store.Table<(Text, Int), Private<T>>,
+  reader: Reader,
+) -> List<T> {
+  rows.all().under(reader.owner).values().map(row => {
+    copy (row.read(reader) else panic("a family owns the rows under its id"))
+  })
+}
+
+fn save_rows<T: store.Row + Owned + Copy + Equal>(
+  edit rows: store.Table<(Text, Int), Private<T>>,
+  family_id: Str,
+  items: [T],
+) {
+  for position, item in items {
+    row = Private(family_id, item)
+    if rows.get((family_id, position)) != row { rows.put((family_id, position), row) }
+  }
 }
 
 pub const database = saved_state.Database<State>.new()
@@ -54,7 +96,7 @@ pub State is saved_state.Stored {
   // This runs after every change, whichever mutation, job or sign-up made it. If a rule is broken,
   // nothing is saved. It's also proved that no mutation breaks one that has a `proved require`.
   fn rules(before: State, after: State, edit tx: saved_state.Tx) {
-    State { people, families, invitations } = after
+    State { people, families, invitations, agreements: _, proposals: _ } = after
 
     only_own_name = people.all_changes(before.people, (id, _, _) => id == tx.user_id)
     tx.guard_rule("nobody sets someone else's name", only_own_name)

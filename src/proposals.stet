@@ -1,0 +1,103 @@
+// Making and answering proposals, which only the two parents see. plan.stet decides what's allowed.
+import calls { Seen }
+import time { Date }
+import server/backend { Now, Tx, User }
+import ../share/impact { Impact }
+import ../share/schedule { Terms }
+import ./access { Parent }
+import ./plan { Plan, Refusal }
+import ./proposal { Note, Proposal }
+import ./refusals
+import ./state { State }
+
+pub data Listed { key id: Int, proposal: Proposal }
+
+// What a parent is looking at when they answer.
+pub data Review { id: Int, proposal: Proposal, impact: Impact }
+
+export query list(user: User, db: State, now: Now, family_id: Text) -> List<Listed> {
+  var listed = List<Listed>()
+  for id, made in access.visible_proposals(db, user.id, family_id, now) {
+    listed.push(Listed { id, proposal: made })
+  }
+
+  listed
+}
+
+export query review(user: User, db: State, now: Now, family_id: Text, id: Int) -> Review {
+  current = access.parent(db, user.id, family_id).plan(db, now)
+  found = current.proposals.get(id) else fail refusals.explain(:unknown)
+  Review { id, proposal: found, impact: impact_of(current, found) }
+}
+
+// A proposal that has ended keeps the figures that it had then.
+fn impact_of(current: Plan, made: Proposal) -> Impact {
+  count = made.ending?.agreements_before else current.agreements.size
+  impact.of(current.agreements[..count], made.terms)
+}
+
+// Returns the new proposal's id. If it `replaces` an open one, that's closed in the same change, so
+// the two can't both be accepted.
+export mutation propose(
+  edit db: State,
+  edit tx: Tx,
+  family_id: Text,
+  terms: Terms,
+  replaces: Int?,
+  note: Note,
+) -> Int {
+  parent = access.parent(db, tx.user_id, family_id)
+  change_plan(edit db, parent, tx.now, (current, today) => {
+    if replaces is some(id) { current.make_way(id, parent.home, today) }
+    current.propose(parent.home, terms, note, today)
+  })
+}
+
+// A proposal's terms never change, but its figures do when something nearby is agreed.
+export mutation accept(
+  edit db: State,
+  edit tx: Tx,
+  family_id: Text,
+  id: Int,
+  seen: Seen<Impact>,
+  reply: Note,
+) {
+  parent = access.parent(db, tx.user_id, family_id)
+  figures = change_plan(edit db, parent, tx.now, (current, today) => {
+    current.accept(id, parent.home, reply, today)
+    impact_of(current, current.proposals[id])
+  })
+
+  // This comes last so that a lapse gets its own explanation. A refusal here still saves nothing.
+  seen.check_unchanged(figures, refusals.figures_changed)
+}
+
+export mutation decline(edit db: State, edit tx: Tx, family_id: Text, id: Int, reply: Note) {
+  parent = access.parent(db, tx.user_id, family_id)
+  change_plan(
+    edit db,
+    parent,
+    tx.now,
+    (current, today) => current.decline(id, parent.home, reply, today),
+  )
+}
+
+export mutation withdraw(edit db: State, edit tx: Tx, family_id: Text, id: Int) {
+  parent = access.parent(db, tx.user_id, family_id)
+  change_plan(edit db, parent, tx.now, (current, today) => current.withdraw(id, parent.home, today))
+}
+
+fn change_plan<T>(
+  edit db: State,
+  parent: Parent,
+  now: Moment,
+  change: fn(edit Plan, Date) -> T fails Refusal,
+) -> T {
+  var current = parent.plan(db, now)
+  answer = change(edit current, parent.family.today(now)) catch refusal {
+    fail refusals.explain(refusal)
+  }
+
+  db.save_plan(parent.family_id, current)
+  answer
+}

@@ -1,0 +1,149 @@
+// These call the server directly, as anyone could.
+import tasks
+import server/scenarios { anonymous, kill, start, wait }
+import ../share/schedule { swap }
+import ./account { joined }
+import ./calendar
+import ./main { play }
+import ./scenes { household_with_pattern }
+
+with scenarios
+
+test "only the other parent answers, and only the author withdraws" {
+  play(() => {
+    (them, stranger) = (household_with_pattern(), joined("mal"))
+    id = them.ann_proposes(swap(to_first: [3], to_second: [6, 7]))
+    for answer in [them.accepting(id), Server.proposals.decline(them.id, id, "")] {
+      expect them.ann.send(answer) fails e and e.message.contains("your own proposal")
+      expect them.cy.send(answer) fails e and e.message == "That's only for the two parents."
+      expect stranger.send(answer) fails e and e.kind is :not_found
+      expect anonymous().send(answer) fails e and e.kind is :signed_out
+    }
+
+    expect them.bo.send(Server.proposals.withdraw(them.id, id)) fails e and e.kind is :forbidden
+    expect stranger.send(Server.calendar.get(them.id)) fails e and e.kind is :not_found
+    expect them.first_week() == "AABBAAA"
+    them.bo.send(them.accepting(id))
+    expect them.first_week() == "AAABABB"
+  })
+}
+
+test "a lapsed swap moves none of its nights, even after a restart" {
+  play(() => {
+    them = household_with_pattern()
+    accepting = them.accepting(them.ann_proposes(swap(to_first: [3], to_second: [6, 7])))
+    them.agree(swap(to_second: [7]))
+    them.agree(swap(to_first: [7]))
+    kill()
+    start([])
+    expect them.bo.send(accepting) fails e and e.message.contains("has lapsed")
+    expect them.first_week() == "AABBAAA"
+  })
+}
+
+test "a swap isn't accepted on figures that a neighboring swap has changed" {
+  play(() => {
+    them = household_with_pattern()
+    id = them.ann_proposes(swap(to_first: [3]))
+    as_first_seen = them.accepting(id)
+    them.agree(swap(to_first: [4]))
+    expect them.bo.send(as_first_seen) fails e and e.message == refusals.figures_changed
+    expect them.first_week() == "AABAAAA"
+    them.bo.send(them.accepting(id))
+    expect them.first_week() == "AAAAAAA"
+  })
+}
+
+test "an answered proposal keeps the figures that it was answered on" {
+  play(() => {
+    them = household_with_pattern()
+    id = them.ann_proposes(swap(to_first: [3]))
+    seen = them.bo.send(Server.proposals.review(them.id, id)).impact
+    them.bo.send(them.accepting(id))
+    them.agree(swap(to_first: [4]))
+    expect them.bo.send(Server.proposals.review(them.id, id)).impact == seen
+  })
+}
+
+test "tonight's swap expires at the family's own midnight" {
+  play(() => {
+    // The scene starts just after 22:00 there.
+    them = household_with_pattern(zone: "Pacific/Auckland")
+    accepting = them.accepting(them.ann_proposes(swap(to_second: [1, 5])))
+    wait(110m)
+    expect them.outcomes() == ["agreed", "open"]
+    wait(10m)
+    expect them.bo.send(accepting) fails e and e.message.contains("has expired")
+    expect them.ann_proposes(swap(to_second: [1])) fails e
+      and e.message == "March 1, 2027 has already passed."
+    them.agree(swap(to_second: [5]))
+    expect them.outcomes() == ["agreed", "expired", "agreed"]
+  })
+}
+
+test "a replacement closes the proposal that it replaces, unless it's refused itself" {
+  play(() => {
+    them = household_with_pattern()
+    first = them.ann_proposes(swap(to_first: [3]))
+    expect them.bo.send(Server.proposals.propose(them.id, swap(to_first: [5]), first, "")) fails e
+      and e.message.contains("already at that home")
+    second = them.bo.send(Server.proposals.propose(them.id, swap(to_first: [4]), first, ""))
+    _ = them.bo.send(Server.proposals.propose(them.id, swap(to_first: [8]), second, ""))
+    expect them.ann.send(Server.proposals.propose(them.id, swap(to_first: [9]), first, "")) fails e
+      and e.message.contains("already been declined")
+    expect them.outcomes() == ["agreed", "declined", "withdrawn", "open"]
+  })
+}
+
+test "when each parent accepts the other's overlapping swap at once, just one takes effect" {
+  play(() => {
+    them = household_with_pattern()
+    anns = them.accepting(them.ann_proposes(swap(to_second: [5, 6])))
+    bos = them.accepting(
+      them.bo.send(Server.proposals.propose(them.id, swap(to_second: [6, 7]), none, ""))
+    )
+    replies = simulate(only: [], () => {
+      tasks.map_index(2, i => if i == 0 {
+        them.bo.post_call(anns)
+      } else {
+        them.ann.post_call(bos)
+      })
+    })
+
+    expect replies.count(reply => reply.contains("has lapsed")) == 1
+    expect them.first_week() == if replies[0].status() == 200 { "AABBBBA" } else { "AABBABB" }
+  })
+}
+
+test "a swap that's accepted as it's withdrawn ends just one way" {
+  play(() => {
+    them = household_with_pattern()
+    id = them.ann_proposes(swap(to_second: [5, 6]))
+    (accepting, withdrawing) = (them.accepting(id), Server.proposals.withdraw(them.id, id))
+    replies = simulate(only: [], () => {
+      tasks.map_index(2, i => if i == 0 {
+        them.bo.post_call(accepting)
+      } else {
+        them.ann.post_call(withdrawing)
+      })
+    })
+
+    expect replies.count(reply => reply.status() == 200) == 1
+    expect them.first_week() == if replies[0].status() == 200 { "AABBBBA" } else { "AABBAAA" }
+  })
+}
+
+test "a crash or a disk fault leaves a swap whole or not at all, and a retry agrees it once" {
+  set_time_limit(3m)
+  play(() => {
+    them = household_with_pattern()
+    accepting = them.accepting(them.ann_proposes(swap(to_first: [3], to_second: [6, 7])))
+    _ = them.ann_proposes(swap(to_second: [7]))
+    same_call = them.bo.with_header("idempotency-key", "accepting")
+    _ = simulate(() => same_call.post_call(accepting))
+    expect "{them.first_week()} {them.outcomes().join(" ")}" is "AABBAAA agreed open open"
+      | "AAABABB agreed agreed lapsed"
+    same_call.send(accepting)
+    expect them.cy.send(Server.calendar.get(them.id)).agreements.size == 2
+  })
+}

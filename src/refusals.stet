@@ -1,0 +1,36 @@
+// Tells a parent why a proposal or an answer was refused.
+import calls { CallError }
+import time { Date }
+import zone
+import ./plan { Refusal }
+
+pub const figures_changed = "Something else has been agreed, so these figures have changed. Look at them again before you accept."
+
+pub fn explain(refusal: Refusal) -> CallError {
+  match refusal {
+    :unknown => calls.not_found(reason(refusal))
+    :own_proposal | :not_own_proposal => calls.forbidden(reason(refusal))
+    else => calls.invalid(reason(refusal))
+  }
+}
+
+fn reason(refusal: Refusal) -> Text {
+  match refusal {
+    :unknown => "There's no such proposal."
+    :own_proposal => "You can't answer your own proposal. Only the other parent can."
+    :not_own_proposal => "Only the parent who proposed this can withdraw it."
+    :ended(:agreed) => "That proposal has already been agreed."
+    :ended(:declined) => "That proposal has already been declined."
+    :ended(:withdrawn) => "That proposal has been withdrawn."
+    :ended(:lapsed) => "That proposal has lapsed, because the calendar changed after it was made."
+    :ended(:expired) => "That proposal has expired, because its first night has passed."
+    :has_passed(night) => "{long_date(night)} has already passed."
+    :too_far_ahead => "You can only plan up to two years ahead."
+    :too_far_back => "A first pattern can't start more than a year ago."
+    :before_the_pattern(night) =>
+      "No agreed pattern covers {long_date(night)}, so it can't be swapped."
+    :already_there(night) => "{long_date(night)} is already at that home. Leave it out of the swap."
+  }
+}
+
+fn long_date(date: Date) -> Text { zone.format("%B %-d, %Y", date.start_of_day()) }
