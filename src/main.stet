@@ -16,8 +16,9 @@ import ./access
 import ./routes
 import ./state { database }
 
-// Only someone who belongs to a calendar can look inside its agreements and proposals.
-claim never uses private_rows.read_as except [access.viewer]
+// Only a calendar's own people, and the store's rules, can look inside its agreements and
+// proposals.
+claim never uses private_rows.read_as except [access.viewer, state.State.rules]
 
 fn main() {
   system.private_file_modes()  // so that this machine's other users can't read what it saves

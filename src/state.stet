@@ -7,6 +7,7 @@ import server/store
 import ../share/schedule { Agreement }
 import ./family { Family, Invitation }
 import ./plan { Plan }
+import ./plan_rules { PlanChange }
 import ./proposal { Proposal }
 
 pub type UserName = Text
@@ -96,7 +97,7 @@ pub State is saved_state.Stored {
   // This runs after every change, whichever mutation, job or sign-up made it. If a rule is broken,
   // nothing is saved. It's also proved that no mutation breaks one that has a `proved require`.
   fn rules(before: State, after: State, edit tx: saved_state.Tx) {
-    State { people, families, invitations, agreements: _, proposals: _ } = after
+    State { people, families, invitations, agreements, proposals } = after
 
     only_own_name = people.all_changes(before.people, (id, _, _) => id == tx.user_id)
     tx.guard_rule("nobody sets someone else's name", only_own_name)
@@ -124,7 +125,43 @@ pub State is saved_state.Stored {
     })
 
     tx.guard_rule("nobody joins without an invitation", were_invited)
+
+    for id in Set.of(
+      changed_owners(before.agreements, agreements) + changed_owners(before.proposals, proposals)
+    ) {
+      reader = private_rows.read_as(id)
+      guard_plan(edit tx, families.get(id), before.read_plan(reader), after.read_plan(reader))
+    }
   }
+}
+
+fn changed_owners<T: store.Row + Owned + Copy + Equal>(
+  before: store.Table<(Text, Int), Private<T>>,
+  after: store.Table<(Text, Int), Private<T>>,
+) -> List<Text> {
+  var owners = List<Text>()
+  _ = after.all_changes(before, (key, _, _) => {
+    owners.push(key.0)
+    true
+  })
+
+  owners
+}
+
+fn guard_plan(edit tx: saved_state.Tx, owner: Family?, take before: Plan, take after: Plan) {
+  saved = owner else return tx.guard_rule("a plan belongs to a family", after == Plan {})
+  change = PlanChange {
+    before,
+    after,
+    parent: saved.home_of(tx.user_id),
+    today: saved.today(tx.now),
+  }
+
+  tx.guard_rule("nobody rewrites the history", change.keeps_history())
+  tx.guard_rule("one parent proposes, and the other answers", change.is_by_the_right_parent())
+  tx.guard_rule("just what was accepted takes effect", change.agrees_what_was_accepted())
+  tx.guard_rule("a night that has passed never changes home", change.leaves_the_past_alone())
+  tx.guard_rule("a swap lapses when one of its nights changes", change.leaves_no_stale_swap_open())
 }
 
 fn State.invited_role(self, family_id: Str, user_id: Str) -> family.Role? {

@@ -1,5 +1,8 @@
 // These tests break each rule in `State.rules` on purpose. The mutations never do, so nothing else
 // would notice if a rule were weakened or removed.
+import ../share/schedule { march, swap }
+import ./plan { plan_with_pattern }
+import ./proposal { Ending, Outcome }
 import ./families { details_for }
 
 // Ann and Bo are the parents in "both", where Cy is a caregiver. Ann is still alone in "alone",
@@ -15,15 +18,26 @@ fn sample_state() -> State {
     sender_id: "ann",
   })
 
+  sample.save_plan("both", sample_plan())
+  sample
+}
+
+// After the pattern, Ann has proposed three swaps, the first two of which overlap.
+fn sample_plan() -> Plan {
+  var sample = plan_with_pattern()
+  for terms in [swap(to_second: [5, 6]), swap(to_second: [6]), swap(to_second: [1])] {
+    _ = sample.propose(:first, terms, "", march(1))
+  }
+
   sample
 }
 
 fn person(name: Str) -> Person { Person { name, email: "{name}@example.com" } }
 
-// Returns the name of the first rule that the edit breaks, or "" if it's allowed.
+// Returns the name of the first rule that the edit breaks on March 2, or "" if it's allowed.
 fn broken_rule(user_id: Str, make_edit: fn(edit State)) -> Text {
   before = sample_state()
-  var after = copy before, tx = saved_state.fake_tx(user_id, Moment.epoch())
+  var after = copy before, tx = saved_state.fake_tx(user_id, march(2).start_of_day())
   make_edit(edit after)
   saved_state.run_rules(before, after, edit tx)
   if tx.broken_rule is some(rule) { "{rule.text()}" } else { "" }
@@ -70,4 +84,67 @@ test "nobody joins without an invitation" {
     == rule
   expect broken_rule("di", db => edit_family(edit db, "alone", it => { it.second_parent = "di" }))
     == rule
+}
+
+fn broken_plan_rule(user_id: Str, make_edit: fn(edit Plan)) -> Text {
+  var changed = sample_plan()
+  make_edit(edit changed)
+  broken_rule(user_id, db => db.save_plan("both", changed))
+}
+
+// Ends a proposal without any of Plan's checks.
+fn force(edit changed: Plan, id: Int, outcome: Outcome) {
+  changed.proposals[id].ending = Ending { outcome, date: march(2), agreements_before: 1 }
+  if outcome is :agreed {
+    terms = changed.proposals[id].terms
+    changed.agreements.push(Agreement { terms, proposed_by: :first, agreed_on: march(2) })
+  }
+}
+
+fn accept_fairly(edit changed: Plan) {
+  force(edit changed, 1, :agreed)
+  force(edit changed, 2, :lapsed)
+}
+
+test "one parent proposes, and the other answers" {
+  rule = "one parent proposes, and the other answers"
+  expect broken_plan_rule("bo", accept_fairly) == ""
+  expect broken_plan_rule(each("ann", "cy", ""), accept_fairly) == rule
+  expect broken_plan_rule("ann", it => force(edit it, 1, :declined)) == rule
+  expect broken_plan_rule("bo", it => force(edit it, 1, :withdrawn)) == rule
+  expect broken_plan_rule("bo", it => it.proposals.push(it.proposals[1])) == rule
+}
+
+test "nobody rewrites the history" {
+  rule = "nobody rewrites the history"
+  expect broken_plan_rule("ann", it => { it.proposals[1].terms = swap(to_second: [7]) }) == rule
+  expect broken_plan_rule("bo", it => { it.proposals[0].ending = none }) == rule
+  expect broken_plan_rule("bo", it => { it.agreements[0].agreed_on = march(2) }) == rule
+  expect broken_rule("ann", db => db.proposals.remove(("both", 3))) == rule
+}
+
+test "just what was accepted takes effect" {
+  rule = "just what was accepted takes effect"
+  expect broken_plan_rule("bo", it => it.agreements.push(it.agreements[0])) == rule
+  half_a_swap = broken_plan_rule("bo", it => {
+    accept_fairly(edit it)
+    it.agreements[1].terms = swap(to_second: [5])
+  })
+
+  expect half_a_swap == rule
+}
+
+test "a night that has passed never changes home" {
+  expect broken_plan_rule("bo", it => force(edit it, 3, :agreed))
+    == "a night that has passed never changes home"
+}
+
+test "a swap lapses when one of its nights changes" {
+  expect broken_plan_rule("bo", it => force(edit it, 2, :agreed))
+    == "a swap lapses when one of its nights changes"
+}
+
+test "a plan belongs to a family" {
+  stray = sample_plan()
+  expect broken_rule("ann", db => db.save_plan("nobody", stray)) == "a plan belongs to a family"
 }
