@@ -1,8 +1,55 @@
 @import "stet/look";
 
-/* The build works out the page's colors from this one. `stet doc PAGE-PARTS.look` has the other settings, and the classes. */
 @palette { color: #4f46a5; gray: warm }
 
+:root { --radius: 0.6rem; --font-size: 0.9375rem; --font-heading: ui-serif, Charter, Georgia, serif }
+main { overflow-wrap: anywhere }
+
+/* The two homes. Amber and blue differ in lightness too, so they stay apart without color vision. */
+.home-first { --solid: #eda63f; --on-solid: #3b2503; --tint: light-dark(#fcebcd, #4a3515); --ink: light-dark(#684004, #fbdda9) }
+.home-second { --solid: #3472b5; --on-solid: #fff; --tint: light-dark(#d6e6f8, #1b3350); --ink: light-dark(#17436f, #bcd9f8) }
+.dot::before { content: ""; display: inline-block; width: 0.7em; height: 0.7em; margin-inline-end: 0.5em; border-radius: 50%; background: var(--solid) }
+
+/* The frame */
+.brand { min-width: 0 }
+.brand span { max-width: min(18rem, 60vw); overflow: hidden; text-overflow: ellipsis; white-space: nowrap }
+.with-aside { display: grid; grid-template-columns: minmax(0, 1fr) 20rem; gap: 2rem; align-items: start }
+.tonight { gap: 1rem; justify-content: start }
+.tonight hgroup { flex: 1 1 12rem }
+.emblem { flex: none; display: grid; place-items: center; width: 3.5rem; height: 3.5rem; margin: 0; border-radius: 1rem; background: var(--solid); color: var(--on-solid) }
+.emblem svg { width: 1.75rem; height: 1.75rem }
+
+/* A grid of nights */
+.nights { display: grid; grid-template-columns: repeat(7, minmax(0, 1fr)); row-gap: 0.4rem; --corner: 0.9rem; --handover: 3px }
+.weekday { padding-inline: 0.7rem; color: var(--muted-foreground); font-size: 0.8rem; white-space: nowrap }
+.night { position: relative; display: flex; flex-direction: column; align-items: start; justify-content: start; gap: 0.1rem; width: auto; min-width: 0; height: auto; min-height: 5.5rem; padding: 0.5rem 0.7rem; border-radius: 0; background: var(--tint); color: var(--ink) }
+.night > span { max-width: 100%; overflow: hidden; text-overflow: ellipsis; white-space: nowrap }
+.night .date { margin-bottom: auto; font-size: 0.85rem; font-variant-numeric: tabular-nums }
+.night .parent { font-weight: 600 }
+.night .source { font-size: 0.72rem; font-weight: 400 }
+.night.arrives { margin-inline-start: var(--handover); border-start-start-radius: var(--corner); border-end-start-radius: var(--corner) }
+.night.leaves { margin-inline-end: var(--handover); border-start-end-radius: var(--corner); border-end-end-radius: var(--corner) }
+.night.swapped .source { padding-inline: 0.5em; border-radius: 1em; background: var(--solid); color: var(--on-solid); font-weight: 600 }
+.night.past { background: color-mix(in srgb, var(--tint) 45%, transparent) }
+.night.past .parent { font-weight: 400 }
+.night.proposed { background: repeating-linear-gradient(135deg, var(--tint) 0 6px, color-mix(in srgb, var(--tint) 35%, var(--background)) 6px 12px) }
+.night.unplanned { color: var(--muted-foreground) }
+.night[aria-current] .date { padding-inline: 0.5em; border-radius: 1em; background: var(--foreground); color: var(--background); font-weight: 600 }
+button.night:enabled:hover { box-shadow: inset 0 0 0 1px var(--ink) }
+button.night:enabled[aria-pressed=true] { box-shadow: inset 0 0 0 2px var(--ink) }
+.night:focus-visible { z-index: 1 }
+.night-panel { --gap: 0.5rem }
+
+/* Totals */
+.share { display: flex; gap: 2px; height: 0.6rem }
+.share span { border-radius: 1rem; background: var(--solid) }
+.totals { display: grid; grid-template-columns: minmax(0, 1fr); gap: 0.5rem }
+.totals > div { display: grid; grid-template-columns: 1fr auto; gap: 0 1rem; align-items: baseline }
+.totals dt { color: var(--foreground) }
+.totals dd { margin: 0; font-weight: 600 }
+.totals dd.muted { grid-column: 1 / -1; font-size: 0.8rem; font-weight: 400 }
+
+/* Signing in */
 .sign-in { width: 100%; max-width: 24rem; margin-inline: auto }
 .signed-out { visibility: hidden }
 .sign-in-again { width: 26rem; border: 0; background: none; box-shadow: none }
@@ -10,3 +57,21 @@
 .sign-in-again > .row { order: -1 }
 .sign-in-again::backdrop { background: var(--background) }
 fieldset[name=code] { display: contents }
+
+@media (width < 60rem) {
+  .with-aside { grid-template-columns: minmax(0, 1fr); gap: 1.25rem }
+}
+
+@media (width < 40rem) {
+  .nights { margin-inline: -0.5rem; --corner: 0.6rem; --handover: 1.5px }
+  .weekday { padding: 0; text-align: center }
+  .night { align-items: center; min-height: 4rem; padding: 0.35rem 1px }
+  .night .parent { font-size: 0.78rem }
+  .night .source { font-size: 0.62rem }
+  .night.swapped .source { padding-inline: 0.25em }
+}
+
+@media print {
+  main { print-color-adjust: exact }
+  .tonight, .night-panel, .period-picker button { display: none }
+}

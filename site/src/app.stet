@@ -4,6 +4,7 @@ import site
 import ./layout { Layout }
 import ./account_screen
 import ./lobby_screens
+import ./month_screen
 import ./reset_screens
 import ./sign_in { SignInForm }
 

@@ -56,8 +56,8 @@ view StartScreen() at "/start" in Lobby {
   live zones = Server.families.zones(@zone_search)
 
   fn start(children: ChildrenNames, first: ParentName, second: ParentName, zone: Text) {
-    _ = await Server.families.start(Details { names: Names { children, first, second }, zone })
-    router.push("/calendars")
+    id = await Server.families.start(Details { names: Names { children, first, second }, zone })
+    router.push("/calendars/{id}")
   }
 
   <title>"Start a calendar"</title>
@@ -67,6 +67,8 @@ view StartScreen() at "/start" in Lobby {
       "Next you'll suggest a pattern and invite the other parent. Nothing counts until you both agree."
     </p>
   </hgroup>
+
+  // allow(unchecked-edit): the form only suggests this device's time zone.
   <form class="card" on.submit={await start(form)}>
     <Field label="The children's first names" name="children" placeholder="Mia and Leo" required/>
     <Field

@@ -1,0 +1,39 @@
+// Goes around every screen of one family's calendar.
+import icons { Icon }
+import locale
+import router
+import ../../src/account
+import ../../src/calendar
+import ./layout { AccountMenu, Layout }
+
+pub view CalendarLayout(family_id: Text, children: view()) at "/calendars/{family_id}" in Layout {
+  live name = await Server.account.my_name()
+  live ours = await Server.calendar.get(family_id)
+  live section = router.segments().get(2) else ""
+
+  task live { await Server.follow_changes() }
+
+  // Nothing is saved at midnight, so a page that's left open has to ask for the new day.
+  task follow_the_date {
+    loop {
+      await sleep(1m)
+      if locale.local_date(Clock.now(), @ours.zone) != @ours.today { Server.refresh() }
+    }
+  }
+
+  <div class="shell">
+    <header>
+      <a class="brand" href="/calendars/{family_id}">
+        <Icon name={icons.moon_star}/>
+        <span>{@ours.names.children}</span>
+      </a>
+      <nav>
+        <a href="/calendars/{family_id}" aria-current={if @section == "" { "page" }}>
+          <Icon name={icons.calendar_days}/>"Month"
+        </a>
+      </nav>
+      <AccountMenu name={@name}/>
+    </header>
+    <main class="flow">children()</main>
+  </div>
+}

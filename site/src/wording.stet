@@ -1,0 +1,56 @@
+// How dates, stays and swaps are put into words.
+import locale
+import time { Date }
+import ../../share/dates { shifted }
+import ../../share/figures { Stay }
+import ../../share/homes { Home, Names }
+import ../../share/schedule { Move, Terms }
+
+pub fn nights(count: Int) -> Text { count.with_noun("night", "nights") }
+
+// The year is left out if it's this one.
+pub fn short_date(date: Date, today: Date) -> Text {
+  locale.date(date, if date.year == today.year { :month_and_day } else { :medium })
+}
+
+pub fn day(date: Date, today: Date) -> Text {
+  "{locale.date(date, :short_weekday)}, {short_date(date, today)}"
+}
+
+pub fn span(first: Date, last: Date, today: Date) -> Text {
+  if first == last { return short_date(first, today) }
+  "{short_date(first, today)} – {short_date(last, today)}"
+}
+
+pub fn stay_dates(stay: Stay, today: Date) -> Text { span(stay.first, stay.last(), today) }
+
+pub fn kind(terms: Terms) -> Text {
+  if terms is :swap(_) { "swap" } else { "pattern" }
+}
+
+// A swap reads as "Mar 3 – Mar 4 and Mar 9 to Ann; Mar 6 to Bo".
+pub fn summary(terms: Terms, names: Names, today: Date) -> Text {
+  match terms {
+    :pattern(pattern) =>
+      "A {pattern.cycle.size / 7}-week pattern from {short_date(pattern.starts, today)}"
+    :swap(moves) => Home.all
+      .filter_map(home => {
+        spans = runs_to(home, moves).map(run => stay_dates(run, today))
+        if spans.is_empty() { none } else { some("{locale.list(spans)} to {names.parent(home)}") }
+      })
+      .join("; ")
+  }
+}
+
+fn runs_to(home: Home, moves: [Move]) -> List<Stay> {
+  var runs = List<Stay>()
+  for move in moves.filter(it => it.to == home) {
+    if runs.last()?.last() == shifted(move.night, -1) {
+      runs[runs.size - 1].nights += 1
+    } else {
+      runs.push(Stay { home, first: move.night, nights: 1 })
+    }
+  }
+
+  runs
+}

@@ -1,0 +1,65 @@
+import test_tabs { BrowserTab, css }
+import server/scenarios { wait }
+import ../share/schedule { pattern, swap, two_two_three }
+import ./account { joined }
+import ./main { play }
+import ./scenes { household, household_with_pattern }
+
+with scenarios, test_tabs
+
+// The initial of the parent who's named on each night that's drawn.
+pub fn shown_nights(tab: BrowserTab) -> Text {
+  tab.texts(css(".night .parent")).map(name => Text(name.first_bytes(1))).join("")
+}
+
+test "a caregiver sees each night's home and source, and the month's figures" {
+  play(() => {
+    them = household_with_pattern()
+    them.agree(swap(to_first: [3], to_second: [6, 7]))
+    them.agree(swap(to_first: [6]))
+    tab = them.cy.open_tab("/calendars/{them.id}")
+    expect shown_nights(tab) == "AAABAAB BBAABBB AABBAAA BBAABBB AAB".replace(" ", "")
+    expect tab.texts(css(".night .source"))[1..7]
+      == ["Pattern", "Swap 1", "Pattern", "Pattern", "Swap 2", "Swap 1"]
+    expect tab.is_visible("Tonight with Ann")
+    expect tab.is_visible("Next handover: Thu, Mar 4, to Bo for 1 night")
+    expect tab.texts(css(".totals dd"))
+      == ["16 nights", "15 nights", "13", "3 nights", "Mar 7 – Mar 9", "3 nights", "Mar 1 – Mar 3"]
+
+    tab.click("Sunday, March 7, 2027: with Bo, Swap 1")
+    expect tab.texts(css(".night-panel p")) == [
+      "With Bo",
+      "From Swap 1: Mar 3 to Ann; Mar 6 – Mar 7 to Bo.",
+      "In the pattern, it's with Ann.",
+      "Proposed by Ann, and accepted by Bo on Mar 1.",
+    ]
+
+    // April begins on a Thursday, so three blanks follow the weekdays' names.
+    tab.click("Next month")
+    expect shown_nights(tab).starts_with("BAAABBAABBB")
+    expect tab.count(css(".nights > span")) == 7 + 3
+  })
+}
+
+test "a page that's left open follows new agreements, and the date" {
+  play(() => {
+    them = household_with_pattern(zone: "Pacific/Kiritimati")
+    tab = them.cy.open_tab("/calendars/{them.id}")
+    them.agree(swap(to_second: [2]))
+    wait(58m)
+    expect tab.is_visible("Tonight with Ann") and shown_nights(tab).starts_with("ABBB")
+    wait(4m)
+    expect tab.is_visible("Tonight with Bo")
+  })
+}
+
+test "a calendar that hasn't begun says when it will, and a stranger sees none of it" {
+  play(() => {
+    them = household()
+    them.agree(pattern(29, two_two_three))
+    tab = them.ann.open_tab("/calendars/{them.id}?month=9999-12")
+    expect tab.is_visible("The calendar begins on Mon, Mar 29") and shown_nights(tab) == "AAB"
+    stranger = joined("mal").open_tab("/calendars/{them.id}")
+    expect stranger.is_visible("That calendar doesn't exist, or isn't shared with you.")
+  })
+}
