@@ -65,6 +65,17 @@ pub fn stay_around(agreements: [Agreement], date: Date) -> Stay? {
   Stay { home, first, nights: time.days_between(first, last) + 1 }
 }
 
+// Each stay that has a night in the period.
+pub fn stays_between(agreements: [Agreement], from: Date, to: Date) -> List<Stay> {
+  var stays = List<Stay>()
+  for date in from.through(to) {
+    if stays.last() is some(latest) and date <= latest.last() { continue }
+    if stay_around(agreements, date) is some(found) { stays.push(found) }
+  }
+
+  stays
+}
+
 // The longest stay that a pattern gives a home by itself, which may span the end of its cycle.
 pub fn longest_in_pattern(pattern: Pattern, home: Home) -> Int {
   once = pattern.cycle.map(it => some(it))

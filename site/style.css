@@ -38,6 +38,10 @@ main { overflow-wrap: anywhere }
 button.night:enabled:hover { box-shadow: inset 0 0 0 1px var(--ink) }
 button.night:enabled[aria-pressed=true] { box-shadow: inset 0 0 0 2px var(--ink) }
 .night:focus-visible { z-index: 1 }
+.cycle .night { align-items: center; min-height: 3.6rem; padding-inline: 1px; opacity: 1 }
+.cycle .night:disabled { cursor: default }
+.cycle .weekday { padding: 0; text-align: center }
+.request .parent { font-size: 0.78rem }
 .night-panel { --gap: 0.5rem }
 
 /* Totals */
@@ -48,6 +52,39 @@ button.night:enabled[aria-pressed=true] { box-shadow: inset 0 0 0 2px var(--ink)
 .totals dt { color: var(--foreground) }
 .totals dd { margin: 0; font-weight: 600 }
 .totals dd.muted { grid-column: 1 / -1; font-size: 0.8rem; font-weight: 400 }
+
+/* A proposal and its effect */
+.review { display: grid; grid-template: "effect request" auto "effect answer" 1fr / minmax(0, 1fr) 23rem; gap: 1rem 2rem; align-items: start }
+.request { grid-area: request }
+.effect { grid-area: effect; min-width: 0; --gap: 0.75rem }
+.answer { grid-area: answer; --gap: 0.5rem }
+.moves-list { display: grid; gap: 0.4rem; margin: 0; padding: 0; list-style: none }
+.moves-list li { display: grid; grid-template-columns: 1fr 1fr; gap: 0.5rem }
+.remark { padding: 0.6rem 0.8rem; border-radius: var(--radius); background: var(--muted); white-space: pre-line }
+.fine-print { font-size: 0.8rem }
+
+.impact { display: grid; grid-template-columns: repeat(6, minmax(0, 1fr)); gap: 0.5rem }
+.impact > div { grid-column: span 2; display: flex; flex-direction: column; gap: 0.25rem; padding: 0.8rem; border: 1px solid var(--border); border-radius: 0.8rem; background: var(--card) }
+.impact > .away { grid-column: span 3 }
+.impact dt { margin-bottom: auto; color: var(--foreground) }
+.impact dd { margin: 0 }
+.impact .dates { color: var(--muted-foreground); font-size: 0.8rem }
+.figure { font-size: 1.15rem; font-weight: 600; font-variant-numeric: tabular-nums }
+.away .figure { font-size: 1.9rem; line-height: 1.2 }
+.figure .was { color: var(--muted-foreground); font-weight: 400 }
+.figure small { font-size: 0.85rem; font-weight: 400 }
+
+.timeline { overflow-x: auto }
+.timeline p { margin-block: 0.4rem 0.2rem; font-weight: 600 }
+.stays, .axis { display: flex; margin: 0; padding: 0; list-style: none }
+.stays li { flex-basis: 0; min-width: 0; margin: 0 }
+.stay { overflow: hidden; border-radius: 0.45rem; background: var(--solid); box-shadow: inset 0 0 0 1px var(--background); color: var(--on-solid); font-size: 0.8rem; font-weight: 600; line-height: 2.2rem; text-align: center; white-space: nowrap }
+.axis { height: 1.8rem; margin-top: 3px; overflow: hidden }
+.axis > span { position: relative; flex: 1 1 0; border-top: 4px solid transparent }
+.axis .moved { border-color: var(--foreground) }
+.axis small { position: absolute; top: 3px; padding-inline-start: 3px; border-inline-start: 1px solid var(--muted-foreground); font-size: 0.72rem; white-space: nowrap }
+.legend { gap: 0.25rem 1rem }
+.dot.moves::before { height: 4px; width: 1em; border-radius: 0; background: var(--foreground); vertical-align: middle }
 
 /* Signing in */
 .sign-in { width: 100%; max-width: 24rem; margin-inline: auto }
@@ -60,6 +97,7 @@ fieldset[name=code] { display: contents }
 
 @media (width < 60rem) {
   .with-aside { grid-template-columns: minmax(0, 1fr); gap: 1.25rem }
+  .review { grid-template: "request" "effect" "answer" / minmax(0, 1fr) }
 }
 
 @media (width < 40rem) {

@@ -1,0 +1,73 @@
+// Shows what a proposal does: the time away first, then the nights and the handovers.
+import ../../share/homes { Home }
+import ../../share/impact { Impact }
+import ../../src/calendar { Calendar }
+import ./wording
+
+pub view ImpactFigures(ours: Calendar, effect: Impact) {
+  before = effect.before
+
+  <dl class="impact">
+    for home in Home.all {
+      away = effect.after.at(home).longest_away
+      <div class="away home-{home.name}">
+        <dt class="dot">"Longest away from {ours.names.parent(home)}"</dt>
+        <Change
+          before={before.map(it => it.at(home).longest_away?.nights else 0)}
+          after={away?.nights else 0}
+          is_time_away={true}
+        />
+        if away is some(stay) {
+          <dd class="dates">{wording.stay_dates(stay, ours.today)}</dd>
+        }
+      </div>
+    }
+    for home in Home.all {
+      <div>
+        <dt>"Nights with {ours.names.parent(home)}"</dt>
+        <Change before={before.map(it => it.at(home).nights)} after={effect.after.at(home).nights}/>
+      </div>
+    }
+    <div>
+      <dt>"Handovers"</dt>
+      <Change before={before?.handovers} after={effect.after.handovers}/>
+    </div>
+  </dl>
+  for long in effect.long_stays key long.stay.first.day_number() {
+    <p class="alert warning long-stay">
+      "{wording.stay_dates(long.stay, ours.today)} makes {long.stay.nights} nights in a row away from {ours.names.parent(long.stay.home.other())}. The pattern's longest is {long.usual}."
+    </p>
+  }
+  <p class="muted fine-print">
+    "Counted over {wording.span(effect.from, effect.to, ours.today)}. A stay that runs past those dates counts in full as time away."
+  </p>
+}
+
+// More nights or handovers aren't better or worse, so only the time away gets a color.
+view Change(before: Int?, after: Int, is_time_away: Bool = false) {
+  <dd class="figure">
+    if before is some(was) and was != after { <span class="was">"{was} → "</span> }
+    "{after}"
+    if is_time_away {
+      <small>
+        if after == 1 { " night" } else { " nights" }
+      </small>
+    }
+  </dd>
+  if before is some(was) {
+    <dd class="difference">
+      <span
+        class="badge"
+        class.warning={is_time_away and after > was}
+        class.success={is_time_away and after < was}
+      >
+        {difference(after - was)}
+      </span>
+    </dd>
+  }
+}
+
+fn difference(change: Int) -> Text {
+  if change == 0 { return "No change" }
+  if change > 0 { "{change} more" } else { "{-change} fewer" }
+}

@@ -1,0 +1,35 @@
+// One cycle of a pattern, with a row for each week.
+import time { Date }
+import ../../share/dates { shifted }
+import ../../share/homes { Home }
+import ../../src/calendar { Calendar }
+import ./month_grid { Weekdays }
+import ./wording
+
+// The nights are dated from `monday`. `on.flip` is given the position of one that's pressed.
+pub view PatternGrid(
+  ours: Calendar,
+  cycle: [Home],
+  monday: Date,
+  is_editable: Bool = false,
+  on.flip: Int,
+) {
+  <div class="nights cycle">
+    <Weekdays/>
+    for i, home in cycle key i {
+      date = shifted(monday, i)
+      <button
+        type="button"
+        class="plain night home-{home.name}"
+        class.arrives={cycle[(i - 1).floor_mod(cycle.size)] != home}
+        class.leaves={cycle[(i + 1) % cycle.size] != home}
+        disabled={not is_editable}
+        aria-label="{wording.day(date, ours.today)}: with {ours.names.parent(home)}"
+        on.click={on.flip(i)}
+      >
+        <span class="date">"{date.day}"</span>
+        <span class="parent">{ours.names.parent(home)}</span>
+      </button>
+    }
+  </div>
+}

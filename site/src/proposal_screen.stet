@@ -1,0 +1,135 @@
+// One proposal, with what it would do and the buttons that answer it.
+import calls
+import widgets/dialog
+import widgets/toasts
+import ../../share/schedule { Moves }
+import ../../src/calendar { Calendar }
+import ../../src/proposal { Note }
+import ../../src/proposals { Review }
+import ./calendar_layout { CalendarLayout }
+import ./impact_view { ImpactFigures }
+import ./pattern_grid { PatternGrid }
+import ./status { StatusBadge }
+import ./timeline { Timeline }
+import ./wording
+
+view ProposalScreen(
+  family_id: Text,
+  id: Int,
+) at "/calendars/{family_id}/proposals/{id}" in CalendarLayout {
+  live ours = await Server.calendar.get(family_id)
+  live review = await Server.proposals.review(family_id, id)
+  live made = @review.proposal
+  live title = "{@ours.names.parent(@made.author)} proposed a {wording.kind(@made.terms)}"
+
+  <title>{@title}</title>
+  <header>
+    <hgroup>
+      <h1>{@title}</h1>
+      <p role="status">
+        "Sent on {wording.short_date(@made.date, @ours.today)}. {status.sentence(@made, @ours)}"
+      </p>
+    </hgroup>
+    <StatusBadge made={@made} ours={@ours}/>
+  </header>
+  <div class="review">
+    <Request ours={@ours} review={@review}/>
+    <Effect ours={@ours} review={@review}/>
+    <div class="stack answer">
+      if @made.ending is none and @made.author == @ours.my_home {
+        <WithdrawButton family_id={family_id} id={id}/>
+      } else if @made.ending is none {
+        <AnswerForm family_id={family_id} review={@review}/>
+      }
+    </div>
+  </div>
+}
+
+view Request(ours: Calendar, review: Review) {
+  made = review.proposal
+
+  <div class="card stack request">
+    match made.terms {
+      :swap(moves) => {
+        <h2>"{wording.nights(moves.size)} to move"</h2>
+        <MoveList ours={ours} moves={moves}/>
+      }
+      :pattern(pattern) => {
+        <h2>{wording.summary(made.terms, ours.names, ours.today)}</h2>
+        <PatternGrid ours={ours} cycle={pattern.cycle} monday={pattern.starts.monday()}/>
+      }
+    }
+    <Remark author={ours.names.parent(made.author)} text={made.note}/>
+    <Remark author={ours.names.parent(made.author.other())} text={made.ending?.reply else ""}/>
+  </div>
+}
+
+view MoveList(ours: Calendar, moves: Moves) {
+  <ul class="moves-list">
+    for move in moves key move.night.day_number() {
+      <li>
+        <span>"{wording.day(move.night, ours.today)} "</span>
+        <strong class="dot home-{move.to.name}">"to {ours.names.parent(move.to)}"</strong>
+      </li>
+    }
+  </ul>
+}
+
+view Remark(author: Str, text: Str) {
+  if not text.is_blank() { <p class="remark"><strong>"{author}: "</strong>{text}</p> }
+}
+
+view Effect(ours: Calendar, review: Review) {
+  live agreed_then =
+    min(review.proposal.ending?.agreements_before else ours.agreements.size, ours.agreements.size)
+
+  <div class="stack effect">
+    <ImpactFigures ours={ours} effect={review.impact}/>
+    <Timeline
+      ours={ours}
+      before={ours.agreements[..@agreed_then]}
+      terms={review.proposal.terms}
+      from={review.impact.from}
+      to={review.impact.to}
+    />
+  </div>
+}
+
+view AnswerForm(family_id: Str, review: Review) {
+  live decision = calls.deciding_on(review.impact)
+  var reply = ""
+
+  fn checked_reply() -> Note {
+    Note.of(@reply) else fail calls.invalid("Keep your reply to 500 characters.")
+  }
+
+  fn accept() {
+    await Server.proposals.accept(family_id, review.id, @decision.seen, checked_reply())
+    toasts.show("Agreed. The calendar has been updated.", kind: :success)
+  }
+
+  <form class="card" on.submit={await accept()}>
+    <label>"A reply, if you like" <textarea maxlength="500" value={edit @reply}></textarea></label>
+    <footer>
+      <button class="primary">"Accept the {wording.kind(review.proposal.terms)}"</button>
+      <button
+        type="button"
+        on.click={await Server.proposals.decline(family_id, review.id, checked_reply())}
+      >
+        "Decline"
+      </button>
+    </footer>
+  </form>
+}
+
+view WithdrawButton(family_id: Str, id: Int) {
+  <button
+    on.click={
+      if await dialog.confirm("Withdraw this proposal?", accept: "Withdraw it") {
+        await Server.proposals.withdraw(family_id, id)
+      }
+    }
+  >
+    "Withdraw"
+  </button>
+}

@@ -1,0 +1,100 @@
+// A parent reads and answers a proposal on the page.
+import test_tabs { BrowserTab, css }
+import server/scenarios { TestClient, becomes_true, wait }
+import ../share/schedule { swap }
+import ./calendar
+import ./main { play }
+import ./scenes { Household, household_with_pattern }
+
+with scenarios, test_tabs
+
+pub fn open_proposal(them: Household, member: TestClient, id: Int) -> BrowserTab {
+  member.open_tab("/calendars/{them.id}/proposals/{id}")
+}
+
+// March 1 to 28 before:  AABBAAA BBAABBB AABBAAA BBAABBB
+// With the swap:         AABBAAA BBBBBBA AABBAAA BBAABBB
+test "the other parent sees what a swap does, and accepts it" {
+  play(() => {
+    them = household_with_pattern()
+    id = them.ann_proposes(swap(to_first: [14], to_second: [10, 11]), "I'm away for work.")
+    tab = open_proposal(them, them.bo, id)
+    expect tab.texts(css(".moves-list li"))
+      == ["Wed, Mar 10 to Bo", "Thu, Mar 11 to Bo", "Sun, Mar 14 to Ann"]
+    expect tab.texts(css(".impact dt")) == [
+      "Longest away from Ann",
+      "Longest away from Bo",
+      "Nights with Ann",
+      "Nights with Bo",
+      "Handovers",
+    ]
+    expect tab.texts(css(".figure")) == ["3 → 6 nights", "3 nights", "14 → 13", "14 → 15", "11 → 9"]
+    expect tab.texts(css(".difference")) == ["3 more", "No change", "1 fewer", "1 more", "2 fewer"]
+    expect tab.texts(css(".dates")) == ["Mar 8 – Mar 13", "Mar 5 – Mar 7"]
+    expect tab.texts(css(".long-stay"))
+      == ["Mar 8 – Mar 13 makes 6 nights in a row away from Ann. The pattern's longest is 3."]
+    expect tab.count(css(".moved")) == 3
+
+    tab.type("A reply, if you like", "Fine by me.")
+    tab.click("Accept the swap")
+    expect tab.is_visible("Sent on Mar 1. Bo accepted it on Mar 1, as Swap 1.")
+    expect tab.texts(css(".remark")) == ["Ann: I'm away for work.", "Bo: Fine by me."]
+    expect tab.texts(css(".stay")).join("") == "223223223223" + "2236323223"
+    expect tab.texts(css(".stay.home-second")).join("") == "223223" + "26223"
+  })
+}
+
+test "its author can only withdraw a proposal, and a caregiver can't open it" {
+  play(() => {
+    them = household_with_pattern()
+    id = them.ann_proposes(swap(to_first: [3]))
+    expect open_proposal(them, them.cy, id).is_visible("That's only for the two parents.")
+    tab = open_proposal(them, them.ann, id)
+    expect not tab.is_visible("Accept the swap")
+    tab.click("Withdraw")
+    tab.click("Withdraw it")
+    open_proposal(them, them.bo, them.ann_proposes(swap(to_first: [4]))).click("Decline")
+    expect them.outcomes() == ["agreed", "withdrawn", "declined"] and them.first_week() == "AABBAAA"
+  })
+}
+
+test "Accept is stopped once if the figures have changed on the screen" {
+  play(() => {
+    them = household_with_pattern()
+    tab = open_proposal(them, them.bo, them.ann_proposes(swap(to_first: [3])))
+    them.agree(swap(to_first: [4]))
+    expect becomes_true(15s, () => tab.texts(css(".figure"))[1] == "4 → 7 nights")
+    tab.click("Accept the swap")
+    expect tab.has_text(css("form"), "changed") and them.first_week() == "AABAAAA"
+    tab.click("Accept the swap")
+    expect them.first_week() == "AAAAAAA"
+  })
+}
+
+test "a swap that lapses while its Accept is on the way says why" {
+  play(() => {
+    them = household_with_pattern()
+    tab = open_proposal(them, them.bo, them.ann_proposes(swap(to_first: [3, 4])))
+    tab.set_network(:late_request(3s))
+    tab.click("Accept the swap")
+    them.agree(swap(to_first: [4]))
+    wait(15s)
+    expect tab.has_text(
+      css("main"),
+      "It lapsed on Mar 1, when Swap 1 changed at least one of its nights.",
+    )
+    expect not tab.is_visible("Accept the swap") and them.first_week() == "AABAAAA"
+  })
+}
+
+test "a swap is agreed once, whatever the network does" {
+  play(() => {
+    them = household_with_pattern()
+    tab = open_proposal(them, them.bo, them.ann_proposes(swap(to_first: [3])))
+    tab.set_network(each(:lost_request(1), :lost_reply(1), :repeat(5s)))
+    tab.click("Accept the swap")
+    wait(45s)
+    expect tab.is_visible("Agreed") and not tab.has_text(css("body"), "already been agreed")
+    expect them.cy.send(Server.calendar.get(them.id)).agreements.size == 2
+  })
+}
