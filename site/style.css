@@ -86,6 +86,10 @@ button.night:enabled[aria-pressed=true] { box-shadow: inset 0 0 0 2px var(--ink)
 .legend { gap: 0.25rem 1rem }
 .dot.moves::before { height: 4px; width: 1em; border-radius: 0; background: var(--foreground); vertical-align: middle }
 
+/* The editors */
+.editor { display: grid; grid-template-columns: minmax(0, 1fr) 27rem; gap: 2rem; align-items: start }
+.editor > .stack { min-width: 0; --gap: 0.75rem }
+
 /* Signing in */
 .sign-in { width: 100%; max-width: 24rem; margin-inline: auto }
 .signed-out { visibility: hidden }
@@ -96,7 +100,7 @@ button.night:enabled[aria-pressed=true] { box-shadow: inset 0 0 0 2px var(--ink)
 fieldset[name=code] { display: contents }
 
 @media (width < 60rem) {
-  .with-aside { grid-template-columns: minmax(0, 1fr); gap: 1.25rem }
+  .with-aside, .editor { grid-template-columns: minmax(0, 1fr); gap: 1.25rem }
   .review { grid-template: "request" "effect" "answer" / minmax(0, 1fr) }
 }
 

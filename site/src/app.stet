@@ -8,6 +8,7 @@ import ./month_screen
 import ./proposal_screen
 import ./reset_screens
 import ./sign_in { SignInForm }
+import ./swap_editor
 
 const config = site.Config {}
 

@@ -6,13 +6,11 @@ import ../../share/dates { shifted }
 import ../../share/homes { Names }
 import ../../share/schedule { Agreement, Night, home_on }
 
-// An address can name any month, so this keeps to those within a lifetime of today.
+// An address can name any date, so the screens keep to those within a lifetime of today.
+pub fn is_near(year: Int, today: Date) -> Bool { today.year - 50 <= year <= today.year + 50 }
+
 pub fn month_to_show(asked: YearMonth?, today: Date) -> YearMonth {
-  if asked is some(month) and (month.year - today.year).abs() <= 50 {
-    month
-  } else {
-    today.year_month()
-  }
+  if asked is some(month) and is_near(month.year, today) { month } else { today.year_month() }
 }
 
 pub view MonthPicker(month: YearMonth, today: Date, on.change: YearMonth?) {

@@ -48,6 +48,11 @@ view Tonight(ours: Calendar) {
     } else if schedule.first_night(ours.agreements) is some(first) {
       <h1>"The calendar begins on {wording.day(first, ours.today)}"</h1>
     }
+    if ours.my_home is not none {
+      <a class="button primary end" href="/calendars/{ours.id}/swap">
+        <Icon name={icons.arrow_left_right}/>"Propose a swap"
+      </a>
+    }
   </header>
 }
 

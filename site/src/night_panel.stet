@@ -9,6 +9,9 @@ pub view NightPanel(ours: Calendar, date: Date) {
     <h3>"The night of {wording.day(date, ours.today)}"</h3>
     if schedule.night_on(ours.agreements, date) is some(night) {
       <Source ours={ours} date={date} night={night}/>
+      if ours.my_home is not none and ours.today <= date {
+        <a class="button" href="/calendars/{ours.id}/swap?night={date}">"Swap this night"</a>
+      }
     } else {
       <p class="muted">"This is before the calendar begins."</p>
     }

@@ -41,8 +41,17 @@ view ProposalScreen(
       } else if @made.ending is none {
         <AnswerForm family_id={family_id} review={@review}/>
       }
+      if @made.ending?.outcome != :agreed {
+        <a class="button ghost" href={editor_address(family_id, @review)}>
+          if @made.ending is none { "Suggest a change" } else { "Start a new proposal from this" }
+        </a>
+      }
     </div>
   </div>
+}
+
+fn editor_address(family_id: Str, review: Review) -> Href {
+  "/calendars/{family_id}/swap?based_on={review.id}"
 }
 
 view Request(ours: Calendar, review: Review) {

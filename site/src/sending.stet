@@ -1,0 +1,44 @@
+// What the editors for a swap and for a pattern share.
+import router
+import ../../share/schedule { Terms }
+import ../../src/calendar { Calendar }
+import ../../src/proposal { Note }
+import ../../src/proposals { Listed }
+import ./status
+
+// `basis` is the earlier proposal that the editor started from, if any.
+pub view BasisNotice(ours: Calendar, basis: Listed?) {
+  earlier = basis?.proposal else return
+
+  <p class="alert" role="status">
+    if earlier.ending is not none {
+      "This starts from an earlier proposal. {status.sentence(earlier, ours)}"
+    } else if earlier.author == ours.my_home {
+      "Sending this withdraws your earlier proposal."
+    } else {
+      "Sending this declines {ours.names.parent(earlier.author)}'s proposal, and offers yours in its place."
+    }
+  </p>
+}
+
+// `terms` is none until there's something that can be sent.
+pub view SendForm(ours: Calendar, terms: Terms?, basis: Listed?) {
+  live answerer = ours.my_home.map(home => ours.names.parent(home.other())) else ""
+
+  fn send(note: Note) {
+    ready = terms else return
+    replaces = if basis is some(it) and it.proposal.ending is none { some(it.id) } else { none }
+    id = await Server.proposals.propose(ours.id, ready, replaces, note)
+    router.replace("/calendars/{ours.id}/proposals/{id}")
+  }
+
+  <form class="card" on.submit={await send(form)}>
+    <div>
+      <label>
+        "A note, if you like"
+        <textarea name="note" placeholder="Caregivers can't see notes."></textarea>
+      </label>
+    </div>
+    <footer><button class="primary" disabled={terms is none}>"Send to {@answerer}"</button></footer>
+  </form>
+}

@@ -1,0 +1,76 @@
+// A parent puts a swap together on the page.
+import test_tabs { BrowserTab, css }
+import server/scenarios { becomes_true, wait }
+import ../share/schedule { swap }
+import ./answering { open_proposal }
+import ./calendar { shown_nights }
+import ./main { play }
+import ./scenes { household_with_pattern }
+
+with scenarios, test_tabs
+
+pub fn pick(tab: BrowserTab, days: [Int]) {
+  for day in days { tab.click(css("#night-{day}")) }
+}
+
+test "a parent picks nights in two months, sees their effect, and sends the swap once" {
+  play(() => {
+    them = household_with_pattern()
+    tab = them.ann.open_tab("/calendars/{them.id}")
+    pick(tab, [24])
+    tab.click("Swap this night")
+    pick(tab, [31, 5, 25, 5])
+    expect shown_nights(tab).ends_with("BBBBBBBAAA")
+    tab.click("Next month")
+    pick(tab, [1])
+    expect tab.is_visible("Mar 31 – Apr 1 to Ann; Mar 24 – Mar 25 to Bo")
+    previewed = tab.texts(css(".figure"))
+    expect previewed == ["3 → 7 nights", "3 → 7 nights", "18", "19", "16 → 12"]
+
+    tab.type("A note, if you like", "Half term")
+    tab.set_network(:lost_reply(1))
+    tab.click("Send to Bo")
+    wait(45s)
+    expect tab.is_visible("Ann: Half term") and tab.texts(css(".figure")) == previewed
+    expect them.outcomes() == ["agreed", "open"]
+  })
+}
+
+test "a night that has passed can't be picked, and a caregiver is offered no swap" {
+  play(() => {
+    them = household_with_pattern(zone: "Pacific/Kiritimati")
+    wait(1h)
+    tab = them.bo.open_tab("/calendars/{them.id}/swap?night=9999-12-31")
+    expect tab.is_disabled(css("#night-1")) and not tab.is_disabled(css("#night-2"))
+    expect tab.is_disabled("Send to Ann")
+    caregiver = them.cy.open_tab("/calendars/{them.id}")
+    expect not caregiver.is_visible("Propose a swap")
+      and not caregiver.is_visible("Swap this night")
+  })
+}
+
+test "a picked night that moves meanwhile holds the swap until it's left out" {
+  play(() => {
+    them = household_with_pattern()
+    tab = them.bo.open_tab("/calendars/{them.id}/swap")
+    pick(tab, [3, 5])
+    them.agree(swap(to_first: [3]))
+    expect becomes_true(15s, () => tab.is_visible("Already moved, or in the past: Mar 3."))
+    expect tab.is_disabled("Send to Ann")
+    tab.click("Leave out 1 night")
+    tab.click("Send to Ann")
+    expect tab.texts(css(".moves-list li")) == ["Fri, Mar 5 to Bo"]
+  })
+}
+
+test "the other parent answers with a swap of their own" {
+  play(() => {
+    them = household_with_pattern()
+    tab = open_proposal(them, them.bo, them.ann_proposes(swap(to_first: [3])))
+    tab.click("Suggest a change")
+    pick(tab, [5])
+    tab.click("Send to Ann")
+    open_proposal(them, them.ann, 2).click("Accept the swap")
+    expect them.outcomes() == ["agreed", "declined", "agreed"] and them.first_week() == "AAABBAA"
+  })
+}
