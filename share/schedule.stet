@@ -109,6 +109,17 @@ pub fn pattern_on(agreements: [Agreement], date: Date) -> Pattern? {
   patterns(agreements).last_where(pattern => pattern.starts <= date)
 }
 
+// The patterns that govern that night or any later one, in the order that they start.
+pub fn patterns_from(agreements: [Agreement], date: Date) -> List<Pattern> {
+  var governing = List<Pattern>()
+  for newer in patterns(agreements) {
+    governing.retain(older => max(older.starts, date) < newer.starts)
+    governing.push(newer)
+  }
+
+  governing
+}
+
 // The night on which the calendar begins.
 pub fn first_night(agreements: [Agreement]) -> Date? {
   patterns(agreements).map(pattern => pattern.starts).min()

@@ -52,6 +52,8 @@ test "a new pattern leaves earlier nights and agreed swaps alone" {
 test "a new pattern replaces one that hasn't started yet" {
   agreements = agreed([pattern(1, "AAAAAAB"), pattern(8, "ABBBBBB"), pattern(3, "BABABAB")])
   expect letters_of(agreements, 14) == "AABABABBABABAB"
+  expect patterns_from(agreements, march(2)).map(it => it.starts) == [march(1), march(3)]
+  expect patterns_from(agreements, march(3)).map(it => it.starts) == [march(3)]
 }
 
 test "a pattern needs whole weeks and both homes, and a swap needs different nights" {

@@ -89,6 +89,12 @@ button.night:enabled[aria-pressed=true] { box-shadow: inset 0 0 0 2px var(--ink)
 /* The editors */
 .editor { display: grid; grid-template-columns: minmax(0, 1fr) 27rem; gap: 2rem; align-items: start }
 .editor > .stack { min-width: 0; --gap: 0.75rem }
+.presets { display: grid; grid-template-columns: repeat(auto-fit, minmax(max(9rem, 30%), 1fr)); gap: 0.5rem }
+.preset { display: grid; grid-template-columns: 1fr; align-content: space-between; gap: 0.5rem; height: auto; padding: 0.7rem; border: 1px solid var(--border); border-radius: 0.8rem; background: var(--card); font-weight: 600; text-align: start; white-space: normal }
+.preset[aria-pressed=true] { border-color: var(--primary); box-shadow: 0 0 0 1px var(--primary) }
+.swatches { display: grid; grid-template-columns: repeat(7, 1fr); gap: 2px }
+.swatches span { height: 0.55rem; border-radius: 2px; background: var(--solid) }
+.pattern-controls { align-items: end }
 
 /* Signing in */
 .sign-in { width: 100%; max-width: 24rem; margin-inline: auto }

@@ -5,6 +5,8 @@ import ./layout { Layout }
 import ./account_screen
 import ./lobby_screens
 import ./month_screen
+import ./pattern_editor
+import ./pattern_screen
 import ./proposal_screen
 import ./reset_screens
 import ./sign_in { SignInForm }

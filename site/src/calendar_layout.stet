@@ -31,6 +31,9 @@ pub view CalendarLayout(family_id: Text, children: view()) at "/calendars/{famil
         <a href="/calendars/{family_id}" aria-current={if @section == "" { "page" }}>
           <Icon name={icons.calendar_days}/>"Month"
         </a>
+        <a href="/calendars/{family_id}/pattern" aria-current={if @section == "pattern" { "page" }}>
+          <Icon name={icons.repeat}/>"Pattern"
+        </a>
       </nav>
       <AccountMenu name={@name}/>
     </header>

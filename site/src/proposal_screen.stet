@@ -51,7 +51,10 @@ view ProposalScreen(
 }
 
 fn editor_address(family_id: Str, review: Review) -> Href {
-  "/calendars/{family_id}/swap?based_on={review.id}"
+  match review.proposal.terms {
+    :swap(_) => "/calendars/{family_id}/swap?based_on={review.id}"
+    :pattern(_) => "/calendars/{family_id}/pattern/new?based_on={review.id}"
+  }
 }
 
 view Request(ours: Calendar, review: Review) {

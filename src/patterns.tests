@@ -1,0 +1,65 @@
+// The parents agree on a pattern, and later change it, on the page.
+import test_tabs { css }
+import server/scenarios
+import ../share/schedule { pattern, swap, two_two_three }
+import ./answering { open_proposal }
+import ./calendar { shown_nights }
+import ./main { play }
+import ./scenes { household, household_with_pattern }
+
+with scenarios, test_tabs
+
+test "one parent adapts a common pattern, and the other accepts it" {
+  play(() => {
+    them = household()
+    tab = them.ann.open_tab("/calendars/{them.id}/pattern")
+    tab.click("Propose a pattern")
+    tab.click("Alternate weekends")
+    tab.click("Switch homes")
+    tab.click("Wed, Mar 10: with Bo")
+    expect tab.texts(css(".figure")) == ["8 nights", "2 nights", "18", "66", "24"]
+    tab.click("Send to Bo")
+    expect them.first_week() == "......."
+
+    answering = open_proposal(them, them.bo, 0)
+    expect shown_nights(answering) == "BBBBAAB" + "BBABBBB"
+    answering.click("Accept the pattern")
+    caregiver = them.cy.open_tab("/calendars/{them.id}/pattern")
+    expect caregiver.texts(css(".totals dd"))
+      == ["3 nights", "11 nights", "4", "8 nights", "2 nights"]
+    expect them.first_week() == "BBBBAAB" and not caregiver.is_visible("Propose a pattern")
+  })
+}
+
+test "a change starts from the present pattern, and its mistakes are explained" {
+  play(() => {
+    them = household_with_pattern()
+    them.agree(swap(to_first: [22]))
+    tab = them.bo.open_tab("/calendars/{them.id}/pattern/new")
+    expect shown_nights(tab) == "BBAABBB" + "AABBAAA" and tab.count(css(".moved")) == 0
+    tab.click("Alternate weeks")
+    tab.click("Remove a week")
+    expect tab.is_disabled("Send to Ann")
+    tab.click("Alternate weeks")
+    tab.type("First night", "2027-02-28")
+    tab.click("Send to Ann")
+    expect tab.has_text(css("form"), "February 28, 2027 has already passed.")
+    tab.type("First night", "2027-03-15")
+    tab.click("Send to Ann")
+
+    open_proposal(them, them.ann, 2).click("Accept the pattern")
+    tab.click("Pattern")
+    expect tab.texts(css("h2")) == ["In force since Mon, Mar 1", "Starts on Mon, Mar 15"]
+    tab.click("Month")
+    expect shown_nights(tab) == "AABBAAA BBAABBB AAAAAAA ABBBBBB AAA".replace(" ", "")
+  })
+}
+
+test "an old pattern is dated by the cycle that's under way" {
+  play(() => {
+    them = household()
+    them.agree(pattern(-18, two_two_three))
+    expect them.cy.open_tab("/calendars/{them.id}/pattern").is_visible("Mon, Mar 1: with Bo")
+    expect them.first_week() == "BBAABBB"
+  })
+}
