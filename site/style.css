@@ -96,6 +96,14 @@ button.night:enabled[aria-pressed=true] { box-shadow: inset 0 0 0 2px var(--ink)
 .swatches span { height: 0.55rem; border-radius: 2px; background: var(--solid) }
 .pattern-controls { align-items: end }
 
+/* Open proposals */
+.waiting { display: grid; grid-template-columns: repeat(auto-fit, minmax(min(100%, 26rem), 1fr)); gap: 0.5rem; padding: 0; list-style: none }
+.waiting li { position: relative; display: flex; align-items: center; gap: 1rem; margin: 0; padding: 0.7rem 1rem; border: 1px solid var(--border); border-radius: 0.8rem; background: var(--card) }
+.waiting li:hover, .waiting .to-answer { border-color: var(--primary) }
+.waiting div { display: grid; flex: 1 }
+.waiting a { color: inherit; font-weight: 600; text-decoration: none }
+.waiting a::after { content: ""; position: absolute; inset: 0 }
+
 /* Signing in */
 .sign-in { width: 100%; max-width: 24rem; margin-inline: auto }
 .signed-out { visibility: hidden }
@@ -121,5 +129,5 @@ fieldset[name=code] { display: contents }
 
 @media print {
   main { print-color-adjust: exact }
-  .tonight, .night-panel, .period-picker button { display: none }
+  .tonight, .waiting, .night-panel, .period-picker button { display: none }
 }

@@ -34,7 +34,7 @@ fn set_up_family(name: Str) -> Customer {
     people: [ann, bo, copy cy],
     refused: [
       (signed_out, "/_calls/account/my_name"),
-      (cy, "/_calls/proposals/* except /_calls/proposals/list"),
+      (cy, "/_calls/proposals/* except /_calls/proposals/waiting"),
     ],
     leavers: [(leaver, removal)],
   }

@@ -5,6 +5,7 @@ import ../share/schedule { swap }
 import ./calendar
 import ./main { play }
 import ./scenes { Household, household_with_pattern }
+import ./proposals
 
 with scenarios, test_tabs
 
@@ -96,5 +97,32 @@ test "a swap is agreed once, whatever the network does" {
     wait(45s)
     expect tab.is_visible("Agreed") and not tab.has_text(css("body"), "already been agreed")
     expect them.cy.send(Server.calendar.get(them.id)).agreements.size == 2
+  })
+}
+
+test "the parents see what's waiting on the calendar, and a caregiver doesn't" {
+  play(() => {
+    them = household_with_pattern()
+    _ = them.ann_proposes(swap(to_first: [3, 4, 8]))
+    tabs = [them.ann, them.bo, them.cy].map(it => it.open_tab("/calendars/{them.id}"))
+    expect tabs.map(it => it.texts(css(".proposed .date")).join(" ")) == ["3 4 8", "3 4 8", ""]
+    expect tabs.map(it => it.texts(css(".badge")).join(" ")) == ["Waiting", "1 Yours to answer", ""]
+    tabs[1].click("Mar 3 – Mar 4 and Mar 8 to Ann")
+    tabs[1].click("Accept the swap")
+    expect becomes_true(15s, () => tabs[0].count(css(".proposed")) == 0)
+  })
+}
+
+test "the history lists how each proposal ended, newest first" {
+  play(() => {
+    them = household_with_pattern()
+    _ = them.bo.send(Server.proposals.propose(them.id, swap(to_second: [5, 6]), none, ""))
+    them.agree(swap(to_second: [6]))
+    _ = them.ann_proposes(swap(to_first: [3]))
+    tab = them.ann.open_tab("/calendars/{them.id}/proposals")
+    expect tab.texts(css(".waiting a")) == ["Mar 3 to Ann"]
+    expect tab.texts(css("td a"))
+      == ["Swap 1: Mar 6 to Bo", "Mar 5 – Mar 6 to Bo", "A 2-week pattern from Mar 1"]
+    expect tab.texts(css("td .badge")) == ["Agreed", "Lapsed", "Agreed"]
   })
 }

@@ -16,12 +16,16 @@ pub data Listed { key id: Int, proposal: Proposal }
 pub data Review { id: Int, proposal: Proposal, impact: Impact }
 
 export query list(user: User, db: State, now: Now, family_id: Text) -> List<Listed> {
-  var listed = List<Listed>()
-  for id, made in access.visible_proposals(db, user.id, family_id, now) {
-    listed.push(Listed { id, proposal: made })
-  }
+  with_ids(access.parent(db, user.id, family_id).plan(db, now).proposals)
+}
 
-  listed
+export query waiting(user: User, db: State, now: Now, family_id: Text) -> List<Listed> {
+  with_ids(access.visible_proposals(db, user.id, family_id, now))
+    .filter(it => it.proposal.is_open())
+}
+
+fn with_ids(all_made: [Proposal]) -> List<Listed> {
+  List.filled_by(all_made.size, id => Listed { id, proposal: all_made[id] })
 }
 
 export query review(user: User, db: State, now: Now, family_id: Text, id: Int) -> Review {

@@ -3,6 +3,7 @@ import calls { CallError }
 import site
 import ./layout { Layout }
 import ./account_screen
+import ./history_screen
 import ./lobby_screens
 import ./month_screen
 import ./pattern_editor

@@ -4,11 +4,15 @@ import locale
 import router
 import ../../src/account
 import ../../src/calendar
+import ../../src/proposals
 import ./layout { AccountMenu, Layout }
+import ./status
 
 pub view CalendarLayout(family_id: Text, children: view()) at "/calendars/{family_id}" in Layout {
   live name = await Server.account.my_name()
   live ours = await Server.calendar.get(family_id)
+  live waiting = await Server.proposals.waiting(family_id)
+  live to_answer = @waiting.count(it => status.is_mine_to_answer(it.proposal, @ours))
   live section = router.segments().get(2) else ""
 
   task live { await Server.follow_changes() }
@@ -31,6 +35,15 @@ pub view CalendarLayout(family_id: Text, children: view()) at "/calendars/{famil
         <a href="/calendars/{family_id}" aria-current={if @section == "" { "page" }}>
           <Icon name={icons.calendar_days}/>"Month"
         </a>
+        if @ours.my_home is not none {
+          <a
+            href="/calendars/{family_id}/proposals"
+            aria-current={if @section is "proposals" | "swap" { "page" }}
+          >
+            <Icon name={icons.arrow_left_right}/>"Proposals"
+            if @to_answer > 0 { <span class="badge primary">"{@to_answer}"</span> }
+          </a>
+        }
         <a href="/calendars/{family_id}/pattern" aria-current={if @section == "pattern" { "page" }}>
           <Icon name={icons.repeat}/>"Pattern"
         </a>

@@ -6,10 +6,12 @@ import ../../share/dates { shifted }
 import ../../share/figures
 import ../../share/schedule
 import ../../src/calendar { Calendar }
+import ../../src/proposals { Listed }
 import ./calendar_layout { CalendarLayout }
 import ./month_grid { MonthGrid, MonthPicker, NightButton }
 import ./night_panel { NightPanel }
 import ./totals { Totals }
+import ./waiting { WaitingList }
 import ./wording
 
 view MonthScreen(
@@ -17,14 +19,17 @@ view MonthScreen(
   edit month: YearMonth? = none,
 ) at "/calendars/{family_id}" in CalendarLayout {
   live ours = await Server.calendar.get(family_id)
+  live open = await Server.proposals.waiting(family_id)
 
   <title>{@ours.names.children}</title>
   if @ours.agreements.is_empty() {
     <p class="empty">"The nights will show here once both parents have agreed on a pattern."</p>
   } else {
     <Tonight ours={@ours}/>
+    <WaitingList ours={@ours} waiting={@open}/>
     <Month
       ours={@ours}
+      open={@open}
       month={month_grid.month_to_show(@month, @ours.today)}
       on.change={@month = value}
     />
@@ -56,7 +61,11 @@ view Tonight(ours: Calendar) {
   </header>
 }
 
-view Month(ours: Calendar, month: YearMonth, on.change: YearMonth?) {
+fn swaps_of(open: [Listed], night: Date) -> List<Listed> {
+  open.filter(it => it.proposal.terms is :swap(moves) and moves.any(move => move.night == night))
+}
+
+view Month(ours: Calendar, open: [Listed], month: YearMonth, on.change: YearMonth?) {
   var clicked: Date? = none
 
   // The panel is always about a night of the month that's shown.
@@ -75,14 +84,21 @@ view Month(ours: Calendar, month: YearMonth, on.change: YearMonth?) {
             agreements={ours.agreements}
             names={ours.names}
             today={ours.today}
+            is_proposed={not swaps_of(open, date).is_empty()}
             aria-pressed={date == @chosen}
             on.click={@clicked = date}
           />
         }
       </MonthGrid>
+      <p class="muted fine-print">
+        "Each date shows where the children go to bed that evening."
+        if open.any(it => it.proposal.terms is :swap(_)) {
+          " A striped night is in a swap that isn't agreed yet."
+        }
+      </p>
     </div>
     <aside class="stack">
-      <NightPanel ours={ours} date={@chosen}/>
+      <NightPanel ours={ours} date={@chosen} open_swaps={swaps_of(open, @chosen)}/>
       <div class="card stack">
         <h3>"In {locale.month_name(month.month)}"</h3>
         <Totals ours={ours} from={month.first_day()} to={month.last_day()}/>

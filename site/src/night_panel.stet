@@ -2,13 +2,19 @@
 import time { Date }
 import ../../share/schedule { Night }
 import ../../src/calendar { Calendar }
+import ../../src/proposals { Listed }
 import ./wording
 
-pub view NightPanel(ours: Calendar, date: Date) {
+pub view NightPanel(ours: Calendar, date: Date, open_swaps: [Listed]) {
   <div class="card stack night-panel" aria-live="polite">
     <h3>"The night of {wording.day(date, ours.today)}"</h3>
     if schedule.night_on(ours.agreements, date) is some(night) {
       <Source ours={ours} date={date} night={night}/>
+      for listed in open_swaps {
+        <a href="/calendars/{ours.id}/proposals/{listed.id}">
+          "{ours.names.parent(listed.proposal.author)} has proposed moving it"
+        </a>
+      }
       if ours.my_home is not none and ours.today <= date {
         <a class="button" href="/calendars/{ours.id}/swap?night={date}">"Swap this night"</a>
       }

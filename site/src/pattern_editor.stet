@@ -32,19 +32,15 @@ view NewPatternScreen(
   live basis = @history.first_where(it => it.id == based_on)
 
   <title>"Propose a pattern"</title>
-  if @ours.my_home is none {
-    <p class="empty">"Only the two parents can propose a pattern."</p>
-  } else {
-    <hgroup>
-      <h1>"Propose a pattern"</h1>
-      <p>
-        "Start from a common one, and press any night to move it."
-        if not @ours.agreements.is_empty() { " Swaps that you've already agreed will still stand." }
-      </p>
-    </hgroup>
-    <BasisNotice ours={@ours} basis={@basis}/>
-    <PatternEditor ours={@ours} basis={@basis} suggested={suggestion(@ours, @basis)}/>
-  }
+  <hgroup>
+    <h1>"Propose a pattern"</h1>
+    <p>
+      "Start from a common one, and press any night to move it."
+      if not @ours.agreements.is_empty() { " Swaps that you've already agreed will still stand." }
+    </p>
+  </hgroup>
+  <BasisNotice ours={@ours} basis={@basis}/>
+  <PatternEditor ours={@ours} basis={@basis} suggested={suggestion(@ours, @basis)}/>
 }
 
 // A change begins as the present pattern, carried on from next Monday.

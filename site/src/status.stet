@@ -48,7 +48,7 @@ pub fn sentence(made: Proposal, ours: Calendar) -> Text {
   }
 }
 
-fn agreement_name(ours: Calendar, position: Int) -> Text {
+pub fn agreement_name(ours: Calendar, position: Int) -> Text {
   match ours.agreements.get(position)?.terms {
     some(:swap(_)) => schedule.source_name(ours.agreements, position)
     some(:pattern(_)) => "a new pattern"

@@ -24,9 +24,7 @@ view SwapScreen(
   live basis = @history.first_where(it => it.id == based_on)
 
   <title>"Propose a swap"</title>
-  if @ours.my_home is none {
-    <p class="empty">"Only the two parents can propose a swap."</p>
-  } else if @ours.agreements.is_empty() {
+  if @ours.agreements.is_empty() {
     <p class="empty">"Agree on a pattern first, and then you can swap its nights."</p>
   } else {
     <hgroup>
