@@ -33,7 +33,7 @@ fn received_by(db: State, user_id: Str) -> List<ReceivedInvitation> {
   })
 }
 
-export mutation send(edit db: State, edit tx: Tx, family_id: Text, to: Email, role: Role) {
+export mutation send(edit db: State, edit tx: Tx, family_id: Text, role: Role, to: Email) {
   parent = access.parent(db, tx.user_id, family_id)
   address = "{to}".lower_ascii()
   if has_joined(db, parent, address) {

@@ -29,7 +29,7 @@ pub fn add_member(parent: TestClient, id: Str, name: Str, role: Role) -> TestCli
 }
 
 pub fn invite(parent: TestClient, id: Str, name: Str, role: Role) {
-  parent.send(Server.invitations.send(id, Email.read("{name}@example.com") else never, role))
+  parent.send(Server.invitations.send(id, role, Email.read("{name}@example.com") else never))
 }
 
 pub fn own_id(member: TestClient, id: Str) -> Text {

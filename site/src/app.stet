@@ -8,6 +8,7 @@ import ./lobby_screens
 import ./month_screen
 import ./pattern_editor
 import ./pattern_screen
+import ./people_screen
 import ./proposal_screen
 import ./reset_screens
 import ./sign_in { SignInForm }

@@ -47,6 +47,9 @@ pub view CalendarLayout(family_id: Text, children: view()) at "/calendars/{famil
         <a href="/calendars/{family_id}/pattern" aria-current={if @section == "pattern" { "page" }}>
           <Icon name={icons.repeat}/>"Pattern"
         </a>
+        <a href="/calendars/{family_id}/people" aria-current={if @section == "people" { "page" }}>
+          <Icon name={icons.users}/>"People"
+        </a>
       </nav>
       <AccountMenu name={@name}/>
     </header>

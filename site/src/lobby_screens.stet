@@ -6,27 +6,37 @@ import widgets/combobox
 import ../../share/homes { ChildrenNames, Names, ParentName }
 import ../../src/families { ListedFamily }
 import ../../src/family { Details }
+import ../../src/invitations { ReceivedInvitation }
+import ./inviting { InvitationCard }
 import ./layout { Field, Lobby }
 
 view FirstScreen() at "/" in Lobby {
   live mine = await Server.families.mine()
+  live received = await Server.invitations.received()
 
-  <Calendars mine={@mine}/>
+  // Most people have one calendar, and nothing else to do here.
+  task open_the_only_one {
+    if @received.is_empty() and @mine is [only] { router.replace("/calendars/{only.id}") }
+  }
+
+  <Calendars mine={@mine} received={@received}/>
 }
 
 view CalendarsScreen() at "/calendars" in Lobby {
   live mine = await Server.families.mine()
+  live received = await Server.invitations.received()
 
-  <Calendars mine={@mine}/>
+  <Calendars mine={@mine} received={@received}/>
 }
 
-view Calendars(mine: [ListedFamily]) {
+view Calendars(mine: [ListedFamily], received: [ReceivedInvitation]) {
   <title>"Your calendars"</title>
   <header>
     <h1>"Your calendars"</h1>
     <a class="button" href="/start"><Icon name={icons.plus}/>"Start a calendar"</a>
   </header>
-  if mine.is_empty() {
+  for invitation in received { <InvitationCard invitation={invitation}/> }
+  if mine.is_empty() and received.is_empty() {
     <p class="empty">
       "You have no calendar yet. Start one and invite the other parent, or ask a parent to invite you at the address that you signed in with."
     </p>

@@ -8,6 +8,7 @@ import ../../share/schedule
 import ../../src/calendar { Calendar }
 import ../../src/proposals { Listed }
 import ./calendar_layout { CalendarLayout }
+import ./first_steps { FirstSteps }
 import ./month_grid { MonthGrid, MonthPicker, NightButton }
 import ./night_panel { NightPanel }
 import ./totals { Totals }
@@ -22,7 +23,9 @@ view MonthScreen(
   live open = await Server.proposals.waiting(family_id)
 
   <title>{@ours.names.children}</title>
-  if @ours.agreements.is_empty() {
+  if @ours.agreements.is_empty() and @ours.my_home is not none {
+    <FirstSteps ours={@ours} open={@open}/>
+  } else if @ours.agreements.is_empty() {
     <p class="empty">"The nights will show here once both parents have agreed on a pattern."</p>
   } else {
     <Tonight ours={@ours}/>
