@@ -23,7 +23,7 @@ The brief is silent on these. Each says what the app does today.
 8. Nobody rewrites what was proposed, answered or agreed.
 
 ### People
-9. A calendar's two parents are different people, and neither can be removed or replaced.
+9. A calendar's two parents are different people, and neither can be removed, replaced or renamed by the other.
 10. Nobody joins a calendar without a parent's invitation to their email address.
 11. Each person sees and does only what this table says.
 
@@ -32,7 +32,7 @@ The brief is silent on these. Each says what the app does today.
 | See the nights, the pattern, the agreed swaps and who has access | yes | yes | no |
 | See proposals that aren't agreed, notes, replies, invitations and email addresses | yes | no | no |
 | Propose, withdraw their own, and answer the other parent's | yes | no | no |
-| Invite people, remove caregivers, and change the names or the time zone | yes | no | no |
+| Invite people, remove caregivers, and change the children's names, their own or the time zone | yes | no | no |
 | Leave | no | yes | |
 | Delete the calendar | until the other parent joins | no | no |
 

@@ -1,5 +1,5 @@
-// Starting a calendar, and finding your own.
-import calls
+// Starting, finding, renaming and deleting calendars.
+import calls { Edit }
 import codec
 import text_search
 import tzdata
@@ -28,6 +28,40 @@ export mutation start(edit db: State, edit tx: Tx, details: Details) -> Text {
   id = codec.hex(Random.bytes(12))
   db.families.insert(id, Family { details, first_parent: tx.user_id })
   id
+}
+
+// The zone is none if its field was cleared.
+pub data Settings { names: Names, zone: Text? }
+
+export mutation update(
+  edit db: State,
+  edit tx: Tx,
+  family_id: Text,
+  change: Edit<Settings>,
+) -> Settings {
+  parent = access.parent(db, tx.user_id, family_id)
+  saved = parent.family.details
+  typed = change.over(Settings { names: saved.names, zone: saved.zone })
+  details = Details { names: typed.names, zone: typed.zone else "" }
+  check_details(details)
+
+  // Exchanging the two names would seem to move every night, with nobody's agreement.
+  other = parent.home.other()
+  if parent.family.second_parent is not none
+      and typed.names.parent(other) != saved.names.parent(other) {
+    fail calls.forbidden("Only the other parent can change their own name.")
+  }
+
+  db.families.put(family_id, Family { ..parent.family, details })
+  typed
+}
+
+export mutation delete(edit db: State, edit tx: Tx, family_id: Text) {
+  if access.parent(db, tx.user_id, family_id).family.second_parent is not none {
+    fail calls.forbidden("The other parent has joined, so this calendar is theirs too.")
+  }
+
+  db.remove_family(family_id)
 }
 
 fn check_details(details: Details) {

@@ -1,7 +1,10 @@
 import test_tabs { css, open_tab }
 import server/scenarios
+import ../share/schedule { pattern, two_two_three }
 import ./account { join_by_form, joined }
 import ./main { play }
+import ./proposals
+import ./scenes { household, household_with_pattern, invite }
 
 pub fn details_for(children: Str, zone: Str = "UTC") -> Details {
   Details { names: Names { children, first: "Ann", second: "Bo" }, zone }
@@ -28,5 +31,49 @@ test "a calendar needs a real time zone" with scenarios {
   play(() => {
     expect joined("ann").send(Server.families.start(details_for("Mia", zone: "Narnia"))) fails e
       and e.message == "Choose a time zone from the list."
+  })
+}
+
+test "a parent changes their own name, and the time zone" with scenarios, test_tabs {
+  play(() => {
+    them = household_with_pattern()
+    tab = them.bo.open_tab("/calendars/{them.id}/people")
+    tab.type("Your name on the calendar", "Dad")
+    tab.type("The children's time zone", "new york")
+    tab.click("America/New York")
+    tab.click("Save")
+    tab.click("Month")
+    expect tab.is_visible("Next handover: Wed, Mar 3, to Dad for 2 nights")
+    expect them.ann.open_tab("/calendars/{them.id}/people").value("The children's time zone")
+      == "America/New York"
+  })
+}
+
+test "a shared calendar can't be deleted, or have its parents' names exchanged" with scenarios {
+  play(() => {
+    them = household()
+    was = Settings { names: details_for("Mia and Leo").names, zone: "UTC" }
+    exchanged = Settings { ..was, names: Names { ..was.names, first: "Bo", second: "Ann" } }
+    for member in [them.ann, them.bo, them.cy] {
+      expect member.send(Server.families.update(them.id, Edit.of(was, exchanged))) fails e
+        and e.kind is :forbidden
+      expect member.send(Server.families.delete(them.id)) fails e and e.kind is :forbidden
+    }
+  })
+}
+
+test "a calendar that was started by mistake is deleted, with its invitations"
+    with scenarios, test_tabs {
+  play(() => {
+    (ann, bo) = (joined("ann"), joined("bo"))
+    id = ann.send(Server.families.start(details_for("Mia")))
+    invite(ann, id, "bo", :parent)
+    _ = ann.send(Server.proposals.propose(id, pattern(1, two_two_three), none, ""))
+    tab = ann.open_tab("/calendars/{id}/people")
+    tab.click("Delete this calendar")
+    tab.click("Delete it")
+    for lobby in [tab, bo.open_tab("/")] {
+      expect lobby.has_text(css("main"), "You have no calendar yet.")
+    }
   })
 }

@@ -4,6 +4,7 @@ import server/members
 import server/private_rows { Private, Reader }
 import server/saved_state
 import server/store
+import ../share/homes { Home }
 import ../share/schedule { Agreement }
 import ./family { Family, Invitation }
 import ./plan { Plan }
@@ -63,6 +64,13 @@ pub fn State.save_plan(edit self, family_id: Str, changed: Plan) {
   save_rows(edit @agreements, family_id, changed.agreements)
 }
 
+pub fn State.remove_family(edit self, family_id: Str) {
+  @families.remove(family_id)
+  _ = @invitations.remove_range(:under(family_id))
+  _ = @proposals.remove_range(:under(family_id))
+  _ = @agreements.remove_range(:under(family_id))
+}
+
 fn read_rows<T: store.Row + Owned + Copy>(
   rows: store.Table<(Text, Int), Private<T>>,
   reader: Reader,
@@ -108,6 +116,15 @@ pub State is saved_state.Stored {
 
     kept_parents = tx.keeps_rule("a parent joins by themselves, and stays for good", parents_stay)
     proved require kept_parents
+
+    own_labels = families.all_changes(before.families, (_, was, now) => {
+      (some(earlier), some(later)) = (was, now) else return true
+      may_rename(earlier, later, :first, tx.user_id)
+        and may_rename(earlier, later, :second, tx.user_id)
+    })
+
+    kept_labels = tx.keeps_rule("nobody renames a parent who has joined", own_labels)
+    proved require kept_labels
 
     parents_invite = invitations.all_changes(before.invitations, (key, _, now) => {
       now is none or before.families.get(key.0)?.home_of(tx.user_id) is not none
@@ -166,6 +183,11 @@ fn guard_plan(edit tx: saved_state.Tx, owner: Family?, take before: Plan, take a
 
 fn State.invited_role(self, family_id: Str, user_id: Str) -> family.Role? {
   @invitations.get((family_id, try @people.get(user_id)?.email))?.role
+}
+
+fn may_rename(before: Family, after: Family, home: Home, user_id: Str) -> Bool {
+  owner = before.parent_at(home) else return true
+  owner == user_id or before.details.names.parent(home) == after.details.names.parent(home)
 }
 
 fn keeps_parents(before: Family?, after: Family?, user_id: Str) -> Bool {

@@ -148,3 +148,12 @@ test "a plan belongs to a family" {
   stray = sample_plan()
   expect broken_rule("ann", db => db.save_plan("nobody", stray)) == "a plan belongs to a family"
 }
+
+test "nobody renames a parent who has joined" {
+  rule = "nobody renames a parent who has joined"
+  expect broken_rule("ann", db => edit_family(edit db, "both", rename_bo)) == rule
+  expect broken_rule("bo", db => edit_family(edit db, "both", rename_bo)) == ""
+  expect broken_rule("ann", db => edit_family(edit db, "alone", rename_bo)) == ""
+}
+
+fn rename_bo(edit saved: Family) { saved.details.names.second = "Dad" }

@@ -6,6 +6,7 @@ import ../../src/calendar { Calendar }
 import ../../src/people { Member }
 import ./calendar_layout { CalendarLayout }
 import ./inviting { InvitedList, InviteForm, InviteOtherParent }
+import ./settings_form { DeleteButton, SettingsForm }
 
 view PeopleScreen(family_id: Text) at "/calendars/{family_id}/people" in CalendarLayout {
   live ours = await Server.calendar.get(family_id)
@@ -44,6 +45,12 @@ view PeopleScreen(family_id: Text) at "/calendars/{family_id}/people" in Calenda
         }
       </div>
     </div>
+    if @ours.my_home is not none {
+      <aside class="stack">
+        <SettingsForm ours={@ours}/>
+        if not @ours.has_both_parents { <DeleteButton family_id={family_id}/> }
+      </aside>
+    }
   </div>
 }
 
