@@ -104,6 +104,15 @@ button.night:enabled[aria-pressed=true] { box-shadow: inset 0 0 0 2px var(--ink)
 .waiting a { color: inherit; font-weight: 600; text-decoration: none }
 .waiting a::after { content: ""; position: absolute; inset: 0 }
 
+/* A year */
+.year { display: grid; grid-template-columns: repeat(auto-fill, minmax(10rem, 1fr)); gap: 1.25rem; align-items: start }
+.small-month { display: grid; grid-template-columns: repeat(7, 1fr); gap: 2px; color: inherit; text-decoration: none; break-inside: avoid }
+.small-month strong { grid-column: 1 / -1 }
+.small-month:hover strong { text-decoration: underline }
+.small-month span { display: grid; place-items: center; aspect-ratio: 1; border-radius: 4px; background: var(--tint); color: var(--ink, var(--muted-foreground)); font-size: 0.68rem }
+.small-month .swapped { background: var(--solid); color: var(--on-solid); font-weight: 700 }
+.small-month .today { outline: 2px solid var(--foreground) }
+
 /* Signing in */
 .sign-in { width: 100%; max-width: 24rem; margin-inline: auto }
 .signed-out { visibility: hidden }

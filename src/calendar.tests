@@ -63,3 +63,21 @@ test "a calendar that hasn't begun says when it will, and a stranger sees none o
     expect stranger.is_visible("That calendar doesn't exist, or isn't shared with you.")
   })
 }
+
+// March to December has 306 nights. That's 21 even fortnights, and then AABBAAA BBAAB.
+test "the year counts the nights since the calendar began, swaps included" {
+  play(() => {
+    them = household_with_pattern()
+    them.agree(swap(to_first: [8, 9]))
+    tab = them.cy.open_tab("/calendars/{them.id}/year")
+    expect tab.texts(css(".totals dd")) == [
+      "156 nights", "150 nights", "129", "3 nights", "Mar 12 – Mar 14", "7 nights",
+      "Mar 5 – Mar 11",
+    ]
+    expect tab.count(css(".year .home-first")) == 156
+    expect tab.texts(css(".year .swapped")) == ["8", "9"]
+    tab.click("Next year")
+    tab.click("February")
+    expect tab.is_visible("February 2028") and shown_nights(tab).size == 29
+  })
+}

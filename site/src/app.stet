@@ -13,6 +13,7 @@ import ./proposal_screen
 import ./reset_screens
 import ./sign_in { SignInForm }
 import ./swap_editor
+import ./year_screen
 
 const config = site.Config {}
 

@@ -35,6 +35,9 @@ pub view CalendarLayout(family_id: Text, children: view()) at "/calendars/{famil
         <a href="/calendars/{family_id}" aria-current={if @section == "" { "page" }}>
           <Icon name={icons.calendar_days}/>"Month"
         </a>
+        <a href="/calendars/{family_id}/year" aria-current={if @section == "year" { "page" }}>
+          <Icon name={icons.layout_grid}/>"Year"
+        </a>
         if @ours.my_home is not none {
           <a
             href="/calendars/{family_id}/proposals"
