@@ -6,6 +6,7 @@ import tzdata
 import server/backend { Tx, User }
 import ../share/homes { Home, Names }
 import ./access
+import ./allowance
 import ./family { Details, Family }
 import ./state { State }
 
@@ -25,6 +26,7 @@ export query mine(user: User, db: State) -> List<ListedFamily> {
 // Returns the new calendar's id.
 export mutation start(edit db: State, edit tx: Tx, details: Details) -> Text {
   check_details(details)
+  allowance.spend_one(edit db, tx)
   id = codec.hex(Random.bytes(12))
   db.families.insert(id, Family { details, first_parent: tx.user_id })
   id

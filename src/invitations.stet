@@ -5,7 +5,9 @@ import email { Email }
 import server/backend { Tx, User }
 import ../share/homes { Names }
 import ./access
+import ./allowance
 import ./family { Invitation, Role }
+import ./notices
 import ./state { State }
 
 pub data ReceivedInvitation {
@@ -41,7 +43,9 @@ export mutation send(edit db: State, edit tx: Tx, family_id: Text, role: Role, t
   }
 
   if role is :parent { check_room_for_a_parent(db, parent) }
+  allowance.spend_one(edit db, tx)
   db.invitations.put((family_id, address), Invitation { role, sender_id: tx.user_id })
+  notices.tell_invited(db, edit tx, family_id, address)
 }
 
 fn has_joined(db: State, parent: access.Parent, address: Str) -> Bool {

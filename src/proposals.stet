@@ -5,6 +5,8 @@ import server/backend { Now, Tx, User }
 import ../share/impact { Impact }
 import ../share/schedule { Terms }
 import ./access { Parent }
+import ./allowance
+import ./notices
 import ./plan { Plan, Refusal }
 import ./proposal { Note, Proposal }
 import ./refusals
@@ -51,10 +53,14 @@ export mutation propose(
   note: Note,
 ) -> Int {
   parent = access.parent(db, tx.user_id, family_id)
-  change_plan(edit db, parent, tx.now, (current, today) => {
-    if replaces is some(id) { current.make_way(id, parent.home, today) }
+  allowance.spend_one(edit db, tx)
+  id = change_plan(edit db, parent, tx.now, (current, today) => {
+    if replaces is some(earlier) { current.make_way(earlier, parent.home, today) }
     current.propose(parent.home, terms, note, today)
   })
+
+  notices.tell_other_parent(db, edit tx, parent, id, :proposed)
+  id
 }
 
 // A proposal's terms never change, but its figures do when something nearby is agreed.
@@ -74,21 +80,22 @@ export mutation accept(
 
   // This comes last so that a lapse gets its own explanation. A refusal here still saves nothing.
   seen.check_unchanged(figures, refusals.figures_changed)
+  notices.tell_other_parent(db, edit tx, parent, id, :accepted)
 }
 
 export mutation decline(edit db: State, edit tx: Tx, family_id: Text, id: Int, reply: Note) {
   parent = access.parent(db, tx.user_id, family_id)
-  change_plan(
-    edit db,
-    parent,
-    tx.now,
-    (current, today) => current.decline(id, parent.home, reply, today),
-  )
+  change_plan(edit db, parent, tx.now, (current, today) => {
+    current.decline(id, parent.home, reply, today)
+  })
+
+  notices.tell_other_parent(db, edit tx, parent, id, :declined)
 }
 
 export mutation withdraw(edit db: State, edit tx: Tx, family_id: Text, id: Int) {
   parent = access.parent(db, tx.user_id, family_id)
   change_plan(edit db, parent, tx.now, (current, today) => current.withdraw(id, parent.home, today))
+  notices.tell_other_parent(db, edit tx, parent, id, :withdrawn)
 }
 
 fn change_plan<T>(

@@ -6,6 +6,7 @@ import ./account_mail
 import ./calendar
 import ./families
 import ./invitations
+import ./notices
 import ./people
 import ./proposals
 import ./reset
@@ -29,6 +30,7 @@ pub fn add(edit router: backend.Router) {
   backend.add_sign_out(edit router, database)
   router.background(() => account_mail.send_codes(database))
   router.background(() => account_mail.send_links(database))
+  router.background(() => notices.send_all())
 }
 
 // Says who sent each request.

@@ -1,5 +1,6 @@
 // What the server saves, and the rules that it follows. Rows are held in memory, and each change is
 // synced to a log on disk before the reply is sent.
+import time
 import server/members
 import server/private_rows { Private, Reader }
 import server/saved_state
@@ -17,6 +18,9 @@ pub type UserName = Text
 // The address is in lower case, and has been confirmed.
 pub data Person { name: UserName, email: Text }
 
+// How many things someone created on the last day that they created any.
+pub data DailyCount { date: time.Date, count: Int }
+
 pub data FamilyIndexes { member: store.Index<Text> }
 
 pub FamilyIndexes is store.Indexes<Text, Family> {
@@ -32,7 +36,8 @@ pub InvitationIndexes is store.Indexes<(Text, Text), Invitation> {
 }
 
 pub type State {
-  pub people: store.Table<Text, Person> = store.Table(),  // by account id
+  pub people: store.Table<Text, Person> = store.Table(),            // by account id
+  pub daily_counts: store.Table<Text, DailyCount> = store.Table(),  // by account id
   pub families: store.Table<Text, Family, store.InMemory, FamilyIndexes> = store.Table(),
 
   // By family and email address.
@@ -105,7 +110,7 @@ pub State is saved_state.Stored {
   // This runs after every change, whichever mutation, job or sign-up made it. If a rule is broken,
   // nothing is saved. It's also proved that no mutation breaks one that has a `proved require`.
   fn rules(before: State, after: State, edit tx: saved_state.Tx) {
-    State { people, families, invitations, agreements, proposals } = after
+    State { people, daily_counts: _, families, invitations, agreements, proposals } = after
 
     only_own_name = people.all_changes(before.people, (id, _, _) => id == tx.user_id)
     tx.guard_rule("nobody sets someone else's name", only_own_name)

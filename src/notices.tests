@@ -1,0 +1,49 @@
+import server/scenarios { Checkpoint, checkpoint, move_clock, wait }
+import ../share/schedule { swap }
+import ./main { play }
+import ./proposals
+import ./scenes { household_with_pattern, invite }
+
+with scenarios
+
+fn mail_to(name: Str, since: Checkpoint) -> List<Text> {
+  wait(20s)
+  since.outgoing_calls("MAIL {name}@example.com").map(call => call.body.words().list().join(" "))
+}
+
+test "each parent hears of the other's step, but not their note, and a caregiver hears nothing" {
+  play(() => {
+    them = household_with_pattern()
+    wait(20s)
+    since = checkpoint()
+    id = them.ann_proposes(swap(to_first: [3]), "A private note")
+    them.bo.send(them.accepting(id))
+    link = "https://app.example/calendars/{them.id}/proposals/{id}"
+    expect mail_to("bo", since)
+      == ["ann has sent you a proposal. Nothing changes unless you accept it. {link}"]
+    expect mail_to("ann", since)
+      == ["bo has accepted your proposal, and the calendar has been updated. {link}"]
+
+    them.bo.send(Server.proposals.decline(them.id, them.ann_proposes(swap(to_first: [4])), ""))
+    them.ann.send(Server.proposals.withdraw(them.id, them.ann_proposes(swap(to_first: [4]))))
+    invite(them.bo, them.id, "di", :caregiver)
+    expect mail_to("ann", since).count(it => it.starts_with("bo has declined")) == 1
+    expect mail_to("bo", since).count(it => it.starts_with("ann has withdrawn")) == 1
+    expect mail_to("di", since)[0].starts_with("bo (bo@example.com) has invited you")
+    expect mail_to("cy", since).is_empty()
+  })
+}
+
+test "a parent who floods the other is stopped until tomorrow, but can still answer" {
+  play(() => {
+    // Ann has already made a calendar, two invitations and a proposal.
+    them = household_with_pattern()
+    for _ in 0..36 { _ = them.ann_proposes(swap(to_first: [3])) }
+    expect them.ann_proposes(swap(to_first: [3])) fails e and e.message.contains("tomorrow")
+    expect invite(them.ann, them.id, "di", :caregiver) fails e and e.message.contains("tomorrow")
+    bos = them.bo.send(Server.proposals.propose(them.id, swap(to_first: [4]), none, ""))
+    them.ann.send(them.accepting(bos))
+    move_clock(15h)
+    _ = them.ann_proposes(swap(to_first: [3]))
+  })
+}
