@@ -114,6 +114,9 @@ button.night:enabled[aria-pressed=true] { box-shadow: inset 0 0 0 2px var(--ink)
 .small-month .today { outline: 2px solid var(--foreground) }
 
 /* Signing in */
+.welcome { display: flex; flex-wrap: wrap; align-items: center; align-content: center; gap: 2rem 5rem; max-width: 66rem; min-height: 100dvh; margin-inline: auto; padding: 1.5rem }
+.pitch { flex: 1 1 22rem }
+.pitch h1 { font-size: clamp(1.7rem, 4vw, 2.7rem); line-height: 1.1 }
 .sign-in { width: 100%; max-width: 24rem; margin-inline: auto }
 .signed-out { visibility: hidden }
 .sign-in-again { width: 26rem; border: 0; background: none; box-shadow: none }
