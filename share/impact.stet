@@ -3,6 +3,7 @@
 import time { Date }
 import ./dates { shifted }
 import ./figures { Figures, Stay }
+import ./homes { Home }
 import ./schedule { Agreement, Terms }
 
 const nights_around_a_swap = 14
@@ -14,6 +15,10 @@ const nights_of_a_pattern = 84
 // listed by itself, since a holiday nearby would hide it in the figures.
 pub data LongStay { stay: Stay, usual: Int }
 
+// A new pattern keeps the children at `home` for longer than the old one, in every cycle. A swap
+// that's already agreed would hide that too.
+pub data LongerRoutine { home: Home, before: Int, after: Int }
+
 // `before` is none for a calendar's first pattern.
 pub data Impact {
   from: Date,
@@ -21,6 +26,7 @@ pub data Impact {
   before: Figures?,
   after: Figures,
   long_stays: List<LongStay>,
+  longer_routines: List<LongerRoutine>,
 }
 
 pub fn of(before: [Agreement], terms: Terms) -> Impact {
@@ -33,6 +39,7 @@ pub fn of(before: [Agreement], terms: Terms) -> Impact {
     before: if before.is_empty() { none } else { figures.between(before, from, to) },
     after: figures.between(after, from, to),
     long_stays: long_stays(before, after, from, to),
+    longer_routines: longer_routines(before, terms),
   }
 }
 
@@ -66,4 +73,16 @@ fn long_stays(before: [Agreement], after: [Agreement], from: Date, to: Date) -> 
   }
 
   found
+}
+
+fn longer_routines(agreements: [Agreement], terms: Terms) -> List<LongerRoutine> {
+  :pattern(proposed) = terms else return []
+  present = schedule.pattern_on(agreements, proposed.starts) else return []
+  routines = Home.all.map(home => LongerRoutine {
+    home,
+    before: figures.longest_in_pattern(present, home),
+    after: figures.longest_in_pattern(proposed, home),
+  })
+
+  routines.filter(it => it.after > it.before)
 }

@@ -39,3 +39,9 @@ test "a first pattern has nothing to be compared with" {
   expect found.before is none and found.long_stays.is_empty()
   expect (found.after.first.nights, found.after.second.nights) == (42, 42)
 }
+
+test "a holiday doesn't hide that a new pattern has longer stays" {
+  holiday = swap(to_second: [10, 11, 15, 16])
+  found = of(agreed([pattern(1, two_two_three), holiday]), pattern(8, "AAABBBB"))
+  expect found.longer_routines == [LongerRoutine { home: :second, before: 3, after: 4 }]
+}

@@ -37,6 +37,8 @@ test "a change starts from the present pattern, and its mistakes are explained" 
     them.agree(swap(to_first: [22]))
     tab = them.bo.open_tab("/calendars/{them.id}/pattern/new")
     expect shown_nights(tab) == "BBAABBB" + "AABBAAA" and tab.count(css(".moved")) == 0
+    tab.click("Alternate weekends")
+    expect tab.is_visible("Swaps aside, the longest time away from Bo goes from 3 to 12 nights.")
     tab.click("Alternate weeks")
     tab.click("Remove a week")
     expect tab.is_disabled("Send to Ann")

@@ -33,6 +33,11 @@ pub view ImpactFigures(ours: Calendar, effect: Impact) {
       <Change before={before?.handovers} after={effect.after.handovers}/>
     </div>
   </dl>
+  for routine in effect.longer_routines key routine.home {
+    <p class="alert warning">
+      "Swaps aside, the longest time away from {ours.names.parent(routine.home.other())} goes from {routine.before} to {routine.after} nights."
+    </p>
+  }
   for long in effect.long_stays key long.stay.first.day_number() {
     <p class="alert warning long-stay">
       "{wording.stay_dates(long.stay, ours.today)} makes {long.stay.nights} nights in a row away from {ours.names.parent(long.stay.home.other())}. The pattern's longest is {long.usual}."
