@@ -13,6 +13,11 @@ main { overflow-wrap: anywhere }
 /* The frame */
 .brand { min-width: 0 }
 .brand span { max-width: min(18rem, 60vw); overflow: hidden; text-overflow: ellipsis; white-space: nowrap }
+nav .badge { border-radius: 1rem; background: var(--primary); color: var(--primary-foreground) }
+main > :is(.with-aside, .editor, .columns, form) { margin-top: 1.5rem }
+main > form, p.alert, p.fine-print { max-width: none }
+[role=combobox] { width: 100% }
+.invite > button { align-self: end }
 .with-aside { display: grid; grid-template-columns: minmax(0, 1fr) 20rem; gap: 2rem; align-items: start }
 .tonight { gap: 1rem; justify-content: start }
 .tonight hgroup { flex: 1 1 12rem }
@@ -72,13 +77,15 @@ button.night:enabled[aria-pressed=true] { box-shadow: inset 0 0 0 2px var(--ink)
 .figure { font-size: 1.15rem; font-weight: 600; font-variant-numeric: tabular-nums }
 .away .figure { font-size: 1.9rem; line-height: 1.2 }
 .figure .was { color: var(--muted-foreground); font-weight: 400 }
-.figure small { font-size: 0.85rem; font-weight: 400 }
+.figure small { display: inline; font-size: 0.85rem; font-weight: 400 }
 
 .timeline { overflow-x: auto }
 .timeline p { margin-block: 0.4rem 0.2rem; font-weight: 600 }
 .stays, .axis { display: flex; margin: 0; padding: 0; list-style: none }
 .stays li { flex-basis: 0; min-width: 0; margin: 0 }
-.stay { overflow: hidden; border-radius: 0.45rem; background: var(--solid); box-shadow: inset 0 0 0 1px var(--background); color: var(--on-solid); font-size: 0.8rem; font-weight: 600; line-height: 2.2rem; text-align: center; white-space: nowrap }
+.stay { overflow: hidden; border-radius: 0.45rem; background: var(--solid); box-shadow: inset 0 0 0 1px var(--background); color: var(--on-solid); font-size: 0.75rem; font-weight: 600; line-height: 2.2rem; text-align: center; white-space: nowrap }
+.stay.began-earlier { border-start-start-radius: 0; border-end-start-radius: 0; mask-image: linear-gradient(to right, #0003, #000 0.6rem) }
+.stay.ends-later { border-start-end-radius: 0; border-end-end-radius: 0; mask-image: linear-gradient(to left, #0003, #000 0.6rem) }
 .axis { height: 1.8rem; margin-top: 3px; overflow: hidden }
 .axis > span { position: relative; flex: 1 1 0; border-top: 4px solid transparent }
 .axis .moved { border-color: var(--foreground) }
@@ -101,6 +108,7 @@ button.night:enabled[aria-pressed=true] { box-shadow: inset 0 0 0 2px var(--ink)
 .waiting li { position: relative; display: flex; align-items: center; gap: 1rem; margin: 0; padding: 0.7rem 1rem; border: 1px solid var(--border); border-radius: 0.8rem; background: var(--card) }
 .waiting li:hover, .waiting .to-answer { border-color: var(--primary) }
 .waiting div { display: grid; flex: 1 }
+.waiting small { color: var(--muted-foreground) }
 .waiting a { color: inherit; font-weight: 600; text-decoration: none }
 .waiting a::after { content: ""; position: absolute; inset: 0 }
 
@@ -127,6 +135,7 @@ fieldset[name=code] { display: contents }
 
 @media (width < 60rem) {
   .with-aside, .editor { grid-template-columns: minmax(0, 1fr); gap: 1.25rem }
+  .night .parent { font-size: 0.85rem }
   .review { grid-template: "request" "effect" "answer" / minmax(0, 1fr) }
 }
 
@@ -137,6 +146,7 @@ fieldset[name=code] { display: contents }
   .night .parent { font-size: 0.78rem }
   .night .source { font-size: 0.62rem }
   .night.swapped .source { padding-inline: 0.25em }
+  .waiting li { flex-direction: column; align-items: start; gap: 0.3rem }
 }
 
 @media print {

@@ -23,7 +23,7 @@ test "a parent picks nights in two months, sees their effect, and sends the swap
     expect shown_nights(tab).ends_with("BBBBBBBAAA")
     tab.click("Next month")
     pick(tab, [1])
-    expect tab.is_visible("Mar 31 – Apr 1 to Ann; Mar 24 – Mar 25 to Bo")
+    expect tab.is_visible("Mar 24 – Mar 25 to Bo; Mar 31 – Apr 1 to Ann")
     previewed = tab.texts(css(".figure"))
     expect previewed == ["3 → 7 nights", "3 → 7 nights", "18", "19", "16 → 12"]
 

@@ -67,10 +67,10 @@ view PatternEditor(ours: Calendar, basis: Listed?, suggested: Pattern) {
   var cycle: List<Home> = suggested.cycle
   live terms = terms_of(ours, @starts, @cycle)
   live effect = @terms.map(it => impact.of(ours.agreements, it))
-  live monday = if @starts is some(date) and month_grid.is_near(date.year, ours.today) {
-    date.monday()
+  live dated_from = if @starts is some(date) and month_grid.is_near(date.year, ours.today) {
+    date
   } else {
-    ours.today.monday()
+    ours.today
   }
 
   <div class="editor">
@@ -83,7 +83,7 @@ view PatternEditor(ours: Calendar, basis: Listed?, suggested: Pattern) {
       <PatternGrid
         ours={ours}
         cycle={@cycle}
-        monday={@monday}
+        from={@dated_from}
         is_editable={true}
         on.flip={@cycle[value] = @cycle[value].other()}
       />

@@ -6,18 +6,19 @@ import ../../src/calendar { Calendar }
 import ./month_grid { Weekdays }
 import ./wording
 
-// The nights are dated from `monday`. `on.flip` is given the position of one that's pressed.
+// Each night has the date on which it next falls, counting `from` a day in the cycle's first week.
+// `on.flip` is given the position of one that's pressed.
 pub view PatternGrid(
   ours: Calendar,
   cycle: [Home],
-  monday: Date,
+  from: Date,
   is_editable: Bool = false,
   on.flip: Int,
 ) {
   <div class="nights cycle">
     <Weekdays/>
     for i, home in cycle key i {
-      date = shifted(monday, i)
+      date = shifted(from.monday(), if i + 1 < from.weekday() { i + cycle.size } else { i })
       <button
         type="button"
         class="plain night home-{home.name}"

@@ -34,7 +34,7 @@ view AgreedPattern(ours: Calendar, pattern: Pattern) {
         if pattern.starts <= ours.today { "In force since " } else { "Starts on " }
         {wording.day(pattern.starts, ours.today)}
       </h2>
-      <PatternGrid ours={ours} cycle={pattern.cycle} monday={cycle_start(pattern, ours.today)}/>
+      <PatternGrid ours={ours} cycle={pattern.cycle} from={cycle_start(pattern, ours.today)}/>
     </div>
     <aside class="card stack">
       <h3>"Every {pattern.cycle.size} nights"</h3>

@@ -68,7 +68,7 @@ view Request(ours: Calendar, review: Review) {
       }
       :pattern(pattern) => {
         <h2>{wording.summary(made.terms, ours.names, ours.today)}</h2>
-        <PatternGrid ours={ours} cycle={pattern.cycle} monday={pattern.starts.monday()}/>
+        <PatternGrid ours={ours} cycle={pattern.cycle} from={pattern.starts}/>
       }
     }
     <Remark author={ours.names.parent(made.author)} text={made.note}/>

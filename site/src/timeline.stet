@@ -26,7 +26,10 @@ pub view Timeline(ours: Calendar, before: [Agreement], terms: Terms, from: Date,
       <div class="axis" aria-hidden="true">
         for date in from.through(to) key date.day_number() {
           <span class.moved={home_on(before, date) is some(was) and home_on(@after, date) != was}>
-            if date.weekday() == 1 { <small>{locale.date(date, :month_and_day)}</small> }
+            // A label in the last few days would be cut off.
+            if date.weekday() == 1 and time.days_between(date, to) >= 5 {
+              <small>{locale.date(date, :month_and_day)}</small>
+            }
           </span>
         }
       </div>
@@ -53,6 +56,8 @@ view Stays(ours: Calendar, label: Str, agreements: [Agreement], from: Date, to: 
       words = "{wording.stay_dates(stay, ours.today)}: {wording.nights(stay.nights)} with {ours.names.parent(stay.home)}"
       <li
         class="stay home-{stay.home.name}"
+        class.began-earlier={stay.first < from}
+        class.ends-later={to < stay.last()}
         style.flex-grow="{nights_in_view}"
         aria-label={words}
         data-tip={words}

@@ -33,13 +33,17 @@ pub fn summary(terms: Terms, names: Names, today: Date) -> Text {
   match terms {
     :pattern(pattern) =>
       "A {pattern.cycle.size / 7}-week pattern from {short_date(pattern.starts, today)}"
-    :swap(moves) => Home.all
-      .filter_map(home => {
-        spans = runs_to(home, moves).map(run => stay_dates(run, today))
-        if spans.is_empty() { none } else { some("{locale.list(spans)} to {names.parent(home)}") }
-      })
-      .join("; ")
+    :swap(moves) => {
+      clauses =
+        [moves[0].to, moves[0].to.other()].filter_map(home => clause(home, moves, names, today))
+      clauses.join("; ")
+    }
   }
+}
+
+fn clause(home: Home, moves: [Move], names: Names, today: Date) -> Text? {
+  spans = runs_to(home, moves).map(run => stay_dates(run, today))
+  if spans.is_empty() { none } else { "{locale.list(spans)} to {names.parent(home)}" }
 }
 
 fn runs_to(home: Home, moves: [Move]) -> List<Stay> {
