@@ -1,9 +1,10 @@
+import calls { Edit }
 import server/access_test { Customer }
 import server/scenarios
 import server/two_worlds
 import ../share/schedule { pattern, swap, two_two_three }
 import ./account { joined }
-import ./families { details_for }
+import ./families { Settings, details_for }
 import ./main { play }
 import ./proposals
 import ./scenes { Household, add_member, household_with_pattern, invite, own_id }
@@ -22,6 +23,8 @@ fn set_up_family(name: Str) -> Customer {
   (ann, signed_out) = (joined(name), joined("old-{name}"))
   expect signed_out.post("/_calls/sign_out", "").status() == 204
   id = ann.send(Server.families.start(details_for("{name}'s children")))
+  settings = Settings { names: details_for("{name}'s children").names, zone: "UTC" }
+  _ = ann.send(Server.families.update(id, Edit.of(settings, settings)))
   leaver = add_member(ann, id, "left-{name}", :caregiver)
   removal = ann.new_call(Server.people.remove(id, own_id(leaver, id)))
   cy = add_member(ann, id, "nanny-{name}", :caregiver)

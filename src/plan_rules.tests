@@ -1,0 +1,94 @@
+// Plays random negotiations against a plain model, which keeps each night's home in a list and
+// counts how often it has moved.
+import ../share/schedule { Move, Terms, march, pattern }
+import ./plan { plan_with_pattern }
+
+const last_day = 21
+
+type Day = Int where 1 <= it <= 10
+type Recent = Int where 0 <= it <= 3
+
+type Step =
+  | swap(Home, Day, Day)
+  | pattern(Home, Day, Bool)
+  | accept(Recent)
+  | decline(Recent)
+  | sleep
+
+// The lists are indexed by the day of March.
+data Model { homes: List<Home>, is_swapped: List<Bool>, moves_made: List<Int> }
+
+fn Model.apply(edit self, terms: Terms) {
+  for day in 1..=last_day {
+    home = terms.home_on(march(day)) else continue
+    if terms is :pattern(_) and @is_swapped[day] { continue }
+    if terms is :swap(_) { @is_swapped[day] = true }
+    if @homes[day] != home { @moves_made[day] += 1 }
+    @homes[day] = home
+  }
+}
+
+fn Model.swap_of(self, a: Day, b: Day) -> Terms {
+  days: List<Int> = if a == b { [a] } else { [min(a, b), max(a, b)] }
+  :swap(days.map(day => Move { night: march(day), to: @homes[day].other() }))
+}
+
+fn Model.has_moved_since(self, earlier: Model, moves: [Move]) -> Bool {
+  moves.any(move => @moves_made[move.night.day] != earlier.moves_made[move.night.day])
+}
+
+fn take_step(edit current: Plan, edit model: Model, step: Step, today: Date) {
+  match step {
+    :swap(author, a, b) => _ = current.propose(author, model.swap_of(a, b), "", today)
+    :pattern(author, day, is_even) => {
+      _ = current.propose(
+        author,
+        pattern(day, if is_even { "ABABABA" } else { "BBBBBAA" }),
+        "",
+        today,
+      )
+    }
+    :accept(recent) | :decline(recent) => {
+      id = max(0, current.proposals.size - 1 - recent)
+      answerer = current.proposals[id].author.other()
+      if step is :decline(_) { return current.decline(id, answerer, "", today) }
+      current.accept(id, answerer, "", today)
+      model.apply(current.proposals[id].terms)
+    }
+    :sleep => {}
+  }
+}
+
+test "any negotiation matches the model, and passes the store's rules" (steps: List<Step>) {
+  var current = plan_with_pattern(), day = 1
+  var model = Model {
+    homes: schedule.homes_from_letters("A AABBAAA BBAABBB AABBAAA"),
+    is_swapped: List.filled(last_day + 1, false),
+    moves_made: List.filled(last_day + 1, 0),
+  }
+
+  var model_when_proposed: List<Model> = [model]
+
+  for step in steps {
+    before = copy current
+    if step is :sleep { day += 1 }
+    current.expire(march(day))
+    take_step(edit current, edit model, step, march(day)) catch _ {}
+    if model_when_proposed.size < current.proposals.size { model_when_proposed.push(model) }
+
+    for night in 1..=last_day {
+      expect home_on(current.agreements, march(night)) == model.homes[night]
+    }
+
+    for id, was in before.proposals {
+      outcome = current.proposals[id].ending?.outcome
+      if was.is_open() and was.terms is :swap(moves) and outcome != :agreed {
+        expect (outcome == :lapsed) == model.has_moved_since(model_when_proposed[id], moves)
+      }
+    }
+
+    change = PlanChange { before, after: current, parent: none, today: march(day) }
+    expect change.keeps_history() and change.agrees_what_was_accepted()
+    expect change.leaves_the_past_alone() and change.leaves_no_stale_swap_open()
+  }
+}
