@@ -148,12 +148,24 @@ pub State is saved_state.Stored {
 
     tx.guard_rule("nobody joins without an invitation", were_invited)
 
-    for id in Set.of(
+    ids = Set.of(
       changed_owners(before.agreements, agreements) + changed_owners(before.proposals, proposals)
-    ) {
-      reader = private_rows.read_as(id)
-      guard_plan(edit tx, families.get(id), before.read_plan(reader), after.read_plan(reader))
-    }
+    )
+    tx.guard_rule("a plan belongs to a family", ids.all(id => {
+      families.has(id) or agreements.count_under(id) + proposals.count_under(id) == 0
+    }))
+
+    changes = ids.filter_map(id => {
+      (owner, reader) = (try families.get(id), private_rows.read_as(id))
+      some(PlanChange {
+        before: before.read_plan(reader),
+        after: after.read_plan(reader),
+        parent: owner.home_of(tx.user_id),
+        today: owner.today(tx.now),
+      })
+    })
+
+    guard_plans(edit tx, changes)
   }
 }
 
@@ -170,20 +182,24 @@ fn changed_owners<T: store.Row + Owned + Copy + Equal>(
   owners
 }
 
-fn guard_plan(edit tx: saved_state.Tx, owner: Family?, take before: Plan, take after: Plan) {
-  saved = owner else return tx.guard_rule("a plan belongs to a family", after == Plan {})
-  change = PlanChange {
-    before,
-    after,
-    parent: saved.home_of(tx.user_id),
-    today: saved.today(tx.now),
-  }
-
-  tx.guard_rule("nobody rewrites the history", change.keeps_history())
-  tx.guard_rule("one parent proposes, and the other answers", change.is_by_the_right_parent())
-  tx.guard_rule("just what was accepted takes effect", change.agrees_what_was_accepted())
-  tx.guard_rule("a night that has passed never changes home", change.leaves_the_past_alone())
-  tx.guard_rule("a swap lapses when one of its nights changes", change.leaves_no_stale_swap_open())
+fn guard_plans(edit tx: saved_state.Tx, changes: [PlanChange]) {
+  tx.guard_rule("nobody rewrites the history", changes.all(it => it.keeps_history()))
+  tx.guard_rule(
+    "one parent proposes, and the other answers",
+    changes.all(it => it.is_by_the_right_parent()),
+  )
+  tx.guard_rule(
+    "just what was accepted takes effect",
+    changes.all(it => it.agrees_what_was_accepted()),
+  )
+  tx.guard_rule(
+    "a night that has passed never changes home",
+    changes.all(it => it.leaves_the_past_alone()),
+  )
+  tx.guard_rule(
+    "a swap lapses when one of its nights changes",
+    changes.all(it => it.leaves_no_stale_swap_open()),
+  )
 }
 
 fn State.invited_role(self, family_id: Str, user_id: Str) -> family.Role? {
