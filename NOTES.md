@@ -40,7 +40,7 @@ Nobody is in charge of the site, so no account can look into other people's cale
 
 ## Other rules that a user would notice
 - A night is named by the date of its evening. A handover is a day whose night is at a different home from the night before.
-- Today is the date in the calendar's time zone. Tonight can be swapped until midnight.
+- Today is the date in the calendar's time zone. Tonight can be swapped until midnight. Either parent can change the zone, which can move today by a day.
 - A pattern repeats every 1 to 4 weeks, counted from the Monday of the week that it starts in, and gives each home at least one night.
 - From its first night, a newly agreed pattern replaces all earlier ones, including any that hasn't started yet.
 - The first pattern may start up to a year ago. Nothing else can be proposed for the past, or for more than two years ahead.
@@ -50,4 +50,5 @@ Nobody is in charge of the site, so no account can look into other people's cale
 - A proposed pattern lapses if another pattern is agreed first.
 - Suggesting a change to an open proposal closes it in the same step: it's withdrawn if it's your own, and otherwise declined.
 - The other parent is emailed when something is proposed, answered or withdrawn. The mail has a link, and no dates or notes.
+- Each parent can have 20 proposals waiting at once.
 - One person can make 40 calendars, invitations and proposals in a day (UTC), so that nobody can flood an inbox. Answers aren't limited.

@@ -38,7 +38,10 @@ test "a parent who floods the other is stopped until tomorrow, but can still ans
   play(() => {
     // Ann has already made a calendar, two invitations and a proposal.
     them = household_with_pattern()
-    for _ in 0..36 { _ = them.ann_proposes(swap(to_first: [3])) }
+    for _ in 0..36 {
+      them.ann.send(Server.proposals.withdraw(them.id, them.ann_proposes(swap(to_first: [3]))))
+    }
+
     expect them.ann_proposes(swap(to_first: [3])) fails e and e.message.contains("tomorrow")
     expect invite(them.ann, them.id, "di", :caregiver) fails e and e.message.contains("tomorrow")
     bos = them.bo.send(Server.proposals.propose(them.id, swap(to_first: [4]), none, ""))

@@ -8,6 +8,9 @@ import ./proposal { Ending, Note, Outcome, Proposal }
 const max_days_ahead = 731
 const max_days_back = 366
 
+// Every open swap is checked at every write, and is listed on the other parent's first screen.
+pub const max_open_proposals = 20
+
 // A proposal's id is its position.
 pub data Plan { proposals: List<Proposal> = [], agreements: List<Agreement> = [] }
 
@@ -19,6 +22,7 @@ pub type Refusal =
   | has_passed(Date)
   | too_far_ahead
   | too_far_back
+  | too_many_open
   | before_the_pattern(Date)
   | already_there(Date)
 
@@ -34,6 +38,10 @@ pub fn Plan.propose(edit self, author: Home, terms: Terms, note: Note, today: Da
   }
 
   check_terms(@agreements, terms, today)
+  if @proposals.count(it => it.is_open() and it.author == author) >= max_open_proposals {
+    fail Refusal.too_many_open
+  }
+
   @proposals.push(Proposal { author, terms, note, date: today })
   @proposals.size - 1
 }

@@ -69,3 +69,10 @@ test "terms that can't apply are refused" {
   expect propose(edit plan, pattern(0, "AAAAAAB")) fails Refusal.has_passed(_)
   expect plan.propose(:first, swap(to_first: [3, 4]), "", march(4)) fails Refusal.has_passed(_)
 }
+
+test "one parent's waiting proposals are limited, which doesn't stop the other's" {
+  var plan = plan_with_pattern()
+  for _ in 0..20 { _ = propose(edit plan, swap(to_first: [3])) }
+  expect propose(edit plan, swap(to_first: [3])) fails Refusal.too_many_open
+  expect plan.propose(:second, swap(to_first: [3]), "", march(1)) == 21
+}

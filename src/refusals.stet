@@ -25,6 +25,8 @@ fn reason(refusal: Refusal) -> Text {
     :ended(:lapsed) => "That proposal has lapsed, because the calendar changed after it was made."
     :ended(:expired) => "That proposal has expired, because its first night has passed."
     :has_passed(night) => "{long_date(night)} has already passed."
+    :too_many_open =>
+      "You already have {plan.max_open_proposals} proposals waiting. Withdraw one first."
     :too_far_ahead => "You can only plan up to two years ahead."
     :too_far_back => "A first pattern can't start more than a year ago."
     :before_the_pattern(night) =>
