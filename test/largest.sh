@@ -1,0 +1,70 @@
+#!/bin/sh
+# Starts the built server with no data, and has two parents agree as many of the largest swaps as a
+# day allows, each spread over two years.
+exec python3 - <<'END'
+import datetime, json, os, re, socket, subprocess, tempfile, time, urllib.request, uuid
+
+port = int(os.environ["PORT"])
+
+def wait_for(find):
+    for _ in range(300):
+        if found := find():
+            return found
+        time.sleep(0.1)
+    raise TimeoutError("the server didn't get that far")
+
+def is_listening():
+    with socket.socket() as probe:
+        return probe.connect_ex(("127.0.0.1", port)) == 0
+
+class Person:
+    def __init__(self, name):
+        self.cookie = ""
+        form = dict(name=name, email=f"{name}@example.com", password="a-long-password")
+        already_logged = len(open(log).read())
+        self.call("account/join", **form, code=None)
+        mail = wait_for(lambda: re.search(r"mail: +(\w+-\w+-\w+)\n", open(log).read()[already_logged:]))
+        self.call("account/join", **form, code=mail[1])
+
+    def call(self, path, **arguments):
+        headers = {"content-type": "application/json", "idempotency-key": str(uuid.uuid4()), "cookie": self.cookie}
+        request = urllib.request.Request(f"http://127.0.0.1:{port}/_calls/{path}", json.dumps(arguments).encode(), headers)
+        with urllib.request.urlopen(request, timeout=30) as reply:
+            self.cookie = "; ".join(c.split(";")[0] for c in reply.headers.get_all("set-cookie", [])) or self.cookie
+            return json.loads(reply.read() or "null")
+
+def negotiate():
+    ann, bo = Person("ann"), Person("bo")
+    family = ann.call("families/start", details=dict(names=dict(children="Mia", first="Ann", second="Bo"), zone="UTC"))
+    ann.call("invitations/send", family_id=family, role="parent", to="bo@example.com")
+    bo.call("invitations/accept", seen=bo.call("invitations/received")[0])
+
+    def agree(terms):
+        id = ann.call("proposals/propose", family_id=family, terms=terms, replaces=None, note="é" * 500)
+        impact = bo.call("proposals/review", family_id=family, id=id)["impact"]
+        bo.call("proposals/accept", family_id=family, id=id, seen=impact, reply="")
+        return impact
+
+    today = datetime.date.today()
+    monday = today + datetime.timedelta(days=14 - today.weekday())
+    agree({"pattern": dict(starts=str(monday), cycle=["first"] * 4 + ["second"] * 3)})
+    mondays = [monday + datetime.timedelta(weeks=week) for week in [*range(61), 101]]
+    for home in ["second", "first"] * 18:
+        impact = agree({"swap": [dict(night=str(night), to=home) for night in mondays]})
+        assert impact["after"][home]["nights"] - impact["before"][home]["nights"] == 62, impact
+    assert len(ann.call("calendar/get", family_id=family)["agreements"]) == 37
+
+with tempfile.TemporaryDirectory() as folder:
+    log = f"{folder}/log"
+    settings = dict(os.environ, SMTP="log", DATA=f"{folder}/data")
+    server = subprocess.Popen([os.environ["PROGRAM"]], env=settings, stderr=open(log, "w"))
+    try:
+        wait_for(is_listening)
+        negotiate()
+    except urllib.error.HTTPError as refusal:
+        print(refusal.read().decode())
+        raise
+    finally:
+        server.terminate()
+        server.wait()
+END
