@@ -1,4 +1,4 @@
-// Scenes get their users from `joined`, `signed_in` and `join_by_form`.
+// Scenes get their users from `joined` and `join_by_form`, and from scenes.tests.
 import test_tabs { BrowserTab, open_tab }
 import server/scenarios {
   Checkpoint, Reply, TestClient, anonymous, as_user, becomes_true, checkpoint, last_as_reply,
@@ -24,11 +24,6 @@ pub fn mailed_code(name: Str, since: Checkpoint) -> Text {
   expect becomes_true(20s, () => not since.outgoing_calls(to_them).is_empty())
   line = copy last_as_reply(since.outgoing_calls(to_them)).body.lines()[0]
   Text(line.cut('#').1 else line)
-}
-
-pub fn signed_in(name: Str) -> TestClient {
-  signing_in = Server.account.sign_in("{name}@example.com", "a-password")
-  as_user(name).with_login(anonymous().post_call(signing_in))
 }
 
 pub fn join_by_form(tab: BrowserTab, name: Str) {

@@ -124,5 +124,19 @@ test "the history lists how each proposal ended, newest first" {
     expect tab.texts(css("td a"))
       == ["Swap 1: Mar 6 to Bo", "Mar 5 – Mar 6 to Bo", "A 2-week pattern from Mar 1"]
     expect tab.texts(css("td .badge")) == ["Agreed", "Lapsed", "Agreed"]
+    expect tab.texts(css("td:nth-child(3)")) == ["Ann", "Bo", "Ann"]
+  })
+}
+
+// The period is March 6 to April 3, which cuts a stay of three nights at each end.
+test "a stay's bar is as wide as its nights in the period, and is labeled with all of them" {
+  play(() => {
+    them = household_with_pattern()
+    tab = open_proposal(them, them.bo, them.ann_proposes(swap(to_second: [20])))
+    for edge in ["began-earlier", "ends-later"] {
+      bar = css("[aria-label=Before] .{edge}")
+      expect tab.texts(bar) == ["3"]
+        and tab.attribute(bar, "style")?.contains("flex-grow: 2") == true
+    }
   })
 }

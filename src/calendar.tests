@@ -76,6 +76,7 @@ test "the year counts the nights since the calendar began, swaps included" {
     ]
     expect tab.count(css(".year .home-first")) == 156
     expect tab.texts(css(".year .swapped")) == ["8", "9"]
+    expect tab.texts(css("[aria-label=April] span:nth-of-type(4)")) == ["1"]
     tab.click("Next year")
     tab.click("February")
     expect tab.is_visible("February 2028") and shown_nights(tab).size == 29

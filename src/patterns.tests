@@ -65,3 +65,13 @@ test "an old pattern is dated by the cycle that's under way" {
     expect them.first_week() == "BBAABBB"
   })
 }
+
+test "a pattern that starts midweek shows no date before its first night" {
+  play(() => {
+    them = household()
+    tab = open_proposal(them, them.bo, them.ann_proposes(pattern(10, "AAABBBB")))
+    expect tab.texts(css(".night .date")).join(" ") == "15 16 10 11 12 13 14"
+    tab.click("Suggest a change")
+    expect shown_nights(tab) == "AAABBBB" and tab.value("First night") == "2027-03-10"
+  })
+}
