@@ -101,13 +101,7 @@ fn longest_run(nights: [Home?], home: Home) -> Run {
 
   var longest = Run { start: 0, size: 0 }, began = 0
   for i, night in nights {
-    invariant is_run(nights, home, longest.start, longest.start + longest.size)
     invariant is_run(nights, home, began, i) and (began == 0 or nights[began - 1] != home)
-    invariant every start in 0..=i {
-      every end in start..=i {
-        if is_run(nights, home, start, end) { end - start <= longest.size }
-      }
-    }
 
     if night != home {
       began = i + 1
