@@ -7,13 +7,14 @@ The brief is silent on these. Each says what the app does today.
 - **Does a new pattern undo earlier swaps?** No. An agreed swap overrides every pattern, even one that's agreed after it.
 - **Whose are the nights before the first pattern?** Nobody's. The calendar begins on the first night of an agreed pattern, and shows nothing earlier.
 - **Over what period is a swap measured?** From 14 nights before its first night to 14 after its last. A stretch away that reaches into that period is counted whole. A pattern is measured over its first 12 weeks.
+- **May one parent change the time zone alone?** Yes, and the other isn't told. It can't bring back a night that has passed. But a move west puts off the coming midnights, so a proposal that's still open stays open for longer. And a move east can end tonight early, which changing back doesn't undo.
 - **May one parent remove a caregiver whom the other invited?** Yes, since the calendar says where their children sleep.
 
 ## Rules that must always hold
 ### Nights
 1. Once the calendar has begun, every night belongs to exactly one home.
 2. The latest agreed swap that names a night decides it. Otherwise the pattern does.
-3. A night that has passed never changes home.
+3. A night that has passed never changes home, and nobody can turn a calendar's date back.
 
 ### Proposals
 4. No night changes unless one parent proposed it and the other accepted. Nobody accepts or declines their own proposal.
@@ -40,7 +41,7 @@ Nobody is in charge of the site, so no account can look into other people's cale
 
 ## Other rules that a user would notice
 - A night is named by the date of its evening. A handover is a day whose night is at a different home from the night before.
-- Today is the date in the calendar's time zone. Tonight can be swapped until midnight. Either parent can change the zone, which can move today by a day.
+- Today is the date in the calendar's time zone. Tonight can be swapped until midnight. Either parent can change the zone, which can move today forward but never back. If it's an earlier date in the new zone, today stays as it is until that zone catches up.
 - A pattern repeats every 1 to 4 weeks, counted from the Monday of the week that it starts in, and gives each home at least one night.
 - From its first night, a newly agreed pattern replaces all earlier ones, including any that hasn't started yet.
 - The first pattern may start up to a year ago. Nothing else can be proposed for the past, or for more than two years ahead.

@@ -54,7 +54,7 @@ export mutation update(
     fail calls.forbidden("Only the other parent can change their own name.")
   }
 
-  db.families.put(family_id, Family { ..parent.family, details })
+  db.families.put(family_id, parent.family.with_details(details, tx.now))
   typed
 }
 

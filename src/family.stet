@@ -11,6 +11,7 @@ pub data Family {
   first_parent: Text,
   second_parent: Text? = none,
   caregivers: List<Text> = [],
+  date_reached: Date? = none,  // when the details were last changed
 } where second_parent != some(first_parent)
 
 pub type Role = parent | caregiver
@@ -39,7 +40,16 @@ pub fn Family.role_of(self, user_id: Str) -> Role? {
   if @caregivers.has(user_id) { :caregiver } else { none }
 }
 
+// After a move to a zone where it's still yesterday, the date waits for that zone to catch up.
+// Otherwise one parent could bring back a night that has passed.
 pub fn Family.today(self, now: Moment) -> Date {
+  claim if @date_reached is some(reached) { reached <= result }
+
   zone = tzdata.load(@details.zone) else panic("a time zone is checked before it's saved")
-  zone.to_local(now).date
+  local = zone.to_local(now).date
+  if @date_reached is some(reached) and local < reached { reached } else { local }
+}
+
+pub fn Family.with_details(self, details: Details, now: Moment) -> Family {
+  Family { ..self, details, date_reached: @today(now) }
 }

@@ -1,7 +1,7 @@
 // These call the server directly, as anyone could.
 import tasks
 import server/scenarios { anonymous, kill, start, wait }
-import ../share/schedule { swap }
+import ../share/schedule { march, swap }
 import ./account { joined }
 import ./calendar
 import ./main { play }
@@ -78,6 +78,29 @@ test "tonight's swap expires at the family's own midnight" {
       and e.message == "March 1, 2027 has already passed."
     them.agree(swap(to_second: [5]))
     expect them.outcomes() == ["agreed", "expired", "agreed"]
+  })
+}
+
+test "changing the time zone doesn't bring back a night that has passed" {
+  play(() => {
+    them = household_with_pattern(zone: "Europe/London")
+    accepting = them.accepting(them.ann_proposes(swap(to_second: [1, 5])))
+
+    // It's then 07:00 on March 2 in London, and still March 1 in both of the other zones.
+    wait(22h)
+    for zone in ["Pacific/Honolulu", "America/Anchorage"] {
+      _ = them.bo.send(them.moving_to(zone))
+      kill()
+      start([])
+      expect them.bo.send(accepting) fails e and e.message.contains("has expired")
+      expect them.outcomes() == ["agreed", "expired"]
+      expect them.ann_proposes(swap(to_second: [1])) fails e
+        and e.message == "March 1, 2027 has already passed."
+    }
+
+    them.agree(swap(to_second: [2]))
+    expect them.first_week() == "ABBBAAA"
+    expect them.cy.send(Server.calendar.get(them.id)).agreements[1].agreed_on == march(2)
   })
 }
 

@@ -1,11 +1,11 @@
 // The people whom most scenes begin with.
-import calls { ExportCall, Seen }
+import calls { Edit, ExportCall, Seen }
 import email { Email }
 import server/scenarios { TestClient }
 import ../share/schedule { Terms, letters_of, pattern, two_two_three }
 import ./account { joined }
 import ./calendar
-import ./families { details_for }
+import ./families { Settings, details_for }
 import ./family { Role }
 import ./invitations
 import ./people
@@ -54,6 +54,13 @@ pub fn Household.accepting(self, proposal_id: Int) -> ExportCall<()> {
 }
 
 pub fn Household.agree(self, terms: Terms) { @bo.send(@accepting(@ann_proposes(terms))) }
+
+// The call that changes the calendar's time zone.
+pub fn Household.moving_to(self, zone: Str) -> ExportCall<Settings> {
+  ours = @ann.send(Server.calendar.get(@id))
+  saved = Settings { names: ours.names, zone: ours.zone }
+  Server.families.update(@id, Edit.of(saved, Settings { ..saved, zone }))
+}
 
 // The first week of March, as the caregiver is sent it.
 pub fn Household.first_week(self) -> Text {

@@ -131,6 +131,14 @@ pub State is saved_state.Stored {
     kept_labels = tx.keeps_rule("nobody renames a parent who has joined", own_labels)
     proved require kept_labels
 
+    date_holds = families.all_changes(before.families, (_, was, now) => {
+      (some(earlier), some(later)) = (was, now) else return true
+      earlier.today(tx.now) <= later.today(tx.now)
+    })
+
+    kept_date = tx.keeps_rule("nobody turns a calendar's date back", date_holds)
+    proved require kept_date
+
     parents_invite = invitations.all_changes(before.invitations, (key, _, now) => {
       now is none or before.families.get(key.0)?.home_of(tx.user_id) is not none
     })

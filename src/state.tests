@@ -157,3 +157,12 @@ test "nobody renames a parent who has joined" {
 }
 
 fn rename_bo(edit saved: Family) { saved.details.names.second = "Dad" }
+
+test "nobody turns a calendar's date back" {
+  west = details_for("Mia", zone: "Pacific/Honolulu")
+  expect broken_rule("bo", db => edit_family(edit db, "both", it => { it.details = west }))
+    == "nobody turns a calendar's date back"
+  expect broken_rule("bo", db => {
+    edit_family(edit db, "both", it => { it = it.with_details(west, march(2).start_of_day()) })
+  }) == ""
+}

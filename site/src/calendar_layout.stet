@@ -21,7 +21,11 @@ pub view CalendarLayout(family_id: Text, children: view()) at "/calendars/{famil
   task follow_the_date {
     loop {
       await sleep(1m)
-      if locale.local_date(Clock.now(), @ours.zone) != @ours.today { Server.refresh() }
+      if locale.local_date(Clock.now(), @ours.zone) is some(date) and date <= @ours.today {
+        continue
+      }
+
+      Server.refresh()
     }
   }
 
