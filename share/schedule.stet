@@ -49,6 +49,12 @@ pub fn Pattern.home_on(self, date: Date) -> Home? {
 // Returns none if these terms say nothing about that night.
 pub fn Terms.home_on(self, date: Date) -> Home? {
   claim if date < @first_night() { result is none }
+  claim match self {
+    :pattern(pattern) => result == pattern.home_on(date)
+    :swap(moves) => every home: Home {
+      (result == home) == moves.has(Move { night: date, to: home })
+    }
+  }
 
   match self {
     :pattern(pattern) => pattern.home_on(date)

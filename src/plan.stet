@@ -72,6 +72,14 @@ pub fn Plan.accept(edit self, id: Int, parent: Home, reply: Note, today: Date) {
       and ((old @agreements).is_empty() or today <= it.terms.first_night()))
   claim if fails { identical(self, old self) }
 
+  // The record says what was agreed, who proposed it and when.
+  claim if succeeds and (old @proposals).get(id) is some(it) {
+    @agreements
+        == old @agreements
+          + [Agreement { terms: it.terms, proposed_by: it.author, agreed_on: today }]
+      and @has_ended(old self, id, :agreed, today, reply)
+  }
+
   // A swap takes effect whole, and moves no other night.
   claim if succeeds and (old @proposals)[id].terms is :swap(moves) {
     every move in moves { home_on(@agreements, move.night) == move.to }
@@ -81,6 +89,17 @@ pub fn Plan.accept(edit self, id: Int, parent: Home, reply: Note, today: Date) {
     every night: Date {
       if moves.all(move => move.night != night) {
         home_on(@agreements, night) == home_on(old @agreements, night)
+      }
+    }
+  }
+
+  // A pattern decides every night from its first, apart from those that a swap has decided.
+  claim if succeeds and (old @proposals)[id].terms is :pattern(pattern) {
+    every night: Date {
+      if night < pattern.starts or is_swapped(old @agreements, night) {
+        home_on(@agreements, night) == home_on(old @agreements, night)
+      } else {
+        home_on(@agreements, night) == pattern.home_on(night)
       }
     }
   }
@@ -101,9 +120,23 @@ pub fn Plan.accept(edit self, id: Int, parent: Home, reply: Note, today: Date) {
       if any move in moves {
         home_on(@agreements, move.night) != home_on(old @agreements, move.night)
       } {
-        @proposals[i].ending?.outcome == :lapsed
+        @has_ended(old self, i, :lapsed, today, "")
       } else {
-        @proposals[i].ending is none
+        @proposals[i] == (old @proposals)[i]
+      }
+    }
+  }
+
+  // Any other open pattern lapses if a pattern was accepted, and stays open if a swap was.
+  claim every i in 0..@proposals.size {
+    if succeeds
+        and i != id
+        and (old @proposals)[i].ending is none
+        and (old @proposals)[i].terms is :pattern(_) {
+      if (old @proposals)[id].terms is :pattern(_) {
+        @has_ended(old self, i, :lapsed, today, "")
+      } else {
+        @proposals[i] == (old @proposals)[i]
       }
     }
   }
@@ -151,7 +184,23 @@ fn add_agreement(edit agreements: List<Agreement>, added: Agreement) {
     every move in moves { home_on(agreements, move.night) == move.to }
   }
 
+  claim if added.terms is :pattern(pattern) {
+    every night: Date {
+      if night < pattern.starts or is_swapped(old agreements, night) {
+        home_on(agreements, night) == home_on(old agreements, night)
+      } else {
+        home_on(agreements, night) == pattern.home_on(night)
+      }
+    }
+  }
+
   agreements.push(added)
+}
+
+spec fn is_swapped(agreements: [Agreement], night: Date) -> Bool {
+  any agreed in agreements {
+    agreed.terms is :swap(_) and agreed.terms.home_on(night) is not none
+  }
 }
 
 fn is_overtaken(waiting: Terms, accepted: Terms, before: [Agreement], after: [Agreement]) -> Bool {
@@ -209,4 +258,15 @@ fn Plan.open_proposal(self, id: Int) -> Proposal {
 
 fn Plan.ending(self, outcome: Outcome, date: Date, reply: Note = "") -> Ending {
   Ending { outcome, date, agreements_before: @agreements.size, reply }
+}
+
+// The proposal has been given this ending, and is otherwise as it was.
+spec fn Plan.has_ended(self, was: Plan, id: Int, outcome: Outcome, date: Date, reply: Str) -> Bool {
+  @proposals.get(id) is some(now)
+    and was.proposals.get(id) == Proposal { ..now, ending: none }
+    and now.ending is some(ending)
+    and ending.outcome == outcome
+    and ending.date == date
+    and ending.agreements_before == was.agreements.size
+    and ending.reply == reply
 }
