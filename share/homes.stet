@@ -9,6 +9,8 @@ pub table Home.other(self) -> Home {
   :second => :first
 }
 
+claim every home: Home { home.other() != home }
+
 pub type ParentName = Text
   where not it.is_blank() and it.char_count() <= 20, "Enter a name of up to 20 characters."
 

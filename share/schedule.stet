@@ -63,6 +63,11 @@ pub fn Terms.home_on(self, date: Date) -> Home? {
 }
 
 pub fn Terms.first_night(self) -> Date {
+  claim match self {
+    :pattern(pattern) => result == pattern.starts
+    :swap(moves) => moves.any(it => it.night == result) and moves.all(it => result <= it.night)
+  }
+
   match self {
     :pattern(pattern) => pattern.starts
     :swap(moves) => moves[0].night

@@ -28,9 +28,15 @@ pub type Refusal =
 
 // Returns the new proposal's id.
 pub fn Plan.propose(edit self, author: Home, terms: Terms, note: Note, today: Date) -> Int {
+  // The claims take their limits from NOTES.md, so that they'd catch a slip in a constant too.
+  claim succeeds
+    == (can_apply(old @agreements, terms, today)
+      and (old @proposals).count(it => it.ending is none and it.author == author) < 20)
+  claim if fails { identical(self, old self) }
   claim @agreements == old @agreements
   claim if succeeds {
     @proposals == old @proposals + [Proposal { author, terms, note, date: today }]
+      and result == (old @proposals).size
   }
 
   claim if succeeds and terms is :swap(moves) {
@@ -46,7 +52,22 @@ pub fn Plan.propose(edit self, author: Home, terms: Terms, note: Note, today: Da
   @proposals.size - 1
 }
 
+spec fn can_apply(agreements: [Agreement], terms: Terms, today: Date) -> Bool {
+  match terms {
+    :pattern(pattern) => {
+      earliest = if agreements.is_empty() { -366 } else { 0 }
+      earliest <= time.days_between(today, pattern.starts) <= 731
+    }
+    :swap(moves) => every move in moves {
+      0 <= time.days_between(today, move.night) <= 731
+        and home_on(agreements, move.night) == move.to.other()
+    }
+  }
+}
+
 fn check_terms(agreements: [Agreement], terms: Terms, today: Date) {
+  claim succeeds == can_apply(agreements, terms, today)
+
   if is_too_late(agreements, terms, today) { fail Refusal.has_passed(terms.first_night()) }
   if time.days_between(terms.first_night(), today) > max_days_back { fail Refusal.too_far_back }
   if time.days_between(today, terms.first_night()) > max_days_ahead { fail Refusal.too_far_ahead }
@@ -214,6 +235,8 @@ pub fn Plan.decline(edit self, id: Int, parent: Home, reply: Note, today: Date) 
   claim succeeds
     == ((old @proposals).get(id) is some(it) and it.ending is none and it.author != parent)
   claim @agreements == old @agreements
+  claim if fails { identical(self, old self) }
+  claim if succeeds { @has_only_ended(old self, id, :declined, today, reply) }
 
   if @open_proposal(id).author == parent { fail Refusal.own_proposal }
   @proposals[id].ending = @ending(:declined, today, reply)
@@ -223,6 +246,8 @@ pub fn Plan.withdraw(edit self, id: Int, parent: Home, today: Date) {
   claim succeeds
     == ((old @proposals).get(id) is some(it) and it.ending is none and it.author == parent)
   claim @agreements == old @agreements
+  claim if fails { identical(self, old self) }
+  claim if succeeds { @has_only_ended(old self, id, :withdrawn, today, "") }
 
   if @open_proposal(id).author != parent { fail Refusal.not_own_proposal }
   @proposals[id].ending = @ending(:withdrawn, today)
@@ -230,6 +255,14 @@ pub fn Plan.withdraw(edit self, id: Int, parent: Home, today: Date) {
 
 // Closes an open proposal, because this parent is making another in its place.
 pub fn Plan.make_way(edit self, id: Int, parent: Home, today: Date) {
+  claim succeeds == ((old @proposals).get(id) is some(it) and it.ending is none)
+  claim @agreements == old @agreements
+  claim if fails { identical(self, old self) }
+  claim if succeeds {
+    outcome: Outcome = if (old @proposals)[id].author == parent { :withdrawn } else { :declined }
+    @has_only_ended(old self, id, outcome, today, "")
+  }
+
   if @open_proposal(id).author == parent {
     @withdraw(id, parent, today)
   } else {
@@ -241,6 +274,14 @@ pub fn Plan.make_way(edit self, id: Int, parent: Home, today: Date) {
 // depends on a job having run at midnight.
 pub fn Plan.expire(edit self, today: Date) {
   claim @agreements == old @agreements
+  claim @proposals.size == (old @proposals).size
+  claim every i, was in old @proposals {
+    if was.ending is none and not @agreements.is_empty() and was.terms.first_night() < today {
+      @has_ended(old self, i, :expired, was.terms.first_night(), "")
+    } else {
+      @proposals[i] == was
+    }
+  }
 
   for edit waiting in @proposals {
     if waiting.is_open() and is_too_late(@agreements, waiting.terms, today) {
@@ -269,4 +310,18 @@ spec fn Plan.has_ended(self, was: Plan, id: Int, outcome: Outcome, date: Date, r
     and ending.date == date
     and ending.agreements_before == was.agreements.size
     and ending.reply == reply
+}
+
+// The same, and no other proposal has been added, removed, changed or reopened.
+spec fn Plan.has_only_ended(
+  self,
+  was: Plan,
+  id: Int,
+  outcome: Outcome,
+  date: Date,
+  reply: Str,
+) -> Bool {
+  @has_ended(was, id, outcome, date, reply)
+    and @proposals.size == was.proposals.size
+    and every i, other in was.proposals { i == id or @proposals[i] == other }
 }
