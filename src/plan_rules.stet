@@ -2,9 +2,9 @@
 // mutation that doesn't go through Plan's methods. They're written apart from those on purpose.
 import time { Date }
 import ../share/homes { Home }
-import ../share/schedule { home_on }
+import ../share/schedule { Agreement, Terms, home_on }
 import ./plan { Plan }
-import ./proposal { Proposal }
+import ./proposal { Outcome, Proposal }
 
 // `parent` is the home of whoever made the change, or none if they aren't one of the parents.
 pub data PlanChange { before: Plan, after: Plan, parent: Home?, today: Date }
@@ -30,10 +30,11 @@ pub fn PlanChange.is_by_the_right_parent(self) -> Bool {
     })
 }
 
+// A write agrees one thing at most, since a second could be a swap that the first had made lapse.
 pub fn PlanChange.agrees_what_was_accepted(self) -> Bool {
-  accepted = @just_ended().filter(ended => ended.ending?.outcome == :agreed)
-  @after.agreements.map(it => it.terms)
-    == @before.agreements.map(it => it.terms) + accepted.map(it => it.terms)
+  accepted = @just_ended_as(:agreed)
+    .map(it => Agreement { terms: it.terms, proposed_by: it.author, agreed_on: @today })
+  accepted.size <= 1 and @after.agreements == @before.agreements + accepted
 }
 
 pub fn PlanChange.leaves_the_past_alone(self) -> Bool {
@@ -48,6 +49,46 @@ pub fn PlanChange.leaves_no_stale_swap_open(self) -> Bool {
     :swap(moves) = waiting.terms else return true
     moves.all(move => home_on(@after.agreements, move.night) == move.to.other())
   })
+}
+
+pub fn PlanChange.lapses_what_was_overtaken(self) -> Bool {
+  @just_ended_as(:lapsed).all(it => @overtakes(it.terms)) and every i, was in @before.proposals {
+    not (@after.proposals.get(i) is some(now) and now.is_open() and @overtakes(was.terms))
+  }
+}
+
+fn PlanChange.overtakes(self, terms: Terms) -> Bool {
+  if @after.agreements.size <= @before.agreements.size { return false }
+  match terms {
+    :pattern(_) => @after.agreements[@before.agreements.size..].any(it => it.terms is :pattern(_))
+    :swap(moves) => moves.any(move => {
+      home_on(@before.agreements, move.night) != home_on(@after.agreements, move.night)
+    })
+  }
+}
+
+pub fn PlanChange.expires_only_what_is_late(self) -> Bool {
+  @just_ended_as(:expired)
+    .all(it => not @before.agreements.is_empty() and it.terms.first_night() < @today)
+}
+
+// An ending's `agreements_before` picks the figures that are shown for it ever after, and its reply
+// is shown as the words of the parent who answered.
+pub fn PlanChange.records_truly(self) -> Bool {
+  (every i in @before.proposals.size..@after.proposals.size {
+    @after.proposals[i].date == @today and @after.proposals[i].is_open()
+  })
+    and @just_ended().all(ended => {
+      ending = ended.ending else return false
+      date = if ending.outcome is :expired { ended.terms.first_night() } else { @today }
+      ending.date == date
+        and ending.agreements_before == @before.agreements.size
+        and (ending.reply.is_empty() or ending.outcome is :agreed | :declined)
+    })
+}
+
+fn PlanChange.just_ended_as(self, outcome: Outcome) -> List<Proposal> {
+  @just_ended().filter(ended => ended.ending?.outcome == outcome)
 }
 
 fn PlanChange.just_ended(self) -> List<Proposal> {

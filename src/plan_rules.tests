@@ -2,6 +2,7 @@
 // counts how often it has moved.
 import ../share/schedule { Move, Terms, march, pattern }
 import ./plan { plan_with_pattern }
+import ./state { rule_broken_by }
 
 const last_day = 21
 
@@ -87,8 +88,8 @@ test "any negotiation matches the model, and passes the store's rules" (steps: L
       }
     }
 
-    change = PlanChange { before, after: current, parent: none, today: march(day) }
-    expect change.keeps_history() and change.agrees_what_was_accepted()
-    expect change.leaves_the_past_alone() and change.leaves_no_stale_swap_open()
+    expect Home.all.any(parent => {
+      rule_broken_by(PlanChange { before, after: current, parent, today: march(day) }) == ""
+    })
   }
 }

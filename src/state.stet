@@ -208,6 +208,15 @@ fn guard_plans(edit tx: saved_state.Tx, changes: [PlanChange]) {
     "a swap lapses when one of its nights changes",
     changes.all(it => it.leaves_no_stale_swap_open()),
   )
+  tx.guard_rule(
+    "a proposal lapses just when an agreement overtakes it",
+    changes.all(it => it.lapses_what_was_overtaken()),
+  )
+  tx.guard_rule(
+    "a proposal only expires once its first night has passed",
+    changes.all(it => it.expires_only_what_is_late()),
+  )
+  tx.guard_rule("the history says what really happened", changes.all(it => it.records_truly()))
 }
 
 fn State.invited_role(self, family_id: Str, user_id: Str) -> family.Role? {

@@ -1,6 +1,6 @@
 // These tests break each rule in `State.rules` on purpose. The mutations never do, so nothing else
 // would notice if a rule were weakened or removed.
-import ../share/schedule { march, swap }
+import ../share/schedule { march, pattern, swap }
 import ./plan { plan_with_pattern }
 import ./proposal { Ending, Outcome }
 import ./families { details_for }
@@ -22,10 +22,17 @@ fn sample_state() -> State {
   sample
 }
 
-// After the pattern, Ann has proposed three swaps, the first two of which overlap.
+// After the pattern, Ann has proposed three swaps, the first two of which overlap, and then
+// two patterns.
 fn sample_plan() -> Plan {
   var sample = plan_with_pattern()
-  for terms in [swap(to_second: [5, 6]), swap(to_second: [6]), swap(to_second: [1])] {
+  for terms in [
+    swap(to_second: [5, 6]),
+    swap(to_second: [6]),
+    swap(to_second: [1]),
+    pattern(2, "ABBBAAA"),
+    pattern(8, "AAAAAAB"),
+  ] {
     _ = sample.propose(:first, terms, "", march(1))
   }
 
@@ -40,6 +47,17 @@ fn broken_rule(user_id: Str, make_edit: fn(edit State)) -> Text {
   var after = copy before, tx = saved_state.fake_tx(user_id, march(2).start_of_day())
   make_edit(edit after)
   saved_state.run_rules(before, after, edit tx)
+  broken_rule_in(tx)
+}
+
+// The same for any change to a plan, on any day.
+pub fn rule_broken_by(change: PlanChange) -> Text {
+  var tx = saved_state.fake_tx("", change.today.start_of_day())
+  guard_plans(edit tx, [change])
+  broken_rule_in(tx)
+}
+
+fn broken_rule_in(tx: saved_state.Tx) -> Text {
   if tx.broken_rule is some(rule) { "{rule.text()}" } else { "" }
 }
 
@@ -121,6 +139,7 @@ test "nobody rewrites the history" {
   expect broken_plan_rule("bo", it => { it.proposals[0].ending = none }) == rule
   expect broken_plan_rule("bo", it => { it.agreements[0].agreed_on = march(2) }) == rule
   expect broken_rule("ann", db => db.proposals.remove(("both", 3))) == rule
+  expect broken_rule("ann", db => db.proposals.remove(("both", 5))) == rule
 }
 
 test "just what was accepted takes effect" {
@@ -132,6 +151,68 @@ test "just what was accepted takes effect" {
   })
 
   expect half_a_swap == rule
+}
+
+test "an agreement names its real proposer and date, and comes by itself" {
+  rule = "just what was accepted takes effect"
+  expect broken_after_accepting(it => { it.agreements[1].proposed_by = :second }) == rule
+  date = march(each(1, 3))
+  expect broken_after_accepting(it => { it.agreements[1].agreed_on = date }) == rule
+  expect broken_after_accepting(it => force(edit it, 2, :agreed)) == rule
+}
+
+fn broken_after_accepting(tamper: fn(edit Plan)) -> Text {
+  broken_plan_rule("bo", changed => {
+    accept_fairly(edit changed)
+    tamper(edit changed)
+  })
+}
+
+test "a proposal lapses just when an agreement overtakes it" {
+  rule = "a proposal lapses just when an agreement overtakes it"
+  bystander = each(3, 4)
+  expect broken_plan_rule("bo", it => force(edit it, bystander, :lapsed)) == rule
+  expect broken_after_accepting(it => force(edit it, bystander, :lapsed)) == rule
+  expect broken_plan_rule("bo", it => force(edit it, 5, :agreed)) == rule
+  rival_lapsed = broken_plan_rule("bo", it => {
+    force(edit it, 5, :agreed)
+    force(edit it, 4, :lapsed)
+  })
+
+  expect rival_lapsed == ""
+}
+
+test "a proposal only expires once its first night has passed" {
+  rule = "a proposal only expires once its first night has passed"
+  expect broken_plan_rule("bo", it => it.expire(march(2))) == ""
+  expect broken_plan_rule("bo", it => it.expire(march(3))) == rule
+  expect broken_plan_rule("ann", it => force(edit it, 1, :expired)) == rule
+
+  var before = Plan {}
+  first_pattern = before.propose(:first, pattern(1, "AAAAAAB"), "", march(1))
+  var after = copy before
+  force(edit after, first_pattern, :expired)
+  expect rule_broken_by(PlanChange { before, after, parent: :second, today: march(2) }) == rule
+}
+
+test "the history says what really happened" {
+  rule = "the history says what really happened"
+  fresh = Proposal { ..sample_plan().proposals[1], date: march(2) }
+  withdrawal = Ending { outcome: :withdrawn, date: march(2), agreements_before: 1 }
+  expect broken_plan_rule("ann", it => it.proposals.push(fresh)) == ""
+  for untrue in [Proposal { ..fresh, date: march(1) }, Proposal { ..fresh, ending: withdrawal }] {
+    expect broken_plan_rule("ann", it => it.proposals.push(untrue)) == rule
+  }
+
+  expect broken_plan_rule("ann", it => { it.proposals[3].ending = withdrawal }) == ""
+  for untrue in [
+    Ending { ..withdrawal, date: march(1) },
+    Ending { ..withdrawal, agreements_before: 0 },
+    Ending { ..withdrawal, reply: "Words that Bo never wrote" },
+    Ending { ..withdrawal, outcome: :expired },
+  ] {
+    expect broken_plan_rule("ann", it => { it.proposals[3].ending = untrue }) == rule
+  }
 }
 
 test "a night that has passed never changes home" {
