@@ -58,10 +58,23 @@ fn count_handovers(nights: [Home?]) -> Int {
 
 // Both searches end, since a calendar has a first night and every pattern uses both homes.
 pub fn stay_around(agreements: [Agreement], date: Date) -> Stay? {
+  claim (result is none) == (schedule.home_on(agreements, date) is none)
+  claim if result is some(stay) { stay.is_whole(agreements) and stay.reaches_into(date, date) }
+
   home = try schedule.home_on(agreements, date)
   var first = date, last = date
-  while schedule.home_on(agreements, shifted(first, -1)) == home { first = shifted(first, -1) }
-  while schedule.home_on(agreements, shifted(last, 1)) == home { last = shifted(last, 1) }
+  while schedule.home_on(agreements, shifted(first, -1)) == home {
+    invariant are_all_at(agreements, home, first.day_number(), date.day_number())
+
+    first = shifted(first, -1)
+  }
+
+  while schedule.home_on(agreements, shifted(last, 1)) == home {
+    invariant are_all_at(agreements, home, date.day_number(), last.day_number())
+
+    last = shifted(last, 1)
+  }
+
   Stay { home, first, nights: time.days_between(first, last) + 1 }
 }
 
@@ -115,4 +128,25 @@ fn longest_run(nights: [Home?], home: Home) -> Run {
 
 spec fn is_run(nights: [Home?], home: Home, start: Int, end: Int) -> Bool {
   0 <= start <= end <= nights.size and every i in start..end { nights[i] == home }
+}
+
+// The claims name each night by its `Date.day_number`.
+spec fn home_on_day(agreements: [Agreement], day: Int) -> Home? {
+  schedule.home_on(agreements, time.date_of_epoch_day(day))
+}
+
+// Each of its nights is at its home, and the nights on either side aren't.
+spec fn Stay.is_whole(self, agreements: [Agreement]) -> Bool {
+  start = @first.day_number()
+  are_all_at(agreements, @home, start, start + @nights - 1)
+    and home_on_day(agreements, start - 1) != @home
+    and home_on_day(agreements, start + @nights) != @home
+}
+
+spec fn are_all_at(agreements: [Agreement], home: Home, first: Int, last: Int) -> Bool {
+  first <= last and every day in first..=last { home_on_day(agreements, day) == home }
+}
+
+spec fn Stay.reaches_into(self, from: Date, to: Date) -> Bool {
+  @first.day_number() <= to.day_number() and from.day_number() < @first.day_number() + @nights
 }

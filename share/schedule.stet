@@ -42,6 +42,11 @@ pub data Night { home: Home, source: Int }
 pub fn Pattern.home_on(self, date: Date) -> Home? {
   claim (result is none) == (date < @starts)
 
+  // The first night has its weekday's place in the first week, and the rest follow it round. The
+  // year 0 begins without a Monday, and nothing that old can be proposed.
+  spec place = @starts.weekday() - 1 + time.days_between(@starts, date)
+  claim if @starts <= date and @starts.year > 0 { result == @cycle.get(place % @cycle.size) }
+
   if date < @starts { return none }
   @cycle[time.days_between(@starts.monday(), date).floor_mod(@cycle.size)]
 }
