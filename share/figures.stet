@@ -19,10 +19,23 @@ pub fn Figures.at(self, home: Home) -> HomeFigures {
 // The period includes both `from` and `to`. A stay that runs past either is counted whole, since
 // cutting it short would understate the time away.
 pub fn between(agreements: [Agreement], from: Date, to: Date) -> Figures {
+  require from <= to
+
+  spec days = range_list(from.day_number(), to.day_number() + 1)
+  claim result.first.nights == days.count(day => home_on_day(agreements, day) == :first)
+  claim result.second.nights == days.count(day => home_on_day(agreements, day) == :second)
+  claim result.handovers == days.count(
+    day => is_handover(home_on_day(agreements, day - 1), home_on_day(agreements, day))
+  )
+
   start = shifted(stay_around(agreements, from)?.first else from, -1)
   end = stay_around(agreements, to)?.last() else to
   widened = start.through(end).map(date => schedule.home_on(agreements, date))
   (low, high) = (time.days_between(start, from), time.days_between(start, to) + 1)
+
+  prove 1 <= low < high <= widened.size
+  prove lists_nights(widened, agreements, start.day_number())
+  proof counts_match(widened, agreements, start.day_number(), low, high)
 
   // The extra night at the start only shows whether the period begins with a handover.
   (period, whole_stays) = (widened[low..high], widened[1..])
@@ -48,8 +61,12 @@ fn home_figures(
 }
 
 fn count_handovers(nights: [Home?]) -> Int {
+  claim result == handovers_in(nights)
+
   var count = 0
   for i in 1..nights.size {
+    invariant count == handovers_in(nights[..min(i, nights.size)])
+
     if nights[i - 1] is some(home) and nights[i] == home.other() { count += 1 }
   }
 
@@ -149,4 +166,34 @@ spec fn are_all_at(agreements: [Agreement], home: Home, first: Int, last: Int) -
 
 spec fn Stay.reaches_into(self, from: Date, to: Date) -> Bool {
   @first.day_number() <= to.day_number() and from.day_number() < @first.day_number() + @nights
+}
+
+spec fn is_handover(night_before: Home?, night: Home?) -> Bool {
+  night_before is not none and night is not none and night != night_before
+}
+
+spec fn handovers_in(nights: [Home?]) -> Int {
+  if nights.size < 2 { return 0 }
+  last = nights.size - 1
+  handovers_in(nights[..last]) + Int(is_handover(nights[last - 1], nights[last]))
+}
+
+spec fn lists_nights(nights: [Home?], agreements: [Agreement], first: Int) -> Bool {
+  every i in 0..nights.size { nights[i] == home_on_day(agreements, first + i) }
+}
+
+// Counting along part of a list of nights is the same as counting over their days.
+proof fn counts_match(nights: [Home?], agreements: [Agreement], first: Int, low: Int, high: Int) {
+  require lists_nights(nights, agreements, first) and 1 <= low <= high <= nights.size
+
+  spec days = range_list(first + low, first + high)
+  claim nights[low..high].count(it => it == Home.first)
+    == days.count(day => home_on_day(agreements, day) == :first)
+  claim nights[low..high].count(it => it == Home.second)
+    == days.count(day => home_on_day(agreements, day) == :second)
+  claim handovers_in(nights[low - 1..high]) == days.count(
+    day => is_handover(home_on_day(agreements, day - 1), home_on_day(agreements, day))
+  )
+
+  if low < high { counts_match(nights, agreements, first, low, high - 1) }
 }
