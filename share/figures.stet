@@ -1,6 +1,11 @@
 // Counts nights, handovers and time away over a period.
 import time { Date }
 import ./dates { shifted }
+import ./figures_meaning { are_all_at, are_true, is_whole, reaches_into }
+import ./figures_proof {
+  counts_match, handovers_in, has_no_run_over, is_longest_in_list, is_run, lists_nights,
+  longest_in_list_is_longest, widens_to_whole_stays,
+}
 import ./homes { Home }
 import ./schedule { Agreement, Pattern }
 
@@ -20,13 +25,7 @@ pub fn Figures.at(self, home: Home) -> HomeFigures {
 // cutting it short would understate the time away.
 pub fn between(agreements: [Agreement], from: Date, to: Date) -> Figures {
   require from <= to
-
-  spec days = range_list(from.day_number(), to.day_number() + 1)
-  claim result.first.nights == days.count(day => home_on_day(agreements, day) == :first)
-  claim result.second.nights == days.count(day => home_on_day(agreements, day) == :second)
-  claim result.handovers == days.count(
-    day => is_handover(home_on_day(agreements, day - 1), home_on_day(agreements, day))
-  )
+  claim are_true(result, agreements, from, to)
 
   start = shifted(stay_around(agreements, from)?.first else from, -1)
   end = stay_around(agreements, to)?.last() else to
@@ -39,25 +38,31 @@ pub fn between(agreements: [Agreement], from: Date, to: Date) -> Figures {
 
   // The extra night at the start only shows whether the period begins with a handover.
   (period, whole_stays) = (widened[low..high], widened[1..])
+  stays_begin = shifted(start, 1)
+  prove lists_nights(whole_stays, agreements, stays_begin.day_number())
+  prove widens_to_whole_stays(agreements, from, to, stays_begin.day_number(), end.day_number())
+  (at_first, at_second) = (
+    longest_stay(whole_stays, stays_begin, :first),
+    longest_stay(whole_stays, stays_begin, :second),
+  )
+
+  proof longest_in_list_is_longest(at_first, whole_stays, stays_begin, :first, agreements, from, to)
+  proof longest_in_list_is_longest(
+    at_second, whole_stays, stays_begin, :second, agreements, from, to,
+  )
   Figures {
-    first: home_figures(:first, period, whole_stays, shifted(start, 1)),
-    second: home_figures(:second, period, whole_stays, shifted(start, 1)),
+    first: HomeFigures { nights: period.count(it => it == Home.first), longest_away: at_second },
+    second: HomeFigures { nights: period.count(it => it == Home.second), longest_away: at_first },
     handovers: count_handovers(widened[low - 1..high]),
   }
 }
 
-fn home_figures(
-  home: Home,
-  period: [Home?],
-  whole_stays: [Home?],
-  stays_begin: Date,
-) -> HomeFigures {
-  away = longest_run(whole_stays, home.other())
-  stay = Stay { home: home.other(), first: shifted(stays_begin, away.start), nights: away.size }
-  HomeFigures {
-    nights: period.count(it => it == home),
-    longest_away: if away.size > 0 { stay } else { none },
-  }
+fn longest_stay(nights: [Home?], first: Date, home: Home) -> Stay? {
+  claim is_longest_in_list(result, nights, first, home)
+
+  run = longest_run(nights, home)
+  if run.size == 0 { return none }
+  Stay { home, first: shifted(first, run.start), nights: run.size }
 }
 
 fn count_handovers(nights: [Home?]) -> Int {
@@ -76,7 +81,9 @@ fn count_handovers(nights: [Home?]) -> Int {
 // Both searches end, since a calendar has a first night and every pattern uses both homes.
 pub fn stay_around(agreements: [Agreement], date: Date) -> Stay? {
   claim (result is none) == (schedule.home_on(agreements, date) is none)
-  claim if result is some(stay) { stay.is_whole(agreements) and stay.reaches_into(date, date) }
+  claim if result is some(stay) {
+    is_whole(stay, agreements) and reaches_into(stay, date, date)
+  }
 
   home = try schedule.home_on(agreements, date)
   var first = date, last = date
@@ -123,11 +130,7 @@ fn longest_run(nights: [Home?], home: Home) -> Run {
   claim is_run(nights, home, result.start, result.start + result.size)
 
   // The time away is never understated.
-  claim every start in 0..=nights.size {
-    every end in start..=nights.size {
-      if is_run(nights, home, start, end) { end - start <= result.size }
-    }
-  }
+  claim has_no_run_over(nights, home, result.size)
 
   var longest = Run { start: 0, size: 0 }, began = 0
   for i, night in nights {
@@ -141,59 +144,4 @@ fn longest_run(nights: [Home?], home: Home) -> Run {
   }
 
   longest
-}
-
-spec fn is_run(nights: [Home?], home: Home, start: Int, end: Int) -> Bool {
-  0 <= start <= end <= nights.size and every i in start..end { nights[i] == home }
-}
-
-// The claims name each night by its `Date.day_number`.
-spec fn home_on_day(agreements: [Agreement], day: Int) -> Home? {
-  schedule.home_on(agreements, time.date_of_epoch_day(day))
-}
-
-// Each of its nights is at its home, and the nights on either side aren't.
-spec fn Stay.is_whole(self, agreements: [Agreement]) -> Bool {
-  start = @first.day_number()
-  are_all_at(agreements, @home, start, start + @nights - 1)
-    and home_on_day(agreements, start - 1) != @home
-    and home_on_day(agreements, start + @nights) != @home
-}
-
-spec fn are_all_at(agreements: [Agreement], home: Home, first: Int, last: Int) -> Bool {
-  first <= last and every day in first..=last { home_on_day(agreements, day) == home }
-}
-
-spec fn Stay.reaches_into(self, from: Date, to: Date) -> Bool {
-  @first.day_number() <= to.day_number() and from.day_number() < @first.day_number() + @nights
-}
-
-spec fn is_handover(night_before: Home?, night: Home?) -> Bool {
-  night_before is not none and night is not none and night != night_before
-}
-
-spec fn handovers_in(nights: [Home?]) -> Int {
-  if nights.size < 2 { return 0 }
-  last = nights.size - 1
-  handovers_in(nights[..last]) + Int(is_handover(nights[last - 1], nights[last]))
-}
-
-spec fn lists_nights(nights: [Home?], agreements: [Agreement], first: Int) -> Bool {
-  every i in 0..nights.size { nights[i] == home_on_day(agreements, first + i) }
-}
-
-// Counting along part of a list of nights is the same as counting over their days.
-proof fn counts_match(nights: [Home?], agreements: [Agreement], first: Int, low: Int, high: Int) {
-  require lists_nights(nights, agreements, first) and 1 <= low <= high <= nights.size
-
-  spec days = range_list(first + low, first + high)
-  claim nights[low..high].count(it => it == Home.first)
-    == days.count(day => home_on_day(agreements, day) == :first)
-  claim nights[low..high].count(it => it == Home.second)
-    == days.count(day => home_on_day(agreements, day) == :second)
-  claim handovers_in(nights[low - 1..high]) == days.count(
-    day => is_handover(home_on_day(agreements, day - 1), home_on_day(agreements, day))
-  )
-
-  if low < high { counts_match(nights, agreements, first, low, high - 1) }
 }
