@@ -1,9 +1,9 @@
 // figures.stet counts along a list of nights. This shows that doing so gives the calendar's
 // figures.
 import time { Date }
-import ./figures { Stay }
+import ./figures { Figures, Stay }
 import ./figures_meaning {
-  are_all_at, home_on_day, is_handover, is_longest_stay, is_whole, reaches_into,
+  are_all_at, are_true, home_on_day, is_handover, is_longest_stay, is_whole, reaches_into,
 }
 import ./homes { Home }
 import ./schedule { Agreement }
@@ -129,4 +129,19 @@ pub proof fn longest_in_list_is_longest(
     prove is_whole(stay, agreements)
     prove reaches_into(stay, from, to)
   }
+}
+
+pub proof fn only_terms_matter(
+  counted: Figures,
+  a: [Agreement],
+  b: [Agreement],
+  from: Date,
+  to: Date,
+) {
+  require a.map(it => it.terms) == b.map(it => it.terms) and are_true(counted, a, from, to)
+  claim are_true(counted, b, from, to)
+
+  prove a.size == b.size and every i in 0..a.size { a[i].terms == b[i].terms }
+  prove every night: Date { schedule.home_on(a, night) == schedule.home_on(b, night) }
+  prove every day: Int { home_on_day(a, day) == home_on_day(b, day) }
 }

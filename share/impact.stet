@@ -3,6 +3,8 @@
 import time { Date }
 import ./dates { shifted }
 import ./figures { Figures, Stay }
+import ./figures_meaning { are_true }
+import ./figures_proof { only_terms_matter }
 import ./homes { Home }
 import ./schedule { Agreement, Terms }
 
@@ -30,14 +32,41 @@ pub data Impact {
 }
 
 pub fn of(before: [Agreement], terms: Terms) -> Impact {
+  claim (result.before is none) == before.is_empty()
+  claim if result.before is some(counted) { are_true(counted, before, result.from, result.to) }
+
+  // The figures come true if these terms are agreed next, whoever proposed them and whenever.
+  claim every real: List<Agreement> {
+    if real.map(it => it.terms) == before.map(it => it.terms) + [terms] {
+      are_true(result.after, real, result.from, result.to)
+    }
+  }
+
+  // No night of a swap is left out of the period that's counted, nor are the 14 on either side.
+  claim if terms is :swap(moves) {
+    every move in moves {
+      time.days_between(move.night, result.to) >= 14
+        and (time.days_between(result.from, move.night) >= 14 or every agreed in before {
+          if agreed.terms is :pattern(it) { result.from <= it.starts }
+        })
+    }
+  }
+
   after = supposing(before, terms)
   (earliest, to) = period(terms)
   from = max(earliest, schedule.first_night(after) else earliest)
+  counted = figures.between(after, from, to)
+  prove every real: List<Agreement> {
+    if real.map(it => it.terms) == after.map(it => it.terms) { are_true(counted, real, from, to) }
+  } by {
+    only_terms_matter(counted, after, real, from, to)
+  }
+
   Impact {
     from,
     to,
     before: if before.is_empty() { none } else { figures.between(before, from, to) },
-    after: figures.between(after, from, to),
+    after: counted,
     long_stays: long_stays(before, after, from, to),
     longer_routines: longer_routines(before, terms),
   }
@@ -45,6 +74,8 @@ pub fn of(before: [Agreement], terms: Terms) -> Impact {
 
 // The agreements as they'd be with these terms. Who proposed them, and when, affects no night.
 pub fn supposing(agreements: [Agreement], terms: Terms) -> List<Agreement> {
+  claim result.map(it => it.terms) == agreements.map(it => it.terms) + [terms]
+
   agreements + [Agreement { terms, proposed_by: :first, agreed_on: terms.first_night() }]
 }
 
