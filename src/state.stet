@@ -131,6 +131,24 @@ pub State is saved_state.Stored {
     kept_labels = tx.keeps_rule("nobody renames a parent who has joined", own_labels)
     proved require kept_labels
 
+    parents_set_details = families.all_changes(before.families, (_, was, now) => {
+      (some(earlier), some(later)) = (was, now) else return true
+      earlier.home_of(tx.user_id) is not none
+        or (earlier.details == later.details and earlier.date_reached == later.date_reached)
+    })
+
+    kept_details = tx.keeps_rule("only a parent sets the names and the zone", parents_set_details)
+    proved require kept_details
+
+    parents_remove = families.all_changes(before.families, (_, was, now) => {
+      (some(earlier), some(later)) = (was, now) else return true
+      earlier.home_of(tx.user_id) is not none
+        or earlier.caregivers.all(id => id == tx.user_id or later.caregivers.has(id))
+    })
+
+    kept_caregivers = tx.keeps_rule("only a parent removes someone else", parents_remove)
+    proved require kept_caregivers
+
     date_holds = families.all_changes(before.families, (_, was, now) => {
       (some(earlier), some(later)) = (was, now) else return true
       earlier.today(tx.now) <= later.today(tx.now)
@@ -147,7 +165,8 @@ pub State is saved_state.Stored {
     proved require kept_inviting
 
     were_invited = families.all_changes(before.families, (id, was, now) => {
-      (some(smaller), some(larger)) = (was, now) else return true
+      larger = now else return true
+      smaller = was else return larger.caregivers.is_empty()
       larger.members().all(member => {
         role = larger.role_of(member)
         role == smaller.role_of(member) or role == before.invited_role(id, member)

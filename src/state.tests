@@ -102,6 +102,8 @@ test "nobody joins without an invitation" {
     == rule
   expect broken_rule("di", db => edit_family(edit db, "alone", it => { it.second_parent = "di" }))
     == rule
+  crowded = Family { details: details_for("Mia"), first_parent: "ann", caregivers: ["di"] }
+  expect broken_rule("ann", db => db.families.insert("new", crowded)) == rule
 }
 
 fn broken_plan_rule(user_id: Str, make_edit: fn(edit Plan)) -> Text {
@@ -247,3 +249,17 @@ test "nobody turns a calendar's date back" {
     edit_family(edit db, "both", it => { it = it.with_details(west, march(2).start_of_day()) })
   }) == ""
 }
+
+test "only a parent sets the names and the zone" {
+  changed = each(details_for("Leo"), details_for("Mia", zone: "Asia/Tokyo"))
+  expect broken_rule("bo", db => edit_family(edit db, "both", it => { it.details = changed })) == ""
+  expect broken_rule("cy", db => edit_family(edit db, "both", it => { it.details = changed }))
+    == "only a parent sets the names and the zone"
+}
+
+test "only a parent removes someone else" {
+  expect broken_rule(each("bo", "cy"), remove_cy) == ""
+  expect broken_rule("di", remove_cy) == "only a parent removes someone else"
+}
+
+fn remove_cy(edit db: State) { edit_family(edit db, "both", it => it.caregivers.clear()) }
