@@ -57,12 +57,16 @@ fn negotiate(them: Household, note: Str) {
 test "nobody but the parents can tell what's been proposed or declined" with scenarios {
   set_time_limit(5m)
   two_worlds.run(play, worlds => {
-    them = household_with_pattern()
-    _ = worlds.secretly(owner: them.ann, outsiders: [them.cy, joined("mal")], () => {
+    (them, stranger) = (household_with_pattern(), joined("mal"))
+    _ = worlds.secretly(owner: them.ann, outsiders: [them.cy, stranger], () => {
       declined = them.ann_proposes(swap(to_first: [3]), "Hospital")
       them.bo.send(Server.proposals.decline(them.id, declined, "Interview"))
       them.ann.post_call(Server.proposals.propose(them.id, swap(to_first: [4]), none, "Again"))
     })
+
+    // two_worlds can't make up this call's arguments.
+    expect them.cy.send(them.moving_to("Asia/Tokyo")) fails e and e.kind is :forbidden
+    expect stranger.send(them.moving_to("Asia/Tokyo")) fails e and e.kind is :not_found
   })
 }
 
@@ -78,5 +82,6 @@ test "a caregiver sees an agreed swap, but not its note" with scenarios {
     )
     them.bo.send(them.accepting(1))
     expect them.first_week() == "AAABAAA"
+    expect them.cy.send(them.moving_to("Asia/Tokyo")) fails e and e.kind is :forbidden
   })
 }

@@ -76,6 +76,10 @@ pub fn State.remove_family(edit self, family_id: Str) {
   _ = @agreements.remove_range(:under(family_id))
 }
 
+pub spec fn State.differs_only_in_proposals(self, other: State) -> Bool {
+  identical(self, State { ..other, proposals: @proposals })
+}
+
 fn read_rows<T: store.Row + Owned + Copy>(
   rows: store.Table<(Text, Int), Private<T>>,
   reader: Reader,
