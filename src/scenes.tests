@@ -48,9 +48,9 @@ pub fn Household.ann_proposes(self, terms: Terms, note: Str = "") -> Int {
 }
 
 // The call that accepts a proposal, on the figures that it has now.
-pub fn Household.accepting(self, proposal_id: Int) -> ExportCall<()> {
+pub fn Household.accepting(self, proposal_id: Int, reply: Str = "") -> ExportCall<()> {
   figures = @bo.send(Server.proposals.review(@id, proposal_id)).impact
-  Server.proposals.accept(@id, proposal_id, Seen.of(figures), "")
+  Server.proposals.accept(@id, proposal_id, Seen.of(figures), reply)
 }
 
 pub fn Household.agree(self, terms: Terms) { @bo.send(@accepting(@ann_proposes(terms))) }

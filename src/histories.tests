@@ -1,0 +1,138 @@
+// Plan's steps are proved, but not the code that loads and saves around them. This plays random
+// histories on the server and on a Plan in memory, whose date is worked out by hand.
+import calls { ExportCall }
+import time { Date }
+import server/scenarios { TestClient, kill, start, wait }
+import ../share/homes { Home }
+import ../share/schedule { Move, Terms, home_on, march, pattern }
+import ./calendar
+import ./main { play }
+import ./plan { Plan, plan_with_pattern }
+import ./proposals
+import ./scenes { Household, household_with_pattern }
+
+// None of these changes its clocks.
+table Place | zone: Str            | hours_ahead: Int {
+  west      | "Pacific/Pago_Pago"  | -11
+  middle    | "UTC"                | 0
+  east      | "Pacific/Kiritimati" | 14
+}
+
+type Recent = Int where 0 <= it <= 2
+type DaysAhead = Int where -1 <= it <= 2
+type Hours = Int where 1 <= it <= 30
+
+type Action =
+  | propose(DaysAhead, is_pattern: Bool, replaces: Recent?)
+  | accept(Recent)
+  | decline(Recent)
+  | withdraw(Recent)
+  | move_to(Place)
+  | sleep(Hours)
+  | restart
+
+// This stays within a parent's daily allowance, which a Plan knows nothing about.
+type History = List<(Home, Action)> where it.size <= 30
+
+// `hour` counts from the start of March 1 in UTC, and `day` is the calendar's day of March.
+data Model { plan: Plan, place: Place = :middle, hour: Int = 9, day: Int = 1 }
+
+fn Model.id(self, recent: Recent) -> Int { @plan.proposals.size - 1 - recent }
+
+fn Model.terms(self, ahead: DaysAhead, is_pattern: Bool) -> Terms {
+  if is_pattern { return pattern(@day + ahead, "ABABABB") }
+  nights: List<Date> = [march(@day + ahead), march(@day + ahead + 2)]
+  :swap(nights.map(night => Move {
+    night,
+    to: home_on(@plan.agreements, night)?.other() else :first,
+  }))
+}
+
+fn works<T, E>(call: fn() -> T fails E) -> Bool {
+  _ = call() catch _ { return false }
+  true
+}
+
+// It's a bug if one of the store's rules has to do the refusing.
+fn is_taken<T: Owned>(parent: TestClient, call: ExportCall<T>) -> Bool {
+  status = parent.post_call(call).status()
+  expect status < 500
+  status == 200
+}
+
+fn take_action(them: Household, edit model: Model, home: Home, action: Action) {
+  parent = if home is :first { them.ann } else { them.bo }
+  (today, words) = (march(model.day), "From {home.name}")
+  match action {
+    :propose(ahead, is_pattern, recent) => {
+      (terms, replaces) = (model.terms(ahead, is_pattern), recent.map(it => model.id(it)))
+      is_allowed = works(() => {
+        var changed = copy model.plan
+        if replaces is some(id) { changed.make_way(id, home, today) }
+        _ = changed.propose(home, terms, words, today)
+        model.plan = changed
+      })
+
+      expect is_taken(parent, Server.proposals.propose(them.id, terms, replaces, words))
+        == is_allowed
+    }
+    :accept(recent) => {
+      id = max(0, model.id(recent))
+      is_allowed = works(() => model.plan.accept(id, home, words, today))
+      expect is_taken(parent, them.accepting(id, words)) == is_allowed
+    }
+    :decline(recent) => {
+      id = model.id(recent)
+      is_allowed = works(() => model.plan.decline(id, home, words, today))
+      expect is_taken(parent, Server.proposals.decline(them.id, id, words)) == is_allowed
+    }
+    :withdraw(recent) => {
+      id = model.id(recent)
+      is_allowed = works(() => model.plan.withdraw(id, home, today))
+      expect is_taken(parent, Server.proposals.withdraw(them.id, id)) == is_allowed
+    }
+    :move_to(place) => {
+      _ = parent.send(them.moving_to(place.zone))
+      model.place = place
+    }
+    :sleep(hours) => {
+      wait(1h * hours)
+      model.hour += hours
+    }
+    :restart => {
+      kill()
+      start([])
+    }
+  }
+}
+
+fn play_history(history: [(Home, Action)]) {
+  play(() => {
+    them = household_with_pattern()
+    var model = Model { plan: plan_with_pattern() }
+    for (home, action) in history {
+      take_action(them, edit model, home, action)
+      model.day = max(model.day, 1 + (model.hour + model.place.hours_ahead).floor_div(24))
+      model.plan.expire(march(model.day))
+
+      shown = them.cy.send(Server.calendar.get(them.id))
+      expect shown.today == march(model.day) and shown.agreements == model.plan.agreements
+      expect them.bo.send(Server.proposals.list(them.id)).map(it => it.proposal)
+        == model.plan.proposals
+    }
+  })
+}
+
+// Three proposals are waiting at the start, so that even a short history has something to answer.
+test "the server takes and refuses just what a plan does, through moves and restarts" (
+  history: History,
+) with scenarios {
+  set_time_limit(3m)
+  opening: History = [
+    (:first, :propose(0, false, none)),
+    (:second, :propose(2, false, none)),
+    (:first, :propose(1, true, none)),
+  ]
+
+  play_history(opening + history)
+}
