@@ -1,5 +1,5 @@
 import ./figures { stay }
-import ./schedule { agreed, march, pattern, swap, two_two_three }
+import ./schedule { agreed, letters_of, march, pattern, swap, two_two_three }
 
 // From March 15:  AABBAAA BBAABBB AABBAAA
 // With the swap:  AABBAAA BBBBBBB AAAAAAA
@@ -44,4 +44,62 @@ test "a holiday doesn't hide that a new pattern has longer stays" {
   holiday = swap(to_second: [10, 11, 15, 16])
   found = of(agreed([pattern(1, two_two_three), holiday]), pattern(8, "AAABBBB"))
   expect found.longer_routines == [LongerRoutine { home: :second, before: 3, after: 4 }]
+}
+
+test "one night over the usual gets a warning, as does a long stay straight after another" {
+  found = of(agreed([pattern(1, "AAABBBB")]), swap(to_first: [7], to_second: [15]))
+  expect found.long_stays == [
+    LongStay { stay: stay(:first, 7, 4), usual: 3 },
+    LongStay { stay: stay(:second, 11, 5), usual: 4 },
+  ]
+
+  // Here the second stay's only changed night is its first.
+  joined = of(agreed([pattern(1, "AAABBBB")]), swap(to_first: [6, 7], to_second: [10]))
+  expect joined.long_stays.map(it => it.stay) == [stay(:first, 6, 4), stay(:second, 10, 5)]
+}
+
+table Routine | letters: Str      | longest_first: Int | longest_second: Int {
+  even        | "AABBAAA BBAABBB" | 3                  | 3
+  split_week  | "AAABBBB"         | 3                  | 4
+  wrapping    | "ABABABA"         | 2                  | 1
+}
+
+type Day = Int where 1 <= it <= 21
+type Change = swap(Day, Day) | pattern(Day, Routine)
+
+fn terms_of(change: Change) -> Terms {
+  match change {
+    :swap(a, b) => if a == b { swap(to_first: [a]) } else { swap(to_first: [a], to_second: [b]) }
+    :pattern(starts, routine) => pattern(starts, routine.letters)
+  }
+}
+
+test "the warnings and the timeline's stays match a reading made night by night" (
+  routine: Routine,
+  earlier_swaps: List<(Day, Day)>,
+  change: Change,
+) {
+  history = [pattern(1, routine.letters)] + earlier_swaps.map(((a, b)) => terms_of(:swap(a, b)))
+  (before, after) = (agreed(history), agreed(history + [terms_of(change)]))
+  found = of(before, terms_of(change))
+  in_force = if change is :pattern(_, proposed) { proposed } else { routine }
+
+  // Day n is at position n.
+  (was, now) = (".{letters_of(before, 120)}", ".{letters_of(after, 120)}")
+  var stays = List<Stay>(), warnings = List<LongStay>(), began = 1
+  for day in 1..120 {
+    if now[day + 1] == now[day] { continue }
+    first = replace(edit began, day + 1)
+    whole = stay(if now[day] == 'A' { :first } else { :second }, first, day + 1 - first)
+    if march(day) < found.from or found.to < march(first) { continue }
+    stays.push(whole)
+
+    usual = if whole.home is :first { in_force.longest_first } else { in_force.longest_second }
+    if whole.nights > usual and was[first..day + 1] != now[first..day + 1] {
+      warnings.push(LongStay { stay: whole, usual })
+    }
+  }
+
+  expect figures.stays_between(after, found.from, found.to) == stays
+  expect found.long_stays == warnings
 }
