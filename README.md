@@ -11,26 +11,55 @@ To try it, create an account with the code that `stet run` prints, and start a c
 [NOTES.md](NOTES.md) has the rules, and the choices that were made where the brief is silent.
 
 ## What's proved
-- From the first pattern's first night, every night has exactly one home. The latest agreed swap that names it decides, and otherwise the latest agreed pattern that has started. Finding a date's place in a pattern's cycle is only tested.
-- The step that accepts a proposal, `Plan.accept`, does all of this for any history:
-  - It refuses the parent who made the proposal. It always lets the other accept one that's open and in time.
-  - It gives every night of a swap to the home that was proposed, and moves no other night.
-  - It lapses every other open swap that has a night which changed, and no other swap. It never reopens one.
-  - It never moves a night that has passed.
-- The search for the longest stay finds a real run of nights, and misses no longer one. Choosing the nights to search is only tested.
-- The check that opens a calendar's agreements and proposals passes just its parents and caregivers, and the check for parents passes just the two parents. That each query gives them the real caller is only tested.
-- No mutation removes or replaces a parent of a shared calendar, lets anyone else rename a parent who has joined, or lets anyone but a parent send an invitation.
+Each proof is about a call that returns, and doesn't rule out a panic.
+
+**The nights**
+- From the first pattern's first night, every night has exactly one home. The latest agreed swap that names it decides, and otherwise the latest agreed pattern that has started.
+- A pattern's first night takes its weekday's place in the cycle, and later nights follow the cycle round.
+
+**The figures**
+- For any period, the nights at each home and the handovers are exactly those in the calendar.
+- The longest time away is a real stay at the other home, counted whole where it runs past the period, and no longer stay reaches into the period.
+- A proposal's figures are those of the agreements that it's compared with, and those that would hold if it were agreed next. A swap's period runs at least 14 nights past its last, and starts at least 14 before its first or as early as the calendar does. Choosing the agreements to compare with, the exact period, and showing the figures are only tested.
+
+**The steps of a negotiation,** for any history and any date
+- A proposal is taken exactly when it's within the limits on dates and on waiting proposals and, if it's a swap, each of its nights is now at the other home.
+- Accepting is refused to the parent who made the proposal. The other can always accept one that's open and in time. It then ends as agreed, and adds one agreement, with its terms, its proposer and that day's date.
+- An accepted swap gives each of its nights to the home that was proposed, and moves no other. An accepted pattern decides every night from its first, apart from swapped ones. Neither moves a night before today.
+- Accepting lapses the other open swaps that have a night which changed, and accepting a pattern lapses the other open patterns too. The rest stay as they were.
+- Only the other parent can decline, and only the author can withdraw. Declining, withdrawing and making way for a replacement each end just that one proposal.
+- Expiry ends just the open proposals whose first night has passed, and none until a pattern is agreed.
+- Only accepting moves a night. No step reopens or rewrites a proposal, and a step that's refused changes nothing.
+
+These stop at `Plan`. Loading a plan, giving it the right parent and date, and saving it aren't proved.
+
+**Every mutation**
+- None makes a calendar's date earlier than it was just before, whatever zone it sets. That the date then keeps going forward rests on the zones' rules, which are tested, and on the server's clock, which is trusted.
+- None removes or replaces a parent of a shared calendar, or lets anyone else rename a parent who has joined.
+- Only a parent can send an invitation, change the names or the zone, or remove someone else.
+
+**Who sees what**
+- The check that opens a calendar's agreements and proposals passes just its parents and caregivers, and the check for parents passes just the two parents.
+- Proposals, notes and replies make no difference to what anyone but a calendar's parents is told about it, even in a refusal. That covers the seven queries listed in src/privacy.stet. Mutations' replies, and keeping everything else from strangers, are only tested, and timing isn't checked.
 
 ## What's checked on every write
-Loading and saving around `Plan.accept` aren't proved. So the store refuses any write that rewrites the history, has the wrong person answer, applies anything but what was accepted, moves a past night or leaves a stale swap open. It also refuses to add someone who wasn't invited. Tests break each of those rules on purpose.
+These are checked at run time, and aren't proved. The store refuses any write that:
+- rewrites the history, or has the wrong person propose, answer or withdraw;
+- agrees anything but the one proposal that was accepted, or records the wrong proposer or date for it;
+- moves a past night;
+- leaves a stale swap or a rival pattern open, or marks a proposal as lapsed or expired without cause;
+- misdates a proposal or its ending, ties an ending to the wrong figures, or adds a reply where nobody answered;
+- adds someone who wasn't invited.
+
+Tests break each of the store's rules on purpose.
 
 ## What's only tested
-The other figures, the warnings, expiry, time zones, mail, refusing out-of-date figures, keeping proposals and notes from caregivers, and everything on the page. The tests include plain models of the figures and of a negotiation, parents acting at once, lost replies, crashes and restarts.
+The warnings, a pattern's own figures, the timeline, finding today's date in a zone, mail, the daily limit, refusing out-of-date figures, keeping addresses and invitations from caregivers, and everything on the page. The tests include plain models of the figures, the warnings and a negotiation, random histories played on the server with changes of zone and restarts, parents acting at once, lost replies and crashes.
 
 The app can't tell who is behind an email address, so someone could invite a second address of their own as the other parent.
 
 ## Reading the code
-- share/ works out the nights and the figures, for both the page and the server. Start at schedule.stet.
+- share/ works out the nights and the figures, for both the page and the server. Start at schedule.stet. figures_meaning.stet says what the figures are proved to be.
 - src/ is the server. plan.stet has the steps of a negotiation, state.stet what's saved and its rules, and access.stet who may see what.
 - site/src/ is the page, with a file for each screen.
 
