@@ -75,3 +75,28 @@ test "a pattern that starts midweek shows no date before its first night" {
     expect shown_nights(tab) == "AAABBBB" and tab.value("First night") == "2027-03-10"
   })
 }
+
+// Day 183 is August 30, long after the 12 weeks that the figures cover.
+test "a parent is told that a pattern would cancel one that's agreed for later" {
+  play(() => {
+    them = household()
+    them.agree(pattern(1, "AAABBBB"))
+    them.agree(pattern(183, two_two_three))
+    tab = open_proposal(them, them.bo, them.ann_proposes(pattern(8, "AAABBBB")))
+    expect tab.texts(css(".difference")).all(it => it == "No change")
+    expect tab.texts(css(".alert")) == [
+      "This cancels the pattern that was agreed to start on Aug 30. Compared with that, the longest time away from Ann goes from 3 to 4 nights.",
+    ]
+  })
+}
+
+test "a pattern that starts before the calendar does is compared with the one that it cancels" {
+  play(() => {
+    them = household()
+    them.agree(pattern(183, two_two_three))
+    tab = open_proposal(them, them.bo, them.ann_proposes(pattern(8, "AAAABBA AAAAAAA")))
+    expect tab.texts(css(".alert")) == [
+      "This cancels the pattern that was agreed to start on Aug 30. Compared with that, the longest time away from Bo goes from 3 to 12 nights.",
+    ]
+  })
+}
