@@ -21,6 +21,10 @@ pub data LongStay { stay: Stay, usual: Int }
 // that's already agreed would hide that too.
 pub data LongerRoutine { home: Home, before: Int, after: Int }
 
+// An agreed pattern that would never start, which may be long after the period that's counted. The
+// `longer_routines` compare the new pattern with this one.
+pub data CanceledPattern { starts: Date, longer_routines: List<LongerRoutine> }
+
 // `before` is none for a calendar's first pattern.
 pub data Impact {
   from: Date,
@@ -29,6 +33,7 @@ pub data Impact {
   after: Figures,
   long_stays: List<LongStay>,
   longer_routines: List<LongerRoutine>,
+  canceled_patterns: List<CanceledPattern>,
 }
 
 pub fn of(before: [Agreement], terms: Terms) -> Impact {
@@ -69,6 +74,7 @@ pub fn of(before: [Agreement], terms: Terms) -> Impact {
     after: counted,
     long_stays: long_stays(before, after, from, to),
     longer_routines: longer_routines(before, terms),
+    canceled_patterns: [],
   }
 }
 

@@ -103,3 +103,44 @@ test "the warnings and the timeline's stays match a reading made night by night"
   expect figures.stays_between(after, found.from, found.to) == stays
   expect found.long_stays == warnings
 }
+
+// Patterns start five weeks apart, so that some tie, and some are outside the period that's
+// counted.
+type Start = Int where 0 <= it <= 6
+type Patterns = List<(Start, Routine)> where it.size <= 6
+
+fn day_of(start: Start) -> Int { 3 + 35 * start }
+
+fn lengthened(was: Routine, now: Routine) -> List<LongerRoutine> {
+  both = [
+    LongerRoutine { home: :first, before: was.longest_first, after: now.longest_first },
+    LongerRoutine { home: :second, before: was.longest_second, after: now.longest_second },
+  ]
+
+  both.filter(it => it.before < it.after)
+}
+
+test "a pattern is compared with every agreed one that it takes a night from" (
+  earlier: Patterns,
+  start: Start,
+  routine: Routine,
+) {
+  before = agreed(earlier.map(((at, it)) => pattern(day_of(at), it.letters)))
+  found = of(before, pattern(day_of(start), routine.letters))
+
+  var source = schedule.night_on(before, march(day_of(start)))?.source
+  expect found.longer_routines == (source.map(it => lengthened(earlier[it].1, routine)) else [])
+
+  var canceled = List<CanceledPattern>()
+  for date in march(day_of(start)).through(march(day_of(6))) {
+    night = schedule.night_on(before, date) else continue
+    if night.source == source { continue }
+    source = night.source
+    canceled.push(CanceledPattern {
+      starts: date,
+      longer_routines: lengthened(earlier[night.source].1, routine),
+    })
+  }
+
+  expect found.canceled_patterns == canceled
+}
