@@ -43,7 +43,7 @@ Nobody is in charge of the site, so no account can look into other people's cale
 - A night is named by the date of its evening. A handover is a day whose night is at a different home from the night before.
 - Today is the date in the calendar's time zone. Tonight can be swapped until midnight. Either parent can change the zone, which can move today forward but never back. If it's an earlier date in the new zone, today stays as it is until that zone catches up.
 - A pattern repeats every 1 to 4 weeks, counted from the Monday of the week that it starts in, and gives each home at least one night.
-- From its first night, a newly agreed pattern replaces all earlier ones, including any that hasn't started yet.
+- From its first night, a newly agreed pattern replaces all earlier ones, including any that hasn't started yet. Its proposal names each one that would never start, and is compared with that too.
 - The first pattern may start up to a year ago. Nothing else can be proposed for the past, or for more than two years ahead.
 - A swap has 1 to 62 nights, and moves each to the other home. It needn't be even. To undo a swap, agree another.
 - A proposal carries a warning for each stay that it makes longer than any in the pattern, and a pattern for each home whose usual longest stay it lengthens.

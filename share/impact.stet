@@ -6,7 +6,7 @@ import ./figures { Figures, Stay }
 import ./figures_meaning { are_true }
 import ./figures_proof { only_terms_matter }
 import ./homes { Home }
-import ./schedule { Agreement, Terms }
+import ./schedule { Agreement, Pattern, Terms }
 
 const nights_around_a_swap = 14
 
@@ -74,7 +74,7 @@ pub fn of(before: [Agreement], terms: Terms) -> Impact {
     after: counted,
     long_stays: long_stays(before, after, from, to),
     longer_routines: longer_routines(before, terms),
-    canceled_patterns: [],
+    canceled_patterns: canceled_patterns(before, terms),
   }
 }
 
@@ -115,9 +115,23 @@ fn long_stays(before: [Agreement], after: [Agreement], from: Date, to: Date) -> 
 fn longer_routines(agreements: [Agreement], terms: Terms) -> List<LongerRoutine> {
   :pattern(proposed) = terms else return []
   present = schedule.pattern_on(agreements, proposed.starts) else return []
+  compare_routines(present, proposed)
+}
+
+fn canceled_patterns(agreements: [Agreement], terms: Terms) -> List<CanceledPattern> {
+  :pattern(proposed) = terms else return []
+  schedule.patterns_from(agreements, proposed.starts)
+    .filter(it => proposed.starts < it.starts)
+    .map(it => CanceledPattern {
+      starts: it.starts,
+      longer_routines: compare_routines(it, proposed),
+    })
+}
+
+fn compare_routines(replaced: Pattern, proposed: Pattern) -> List<LongerRoutine> {
   routines = Home.all.map(home => LongerRoutine {
     home,
-    before: figures.longest_in_pattern(present, home),
+    before: figures.longest_in_pattern(replaced, home),
     after: figures.longest_in_pattern(proposed, home),
   })
 

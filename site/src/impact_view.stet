@@ -1,6 +1,6 @@
 // Shows what a proposal does: the time away first, then the nights and the handovers.
 import ../../share/homes { Home }
-import ../../share/impact { Impact }
+import ../../share/impact { CanceledPattern, Impact, LongerRoutine }
 import ../../src/calendar { Calendar }
 import ./wording
 
@@ -33,10 +33,11 @@ pub view ImpactFigures(ours: Calendar, effect: Impact) {
       <Change before={before?.handovers} after={effect.after.handovers}/>
     </div>
   </dl>
+  for canceled in effect.canceled_patterns key canceled.starts.day_number() {
+    <p class="alert warning">{cancellation(canceled, ours)}</p>
+  }
   for routine in effect.longer_routines key routine.home {
-    <p class="alert warning">
-      "Swaps aside, the longest time away from {ours.names.parent(routine.home.other())} goes from {routine.before} to {routine.after} nights."
-    </p>
+    <p class="alert warning">"Swaps aside, {lengthening(routine, ours)}."</p>
   }
   for long in effect.long_stays key long.stay.first.day_number() {
     <p class="alert warning long-stay">
@@ -46,6 +47,18 @@ pub view ImpactFigures(ours: Calendar, effect: Impact) {
   <p class="muted fine-print">
     "Counted over {wording.span(effect.from, effect.to, ours.today)}. A stay that runs past those dates counts in full as time away."
   </p>
+}
+
+fn cancellation(canceled: CanceledPattern, ours: Calendar) -> Text {
+  starts = wording.short_date(canceled.starts, ours.today)
+  notice = "This cancels the pattern that was agreed to start on {starts}."
+  changes = canceled.longer_routines.map(it => lengthening(it, ours)).join(", and ")
+  if changes.is_empty() { notice } else { "{notice} Compared with that, {changes}." }
+}
+
+fn lengthening(routine: LongerRoutine, ours: Calendar) -> Text {
+  parent = ours.names.parent(routine.home.other())
+  "the longest time away from {parent} goes from {routine.before} to {routine.after} nights"
 }
 
 // More nights or handovers aren't better or worse, so only the time away gets a color.
