@@ -144,3 +144,11 @@ test "a pattern is compared with every agreed one that it takes a night from" (
 
   expect found.canceled_patterns == canceled
 }
+
+// From day 141, with the swap:  AABBAAA BBAABBB becomes AAAAAAA BBAABBB
+// With the new pattern too:     AAAAAAA AABBAAA, after three more nights at A.
+test "a pattern is warned of a long stay that it makes with a holiday that's months away" {
+  holiday = swap(to_first: [143, 144])
+  found = of(agreed([pattern(1, two_two_three), holiday]), pattern(15, "AABBAAA"))
+  expect found.long_stays == [LongStay { stay: stay(:first, 138, 12), usual: 5 }]
+}
