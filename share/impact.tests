@@ -65,11 +65,16 @@ table Routine | letters: Str      | longest_first: Int | longest_second: Int {
 }
 
 type Day = Int where 1 <= it <= 21
+type DaysLater = Int where 0 <= it <= 710
 type Change = swap(Day, Day) | pattern(Day, Routine)
+
+fn trade(a: Int, b: Int) -> Terms {
+  if a == b { swap(to_first: [a]) } else { swap(to_first: [a], to_second: [b]) }
+}
 
 fn terms_of(change: Change) -> Terms {
   match change {
-    :swap(a, b) => if a == b { swap(to_first: [a]) } else { swap(to_first: [a], to_second: [b]) }
+    :swap(a, b) => trade(a, b)
     :pattern(starts, routine) => pattern(starts, routine.letters)
   }
 }
@@ -77,23 +82,25 @@ fn terms_of(change: Change) -> Terms {
 test "the warnings and the timeline's stays match a reading made night by night" (
   routine: Routine,
   earlier_swaps: List<(Day, Day)>,
+  holiday: (DaysLater, Day, Day),
   change: Change,
 ) {
-  history = [pattern(1, routine.letters)] + earlier_swaps.map(((a, b)) => terms_of(:swap(a, b)))
+  history = [pattern(1, routine.letters), trade(holiday.0 + holiday.1, holiday.0 + holiday.2)]
+    + earlier_swaps.map(((a, b)) => trade(a, b))
   (before, after) = (agreed(history), agreed(history + [terms_of(change)]))
   found = of(before, terms_of(change))
   in_force = if change is :pattern(_, proposed) { proposed } else { routine }
 
   // Day n is at position n.
-  (was, now) = (".{letters_of(before, 120)}", ".{letters_of(after, 120)}")
+  (was, now) = (".{letters_of(before, 800)}", ".{letters_of(after, 800)}")
   var stays = List<Stay>(), warnings = List<LongStay>(), began = 1
-  for day in 1..120 {
+  for day in 1..800 {
     if now[day + 1] == now[day] { continue }
     first = replace(edit began, day + 1)
     whole = stay(if now[day] == 'A' { :first } else { :second }, first, day + 1 - first)
-    if march(day) < found.from or found.to < march(first) { continue }
-    stays.push(whole)
+    if found.from <= march(day) and march(first) <= found.to { stays.push(whole) }
 
+    // A warning is due whether or not the stay is in the period that's counted.
     usual = if whole.home is :first { in_force.longest_first } else { in_force.longest_second }
     if whole.nights > usual and was[first..day + 1] != now[first..day + 1] {
       warnings.push(LongStay { stay: whole, usual })
