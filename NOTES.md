@@ -46,7 +46,7 @@ Nobody is in charge of the site, so no account can look into other people's cale
 - From its first night, a newly agreed pattern replaces all earlier ones, including any that hasn't started yet. Its proposal names each one that would never start, and is compared with that too.
 - The first pattern may start up to a year ago. Nothing else can be proposed for the past, or for more than two years ahead.
 - A swap has 1 to 62 nights, and moves each to the other home. It needn't be even. To undo a swap, agree another.
-- A proposal carries a warning for each stay that it makes longer than any in the pattern, and a pattern for each home whose usual longest stay it lengthens.
+- A proposal carries a warning for each stay that it makes longer than any in the pattern, even outside the period that's measured, and a pattern for each home whose usual longest stay it lengthens.
 - A proposal expires if its first night passes unanswered. A first pattern doesn't, since it moves no night.
 - A proposed pattern lapses if another pattern is agreed first.
 - Suggesting a change to an open proposal closes it in the same step: it's withdrawn if it's your own, and otherwise declined.

@@ -72,7 +72,7 @@ pub fn of(before: [Agreement], terms: Terms) -> Impact {
     to,
     before: if before.is_empty() { none } else { figures.between(before, from, to) },
     after: counted,
-    long_stays: long_stays(before, after, from, to),
+    long_stays: long_stays(before, after, from, last_night_to_check(before, terms, to)),
     longer_routines: longer_routines(before, terms),
     canceled_patterns: canceled_patterns(before, terms),
   }
@@ -93,6 +93,14 @@ fn period(terms: Terms) -> (Date, Date) {
       shifted(moves[moves.size - 1].night, nights_around_a_swap),
     )
   }
+}
+
+// Agreed swaps outlast a pattern, so a new one can make a long stay beside any of them. That stay
+// ends within a cycle of the swap, since every cycle uses both homes.
+fn last_night_to_check(agreements: [Agreement], terms: Terms, last_counted: Date) -> Date {
+  if terms is :swap(_) { return last_counted }
+  swapped = schedule.last_swapped_night(agreements) else return last_counted
+  max(last_counted, shifted(swapped, 7 * schedule.max_pattern_weeks))
 }
 
 fn long_stays(before: [Agreement], after: [Agreement], from: Date, to: Date) -> List<LongStay> {

@@ -141,6 +141,10 @@ pub fn first_night(agreements: [Agreement]) -> Date? {
   patterns(agreements).map(pattern => pattern.starts).min()
 }
 
+pub fn last_swapped_night(agreements: [Agreement]) -> Date? {
+  agreements.filter_map(it => if it.terms is :swap(moves) { moves.last()?.night } else { none }).max()
+}
+
 // Swaps are numbered in the order that they were agreed, so the higher number wins a night.
 pub fn source_name(agreements: [Agreement], source: Int) -> Text {
   if agreements[source].terms is :pattern(_) { return "Pattern" }

@@ -1,7 +1,7 @@
 // These call the server directly, as anyone could.
 import tasks
 import server/scenarios { anonymous, kill, start, wait }
-import ../share/schedule { march, swap }
+import ../share/schedule { march, pattern, swap }
 import ./account { joined }
 import ./calendar
 import ./main { play }
@@ -51,6 +51,20 @@ test "a swap isn't accepted on figures that a neighboring swap has changed" {
     expect them.first_week() == "AABAAAA"
     them.bo.send(them.accepting(id))
     expect them.first_week() == "AAAAAAA"
+  })
+}
+
+test "a pattern isn't accepted without a warning that has come since, though its figures stand" {
+  play(() => {
+    them = household_with_pattern()
+    id = them.ann_proposes(pattern(15, "AABBAAA"))
+    (seen, as_first_seen) =
+      (them.bo.send(Server.proposals.review(them.id, id)).impact, them.accepting(id))
+    them.agree(swap(to_first: [143, 144]))
+    latest = them.bo.send(Server.proposals.review(them.id, id)).impact
+    expect (latest.before, latest.after) == (seen.before, seen.after)
+    expect them.bo.send(as_first_seen) fails e and e.message == refusals.figures_changed
+    them.bo.send(them.accepting(id))
   })
 }
 
