@@ -100,3 +100,13 @@ test "a pattern that starts before the calendar does is compared with the one th
     ]
   })
 }
+
+test "the pattern screen doesn't put one night at both homes when the pattern changes midweek" {
+  play(() => {
+    them = household_with_pattern()
+    them.agree(pattern(10, "AABBBBA"))
+    tab = them.cy.open_tab("/calendars/{them.id}/pattern")
+    expect tab.is_visible("Mon, Mar 8: with Bo") and not tab.is_visible("Mon, Mar 8: with Ann")
+    expect tab.is_visible("Wed, Mar 10: with Bo") and not tab.is_visible("Wed, Mar 10: with Ann")
+  })
+}
