@@ -1,7 +1,9 @@
 // The parents agree on a pattern, and later change it, on the page.
 import test_tabs { css }
+import zone
 import server/scenarios
-import ../share/schedule { pattern, swap, two_two_three }
+import ../share/homes { Home }
+import ../share/schedule { agreed, home_on, march, pattern, swap, two_two_three }
 import ./answering { open_proposal }
 import ./calendar { shown_nights }
 import ./main { play }
@@ -108,5 +110,28 @@ test "the pattern screen doesn't put one night at both homes when the pattern ch
     tab = them.cy.open_tab("/calendars/{them.id}/pattern")
     expect tab.is_visible("Mon, Mar 8: with Bo") and not tab.is_visible("Mon, Mar 8: with Ann")
     expect tab.is_visible("Wed, Mar 10: with Bo") and not tab.is_visible("Wed, Mar 10: with Ann")
+  })
+}
+
+type Day = Int where 1 <= it <= 21
+
+test "each date on the pattern screen has the home that the calendar gives it" (
+  first: Day,
+  second: Day,
+) {
+  set_time_limit(2m)
+  play(() => {
+    them = household()
+    history = [pattern(first - 14, two_two_three), pattern(second, "ABABABB")]
+    for terms in history { them.agree(terms) }
+    tab = them.cy.open_tab("/calendars/{them.id}/pattern")
+    for day in -20..=40 {
+      date = zone.format("%a, %b %-d", march(day).start_of_day())
+      shown = [(Home.first, "Ann"), (Home.second, "Bo")].filter(
+        it => tab.is_visible("{date}: with {it.1}")
+      )
+      expect shown.all(it => home_on(agreed(history), march(day)) == it.0)
+      if second <= day < second + 7 { expect shown.size == 1 }
+    }
   })
 }
