@@ -24,17 +24,17 @@ view PatternScreen(family_id: Text) at "/calendars/{family_id}/pattern" in Calen
     }
   </header>
   if @patterns.is_empty() { <p class="empty">"No pattern has been agreed yet."</p> }
-  for i, pattern in @patterns key i { <AgreedPattern ours={@ours} pattern={pattern}/> }
+  for i, pattern in @patterns key i { <AgreedPattern ours={@ours} pattern={pattern} replaced_on={@patterns.get(i + 1)?.starts}/> }
 }
 
-view AgreedPattern(ours: Calendar, pattern: Pattern) {
+view AgreedPattern(ours: Calendar, pattern: Pattern, replaced_on: Date?) {
   <div class="with-aside">
     <div class="stack">
       <h2>
         if pattern.starts <= ours.today { "In force since " } else { "Starts on " }
         {wording.day(pattern.starts, ours.today)}
       </h2>
-      <PatternGrid ours={ours} cycle={pattern.cycle} from={cycle_start(pattern, ours.today)}/>
+      <PatternGrid ours={ours} cycle={pattern.cycle} from={cycle_start(pattern, ours.today)} replaced_on={replaced_on}/>
     </div>
     <aside class="card stack">
       <h3>"Every {pattern.cycle.size} nights"</h3>
@@ -57,8 +57,8 @@ view AgreedPattern(ours: Calendar, pattern: Pattern) {
   </div>
 }
 
-// The Monday of the cycle that's under way, or of the first one if that's still to come.
+// The first night of the cycle that's under way, or of the first one if that's still to come.
 fn cycle_start(pattern: Pattern, today: Date) -> Date {
   elapsed = max(0, time.days_between(pattern.starts.monday(), today))
-  shifted(pattern.starts.monday(), elapsed - elapsed % pattern.cycle.size)
+  max(pattern.starts, shifted(pattern.starts.monday(), elapsed - elapsed % pattern.cycle.size))
 }
