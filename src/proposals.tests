@@ -118,6 +118,18 @@ test "changing the time zone doesn't bring back a night that has passed" {
   })
 }
 
+test "a parent can't move the zone west so as to accept a swap after its night is over" {
+  play(() => {
+    // The scene starts just after 22:00 there, and Pago Pago is 24 hours behind.
+    them = household_with_pattern(zone: "Pacific/Auckland")
+    accepting = them.accepting(them.ann_proposes(swap(to_second: [1, 5])))
+    moving = them.bo.post_call(them.moving_to("Pacific/Pago_Pago"))
+    wait(24h)
+    expect them.bo.send(accepting) fails e and e.message.contains("has expired")
+    expect moving.contains("Answer that first") and them.first_week() == "AABBAAA"
+  })
+}
+
 test "a replacement closes the proposal that it replaces, unless it's refused itself" {
   play(() => {
     them = household_with_pattern()
