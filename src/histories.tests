@@ -39,6 +39,13 @@ data Model { plan: Plan, place: Place = :middle, hour: Int = 9, day: Int = 1 }
 
 fn Model.id(self, recent: Recent) -> Int { @plan.proposals.size - 1 - recent }
 
+// The hour by which this parent has to answer each of the other's open proposals.
+fn Model.deadlines_for(self, home: Home) -> List<Int> {
+  @plan.proposals.filter(it => it.is_open() and it.author != home).map(waiting => {
+    24 * (1 + time.days_between(march(1), waiting.terms.first_night())) - @place.hours_ahead
+  })
+}
+
 fn Model.terms(self, ahead: DaysAhead, is_pattern: Bool) -> Terms {
   if is_pattern { return pattern(@day + ahead, "ABABABB") }
   nights: List<Date> = [march(@day + ahead), march(@day + ahead + 2)]
@@ -92,8 +99,10 @@ fn take_action(them: Household, edit model: Model, home: Home, action: Action) {
       expect is_taken(parent, Server.proposals.withdraw(them.id, id)) == is_allowed
     }
     :move_to(place) => {
-      _ = parent.send(them.moving_to(place.zone))
-      model.place = place
+      (was, would_be) = (model.deadlines_for(home), Model { ..model, place }.deadlines_for(home))
+      is_allowed = every i in 0..was.size { would_be[i] <= was[i] }
+      expect is_taken(parent, them.moving_to(place.zone)) == is_allowed
+      if is_allowed { model.place = place }
     }
     :sleep(hours) => {
       wait(1h * hours)
