@@ -7,14 +7,14 @@ The brief is silent on these. Each says what the app does today.
 - **Does a new pattern undo earlier swaps?** No. An agreed swap overrides every pattern, even one that's agreed after it.
 - **Whose are the nights before the first pattern?** Nobody's. The calendar begins on the first night of an agreed pattern, and shows nothing earlier.
 - **Over what period is a swap measured?** From 14 nights before its first night to 14 after its last. A stretch away that reaches into that period is counted whole. A pattern is measured over its first 12 weeks.
-- **May one parent change the time zone alone?** Yes, and the other isn't told. It can't bring back a night that has passed. But a move west puts off the coming midnights, so a proposal that's still open stays open for longer. And a move east can end tonight early, which changing back doesn't undo.
+- **May one parent change the time zone alone?** Yes, and the other isn't told. It can't bring back a night that has passed, and it's refused if it would give that parent longer to answer a proposal that's waiting. But after a move west, later proposals and the mover's own stay open until the new zone's midnight, which can be a day after the children's. And a move east can end tonight early, which changing back doesn't undo. The alternative is for both parents to agree on a zone, as they do on a pattern.
 - **May one parent remove a caregiver whom the other invited?** Yes, since the calendar says where their children sleep.
 
 ## Rules that must always hold
 ### Nights
 1. Once the calendar has begun, every night belongs to exactly one home.
 2. The latest agreed swap that names a night decides it. Otherwise the pattern does.
-3. A night that has passed never changes home, and nobody can turn a calendar's date back.
+3. A night that has passed never changes home, and nobody can turn a calendar's date back, or put off their own deadline to answer.
 
 ### Proposals
 4. No night changes unless one parent proposed it and the other accepted. Nobody accepts or declines their own proposal.

@@ -5,9 +5,10 @@ import text_search
 import tzdata
 import server/backend { Tx, User }
 import ../share/homes { Home, Names }
-import ./access
+import ./access { Parent }
 import ./allowance
 import ./family { Details, Family }
+import ./plan { Plan }
 import ./state { State }
 
 // `my_home` is none for a caregiver.
@@ -54,8 +55,24 @@ export mutation update(
     fail calls.forbidden("Only the other parent can change their own name.")
   }
 
-  db.families.put(family_id, parent.family.with_details(details, tx.now))
+  changed = parent.family.with_details(details, tx.now)
+  if details.zone != saved.zone and gains_time_to_answer(parent, parent.plan(db, tx.now), changed) {
+    fail calls.invalid(
+      "That time zone would give you longer to answer a proposal that's waiting. Answer that first."
+    )
+  }
+
+  db.families.put(family_id, changed)
   typed
+}
+
+// With more time, a parent could accept a swap after the children had spent its night elsewhere.
+fn gains_time_to_answer(parent: Parent, current: Plan, changed: Family) -> Bool {
+  if current.agreements.is_empty() { return false }  // A first pattern has no deadline.
+  current.proposals.filter(it => it.is_open() and it.author != parent.home).any(waiting => {
+    night = waiting.terms.first_night()
+    parent.family.deadline(night) < changed.deadline(night)
+  })
 }
 
 export mutation delete(edit db: State, edit tx: Tx, family_id: Text) {

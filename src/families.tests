@@ -49,6 +49,15 @@ test "a parent changes their own name, and the time zone" with scenarios, test_t
   })
 }
 
+test "a parent who has just joined can correct the zone while a first pattern waits"
+    with scenarios {
+  play(() => {
+    them = household()
+    _ = them.ann_proposes(pattern(1, two_two_three))
+    expect them.bo.send(them.moving_to("America/Chicago")).zone == "America/Chicago"
+  })
+}
+
 test "a shared calendar can't be deleted, or have its parents' names exchanged" with scenarios {
   play(() => {
     them = household()

@@ -1,6 +1,8 @@
 // A family's calendar as it's saved: what it's called, and who belongs to it.
 import time { Date }
 import tzdata
+import zone { Zone }
+import ../share/dates { shifted }
 import ../share/homes { Home, Names }
 
 pub data Details { names: Names, zone: Text }
@@ -45,9 +47,15 @@ pub fn Family.role_of(self, user_id: Str) -> Role? {
 pub fn Family.today(self, now: Moment) -> Date {
   claim if @date_reached is some(reached) { reached <= result }
 
-  zone = tzdata.load(@details.zone) else panic("a time zone is checked before it's saved")
-  local = zone.to_local(now).date
+  local = @time_zone().to_local(now).date
   if @date_reached is some(reached) and local < reached { reached } else { local }
+}
+
+// The midnight at which that night becomes too late to swap.
+pub fn Family.deadline(self, night: Date) -> Moment { @time_zone().start_of_day(shifted(night, 1)) }
+
+fn Family.time_zone(self) -> Zone {
+  tzdata.load(@details.zone) else panic("a time zone is checked before it's saved")
 }
 
 pub fn Family.with_details(self, details: Details, now: Moment) -> Family {
