@@ -71,6 +71,16 @@ test "a shared calendar can't be deleted, or have its parents' names exchanged" 
   })
 }
 
+test "a parent can't take the other's name by hiding a character in it" with scenarios {
+  play(() => {
+    them = household()
+    was = Settings { names: details_for("Mia and Leo").names, zone: "UTC" }
+    twin = Settings { ..was, names: Names { ..was.names, second: "A\u{200b}nn" } }
+    expect them.bo.send(Server.families.update(them.id, Edit.of(was, twin))) fails e
+      and e.message.contains("different names")
+  })
+}
+
 test "a calendar that was started by mistake is deleted, with its invitations"
     with scenarios, test_tabs {
   play(() => {
