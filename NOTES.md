@@ -8,6 +8,7 @@ The brief is silent on these. Each says what the app does today.
 - **Whose are the nights before the first pattern?** Nobody's. The calendar begins on the first night of an agreed pattern, and shows nothing earlier.
 - **Over what period is a swap measured?** From 14 nights before its first night to 14 after its last. A stretch away that reaches into that period is counted whole. A pattern is measured over its first 12 weeks.
 - **May one parent change the time zone alone?** Yes, and the other isn't told. It can't bring back a night that has passed, and it's refused if it would give that parent longer to answer a proposal that's waiting. But after a move west, later proposals and the mover's own stay open until the new zone's midnight, which can be a day after the children's. And a move east can end tonight early, which changing back doesn't undo. The alternative is for both parents to agree on a zone, as they do on a pattern.
+- **May a parent rename themselves alone?** Yes. So they could still imitate the other's name, as with a Cyrillic А or with letters written right to left. The alternative is for the other parent to approve a new name.
 - **May one parent remove a caregiver whom the other invited?** Yes, since the calendar says where their children sleep.
 
 ## Rules that must always hold
@@ -51,5 +52,6 @@ Nobody is in charge of the site, so no account can look into other people's cale
 - A proposed pattern lapses if another pattern is agreed first.
 - Suggesting a change to an open proposal closes it in the same step: it's withdrawn if it's your own, and otherwise declined.
 - The other parent is emailed when something is proposed, answered or withdrawn. The mail has a link, and no dates or notes.
+- The parents' names on a calendar have to differ by more than case, spaces and invisible characters.
 - Each parent can have 20 proposals waiting at once.
 - One person can make 40 calendars, invitations and proposals in a day (UTC), so that nobody can flood an inbox. Answers aren't limited.

@@ -27,5 +27,11 @@ pub fn Names.parent(self, home: Home) -> Text {
 }
 
 pub fn Names.tell_homes_apart(self) -> Bool {
-  unicode.name_key(@first) != unicode.name_key(@second)
+  unicode.name_key(visible_part(@first)) != unicode.name_key(visible_part(@second))
+}
+
+fn visible_part(name: Str) -> Text { unicode.split_where(name, is_unseen).join("") }
+
+fn is_unseen(c: Char) -> Bool {
+  c == ' ' or unicode.is_default_ignorable(c) or not unicode.is_printable(c)
 }
