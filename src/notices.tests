@@ -1,5 +1,7 @@
 import server/scenarios { Checkpoint, checkpoint, move_clock, wait }
 import ../share/schedule { swap }
+import ./account { joined }
+import ./families { details_for }
 import ./main { play }
 import ./proposals
 import ./scenes { household_with_pattern, invite }
@@ -48,5 +50,20 @@ test "a parent who floods the other is stopped until tomorrow, but can still ans
     them.ann.send(them.accepting(bos))
     move_clock(15h)
     _ = them.ann_proposes(swap(to_first: [3]))
+  })
+}
+
+// Anyone can make an account with any name, and have this sent to any address.
+fn invitation_from(name: Str) -> Text {
+  (mal, since) = (joined("mal", called: name), checkpoint())
+  invite(mal, mal.send(Server.families.start(details_for("Mia"))), "di", :caregiver)
+  wait(20s)
+  copy since.outgoing_calls("MAIL di@example.com")[0].body
+}
+
+test "a name can't add paragraphs of its own to the site's mail" {
+  play(() => {
+    body = invitation_from("Your nights have changed.\n\nevil.example\n\n\n\n")
+    expect body.starts_with("Your nights have changed. evil.example (mal@example.com) has invited")
   })
 }
