@@ -1,3 +1,4 @@
+import unicode
 import server/scenarios { Checkpoint, checkpoint, move_clock, wait }
 import ../share/schedule { swap }
 import ./account { joined }
@@ -65,5 +66,22 @@ test "a name can't add paragraphs of its own to the site's mail" {
   play(() => {
     body = invitation_from("Your nights have changed.\n\nevil.example\n\n\n\n")
     expect body.starts_with("Your nights have changed. evil.example (mal@example.com) has invited")
+  })
+}
+
+test "whatever the name, a mail is one line of plain text and then the link" (
+  name: account.UserName,
+  line_end: u8,
+) {
+  set_time_limit(2m)
+  line_ends: List<Text> = ["\n", "\r", "\u{b}", "\u{c}", "\u{85}", "\u{2028}", "\u{2029}"]
+  play(() => {
+    lines = invitation_from("A{line_ends[line_end % line_ends.size]}{name.first_bytes(90)}B")
+      .lines()
+      .map(it => Text(it))
+    expect lines.size == 3 and lines[2] == "https://app.example/calendars"
+    for c in lines[0].chars {
+      expect unicode.category(c) is not :control | :line_separator | :paragraph_separator
+    }
   })
 }
