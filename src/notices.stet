@@ -3,6 +3,7 @@
 import error
 import json { Json }
 import smtp
+import unicode
 import server/backend { Tx }
 import server/jobs
 import server/mail
@@ -74,8 +75,20 @@ fn send(mailer: Mailer, site_url: Href, job: jobs.Job<Notice>) {
     sender: smtp.Mailbox { name: "Nights in Two Homes", address: mailer.sender },
     to: [smtp.Mailbox { name: "", address }],
     subject: notice.news.subject,
-    text: "{notice.sender} {notice.news.words}.\n\n{link}\n",
+    text: "{on_one_line(notice.sender)} {notice.news.words}.\n\n{link}\n",
   }
 
   jobs.require_sent(mail.try_send_smtp(mailer.relay, job.idempotency_key, message))
+}
+
+// Anyone can choose a name, which mustn't pass for a paragraph from the site.
+fn on_one_line(name: Str) -> Text {
+  unicode
+    .split_where(
+      name,
+      c => unicode.category(c) is :control | :line_separator | :paragraph_separator
+        | :space_separator,
+    )
+    .filter(word => not word.is_empty())
+    .join(" ")
 }
