@@ -64,3 +64,14 @@ test "a caregiver can leave, but can't invite or remove anyone, and a parent sta
     expect cy.send(Server.families.mine()).is_empty()
   })
 }
+
+test "an invitation is canceled however its address is capitalized" {
+  play(() => {
+    (them, di) = (household(), joined("di"))
+    invite(them.ann, them.id, "Di", :caregiver)
+    them.ann.send(Server.invitations.cancel(them.id, "Di@example.com"))
+    expect di.send(Server.invitations.received()).is_empty()
+    expect them.ann.send(Server.invitations.cancel(them.id, "CY@example.com")) fails e
+      and e.message == "They've already accepted that invitation."
+  })
+}
