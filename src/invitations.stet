@@ -62,11 +62,12 @@ fn check_room_for_a_parent(db: State, parent: access.Parent) {
 const both_have_joined = "Both parents have already joined."
 
 export mutation cancel(edit db: State, edit tx: Tx, family_id: Text, address: Text) {
-  if has_joined(db, access.parent(db, tx.user_id, family_id), address) {
+  as_saved = address.lower_ascii()
+  if has_joined(db, access.parent(db, tx.user_id, family_id), as_saved) {
     fail calls.invalid("They've already accepted that invitation.")
   }
 
-  db.invitations.remove((family_id, address))
+  db.invitations.remove((family_id, as_saved))
 }
 
 export mutation accept(edit db: State, edit tx: Tx, seen: Seen<ReceivedInvitation>) {
