@@ -1,10 +1,10 @@
 import test_tabs { css, open_tab }
-import server/scenarios
+import server/scenarios { becomes_true }
 import ../share/schedule { pattern, two_two_three }
 import ./account { join_by_form, joined }
 import ./main { play }
 import ./proposals
-import ./scenes { household, household_with_pattern, invite }
+import ./scenes { add_member, household, household_with_pattern, invite }
 
 pub fn details_for(children: Str, zone: Str = "UTC") -> Details {
   Details { names: Names { children, first: "Ann", second: "Bo" }, zone }
@@ -55,6 +55,21 @@ test "a parent who has just joined can correct the zone while a first pattern wa
     them = household()
     _ = them.ann_proposes(pattern(1, two_two_three))
     expect them.bo.send(them.moving_to("America/Chicago")).zone == "America/Chicago"
+  })
+}
+
+test "the settings can still be saved if the other parent joins while their name is being changed"
+    with scenarios, test_tabs {
+  play(() => {
+    ann = joined("ann")
+    id = ann.send(Server.families.start(details_for("Mia")))
+    tab = ann.open_tab("/calendars/{id}/people")
+    tab.type("The children", "Mia and Leo")
+    tab.type("The other parent's name", each("Dad", ""))
+    _ = add_member(ann, id, "bo", :parent)
+    expect becomes_true(15s, () => not tab.is_visible("The other parent's name"))
+    tab.click("Save")
+    expect ann.send(Server.families.mine())[0].names == details_for("Mia and Leo").names
   })
 }
 
