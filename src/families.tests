@@ -64,12 +64,19 @@ test "the settings can still be saved if the other parent joins while their name
     ann = joined("ann")
     id = ann.send(Server.families.start(details_for("Mia")))
     tab = ann.open_tab("/calendars/{id}/people")
-    tab.type("The children", "Mia and Leo")
-    tab.type("The other parent's name", each("Dad", ""))
+    (children, first) = (each("Mia", "Mia and Leo"), each("Ann", "Mum"))
+    tab.type("The children", children)
+    tab.type("Your name on the calendar", first)
+    tab.type(
+      "The other parent's name",
+      each("Dad", "", "Ann", "Bo", "A name that is much too long"),
+    )
     _ = add_member(ann, id, "bo", :parent)
     expect becomes_true(15s, () => not tab.is_visible("The other parent's name"))
     tab.click("Save")
-    expect ann.send(Server.families.mine())[0].names == details_for("Mia and Leo").names
+
+    // What's saved is what the form shows, and the rest stays as it was.
+    expect ann.send(Server.families.mine())[0].names == Names { children, first, second: "Bo" }
   })
 }
 
