@@ -14,6 +14,13 @@ pub view SettingsForm(ours: Calendar) {
   var zone_search = ""
   live zones = Server.families.zones(@zone_search)
 
+  // Their name's field goes when they join, but the draft would keep what was typed in it.
+  task leave_their_name_to_them {
+    run while ours.has_both_parents and ours.my_home == :first
+
+    @draft.names.second.set(ours.names.second)
+  }
+
   <form
     class="card"
     edits={edit @draft}
