@@ -142,7 +142,9 @@ pub fn first_night(agreements: [Agreement]) -> Date? {
 }
 
 pub fn last_swapped_night(agreements: [Agreement]) -> Date? {
-  agreements.filter_map(it => if it.terms is :swap(moves) { moves.last()?.night } else { none }).max()
+  agreements
+    .filter_map(it => if it.terms is :swap(moves) { moves.last()?.night } else { none })
+    .max()
 }
 
 // Swaps are numbered in the order that they were agreed, so the higher number wins a night.

@@ -23,7 +23,11 @@ pub view PatternGrid(
     for i, home in cycle key i {
       date = shifted(from.monday(), if i + 1 < from.weekday() { i + cycle.size } else { i })
       is_reached = not (replaced_on is some(end) and end <= date)
-      day = if is_reached { wording.day(date, ours.today) } else { locale.date(date, :short_weekday) }
+      day = if is_reached {
+        wording.day(date, ours.today)
+      } else {
+        locale.date(date, :short_weekday)
+      }
       <button
         type="button"
         class="plain night home-{home.name}"
@@ -33,7 +37,9 @@ pub view PatternGrid(
         aria-label="{day}: with {ours.names.parent(home)}"
         on.click={on.flip(i)}
       >
-        <span class="date">if is_reached { "{date.day}" }</span>
+        <span class="date">
+          if is_reached { "{date.day}" }
+        </span>
         <span class="parent">{ours.names.parent(home)}</span>
       </button>
     }

@@ -24,7 +24,9 @@ view PatternScreen(family_id: Text) at "/calendars/{family_id}/pattern" in Calen
     }
   </header>
   if @patterns.is_empty() { <p class="empty">"No pattern has been agreed yet."</p> }
-  for i, pattern in @patterns key i { <AgreedPattern ours={@ours} pattern={pattern} replaced_on={@patterns.get(i + 1)?.starts}/> }
+  for i, pattern in @patterns key i {
+    <AgreedPattern ours={@ours} pattern={pattern} replaced_on={@patterns.get(i + 1)?.starts}/>
+  }
 }
 
 view AgreedPattern(ours: Calendar, pattern: Pattern, replaced_on: Date?) {
@@ -34,7 +36,12 @@ view AgreedPattern(ours: Calendar, pattern: Pattern, replaced_on: Date?) {
         if pattern.starts <= ours.today { "In force since " } else { "Starts on " }
         {wording.day(pattern.starts, ours.today)}
       </h2>
-      <PatternGrid ours={ours} cycle={pattern.cycle} from={cycle_start(pattern, ours.today)} replaced_on={replaced_on}/>
+      <PatternGrid
+        ours={ours}
+        cycle={pattern.cycle}
+        from={cycle_start(pattern, ours.today)}
+        replaced_on={replaced_on}
+      />
     </div>
     <aside class="card stack">
       <h3>"Every {pattern.cycle.size} nights"</h3>
