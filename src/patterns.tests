@@ -135,3 +135,14 @@ test "each date on the pattern screen has the home that the calendar gives it" (
     }
   })
 }
+
+test "a pattern that's being drawn is still there after a reload" {
+  play(() => {
+    them = household_with_pattern()
+    tab = them.ann.open_tab("/calendars/{them.id}/pattern/new")
+    tab.click("Alternate weekends")
+    tab.type("First night", "2027-03-15")
+    tab.reload()
+    expect shown_nights(tab) == "AAAABBA" + "AAAAAAA" and tab.value("First night") == "2027-03-15"
+  })
+}

@@ -74,3 +74,14 @@ test "the other parent answers with a swap of their own" {
     expect them.outcomes() == ["agreed", "declined", "agreed"] and them.first_week() == "AAABBAA"
   })
 }
+
+test "the picked nights are still there after a look at the month" {
+  play(() => {
+    them = household_with_pattern()
+    tab = them.ann.open_tab("/calendars/{them.id}/swap?night=2027-03-05")
+    pick(tab, [8])
+    tab.click("Month")
+    tab.back()
+    expect tab.is_visible("Mar 5 to Bo; Mar 8 to Ann")
+  })
+}
