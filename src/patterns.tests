@@ -8,6 +8,7 @@ import ./answering { open_proposal }
 import ./calendar { shown_nights }
 import ./main { play }
 import ./scenes { household, household_with_pattern }
+import ./swapping { expect_work_is_kept }
 
 with scenarios, test_tabs
 
@@ -144,5 +145,19 @@ test "a pattern that's being drawn is still there after a reload" {
     tab.type("First night", "2027-03-15")
     tab.reload()
     expect shown_nights(tab) == "AAAABBA" + "AAAAAAA" and tab.value("First night") == "2027-03-15"
+  })
+}
+
+type Presses = List<Day> where it.size <= 5
+
+test "any pattern that's being drawn outlasts leaving the editor" (presses: Presses, starts: Day?) {
+  set_time_limit(2m)
+  play(() => {
+    them = household_with_pattern()
+    tab = them.bo.open_tab("/calendars/{them.id}/pattern/new")
+    tab.click("Add a week")
+    for night in presses { tab.click(css(".cycle button:nth-of-type({night})")) }
+    tab.type("First night", starts.map(day => "{march(day)}") else "")
+    expect_work_is_kept(tab)
   })
 }

@@ -85,3 +85,32 @@ test "the picked nights are still there after a look at the month" {
     expect tab.is_visible("Mar 5 to Bo; Mar 8 to Ann")
   })
 }
+
+// Expects what's in an editor, with its note, to outlast each way of leaving it.
+pub fn expect_work_is_kept(tab: BrowserTab) {
+  tab.type("A note, if you like", "Half term")
+  made = tab.texts(css(".editor"))
+  tab.click("Month")
+  tab.back()
+  expect tab.texts(css(".editor")) == made and tab.value("A note, if you like") == "Half term"
+  tab.reload()
+  expect tab.texts(css(".editor")) == made and tab.value("A note, if you like") == "Half term"
+}
+
+type Day = Int where 1 <= it <= 8
+type Presses = List<Day> where it.size <= 5
+
+test "any swap that's being put together outlasts leaving the editor" (
+  presses: Presses,
+  is_based: Bool,
+) {
+  set_time_limit(2m)
+  play(() => {
+    them = household_with_pattern()
+    id = them.ann_proposes(swap(to_second: [1]))
+    start = if is_based { "based_on={id}" } else { "night=2027-03-01" }
+    tab = them.bo.open_tab("/calendars/{them.id}/swap?{start}")
+    pick(tab, presses)
+    expect_work_is_kept(tab)
+  })
+}
