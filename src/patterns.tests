@@ -161,3 +161,12 @@ test "any pattern that's being drawn outlasts leaving the editor" (presses: Pres
     expect_work_is_kept(tab)
   })
 }
+
+test "an address whose pattern isn't 1 to 4 whole weeks opens the usual suggestion" {
+  play(() => {
+    them = household_with_pattern()
+    draft = "AB".repeat(each(1, 4, 21))
+    tab = them.ann.open_tab("/calendars/{them.id}/pattern/new?draft={draft}")
+    expect shown_nights(tab) == "BBAABBB" + "AABBAAA"
+  })
+}

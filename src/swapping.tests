@@ -114,3 +114,26 @@ test "any swap that's being put together outlasts leaving the editor" (
     expect_work_is_kept(tab)
   })
 }
+
+test "an address holds the largest swap, and one that's been tampered with picks nothing" {
+  play(() => {
+    them = household_with_pattern()
+    mondays = List.filled_by(
+      63,
+      week => "{schedule.march(1 + 7 * week)}.{if week % 2 == 0 { "second" } else { "first" }}",
+    )
+    tab = them.ann.open_tab("/calendars/{them.id}/swap?draft={mondays[..62].join("_")}")
+    expect tab.count(css(".moved")) == 62 and not tab.is_disabled("Send to Bo")
+    tampered: List<Text> = [
+      mondays.join("_"),
+      "{mondays[1]}_{mondays[0]}",
+      "{mondays[0]}_2027-03-0",
+      "9999-12-31.first",
+    ]
+
+    for draft in tampered {
+      tab.visit("/calendars/{them.id}/swap?draft={draft}")
+      expect tab.is_disabled("Send to Bo") and tab.count(css(".alert")) == 0
+    }
+  })
+}

@@ -13,6 +13,7 @@ import ./month_grid
 import ./pattern_grid { PatternGrid }
 import ./sending { BasisNotice, SendForm }
 import ./timeline { Timeline }
+import ./unsent { Sketch }
 
 table Preset    | title: Str             | letters: Str {
   two_two_three | "2-2-3"                | "AABBAAA BBAABBB"
@@ -26,10 +27,14 @@ table Preset    | title: Str             | letters: Str {
 view NewPatternScreen(
   family_id: Text,
   based_on: Int? = none,
+  edit draft: Text = "",
 ) at "/calendars/{family_id}/pattern/new" in CalendarLayout {
   live ours = await Server.calendar.get(family_id)
   live history = await Server.proposals.list(family_id)
   live basis = @history.first_where(it => it.id == based_on)
+  live suggested = suggestion(@ours, @basis)
+  live sketch = unsent.read_sketch(@draft)
+    else Sketch { starts: @suggested.starts, cycle: @suggested.cycle }
 
   <title>"Propose a pattern"</title>
   <hgroup>
@@ -40,7 +45,12 @@ view NewPatternScreen(
     </p>
   </hgroup>
   <BasisNotice ours={@ours} basis={@basis}/>
-  <PatternEditor ours={@ours} basis={@basis} suggested={suggestion(@ours, @basis)}/>
+  <PatternEditor
+    ours={@ours}
+    basis={@basis}
+    sketch={@sketch}
+    on.change={@draft = unsent.write_sketch(value)}
+  />
 }
 
 // A change begins as the present pattern, carried on from next Monday.
@@ -62,9 +72,9 @@ fn terms_of(ours: Calendar, first_night: Date?, nights: [Home]) -> Terms? {
   :pattern(Pattern { starts, cycle: try Cycle.of(nights) })
 }
 
-view PatternEditor(ours: Calendar, basis: Listed?, suggested: Pattern) {
-  var starts: Date? = suggested.starts
-  var cycle: List<Home> = suggested.cycle
+view PatternEditor(ours: Calendar, basis: Listed?, sketch: Sketch, on.change: Sketch) {
+  live starts = sketch.starts
+  live cycle = sketch.cycle
   live terms = terms_of(ours, @starts, @cycle)
   live effect = @terms.map(it => impact.of(ours.agreements, it))
   live dated_from = if @starts is some(date) and month_grid.is_near(date.year, ours.today) {
@@ -73,19 +83,34 @@ view PatternEditor(ours: Calendar, basis: Listed?, suggested: Pattern) {
     ours.today
   }
 
+  fn redraw(nights: [Home]) { on.change(Sketch { ..sketch, cycle: nights }) }
+
+  fn flip(position: Int) {
+    var nights = copy @cycle
+    nights[position] = nights[position].other()
+    redraw(nights)
+  }
+
   <div class="editor">
     <div class="stack">
-      <Presets cycle={edit @cycle}/>
+      <Presets cycle={@cycle} on.change={redraw(value)}/>
       <div class="row pattern-controls">
-        <label>"First night" <input type="date" value={edit @starts}/></label>
-        <WeekButtons cycle={edit @cycle}/>
+        <label>
+          "First night"
+          <input
+            type="date"
+            value={@starts}
+            on.change={on.change(Sketch { ..sketch, starts: value })}
+          />
+        </label>
+        <WeekButtons cycle={@cycle} on.change={redraw(value)}/>
       </div>
       <PatternGrid
         ours={ours}
         cycle={@cycle}
         from={@dated_from}
         is_editable={true}
-        on.flip={@cycle[value] = @cycle[value].other()}
+        on.flip={flip(value)}
       />
       if @terms is some(terms) and @effect is some(effect) {
         <Timeline
@@ -109,15 +134,15 @@ view PatternEditor(ours: Calendar, basis: Listed?, suggested: Pattern) {
   </div>
 }
 
-view Presets(edit cycle: List<Home>) {
+view Presets(cycle: List<Home>, on.change: List<Home>) {
   <div class="presets">
     for preset in Preset.all {
       nights = homes_from_letters(preset.letters)
       <button
         type="button"
         class="plain preset"
-        aria-pressed={nights == @cycle}
-        on.click={@cycle = nights}
+        aria-pressed={nights == cycle}
+        on.click={on.change(nights)}
       >
         {preset.title}
         <span class="swatches">
@@ -128,24 +153,24 @@ view Presets(edit cycle: List<Home>) {
   </div>
 }
 
-view WeekButtons(edit cycle: List<Home>) {
+view WeekButtons(cycle: List<Home>, on.change: List<Home>) {
   <div class="row end">
-    <button class="ghost small" on.click={@cycle = @cycle.map(home => home.other())}>
+    <button class="ghost small" on.click={on.change(cycle.map(home => home.other()))}>
       <Icon name={icons.arrow_left_right}/>"Switch homes"
     </button>
     <button
       class="ghost small"
       aria-label="Remove a week"
-      disabled={@cycle.size <= 7}
-      on.click={@cycle.truncate(@cycle.size - 7)}
+      disabled={cycle.size <= 7}
+      on.click={on.change(cycle[..cycle.size - 7])}
     >
       <Icon name={icons.minus}/>"Week"
     </button>
     <button
       class="ghost small"
       aria-label="Add a week"
-      disabled={@cycle.size >= 7 * max_pattern_weeks}
-      on.click={@cycle = @cycle + @cycle[..7]}
+      disabled={cycle.size >= 7 * max_pattern_weeks}
+      on.click={on.change(cycle + cycle[..7])}
     >
       <Icon name={icons.plus}/>"Week"
     </button>

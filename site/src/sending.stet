@@ -32,7 +32,7 @@ pub view SendForm(ours: Calendar, terms: Terms?, basis: Listed?) {
     router.replace("/calendars/{ours.id}/proposals/{id}")
   }
 
-  <form class="card" on.submit={await send(form)}>
+  <form class="card" key={basis?.id} on.submit={await send(form)}>
     <div>
       <label>
         "A note, if you like"

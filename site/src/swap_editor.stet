@@ -11,17 +11,22 @@ import ./impact_view { ImpactFigures }
 import ./month_grid { MonthGrid, MonthPicker, NightButton }
 import ./sending { BasisNotice, SendForm }
 import ./timeline { Timeline }
+import ./unsent
 import ./wording
 
-// The swap starts with one `night`, or with those of the proposal that it's `based_on`.
+// The swap starts with one `night`, or with those of the proposal that it's `based_on`. Once it's
+// been changed, it's in `draft`.
 view SwapScreen(
   family_id: Text,
   night: Date? = none,
   based_on: Int? = none,
+  edit draft: Text? = none,
 ) at "/calendars/{family_id}/swap" in CalendarLayout {
   live ours = await Server.calendar.get(family_id)
   live history = await Server.proposals.list(family_id)
   live basis = @history.first_where(it => it.id == based_on)
+  live picks =
+    @draft.map(it => unsent.read_picks(it, @ours.today)) else first_picks(@ours, @basis, night)
 
   <title>"Propose a swap"</title>
   if @ours.agreements.is_empty() {
@@ -32,7 +37,12 @@ view SwapScreen(
       <p>"Pick each night that should move to the other home. They can be in different months."</p>
     </hgroup>
     <BasisNotice ours={@ours} basis={@basis}/>
-    <SwapEditor ours={@ours} basis={@basis} first_picks={first_picks(@ours, @basis, night)}/>
+    <SwapEditor
+      ours={@ours}
+      basis={@basis}
+      picks={@picks}
+      on.change={@draft = unsent.write_picks(value)}
+    />
   }
 }
 
@@ -51,11 +61,10 @@ fn is_possible(move: Move, ours: Calendar) -> Bool {
   ours.today <= move.night and home_on(ours.agreements, move.night) == move.to.other()
 }
 
-view SwapEditor(ours: Calendar, basis: Listed?, first_picks: [Move]) {
-  var picks: List<Move> = first_picks
-  live stale = @picks.filter(move => not is_possible(move, ours))
+view SwapEditor(ours: Calendar, basis: Listed?, picks: [Move], on.change: List<Move>) {
+  live stale = picks.filter(move => not is_possible(move, ours))
   live terms =
-    Moves.of(@picks.filter(move => is_possible(move, ours))).map(moves => Terms.swap(moves))
+    Moves.of(picks.filter(move => is_possible(move, ours))).map(moves => Terms.swap(moves))
   live effect = @terms.map(it => impact.of(ours.agreements, it))
 
   // Leaving these out unasked could send half of the trade that the parent meant.
@@ -64,14 +73,14 @@ view SwapEditor(ours: Calendar, basis: Listed?, first_picks: [Move]) {
       <span>
         "Already moved, or in the past: {locale.list(@stale.map(it => wording.short_date(it.night, ours.today)))}."
       </span>
-      <button class="end" on.click={@picks.retain(move => is_possible(move, ours))}>
+      <button class="end" on.click={on.change(picks.filter(move => is_possible(move, ours)))}>
         "Leave out {wording.nights(@stale.size)}"
       </button>
     </div>
   }
   <div class="editor">
     <div class="stack">
-      <NightPicker ours={ours} terms={@terms} picks={edit @picks}/>
+      <NightPicker ours={ours} terms={@terms} picks={picks} on.change={on.change(value)}/>
       if @terms is some(terms) and @effect is some(effect) {
         <Timeline
           ours={ours}
@@ -94,20 +103,22 @@ view SwapEditor(ours: Calendar, basis: Listed?, first_picks: [Move]) {
   </div>
 }
 
-view NightPicker(ours: Calendar, terms: Terms?, edit picks: List<Move>) {
-  var month: YearMonth? = @picks.first()?.night.year_month()
+view NightPicker(ours: Calendar, terms: Terms?, picks: [Move], on.change: List<Move>) {
+  var month: YearMonth? = picks.first()?.night.year_month()
   live shown = month_grid.month_to_show(@month, ours.today)
   live supposed = terms.map(it => impact.supposing(ours.agreements, it)) else ours.agreements
 
   fn toggle(night: Date) {
-    if @picks.any(move => move.night == night) { return @picks.retain(move => move.night != night) }
-    if @picks.size == max_swap_nights {
+    if picks.any(move => move.night == night) {
+      return on.change(picks.filter(move => move.night != night))
+    }
+
+    if picks.size == max_swap_nights {
       return toasts.show("A swap can have up to {max_swap_nights} nights.", kind: :warning)
     }
 
     home = home_on(ours.agreements, night) else return
-    @picks.push(Move { night, to: home.other() })
-    @picks.sort_by(move => move.night)
+    on.change((picks + [Move { night, to: home.other() }]).sorted_by(move => move.night))
   }
 
   <MonthPicker month={@shown} today={ours.today} on.change={@month = value}/>
