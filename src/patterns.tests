@@ -170,3 +170,12 @@ test "an address whose pattern isn't 1 to 4 whole weeks opens the usual suggesti
     expect shown_nights(tab) == "BBAABBB" + "AABBAAA"
   })
 }
+
+test "a pattern can't be sent while its first night is half erased" {
+  play(() => {
+    them = household_with_pattern()
+    tab = them.ann.open_tab("/calendars/{them.id}/pattern/new")
+    tab.press_in("First night", "backspace")
+    expect tab.is_disabled("Send to Bo")
+  })
+}

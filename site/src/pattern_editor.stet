@@ -73,7 +73,7 @@ fn terms_of(ours: Calendar, first_night: Date?, nights: [Home]) -> Terms? {
 }
 
 view PatternEditor(ours: Calendar, basis: Listed?, sketch: Sketch, on.change: Sketch) {
-  live starts = sketch.starts
+  var starts = sketch.starts  // Only a tied field reports a date that's half erased.
   live cycle = sketch.cycle
   live terms = terms_of(ours, @starts, @cycle)
   live effect = @terms.map(it => impact.of(ours.agreements, it))
@@ -83,7 +83,7 @@ view PatternEditor(ours: Calendar, basis: Listed?, sketch: Sketch, on.change: Sk
     ours.today
   }
 
-  fn redraw(nights: [Home]) { on.change(Sketch { ..sketch, cycle: nights }) }
+  fn redraw(nights: [Home]) { on.change(Sketch { starts: @starts, cycle: nights }) }
 
   fn flip(position: Int) {
     var nights = copy @cycle
@@ -97,11 +97,7 @@ view PatternEditor(ours: Calendar, basis: Listed?, sketch: Sketch, on.change: Sk
       <div class="row pattern-controls">
         <label>
           "First night"
-          <input
-            type="date"
-            value={@starts}
-            on.change={on.change(Sketch { ..sketch, starts: value })}
-          />
+          <input type="date" value={edit @starts} on.input={redraw(@cycle)}/>
         </label>
         <WeekButtons cycle={@cycle} on.change={redraw(value)}/>
       </div>
