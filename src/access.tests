@@ -1,12 +1,13 @@
 import calls { Edit }
 import server/access_test { Customer }
-import server/scenarios
+import server/scenarios { TestClient, checkpoint }
 import server/two_worlds
 import ../share/schedule { pattern, swap, two_two_three }
-import ./account { joined }
+import ./account { joined, mailed_code }
 import ./families { Settings, details_for }
 import ./main { play }
 import ./proposals
+import ./reset
 import ./scenes { Household, add_member, household_with_pattern, invite, own_id }
 import ./people
 
@@ -52,6 +53,14 @@ fn negotiate(them: Household, note: Str) {
   _ = them.ann.send(Server.proposals.propose(them.id, swap(to_first: [23]), ids[2], note))
 }
 
+// Resetting their own password would sign the outsider out before two_worlds tries the other
+// routes.
+fn reset_another_account(outsider: TestClient, name: Str) {
+  (_, since) = (joined(name), checkpoint())
+  outsider.send(Server.reset.send_link("{name}@example.com"))
+  outsider.send(Server.reset.set_password(mailed_code(name, since), "another-password"))
+}
+
 // This plays a scene with the proposals and without them, and fails if any route then sends an
 // outsider something different.
 test "nobody but the parents can tell what's been proposed or declined" with scenarios {
@@ -64,9 +73,11 @@ test "nobody but the parents can tell what's been proposed or declined" with sce
       them.ann.post_call(Server.proposals.propose(them.id, swap(to_first: [4]), none, "Again"))
     })
 
-    // two_worlds can't make up this call's arguments.
+    // two_worlds can't make up these calls' arguments.
     expect them.cy.send(them.moving_to("Asia/Tokyo")) fails e and e.kind is :forbidden
     expect stranger.send(them.moving_to("Asia/Tokyo")) fails e and e.kind is :not_found
+    reset_another_account(them.cy, "di")
+    reset_another_account(stranger, "ed")
   })
 }
 
@@ -83,5 +94,6 @@ test "a caregiver sees an agreed swap, but not its note" with scenarios {
     them.bo.send(them.accepting(1))
     expect them.first_week() == "AAABAAA"
     expect them.cy.send(them.moving_to("Asia/Tokyo")) fails e and e.kind is :forbidden
+    reset_another_account(them.cy, "di")
   })
 }
