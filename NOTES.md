@@ -4,12 +4,14 @@
 The brief is silent on these. Each says what the app does today.
 
 - **When has a night "changed"?** When it has moved to the other home, even if it has moved back since. A new pattern that leaves the night where it was doesn't make a swap lapse.
-- **Does a new pattern undo earlier swaps?** No. An agreed swap overrides every pattern, even one that's agreed after it.
+- **Does a new pattern undo earlier swaps?** No. An agreed swap overrides every pattern, even one that's agreed after it. But a swap names only the nights that it moved. So if a holiday is part swap and part pattern, a new pattern can break it up, with no warning. The alternative is to let a swap also hold nights where they are.
 - **Whose are the nights before the first pattern?** Nobody's. The calendar begins on the first night of an agreed pattern, and shows nothing earlier.
 - **Over what period is a swap measured?** From 14 nights before its first night to 14 after its last. A stretch away that reaches into that period is counted whole. A pattern is measured over its first 12 weeks.
 - **May one parent change the time zone alone?** Yes, and the other isn't told. It can't bring back a night that has passed, and it's refused if it would give that parent longer to answer a proposal that's waiting. But after a move west, later proposals and the mover's own stay open until the new zone's midnight, which can be a day after the children's. And a move east can end tonight early, which changing back doesn't undo. The alternative is for both parents to agree on a zone, as they do on a pattern.
 - **May a parent rename themselves alone?** Yes. So they could still imitate the other's name, as with a Cyrillic А or with letters written right to left. The alternative is for the other parent to approve a new name.
 - **May one parent remove a caregiver whom the other invited?** Yes, since the calendar says where their children sleep.
+- **How long may a calendar's history grow?** Without limit. One parent alone can add about 5 MB a month, all of which the other's Proposals screen and editors download. Two accounts that agree hundreds of the largest swaps can slow other families' saves. The alternatives are to send the history in pages, and to limit each calendar.
+- **May an email address have letters outside ASCII?** An account's may, but it can't be invited, so that person needs another address to join someone's calendar.
 
 ## Rules that must always hold
 ### Nights

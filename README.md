@@ -34,7 +34,7 @@ Each proof is about a call that returns, and doesn't rule out a panic.
 These stop at `Plan`. Loading a plan, giving it the right parent and date, and saving it aren't proved.
 
 **Every mutation**
-- None makes a calendar's date earlier than it was just before, whatever zone it sets. That the date then keeps going forward rests on the zones' rules, which are tested, and on the server's clock, which is trusted.
+- None makes a calendar's date earlier than it was just before, whatever zone it sets. That doesn't stop a change of zone from holding the date still, or moving it on. That the date then keeps going forward rests on the zones' rules, which are tested, and on the server's clock, which is trusted.
 - None removes or replaces a parent of a shared calendar, or lets anyone else rename a parent who has joined.
 - Only a parent can send an invitation, change the names or the zone, or remove someone else.
 
@@ -54,7 +54,7 @@ These are checked at run time, and aren't proved. The store refuses any write th
 Tests break each of the store's rules on purpose.
 
 ## What's only tested
-The warnings, a pattern's own figures, the timeline, finding today's date in a zone, mail, the daily limit, refusing out-of-date figures, keeping addresses and invitations from caregivers, and everything on the page. The tests include plain models of the figures, the warnings and a negotiation, random histories played on the server with changes of zone and restarts, parents acting at once, lost replies and crashes.
+The warnings, a pattern's own figures, the timeline, finding today's date in a zone, refusing a zone that gives a parent longer to answer, telling the parents' names apart, mail, the daily limit, refusing out-of-date figures, keeping addresses and invitations from caregivers, and everything on the page. The tests include plain models of the figures, the warnings and a negotiation, random histories played on the server with changes of zone and restarts, parents acting at once, lost replies and crashes.
 
 The app can't tell who is behind an email address, so someone could invite a second address of their own as the other parent.
 
@@ -63,7 +63,7 @@ The app can't tell who is behind an email address, so someone could invite a sec
 - src/ is the server. plan.stet has the steps of a negotiation, state.stet what's saved and its rules, and access.stet who may see what.
 - site/src/ is the page, with a file for each screen.
 
-The page uses Stet's look, data table, dialog, toasts, menu, tooltips, combobox, avatar and icons. It leaves out tabs, since each section is a link with its own address. The calendar's grids aren't data tables, since their cells are dates in a fixed order, with no rows to sort or filter.
+The page uses Stet's look, data table, dialog, toasts, menu, tooltips, combobox, avatar and icons. It leaves out tabs, since each section is a link with its own address. The calendar's grids aren't data tables, since their cells are dates in a fixed order, with no rows to sort or filter. The editors keep unsent nights in the address and not in `drafts.Autosave`, since they're picked outside the form, and each visit should start from the night or the proposal that was pressed.
 
 ## Putting it online
 Stet's pages are experimental, and `stet doc KNOWN.pages` lists their known bugs.
@@ -73,3 +73,5 @@ For a hosting service, run `stet release --verify --target x86_64-linux-gnu` and
 - STET_BEHIND_PROXY=https says that a proxy in front of it handles TLS. With no proxy, as on a local network, set it to `none`. Passwords and cookies then travel unencrypted.
 - DATA is the folder that it saves in, which has to be on a disk that lasts. After the first start, set DATA_THERE=1, so that it won't start empty if that disk is missing. Back it up with `out/backup --from FOLDER --to NEW_FOLDER`, and never with cp.
 - SMTP is the mail relay's HOST:PORT, and SMTP_LOGIN is user:password@HOST if it needs a login. MAIL_FROM is the sender's address, and SITE_URL is where a mail's links lead. The server starts without these, but nobody can join. SMTP=log prints the mail instead.
+
+Keep the server's clock right. If it's set back past midnight, a swap that has just expired can be accepted.
