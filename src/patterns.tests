@@ -126,10 +126,11 @@ test "each date on the pattern screen has the home that the calendar gives it" (
     history = [pattern(first - 14, two_two_three), pattern(second, "ABABABB")]
     for terms in history { them.agree(terms) }
     tab = them.cy.open_tab("/calendars/{them.id}/pattern")
+    screen = tab.screen()
     for day in -20..=40 {
       date = zone.format("%a, %b %-d", march(day).start_of_day())
       shown = [(Home.first, "Ann"), (Home.second, "Bo")].filter(
-        it => tab.is_visible("{date}: with {it.1}")
+        it => screen.contains("{date}: with {it.1}")
       )
       expect shown.all(it => home_on(agreed(history), march(day)) == it.0)
       if second <= day < second + 7 { expect shown.size == 1 }
