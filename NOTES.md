@@ -3,26 +3,21 @@
 ## Open questions
 The brief is silent on these. Each says what the app does today.
 
-- **When has a night "changed"?** When it has moved to the other home, even if it has moved back since. A new pattern that leaves the night where it was doesn't make a swap lapse.
 - **Does a new pattern undo earlier swaps?** No. An agreed swap overrides every pattern, even one that's agreed after it. But a swap names only the nights that it moved. So if a holiday is part swap and part pattern, a new pattern can break it up, with no warning. The alternative is to let a swap also hold nights where they are.
-- **Whose are the nights before the first pattern?** Nobody's. The calendar begins on the first night of an agreed pattern, and shows nothing earlier.
-- **Over what period is a swap measured?** From 14 nights before its first night to 14 after its last. A stretch away that reaches into that period is counted whole. A pattern is measured over its first 12 weeks.
 - **May one parent change the time zone alone?** Yes, and the other isn't told. It can't bring back a night that has passed, and it's refused if it would give that parent longer to answer a proposal that's waiting. But after a move west, later proposals and the mover's own stay open until the new zone's midnight, which can be a day after the children's. And a move east can end tonight early, which changing back doesn't undo. The alternative is for both parents to agree on a zone, as they do on a pattern.
 - **May a parent rename themselves alone?** Yes. So they could still imitate the other's name, as with a Cyrillic А or with letters written right to left. The alternative is for the other parent to approve a new name.
-- **May one parent remove a caregiver whom the other invited?** Yes, since the calendar says where their children sleep.
-- **How long may a calendar's history grow?** Without limit. One parent alone can add about 5 MB a month, all of which the other's Proposals screen and editors download. Two accounts that agree hundreds of the largest swaps can slow other families' saves. The alternatives are to send the history in pages, and to limit each calendar.
 - **May an email address have letters outside ASCII?** An account's may, but it can't be invited, so that person needs another address to join someone's calendar.
 
 ## Rules that must always hold
 ### Nights
 1. Once the calendar has begun, every night belongs to exactly one home.
-2. The latest agreed swap that names a night decides it. Otherwise the pattern does.
+2. The latest agreed swap that names a night decides it. Otherwise the pattern does. So a swap outlasts every pattern, even one that's agreed after it.
 3. A night that has passed never changes home, and nobody can turn a calendar's date back, or put off their own deadline to answer.
 
 ### Proposals
 4. No night changes unless one parent proposed it and the other accepted. Nobody accepts or declines their own proposal.
 5. A swap takes effect whole, exactly as it was proposed, and moves no other night.
-6. A swap lapses if any of its nights has changed since it was proposed, and can never be accepted after that.
+6. A swap lapses if any of its nights has changed since it was proposed, and can never be accepted after that. A night has changed when it has moved to the other home, even if it has moved back since. A new pattern that leaves it where it was doesn't change it.
 7. Nobody accepts a proposal on figures that are out of date.
 8. Nobody rewrites what was proposed, answered or agreed.
 
@@ -45,10 +40,12 @@ Nobody is in charge of the site, so no account can look into other people's cale
 ## Other rules that a user would notice
 - A night is named by the date of its evening. A handover is a day whose night is at a different home from the night before.
 - Today is the date in the calendar's time zone. Tonight can be swapped until midnight. Either parent can change the zone, which can move today forward but never back. If it's an earlier date in the new zone, today stays as it is until that zone catches up.
+- The calendar begins on the first night of an agreed pattern. Earlier nights are nobody's, and aren't shown.
 - A pattern repeats every 1 to 4 weeks, counted from the Monday of the week that it starts in, and gives each home at least one night.
 - From its first night, a newly agreed pattern replaces all earlier ones, including any that hasn't started yet. Its proposal names each one that would never start, and is compared with that too.
 - The first pattern may start up to a year ago. Nothing else can be proposed for the past, or for more than two years ahead.
 - A swap has 1 to 62 nights, and moves each to the other home. It needn't be even. To undo a swap, agree another.
+- A swap is measured from 14 nights before its first night to 14 after its last, and a pattern over its first 12 weeks. A stretch away that reaches into that period is counted whole.
 - A proposal carries a warning for each stay that it makes longer than any in the pattern, even outside the period that's measured, and a pattern for each home whose usual longest stay it lengthens.
 - A proposal expires if its first night passes unanswered. A first pattern doesn't, since it moves no night.
 - A proposed pattern lapses if another pattern is agreed first.
@@ -56,5 +53,7 @@ Nobody is in charge of the site, so no account can look into other people's cale
 - The other parent is emailed when something is proposed, answered or withdrawn. The mail has a link, and no dates or notes.
 - The parents' names on a calendar have to differ by more than case, spaces and invisible characters.
 - A swap or a pattern that hasn't been sent is kept in its editor's address, so Back and a reload bring it back. Its nights, but not its note, are therefore in the browser's history.
+- Either parent can remove any caregiver, even one whom the other invited.
+- A calendar's history is kept whole, with no limit.
 - Each parent can have 20 proposals waiting at once.
 - One person can make 40 calendars, invitations and proposals in a day (UTC), so that nobody can flood an inbox. Answers aren't limited.

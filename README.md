@@ -75,3 +75,5 @@ For a hosting service, run `stet release --verify --target x86_64-linux-gnu` and
 - SMTP is the mail relay's HOST:PORT, and SMTP_LOGIN is user:password@HOST if it needs a login. MAIL_FROM is the sender's address, and SITE_URL is where a mail's links lead. The server starts without these, but nobody can join. SMTP=log prints the mail instead.
 
 Keep the server's clock right. If it's set back past midnight, a swap that has just expired can be accepted.
+
+A calendar's history is kept whole, with no limit. One parent alone can add about 5 MB a month, all of which the server holds in memory, and the other's Proposals screen and editors download. Two accounts that agree hundreds of the largest swaps can slow other families' saves: with 480 of them, from 1 ms to about 150 ms.
