@@ -4,6 +4,7 @@ import ./dates { shifted }
 pub fn march(day: Int) -> Date { shifted(Date { year: 2027, month: 3, day: 1 }, day - 1) }
 
 pub const two_two_three = "AABBAAA BBAABBB"
+pub const alternate_weeks = "AAAAAAA BBBBBBB"
 
 pub fn pattern(starts: Int, letters: Str) -> Terms {
   :pattern(Pattern { starts: march(starts), cycle: homes_from_letters(letters) })
