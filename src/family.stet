@@ -19,6 +19,9 @@ pub data Family {
 pub type Role = parent | caregiver
 pub data Invitation { role: Role, sender_id: Text }
 
+// A change of zone that's waiting for the other parent's answer. No two ever have the same id.
+pub data ZoneRequest { id: Text, author: Home, zone: Text }
+
 // Everyone's account id, with the parents first.
 pub fn Family.members(self) -> List<Text> {
   Home.all.filter_map(home => @parent_at(home)) + @caregivers

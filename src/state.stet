@@ -7,7 +7,7 @@ import server/saved_state
 import server/store
 import ../share/homes { Home }
 import ../share/schedule { Agreement }
-import ./family { Family, Invitation }
+import ./family { Family, Invitation, ZoneRequest }
 import ./plan { Plan }
 import ./plan_rules { PlanChange }
 import ./proposal { Proposal }
@@ -43,6 +43,9 @@ pub type State {
   // By family and email address.
   pub invitations: store.Table<(Text, Text), Invitation, store.InMemory, InvitationIndexes> =
     store.Table(),
+
+  // By family, so only one can wait at a time.
+  pub zone_requests: store.Table<Text, ZoneRequest> = store.Table(),
 
   // A family's Plan has a row for each item, by family and position, so that a change writes
   // little.
@@ -114,7 +117,8 @@ pub State is saved_state.Stored {
   // This runs after every change, whichever mutation, job or sign-up made it. If a rule is broken,
   // nothing is saved. It's also proved that no mutation breaks one that has a `proved require`.
   fn rules(before: State, after: State, edit tx: saved_state.Tx) {
-    State { people, daily_counts: _, families, invitations, agreements, proposals } = after
+    State { people, daily_counts: _, families, invitations, zone_requests, agreements, proposals } =
+      after
 
     only_own_name = people.all_changes(before.people, (id, _, _) => id == tx.user_id)
     tx.guard_rule("nobody sets someone else's name", only_own_name)
@@ -160,6 +164,32 @@ pub State is saved_state.Stored {
 
     kept_date = tx.keeps_rule("nobody turns a calendar's date back", date_holds)
     proved require kept_date
+
+    zone_is_agreed = families.all_changes(before.families, (id, was, now) => {
+      (some(earlier), some(later)) = (was, now) else return true
+      if earlier.second_parent is none { return true }
+      if later.details.zone == earlier.details.zone {
+        return later.today(tx.now) == earlier.today(tx.now)
+      }
+
+      before.zone_requests.get(id) is some(asked)
+        and asked.zone == later.details.zone
+        and earlier.home_of(tx.user_id) == asked.author.other()
+        and not zone_requests.has(id)
+    })
+
+    kept_zone =
+      tx.keeps_rule("it takes both parents to change the zone or the date", zone_is_agreed)
+    proved require kept_zone
+
+    own_requests = zone_requests.all_changes(before.zone_requests, (id, was, now) => {
+      home = before.families.get(id)?.home_of(tx.user_id) else return false
+      asked = now else return true
+      was is none and asked.author == home
+    })
+
+    kept_requests = tx.keeps_rule("nobody forges or replaces a request for a zone", own_requests)
+    proved require kept_requests
 
     parents_invite = invitations.all_changes(before.invitations, (key, _, now) => {
       now is none or before.families.get(key.0)?.home_of(tx.user_id) is not none

@@ -5,8 +5,8 @@ import ./plan { plan_with_pattern }
 import ./proposal { Ending, Outcome }
 import ./families { details_for }
 
-// Ann and Bo are the parents in "both", where Cy is a caregiver. Ann is still alone in "alone",
-// and has invited Di there as a caregiver.
+// Ann and Bo are the parents in "both", where Cy is a caregiver and Ann has asked for Honolulu.
+// Ann is still alone in "alone", and has invited Di there as a caregiver.
 fn sample_state() -> State {
   var sample = State {}
   alone = Family { details: details_for("Mia"), first_parent: "ann" }
@@ -16,6 +16,12 @@ fn sample_state() -> State {
   sample.invitations.insert(("alone", "di@example.com"), Invitation {
     role: :caregiver,
     sender_id: "ann",
+  })
+
+  sample.zone_requests.insert("both", ZoneRequest {
+    id: "1",
+    author: :first,
+    zone: "Pacific/Honolulu",
   })
 
   sample.save_plan("both", sample_plan())
@@ -245,16 +251,47 @@ test "nobody turns a calendar's date back" {
   west = details_for("Mia", zone: "Pacific/Honolulu")
   expect broken_rule("bo", db => edit_family(edit db, "both", it => { it.details = west }))
     == "nobody turns a calendar's date back"
-  expect broken_rule("bo", db => {
-    edit_family(edit db, "both", it => { it = it.with_details(west, march(2).start_of_day()) })
-  }) == ""
+  expect broken_rule("bo", db => answer_with(edit db, west)) == ""
 }
 
 test "only a parent sets the names and the zone" {
-  changed = each(details_for("Leo"), details_for("Mia", zone: "Asia/Tokyo"))
-  expect broken_rule("bo", db => edit_family(edit db, "both", it => { it.details = changed })) == ""
+  changed = each(details_for("Leo"), details_for("Mia", zone: "Pacific/Honolulu"))
+  expect broken_rule("bo", db => answer_with(edit db, changed)) == ""
   expect broken_rule("cy", db => edit_family(edit db, "both", it => { it.details = changed }))
     == "only a parent sets the names and the zone"
+}
+
+// Ends Ann's request for a zone, and saves these details.
+fn answer_with(edit db: State, details: family.Details) {
+  db.zone_requests.remove("both")
+  set_details(edit db, "both", details)
+}
+
+fn set_details(edit db: State, id: Str, details: family.Details) {
+  edit_family(edit db, id, it => { it = it.with_details(details, march(2).start_of_day()) })
+}
+
+test "it takes both parents to change the zone or the date" {
+  rule = "it takes both parents to change the zone or the date"
+  (asked, paris) =
+    (details_for("Mia", zone: "Pacific/Honolulu"), details_for("Mia", zone: "Europe/Paris"))
+  expect broken_rule("bo", db => answer_with(edit db, asked)) == ""
+  expect broken_rule("ann", db => answer_with(edit db, asked)) == rule
+  expect broken_rule("bo", db => answer_with(edit db, paris)) == rule
+  expect broken_rule("bo", db => set_details(edit db, "both", asked)) == rule
+  expect broken_rule("ann", db => set_details(edit db, "alone", paris)) == ""
+  expect broken_rule("bo", db => edit_family(edit db, "both", it => { it.date_reached = march(3) }))
+    == rule
+}
+
+test "nobody forges or replaces a request for a zone" {
+  rule = "nobody forges or replaces a request for a zone"
+  anns = ZoneRequest { id: "2", author: :first, zone: "Europe/Paris" }
+  bos = ZoneRequest { ..anns, author: :second }
+  expect broken_rule("ann", db => db.zone_requests.put("alone", anns)) == ""
+  expect broken_rule("ann", db => db.zone_requests.put("alone", bos)) == rule
+  expect broken_rule("ann", db => db.zone_requests.put("both", anns)) == rule
+  expect broken_rule("cy", db => db.zone_requests.remove("both")) == rule
 }
 
 test "only a parent removes someone else" {
