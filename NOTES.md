@@ -4,7 +4,6 @@
 The brief is silent on these. Each says what the app does today.
 
 - **Does a new pattern undo earlier swaps?** No. An agreed swap overrides every pattern, even one that's agreed after it. But a swap names only the nights that it moved. So if a holiday is part swap and part pattern, a new pattern can break it up, with no warning. The alternative is to let a swap also hold nights where they are.
-- **May one parent change the time zone alone?** Yes, and the other isn't told. It can't bring back a night that has passed, and it's refused if it would give that parent longer to answer a proposal that's waiting. But after a move west, later proposals and the mover's own stay open until the new zone's midnight, which can be a day after the children's. And a move east can end tonight early, which changing back doesn't undo. The alternative is for both parents to agree on a zone, as they do on a pattern.
 - **May a parent rename themselves alone?** Yes. So they could still imitate the other's name, as with a Cyrillic А or with letters written right to left. The alternative is for the other parent to approve a new name.
 - **May an email address have letters outside ASCII?** An account's may, but it can't be invited, so that person needs another address to join someone's calendar.
 
@@ -12,7 +11,7 @@ The brief is silent on these. Each says what the app does today.
 ### Nights
 1. Once the calendar has begun, every night belongs to exactly one home.
 2. The latest agreed swap that names a night decides it. Otherwise the pattern does. So a swap outlasts every pattern, even one that's agreed after it.
-3. A night that has passed never changes home, and nobody can turn a calendar's date back, or put off their own deadline to answer.
+3. A night that has passed never changes home, and nobody can turn a calendar's date back.
 
 ### Proposals
 4. No night changes unless one parent proposed it and the other accepted. Nobody accepts or declines their own proposal.
@@ -24,14 +23,16 @@ The brief is silent on these. Each says what the app does today.
 ### People
 9. A calendar's two parents are different people, and neither can be removed, replaced or renamed by the other.
 10. Nobody joins a calendar without a parent's invitation to their email address.
-11. Each person sees and does only what this table says.
+11. Once both parents have joined, the zone changes only to one that one parent asked for and the other accepted.
+12. Each person sees and does only what this table says.
 
 | | Parent | Caregiver | Anyone else |
 |-|-|-|-|
 | See the nights, the pattern, the agreed swaps and who has access | yes | yes | no |
-| See proposals that aren't agreed, notes, replies, invitations and email addresses | yes | no | no |
-| Propose, withdraw their own, and answer the other parent's | yes | no | no |
-| Invite people, remove caregivers, and change the children's names, their own or the time zone | yes | no | no |
+| See proposals that aren't agreed, notes, replies, requests for a zone, invitations and email addresses | yes | no | no |
+| Propose or ask for a zone, withdraw their own, and answer the other parent's | yes | no | no |
+| Invite people, remove caregivers, and change the children's names or their own | yes | no | no |
+| Change the time zone alone | until the other parent joins | no | no |
 | Leave | no | yes | |
 | Delete the calendar | until the other parent joins | no | no |
 
@@ -39,7 +40,9 @@ Nobody is in charge of the site, so no account can look into other people's cale
 
 ## Other rules that a user would notice
 - A night is named by the date of its evening. A handover is a day whose night is at a different home from the night before.
-- Today is the date in the calendar's time zone. Tonight can be swapped until midnight. Either parent can change the zone, which can move today forward but never back. If it's an earlier date in the new zone, today stays as it is until that zone catches up.
+- Today is the date in the calendar's time zone. Tonight can be swapped until midnight. A change of zone can move today forward but never back. If it's an earlier date in the new zone, today stays as it is until that zone catches up.
+- Once both parents have joined, saving a new zone is a request, and names that are saved with it take effect at once. Only one request can wait at a time, and it doesn't expire. The other parent accepts or declines it, or its author withdraws it.
+- Before answering a request, a parent sees both zones, and is told if accepting would move today on. An answer counts only for the request that they saw, and accepting is refused if what it would do to today has changed since.
 - The calendar begins on the first night of an agreed pattern. Earlier nights are nobody's, and aren't shown.
 - A pattern repeats every 1 to 4 weeks, counted from the Monday of the week that it starts in, and gives each home at least one night.
 - From its first night, a newly agreed pattern replaces all earlier ones, including any that hasn't started yet. Its proposal names each one that would never start, and is compared with that too.

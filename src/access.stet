@@ -5,7 +5,7 @@ import server/backend { User }
 import server/private_rows { Reader }
 import ../share/homes { Home }
 import ../share/schedule { Agreement }
-import ./family { Family, Invitation }
+import ./family { Family, Invitation, ZoneRequest }
 import ./plan { Plan }
 import ./proposal { Proposal }
 import ./state { State }
@@ -74,6 +74,14 @@ pub fn Parent.plan(self, db: State, now: Moment) -> Plan {
 pub fn visible_proposals(db: State, user_id: Str, family_id: Str, now: Moment) -> List<Proposal> {
   if viewer(db, user_id, family_id).home is none { return [] }
   parent(db, user_id, family_id).plan(db, now).proposals
+}
+
+pub fn Parent.zone_request(self, db: State) -> ZoneRequest? { db.zone_requests.get(@family_id) }
+
+// A caregiver gets none, so that the same screens work for them.
+pub fn visible_zone_request(db: State, user_id: Str, family_id: Str) -> ZoneRequest? {
+  if viewer(db, user_id, family_id).home is none { return none }
+  parent(db, user_id, family_id).zone_request(db)
 }
 
 // Parents can remove any caregiver, and a caregiver can remove only themselves.

@@ -31,6 +31,7 @@ fn set_up_family(name: Str) -> Customer {
   cy = add_member(ann, id, "nanny-{name}", :caregiver)
   bo = add_member(ann, id, "second-{name}", :parent)
   negotiate(Household { id, ann, bo, cy }, note: "A note of {name}'s")
+  negotiate_zone(Household { id, ann, bo, cy })
 
   // This leaves the first person with an invitation to answer.
   invite(bo, bo.send(Server.families.start(details_for("{name}'s cousins"))), name, :caregiver)
@@ -38,7 +39,8 @@ fn set_up_family(name: Str) -> Customer {
     people: [ann, bo, copy cy],
     refused: [
       (signed_out, "/_calls/account/my_name"),
-      (cy, "/_calls/proposals/* except /_calls/proposals/waiting"),
+      (copy cy, "/_calls/proposals/* except /_calls/proposals/waiting"),
+      (cy, "/_calls/zone_requests/* except /_calls/zone_requests/waiting"),
     ],
     leavers: [(leaver, removal)],
   }
@@ -51,6 +53,16 @@ fn negotiate(them: Household, note: Str) {
   them.bo.send(Server.proposals.decline(them.id, ids[0], note))
   them.ann.send(Server.proposals.withdraw(them.id, ids[1]))
   _ = them.ann.send(Server.proposals.propose(them.id, swap(to_first: [23]), ids[2], note))
+}
+
+// Ends a request in each way, and leaves one waiting.
+fn negotiate_zone(them: Household) {
+  them.agree_on_zone("Europe/London")
+  them.bo_asks_for("Europe/Paris")
+  them.ann.send(them.declining_zone())
+  them.bo_asks_for("Europe/Rome")
+  them.bo.send(them.withdrawing_zone())
+  them.bo_asks_for("Europe/Oslo")
 }
 
 // Resetting their own password would sign the outsider out before two_worlds tries the other

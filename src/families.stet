@@ -5,11 +5,11 @@ import text_search
 import tzdata
 import server/backend { Tx, User }
 import ../share/homes { Home, Names }
-import ./access { Parent }
+import ./access
 import ./allowance
 import ./family { Details, Family }
-import ./plan { Plan }
 import ./state { State }
+import ./zone_requests
 
 // `my_home` is none for a caregiver.
 pub data ListedFamily { key id: Text, names: Names, my_home: Home? }
@@ -36,6 +36,7 @@ export mutation start(edit db: State, edit tx: Tx, details: Details) -> Text {
 // The zone is none if its field was cleared.
 pub data Settings { names: Names, zone: Text? }
 
+// Once both parents have joined, a new zone is only asked for, so the result has the present one.
 export mutation update(
   edit db: State,
   edit tx: Tx,
@@ -45,7 +46,7 @@ export mutation update(
   parent = access.parent(db, tx.user_id, family_id)
   saved = parent.family.details
   typed = change.over(Settings { names: saved.names, zone: saved.zone })
-  details = Details { names: typed.names, zone: typed.zone else "" }
+  var details = Details { names: typed.names, zone: typed.zone else "" }
   check_details(details)
 
   // Exchanging the two names would seem to move every night, with nobody's agreement.
@@ -55,24 +56,13 @@ export mutation update(
     fail calls.forbidden("Only the other parent can change their own name.")
   }
 
-  changed = parent.family.with_details(details, tx.now)
-  if details.zone != saved.zone and gains_time_to_answer(parent, parent.plan(db, tx.now), changed) {
-    fail calls.invalid(
-      "That time zone would give you longer to answer a proposal that's waiting. Answer that first."
-    )
+  if parent.family.second_parent is not none and details.zone != saved.zone {
+    zone_requests.ask(edit db, edit tx, parent, details.zone)
+    details.zone = saved.zone
   }
 
-  db.families.put(family_id, changed)
-  typed
-}
-
-// With more time, a parent could accept a swap after the children had spent its night elsewhere.
-fn gains_time_to_answer(parent: Parent, current: Plan, changed: Family) -> Bool {
-  if current.agreements.is_empty() { return false }  // A first pattern has no deadline.
-  current.proposals.filter(it => it.is_open() and it.author != parent.home).any(waiting => {
-    night = waiting.terms.first_night()
-    parent.family.deadline(night) < changed.deadline(night)
-  })
+  db.families.put(family_id, parent.family.with_details(details, tx.now))
+  Settings { names: details.names, zone: details.zone }
 }
 
 export mutation delete(edit db: State, edit tx: Tx, family_id: Text) {

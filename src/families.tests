@@ -2,6 +2,7 @@ import test_tabs { css, open_tab }
 import server/scenarios { becomes_true }
 import ../share/schedule { pattern, two_two_three }
 import ./account { join_by_form, joined }
+import ./calendar
 import ./main { play }
 import ./proposals
 import ./scenes { add_member, household, household_with_pattern, invite }
@@ -34,7 +35,7 @@ test "a calendar needs a real time zone" with scenarios {
   })
 }
 
-test "a parent changes their own name, and the time zone" with scenarios, test_tabs {
+test "a parent changes their own name, and asks for a time zone" with scenarios, test_tabs {
   play(() => {
     them = household_with_pattern()
     tab = them.bo.open_tab("/calendars/{them.id}/people")
@@ -44,17 +45,32 @@ test "a parent changes their own name, and the time zone" with scenarios, test_t
     tab.click("Save")
     tab.click("Month")
     expect tab.is_visible("Next handover: Wed, Mar 3, to Dad for 2 nights")
+    them.ann.send(them.accepting_zone())
     expect them.ann.open_tab("/calendars/{them.id}/people").value("The children's time zone")
       == "America/New York"
   })
 }
 
-test "a parent who has just joined can correct the zone while a first pattern waits"
-    with scenarios {
+test "the parents can correct the zone while a first pattern waits" with scenarios {
   play(() => {
     them = household()
     _ = them.ann_proposes(pattern(1, two_two_three))
-    expect them.bo.send(them.moving_to("America/Chicago")).zone == "America/Chicago"
+    them.agree_on_zone("America/Chicago")
+    expect them.bo.send(Server.calendar.get(them.id)).zone == "America/Chicago"
+  })
+}
+
+test "until the other parent joins, the first changes the zone alone" with scenarios, test_tabs {
+  play(() => {
+    ann = joined("ann")
+    id = ann.send(Server.families.start(details_for("Mia")))
+    invite(ann, id, "bo", :parent)
+    tab = ann.open_tab("/calendars/{id}/people")
+    tab.type("The children's time zone", "tokyo")
+    tab.click("Asia/Tokyo")
+    tab.click("Save")
+    expect tab.is_visible("Saved.") and ann.send(Server.calendar.get(id)).zone == "Asia/Tokyo"
+    expect ann.send(Server.zone_requests.waiting(id)) is none
   })
 }
 

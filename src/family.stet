@@ -2,7 +2,6 @@
 import time { Date }
 import tzdata
 import zone { Zone }
-import ../share/dates { shifted }
 import ../share/homes { Home, Names }
 
 pub data Details { names: Names, zone: Text }
@@ -46,16 +45,13 @@ pub fn Family.role_of(self, user_id: Str) -> Role? {
 }
 
 // After a move to a zone where it's still yesterday, the date waits for that zone to catch up.
-// Otherwise one parent could bring back a night that has passed.
+// Otherwise a move could bring back a night that has passed.
 pub fn Family.today(self, now: Moment) -> Date {
   claim if @date_reached is some(reached) { reached <= result }
 
   local = @time_zone().to_local(now).date
   if @date_reached is some(reached) and local < reached { reached } else { local }
 }
-
-// The midnight at which that night becomes too late to swap.
-pub fn Family.deadline(self, night: Date) -> Moment { @time_zone().start_of_day(shifted(night, 1)) }
 
 fn Family.time_zone(self) -> Zone {
   tzdata.load(@details.zone) else panic("a time zone is checked before it's saved")

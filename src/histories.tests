@@ -1,6 +1,6 @@
 // Plan's steps are proved, but not the code that loads and saves around them. This plays random
 // histories on the server and on a Plan in memory, whose date is worked out by hand.
-import calls { ExportCall }
+import calls { ExportCall, Seen }
 import time { Date }
 import server/scenarios { TestClient, kill, start, wait }
 import ../share/homes { Home }
@@ -10,6 +10,7 @@ import ./main { play }
 import ./plan { Plan, plan_with_pattern }
 import ./proposals
 import ./scenes { Household, household_with_pattern }
+import ./zone_requests { ZoneReview }
 
 // None of these changes its clocks.
 table Place | zone: Str            | hours_ahead: Int {
@@ -27,7 +28,10 @@ type Action =
   | accept(Recent)
   | decline(Recent)
   | withdraw(Recent)
-  | move_to(Place)
+  | ask_for(Place)
+  | accept_zone
+  | decline_zone
+  | withdraw_zone
   | sleep(Hours)
   | restart
 
@@ -35,15 +39,14 @@ type Action =
 type History = List<(Home, Action)> where it.size <= 30
 
 // `hour` counts from the start of March 1 in UTC, and `day` is the calendar's day of March.
-data Model { plan: Plan, place: Place = :middle, hour: Int = 9, day: Int = 1 }
+data Model { plan: Plan, place: Place = :middle, hour: Int = 9, day: Int = 1, asked: Asked? = none }
+data Asked { author: Home, place: Place }
 
 fn Model.id(self, recent: Recent) -> Int { @plan.proposals.size - 1 - recent }
 
-// The hour by which this parent has to answer each of the other's open proposals.
-fn Model.deadlines_for(self, home: Home) -> List<Int> {
-  @plan.proposals.filter(it => it.is_open() and it.author != home).map(waiting => {
-    24 * (1 + time.days_between(march(1), waiting.terms.first_night())) - @place.hours_ahead
-  })
+// The day that the calendar would be on, if it were in that place now.
+fn Model.day_in(self, place: Place) -> Int {
+  max(@day, 1 + (@hour + place.hours_ahead).floor_div(24))
 }
 
 fn Model.terms(self, ahead: DaysAhead, is_pattern: Bool) -> Terms {
@@ -65,6 +68,17 @@ fn is_taken<T: Owned>(parent: TestClient, call: ExportCall<T>) -> Bool {
   status = parent.post_call(call).status()
   expect status < 500
   status == 200
+}
+
+// If no request is waiting, this makes one up, as a caller could.
+fn zone_review(them: Household) -> ZoneReview {
+  them.zone_review() else ZoneReview {
+    id: "",
+    author: :first,
+    zone: "Asia/Tokyo",
+    present_zone: "UTC",
+    new_today: none,
+  }
 }
 
 fn take_action(them: Household, edit model: Model, home: Home, action: Action) {
@@ -98,11 +112,26 @@ fn take_action(them: Household, edit model: Model, home: Home, action: Action) {
       is_allowed = works(() => model.plan.withdraw(id, home, today))
       expect is_taken(parent, Server.proposals.withdraw(them.id, id)) == is_allowed
     }
-    :move_to(place) => {
-      (was, would_be) = (model.deadlines_for(home), Model { ..model, place }.deadlines_for(home))
-      is_allowed = every i in 0..was.size { would_be[i] <= was[i] }
+    :ask_for(place) => {
+      is_allowed = place == model.place or model.asked is none
       expect is_taken(parent, them.moving_to(place.zone)) == is_allowed
-      if is_allowed { model.place = place }
+      if is_allowed and place != model.place { model.asked = Asked { author: home, place } }
+    }
+    :accept_zone => {
+      is_allowed = model.asked?.author == home.other()
+      seen = Seen.of(zone_review(them))
+      expect is_taken(parent, Server.zone_requests.accept(them.id, seen)) == is_allowed
+      if is_allowed { model.place = model.asked.take()?.place else never }
+    }
+    :decline_zone => {
+      (id, is_allowed) = (zone_review(them).id, model.asked?.author == home.other())
+      expect is_taken(parent, Server.zone_requests.decline(them.id, id)) == is_allowed
+      if is_allowed { model.asked = none }
+    }
+    :withdraw_zone => {
+      (id, is_allowed) = (zone_review(them).id, model.asked?.author == home)
+      expect is_taken(parent, Server.zone_requests.withdraw(them.id, id)) == is_allowed
+      if is_allowed { model.asked = none }
     }
     :sleep(hours) => {
       wait(1h * hours)
@@ -121,26 +150,33 @@ fn play_history(history: [(Home, Action)]) {
     var model = Model { plan: plan_with_pattern() }
     for (home, action) in history {
       take_action(them, edit model, home, action)
-      model.day = max(model.day, 1 + (model.hour + model.place.hours_ahead).floor_div(24))
+      model.day = model.day_in(model.place)
       model.plan.expire(march(model.day))
 
       shown = them.cy.send(Server.calendar.get(them.id))
       expect shown.today == march(model.day) and shown.agreements == model.plan.agreements
       expect them.bo.send(Server.proposals.list(them.id)).map(it => it.proposal)
         == model.plan.proposals
+
+      (review, new_day) = (them.zone_review(), model.day_in(model.asked?.place else model.place))
+      expect shown.zone == model.place.zone and review?.zone == model.asked?.place.zone
+      expect review?.new_today == if new_day > model.day { some(march(new_day)) } else { none }
     }
   })
 }
 
-// Three proposals are waiting at the start, so that even a short history has something to answer.
+// Three proposals and a request for a zone are waiting at the start, so that even a short history
+// has something to answer.
 test "the server takes and refuses just what a plan does, through moves and restarts" (
   history: History,
+  is_eastward: Bool,
 ) with scenarios {
   set_time_limit(3m)
   opening: History = [
     (:first, :propose(0, false, none)),
     (:second, :propose(2, false, none)),
     (:first, :propose(1, true, none)),
+    (:second, :ask_for(if is_eastward { :east } else { :west })),
   ]
 
   play_history(opening + history)

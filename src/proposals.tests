@@ -103,7 +103,7 @@ test "changing the time zone doesn't bring back a night that has passed" {
     // It's then 07:00 on March 2 in London, and still March 1 in both of the other zones.
     wait(22h)
     for zone in ["Pacific/Honolulu", "America/Anchorage"] {
-      _ = them.bo.send(them.moving_to(zone))
+      them.agree_on_zone(zone)
       kill()
       start([])
       expect them.bo.send(accepting) fails e and e.message.contains("has expired")
@@ -123,10 +123,10 @@ test "a parent can't move the zone west so as to accept a swap after its night i
     // The scene starts just after 22:00 there, and Pago Pago is 24 hours behind.
     them = household_with_pattern(zone: "Pacific/Auckland")
     accepting = them.accepting(them.ann_proposes(swap(to_second: [1, 5])))
-    moving = them.bo.post_call(them.moving_to("Pacific/Pago_Pago"))
+    them.bo_asks_for("Pacific/Pago_Pago")
     wait(24h)
     expect them.bo.send(accepting) fails e and e.message.contains("has expired")
-    expect moving.contains("Answer that first") and them.first_week() == "AABBAAA"
+    expect them.first_week() == "AABBAAA"
   })
 }
 

@@ -11,6 +11,7 @@ import ./people
 import ./proposals
 import ./reset
 import ./state { database }
+import ./zone_requests
 
 pub fn config() -> http.Config {
   http.Config {
@@ -27,6 +28,7 @@ pub fn add(edit router: backend.Router) {
   people.add_routes(edit router)
   proposals.add_routes(edit router)
   reset.add_routes(edit router)
+  zone_requests.add_routes(edit router)
   backend.add_sign_out(edit router, database)
   router.background(() => account_mail.send_codes(database))
   router.background(() => account_mail.send_links(database))

@@ -10,6 +10,7 @@ import ./family { Role }
 import ./invitations
 import ./people
 import ./proposals
+import ./zone_requests { ZoneReview }
 
 // Ann has the first home and Bo the second. Cy is a caregiver.
 pub data Household { id: Text, ann: TestClient, bo: TestClient, cy: TestClient }
@@ -55,11 +56,33 @@ pub fn Household.accepting(self, proposal_id: Int, reply: Str = "") -> ExportCal
 
 pub fn Household.agree(self, terms: Terms) { @bo.send(@accepting(@ann_proposes(terms))) }
 
-// The call that changes the calendar's time zone.
+// The call that asks for another time zone.
 pub fn Household.moving_to(self, zone: Str) -> ExportCall<Settings> {
   ours = @ann.send(Server.calendar.get(@id))
   saved = Settings { names: ours.names, zone: ours.zone }
   Server.families.update(@id, Edit.of(saved, Settings { ..saved, zone }))
+}
+
+pub fn Household.zone_review(self) -> ZoneReview? { @ann.send(Server.zone_requests.waiting(@id)) }
+
+// The calls that end the request that's waiting, as it looks now.
+pub fn Household.accepting_zone(self) -> ExportCall<()> {
+  Server.zone_requests.accept(@id, Seen.of(@zone_review() else never))
+}
+
+pub fn Household.declining_zone(self) -> ExportCall<()> {
+  Server.zone_requests.decline(@id, @zone_review()?.id else never)
+}
+
+pub fn Household.withdrawing_zone(self) -> ExportCall<()> {
+  Server.zone_requests.withdraw(@id, @zone_review()?.id else never)
+}
+
+pub fn Household.bo_asks_for(self, zone: Str) { _ = @bo.send(@moving_to(zone)) }
+
+pub fn Household.agree_on_zone(self, zone: Str) {
+  @bo_asks_for(zone)
+  @ann.send(@accepting_zone())
 }
 
 // The first week of March, as the caregiver is sent it.
