@@ -1,4 +1,4 @@
-import calls { Edit }
+import calls { Edit, Seen }
 import server/access_test { Customer }
 import server/scenarios { TestClient, checkpoint }
 import server/two_worlds
@@ -10,6 +10,7 @@ import ./proposals
 import ./reset
 import ./scenes { Household, add_member, household_with_pattern, invite, own_id }
 import ./people
+import ./zone_requests { ZoneReview }
 
 // This finds each export by itself, and fails if one lets a user see or change another family's
 // calendar.
@@ -73,6 +74,26 @@ fn reset_another_account(outsider: TestClient, name: Str) {
   outsider.send(Server.reset.set_password(mailed_code(name, since), "another-password"))
 }
 
+// two_worlds can't make up these calls' arguments.
+fn expect_no_say_in_the_zone(them: Household, outsider: TestClient, refusal: calls.CallErrorKind) {
+  guess = ZoneReview {
+    id: "1",
+    author: :second,
+    zone: "Asia/Tokyo",
+    present_zone: "UTC",
+    new_today: none,
+  }
+
+  expect outsider.send(them.moving_to(guess.zone)) fails e and e.kind == refusal
+  for answer in [
+    Server.zone_requests.accept(them.id, Seen.of(guess)),
+    Server.zone_requests.decline(them.id, guess.id),
+    Server.zone_requests.withdraw(them.id, guess.id),
+  ] {
+    expect outsider.send(answer) fails e and e.kind == refusal
+  }
+}
+
 // This plays a scene with the proposals and without them, and fails if any route then sends an
 // outsider something different.
 test "nobody but the parents can tell what's been proposed or declined" with scenarios {
@@ -85,9 +106,8 @@ test "nobody but the parents can tell what's been proposed or declined" with sce
       them.ann.post_call(Server.proposals.propose(them.id, swap(to_first: [4]), none, "Again"))
     })
 
-    // two_worlds can't make up these calls' arguments.
-    expect them.cy.send(them.moving_to("Asia/Tokyo")) fails e and e.kind is :forbidden
-    expect stranger.send(them.moving_to("Asia/Tokyo")) fails e and e.kind is :not_found
+    expect_no_say_in_the_zone(them, them.cy, :forbidden)
+    expect_no_say_in_the_zone(them, stranger, :not_found)
     reset_another_account(them.cy, "di")
     reset_another_account(stranger, "ed")
   })
@@ -105,7 +125,24 @@ test "a caregiver sees an agreed swap, but not its note" with scenarios {
     )
     them.bo.send(them.accepting(1))
     expect them.first_week() == "AAABAAA"
-    expect them.cy.send(them.moving_to("Asia/Tokyo")) fails e and e.kind is :forbidden
+    expect_no_say_in_the_zone(them, them.cy, :forbidden)
     reset_another_account(them.cy, "di")
+  })
+}
+
+test "nobody but the parents can tell that a zone has been asked for" with scenarios {
+  set_time_limit(5m)
+  two_worlds.run(play, worlds => {
+    (them, stranger) = (household_with_pattern(), joined("mal"))
+    asking = them.moving_to("Asia/Tokyo")
+    _ = worlds.secretly(
+      owner: them.bo,
+      outsiders: [them.cy, stranger],
+      () => them.bo.post_call(asking),
+    )
+    expect_no_say_in_the_zone(them, them.cy, :forbidden)
+    expect_no_say_in_the_zone(them, stranger, :not_found)
+    reset_another_account(them.cy, "di")
+    reset_another_account(stranger, "ed")
   })
 }

@@ -1,5 +1,5 @@
-// Proves that the queries about a calendar give away nothing about proposals, except to its
-// parents. Nothing calls this code.
+// Proves that the queries about a calendar give away nothing about proposals or requests for a
+// zone, except to its parents. Nothing calls this code.
 import server/backend { Now, User }
 import ./calendar
 import ./families
@@ -7,11 +7,13 @@ import ./invitations
 import ./people
 import ./proposals
 import ./state { State }
+import ./zone_requests
 
 type Answer<T, E> = replied(T) | refused(E)
 
-// `other` has any proposals at all, with any notes and replies. Add a line for each new query.
-pub fn proposals_change_no_answer(
+// `other` has any proposals at all, with any notes and replies, and any requests for a zone.
+// Add a line for each new query.
+pub fn negotiations_change_no_answer(
   db: State,
   other: State,
   user: User,
@@ -19,7 +21,7 @@ pub fn proposals_change_no_answer(
   family_id: Text,
   id: Int,
 ) -> ProofOnly<Bool> fails nothing {
-  proved require db.differs_only_in_proposals(other)
+  proved require db.differs_only_in_negotiations(other)
   claim result
 
   // This doesn't ask access.stet, or a mistake there would change the rule along with the code.
@@ -37,6 +39,7 @@ pub fn proposals_change_no_answer(
       answer(() => proposals.list(user, it, now, family_id)),
       answer(() => proposals.waiting(user, it, now, family_id)),
       answer(() => proposals.review(user, it, now, family_id, id)),
+      answer(() => zone_requests.waiting(user, it, now, family_id)),
       answer(() => families.mine(user, it)),
       answer(() => invitations.received(user, it)),
     ),

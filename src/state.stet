@@ -79,8 +79,8 @@ pub fn State.remove_family(edit self, family_id: Str) {
   _ = @agreements.remove_range(:under(family_id))
 }
 
-pub spec fn State.differs_only_in_proposals(self, other: State) -> Bool {
-  identical(self, State { ..other, proposals: @proposals })
+pub spec fn State.differs_only_in_negotiations(self, other: State) -> Bool {
+  identical(self, State { ..other, proposals: @proposals, zone_requests: @zone_requests })
 }
 
 fn read_rows<T: store.Row + Owned + Copy>(
