@@ -53,10 +53,10 @@ Nobody is in charge of the site, so no account can look into other people's cale
 - A proposal expires if its first night passes unanswered. A first pattern doesn't, since it moves no night.
 - A proposed pattern lapses if another pattern is agreed first.
 - Suggesting a change to an open proposal closes it in the same step: it's withdrawn if it's your own, and otherwise declined.
-- The other parent is emailed when something is proposed, answered or withdrawn. The mail has a link, and no dates or notes.
+- The other parent is emailed when a proposal or a request for a zone is made, answered or withdrawn. The mail has a link, and no dates or notes.
 - The parents' names on a calendar have to differ by more than case, spaces and invisible characters.
 - A swap or a pattern that hasn't been sent is kept in its editor's address, so Back and a reload bring it back. Its nights, but not its note, are therefore in the browser's history.
 - Either parent can remove any caregiver, even one whom the other invited.
 - A calendar's history is kept whole, with no limit.
 - Each parent can have 20 proposals waiting at once.
-- One person can make 40 calendars, invitations and proposals in a day (UTC), so that nobody can flood an inbox. Answers aren't limited.
+- One person can make 40 calendars, invitations, proposals and requests for a zone in a day (UTC), so that nobody can flood an inbox. Answers aren't limited.

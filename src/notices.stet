@@ -12,15 +12,19 @@ import ./account_mail
 import ./mail_settings { Mailer }
 import ./state { database, State }
 
-pub table News | subject: Str                    | words: Str {
-  invited      | "You're invited to a calendar"  | "has invited you to a calendar in Nights in Two Homes. To see it, sign in or create an account with this email address"
-  proposed     | "A proposal is waiting for you" | "has sent you a proposal. Nothing changes unless you accept it"
-  accepted     | "Your proposal was accepted"    | "has accepted your proposal, and the calendar has been updated"
-  declined     | "Your proposal was declined"    | "has declined your proposal"
-  withdrawn    | "A proposal was withdrawn"      | "has withdrawn a proposal"
+pub table News   | subject: Str                                   | words: Str {
+  invited        | "You're invited to a calendar"                 | "has invited you to a calendar in Nights in Two Homes. To see it, sign in or create an account with this email address"
+  proposed       | "A proposal is waiting for you"                | "has sent you a proposal. Nothing changes unless you accept it"
+  accepted       | "Your proposal was accepted"                   | "has accepted your proposal, and the calendar has been updated"
+  declined       | "Your proposal was declined"                   | "has declined your proposal"
+  withdrawn      | "A proposal was withdrawn"                     | "has withdrawn a proposal"
+  zone_asked     | "A request for a time zone is waiting for you" | "has asked to change the calendar's time zone. Nothing changes unless you accept"
+  zone_accepted  | "Your request for a time zone was accepted"    | "has accepted your request, and the calendar's time zone has changed"
+  zone_declined  | "Your request for a time zone was declined"    | "has declined your request to change the calendar's time zone"
+  zone_withdrawn | "A request for a time zone was withdrawn"      | "has withdrawn a request to change the calendar's time zone"
 }
 
-// An invitation has no proposal.
+// `proposal_id` is none unless the news is about a proposal.
 data Notice { to: Text, sender: Text, news: News, family_id: Text, proposal_id: Int? }
 
 Notice is Json { is_saved = true }
@@ -32,7 +36,7 @@ Notices is jobs.Queue {
   Value = Notice
 }
 
-pub fn tell_other_parent(db: State, edit tx: Tx, parent: Parent, proposal_id: Int, news: News) {
+pub fn tell_other_parent(db: State, edit tx: Tx, parent: Parent, proposal_id: Int?, news: News) {
   other_id = parent.family.parent_at(parent.home.other()) else return
   (to, sender) = (db.person(other_id).email, db.person(tx.user_id).name)
   Notices {}.add(edit tx, parent.family_id, Notice {
@@ -68,7 +72,8 @@ fn send(mailer: Mailer, site_url: Href, job: jobs.Job<Notice>) {
     smtp.Address.parse_international(notice.to) else fail jobs.give_up(error.other("bad address"))
   link: Href = match notice.proposal_id {
     some(id) => "{site_url}/calendars/{notice.family_id}/proposals/{id}"
-    none => "{site_url}/calendars"
+    none if notice.news is :invited => "{site_url}/calendars"
+    none => "{site_url}/calendars/{notice.family_id}/people"
   }
 
   message = smtp.Mail {

@@ -37,6 +37,31 @@ test "each parent hears of the other's step, but not their note, and a caregiver
   })
 }
 
+test "each step of a request for a zone is mailed once, to the other parent alone" {
+  play(() => {
+    them = household_with_pattern()
+    wait(20s)
+    since = checkpoint()
+    them.bo_asks_for("Pacific/Kiritimati")
+    expect them.bo_asks_for("Asia/Tokyo") fails _
+    them.ann.send(them.declining_zone())
+    them.bo_asks_for("Europe/Paris")
+    them.bo.send(them.withdrawing_zone())
+    them.agree_on_zone("Asia/Tokyo")
+
+    link = "https://app.example/calendars/{them.id}/people"
+    asked: Text =
+      "bo has asked to change the calendar's time zone. Nothing changes unless you accept. {link}"
+    withdrawn: Text = "bo has withdrawn a request to change the calendar's time zone. {link}"
+    expect mail_to("ann", since).sorted() == [asked, asked, asked, withdrawn]
+    expect mail_to("bo", since).sorted() == [
+      "ann has accepted your request, and the calendar's time zone has changed. {link}",
+      "ann has declined your request to change the calendar's time zone. {link}",
+    ]
+    expect mail_to("cy", since).is_empty()
+  })
+}
+
 test "a parent who floods the other is stopped until tomorrow, but can still answer" {
   play(() => {
     // Ann has already made a calendar, two invitations and a proposal.
@@ -51,6 +76,22 @@ test "a parent who floods the other is stopped until tomorrow, but can still ans
     them.ann.send(them.accepting(bos))
     move_clock(15h)
     _ = them.ann_proposes(swap(to_first: [3]))
+  })
+}
+
+test "a request for a zone counts toward the day's 40, and answering or withdrawing one doesn't" {
+  play(() => {
+    them = household_with_pattern()
+    for _ in 0..40 {
+      them.bo_asks_for("Asia/Tokyo")
+      them.bo.send(them.withdrawing_zone())
+    }
+
+    expect them.bo_asks_for("Asia/Tokyo") fails e and e.message.contains("tomorrow")
+    _ = them.ann.send(them.moving_to("Europe/Paris"))
+    them.bo.send(them.declining_zone())
+    _ = them.ann.send(them.moving_to("Europe/Paris"))
+    them.bo.send(them.accepting_zone())
   })
 }
 

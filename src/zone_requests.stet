@@ -5,7 +5,9 @@ import time { Date }
 import server/backend { Now, Tx, User }
 import ../share/homes { Home }
 import ./access { Parent }
+import ./allowance
 import ./family { Details, Family, ZoneRequest }
+import ./notices
 import ./state { State }
 
 // What a parent is looking at when they answer. `new_today` is none unless accepting would move
@@ -39,11 +41,14 @@ pub fn ask(edit db: State, edit tx: Tx, parent: Parent, zone: Str) {
     )
   }
 
+  allowance.spend_one(edit db, tx)
   db.zone_requests.insert(parent.family_id, ZoneRequest {
     id: tx.new_id(),
     author: parent.home,
     zone,
   })
+
+  notices.tell_other_parent(db, edit tx, parent, none, :zone_asked)
 }
 
 // A request never changes, but what it would do to today's date changes with the hour.
@@ -53,6 +58,7 @@ export mutation accept(edit db: State, edit tx: Tx, family_id: Text, seen: Seen<
   seen.check_unchanged(review(parent.family, request, tx.now), date_changed)
   db.zone_requests.remove(family_id)
   db.families.put(family_id, moved(parent.family, request, tx.now))
+  notices.tell_other_parent(db, edit tx, parent, none, :zone_accepted)
 }
 
 const date_changed =
@@ -62,6 +68,7 @@ export mutation decline(edit db: State, edit tx: Tx, family_id: Text, id: Text) 
   parent = access.parent(db, tx.user_id, family_id)
   _ = request_to_answer(db, parent, id)
   db.zone_requests.remove(family_id)
+  notices.tell_other_parent(db, edit tx, parent, none, :zone_declined)
 }
 
 export mutation withdraw(edit db: State, edit tx: Tx, family_id: Text, id: Text) {
@@ -71,6 +78,7 @@ export mutation withdraw(edit db: State, edit tx: Tx, family_id: Text, id: Text)
   }
 
   db.zone_requests.remove(family_id)
+  notices.tell_other_parent(db, edit tx, parent, none, :zone_withdrawn)
 }
 
 fn request_to_answer(db: State, parent: Parent, id: Str) -> ZoneRequest {
