@@ -42,7 +42,7 @@ Nobody is in charge of the site, so no account can look into other people's cale
 - A night is named by the date of its evening. A handover is a day whose night is at a different home from the night before.
 - Today is the date in the calendar's time zone. Tonight can be swapped until midnight. A change of zone can move today forward but never back. If it's an earlier date in the new zone, today stays as it is until that zone catches up.
 - Once both parents have joined, saving a new zone is a request, and names that are saved with it take effect at once. Only one request can wait at a time, and it doesn't expire. The other parent accepts or declines it, or its author withdraws it.
-- Before answering a request, a parent sees both zones, and is told if accepting would move today on. An answer counts only for the request that they saw, and accepting is refused if what it would do to today has changed since.
+- A request is shown on the People screen until it ends, and no history of requests is kept. Before answering, a parent sees both zones, and is told if accepting would move today on. An answer counts only for the request that they saw, and accepting is refused if what it would do to today has changed since.
 - The calendar begins on the first night of an agreed pattern. Earlier nights are nobody's, and aren't shown.
 - A pattern repeats every 1 to 4 weeks, counted from the Monday of the week that it starts in, and gives each home at least one night.
 - From its first night, a newly agreed pattern replaces all earlier ones, including any that hasn't started yet. Its proposal names each one that would never start, and is compared with that too.

@@ -86,8 +86,8 @@ fn expect_no_say_in_the_zone(them: Household, outsider: TestClient, refusal: cal
 
   expect outsider.send(them.moving_to(guess.zone)) fails e and e.kind == refusal
   for answer in [
-    Server.zone_requests.accept(them.id, Seen.of(guess)),
-    Server.zone_requests.decline(them.id, guess.id),
+    Server.zone_requests.accept(them.id, Seen.of(some(guess))),
+    Server.zone_requests.decline(them.id, Seen.of(some(guess))),
     Server.zone_requests.withdraw(them.id, guess.id),
   ] {
     expect outsider.send(answer) fails e and e.kind == refusal

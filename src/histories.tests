@@ -1,6 +1,6 @@
 // Plan's steps are proved, but not the code that loads and saves around them. This plays random
 // histories on the server and on a Plan in memory, whose date is worked out by hand.
-import calls { ExportCall, Seen }
+import calls { ExportCall }
 import time { Date }
 import server/scenarios { TestClient, kill, start, wait }
 import ../share/homes { Home }
@@ -10,7 +10,7 @@ import ./main { play }
 import ./plan { Plan, plan_with_pattern }
 import ./proposals
 import ./scenes { Household, household_with_pattern }
-import ./zone_requests { ZoneReview }
+import ./zone_requests
 
 // None of these changes its clocks.
 table Place | zone: Str            | hours_ahead: Int {
@@ -70,17 +70,6 @@ fn is_taken<T: Owned>(parent: TestClient, call: ExportCall<T>) -> Bool {
   status == 200
 }
 
-// If no request is waiting, this makes one up, as a caller could.
-fn zone_review(them: Household) -> ZoneReview {
-  them.zone_review() else ZoneReview {
-    id: "",
-    author: :first,
-    zone: "Asia/Tokyo",
-    present_zone: "UTC",
-    new_today: none,
-  }
-}
-
 fn take_action(them: Household, edit model: Model, home: Home, action: Action) {
   parent = if home is :first { them.ann } else { them.bo }
   (today, words) = (march(model.day), "From {home.name}")
@@ -119,17 +108,16 @@ fn take_action(them: Household, edit model: Model, home: Home, action: Action) {
     }
     :accept_zone => {
       is_allowed = model.asked?.author == home.other()
-      seen = Seen.of(zone_review(them))
-      expect is_taken(parent, Server.zone_requests.accept(them.id, seen)) == is_allowed
+      expect is_taken(parent, them.accepting_zone()) == is_allowed
       if is_allowed { model.place = model.asked.take()?.place else never }
     }
     :decline_zone => {
-      (id, is_allowed) = (zone_review(them).id, model.asked?.author == home.other())
-      expect is_taken(parent, Server.zone_requests.decline(them.id, id)) == is_allowed
+      is_allowed = model.asked?.author == home.other()
+      expect is_taken(parent, them.declining_zone()) == is_allowed
       if is_allowed { model.asked = none }
     }
     :withdraw_zone => {
-      (id, is_allowed) = (zone_review(them).id, model.asked?.author == home)
+      (id, is_allowed) = (them.zone_review()?.id else "", model.asked?.author == home)
       expect is_taken(parent, Server.zone_requests.withdraw(them.id, id)) == is_allowed
       if is_allowed { model.asked = none }
     }

@@ -67,11 +67,11 @@ pub fn Household.zone_review(self) -> ZoneReview? { @ann.send(Server.zone_reques
 
 // The calls that end the request that's waiting, as it looks now.
 pub fn Household.accepting_zone(self) -> ExportCall<()> {
-  Server.zone_requests.accept(@id, Seen.of(@zone_review() else never))
+  Server.zone_requests.accept(@id, Seen.of(@zone_review()))
 }
 
 pub fn Household.declining_zone(self) -> ExportCall<()> {
-  Server.zone_requests.decline(@id, @zone_review()?.id else never)
+  Server.zone_requests.decline(@id, Seen.of(@zone_review()))
 }
 
 pub fn Household.withdrawing_zone(self) -> ExportCall<()> {

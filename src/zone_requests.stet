@@ -52,9 +52,9 @@ pub fn ask(edit db: State, edit tx: Tx, parent: Parent, zone: Str) {
 }
 
 // A request never changes, but what it would do to today's date changes with the hour.
-export mutation accept(edit db: State, edit tx: Tx, family_id: Text, seen: Seen<ZoneReview>) {
+export mutation accept(edit db: State, edit tx: Tx, family_id: Text, seen: Seen<ZoneReview?>) {
   parent = access.parent(db, tx.user_id, family_id)
-  request = request_to_answer(db, parent, seen.value.id)
+  request = request_to_answer(db, parent, seen.value?.id)
   seen.check_unchanged(review(parent.family, request, tx.now), date_changed)
   db.zone_requests.remove(family_id)
   db.families.put(family_id, moved(parent.family, request, tx.now))
@@ -64,9 +64,9 @@ export mutation accept(edit db: State, edit tx: Tx, family_id: Text, seen: Seen<
 const date_changed =
   "The date has changed in one of those zones. Look at the request again before you accept."
 
-export mutation decline(edit db: State, edit tx: Tx, family_id: Text, id: Text) {
+export mutation decline(edit db: State, edit tx: Tx, family_id: Text, seen: Seen<ZoneReview?>) {
   parent = access.parent(db, tx.user_id, family_id)
-  _ = request_to_answer(db, parent, id)
+  _ = request_to_answer(db, parent, seen.value?.id)
   db.zone_requests.remove(family_id)
   notices.tell_other_parent(db, edit tx, parent, none, :zone_declined)
 }
@@ -81,7 +81,7 @@ export mutation withdraw(edit db: State, edit tx: Tx, family_id: Text, id: Text)
   notices.tell_other_parent(db, edit tx, parent, none, :zone_withdrawn)
 }
 
-fn request_to_answer(db: State, parent: Parent, id: Str) -> ZoneRequest {
+fn request_to_answer(db: State, parent: Parent, id: Text?) -> ZoneRequest {
   request = waiting_request(db, parent, id)
   if request.author == parent.home {
     fail calls.forbidden("You can't answer your own request. Only the other parent can.")
@@ -90,9 +90,10 @@ fn request_to_answer(db: State, parent: Parent, id: Str) -> ZoneRequest {
   request
 }
 
-fn waiting_request(db: State, parent: Parent, id: Str) -> ZoneRequest {
-  if parent.zone_request(db) is some(request) and request.id == id { return request }
-  fail calls.invalid(no_longer_waiting)
+fn waiting_request(db: State, parent: Parent, id: Text?) -> ZoneRequest {
+  request = parent.zone_request(db) else fail calls.invalid(no_longer_waiting)
+  Seen.of(id).check_unchanged(request.id, no_longer_waiting)
+  request
 }
 
 const no_longer_waiting = "That request has been withdrawn, or already answered."

@@ -8,7 +8,7 @@ import ./scenes { Household, household }
 with scenarios
 
 // It's 23:30 on March 1 in Honolulu, and Ann's swap for tonight is waiting.
-fn late_in_honolulu() -> Household {
+pub fn late_in_honolulu() -> Household {
   them = household(zone: "Pacific/Honolulu")
   them.agree(pattern(1, alternate_weeks))
   move_clock(24h + 30m)
@@ -17,7 +17,7 @@ fn late_in_honolulu() -> Household {
 }
 
 // The zone, the date, and how the latest proposal stands.
-fn standing(them: Household) -> Text {
+pub fn standing(them: Household) -> Text {
   ours = them.cy.send(Server.calendar.get(them.id))
   "{ours.zone} {ours.today} {them.outcomes().last() else never}"
 }

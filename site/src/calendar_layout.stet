@@ -5,6 +5,7 @@ import router
 import ../../src/account
 import ../../src/calendar
 import ../../src/proposals
+import ../../src/zone_requests
 import ./layout { AccountMenu, Layout }
 import ./status
 
@@ -12,6 +13,7 @@ pub view CalendarLayout(family_id: Text, children: view()) at "/calendars/{famil
   live name = await Server.account.my_name()
   live ours = await Server.calendar.get(family_id)
   live waiting = await Server.proposals.waiting(family_id)
+  live asked_zone = await Server.zone_requests.waiting(family_id)
   live to_answer = @waiting.count(it => status.is_mine_to_answer(it.proposal, @ours))
   live section = router.segments().get(2) else ""
 
@@ -56,6 +58,9 @@ pub view CalendarLayout(family_id: Text, children: view()) at "/calendars/{famil
         </a>
         <a href="/calendars/{family_id}/people" aria-current={if @section == "people" { "page" }}>
           <Icon name={icons.users}/>"People"
+          if @asked_zone is some(request) and request.author != @ours.my_home {
+            <span class="badge primary">"1"</span>
+          }
         </a>
       </nav>
       <AccountMenu name={@name}/>

@@ -9,6 +9,7 @@ import ../../src/family { Details }
 import ../../src/invitations { ReceivedInvitation }
 import ./inviting { InvitationCard }
 import ./layout { Field, Lobby }
+import ./wording
 
 view FirstScreen() at "/" in Lobby {
   live mine = await Server.families.mine()
@@ -58,7 +59,7 @@ view Calendars(mine: [ListedFamily], received: [ReceivedInvitation]) {
 }
 
 pub fn zone_option(zone: Str) -> combobox.Option {
-  combobox.Option { value: zone, label: zone.replace("_", " ") }
+  combobox.Option { value: zone, label: wording.zone(zone) }
 }
 
 view StartScreen() at "/start" in Lobby {

@@ -4,18 +4,22 @@ import router
 import widgets/dialog
 import ../../src/calendar { Calendar }
 import ../../src/people { Member }
+import ../../src/zone_requests
 import ./calendar_layout { CalendarLayout }
 import ./inviting { InvitedList, InviteForm, InviteOtherParent }
 import ./settings_form { DeleteButton, SettingsForm }
+import ./zone_request { ZoneRequestCard }
 
 view PeopleScreen(family_id: Text) at "/calendars/{family_id}/people" in CalendarLayout {
   live ours = await Server.calendar.get(family_id)
   live everyone = await Server.people.list(family_id)
+  live asked_zone = await Server.zone_requests.waiting(family_id)
 
   <title>"People"</title>
   <hgroup><h1>"People"</h1><p>"Nobody else can see this calendar."</p></hgroup>
   <div class="with-aside">
     <div class="stack">
+      <ZoneRequestCard ours={@ours} waiting={@asked_zone}/>
       <div class="card stack">
         <h2>"Parents"</h2>
         <MemberList ours={@ours} members={@everyone.members.filter(it => it.home is not none)}/>

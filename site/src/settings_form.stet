@@ -13,6 +13,8 @@ pub view SettingsForm(ours: Calendar) {
   var draft = Draft.of(Settings { names: ours.names, zone: ours.zone })
   var zone_search = ""
   live zones = Server.families.zones(@zone_search)
+  live answerer = ours.my_home.map(home => ours.names.parent(home.other())) else ""
+  live zone_notice = "The time zone only changes if {@answerer} accepts."
 
   // Their name's field goes when they join, but the draft would keep what was typed in it.
   task leave_their_name_to_them {
@@ -26,8 +28,9 @@ pub view SettingsForm(ours: Calendar) {
     edits={edit @draft}
     key={ours.id}
     on.submit={
+      is_asking = ours.has_both_parents and @draft.zone.value() != ours.zone
       await Server.families.update(ours.id, form)
-      toasts.show("Saved.", kind: :success)
+      toasts.show(if is_asking { "Saved. {@zone_notice}" } else { "Saved." }, kind: :success)
     }
   >
     <h2>"Names and time zone"</h2>
@@ -51,6 +54,7 @@ pub view SettingsForm(ours: Calendar) {
           required
         />
       </label>
+      if ours.has_both_parents { <small class="muted">{@zone_notice}</small> }
     </div>
     <footer><button>"Save"</button></footer>
   </form>

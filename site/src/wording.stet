@@ -1,4 +1,4 @@
-// How dates, stays and swaps are put into words.
+// How dates, zones, stays and swaps are put into words.
 import locale
 import time { Date }
 import ../../share/dates { shifted }
@@ -23,6 +23,8 @@ pub fn span(first: Date, last: Date, today: Date) -> Text {
 }
 
 pub fn stay_dates(stay: Stay, today: Date) -> Text { span(stay.first, stay.last(), today) }
+
+pub fn zone(name: Str) -> Text { name.replace("_", " ") }
 
 pub fn kind(terms: Terms) -> Text {
   if terms is :swap(_) { "swap" } else { "pattern" }
