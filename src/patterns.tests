@@ -3,7 +3,7 @@ import test_tabs { css }
 import zone
 import server/scenarios
 import ../share/homes { Home }
-import ../share/schedule { agreed, home_on, march, pattern, swap, two_two_three }
+import ../share/schedule { agreed, alternate_weeks, home_on, march, pattern, swap, two_two_three }
 import ./answering { open_proposal }
 import ./calendar { shown_nights }
 import ./main { play }
@@ -178,5 +178,29 @@ test "a pattern can't be sent while its first night is half erased" {
     tab = them.ann.open_tab("/calendars/{them.id}/pattern/new")
     tab.press_in("First night", "backspace")
     expect tab.is_disabled("Send to Bo")
+  })
+}
+
+// Days 148 to 154 are July 26 to August 1, the week between two of Ann's.
+test "a pattern that breaks up a summer trip says so, in the editor and on the proposal" {
+  play(() => {
+    them = household()
+    them.agree(pattern(1, alternate_weeks))
+    them.agree(swap(to_first: [148, 149, 150, 151, 152, 153, 154]))
+    editor = them.bo.open_tab("/calendars/{them.id}/pattern/new")
+    editor.type("First night", "2027-03-08")
+    editor.click("Alternate weeks")
+    expect shown_nights(editor) == "AAAAAAA" + "BBBBBBB"
+    warnings: List<Text> = [
+      "Ann's stay from Jul 19 to Aug 8 would lose 14 of its 21 nights. It includes an agreed swap.",
+      "Mar 1 – Mar 14 makes 14 nights in a row away from Bo. The pattern's longest is 7.",
+    ]
+
+    expect editor.texts(css(".alert")) == warnings
+    editor.click("Send to Ann")
+    answering = open_proposal(them, them.ann, 2)
+    expect answering.texts(css(".alert")) == warnings
+    answering.click("Accept the pattern")
+    expect them.outcomes() == ["agreed", "agreed", "agreed"]
   })
 }
