@@ -1,8 +1,9 @@
-// What each figure means, in terms of the calendar alone. figures.stet is proved against this, so
-// don't have it share code with that.
+// What each figure means, in terms of the calendar alone. figures.stet and impact.stet are proved
+// against this, so don't have it share code with those.
 import time { Date }
 import ./figures { Figures, Stay }
 import ./homes { Home }
+import ./impact { BrokenStay }
 import ./schedule { Agreement }
 
 pub spec fn are_true(counted: Figures, agreements: [Agreement], from: Date, to: Date) -> Bool {
@@ -63,4 +64,31 @@ pub spec fn reaches_into(stay: Stay, from: Date, to: Date) -> Bool {
 
 pub spec fn are_all_at(agreements: [Agreement], home: Home, first: Int, last: Int) -> Bool {
   first <= last and every day in first..=last { home_on_day(agreements, day) == home }
+}
+
+// There's one for each stay that's broken up and for no other, in date order.
+pub spec fn are_the_broken_stays(found: [BrokenStay], before: [Agreement], after: [Agreement]) -> Bool {
+  (every stay: Stay { if is_broken_up(stay, before, after) { found.any(it => it.stay == stay) } })
+    and (every it in found { is_broken_up(it.stay, before, after) and it.nights_lost == nights_lost(it.stay, after) })
+    and every i in 1..found.size { found[i - 1].stay.first < found[i].stay.first }
+}
+
+pub spec fn is_broken_up(stay: Stay, before: [Agreement], after: [Agreement]) -> Bool {
+  is_whole(stay, before) and has_a_swapped_night(stay, before) and nights_lost(stay, after) > 0
+}
+
+pub spec fn has_a_swapped_night(stay: Stay, agreements: [Agreement]) -> Bool {
+  start = stay.first.day_number()
+  any day in start..start + stay.nights { is_swapped(agreements, time.date_of_epoch_day(day)) }
+}
+
+pub spec fn is_swapped(agreements: [Agreement], night: Date) -> Bool {
+  any agreed in agreements {
+    agreed.terms is :swap(_) and agreed.terms.home_on(night) is not none
+  }
+}
+
+pub spec fn nights_lost(stay: Stay, after: [Agreement]) -> Int {
+  start = stay.first.day_number()
+  range_list(start, start + stay.nights).count(day => home_on_day(after, day) == stay.home.other())
 }

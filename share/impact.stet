@@ -3,7 +3,7 @@
 import time { Date }
 import ./dates { shifted }
 import ./figures { Figures, Stay }
-import ./figures_meaning { are_true }
+import ./figures_meaning { are_the_broken_stays, are_true }
 import ./figures_proof { only_terms_matter }
 import ./homes { Home }
 import ./schedule { Agreement, Pattern, Terms }
@@ -25,12 +25,17 @@ pub data LongerRoutine { home: Home, before: Int, after: Int }
 // `longer_routines` compare the new pattern with this one.
 pub data CanceledPattern { starts: Date, longer_routines: List<LongerRoutine> }
 
+// A stay, as it is now, that has a swapped night and would lose nights to a new pattern. A swap
+// names only the nights that it moves, so the rest of a holiday can be left to the pattern.
+pub data BrokenStay { stay: Stay, nights_lost: Int }
+
 // `before` is none for a calendar's first pattern.
 pub data Impact {
   from: Date,
   to: Date,
   before: Figures?,
   after: Figures,
+  broken_stays: List<BrokenStay>,
   long_stays: List<LongStay>,
   longer_routines: List<LongerRoutine>,
   canceled_patterns: List<CanceledPattern>,
@@ -57,6 +62,12 @@ pub fn of(before: [Agreement], terms: Terms) -> Impact {
     }
   }
 
+  // No pattern breaks up an agreed stay without a warning, however far ahead that is.
+  claim match terms {
+    :pattern(_) => are_the_broken_stays(result.broken_stays, before, supposing(before, terms))
+    :swap(_) => result.broken_stays.is_empty()
+  }
+
   after = supposing(before, terms)
   (earliest, to) = period(terms)
   from = max(earliest, schedule.first_night(after) else earliest)
@@ -72,6 +83,7 @@ pub fn of(before: [Agreement], terms: Terms) -> Impact {
     to,
     before: if before.is_empty() { none } else { figures.between(before, from, to) },
     after: counted,
+    broken_stays: [],
     long_stays: long_stays(before, after, from, last_night_to_check(before, terms, to)),
     longer_routines: longer_routines(before, terms),
     canceled_patterns: canceled_patterns(before, terms),

@@ -159,3 +159,34 @@ test "a pattern is warned of a long stay that it makes with a holiday that's mon
   found = of(agreed([pattern(1, two_two_three), holiday]), pattern(15, "AABBAAA"))
   expect found.long_stays == [LongStay { stay: stay(:first, 138, 12), usual: 5 }]
 }
+
+type Trades = List<(Day, Day)> where it.size <= 6
+
+// The new pattern starts long before the swaps or among them, where another may start too.
+test "the stays that a pattern breaks up match a reading made night by night" (
+  routines: (Routine, Routine, Routine),
+  later: DaysLater,
+  trades: Trades,
+  changeover: Day,
+  starts: Day,
+  starts_late: Bool,
+) {
+  history = [pattern(1, routines.0.letters), pattern(later + changeover, routines.1.letters)]
+    + trades.map(((a, b)) => trade(later + a, later + b))
+  proposed = pattern(if starts_late { later + starts } else { starts }, routines.2.letters)
+
+  // Day n is at position n.
+  (was, now) =
+    (".{letters_of(agreed(history), 800)}", ".{letters_of(agreed(history + [proposed]), 800)}")
+  var warnings = List<BrokenStay>(), first = 1, lost = 0, has_swap = false
+  for day in 1..800 {
+    if now[day] != was[day] { lost += 1 }
+    if trades.any(((a, b)) => day == later + a or day == later + b) { has_swap = true }
+    if was[day + 1] == was[day] { continue }
+    whole = stay(if was[day] == 'A' { :first } else { :second }, first, day + 1 - first)
+    if has_swap and lost > 0 { warnings.push(BrokenStay { stay: whole, nights_lost: lost }) }
+    (first, lost, has_swap) = (day + 1, 0, false)
+  }
+
+  expect of(agreed(history), proposed).broken_stays == warnings
+}

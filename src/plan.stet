@@ -1,6 +1,7 @@
 // How two parents get from proposals to agreements. There's no storage or clock here, so each rule
 // is claimed for every history and every date.
 import time { Date }
+import ../share/figures_meaning { is_swapped }
 import ../share/homes { Home }
 import ../share/schedule { Agreement, Terms, home_on }
 import ./proposal { Ending, Note, Outcome, Proposal }
@@ -216,12 +217,6 @@ fn add_agreement(edit agreements: List<Agreement>, added: Agreement) {
   }
 
   agreements.push(added)
-}
-
-spec fn is_swapped(agreements: [Agreement], night: Date) -> Bool {
-  any agreed in agreements {
-    agreed.terms is :swap(_) and agreed.terms.home_on(night) is not none
-  }
 }
 
 fn is_overtaken(waiting: Terms, accepted: Terms, before: [Agreement], after: [Agreement]) -> Bool {
