@@ -3,7 +3,6 @@
 ## Open questions
 The brief is silent on these. Each says what the app does today.
 
-- **Does a new pattern undo earlier swaps?** No. An agreed swap overrides every pattern, even one that's agreed after it. But a swap names only the nights that it moved. So if a holiday is part swap and part pattern, a new pattern can break it up, with no warning. The alternative is to let a swap also hold nights where they are.
 - **May a parent rename themselves alone?** Yes. So they could still imitate the other's name, as with a Cyrillic А or with letters written right to left. The alternative is for the other parent to approve a new name.
 - **May an email address have letters outside ASCII?** An account's may, but it can't be invited, so that person needs another address to join someone's calendar.
 
@@ -19,12 +18,13 @@ The brief is silent on these. Each says what the app does today.
 6. A swap lapses if any of its nights has changed since it was proposed, and can never be accepted after that. A night has changed when it has moved to the other home, even if it has moved back since. A new pattern that leaves it where it was doesn't change it.
 7. Nobody accepts a proposal on figures that are out of date.
 8. Nobody rewrites what was proposed, answered or agreed.
+9. No pattern is accepted without a warning for each stay that has a swapped night and would lose a night.
 
 ### People
-9. A calendar's two parents are different people, and neither can be removed, replaced or renamed by the other.
-10. Nobody joins a calendar without a parent's invitation to their email address.
-11. Once both parents have joined, the zone changes only to one that one parent asked for and the other accepted.
-12. Each person sees and does only what this table says.
+10. A calendar's two parents are different people, and neither can be removed, replaced or renamed by the other.
+11. Nobody joins a calendar without a parent's invitation to their email address.
+12. Once both parents have joined, the zone changes only to one that one parent asked for and the other accepted.
+13. Each person sees and does only what this table says.
 
 | | Parent | Caregiver | Anyone else |
 |-|-|-|-|
@@ -50,6 +50,7 @@ Nobody is in charge of the site, so no account can look into other people's cale
 - A swap has 1 to 62 nights, and moves each to the other home. It needn't be even. To undo a swap, agree another.
 - A swap is measured from 14 nights before its first night to 14 after its last, and a pattern over its first 12 weeks. A stretch away that reaches into that period is counted whole.
 - A proposal carries a warning for each stay that it makes longer than any in the pattern, even outside the period that's measured, and a pattern for each home whose usual longest stay it lengthens.
+- A stay is an unbroken run of nights at one home. A swap names only the nights that it moves, so a new pattern can take the rest of its stay. Each such stay gets one warning, in date order and however far ahead, with its home, its present first and last nights and length, and how many it would lose. That doesn't stop anyone from accepting.
 - A proposal expires if its first night passes unanswered. A first pattern doesn't, since it moves no night.
 - A proposed pattern lapses if another pattern is agreed first.
 - Suggesting a change to an open proposal closes it in the same step: it's withdrawn if it's your own, and otherwise declined.

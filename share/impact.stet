@@ -83,7 +83,7 @@ pub fn of(before: [Agreement], terms: Terms) -> Impact {
     to,
     before: if before.is_empty() { none } else { figures.between(before, from, to) },
     after: counted,
-    broken_stays: [],
+    broken_stays: if terms is :pattern(it) { broken_stays(before, after, it.starts) } else { [] },
     long_stays: long_stays(before, after, from, last_night_to_check(before, terms, to)),
     longer_routines: longer_routines(before, terms),
     canceled_patterns: canceled_patterns(before, terms),
@@ -105,6 +105,30 @@ fn period(terms: Terms) -> (Date, Date) {
       shifted(moves[moves.size - 1].night, nights_around_a_swap),
     )
   }
+}
+
+// The stay that the pattern starts in is always looked at, since its swapped night may be earlier.
+fn broken_stays(before: [Agreement], after: [Agreement], starts: Date) -> List<BrokenStay> {
+  last_swapped = schedule.last_swapped_night(before) else return []
+  var found = List<BrokenStay>()
+  for stay in figures.stays_between(before, starts, max(starts, last_swapped)) {
+    if not includes_a_swap(stay, before) { continue }
+    nights_lost = count_lost(stay, after)
+    if nights_lost > 0 { found.push(BrokenStay { stay, nights_lost }) }
+  }
+
+  found
+}
+
+fn includes_a_swap(stay: Stay, agreements: [Agreement]) -> Bool {
+  last = stay.last()
+  agreements.any(
+    it => it.terms is :swap(moves) and moves.any(move => stay.first <= move.night <= last)
+  )
+}
+
+fn count_lost(stay: Stay, after: [Agreement]) -> Int {
+  stay.first.through(stay.last()).count(date => schedule.home_on(after, date) == stay.home.other())
 }
 
 // Agreed swaps outlast a pattern, so a new one can make a long stay beside any of them. That stay

@@ -1,5 +1,7 @@
 import ./figures { stay }
-import ./schedule { agreed, letters_of, march, pattern, swap, two_two_three }
+import ./schedule {
+  agreed, alternate_weeks, letters_of, march, pattern, summer_trip, swap, two_two_three,
+}
 
 // From March 15:  AABBAAA BBAABBB AABBAAA
 // With the swap:  AABBAAA BBBBBBB AAAAAAA
@@ -158,6 +160,16 @@ test "a pattern is warned of a long stay that it makes with a holiday that's mon
   holiday = swap(to_first: [143, 144])
   found = of(agreed([pattern(1, two_two_three), holiday]), pattern(15, "AABBAAA"))
   expect found.long_stays == [LongStay { stay: stay(:first, 138, 12), usual: 5 }]
+}
+
+// The stay is from July 19 to August 8, which are days 141 to 161.
+test "a pattern is warned of the nights that it takes from a trip, and not of those that it adds" {
+  (before, trip) = (agreed([pattern(1, alternate_weeks), summer_trip()]), stay(:first, 141, 21))
+  expect of(before, pattern(8, alternate_weeks)).broken_stays
+    == [BrokenStay { stay: trip, nights_lost: 14 }]
+  expect of(before, pattern(155, "BBBBBBB AAAAAAA")).broken_stays
+    == [BrokenStay { stay: trip, nights_lost: 7 }]
+  expect of(before, pattern(162, alternate_weeks)).broken_stays.is_empty()
 }
 
 type Trades = List<(Day, Day)> where it.size <= 6

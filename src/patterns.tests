@@ -3,7 +3,9 @@ import test_tabs { css }
 import zone
 import server/scenarios
 import ../share/homes { Home }
-import ../share/schedule { agreed, alternate_weeks, home_on, march, pattern, swap, two_two_three }
+import ../share/schedule {
+  agreed, alternate_weeks, home_on, march, pattern, summer_trip, swap, two_two_three,
+}
 import ./answering { open_proposal }
 import ./calendar { shown_nights }
 import ./main { play }
@@ -181,12 +183,11 @@ test "a pattern can't be sent while its first night is half erased" {
   })
 }
 
-// Days 148 to 154 are July 26 to August 1, the week between two of Ann's.
 test "a pattern that breaks up a summer trip says so, in the editor and on the proposal" {
   play(() => {
     them = household()
     them.agree(pattern(1, alternate_weeks))
-    them.agree(swap(to_first: [148, 149, 150, 151, 152, 153, 154]))
+    them.agree(summer_trip())
     editor = them.bo.open_tab("/calendars/{them.id}/pattern/new")
     editor.type("First night", "2027-03-08")
     editor.click("Alternate weeks")

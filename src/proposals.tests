@@ -1,11 +1,11 @@
 // These call the server directly, as anyone could.
 import tasks
 import server/scenarios { anonymous, kill, start, wait }
-import ../share/schedule { march, pattern, swap }
+import ../share/schedule { alternate_weeks, march, pattern, summer_trip, swap }
 import ./account { joined }
 import ./calendar
 import ./main { play }
-import ./scenes { household_with_pattern }
+import ./scenes { household, household_with_pattern }
 
 with scenarios
 
@@ -65,6 +65,18 @@ test "a pattern isn't accepted without a warning that has come since, though its
     expect (latest.before, latest.after) == (seen.before, seen.after)
     expect them.bo.send(as_first_seen) fails e and e.message == refusals.figures_changed
     them.bo.send(them.accepting(id))
+  })
+}
+
+test "a pattern isn't accepted as it looked before a trip that it breaks up was agreed" {
+  play(() => {
+    them = household()
+    them.agree(pattern(1, alternate_weeks))
+    id = them.bo.send(Server.proposals.propose(them.id, pattern(8, alternate_weeks), none, ""))
+    as_first_seen = them.accepting(id)
+    them.agree(summer_trip())
+    expect them.ann.send(as_first_seen) fails e and e.message == refusals.figures_changed
+    them.ann.send(them.accepting(id))
   })
 }
 

@@ -1,6 +1,6 @@
 // Shows what a proposal does: the time away first, then the nights and the handovers.
 import ../../share/homes { Home }
-import ../../share/impact { CanceledPattern, Impact, LongerRoutine }
+import ../../share/impact { BrokenStay, CanceledPattern, Impact, LongerRoutine }
 import ../../src/calendar { Calendar }
 import ./wording
 
@@ -33,6 +33,9 @@ pub view ImpactFigures(ours: Calendar, effect: Impact) {
       <Change before={before?.handovers} after={effect.after.handovers}/>
     </div>
   </dl>
+  for broken in effect.broken_stays key broken.stay.first.day_number() {
+    <p class="alert warning">{breaking_up(broken, ours)}</p>
+  }
   for canceled in effect.canceled_patterns key canceled.starts.day_number() {
     <p class="alert warning">{cancellation(canceled, ours)}</p>
   }
@@ -47,6 +50,12 @@ pub view ImpactFigures(ours: Calendar, effect: Impact) {
   <p class="muted fine-print">
     "Counted over {wording.span(effect.from, effect.to, ours.today)}. A stay that runs past those dates counts in full as time away."
   </p>
+}
+
+fn breaking_up(broken: BrokenStay, ours: Calendar) -> Text {
+  stay = broken.stay
+  (first, last) = (wording.short_date(stay.first, ours.today), wording.short_date(stay.last(), ours.today))
+  "{ours.names.parent(stay.home)}'s stay from {first} to {last} would lose {broken.nights_lost} of its {stay.nights} nights. It includes an agreed swap."
 }
 
 fn cancellation(canceled: CanceledPattern, ours: Calendar) -> Text {
