@@ -1,10 +1,10 @@
 // Counts nights, handovers and time away over a period.
 import time { Date }
 import ./dates { shifted }
-import ./figures_meaning { are_all_at, are_true, is_whole, reaches_into }
+import ./figures_meaning { are_all_at, are_true, home_on_day, is_whole, reaches_into }
 import ./figures_proof {
-  counts_match, handovers_in, has_no_run_over, is_longest_in_list, is_run, lists_nights,
-  longest_in_list_is_longest, widens_to_whole_stays,
+  a_night_has_one_stay, are_in_order, counts_match, handovers_in, has_no_run_over, includes,
+  is_longest_in_list, is_run, lists_nights, longest_in_list_is_longest, widens_to_whole_stays,
 }
 import ./homes { Home }
 import ./schedule { Agreement, Pattern }
@@ -104,10 +104,41 @@ pub fn stay_around(agreements: [Agreement], date: Date) -> Stay? {
 
 // Each stay that has a night in the period.
 pub fn stays_between(agreements: [Agreement], from: Date, to: Date) -> List<Stay> {
+  claim every it in result { is_whole(it, agreements) }
+  claim are_in_order(result)
+  claim every stay: Stay {
+    if from <= to and is_whole(stay, agreements) and reaches_into(stay, from, to) {
+      result.has(stay)
+    }
+  }
+
   var stays = List<Stay>()
-  for date in from.through(to) {
+  for i, date in from.through(to) {
+    invariant every it in stays {
+      is_whole(it, agreements) and it.first.day_number() < from.day_number() + i
+    }
+
+    invariant are_in_order(stays)
+    invariant every day in from.day_number()..from.day_number() + i {
+      home_on_day(agreements, day) is none or stays.any(it => includes(it, day))
+    }
+
     if stays.last() is some(latest) and date <= latest.last() { continue }
     if stay_around(agreements, date) is some(found) { stays.push(found) }
+  }
+
+  prove every stay: Stay {
+    if from <= to and is_whole(stay, agreements) and reaches_into(stay, from, to) {
+      stays.has(stay)
+    }
+  } by {
+    day = max(stay.first.day_number(), from.day_number())
+    prove stays.any(it => includes(it, day))
+    prove every it in stays {
+      if includes(it, day) { it == stay }
+    } by {
+      a_night_has_one_stay(it, stay, agreements, day)
+    }
   }
 
   stays

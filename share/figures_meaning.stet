@@ -67,9 +67,17 @@ pub spec fn are_all_at(agreements: [Agreement], home: Home, first: Int, last: In
 }
 
 // There's one for each stay that's broken up and for no other, in date order.
-pub spec fn are_the_broken_stays(found: [BrokenStay], before: [Agreement], after: [Agreement]) -> Bool {
-  (every stay: Stay { if is_broken_up(stay, before, after) { found.any(it => it.stay == stay) } })
-    and (every it in found { is_broken_up(it.stay, before, after) and it.nights_lost == nights_lost(it.stay, after) })
+pub spec fn are_the_broken_stays(
+  found: [BrokenStay],
+  before: [Agreement],
+  after: [Agreement],
+) -> Bool {
+  (every stay: Stay {
+    if is_broken_up(stay, before, after) { found.any(it => it.stay == stay) }
+  })
+    and (every it in found {
+      is_broken_up(it.stay, before, after) and it.nights_lost == nights_lost(it.stay, after)
+    })
     and every i in 1..found.size { found[i - 1].stay.first < found[i].stay.first }
 }
 
@@ -78,8 +86,9 @@ pub spec fn is_broken_up(stay: Stay, before: [Agreement], after: [Agreement]) ->
 }
 
 pub spec fn has_a_swapped_night(stay: Stay, agreements: [Agreement]) -> Bool {
-  start = stay.first.day_number()
-  any day in start..start + stay.nights { is_swapped(agreements, time.date_of_epoch_day(day)) }
+  any night: Date {
+    reaches_into(stay, night, night) and is_swapped(agreements, night)
+  }
 }
 
 pub spec fn is_swapped(agreements: [Agreement], night: Date) -> Bool {

@@ -3,7 +3,8 @@
 import time { Date }
 import ./figures { Figures, Stay }
 import ./figures_meaning {
-  are_all_at, are_true, home_on_day, is_handover, is_longest_stay, is_whole, reaches_into,
+  are_all_at, are_true, home_on_day, is_handover, is_longest_stay, is_whole, nights_lost,
+  reaches_into,
 }
 import ./homes { Home }
 import ./schedule { Agreement }
@@ -144,4 +145,47 @@ pub proof fn only_terms_matter(
   prove a.size == b.size and every i in 0..a.size { a[i].terms == b[i].terms }
   prove every night: Date { schedule.home_on(a, night) == schedule.home_on(b, night) }
   prove every day: Int { home_on_day(a, day) == home_on_day(b, day) }
+}
+
+pub spec fn includes(stay: Stay, day: Int) -> Bool {
+  stay.first.day_number() <= day < stay.first.day_number() + stay.nights
+}
+
+pub spec fn are_in_order(stays: [Stay]) -> Bool {
+  every i in 0..stays.size {
+    every j in 0..i { stays[j].first.day_number() < stays[i].first.day_number() }
+  }
+}
+
+pub proof fn a_night_has_one_stay(a: Stay, b: Stay, agreements: [Agreement], day: Int) {
+  require is_whole(a, agreements)
+    and is_whole(b, agreements)
+    and includes(a, day)
+    and includes(b, day)
+  claim a == b
+}
+
+pub spec fn agree_until(a: [Agreement], b: [Agreement], starts: Date) -> Bool {
+  every night: Date {
+    if night < starts { schedule.home_on(a, night) == schedule.home_on(b, night) }
+  }
+}
+
+pub proof fn only_later_nights_are_lost(
+  stay: Stay,
+  before: [Agreement],
+  after: [Agreement],
+  starts: Date,
+) {
+  require agree_until(before, after, starts) and is_whole(stay, before)
+  claim if nights_lost(stay, after) > 0 {
+    starts.day_number() < stay.first.day_number() + stay.nights
+  }
+
+  start = stay.first.day_number()
+  if start + stay.nights <= starts.day_number() {
+    prove every day in start..start + stay.nights { home_on_day(after, day) == stay.home } by {
+      prove time.date_of_epoch_day(day) < starts
+    }
+  }
 }

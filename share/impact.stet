@@ -3,8 +3,10 @@
 import time { Date }
 import ./dates { shifted }
 import ./figures { Figures, Stay }
-import ./figures_meaning { are_the_broken_stays, are_true }
-import ./figures_proof { only_terms_matter }
+import ./figures_meaning {
+  are_the_broken_stays, are_true, has_a_swapped_night, is_broken_up, reaches_into,
+}
+import ./figures_proof { agree_until, only_later_nights_are_lost, only_terms_matter }
 import ./homes { Home }
 import ./schedule { Agreement, Pattern, Terms }
 
@@ -109,9 +111,35 @@ fn period(terms: Terms) -> (Date, Date) {
 
 // The stay that the pattern starts in is always looked at, since its swapped night may be earlier.
 fn broken_stays(before: [Agreement], after: [Agreement], starts: Date) -> List<BrokenStay> {
+  proved require agree_until(before, after, starts)
+  claim are_the_broken_stays(result, before, after)
+
   last_swapped = schedule.last_swapped_night(before) else return []
+  stays = figures.stays_between(before, starts, max(starts, last_swapped))
+  prove every stay: Stay {
+    if is_broken_up(stay, before, after) { stays.has(stay) }
+  } by {
+    only_later_nights_are_lost(stay, before, after, starts)
+    prove reaches_into(stay, starts, max(starts, last_swapped))
+  }
+
   var found = List<BrokenStay>()
-  for stay in figures.stays_between(before, starts, max(starts, last_swapped)) {
+  for i, stay in stays {
+    invariant every it in found {
+      is_broken_up(it.stay, before, after)
+        and it.nights_lost == figures_meaning.nights_lost(it.stay, after)
+    }
+
+    invariant every j in 0..i {
+      if is_broken_up(stays[j], before, after) { found.any(it => it.stay == stays[j]) }
+    }
+
+    invariant every it in found {
+      every j in i..stays.size { it.stay.first.day_number() < stays[j].first.day_number() }
+    }
+
+    invariant every j in 1..found.size { found[j - 1].stay.first < found[j].stay.first }
+
     if not includes_a_swap(stay, before) { continue }
     nights_lost = count_lost(stay, after)
     if nights_lost > 0 { found.push(BrokenStay { stay, nights_lost }) }
@@ -121,6 +149,8 @@ fn broken_stays(before: [Agreement], after: [Agreement], starts: Date) -> List<B
 }
 
 fn includes_a_swap(stay: Stay, agreements: [Agreement]) -> Bool {
+  claim result == has_a_swapped_night(stay, agreements)
+
   last = stay.last()
   agreements.any(
     it => it.terms is :swap(moves) and moves.any(move => stay.first <= move.night <= last)
@@ -128,6 +158,8 @@ fn includes_a_swap(stay: Stay, agreements: [Agreement]) -> Bool {
 }
 
 fn count_lost(stay: Stay, after: [Agreement]) -> Int {
+  claim result == figures_meaning.nights_lost(stay, after)
+
   stay.first.through(stay.last()).count(date => schedule.home_on(after, date) == stay.home.other())
 }
 

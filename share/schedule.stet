@@ -1,6 +1,7 @@
 // What two parents have agreed, and which home that gives each night.
 import json { Json }
 import time { Date }
+import ./figures_meaning { is_swapped }
 import ./homes { Home }
 
 pub const max_pattern_weeks = 4
@@ -142,6 +143,10 @@ pub fn first_night(agreements: [Agreement]) -> Date? {
 }
 
 pub fn last_swapped_night(agreements: [Agreement]) -> Date? {
+  claim every night: Date {
+    if is_swapped(agreements, night) { result is some(last) and night <= last }
+  }
+
   agreements
     .filter_map(it => if it.terms is :swap(moves) { moves.last()?.night } else { none })
     .max()
