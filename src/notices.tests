@@ -5,7 +5,7 @@ import ./account { joined }
 import ./families { details_for }
 import ./main { play }
 import ./proposals
-import ./scenes { household_with_pattern, invite }
+import ./scenes { household, household_with_pattern, invite }
 
 with scenarios
 
@@ -59,6 +59,16 @@ test "each step of a request for a zone is mailed once, to the other parent alon
       "ann has declined your request to change the calendar's time zone. {link}",
     ]
     expect mail_to("cy", since).is_empty()
+  })
+}
+
+test "a parent hears that the other has taken a name that looks like theirs" {
+  play(() => {
+    (them, since) = (household(), checkpoint())
+    _ = them.bo.send(them.saving(it => { it.names.second = "\u{410}nn" }))
+    expect mail_to("ann", since) == [
+      "bo has changed their name on the calendar. https://app.example/calendars/{them.id}/people",
+    ]
   })
 }
 

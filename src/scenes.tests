@@ -56,12 +56,17 @@ pub fn Household.accepting(self, proposal_id: Int, reply: Str = "") -> ExportCal
 
 pub fn Household.agree(self, terms: Terms) { @bo.send(@accepting(@ann_proposes(terms))) }
 
-// The call that asks for another time zone.
-pub fn Household.moving_to(self, zone: Str) -> ExportCall<Settings> {
+// The call that saves the settings with this change.
+pub fn Household.saving(self, change: fn(edit Settings)) -> ExportCall<Settings> {
   ours = @ann.send(Server.calendar.get(@id))
   saved = Settings { names: ours.names, zone: ours.zone }
-  Server.families.update(@id, Edit.of(saved, Settings { ..saved, zone }))
+  var typed = copy saved
+  change(edit typed)
+  Server.families.update(@id, Edit.of(saved, typed))
 }
+
+// The call that asks for another time zone.
+pub fn Household.moving_to(self, zone: Str) -> ExportCall<Settings> { @saving(it => { it.zone = zone }) }
 
 pub fn Household.zone_review(self) -> ZoneReview? { @ann.send(Server.zone_requests.waiting(@id)) }
 
