@@ -1,7 +1,9 @@
 import unicode
 import server/scenarios { Checkpoint, checkpoint, move_clock, wait }
+import ../share/homes { ChildrenNames, Home, ParentName }
 import ../share/schedule { swap }
 import ./account { joined }
+import ./calendar
 import ./families { details_for }
 import ./main { play }
 import ./proposals
@@ -69,6 +71,38 @@ test "a parent hears that the other has taken a name that looks like theirs" {
     expect mail_to("ann", since) == [
       "bo has changed their name on the calendar. https://app.example/calendars/{them.id}/people",
     ]
+  })
+}
+
+// A field that's none is left as it is.
+data Save { by: Home, own_name: ParentName?, children: ChildrenNames?, asks_for_zone: Bool }
+type Saves = List<Save> where it.size <= 8
+
+test "whatever is saved, a parent is mailed once each time that the other's name changes" (
+  saves: Saves,
+) {
+  set_time_limit(2m)
+  play(() => {
+    them = household()
+    for save in saves {
+      (was, since) = (them.cy.send(Server.calendar.get(them.id)).names, checkpoint())
+      parent = if save.by is :first { them.ann } else { them.bo }
+      reply = parent.post_call(them.saving(it => {
+        if save.own_name is some(name) {
+          if save.by is :first { it.names.first = name } else { it.names.second = name }
+        }
+
+        if save.children is some(names) { it.names.children = names }
+        if save.asks_for_zone { it.zone = "Asia/Tokyo" }
+      }))
+
+      expect reply.status() < 500
+      now = them.cy.send(Server.calendar.get(them.id)).names
+      for (home, other) in [(Home.first, "bo"), (Home.second, "ann")] {
+        expect mail_to(other, since).count(it => it.contains("has changed their name"))
+          == Int(now.parent(home) != was.parent(home))
+      }
+    }
   })
 }
 
