@@ -3,7 +3,6 @@
 ## Open questions
 The brief is silent on these. Each says what the app does today.
 
-- **May a parent rename themselves alone?** Yes. So they could still imitate the other's name, as with a Cyrillic А or with letters written right to left. The alternative is for the other parent to approve a new name.
 - **May an email address have letters outside ASCII?** An account's may, but it can't be invited, so that person needs another address to join someone's calendar.
 
 ## Rules that must always hold
@@ -55,9 +54,10 @@ Nobody is in charge of the site, so no account can look into other people's cale
 - A proposed pattern lapses if another pattern is agreed first.
 - Suggesting a change to an open proposal closes it in the same step: it's withdrawn if it's your own, and otherwise declined.
 - The other parent is emailed when a proposal or a request for a zone is made, answered or withdrawn. The mail has a link, and no dates or notes.
+- A parent can rename themselves alone, and it takes effect at once. If the other has joined, they're mailed that it happened, with a link.
 - The parents' names on a calendar have to differ by more than case, spaces and invisible characters.
 - A swap or a pattern that hasn't been sent is kept in its editor's address, so Back and a reload bring it back. Its nights, but not its note, are therefore in the browser's history.
 - Either parent can remove any caregiver, even one whom the other invited.
 - A calendar's history is kept whole, with no limit.
 - Each parent can have 20 proposals waiting at once.
-- One person can make 40 calendars, invitations, proposals and requests for a zone in a day (UTC), so that nobody can flood an inbox. Answers aren't limited.
+- One person can make 40 calendars, invitations, proposals, requests for a zone and mailed renames in a day (UTC), so that nobody can flood an inbox. A save that both renames and asks for a zone counts as two, and is taken or refused whole. Answers and withdrawals aren't limited.

@@ -56,7 +56,7 @@ Tests break each of the store's rules on purpose.
 ## What's only tested
 The warnings, a pattern's own figures, the timeline, finding today's date in a zone, refusing a zone that gives a parent longer to answer, telling the parents' names apart, mail, the daily limit, refusing out-of-date figures, keeping addresses and invitations from caregivers, and everything on the page. The tests include plain models of the figures, the warnings and a negotiation, random histories played on the server with changes of zone and restarts, parents acting at once, lost replies and crashes.
 
-The app can't tell who is behind an email address, so someone could invite a second address of their own as the other parent.
+The app can't tell who is behind an email address, so someone could invite a second address of their own as the other parent. Nor does it detect lookalike letters: a parent can take a name that looks like the other's, as with a Cyrillic А. The other parent is mailed about the rename, but can't undo it, and caregivers aren't told.
 
 ## Reading the code
 - share/ works out the nights and the figures, for both the page and the server. Start at schedule.stet. figures_meaning.stet says what the figures are proved to be.

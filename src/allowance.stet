@@ -16,7 +16,7 @@ pub fn spend_one(edit db: State, tx: Tx) {
 
   if spent >= daily_limit {
     fail calls.invalid(
-      "You've made {daily_limit} proposals, requests, invitations and calendars today. Try again tomorrow."
+      "You've made {daily_limit} proposals, requests, renames, invitations and calendars today. Try again tomorrow."
     )
   }
 

@@ -8,6 +8,7 @@ import ../share/homes { Home, Names }
 import ./access
 import ./allowance
 import ./family { Details, Family }
+import ./notices
 import ./state { State }
 import ./zone_requests
 
@@ -50,13 +51,17 @@ export mutation update(
   check_details(details)
 
   // Exchanging the two names would seem to move every night, with nobody's agreement.
-  other = parent.home.other()
-  if parent.family.second_parent is not none
-      and typed.names.parent(other) != saved.names.parent(other) {
+  (other, is_shared) = (parent.home.other(), parent.family.second_parent is not none)
+  if is_shared and typed.names.parent(other) != saved.names.parent(other) {
     fail calls.forbidden("Only the other parent can change their own name.")
   }
 
-  if parent.family.second_parent is not none and details.zone != saved.zone {
+  if is_shared and typed.names.parent(parent.home) != saved.names.parent(parent.home) {
+    allowance.spend_one(edit db, tx)
+    notices.tell_other_parent(db, edit tx, parent, none, :renamed)
+  }
+
+  if is_shared and details.zone != saved.zone {
     zone_requests.ask(edit db, edit tx, parent, details.zone)
     details.zone = saved.zone
   }

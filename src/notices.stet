@@ -22,6 +22,7 @@ pub table News   | subject: Str                                   | words: Str {
   zone_accepted  | "Your request for a time zone was accepted"    | "has accepted your request, and the calendar's time zone has changed"
   zone_declined  | "Your request for a time zone was declined"    | "has declined your request to change the calendar's time zone"
   zone_withdrawn | "A request for a time zone was withdrawn"      | "has withdrawn a request to change the calendar's time zone"
+  renamed        | "The other parent has changed their name"      | "has changed their name on the calendar"
 }
 
 // `proposal_id` is none unless the news is about a proposal.

@@ -1,10 +1,11 @@
+import calls { Edit }
 import unicode
 import server/scenarios { Checkpoint, checkpoint, move_clock, wait }
-import ../share/homes { ChildrenNames, Home, ParentName }
+import ../share/homes { ChildrenNames, Home, Names, ParentName }
 import ../share/schedule { swap }
 import ./account { joined }
 import ./calendar
-import ./families { details_for }
+import ./families { Settings, details_for }
 import ./main { play }
 import ./proposals
 import ./scenes { household, household_with_pattern, invite }
@@ -136,6 +137,41 @@ test "a request for a zone counts toward the day's 40, and answering or withdraw
     them.bo.send(them.declining_zone())
     _ = them.ann.send(them.moving_to("Europe/Paris"))
     them.bo.send(them.accepting_zone())
+  })
+}
+
+test "a rename counts toward the day's 40, and a save that keeps the name is free and unmailed" {
+  play(() => {
+    (them, since) = (household(), checkpoint())
+    for n in 0..40 {
+      _ = them.bo.send(them.saving(it => { it.names.second = "Robert {n}" }))
+    }
+
+    expect them.bo.send(them.saving(it => { it.names.second = "Robert" })) fails e
+      and e.message.contains("tomorrow")
+    expect them.bo_asks_for("Asia/Tokyo") fails e and e.message.contains("tomorrow")
+    _ = them.bo.send(them.saving(_ => {}))
+    _ = them.bo.send(them.saving(it => { it.names.children = "Mia" }))
+    expect them.cy.send(Server.calendar.get(them.id)).names
+      == Names { children: "Mia", first: "Ann", second: "Robert 39" }
+    expect mail_to("ann", since).size == 40 and mail_to("cy", since).is_empty()
+  })
+}
+
+test "until the other parent joins, a rename isn't mailed or counted" {
+  play(() => {
+    ann = joined("ann")
+    id = ann.send(Server.families.start(details_for("Mia")))
+    invite(ann, id, "bo", :parent)
+    wait(20s)
+    since = checkpoint()
+    var saved = Settings { names: details_for("Mia").names, zone: "UTC" }
+    for n in 0..41 {
+      renamed = Settings { ..saved, names: Names { ..saved.names, first: "Mum {n}" } }
+      saved = ann.send(Server.families.update(id, Edit.of(saved, renamed)))
+    }
+
+    expect mail_to("bo", since).is_empty()
   })
 }
 
