@@ -12,7 +12,7 @@ import ./scenes { household, household_with_pattern, invite }
 
 with scenarios
 
-fn mail_to(name: Str, since: Checkpoint) -> List<Text> {
+pub fn mail_to(name: Str, since: Checkpoint) -> List<Text> {
   wait(20s)
   since.outgoing_calls("MAIL {name}@example.com").map(call => call.body.words().list().join(" "))
 }

@@ -1,8 +1,9 @@
 import test_tabs { css, open_tab }
-import server/scenarios { becomes_true }
+import server/scenarios { becomes_true, checkpoint }
 import ./account { join_by_form, joined }
 import ./families { details_for }
 import ./main { play }
+import ./notices { mail_to }
 import ./scenes { household, household_with_pattern, invite }
 
 with scenarios, test_tabs
@@ -72,5 +73,18 @@ test "an invitation can be canceled or declined" {
       15s,
       () => not di.is_visible("Join the calendar") and not ann.has_text(css("main"), "di@"),
     )
+  })
+}
+
+test "an address with an accent is invited on the page, gets the mail, and joins to see the nights" {
+  play(() => {
+    (them, newcomer) = (household_with_pattern(), joined("é"))
+    (ann, since) = (them.ann.open_tab("/calendars/{them.id}/people"), checkpoint())
+    ann.type("A caregiver's email", "é@example.com")
+    ann.click("Invite a caregiver")
+    expect mail_to("é", since).count(it => it.contains("has invited you")) == 1
+    tab = newcomer.open_tab("/")
+    tab.click("Join the calendar")
+    expect tab.is_visible("Tonight with Ann")
   })
 }
