@@ -1,9 +1,7 @@
 # Notes
 
 ## Open questions
-The brief is silent on these. Each says what the app does today.
-
-- **May an email address have letters outside ASCII?** An account's may, but it can't be invited, so that person needs another address to join someone's calendar.
+None.
 
 ## Rules that must always hold
 ### Nights
@@ -57,6 +55,7 @@ Nobody is in charge of the site, so no account can look into other people's cale
 - A parent can rename themselves alone, and it takes effect at once. If the other has joined, they're mailed that it happened, with a link.
 - The parents' names on a calendar have to differ by more than case, spaces and invisible characters.
 - A swap or a pattern that hasn't been sent is kept in its editor's address, so Back and a reload bring it back. Its nights, but not its note, are therefore in the browser's history.
+- Any address that can have an account can be invited, in any script. Capitals make no difference, and nor does writing a domain as müller.de or as xn--mller-kva.de, which is how it's listed.
 - Either parent can remove any caregiver, even one whom the other invited.
 - A calendar's history is kept whole, with no limit.
 - Each parent can have 20 proposals waiting at once.

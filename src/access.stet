@@ -106,7 +106,7 @@ pub fn families_of(db: State, user: User) -> List<(Text, Family)> {
 
 // The invitations to the user's own address, each with its family's id and the family.
 pub fn invitations_to(db: State, user_id: Str) -> List<(Text, Family, Invitation)> {
-  db.invitations.all_with_key(it => it.email, db.person(user_id).email).map(row => {
+  db.invitations.all_with_key(it => it.email, db.person(user_id).address_key()).map(row => {
     (family_id, _) = row.key()
     inviting = db.families.get(family_id) else panic("invitations are deleted with their calendar")
     (family_id, inviting, row.value())

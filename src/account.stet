@@ -1,6 +1,8 @@
 // Joining, signing in, and a user's own account.
+import unicode
 import server/backend { Password, Session, User }
 import ./account_mail
+import ./addresses
 import ./state { database, State }
 
 pub type UserName = state.UserName
@@ -21,15 +23,30 @@ export mutation join(
   safe to repeat
 
   account_mail.check_can_send()
-  backend.sign_up_with_code(edit session, email, password, code, database, (draft, user) => {
-    draft.state.people.insert(user.id, state.Person { name, email: user.name.lower_ascii() })
-  })
+  backend.sign_up_with_code(
+    edit session,
+    name_for(email),
+    password,
+    code,
+    database,
+    (draft, user) => {
+      draft.state.people.insert(user.id, state.Person { name, email: user.name.lower_ascii() })
+    },
+  )
 }
 
 export mutation sign_in(edit session: Session, email: Text, password: Password) by anyone {
   safe to repeat
 
-  backend.sign_in(edit session, email, password, database)
+  backend.sign_in(edit session, name_for(email), password, database)
+}
+
+// An account may be named by either form of its domain, since browsers' email fields differ in
+// which they send.
+pub fn name_for(typed: Str) -> Text {
+  address = unicode.trim(typed)
+  if database.members().by_name(address) is not none { return address }
+  addresses.read(address) else Text(address)
 }
 
 export mutation change_password(

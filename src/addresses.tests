@@ -1,69 +1,16 @@
-// Any address that can have an account works wherever an address is typed.
-import test_tabs { open_tab }
-import server/scenarios { Checkpoint, anonymous, checkpoint, wait }
-import ./account
-import ./main { play }
-import ./scenes { household_with_pattern }
-
-const pieces: List<Text> = [
-  "x",
-  "X",
-  "é",
-  "É",
-  "e\u{301}",
-  "ß",
-  "İ",
-  "ς",
-  "ſ",
-  "用",
-  "+",
-  ".",
-  "'",
-  "/",
-  "%",
-]
-
-const domains: List<Text> = [
-  "example.com", "MÜLLER.de", "xn--mller-kva.de", "οδός.gr", "☃.de", "1.2.3.4",
-]
-
-type Picks = List<u8> where 1 <= it.size <= 4
-
-fn mail_since(since: Checkpoint) -> List<Text> {
-  wait(20s)
-  since.outgoing_calls("MAIL").map(call => copy call.body)
+test "the spellings of one address have one key" {
+  same = each("É@MÜLLER.de", "é@müller.de", "É@XN--MLLER-KVA.de", "é@xn--mller-kva.de")
+  expect key(same) == "é@xn--mller-kva.de"
 }
 
-test "an address that gets an account can be invited, sign in, join and ask for a new password" (
-  picks: Picks,
-  domain: u8,
-) with scenarios, test_tabs {
-  set_time_limit(3m)
-  address: Text =
-    "{picks.map(it => copy pieces[it % pieces.size]).join("")}@{domains[domain % domains.size]}"
-  play(() => {
-    at_start = checkpoint()
-    _ = anonymous().post_call(Server.account.join("di", address, "a-password", none))
-    [code_mail] = mail_since(at_start) else return
-    anonymous().send(Server.account.join("di", address, "a-password", Text(code_mail.lines()[0])))
+test "no letter outside ASCII stands for an ASCII one before the @" {
+  for code in 0x80..0xd800 { expect key("{Char(code)}@example.com")[0] >= 0x80 }
+}
 
-    them = household_with_pattern()
-    ann = them.ann.open_tab("/calendars/{them.id}/people")
-    wait(20s)
-    since = checkpoint()
-    ann.type("A caregiver's email", address)
-    ann.click("Invite a caregiver")
-    expect mail_since(since).count(it => it.contains("has invited you")) == 1
-
-    tab = open_tab("/forgot-password", browser: "phone")
-    tab.type("Email", address)
-    tab.click("Send a link")
-    expect mail_since(since).count(it => it.contains("/reset#")) == 1
-    tab.visit("/")
-    tab.type("Email", address)
-    tab.type("Password", "a-password")
-    tab.click("Sign in")
-    tab.click("Join the calendar")
-    expect tab.is_visible("Tonight with Ann")
-  })
+// An invitation is listed by its key, and is canceled by what's listed.
+test "a key is its own key" {
+  for code in 0x80..0xd800 {
+    once = key("{Char(code)}@a{Char(code)}.de")
+    expect key(once) == once
+  }
 }

@@ -1,10 +1,10 @@
 // How the other parent and caregivers come to belong to a calendar. An invitation is to an email
 // address, and an account's address has been confirmed, so there's no link that could be passed on.
 import calls { Seen }
-import email { Email }
 import server/backend { Tx, User }
 import ../share/homes { Names }
 import ./access
+import ./addresses
 import ./allowance
 import ./family { Invitation, Role }
 import ./notices
@@ -35,9 +35,10 @@ fn received_by(db: State, user_id: Str) -> List<ReceivedInvitation> {
   })
 }
 
-export mutation send(edit db: State, edit tx: Tx, family_id: Text, role: Role, to: Email) {
+export mutation send(edit db: State, edit tx: Tx, family_id: Text, role: Role, to: Text) {
   parent = access.parent(db, tx.user_id, family_id)
-  address = "{to}".lower_ascii()
+  recipient = addresses.read(to) else fail calls.invalid("Enter an email address.", field: "to")
+  address = addresses.key(recipient)
   if has_joined(db, parent, address) {
     fail calls.invalid("They already belong to this calendar.", field: "to")
   }
@@ -45,11 +46,11 @@ export mutation send(edit db: State, edit tx: Tx, family_id: Text, role: Role, t
   if role is :parent { check_room_for_a_parent(db, parent) }
   allowance.spend_one(edit db, tx)
   db.invitations.put((family_id, address), Invitation { role, sender_id: tx.user_id })
-  notices.tell_invited(db, edit tx, family_id, address)
+  notices.tell_invited(db, edit tx, family_id, recipient.lower_ascii())
 }
 
 fn has_joined(db: State, parent: access.Parent, address: Str) -> Bool {
-  parent.family.members().any(id => db.person(id).email == address)
+  parent.family.members().any(id => db.person(id).address_key() == address)
 }
 
 fn check_room_for_a_parent(db: State, parent: access.Parent) {
@@ -62,7 +63,7 @@ fn check_room_for_a_parent(db: State, parent: access.Parent) {
 const both_have_joined = "Both parents have already joined."
 
 export mutation cancel(edit db: State, edit tx: Tx, family_id: Text, address: Text) {
-  as_saved = address.lower_ascii()
+  as_saved = addresses.key(address)
   if has_joined(db, access.parent(db, tx.user_id, family_id), as_saved) {
     fail calls.invalid("They've already accepted that invitation.")
   }
@@ -86,9 +87,9 @@ export mutation accept(edit db: State, edit tx: Tx, seen: Seen<ReceivedInvitatio
   }
 
   db.families.put(family_id, joined)
-  db.invitations.remove((family_id, db.person(tx.user_id).email))
+  db.invitations.remove((family_id, db.person(tx.user_id).address_key()))
 }
 
 export mutation decline(edit db: State, edit tx: Tx, family_id: Text) {
-  db.invitations.remove((family_id, db.person(tx.user_id).email))
+  db.invitations.remove((family_id, db.person(tx.user_id).address_key()))
 }

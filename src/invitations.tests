@@ -75,3 +75,44 @@ test "an invitation is canceled however its address is capitalized" {
       and e.message == "They've already accepted that invitation."
   })
 }
+
+test "capitals make no difference outside ASCII either" {
+  play(() => {
+    (name, typed) = each(("É", "é"), ("é", "É"))
+    (them, newcomer) = (household(), joined(name))
+    invite(them.ann, them.id, typed, :caregiver)
+    them.ann.send(Server.invitations.cancel(them.id, "{name}@example.com"))
+    expect them.ann.send(Server.people.list(them.id)).invited.is_empty()
+    invite(them.ann, them.id, typed, :caregiver)
+    newcomer.send(Server.invitations.decline(them.id))
+    expect them.ann.send(Server.people.list(them.id)).invited.is_empty()
+    invite(them.ann, them.id, typed, :caregiver)
+    newcomer.send(
+      Server.invitations.accept(Seen.of(newcomer.send(Server.invitations.received())[0]))
+    )
+    expect them.ann.send(Server.people.list(them.id)).invited.is_empty()
+    expect invite(them.ann, them.id, typed, :caregiver) fails e
+      and e.message.contains("already belong")
+  })
+}
+
+test "spaces around an address are dropped, and what couldn't have an account is refused" {
+  play(() => {
+    Household { id, ann, .. } = household()
+    for to in [
+      "",
+      "di",
+      "di@localhost",
+      "d i@example.com",
+      "di@example.com,ed@example.com",
+      "di%evil.test@example.com",
+      "di@example.com\r\nBcc: ed",
+    ] {
+      expect ann.send(Server.invitations.send(id, :caregiver, to)) fails e
+        and e.message == "Enter an email address."
+    }
+
+    ann.send(Server.invitations.send(id, :caregiver, " di@example.com "))
+    expect ann.send(Server.people.list(id)).invited.map(it => it.address) == ["di@example.com"]
+  })
+}

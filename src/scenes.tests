@@ -1,6 +1,5 @@
 // The people whom most scenes begin with.
 import calls { Edit, ExportCall, Seen }
-import email { Email }
 import server/scenarios { TestClient }
 import ../share/schedule { Terms, letters_of, pattern, two_two_three }
 import ./account { joined }
@@ -30,7 +29,7 @@ pub fn add_member(parent: TestClient, id: Str, name: Str, role: Role) -> TestCli
 }
 
 pub fn invite(parent: TestClient, id: Str, name: Str, role: Role) {
-  parent.send(Server.invitations.send(id, role, Email.read("{name}@example.com") else never))
+  parent.send(Server.invitations.send(id, role, "{name}@example.com"))
 }
 
 pub fn own_id(member: TestClient, id: Str) -> Text {
@@ -66,7 +65,9 @@ pub fn Household.saving(self, change: fn(edit Settings)) -> ExportCall<Settings>
 }
 
 // The call that asks for another time zone.
-pub fn Household.moving_to(self, zone: Str) -> ExportCall<Settings> { @saving(it => { it.zone = zone }) }
+pub fn Household.moving_to(self, zone: Str) -> ExportCall<Settings> {
+  @saving(it => { it.zone = zone })
+}
 
 pub fn Household.zone_review(self) -> ZoneReview? { @ann.send(Server.zone_requests.waiting(@id)) }
 

@@ -7,6 +7,7 @@ import server/saved_state
 import server/store
 import ../share/homes { Home }
 import ../share/schedule { Agreement }
+import ./addresses
 import ./family { Family, Invitation, ZoneRequest }
 import ./plan { Plan }
 import ./plan_rules { PlanChange }
@@ -15,8 +16,10 @@ import ./proposal { Proposal }
 pub type UserName = Text
   where not it.is_blank() and it.char_count() <= 100, "Enter a name of up to 100 characters."
 
-// The address is in lower case, and has been confirmed.
+// The address has been confirmed, and its ASCII letters are in lower case.
 pub data Person { name: UserName, email: Text }
+
+pub fn Person.address_key(self) -> Text { addresses.key(@email) }
 
 // How many things someone created on the last day that they created any.
 pub data DailyCount { date: time.Date, count: Int }
@@ -40,7 +43,7 @@ pub type State {
   pub daily_counts: store.Table<Text, DailyCount> = store.Table(),  // by account id
   pub families: store.Table<Text, Family, store.InMemory, FamilyIndexes> = store.Table(),
 
-  // By family and email address.
+  // By family and `addresses.key`.
   pub invitations: store.Table<(Text, Text), Invitation, store.InMemory, InvitationIndexes> =
     store.Table(),
 
@@ -273,7 +276,7 @@ fn guard_plans(edit tx: saved_state.Tx, changes: [PlanChange]) {
 }
 
 fn State.invited_role(self, family_id: Str, user_id: Str) -> family.Role? {
-  @invitations.get((family_id, try @people.get(user_id)?.email))?.role
+  @invitations.get((family_id, try @people.get(user_id)?.address_key()))?.role
 }
 
 fn may_rename(before: Family, after: Family, home: Home, user_id: Str) -> Bool {

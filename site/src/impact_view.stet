@@ -54,7 +54,8 @@ pub view ImpactFigures(ours: Calendar, effect: Impact) {
 
 fn breaking_up(broken: BrokenStay, ours: Calendar) -> Text {
   stay = broken.stay
-  (first, last) = (wording.short_date(stay.first, ours.today), wording.short_date(stay.last(), ours.today))
+  (first, last) =
+    (wording.short_date(stay.first, ours.today), wording.short_date(stay.last(), ours.today))
   "{ours.names.parent(stay.home)}'s stay from {first} to {last} would lose {broken.nights_lost} of its {stay.nights} nights. It includes an agreed swap."
 }
 

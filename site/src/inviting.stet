@@ -5,7 +5,7 @@ import ../../src/calendar { Calendar }
 import ../../src/family { Role }
 import ../../src/invitations { ReceivedInvitation }
 import ../../src/people { Invited }
-import ./layout { Field }
+import ./layout { EmailField }
 
 pub view InviteOtherParent(ours: Calendar, invited: [Invited]) {
   live as_parent = invited.filter(it => it.role is :parent)
@@ -28,7 +28,7 @@ pub view InviteForm(family_id: Str, role: Role, label: Str, button: Str) {
       form.reset()
     }
   >
-    <Field label={label} name="to" type="email" required autocomplete="off"/>
+    <EmailField label={label} name="to" required autocomplete="off"/>
     <button>{button}</button>
   </form>
 }

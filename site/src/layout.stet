@@ -57,3 +57,16 @@ pub view AccountMenu(name: Str) {
 // An input and its label. If what's typed is refused, Stet puts the reason after the label, inside
 // the div.
 pub view Field(label: Str, ...input) {<div><label>{label} <input .../></label></div>}
+
+// With type="email", a browser would refuse an address such as é@example.com.
+pub view EmailField(label: Str, ...input) {
+  <Field
+    label={label}
+    inputmode="email"
+    pattern=".+@.+"
+    autocapitalize="none"
+    autocorrect="off"
+    spellcheck="false"
+    ...
+  />
+}

@@ -1,7 +1,7 @@
 // Signing in and joining. Either one loads the page afresh, at the same address.
 import calls
 import ../../src/account
-import ./layout { Field }
+import ./layout { EmailField, Field }
 
 pub view SignInForm() {
   var is_joining = false
@@ -12,7 +12,7 @@ pub view SignInForm() {
       <JoinForm/>
     } else {
       <form on.submit={await Server.account.sign_in(form)}>
-        <Field label="Email" name="email" type="email" required autocomplete="username"/>
+        <EmailField label="Email" name="email" required autocomplete="username"/>
         <Field
           label="Password"
           name="password"
@@ -50,10 +50,9 @@ view JoinForm() {
   }
 
   <form on.submit={join(form)}>
-    <Field
+    <EmailField
       label="Email"
       name="email"
-      type="email"
       required
       readonly={@needs_code}
       autocomplete="username"
