@@ -1,6 +1,6 @@
 #!/bin/sh
 # Starts the built server with no data, and has two parents agree as many of the largest swaps as a
-# day allows, each spread over two years.
+# day allows, each spread over two years. A pattern then breaks up every stay that they touch.
 exec python3 - <<'END'
 import datetime, json, os, re, socket, subprocess, tempfile, time, urllib.request, uuid
 
@@ -53,6 +53,12 @@ def negotiate():
         impact = agree({"swap": [dict(night=str(night), to=home) for night in mondays]})
         assert impact["after"][home]["nights"] - impact["before"][home]["nights"] == 62, impact
     assert len(ann.call("calendar/get", family_id=family)["agreements"]) == 37
+
+    opposite = {"pattern": dict(starts=str(monday), cycle=["second"] * 4 + ["first"] * 3)}
+    id = bo.call("proposals/propose", family_id=family, terms=opposite, replaces=None, note="")
+    impact = ann.call("proposals/review", family_id=family, id=id)["impact"]
+    assert impact["broken_stays"] == [dict(stay=dict(home="first", first=str(night), nights=4), nights_lost=3) for night in mondays], impact
+    ann.call("proposals/accept", family_id=family, id=id, seen=impact, reply="")
 
 with tempfile.TemporaryDirectory() as folder:
     log = f"{folder}/log"
