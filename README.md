@@ -21,6 +21,7 @@ Each proof is about a call that returns, and doesn't rule out a panic.
 - For any period, the nights at each home and the handovers are exactly those in the calendar.
 - The longest time away is a real stay at the other home, counted whole where it runs past the period, and no longer stay reaches into the period.
 - A proposal's figures are those of the agreements that it's compared with, and those that would hold if it were agreed next. A swap's period runs at least 14 nights past its last, and starts at least 14 before its first or as early as the calendar does. Choosing the agreements to compare with, the exact period, and showing the figures are only tested.
+- A pattern's figures list exactly the stays that have a swapped night and would lose a night to the other home, however far ahead. Each is listed once, whole and in date order, with the number of nights that it would lose. Showing those warnings, and refusing an acceptance that didn't have them, are only tested.
 
 **The steps of a negotiation,** for any history and any date
 - A proposal is taken exactly when it's within the limits on dates and on waiting proposals and, if it's a swap, each of its nights is now at the other home.
@@ -34,13 +35,14 @@ Each proof is about a call that returns, and doesn't rule out a panic.
 These stop at `Plan`. Loading a plan, giving it the right parent and date, and saving it aren't proved.
 
 **Every mutation**
-- None makes a calendar's date earlier than it was just before, whatever zone it sets. That doesn't stop a change of zone from holding the date still, or moving it on. That the date then keeps going forward rests on the zones' rules, which are tested, and on the server's clock, which is trusted.
+- None makes a calendar's date earlier than it was just before, whatever zone it sets. That the date then keeps going forward rests on the zones' rules, which are tested, and on the server's clock, which is trusted.
+- Once both parents have joined, the zone changes only to the one in a waiting request, by the parent who didn't make it, and that uses the request up. No other change moves the date. Only a parent can make or end a request, and nobody can make one in the other's name or replace one that's waiting. That the zone changes when they accept, and not when they decline, is only tested.
 - None removes or replaces a parent of a shared calendar, or lets anyone else rename a parent who has joined.
 - Only a parent can send an invitation, change the names or the zone, or remove someone else.
 
 **Who sees what**
 - The check that opens a calendar's agreements and proposals passes just its parents and caregivers, and the check for parents passes just the two parents.
-- Proposals, notes and replies make no difference to what anyone but a calendar's parents is told about it, even in a refusal. That covers the seven queries listed in src/privacy.stet. Mutations' replies, and keeping everything else from strangers, are only tested, and timing isn't checked.
+- Proposals, notes, replies and requests for a zone make no difference to what anyone but a calendar's parents is told about it, even in a refusal. That covers the eight queries listed in src/privacy.stet. Mutations' replies, and keeping everything else from strangers, are only tested, and timing isn't checked.
 
 ## What's checked on every write
 These are checked at run time, and aren't proved. The store refuses any write that:
@@ -54,7 +56,7 @@ These are checked at run time, and aren't proved. The store refuses any write th
 Tests break each of the store's rules on purpose.
 
 ## What's only tested
-The warnings, a pattern's own figures, the timeline, finding today's date in a zone, refusing a zone that gives a parent longer to answer, telling the parents' names apart, mail, the daily limit, refusing out-of-date figures, keeping addresses and invitations from caregivers, and everything on the page. The tests include plain models of the figures, the warnings and a negotiation, random histories played on the server with changes of zone and restarts, parents acting at once, lost replies and crashes.
+The other warnings, a pattern's own figures, the timeline, finding today's date in a zone, who may decline or withdraw a request for a zone, tying an answer to the request and the date that were seen, reading and matching email addresses, telling the parents' names apart, mail, the daily limit, refusing out-of-date figures, keeping addresses and invitations from caregivers, and everything on the page. The tests include plain models of the figures, the warnings and a negotiation, random histories played on the server with requests for a zone and restarts, parents acting at once, lost replies and crashes.
 
 The app can't tell who is behind an email address, so someone could invite a second address of their own as the other parent. Nor does it detect lookalike letters: a parent can take a name that looks like the other's, as with a Cyrillic А. The other parent is mailed about the rename, but can't undo it, and caregivers aren't told.
 
@@ -72,8 +74,8 @@ For a hosting service, run `stet release --verify --target x86_64-linux-gnu` and
 - HOST=0.0.0.0 serves other machines, and PORT is 8080 by default. HOSTS lists the names that people call it by, separated by commas, such as notes.example.com or a router's nas.lan or nas.fritz.box. The server refuses any other, apart from an address or a local name such as localhost.
 - STET_BEHIND_PROXY=https says that a proxy in front of it handles TLS. With no proxy, as on a local network, set it to `none`. Passwords and cookies then travel unencrypted.
 - DATA is the folder that it saves in, which has to be on a disk that lasts. After the first start, set DATA_THERE=1, so that it won't start empty if that disk is missing. Back it up with `out/backup --from FOLDER --to NEW_FOLDER`, and never with cp.
-- SMTP is the mail relay's HOST:PORT, and SMTP_LOGIN is user:password@HOST if it needs a login. MAIL_FROM is the sender's address, and SITE_URL is where a mail's links lead. The server starts without these, but nobody can join. SMTP=log prints the mail instead.
+- SMTP is the mail relay's HOST:PORT, and SMTP_LOGIN is user:password@HOST if it needs a login. MAIL_FROM is the sender's address, and SITE_URL is where a mail's links lead. The server starts without these, but nobody can join. To reach an address such as é@example.com, the relay has to offer SMTPUTF8. SMTP=log prints the mail instead.
 
 Keep the server's clock right. If it's set back past midnight, a swap that has just expired can be accepted.
 
-A calendar's history is kept whole, with no limit. One parent alone can add about 5 MB a month, all of which the server holds in memory, and the other's Proposals screen and editors download. Two accounts that agree hundreds of the largest swaps can slow other families' saves: with 480 of them, from 1 ms to about 150 ms.
+A calendar's history is kept whole, with no limit. One parent alone can add about 5 MB a month, all of which the server holds in memory, and the other's Proposals screen and editors download. Working out the figures also slows with each agreed swap: a pattern's take about 25 ms after 60 of the largest. Two accounts that agree hundreds of those can slow other families' saves from 1 ms to 150 ms or more.
