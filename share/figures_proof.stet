@@ -184,8 +184,6 @@ pub proof fn only_later_nights_are_lost(
 
   start = stay.first.day_number()
   if start + stay.nights <= starts.day_number() {
-    prove every day in start..start + stay.nights { home_on_day(after, day) == stay.home } by {
-      prove time.date_of_epoch_day(day) < starts
-    }
+    prove every day in start..start + stay.nights { home_on_day(after, day) == stay.home }
   }
 }

@@ -120,6 +120,8 @@ fn broken_stays(before: [Agreement], after: [Agreement], starts: Date) -> List<B
     if is_broken_up(stay, before, after) { stays.has(stay) }
   } by {
     only_later_nights_are_lost(stay, before, after, starts)
+
+    // It has a lost night from `starts` on, and a swapped one no later than `last_swapped`.
     prove reaches_into(stay, starts, max(starts, last_swapped))
   }
 
