@@ -21,6 +21,7 @@ pub view InviteOtherParent(ours: Calendar, invited: [Invited]) {
 }
 
 pub view InviteForm(family_id: Str, role: Role, label: Str, button: Str) {
+  // allow(unchecked-edit): the field starts empty.
   <form
     class="row invite"
     on.submit={
