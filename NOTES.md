@@ -1,18 +1,18 @@
 # Notes
 
 ## Open questions
-None.
+- **The limit of 150 nights doesn't make every stay end. Is refusing the exception right?** If Bo has only Mondays, 60 yearly holidays of one night, on each month's first, second, third, fourth and last Monday, can give Ann every night for good. That stay has no length to show. So a pattern, a yearly holiday or an ending is also refused, on proposing and on accepting, if one home would have no night in the 40 years that begin four years after its first night. Forty years hold every date on every weekday.
 
 ## Rules that must always hold
 ### Nights
 1. Once the calendar has begun, every night belongs to exactly one home.
-2. The latest agreed swap that names a night decides it. Otherwise the pattern does. So a swap outlasts every pattern, even one that's agreed after it.
+2. The latest agreed swap that names a night decides it. Otherwise the latest agreed holiday does, and otherwise the pattern. So a swap outlasts every holiday and pattern, even one that's agreed after it.
 3. A night that has passed never changes home, and nobody can turn a calendar's date back.
 
 ### Proposals
 4. No night changes unless one parent proposed it and the other accepted. Nobody accepts or declines their own proposal.
 5. A swap takes effect whole, exactly as it was proposed, and moves no other night.
-6. A swap lapses if any of its nights has changed since it was proposed, and can never be accepted after that. A night has changed when it has moved to the other home, even if it has moved back since. A new pattern that leaves it where it was doesn't change it.
+6. A swap lapses if any of its nights has changed since it was proposed, and can never be accepted after that. A night has changed when it has moved to the other home, even if it has moved back since. A new pattern, holiday or ending that leaves it where it was doesn't change it.
 7. Nobody accepts a proposal on figures that are out of date.
 8. Nobody rewrites what was proposed, answered or agreed.
 9. No pattern is accepted without a warning for each stay that has a swapped night and would lose a night.
@@ -25,7 +25,7 @@ None.
 
 | | Parent | Caregiver | Anyone else |
 |-|-|-|-|
-| See the nights, the pattern, the agreed swaps and who has access | yes | yes | no |
+| See the nights, the pattern, the agreed swaps, the agreed holidays with their names and endings, and who has access | yes | yes | no |
 | See proposals that aren't agreed, notes, replies, requests for a zone, invitations and email addresses | yes | no | no |
 | Propose or ask for a zone, withdraw their own, and answer the other parent's | yes | no | no |
 | Invite people, remove caregivers, and change the children's names or their own | yes | no | no |
@@ -35,6 +35,11 @@ None.
 
 Nobody is in charge of the site, so no account can look into other people's calendars.
 
+### Holidays
+14. A night of an agreed holiday is at that turn's home, whatever pattern is agreed, unless a swap or a later holiday decides it, or both parents ended that turn.
+15. Agreeing or ending a holiday moves no night outside the turns concerned, and none that has passed.
+16. A calendar's yearly holidays with no agreed ending total 150 nights at most, adding their lengths.
+
 ## Other rules that a user would notice
 - A night is named by the date of its evening. A handover is a day whose night is at a different home from the night before.
 - Today is the date in the calendar's time zone. Tonight can be swapped until midnight. A change of zone can move today forward but never back. If it's an earlier date in the new zone, today stays as it is until that zone catches up.
@@ -43,15 +48,20 @@ Nobody is in charge of the site, so no account can look into other people's cale
 - The calendar begins on the first night of an agreed pattern. Earlier nights are nobody's, and aren't shown.
 - A pattern repeats every 1 to 4 weeks, counted from the Monday of the week that it starts in, and gives each home at least one night.
 - From its first night, a newly agreed pattern replaces all earlier ones, including any that hasn't started yet. Its proposal names each one that would never start, and is compared with that too.
-- The first pattern may start up to a year ago. Nothing else can be proposed for the past, or for more than two years ahead.
+- The first pattern may start up to a year ago. Nothing else can be proposed for the past, or for more than two years (731 days) ahead. For a holiday or an ending, that goes by the first night of its first turn.
 - A swap has 1 to 62 nights, and moves each to the other home. It needn't be even. To undo a swap, agree another.
-- A swap is measured from 14 nights before its first night to 14 after its last, and a pattern over its first 12 weeks. A stretch away that reaches into that period is counted whole.
-- A proposal carries a warning for each stay that it makes longer than any in the pattern, even outside the period that's measured, and a pattern for each home whose usual longest stay it lengthens.
+- A holiday has a name of 1 to 40 characters, 1 to 62 nights in a row, and a home. It happens once, yearly from a date other than February 29, or yearly from 0 to 6 nights before a month's first, second, third, fourth or last given weekday. Each time is a turn. A yearly one has no last year, and keeps its home or alternates from turn to turn.
+- A holiday is a proposal. An agreed pattern has to cover its first night, and it needn't move any. The 150 nights are checked on proposing and on accepting, and a holiday whose acceptance is refused stays open.
+- An ending is a proposal too, from any turn that hasn't been ended. That turn and all later ones go, uncovering what lay beneath. So a holiday with an agreed ending can be ended again from an earlier turn. To change a holiday, end it and agree another.
+- A swap, or a holiday's turn, is measured from 14 nights before its first night to 14 after its last, and a pattern over its first 12 weeks. A stretch away that reaches into that period is counted whole.
+- A proposal carries a warning for each stay that it makes longer than any in the pattern, as far ahead as README.md says, and a pattern for each home whose usual longest stay it lengthens. The three longest stays are shown in date order, with a tie going to the earlier, and the rest are folded away.
+- A new holiday warns of each swap that keeps one of its nights at the other home, and of each holiday that it moves a night out of. Taking over a night at the same home moves nothing, and gets no warning. A swap warns of each holiday that now decides one of its nights. All warnings count as figures in rule 7.
 - A stay is an unbroken run of nights at one home. A swap names only the nights that it moves, so a new pattern can take the rest of its stay. Each such stay gets one warning, in date order and however far ahead, with its home, its present first and last nights and length, and how many it would lose. That doesn't stop anyone from accepting.
 - A proposal expires if its first night passes unanswered. A first pattern doesn't, since it moves no night.
-- A proposed pattern lapses if another pattern is agreed first.
+- A proposed pattern lapses if another pattern is agreed first, and a proposed ending if another ending of that holiday is. A waiting holiday never lapses.
+- The month names the holiday on each night that it decides, and the year marks those nights differently from swapped ones. The Holidays screen lists each holiday with a turn that isn't over, soonest first, even if swaps or later holidays decide all of that turn.
 - Suggesting a change to an open proposal closes it in the same step: it's withdrawn if it's your own, and otherwise declined.
-- The other parent is emailed when a proposal or a request for a zone is made, answered or withdrawn. The mail has a link, and no dates or notes.
+- The other parent is emailed when a proposal or a request for a zone is made, answered or withdrawn. The mail has a link, and no dates, notes or holidays' names.
 - A parent can rename themselves alone, and it takes effect at once. If the other has joined, they're mailed that it happened, with a link.
 - The parents' names on a calendar have to differ by more than case, spaces and invisible characters.
 - A swap or a pattern that hasn't been sent is kept in its editor's address, so Back and a reload bring it back. Its nights, but not its note, are therefore in the browser's history.
