@@ -1,0 +1,116 @@
+// A holiday, and the nights that its turns fall on.
+import time { Date, YearMonth }
+import ./dates { shifted }
+import ./homes { Home }
+
+pub type HolidayName = Text
+  where not it.is_blank() and it.char_count() <= 40, "Enter a name of up to 40 characters."
+
+pub type HolidayNights = Int where 1 <= it <= 62, "A holiday has 1 to 62 nights."
+
+pub type YearlyDate = Date
+  where not (it.month == 2 and it.day == 29), "A yearly holiday can't begin on February 29."
+
+// A turn can run into the year on either side, so those need to have dates too.
+pub type TurnYear = Int where 1 <= it <= 9998
+
+pub type Week = first | second | third | fourth | last
+pub type Weekday = Int where 1 <= it <= 7  // Monday is 1.
+pub type NightsBefore = Int where 0 <= it <= 6
+
+// As in "from 3 nights before the last Monday of May".
+pub data WeekdayRule {
+  nights_before: NightsBefore,
+  week: Week,
+  weekday: Weekday,
+  month: time.Month,
+}
+
+// `first_year` is the year of the weekday, so a January holiday may begin in the year before.
+pub type Timing =
+  | once(Date)
+  | by_date(YearlyDate)
+  | by_weekday(rule: WeekdayRule, first_year: TurnYear)
+
+// `home` has the first turn.
+pub data Holiday {
+  name: HolidayName,
+  nights: HolidayNights,
+  timing: Timing,
+  home: Home,
+  alternates: Bool,
+}
+
+// One time that a holiday happens.
+pub data Turn { home: Home, first: Date, nights: HolidayNights }
+
+pub fn Turn.last(self) -> Date { shifted(@first, @nights - 1) }
+
+pub fn Turn.includes(self, night: Date) -> Bool { 0 <= time.days_between(@first, night) < @nights }
+
+pub fn Holiday.is_yearly(self) -> Bool { @timing is not :once(_) }
+
+pub fn Timing.first_night(self) -> Date {
+  match self {
+    :once(date) => date
+    :by_date(date) => date
+    :by_weekday(rule, first_year) => rule.first_night_in(first_year)
+  }
+}
+
+pub fn WeekdayRule.first_night_in(self, year: TurnYear) -> Date {
+  // The weekday is one of the seven days that begin with this one.
+  day = match @week {
+    :first => 1
+    :second => 8
+    :third => 15
+    :fourth => 22
+    :last => time.days_in_month(year, @month) - 6
+  }
+
+  earliest = Date { year, month: @month, day }
+  shifted(earliest, (@weekday - earliest.weekday()).floor_mod(7) - @nights_before)
+}
+
+// The month that the first turn is dated from.
+fn Timing.first_month(self) -> YearMonth {
+  match self {
+    :once(date) => date.year_month()
+    :by_date(date) => date.year_month()
+    :by_weekday(rule, first_year) => YearMonth { year: first_year, month: rule.month }
+  }
+}
+
+// Turns are numbered from 0. This knows nothing of any ending.
+pub fn Holiday.turn(self, number: Int) -> Turn? {
+  if number < 0 { return none }
+  year = try TurnYear.of(@timing.first_month().year + number)
+  first = match @timing {
+    :once(date) => if number == 0 { date } else { return none }
+    :by_date(date) => Date { year, month: date.month, day: date.day }
+    :by_weekday(rule, _) => rule.first_night_in(year)
+  }
+
+  home = if @alternates and number % 2 == 1 { @home.other() } else { @home }
+  Turn { home, first, nights: @nights }
+}
+
+// A turn lies between the month before the one that it's dated from and the third month after. So
+// only this turn can include the night, and the earlier ones are over by then.
+fn Holiday.number_near(self, night: Date) -> Int {
+  (@timing.first_month().months_until(night.year_month()) + 1).floor_div(12)
+}
+
+pub fn Holiday.home_on(self, night: Date) -> Home? {
+  near = try @turn(@number_near(night))
+  if near.includes(night) { near.home } else { none }
+}
+
+// The first `count` turns that have a night on that date or later, or as many as there are.
+pub fn Holiday.turns_from(self, date: Date, count: Size) -> List<Turn> {
+  near = max(0, @number_near(date))
+  next = if @turn(near) is some(it) and it.last() < date { near + 1 } else { near }
+  var turns = List<Turn>()
+  for number in next..next + count { turns.push(@turn(number) else break) }
+  turns
+}
