@@ -3,8 +3,28 @@
 import time { Date }
 import ./figures { Figures, Stay }
 import ./homes { Home }
-import ./impact { BrokenStay }
-import ./schedule { Agreement }
+import ./impact { BrokenStay, Period }
+import ./schedule { Agreement, Terms }
+
+// The figures are the calendar's now, and as it will be if these terms are agreed next, whoever
+// proposed them and whenever.
+pub spec fn comes_true(period: Period, before: [Agreement], terms: Terms) -> Bool {
+  (period.before is none) == before.is_empty()
+    and (if period.before is some(counted) { are_true(counted, before, period.from, period.to) })
+    and every real: List<Agreement> {
+      if real.map(it => it.terms) == before.map(it => it.terms) + [terms] {
+        are_true(period.after, real, period.from, period.to)
+      }
+    }
+}
+
+// The period has the 14 nights on either side of this one, or all of those that the calendar has.
+pub spec fn surrounds(period: Period, night: Date, agreements: [Agreement]) -> Bool {
+  time.days_between(night, period.to) >= 14
+    and (time.days_between(period.from, night) >= 14 or every agreed in agreements {
+      if agreed.terms is :pattern(it) { period.from <= it.starts }
+    })
+}
 
 pub spec fn are_true(counted: Figures, agreements: [Agreement], from: Date, to: Date) -> Bool {
   days = range_list(from.day_number(), to.day_number() + 1)

@@ -4,7 +4,8 @@ import time { Date }
 import ./dates { shifted }
 import ./figures { Figures, Stay }
 import ./figures_meaning {
-  are_the_broken_stays, are_true, has_a_swapped_night, is_broken_up, reaches_into,
+  are_the_broken_stays, are_true, comes_true, has_a_swapped_night, is_broken_up, reaches_into,
+  surrounds,
 }
 import ./figures_proof { agree_until, only_later_nights_are_lost, only_terms_matter }
 import ./homes { Home }
@@ -31,12 +32,12 @@ pub data CanceledPattern { starts: Date, longer_routines: List<LongerRoutine> }
 // names only the nights that it moves, so the rest of a holiday can be left to the pattern.
 pub data BrokenStay { stay: Stay, nights_lost: Int }
 
-// `before` is none for a calendar's first pattern.
+// The figures over some nights, without the proposal and with it. `before` is none for a calendar's
+// first pattern.
+pub data Period { from: Date, to: Date, before: Figures?, after: Figures }
+
 pub data Impact {
-  from: Date,
-  to: Date,
-  before: Figures?,
-  after: Figures,
+  periods: List<Period>,
   broken_stays: List<BrokenStay>,
   long_stays: List<LongStay>,
   longer_routines: List<LongerRoutine>,
@@ -44,34 +45,36 @@ pub data Impact {
 }
 
 pub fn of(before: [Agreement], terms: Terms) -> Impact {
-  claim (result.before is none) == before.is_empty()
-  claim if result.before is some(counted) { are_true(counted, before, result.from, result.to) }
-
-  // The figures come true if these terms are agreed next, whoever proposed them and whenever.
-  claim every real: List<Agreement> {
-    if real.map(it => it.terms) == before.map(it => it.terms) + [terms] {
-      are_true(result.after, real, result.from, result.to)
-    }
-  }
+  claim every period in result.periods { comes_true(period, before, terms) }
+  claim result.periods.size == 1
 
   // No night of a swap is left out of the period that's counted, nor are the 14 on either side.
   claim if terms is :swap(moves) {
-    every move in moves {
-      time.days_between(move.night, result.to) >= 14
-        and (time.days_between(result.from, move.night) >= 14 or every agreed in before {
-          if agreed.terms is :pattern(it) { result.from <= it.starts }
-        })
-    }
+    every move in moves { surrounds(result.periods[0], move.night, before) }
   }
 
   // No pattern breaks up an agreed stay without a warning, however far ahead that is.
   claim match terms {
     :pattern(_) => are_the_broken_stays(result.broken_stays, before, supposing(before, terms))
-    :swap(_) => result.broken_stays.is_empty()
+    else => result.broken_stays.is_empty()
   }
 
   after = supposing(before, terms)
-  (earliest, to) = period(terms)
+  (earliest, to) = nights_to_count(terms)
+  period = measure(before, terms, earliest, to)
+  Impact {
+    periods: [period],
+    broken_stays: if terms is :pattern(it) { broken_stays(before, after, it.starts) } else { [] },
+    long_stays: long_stays(before, after, period.from, last_night_to_check(before, terms, to)),
+    longer_routines: longer_routines(before, terms),
+    canceled_patterns: canceled_patterns(before, terms),
+  }
+}
+
+fn measure(before: [Agreement], terms: Terms, earliest: Date, to: Date) -> Period {
+  claim comes_true(result, before, terms)
+
+  after = supposing(before, terms)
   from = max(earliest, schedule.first_night(after) else earliest)
   counted = figures.between(after, from, to)
   prove every real: List<Agreement> {
@@ -80,15 +83,11 @@ pub fn of(before: [Agreement], terms: Terms) -> Impact {
     only_terms_matter(counted, after, real, from, to)
   }
 
-  Impact {
+  Period {
     from,
     to,
     before: if before.is_empty() { none } else { figures.between(before, from, to) },
     after: counted,
-    broken_stays: if terms is :pattern(it) { broken_stays(before, after, it.starts) } else { [] },
-    long_stays: long_stays(before, after, from, last_night_to_check(before, terms, to)),
-    longer_routines: longer_routines(before, terms),
-    canceled_patterns: canceled_patterns(before, terms),
   }
 }
 
@@ -99,7 +98,7 @@ pub fn supposing(agreements: [Agreement], terms: Terms) -> List<Agreement> {
   agreements + [Agreement { terms, proposed_by: :first, agreed_on: terms.first_night() }]
 }
 
-fn period(terms: Terms) -> (Date, Date) {
+fn nights_to_count(terms: Terms) -> (Date, Date) {
   match terms {
     :pattern(pattern) => (pattern.starts, shifted(pattern.starts, nights_of_a_pattern - 1))
     :swap(moves) => (

@@ -6,7 +6,10 @@ import ./schedule {
 // From March 15:  AABBAAA BBAABBB AABBAAA
 // With the swap:  AABBAAA BBBBBBB AAAAAAA
 test "an even swap can more than double the time away" {
-  found = of(agreed([pattern(1, two_two_three)]), swap(to_first: [31, 32], to_second: [24, 25]))
+  found = of(
+    agreed([pattern(1, two_two_three)]),
+    swap(to_first: [31, 32], to_second: [24, 25]),
+  ).periods[0]
   before = found.before else never
   expect (found.from, found.to) == (march(10), march(46))
   expect (before.first.nights, before.second.nights, before.handovers) == (18, 19, 16)
@@ -20,15 +23,15 @@ test "an even swap can more than double the time away" {
 test "a holiday nearby doesn't hide a long stay that the swap makes" {
   holiday = swap(to_second: [10, 11, 15, 16])
   found = of(agreed([pattern(1, two_two_three), holiday]), swap(to_second: [24, 25]))
-  expect found.before?.first.longest_away == stay(:second, 8, 11)
-  expect found.after.first.longest_away == stay(:second, 8, 11)
+  expect found.periods[0].before?.first.longest_away == stay(:second, 8, 11)
+  expect found.periods[0].after.first.longest_away == stay(:second, 8, 11)
   expect found.long_stays == [LongStay { stay: stay(:second, 22, 7), usual: 3 }]
 }
 
 test "a swap that only shortens a long stay gets no warning" {
   holiday = swap(to_second: [10, 11, 15, 16])
   found = of(agreed([pattern(1, two_two_three), holiday]), swap(to_first: [13]))
-  expect found.from == march(1) and found.long_stays.is_empty()
+  expect found.periods[0].from == march(1) and found.long_stays.is_empty()
 }
 
 test "the changeover between two patterns can make a stay that neither has" {
@@ -38,8 +41,8 @@ test "the changeover between two patterns can make a stay that neither has" {
 
 test "a first pattern has nothing to be compared with" {
   found = of([], pattern(1, two_two_three))
-  expect found.before is none and found.long_stays.is_empty()
-  expect (found.after.first.nights, found.after.second.nights) == (42, 42)
+  expect found.periods[0].before is none and found.long_stays.is_empty()
+  expect (found.periods[0].after.first.nights, found.periods[0].after.second.nights) == (42, 42)
 }
 
 test "a holiday doesn't hide that a new pattern has longer stays" {
@@ -100,7 +103,9 @@ test "the warnings and the timeline's stays match a reading made night by night"
     if now[day + 1] == now[day] { continue }
     first = replace(edit began, day + 1)
     whole = stay(if now[day] == 'A' { :first } else { :second }, first, day + 1 - first)
-    if found.from <= march(day) and march(first) <= found.to { stays.push(whole) }
+    if found.periods[0].from <= march(day) and march(first) <= found.periods[0].to {
+      stays.push(whole)
+    }
 
     // A warning is due whether or not the stay is in the period that's counted.
     usual = if whole.home is :first { in_force.longest_first } else { in_force.longest_second }
@@ -109,7 +114,7 @@ test "the warnings and the timeline's stays match a reading made night by night"
     }
   }
 
-  expect figures.stays_between(after, found.from, found.to) == stays
+  expect figures.stays_between(after, found.periods[0].from, found.periods[0].to) == stays
   expect found.long_stays == warnings
 }
 

@@ -62,7 +62,7 @@ test "a pattern isn't accepted without a warning that has come since, though its
       (them.bo.send(Server.proposals.review(them.id, id)).impact, them.accepting(id))
     them.agree(swap(to_first: [143, 144]))
     latest = them.bo.send(Server.proposals.review(them.id, id)).impact
-    expect (latest.before, latest.after) == (seen.before, seen.after)
+    expect latest.periods == seen.periods
     expect them.bo.send(as_first_seen) fails e and e.message == refusals.figures_changed
     them.bo.send(them.accepting(id))
   })

@@ -50,8 +50,8 @@ def negotiate():
     agree({"pattern": dict(starts=str(monday), cycle=["first"] * 4 + ["second"] * 3)})
     mondays = [monday + datetime.timedelta(weeks=week) for week in [*range(61), 101]]
     for home in ["second", "first"] * 18:
-        impact = agree({"swap": [dict(night=str(night), to=home) for night in mondays]})
-        assert impact["after"][home]["nights"] - impact["before"][home]["nights"] == 62, impact
+        [period] = agree({"swap": [dict(night=str(night), to=home) for night in mondays]})["periods"]
+        assert period["after"][home]["nights"] - period["before"][home]["nights"] == 62, period
     assert len(ann.call("calendar/get", family_id=family)["agreements"]) == 37
 
     opposite = {"pattern": dict(starts=str(monday), cycle=["second"] * 4 + ["first"] * 3)}

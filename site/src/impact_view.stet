@@ -1,15 +1,21 @@
 // Shows what a proposal does: the time away first, then the nights and the handovers.
 import ../../share/homes { Home }
-import ../../share/impact { BrokenStay, CanceledPattern, Impact, LongerRoutine }
+import ../../share/impact { BrokenStay, CanceledPattern, Impact, LongerRoutine, Period }
 import ../../src/calendar { Calendar }
 import ./wording
 
 pub view ImpactFigures(ours: Calendar, effect: Impact) {
-  before = effect.before
+  <Changes ours={ours} period={effect.periods[0]}/>
+  <Warnings ours={ours} effect={effect}/>
+  <CountedOver ours={ours} period={effect.periods[0]}/>
+}
+
+view Changes(ours: Calendar, period: Period) {
+  before = period.before
 
   <dl class="impact">
     for home in Home.all {
-      away = effect.after.at(home).longest_away
+      away = period.after.at(home).longest_away
       <div class="away home-{home.name}">
         <dt class="dot">"Longest away from {ours.names.parent(home)}"</dt>
         <Change
@@ -25,14 +31,17 @@ pub view ImpactFigures(ours: Calendar, effect: Impact) {
     for home in Home.all {
       <div>
         <dt>"Nights with {ours.names.parent(home)}"</dt>
-        <Change before={before.map(it => it.at(home).nights)} after={effect.after.at(home).nights}/>
+        <Change before={before.map(it => it.at(home).nights)} after={period.after.at(home).nights}/>
       </div>
     }
     <div>
       <dt>"Handovers"</dt>
-      <Change before={before?.handovers} after={effect.after.handovers}/>
+      <Change before={before?.handovers} after={period.after.handovers}/>
     </div>
   </dl>
+}
+
+view Warnings(ours: Calendar, effect: Impact) {
   for broken in effect.broken_stays key broken.stay.first.day_number() {
     <p class="alert warning">{breaking_up(broken, ours)}</p>
   }
@@ -47,8 +56,11 @@ pub view ImpactFigures(ours: Calendar, effect: Impact) {
       "{wording.stay_dates(long.stay, ours.today)} makes {long.stay.nights} nights in a row away from {ours.names.parent(long.stay.home.other())}. The pattern's longest is {long.usual}."
     </p>
   }
+}
+
+view CountedOver(ours: Calendar, period: Period) {
   <p class="muted fine-print">
-    "Counted over {wording.span(effect.from, effect.to, ours.today)}. A stay that runs past those dates counts in full as time away."
+    "Counted over {wording.span(period.from, period.to, ours.today)}. A stay that runs past those dates counts in full as time away."
   </p>
 }
 

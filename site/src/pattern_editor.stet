@@ -113,8 +113,7 @@ view PatternEditor(ours: Calendar, basis: Listed?, sketch: Sketch, on.change: Sk
           ours={ours}
           before={ours.agreements}
           terms={terms}
-          from={effect.from}
-          to={effect.to}
+          period={effect.periods[0]}
         />
       }
     </div>

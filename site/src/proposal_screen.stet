@@ -101,8 +101,7 @@ view Effect(ours: Calendar, review: Review) {
       ours={ours}
       before={ours.agreements[..@agreed_then]}
       terms={review.proposal.terms}
-      from={review.impact.from}
-      to={review.impact.to}
+      period={review.impact.periods[0]}
     />
   </div>
 }

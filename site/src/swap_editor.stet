@@ -86,8 +86,7 @@ view SwapEditor(ours: Calendar, basis: Listed?, picks: [Move], on.change: List<M
           ours={ours}
           before={ours.agreements}
           terms={terms}
-          from={effect.from}
-          to={effect.to}
+          period={effect.periods[0]}
         />
       }
     </div>

@@ -3,13 +3,15 @@ import locale
 import time { Date }
 import ../../share/figures
 import ../../share/homes { Home }
-import ../../share/impact
+import ../../share/impact { Period }
 import ../../share/schedule { Agreement, Terms, home_on }
 import ../../src/calendar { Calendar }
 import ./wording
 
-pub view Timeline(ours: Calendar, before: [Agreement], terms: Terms, from: Date, to: Date) {
+pub view Timeline(ours: Calendar, before: [Agreement], terms: Terms, period: Period) {
   live after = impact.supposing(before, terms)
+
+  (from, to) = (period.from, period.to)
 
   <div class="timeline" role="group" aria-label="Timeline of stays" tabindex="0">
     <div style.min-width="{(time.days_between(from, to) + 1) * 7}px">
