@@ -117,6 +117,12 @@ pub spec fn is_swapped(agreements: [Agreement], night: Date) -> Bool {
   }
 }
 
+pub spec fn is_in_a_holiday(agreements: [Agreement], night: Date) -> Bool {
+  any agreed in agreements {
+    agreed.terms is :holiday(_) and agreed.terms.home_on(night) is not none
+  }
+}
+
 pub spec fn nights_lost(stay: Stay, after: [Agreement]) -> Int {
   start = stay.first.day_number()
   range_list(start, start + stay.nights).count(day => home_on_day(after, day) == stay.home.other())

@@ -8,16 +8,18 @@ import ./figures_meaning {
   surrounds,
 }
 import ./figures_proof { agree_until, only_later_nights_are_lost, only_terms_matter }
+import ./holidays { Turn }
 import ./homes { Home }
 import ./schedule { Agreement, Pattern, Terms }
 
 const nights_around_a_swap = 14
+const turns_to_show = 4
 
 // Twelve weeks hold a whole number of cycles of any pattern.
 const nights_of_a_pattern = 84
 
 // A stay that the proposal makes or lengthens, beyond the `usual` longest in the pattern. It's
-// listed by itself, since a holiday nearby would hide it in the figures.
+// listed by itself, since a longer stay nearby would hide it in the figures.
 pub data LongStay { stay: Stay, usual: Int }
 
 // A new pattern keeps the children at `home` for longer than the old one, in every cycle. A swap
@@ -29,12 +31,12 @@ pub data LongerRoutine { home: Home, before: Int, after: Int }
 pub data CanceledPattern { starts: Date, longer_routines: List<LongerRoutine> }
 
 // A stay, as it is now, that has a swapped night and would lose nights to a new pattern. A swap
-// names only the nights that it moves, so the rest of a holiday can be left to the pattern.
+// names only the nights that it moves, so the rest of a trip can be left to the pattern.
 pub data BrokenStay { stay: Stay, nights_lost: Int }
 
 // The figures over some nights, without the proposal and with it. `before` is none for a calendar's
-// first pattern.
-pub data Period { from: Date, to: Date, before: Figures?, after: Figures }
+// first pattern. `turn` is the turn of a holiday that the nights lie around, if any.
+pub data Period { turn: Turn?, from: Date, to: Date, before: Figures?, after: Figures }
 
 pub data Impact {
   periods: List<Period>,
@@ -46,7 +48,7 @@ pub data Impact {
 
 pub fn of(before: [Agreement], terms: Terms) -> Impact {
   claim every period in result.periods { comes_true(period, before, terms) }
-  claim result.periods.size == 1
+  claim if terms is :pattern(_) | :swap(_) { result.periods.size == 1 }
 
   // No night of a swap is left out of the period that's counted, nor are the 14 on either side.
   claim if terms is :swap(moves) {
@@ -60,15 +62,30 @@ pub fn of(before: [Agreement], terms: Terms) -> Impact {
   }
 
   after = supposing(before, terms)
-  (earliest, to) = nights_to_count(terms)
-  period = measure(before, terms, earliest, to)
+  periods = periods_of(before, terms)
   Impact {
-    periods: [period],
+    periods,
     broken_stays: if terms is :pattern(it) { broken_stays(before, after, it.starts) } else { [] },
-    long_stays: long_stays(before, after, period.from, last_night_to_check(before, terms, to)),
+    long_stays: long_stays(before, after, nights_to_check(before, terms, periods)),
     longer_routines: longer_routines(before, terms),
     canceled_patterns: canceled_patterns(before, terms),
   }
+}
+
+fn periods_of(before: [Agreement], terms: Terms) -> List<Period> {
+  match terms {
+    :pattern(it) => [measure(before, terms, it.starts, shifted(it.starts, nights_of_a_pattern - 1))]
+    :swap(moves) => [measure_around(before, terms, moves[0].night, moves[moves.size - 1].night)]
+    :holiday(it) => measure_turns(before, terms, it.turns_from(terms.first_night(), turns_to_show))
+  }
+}
+
+fn measure_turns(before: [Agreement], terms: Terms, turns: [Turn]) -> List<Period> {
+  turns.map(turn => Period { ..measure_around(before, terms, turn.first, turn.last()), turn })
+}
+
+fn measure_around(before: [Agreement], terms: Terms, first: Date, last: Date) -> Period {
+  measure(before, terms, shifted(first, -nights_around_a_swap), shifted(last, nights_around_a_swap))
 }
 
 fn measure(before: [Agreement], terms: Terms, earliest: Date, to: Date) -> Period {
@@ -84,6 +101,7 @@ fn measure(before: [Agreement], terms: Terms, earliest: Date, to: Date) -> Perio
   }
 
   Period {
+    turn: none,
     from,
     to,
     before: if before.is_empty() { none } else { figures.between(before, from, to) },
@@ -96,16 +114,6 @@ pub fn supposing(agreements: [Agreement], terms: Terms) -> List<Agreement> {
   claim result.map(it => it.terms) == agreements.map(it => it.terms) + [terms]
 
   agreements + [Agreement { terms, proposed_by: :first, agreed_on: terms.first_night() }]
-}
-
-fn nights_to_count(terms: Terms) -> (Date, Date) {
-  match terms {
-    :pattern(pattern) => (pattern.starts, shifted(pattern.starts, nights_of_a_pattern - 1))
-    :swap(moves) => (
-      shifted(moves[0].night, -nights_around_a_swap),
-      shifted(moves[moves.size - 1].night, nights_around_a_swap),
-    )
-  }
 }
 
 // The stay that the pattern starts in is always looked at, since its swapped night may be earlier.
@@ -166,15 +174,21 @@ fn count_lost(stay: Stay, after: [Agreement]) -> Int {
 
 // Agreed swaps outlast a pattern, so a new one can make a long stay beside any of them. That stay
 // ends within a cycle of the swap, since every cycle uses both homes.
-fn last_night_to_check(agreements: [Agreement], terms: Terms, last_counted: Date) -> Date {
-  if terms is :swap(_) { return last_counted }
-  swapped = schedule.last_swapped_night(agreements) else return last_counted
-  max(last_counted, shifted(swapped, 7 * schedule.max_pattern_weeks))
+fn nights_to_check(agreements: [Agreement], terms: Terms, periods: [Period]) -> List<Date> {
+  match terms {
+    :pattern(it) => {
+      swapped = schedule.last_swapped_night(agreements) else it.starts
+      it.starts.through(max(periods[0].to, shifted(swapped, 7 * schedule.max_pattern_weeks)))
+    }
+    :swap(moves) => moves.map(move => move.night)
+    :holiday(_) => periods.filter_map(it => it.turn).flat_map(it => it.first.through(it.last()))
+  }
 }
 
-fn long_stays(before: [Agreement], after: [Agreement], from: Date, to: Date) -> List<LongStay> {
-  var found = List<LongStay>(), next_to_check = from
-  for date in from.through(to) {
+// The nights are in date order.
+fn long_stays(before: [Agreement], after: [Agreement], nights: [Date]) -> List<LongStay> {
+  var found = List<LongStay>(), next_to_check = nights.first() else return []
+  for date in nights {
     if date < next_to_check or schedule.home_on(before, date) == schedule.home_on(after, date) {
       continue
     }

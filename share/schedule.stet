@@ -2,6 +2,7 @@
 import json { Json }
 import time { Date }
 import ./figures_meaning { is_swapped }
+import ./holidays { Holiday }
 import ./homes { Home }
 
 pub const max_pattern_weeks = 4
@@ -29,7 +30,7 @@ pub fn is_in_order(moves: [Move]) -> Bool {
   }
 }
 
-pub type Terms = pattern(Pattern) | swap(Moves)
+pub type Terms = pattern(Pattern) | swap(Moves) | holiday(Holiday)
 
 // A family's agreements are always listed in the order that they were made.
 pub data Agreement { terms: Terms, proposed_by: Home, agreed_on: Date }
@@ -60,11 +61,13 @@ pub fn Terms.home_on(self, date: Date) -> Home? {
     :swap(moves) => every home: Home {
       (result == home) == moves.has(Move { night: date, to: home })
     }
+    :holiday(holiday) => result == holiday.home_on(date)
   }
 
   match self {
     :pattern(pattern) => pattern.home_on(date)
     :swap(moves) => moves.first_where(move => move.night == date)?.to
+    :holiday(holiday) => holiday.home_on(date)
   }
 }
 
@@ -72,11 +75,13 @@ pub fn Terms.first_night(self) -> Date {
   claim match self {
     :pattern(pattern) => result == pattern.starts
     :swap(moves) => moves.any(it => it.night == result) and moves.all(it => result <= it.night)
+    :holiday(holiday) => result == holiday.timing.first_night()
   }
 
   match self {
     :pattern(pattern) => pattern.starts
     :swap(moves) => moves[0].night
+    :holiday(holiday) => holiday.timing.first_night()
   }
 }
 
@@ -100,17 +105,26 @@ pub fn night_on(agreements: [Agreement], date: Date) -> Night? {
       }
   }
 
-  latest_swap =
-    agreements.find_last_where(it => it.terms is :swap(_) and it.terms.home_on(date) is not none)
-  source = latest_swap else try agreements.find_last_where(it => it.terms.home_on(date) is not none)
+  source = agreements.find_last_where(
+    it => it.terms is :swap(_) and it.terms.home_on(date) is not none
+  )
+    else agreements.find_last_where(
+      it => it.terms is :holiday(_) and it.terms.home_on(date) is not none
+    )
+    else try agreements.find_last_where(
+      it => it.terms is :pattern(pattern) and pattern.starts <= date
+    )
   Night { home: try agreements[source].terms.home_on(date), source }
 }
 
-// A swap outranks any pattern. Between two of a kind, the later one wins.
+// A swap outranks any holiday, and a holiday any pattern. Between two of a kind, the later one
+// wins.
 spec fn outranks(agreements: [Agreement], winner: Int, loser: Int) -> Bool {
   match (agreements.get(winner)?.terms, agreements.get(loser)?.terms) {
-    (some(:swap(_)), some(:pattern(_))) => true
-    (some(:pattern(_)), some(:swap(_))) => false
+    (some(:swap(_)), some(:holiday(_) | :pattern(_))) => true
+    (some(:holiday(_)), some(:pattern(_))) => true
+    (some(:holiday(_)), some(:swap(_))) => false
+    (some(:pattern(_)), some(:holiday(_) | :swap(_))) => false
     else => winner > loser
   }
 }
@@ -121,7 +135,7 @@ fn patterns(agreements: [Agreement]) -> List<Pattern> {
   agreements.filter_map(it => if it.terms is :pattern(pattern) { some(pattern) } else { none })
 }
 
-// The pattern that lies under any swap on that night.
+// The pattern that lies under any swap or holiday on that night.
 pub fn pattern_on(agreements: [Agreement], date: Date) -> Pattern? {
   patterns(agreements).last_where(pattern => pattern.starts <= date)
 }
@@ -154,8 +168,11 @@ pub fn last_swapped_night(agreements: [Agreement]) -> Date? {
 
 // Swaps are numbered in the order that they were agreed, so the higher number wins a night.
 pub fn source_name(agreements: [Agreement], source: Int) -> Text {
-  if agreements[source].terms is :pattern(_) { return "Pattern" }
-  "Swap {agreements[..source + 1].count(it => it.terms is :swap(_))}"
+  match agreements[source].terms {
+    :pattern(_) => "Pattern"
+    :swap(_) => "Swap {agreements[..source + 1].count(it => it.terms is :swap(_))}"
+    :holiday(holiday) => holiday.name
+  }
 }
 
 // Reads nights that are written as in "AABBAAA", where A is the first home.

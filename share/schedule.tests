@@ -1,4 +1,5 @@
 import ./dates { shifted }
+import ./holidays { on, single }
 
 // March 1, 2027 is a Monday. Days past the month's ends run on into the next one, or the last.
 pub fn march(day: Int) -> Date { shifted(Date { year: 2027, month: 3, day: 1 }, day - 1) }
@@ -27,6 +28,13 @@ pub fn agreed(all_terms: [Terms]) -> List<Agreement> {
 // Writes the homes from March 1 on, with a dot for a night that has none.
 pub fn letters_of(agreements: [Agreement], nights: Int) -> Text {
   march(1).through(march(nights)).map(date => letter(home_on(agreements, date))).join("")
+}
+
+// Writes each night's home and source, as in "A Pattern, B Swap 1".
+pub fn nights_of(agreements: [Agreement], from: Str, count: Int = 1) -> Text {
+  nights =
+    on(from).through(shifted(on(from), count - 1)).map(it => night_on(agreements, it) else never)
+  nights.map(it => "{letter(it.home)} {source_name(agreements, it.source)}").join(", ")
 }
 
 table letter(home: Home?) -> Text {
@@ -66,4 +74,16 @@ test "a pattern needs whole weeks and both homes, and a swap needs different nig
   expect Cycle.of(homes_from_letters("AAAAAAB".repeat(5))) is none
   move = Move { night: march(1), to: :first }
   expect Moves.of([]) is none and Moves.of([move, Move { ..move, to: :second }]) is none
+}
+
+test "an older swap outranks a holiday, which outranks older holidays and newer patterns" {
+  agreements = agreed([
+    pattern(1, alternate_weeks),
+    swap(to_second: [2]),
+    :holiday(single("Fair", march(1), 4, :second)),
+    :holiday(single("Trip", march(2), 2, :first)),
+    pattern(1, "AABABAA"),
+  ])
+
+  expect nights_of(agreements, "2027-03-01", 5) == "B Fair, B Swap 1, A Trip, B Fair, B Pattern"
 }

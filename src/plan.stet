@@ -1,7 +1,7 @@
 // How two parents get from proposals to agreements. There's no storage or clock here, so each rule
 // is claimed for every history and every date.
 import time { Date }
-import ../share/figures_meaning { is_swapped }
+import ../share/figures_meaning { is_in_a_holiday, is_swapped }
 import ../share/homes { Home }
 import ../share/schedule { Agreement, Terms, home_on }
 import ./proposal { Ending, Note, Outcome, Proposal }
@@ -26,6 +26,7 @@ pub type Refusal =
   | too_many_open
   | before_the_pattern(Date)
   | already_there(Date)
+  | holiday_before_the_pattern(Date)
 
 // Returns the new proposal's id.
 pub fn Plan.propose(edit self, author: Home, terms: Terms, note: Note, today: Date) -> Int {
@@ -63,6 +64,10 @@ spec fn can_apply(agreements: [Agreement], terms: Terms, today: Date) -> Bool {
       0 <= time.days_between(today, move.night) <= 731
         and home_on(agreements, move.night) == move.to.other()
     }
+    :holiday(_) => 0 <= time.days_between(today, terms.first_night()) <= 731
+      and any agreed in agreements {
+        agreed.terms is :pattern(it) and it.starts <= terms.first_night()
+      }
   }
 }
 
@@ -72,12 +77,20 @@ fn check_terms(agreements: [Agreement], terms: Terms, today: Date) {
   if is_too_late(agreements, terms, today) { fail Refusal.has_passed(terms.first_night()) }
   if time.days_between(terms.first_night(), today) > max_days_back { fail Refusal.too_far_back }
   if time.days_between(today, terms.first_night()) > max_days_ahead { fail Refusal.too_far_ahead }
+  if terms is :holiday(_) and not has_begun(agreements, terms.first_night()) {
+    fail Refusal.holiday_before_the_pattern(terms.first_night())
+  }
+
   :swap(moves) = terms else return
   for move in moves {
     if time.days_between(today, move.night) > max_days_ahead { fail Refusal.too_far_ahead }
     home = home_on(agreements, move.night) else fail Refusal.before_the_pattern(move.night)
     if home == move.to { fail Refusal.already_there(move.night) }
   }
+}
+
+fn has_begun(agreements: [Agreement], night: Date) -> Bool {
+  agreements.any(it => it.terms is :pattern(pattern) and pattern.starts <= night)
 }
 
 // A first pattern may start in the past, since no night has a home yet.
@@ -115,10 +128,12 @@ pub fn Plan.accept(edit self, id: Int, parent: Home, reply: Note, today: Date) {
     }
   }
 
-  // A pattern decides every night from its first, apart from those that a swap has decided.
+  // A pattern decides every night from its first, apart from those of swaps and holidays.
   claim if succeeds and (old @proposals)[id].terms is :pattern(pattern) {
     every night: Date {
-      if night < pattern.starts or is_swapped(old @agreements, night) {
+      if night < pattern.starts
+          or is_swapped(old @agreements, night)
+          or is_in_a_holiday(old @agreements, night) {
         home_on(@agreements, night) == home_on(old @agreements, night)
       } else {
         home_on(@agreements, night) == pattern.home_on(night)
@@ -149,7 +164,7 @@ pub fn Plan.accept(edit self, id: Int, parent: Home, reply: Note, today: Date) {
     }
   }
 
-  // Any other open pattern lapses if a pattern was accepted, and stays open if a swap was.
+  // Any other open pattern lapses if a pattern was accepted, and otherwise stays open.
   claim every i in 0..@proposals.size {
     if succeeds
         and i != id
@@ -208,7 +223,9 @@ fn add_agreement(edit agreements: List<Agreement>, added: Agreement) {
 
   claim if added.terms is :pattern(pattern) {
     every night: Date {
-      if night < pattern.starts or is_swapped(old agreements, night) {
+      if night < pattern.starts
+          or is_swapped(old agreements, night)
+          or is_in_a_holiday(old agreements, night) {
         home_on(agreements, night) == home_on(old agreements, night)
       } else {
         home_on(agreements, night) == pattern.home_on(night)
@@ -223,6 +240,7 @@ fn is_overtaken(waiting: Terms, accepted: Terms, before: [Agreement], after: [Ag
   match waiting {
     :pattern(_) => accepted is :pattern(_)
     :swap(moves) => moves.any(move => home_on(before, move.night) != home_on(after, move.night))
+    :holiday(_) => false
   }
 }
 

@@ -1,3 +1,4 @@
+import ../share/holidays { christmas, on, single }
 import ../share/schedule { letters_of, march, pattern, swap, two_two_three }
 
 // The first week is AABBAAA.
@@ -75,4 +76,36 @@ test "one parent's waiting proposals are limited, which doesn't stop the other's
   for _ in 0..20 { _ = propose(edit plan, swap(to_first: [3])) }
   expect propose(edit plan, swap(to_first: [3])) fails Refusal.too_many_open
   expect plan.propose(:second, swap(to_first: [3]), "", march(1)) == 21
+}
+
+fn one_night(date: Str) -> Terms { :holiday(single("Visit", on(date), 1, :first)) }
+
+test "a holiday begins within two years, on a night that a pattern covers" {
+  var unplanned = Plan {}, plan = plan_with_pattern()
+  expect propose(edit unplanned, :holiday(christmas())) fails Refusal.holiday_before_the_pattern(_)
+  agree(edit unplanned, pattern(3, two_two_three))
+  expect propose(edit unplanned, one_night("2027-03-02")) fails Refusal.holiday_before_the_pattern(
+    _
+  )
+  expect propose(edit plan, one_night("2027-02-28")) fails Refusal.has_passed(_)
+  expect propose(edit plan, one_night(each("2029-03-02", "2029-04-01"))) fails Refusal.too_far_ahead
+
+  // March 2 is at that home already.
+  for date in ["2027-03-01", "2027-03-02", "2028-02-29", "2029-03-01"] {
+    agree(edit plan, one_night(date))
+    expect schedule.nights_of(plan.agreements, date) == "A Visit"
+  }
+}
+
+test "a waiting holiday outlasts every agreement, until its first night has passed" {
+  var plan = plan_with_pattern()
+  id = propose(edit plan, one_night("2027-03-03"))
+  for terms in [pattern(2, "AAAAAAB"), one_night("2027-03-03"), swap(to_second: [3])] {
+    agree(edit plan, terms)
+  }
+
+  plan.expire(march(3))
+  expect plan.proposals[id].is_open()
+  plan.expire(march(4))
+  expect plan.proposals[id].ending?.outcome == :expired
 }

@@ -64,6 +64,7 @@ fn PlanChange.overtakes(self, terms: Terms) -> Bool {
     :swap(moves) => moves.any(move => {
       home_on(@before.agreements, move.night) != home_on(@after.agreements, move.night)
     })
+    :holiday(_) => false
   }
 }
 

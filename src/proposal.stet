@@ -1,4 +1,4 @@
-// A swap or a pattern that one parent has put to the other.
+// A change to the nights that one parent has put to the other.
 import json { Json }
 import time { Date }
 import ../share/homes { Home }

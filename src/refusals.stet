@@ -32,6 +32,8 @@ fn reason(refusal: Refusal) -> Text {
     :before_the_pattern(night) =>
       "No agreed pattern covers {long_date(night)}, so it can't be swapped."
     :already_there(night) => "{long_date(night)} is already at that home. Leave it out of the swap."
+    :holiday_before_the_pattern(night) =>
+      "No agreed pattern covers {long_date(night)}, so a holiday can't begin then."
   }
 }
 

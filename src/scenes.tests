@@ -1,7 +1,7 @@
 // The people whom most scenes begin with.
 import calls { Edit, ExportCall, Seen }
 import server/scenarios { TestClient }
-import ../share/schedule { Terms, letters_of, pattern, two_two_three }
+import ../share/schedule { Terms, alternate_weeks, letters_of, pattern, two_two_three }
 import ./account { joined }
 import ./calendar
 import ./families { Settings, details_for }
@@ -40,6 +40,13 @@ pub fn own_id(member: TestClient, id: Str) -> Text {
 pub fn household_with_pattern(zone: Str = "UTC") -> Household {
   them = household(zone)
   them.agree(pattern(1, two_two_three))
+  them
+}
+
+// Ann has the week of March 1, and every second one after it.
+pub fn household_on_alternate_weeks() -> Household {
+  them = household()
+  them.agree(pattern(1, alternate_weeks))
   them
 }
 
@@ -94,6 +101,11 @@ pub fn Household.agree_on_zone(self, zone: Str) {
 // The first week of March, as the caregiver is sent it.
 pub fn Household.first_week(self) -> Text {
   letters_of(@cy.send(Server.calendar.get(@id)).agreements, 7)
+}
+
+// Some nights, as the caregiver is sent them.
+pub fn Household.nights(self, from: Str, count: Int = 1) -> Text {
+  schedule.nights_of(@cy.send(Server.calendar.get(@id)).agreements, from, count)
 }
 
 pub fn Household.outcomes(self) -> List<Text> {

@@ -1,13 +1,31 @@
 // Shows what a proposal does: the time away first, then the nights and the handovers.
 import ../../share/homes { Home }
 import ../../share/impact { BrokenStay, CanceledPattern, Impact, LongerRoutine, Period }
+import ../../share/schedule { Agreement, Terms }
 import ../../src/calendar { Calendar }
+import ./timeline { Timeline }
 import ./wording
 
 pub view ImpactFigures(ours: Calendar, effect: Impact) {
   <Changes ours={ours} period={effect.periods[0]}/>
   <Warnings ours={ours} effect={effect}/>
   <CountedOver ours={ours} period={effect.periods[0]}/>
+}
+
+// The warnings come first, since four turns take up several screens.
+pub view TurnFigures(ours: Calendar, before: [Agreement], terms: Terms, effect: Impact) {
+  <Warnings ours={ours} effect={effect}/>
+  for i, period in effect.periods key i {
+    turn = period.turn else continue
+    <div class="stack turn">
+      <h3 class="dot home-{turn.home.name}">
+        "{wording.turn_dates(turn, ours.today)}, with {ours.names.parent(turn.home)}"
+      </h3>
+      <Changes ours={ours} period={period}/>
+      <CountedOver ours={ours} period={period}/>
+      <Timeline ours={ours} before={before} terms={terms} period={period}/>
+    </div>
+  }
 }
 
 view Changes(ours: Calendar, period: Period) {

@@ -109,12 +109,7 @@ view PatternEditor(ours: Calendar, basis: Listed?, sketch: Sketch, on.change: Sk
         on.flip={flip(value)}
       />
       if @terms is some(terms) and @effect is some(effect) {
-        <Timeline
-          ours={ours}
-          before={ours.agreements}
-          terms={terms}
-          period={effect.periods[0]}
-        />
+        <Timeline ours={ours} before={ours.agreements} terms={terms} period={effect.periods[0]}/>
       }
     </div>
     <div class="stack">

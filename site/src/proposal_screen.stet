@@ -7,7 +7,7 @@ import ../../src/calendar { Calendar }
 import ../../src/proposal { Note }
 import ../../src/proposals { Review }
 import ./calendar_layout { CalendarLayout }
-import ./impact_view { ImpactFigures }
+import ./impact_view { ImpactFigures, TurnFigures }
 import ./pattern_grid { PatternGrid }
 import ./status { StatusBadge }
 import ./timeline { Timeline }
@@ -54,6 +54,7 @@ fn editor_address(family_id: Str, review: Review) -> Href {
   match review.proposal.terms {
     :swap(_) => "/calendars/{family_id}/swap?based_on={review.id}"
     :pattern(_) => "/calendars/{family_id}/pattern/new?based_on={review.id}"
+    :holiday(_) => "/calendars/{family_id}/proposals"
   }
 }
 
@@ -69,6 +70,10 @@ view Request(ours: Calendar, review: Review) {
       :pattern(pattern) => {
         <h2>{wording.summary(made.terms, ours.names, ours.today)}</h2>
         <PatternGrid ours={ours} cycle={pattern.cycle} from={pattern.starts}/>
+      }
+      :holiday(holiday) => {
+        <h2>{holiday.name}</h2>
+        <p>{wording.rule(holiday, ours.names)}</p>
       }
     }
     <Remark author={ours.names.parent(made.author)} text={made.note}/>
@@ -95,14 +100,15 @@ view Effect(ours: Calendar, review: Review) {
   live agreed_then =
     min(review.proposal.ending?.agreements_before else ours.agreements.size, ours.agreements.size)
 
+  (before, terms) = (ours.agreements[..@agreed_then], review.proposal.terms)
+
   <div class="stack effect">
-    <ImpactFigures ours={ours} effect={review.impact}/>
-    <Timeline
-      ours={ours}
-      before={ours.agreements[..@agreed_then]}
-      terms={review.proposal.terms}
-      period={review.impact.periods[0]}
-    />
+    if terms is :pattern(_) | :swap(_) {
+      <ImpactFigures ours={ours} effect={review.impact}/>
+      <Timeline ours={ours} before={before} terms={terms} period={review.impact.periods[0]}/>
+    } else {
+      <TurnFigures ours={ours} before={before} terms={terms} effect={review.impact}/>
+    }
   </div>
 }
 

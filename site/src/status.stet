@@ -50,7 +50,7 @@ pub fn sentence(made: Proposal, ours: Calendar) -> Text {
 
 pub fn agreement_name(ours: Calendar, position: Int) -> Text {
   match ours.agreements.get(position)?.terms {
-    some(:swap(_)) => schedule.source_name(ours.agreements, position)
+    some(:swap(_) | :holiday(_)) => schedule.source_name(ours.agreements, position)
     some(:pattern(_)) => "a new pattern"
     none => "a new agreement"  // The calendar's query may be a moment behind the proposal's.
   }

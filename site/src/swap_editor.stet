@@ -82,12 +82,7 @@ view SwapEditor(ours: Calendar, basis: Listed?, picks: [Move], on.change: List<M
     <div class="stack">
       <NightPicker ours={ours} terms={@terms} picks={picks} on.change={on.change(value)}/>
       if @terms is some(terms) and @effect is some(effect) {
-        <Timeline
-          ours={ours}
-          before={ours.agreements}
-          terms={terms}
-          period={effect.periods[0]}
-        />
+        <Timeline ours={ours} before={ours.agreements} terms={terms} period={effect.periods[0]}/>
       }
     </div>
     <div class="stack">

@@ -1,8 +1,9 @@
-// How dates, zones, stays and swaps are put into words.
+// How dates, zones, stays, swaps and holidays are put into words.
 import locale
 import time { Date }
 import ../../share/dates { shifted }
 import ../../share/figures { Stay }
+import ../../share/holidays { Holiday, Turn, WeekdayRule }
 import ../../share/homes { Home, Names }
 import ../../share/schedule { Move, Terms }
 
@@ -24,10 +25,14 @@ pub fn span(first: Date, last: Date, today: Date) -> Text {
 
 pub fn stay_dates(stay: Stay, today: Date) -> Text { span(stay.first, stay.last(), today) }
 
+pub fn turn_dates(turn: Turn, today: Date) -> Text { span(turn.first, turn.last(), today) }
+
 pub fn zone(name: Str) -> Text { name.replace("_", " ") }
 
-pub fn kind(terms: Terms) -> Text {
-  if terms is :swap(_) { "swap" } else { "pattern" }
+pub table kind(terms: Terms) -> Text {
+  :pattern(_) => "pattern"
+  :swap(_)    => "swap"
+  :holiday(_) => "holiday"
 }
 
 // A swap reads as "Mar 3 – Mar 4 and Mar 9 to Ann; Mar 6 to Bo".
@@ -40,7 +45,34 @@ pub fn summary(terms: Terms, names: Names, today: Date) -> Text {
         [moves[0].to, moves[0].to.other()].filter_map(home => clause(home, moves, names, today))
       clauses.join("; ")
     }
+    :holiday(it) => {
+      yearly = if it.is_yearly() { " a year" } else { "" }
+      "{it.name}: {nights(it.nights)}{yearly} from {short_date(terms.first_night(), today)}"
+    }
   }
+}
+
+// As in "3 nights every year, from December 24. The homes alternate, beginning with Bo in 2027."
+pub fn rule(holiday: Holiday, names: Names) -> Text {
+  (length, parent) = (nights(holiday.nights), names.parent(holiday.home))
+  (start, first_year) = match holiday.timing {
+    :once(date) => return "{length} from {locale.date(date, :long)}, once, with {parent}."
+    :by_date(date) => ("{locale.month_name(date.month)} {date.day}", Int(date.year))
+    :by_weekday(it, year) => (weekday_rule(it), Int(year))
+  }
+
+  homes = if holiday.alternates {
+    "The homes alternate, beginning with {parent}"
+  } else {
+    "Always with {parent}, beginning"
+  }
+
+  "{length} every year, from {start}. {homes} in {first_year}."
+}
+
+fn weekday_rule(it: WeekdayRule) -> Text {
+  weekday = "the {it.week.name} {locale.weekday_name(it.weekday)} of {locale.month_name(it.month)}"
+  if it.nights_before == 0 { weekday } else { "{nights(it.nights_before)} before {weekday}" }
 }
 
 fn clause(home: Home, moves: [Move], names: Names, today: Date) -> Text? {
