@@ -118,9 +118,18 @@ pub spec fn is_swapped(agreements: [Agreement], night: Date) -> Bool {
 }
 
 pub spec fn is_in_a_holiday(agreements: [Agreement], night: Date) -> Bool {
-  any agreed in agreements {
-    agreed.terms is :holiday(_) and agreed.terms.home_on(night) is not none
+  any i in 0..agreements.size {
+    agreements[i].terms is :holiday(_) and holds(agreements, i, night)
   }
+}
+
+// The agreement at that position gives the night a home, and no later one has ended it by then.
+pub spec fn holds(agreements: [Agreement], position: Int, night: Date) -> Bool {
+  0 <= position < agreements.size
+    and agreements[position].terms.home_on(night) is not none
+    and every i in position + 1..agreements.size {
+      if agreements[i].terms is :holiday_end(end) and end.holiday == position { night < end.from }
+    }
 }
 
 pub spec fn nights_lost(stay: Stay, after: [Agreement]) -> Int {

@@ -24,6 +24,8 @@ pub fn christmas() -> Holiday {
 
 pub fn summer() -> Holiday { single("Summer", on("2027-07-19"), 14, :first) }
 
+pub fn birthday() -> Holiday { yearly("Birthday", on("2027-07-22"), 1, :second) }
+
 fn first_nights(holiday: Holiday, from: Str = "2027-03-01") -> Text {
   holiday.turns_from(on(from), 4).map(it => "{it.first}").join(" ")
 }

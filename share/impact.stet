@@ -13,7 +13,7 @@ import ./homes { Home }
 import ./schedule { Agreement, Pattern, Terms }
 
 const nights_around_a_swap = 14
-const turns_to_show = 4
+pub const turns_to_show = 4
 
 // Twelve weeks hold a whole number of cycles of any pattern.
 const nights_of_a_pattern = 84
@@ -77,6 +77,11 @@ fn periods_of(before: [Agreement], terms: Terms) -> List<Period> {
     :pattern(it) => [measure(before, terms, it.starts, shifted(it.starts, nights_of_a_pattern - 1))]
     :swap(moves) => [measure_around(before, terms, moves[0].night, moves[moves.size - 1].night)]
     :holiday(it) => measure_turns(before, terms, it.turns_from(terms.first_night(), turns_to_show))
+    :holiday_end(it) => measure_turns(
+      before,
+      terms,
+      schedule.remaining_turns(before, it.holiday, it.from, turns_to_show),
+    )
   }
 }
 
@@ -181,7 +186,8 @@ fn nights_to_check(agreements: [Agreement], terms: Terms, periods: [Period]) -> 
       it.starts.through(max(periods[0].to, shifted(swapped, 7 * schedule.max_pattern_weeks)))
     }
     :swap(moves) => moves.map(move => move.night)
-    :holiday(_) => periods.filter_map(it => it.turn).flat_map(it => it.first.through(it.last()))
+    :holiday(_) | :holiday_end(_) =>
+      periods.filter_map(it => it.turn).flat_map(it => it.first.through(it.last()))
   }
 }
 

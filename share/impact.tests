@@ -1,6 +1,7 @@
 import ./figures { stay }
+import ./holidays { christmas, on }
 import ./schedule {
-  agreed, alternate_weeks, letters_of, march, pattern, summer_trip, swap, two_two_three,
+  agreed, alternate_weeks, ending, letters_of, march, pattern, summer_trip, swap, two_two_three,
 }
 
 // From March 15:  AABBAAA BBAABBB AABBAAA
@@ -206,4 +207,15 @@ test "the stays that a pattern breaks up match a reading made night by night" (
   }
 
   expect of(agreed(history), proposed).broken_stays == warnings
+}
+
+fn on_alternate_weeks(later: [Terms]) -> List<Agreement> {
+  agreed([pattern(1, alternate_weeks)] + later)
+}
+
+test "an ending shows only the turns that an earlier ending left" {
+  before = on_alternate_weeks([:holiday(christmas()), ending(1, "2028-12-24")])
+  [period] = of(before, ending(1, "2027-12-24")).periods else never
+  expect period.turn == Turn { home: :second, first: on("2027-12-24"), nights: 3 }
+  expect period.before?.first.nights == 14 and period.after.first.nights == 17
 }

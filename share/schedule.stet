@@ -1,8 +1,8 @@
 // What two parents have agreed, and which home that gives each night.
 import json { Json }
 import time { Date }
-import ./figures_meaning { is_swapped }
-import ./holidays { Holiday }
+import ./figures_meaning { holds, is_swapped }
+import ./holidays { Holiday, Turn }
 import ./homes { Home }
 
 pub const max_pattern_weeks = 4
@@ -30,7 +30,11 @@ pub fn is_in_order(moves: [Move]) -> Bool {
   }
 }
 
-pub type Terms = pattern(Pattern) | swap(Moves) | holiday(Holiday)
+// Ends the holiday at that position among the agreements. `from` is the first night of the first
+// turn that goes.
+pub data HolidayEnd { holiday: Int, from: Date }
+
+pub type Terms = pattern(Pattern) | swap(Moves) | holiday(Holiday) | holiday_end(HolidayEnd)
 
 // A family's agreements are always listed in the order that they were made.
 pub data Agreement { terms: Terms, proposed_by: Home, agreed_on: Date }
@@ -62,12 +66,14 @@ pub fn Terms.home_on(self, date: Date) -> Home? {
       (result == home) == moves.has(Move { night: date, to: home })
     }
     :holiday(holiday) => result == holiday.home_on(date)
+    :holiday_end(_) => result is none
   }
 
   match self {
     :pattern(pattern) => pattern.home_on(date)
     :swap(moves) => moves.first_where(move => move.night == date)?.to
     :holiday(holiday) => holiday.home_on(date)
+    :holiday_end(_) => none
   }
 }
 
@@ -76,12 +82,14 @@ pub fn Terms.first_night(self) -> Date {
     :pattern(pattern) => result == pattern.starts
     :swap(moves) => moves.any(it => it.night == result) and moves.all(it => result <= it.night)
     :holiday(holiday) => result == holiday.timing.first_night()
+    :holiday_end(end) => result == end.from
   }
 
   match self {
     :pattern(pattern) => pattern.starts
     :swap(moves) => moves[0].night
     :holiday(holiday) => holiday.timing.first_night()
+    :holiday_end(end) => end.from
   }
 }
 
@@ -92,14 +100,15 @@ pub fn night_on(agreements: [Agreement], date: Date) -> Night? {
     if agreed.terms is :pattern(pattern) and pattern.starts <= date { result is not none }
   }
 
-  claim (result is none) == (every agreed in agreements { agreed.terms.home_on(date) is none })
+  claim (result is none) == (every i in 0..agreements.size { not holds(agreements, i, date) })
 
   // The source really gives that home, and outranks every other agreement about the night.
   claim if result is some(night) {
     0 <= night.source < agreements.size
+      and holds(agreements, night.source, date)
       and agreements[night.source].terms.home_on(date) == night.home
       and every i in 0..agreements.size {
-        if i != night.source and agreements[i].terms.home_on(date) is not none {
+        if i != night.source and holds(agreements, i, date) {
           outranks(agreements, night.source, i)
         }
       }
@@ -108,13 +117,29 @@ pub fn night_on(agreements: [Agreement], date: Date) -> Night? {
   source = agreements.find_last_where(
     it => it.terms is :swap(_) and it.terms.home_on(date) is not none
   )
-    else agreements.find_last_where(
-      it => it.terms is :holiday(_) and it.terms.home_on(date) is not none
-    )
+    else latest_holiday_on(agreements, date)
     else try agreements.find_last_where(
       it => it.terms is :pattern(pattern) and pattern.starts <= date
     )
   Night { home: try agreements[source].terms.home_on(date), source }
+}
+
+fn latest_holiday_on(agreements: [Agreement], date: Date) -> Int? {
+  for i, agreed in reverse agreements {
+    if agreed.terms is :holiday(it)
+        and it.home_on(date) is not none
+        and not is_ended(agreements, i, date) {
+      return i
+    }
+  }
+
+  none
+}
+
+fn is_ended(agreements: [Agreement], position: Int, date: Date) -> Bool {
+  agreements[position + 1..].any(
+    it => it.terms is :holiday_end(end) and end.holiday == position and end.from <= date
+  )
 }
 
 // A swap outranks any holiday, and a holiday any pattern. Between two of a kind, the later one
@@ -166,12 +191,39 @@ pub fn last_swapped_night(agreements: [Agreement]) -> Date? {
     .max()
 }
 
+pub fn holiday_at(agreements: [Agreement], position: Int) -> Holiday? {
+  if agreements.get(position)?.terms is some(:holiday(holiday)) { holiday } else { none }
+}
+
+// The first night of the earliest turn that the parents have ended that holiday from.
+pub fn ended_from(agreements: [Agreement], position: Int) -> Date? {
+  agreements
+    .filter_map(it => if it.terms is :holiday_end(end) and end.holiday == position {
+      some(end.from)
+    } else {
+      none
+    })
+    .min()
+}
+
+// That holiday's next `count` turns from the date, without any that have been ended.
+pub fn remaining_turns(
+  agreements: [Agreement],
+  position: Int,
+  date: Date,
+  count: Size,
+) -> List<Turn> {
+  holiday = holiday_at(agreements, position) else return []
+  holiday.turns_from(date, count).filter(turn => not is_ended(agreements, position, turn.first))
+}
+
 // Swaps are numbered in the order that they were agreed, so the higher number wins a night.
 pub fn source_name(agreements: [Agreement], source: Int) -> Text {
   match agreements[source].terms {
     :pattern(_) => "Pattern"
     :swap(_) => "Swap {agreements[..source + 1].count(it => it.terms is :swap(_))}"
     :holiday(holiday) => holiday.name
+    :holiday_end(_) => panic("an ending decides no night")
   }
 }
 

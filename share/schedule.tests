@@ -17,6 +17,10 @@ pub fn swap(to_first: [Int] = [], to_second: [Int] = []) -> Terms {
   :swap(moves.sorted_by(move => move.night))
 }
 
+pub fn ending(holiday: Int, from: Str) -> Terms {
+  :holiday_end(HolidayEnd { holiday, from: on(from) })
+}
+
 // On alternate weeks from March 1, this gives the first home the week between two of its own, July
 // 26 to August 1.
 pub fn summer_trip() -> Terms { swap(to_first: [148, 149, 150, 151, 152, 153, 154]) }

@@ -1,7 +1,7 @@
 // How two parents get from proposals to agreements. There's no storage or clock here, so each rule
 // is claimed for every history and every date.
 import time { Date }
-import ../share/figures_meaning { is_in_a_holiday, is_swapped }
+import ../share/figures_meaning { holds, is_in_a_holiday, is_swapped }
 import ../share/homes { Home }
 import ../share/schedule { Agreement, Terms, home_on }
 import ./proposal { Ending, Note, Outcome, Proposal }
@@ -27,6 +27,7 @@ pub type Refusal =
   | before_the_pattern(Date)
   | already_there(Date)
   | holiday_before_the_pattern(Date)
+  | no_such_turn(Date)
 
 // Returns the new proposal's id.
 pub fn Plan.propose(edit self, author: Home, terms: Terms, note: Note, today: Date) -> Int {
@@ -68,6 +69,10 @@ spec fn can_apply(agreements: [Agreement], terms: Terms, today: Date) -> Bool {
       and any agreed in agreements {
         agreed.terms is :pattern(it) and it.starts <= terms.first_night()
       }
+    :holiday_end(end) => 0 <= time.days_between(today, end.from) <= 731
+      and holds(agreements, end.holiday, end.from)
+      and agreements[end.holiday].terms is :holiday(it)
+      and any number: Int { it.turn(number)?.first == end.from }
   }
 }
 
@@ -79,6 +84,11 @@ fn check_terms(agreements: [Agreement], terms: Terms, today: Date) {
   if time.days_between(today, terms.first_night()) > max_days_ahead { fail Refusal.too_far_ahead }
   if terms is :holiday(_) and not has_begun(agreements, terms.first_night()) {
     fail Refusal.holiday_before_the_pattern(terms.first_night())
+  }
+
+  if terms is :holiday_end(end) {
+    next = schedule.remaining_turns(agreements, end.holiday, end.from, 1)
+    if next.first()?.first != end.from { fail Refusal.no_such_turn(end.from) }
   }
 
   :swap(moves) = terms else return
@@ -241,6 +251,7 @@ fn is_overtaken(waiting: Terms, accepted: Terms, before: [Agreement], after: [Ag
     :pattern(_) => accepted is :pattern(_)
     :swap(moves) => moves.any(move => home_on(before, move.night) != home_on(after, move.night))
     :holiday(_) => false
+    :holiday_end(end) => accepted is :holiday_end(rival) and rival.holiday == end.holiday
   }
 }
 

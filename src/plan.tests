@@ -1,5 +1,7 @@
-import ../share/holidays { christmas, on, single }
-import ../share/schedule { letters_of, march, pattern, swap, two_two_three }
+import ../share/holidays { birthday, christmas, on, single, summer }
+import ../share/schedule {
+  alternate_weeks, ending, letters_of, march, nights_of, pattern, swap, two_two_three,
+}
 
 // The first week is AABBAAA.
 pub fn plan_with_pattern() -> Plan {
@@ -93,7 +95,7 @@ test "a holiday begins within two years, on a night that a pattern covers" {
   // March 2 is at that home already.
   for date in ["2027-03-01", "2027-03-02", "2028-02-29", "2029-03-01"] {
     agree(edit plan, one_night(date))
-    expect schedule.nights_of(plan.agreements, date) == "A Visit"
+    expect nights_of(plan.agreements, date) == "A Visit"
   }
 }
 
@@ -108,4 +110,50 @@ test "a waiting holiday outlasts every agreement, until its first night has pass
   expect plan.proposals[id].is_open()
   plan.expire(march(4))
   expect plan.proposals[id].ending?.outcome == :expired
+}
+
+fn plan_on_alternate_weeks(later: [Terms]) -> Plan {
+  var plan = Plan {}
+  for terms in [pattern(1, alternate_weeks)] + later { agree(edit plan, terms) }
+  plan
+}
+
+test "ending a holiday uncovers an older one, and then the pattern" {
+  var plan = plan_on_alternate_weeks([:holiday(birthday()), :holiday(summer())])
+  expect nights_of(plan.agreements, "2027-07-22", 2) == "A Summer, A Summer"
+  agree(edit plan, ending(2, "2027-07-19"))
+  expect nights_of(plan.agreements, "2027-07-22", 2) == "B Birthday, A Pattern"
+  agree(edit plan, ending(1, "2027-07-22"))
+  expect nights_of(plan.agreements, "2027-07-22") == "A Pattern"
+}
+
+test "a holiday is ended from the start of a remaining turn, within two years" {
+  var plan = plan_on_alternate_weeks([:holiday(christmas())])
+  expect propose(edit plan, ending(each(-1, 0, 2), "2027-12-24")) fails Refusal.no_such_turn(_)
+  for date in ["2027-12-23", "2027-12-25"] {
+    expect propose(edit plan, ending(1, date)) fails Refusal.no_such_turn(_)
+  }
+
+  expect propose(edit plan, ending(1, "2029-12-24")) fails Refusal.too_far_ahead
+  agree(edit plan, ending(1, "2028-12-24"))
+  expect propose(edit plan, ending(1, "2028-12-24")) fails Refusal.no_such_turn(_)
+  agree(edit plan, ending(1, "2027-12-24"))
+}
+
+// Day 300 is December 25, 2027, which Christmas moved. It didn't move day 665, December 24, 2028.
+test "an ending lapses that holiday's other endings, and just the swaps whose nights it moves" {
+  var plan = plan_on_alternate_weeks([:holiday(christmas()), :holiday(summer())])
+  waiting: List<Terms> = [
+    ending(1, "2028-12-24"),
+    swap(to_first: [300]),
+    swap(to_second: [665]),
+    ending(2, "2027-07-19"),
+    :holiday(christmas()),
+    pattern(8, two_two_three),
+  ]
+
+  for terms in waiting { _ = propose(edit plan, terms) }
+  agree(edit plan, ending(1, "2027-12-24"))
+  expect plan.proposals[3..9].map(it => it.ending?.outcome.name else "open")
+    == ["lapsed", "lapsed", "open", "open", "open", "open"]
 }

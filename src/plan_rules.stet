@@ -59,12 +59,15 @@ pub fn PlanChange.lapses_what_was_overtaken(self) -> Bool {
 
 fn PlanChange.overtakes(self, terms: Terms) -> Bool {
   if @after.agreements.size <= @before.agreements.size { return false }
+  added = @after.agreements[@before.agreements.size..]
   match terms {
-    :pattern(_) => @after.agreements[@before.agreements.size..].any(it => it.terms is :pattern(_))
+    :pattern(_) => added.any(it => it.terms is :pattern(_))
     :swap(moves) => moves.any(move => {
       home_on(@before.agreements, move.night) != home_on(@after.agreements, move.night)
     })
     :holiday(_) => false
+    :holiday_end(end) =>
+      added.any(it => it.terms is :holiday_end(agreed) and agreed.holiday == end.holiday)
   }
 }
 

@@ -34,6 +34,7 @@ fn reason(refusal: Refusal) -> Text {
     :already_there(night) => "{long_date(night)} is already at that home. Leave it out of the swap."
     :holiday_before_the_pattern(night) =>
       "No agreed pattern covers {long_date(night)}, so a holiday can't begin then."
+    :no_such_turn(night) => "That holiday has no turn left that begins on {long_date(night)}."
   }
 }
 

@@ -43,7 +43,7 @@ Entry is fields.Fields
 fn Entry.new(listed: Listed, ours: Calendar) -> Entry {
   made = listed.proposal
   is_agreed = made.ending?.outcome == :agreed
-  var summary = wording.summary(made.terms, ours.names, ours.today)
+  var summary = wording.summary(made.terms, ours)
   if is_agreed and made.terms is :swap(_) and made.ending is some(ending) {
     summary = "{status.agreement_name(ours, ending.agreements_before)}: {summary}"
   }

@@ -15,6 +15,14 @@ pub view ImpactFigures(ours: Calendar, effect: Impact) {
 // The warnings come first, since four turns take up several screens.
 pub view TurnFigures(ours: Calendar, before: [Agreement], terms: Terms, effect: Impact) {
   <Warnings ours={ours} effect={effect}/>
+  <hgroup>
+    <h2>
+      if terms is :holiday(_) { "Turns added" } else { "Turns removed" }
+    </h2>
+    if effect.periods.size == impact.turns_to_show {
+      <p>"The figures and the warnings cover the first four turns."</p>
+    }
+  </hgroup>
   for i, period in effect.periods key i {
     turn = period.turn else continue
     <div class="stack turn">

@@ -33,7 +33,7 @@ view Source(ours: Calendar, date: Date, night: Night) {
     <p>"From the pattern."</p>
   } else {
     swap_name = schedule.source_name(ours.agreements, night.source)
-    <p>"From {swap_name}: {wording.summary(agreed.terms, names, ours.today)}."</p>
+    <p>"From {swap_name}: {wording.summary(agreed.terms, ours)}."</p>
     if schedule.pattern_on(ours.agreements, date)?.home_on(date) is some(usual) {
       <p>"In the pattern, it's with {names.parent(usual)}."</p>
     }

@@ -20,7 +20,13 @@ view ProposalScreen(
   live ours = await Server.calendar.get(family_id)
   live review = await Server.proposals.review(family_id, id)
   live made = @review.proposal
-  live title = "{@ours.names.parent(@made.author)} proposed a {wording.kind(@made.terms)}"
+  live what = if @made.terms is :holiday_end(_) {
+    "ending a holiday"
+  } else {
+    "a {wording.kind(@made.terms)}"
+  }
+
+  live title = "{@ours.names.parent(@made.author)} proposed {@what}"
 
   <title>{@title}</title>
   <header>
@@ -54,7 +60,7 @@ fn editor_address(family_id: Str, review: Review) -> Href {
   match review.proposal.terms {
     :swap(_) => "/calendars/{family_id}/swap?based_on={review.id}"
     :pattern(_) => "/calendars/{family_id}/pattern/new?based_on={review.id}"
-    :holiday(_) => "/calendars/{family_id}/proposals"
+    :holiday(_) | :holiday_end(_) => "/calendars/{family_id}/proposals"
   }
 }
 
@@ -68,12 +74,19 @@ view Request(ours: Calendar, review: Review) {
         <MoveList ours={ours} moves={moves}/>
       }
       :pattern(pattern) => {
-        <h2>{wording.summary(made.terms, ours.names, ours.today)}</h2>
+        <h2>{wording.summary(made.terms, ours)}</h2>
         <PatternGrid ours={ours} cycle={pattern.cycle} from={pattern.starts}/>
       }
       :holiday(holiday) => {
         <h2>{holiday.name}</h2>
         <p>{wording.rule(holiday, ours.names)}</p>
+      }
+      :holiday_end(end) => {
+        <h2>{wording.summary(made.terms, ours)}</h2>
+        <p>"That turn and any later ones go. Earlier turns stay."</p>
+        if schedule.holiday_at(ours.agreements, end.holiday) is some(holiday) {
+          <p class="muted">{wording.rule(holiday, ours.names)}</p>
+        }
       }
     }
     <Remark author={ours.names.parent(made.author)} text={made.note}/>

@@ -43,6 +43,8 @@ pub fn sentence(made: Proposal, ours: Calendar) -> Text {
     :declined => "{answerer} declined it on {date}."
     :withdrawn => "It was withdrawn on {date}."
     :lapsed if made.terms is :pattern(_) => "It lapsed on {date}, when another pattern was agreed."
+    :lapsed if made.terms is :holiday_end(_) =>
+      "It lapsed on {date}, when another ending of this holiday was agreed."
     :lapsed => "It lapsed on {date}, when {agreement} changed at least one of its nights."
     :expired => "It expired, because the night of {date} passed without an answer."
   }
@@ -51,6 +53,7 @@ pub fn sentence(made: Proposal, ours: Calendar) -> Text {
 pub fn agreement_name(ours: Calendar, position: Int) -> Text {
   match ours.agreements.get(position)?.terms {
     some(:swap(_) | :holiday(_)) => schedule.source_name(ours.agreements, position)
+    some(:holiday_end(end)) => "the ending of {wording.ended_name(end, ours)}"
     some(:pattern(_)) => "a new pattern"
     none => "a new agreement"  // The calendar's query may be a moment behind the proposal's.
   }

@@ -87,7 +87,7 @@ view SwapEditor(ours: Calendar, basis: Listed?, picks: [Move], on.change: List<M
     </div>
     <div class="stack">
       if @terms is some(terms) and @effect is some(effect) {
-        <h2 role="status">{wording.summary(terms, ours.names, ours.today)}</h2>
+        <h2 role="status">{wording.summary(terms, ours)}</h2>
         <ImpactFigures ours={ours} effect={effect}/>
       } else {
         <p class="empty">"Pick a night to see what it does to the children's time away."</p>

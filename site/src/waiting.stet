@@ -12,7 +12,7 @@ pub view WaitingList(ours: Calendar, waiting: [Listed]) {
       <li class.to-answer={status.is_mine_to_answer(made, ours)}>
         <div>
           <a href="/calendars/{ours.id}/proposals/{listed.id}">
-            {wording.summary(made.terms, ours.names, ours.today)}
+            {wording.summary(made.terms, ours)}
           </a>
           <small>
             "Proposed by {ours.names.parent(made.author)} on {wording.short_date(made.date, ours.today)}"

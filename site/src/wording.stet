@@ -5,7 +5,8 @@ import ../../share/dates { shifted }
 import ../../share/figures { Stay }
 import ../../share/holidays { Holiday, Turn, WeekdayRule }
 import ../../share/homes { Home, Names }
-import ../../share/schedule { Move, Terms }
+import ../../share/schedule { HolidayEnd, Move, Terms }
+import ../../src/calendar { Calendar }
 
 pub fn nights(count: Int) -> Text { count.with_noun("night", "nights") }
 
@@ -30,13 +31,15 @@ pub fn turn_dates(turn: Turn, today: Date) -> Text { span(turn.first, turn.last(
 pub fn zone(name: Str) -> Text { name.replace("_", " ") }
 
 pub table kind(terms: Terms) -> Text {
-  :pattern(_) => "pattern"
-  :swap(_)    => "swap"
-  :holiday(_) => "holiday"
+  :pattern(_)     => "pattern"
+  :swap(_)        => "swap"
+  :holiday(_)     => "holiday"
+  :holiday_end(_) => "ending"
 }
 
 // A swap reads as "Mar 3 – Mar 4 and Mar 9 to Ann; Mar 6 to Bo".
-pub fn summary(terms: Terms, names: Names, today: Date) -> Text {
+pub fn summary(terms: Terms, ours: Calendar) -> Text {
+  (names, today) = (ours.names, ours.today)
   match terms {
     :pattern(pattern) =>
       "A {pattern.cycle.size / 7}-week pattern from {short_date(pattern.starts, today)}"
@@ -49,7 +52,13 @@ pub fn summary(terms: Terms, names: Names, today: Date) -> Text {
       yearly = if it.is_yearly() { " a year" } else { "" }
       "{it.name}: {nights(it.nights)}{yearly} from {short_date(terms.first_night(), today)}"
     }
+    :holiday_end(end) => "End {ended_name(end, ours)} from {short_date(end.from, today)}"
   }
+}
+
+// The calendar's query may be a moment behind the proposal's.
+pub fn ended_name(end: HolidayEnd, ours: Calendar) -> Text {
+  schedule.holiday_at(ours.agreements, end.holiday)?.name else "a holiday"
 }
 
 // As in "3 nights every year, from December 24. The homes alternate, beginning with Bo in 2027."

@@ -1,0 +1,45 @@
+// The parents end a holiday.
+import test_tabs { css }
+import server/scenarios { move_clock }
+import ../share/holidays { christmas }
+import ../share/schedule { ending }
+import ./answering { open_proposal }
+import ./main { play }
+import ./proposals
+import ./scenes { Household, household_on_alternate_weeks }
+
+with scenarios, test_tabs
+
+// They join two days before, since a session wouldn't last from March.
+fn household_on_christmas_day() -> Household {
+  move_clock(24h * 297)
+  them = household_on_alternate_weeks()
+  them.agree(:holiday(christmas()))
+  move_clock(48h)
+  them
+}
+
+test "Christmas is ended from next year while this year's turn is under way" {
+  play(() => {
+    them = household_on_christmas_day()
+    expect them.ann_proposes(ending(1, "2027-12-24")) fails e
+      and e.message == "December 24, 2027 has already passed."
+    anns = them.ann_proposes(ending(1, "2028-12-24"))
+    bos = them.bo.send(Server.proposals.propose(them.id, ending(1, "2029-12-24"), none, ""))
+    tab = open_proposal(them, them.bo, anns)
+    expect tab.texts(css("h2")) == ["End Christmas from Dec 24, 2028", "Turns removed"]
+    expect tab.texts(css(".turn h3")) == [
+      "Dec 24, 2028 – Dec 26, 2028, with Ann",
+      "Dec 24, 2029 – Dec 26, 2029, with Bo",
+      "Dec 24, 2030 – Dec 26, 2030, with Ann",
+      "Dec 24, 2031 – Dec 26, 2031, with Bo",
+    ]
+
+    expect tab.texts(css(".figure"))[..5] == ["7 nights", "9 → 7 nights", "17 → 15", "14 → 16", "5"]
+    tab.click("Accept the ending")
+    expect open_proposal(them, them.ann, bos)
+      .has_text(css("main"), "It lapsed on Dec 25, when another ending of this holiday was agreed.")
+    expect them.nights("2027-12-24", 3) == "B Christmas, B Christmas, B Christmas"
+    expect them.nights("2028-12-25") == "B Pattern"
+  })
+}
