@@ -12,6 +12,8 @@ const max_days_back = 366
 // Every open swap is checked at every write, and is listed on the other parent's first screen.
 pub const max_open_proposals = 20
 
+pub const max_yearly_nights = 150
+
 // A proposal's id is its position.
 pub data Plan { proposals: List<Proposal> = [], agreements: List<Agreement> = [] }
 
@@ -28,12 +30,14 @@ pub type Refusal =
   | already_there(Date)
   | holiday_before_the_pattern(Date)
   | no_such_turn(Date)
+  | too_many_yearly_nights(total: Int)
 
 // Returns the new proposal's id.
 pub fn Plan.propose(edit self, author: Home, terms: Terms, note: Note, today: Date) -> Int {
   // The claims take their limits from NOTES.md, so that they'd catch a slip in a constant too.
   claim succeeds
     == (can_apply(old @agreements, terms, today)
+      and has_room(old @agreements, terms)
       and (old @proposals).count(it => it.ending is none and it.author == author) < 20)
   claim if fails { identical(self, old self) }
   claim @agreements == old @agreements
@@ -47,6 +51,7 @@ pub fn Plan.propose(edit self, author: Home, terms: Terms, note: Note, today: Da
   }
 
   check_terms(@agreements, terms, today)
+  check_room(@agreements, terms)
   if @proposals.count(it => it.is_open() and it.author == author) >= max_open_proposals {
     fail Refusal.too_many_open
   }
@@ -99,6 +104,43 @@ fn check_terms(agreements: [Agreement], terms: Terms, today: Date) {
   }
 }
 
+spec fn has_room(agreements: [Agreement], terms: Terms) -> Bool {
+  if terms is :holiday(it) and it.timing is not :once(_) {
+    range_list(0, agreements.size).sum(i => yearly_nights_at(agreements, i)) + it.nights <= 150
+  }
+}
+
+spec fn yearly_nights_at(agreements: [Agreement], position: Int) -> Int {
+  has_ending = agreements.any(it => it.terms is :holiday_end(end) and end.holiday == position)
+  some(:holiday(holiday)) = agreements.get(position)?.terms else return 0
+  if has_ending or holiday.timing is :once(_) { 0 } else { holiday.nights }
+}
+
+// This is checked again on accepting, since other agreements may have used up the room.
+fn check_room(agreements: [Agreement], terms: Terms) {
+  claim succeeds == has_room(agreements, terms)
+
+  if terms is :holiday(it) and it.is_yearly() {
+    total = yearly_nights(agreements) + it.nights
+    if total > max_yearly_nights { fail Refusal.too_many_yearly_nights(total) }
+  }
+}
+
+fn yearly_nights(agreements: [Agreement]) -> Int {
+  claim result == range_list(0, agreements.size).sum(i => yearly_nights_at(agreements, i))
+
+  var total = 0
+  for i, agreed in agreements {
+    if agreed.terms is :holiday(it)
+        and it.is_yearly()
+        and schedule.ended_from(agreements, i) is none {
+      total += it.nights
+    }
+  }
+
+  total
+}
+
 fn has_begun(agreements: [Agreement], night: Date) -> Bool {
   agreements.any(it => it.terms is :pattern(pattern) and pattern.starts <= night)
 }
@@ -109,11 +151,13 @@ fn is_too_late(agreements: [Agreement], terms: Terms, today: Date) -> Bool {
 }
 
 pub fn Plan.accept(edit self, id: Int, parent: Home, reply: Note, today: Date) {
-  // The other parent can always accept an open proposal in time, and nobody else ever can.
+  // The other parent can accept an open proposal in time if there's room for it, and nobody else
+  // ever can.
   claim succeeds
     == ((old @proposals).get(id) is some(it)
       and it.ending is none
       and it.author != parent
+      and has_room(old @agreements, it.terms)
       and ((old @agreements).is_empty() or today <= it.terms.first_night()))
   claim if fails { identical(self, old self) }
 
@@ -196,6 +240,7 @@ pub fn Plan.accept(edit self, id: Int, parent: Home, reply: Note, today: Date) {
   accepted = @open_proposal(id)
   if accepted.author == parent { fail Refusal.own_proposal }
   if is_too_late(@agreements, accepted.terms, today) { fail Refusal.ended(:expired) }
+  check_room(@agreements, accepted.terms)
 
   before = copy @agreements
   lapse = @ending(:lapsed, today)

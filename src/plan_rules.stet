@@ -71,6 +71,19 @@ fn PlanChange.overtakes(self, terms: Terms) -> Bool {
   }
 }
 
+pub fn PlanChange.limits_yearly_holidays(self) -> Bool {
+  var lengths = Map<Int, Int>()
+  for position, agreed in @after.agreements {
+    match agreed.terms {
+      :holiday(it) if it.timing is not :once(_) => lengths[position] = it.nights
+      :holiday_end(end) => _ = lengths.swap_remove(end.holiday)
+      else => {}
+    }
+  }
+
+  lengths.values().sum() <= 150
+}
+
 pub fn PlanChange.expires_only_what_is_late(self) -> Bool {
   @just_ended_as(:expired)
     .all(it => not @before.agreements.is_empty() and it.terms.first_night() < @today)

@@ -1,11 +1,12 @@
 // These call the server directly, as anyone could.
 import tasks
 import server/scenarios { anonymous, kill, start, wait }
-import ../share/schedule { alternate_weeks, march, pattern, summer_trip, swap }
+import ../share/holidays { HolidayNights, on, single, yearly }
+import ../share/schedule { alternate_weeks, ending, march, pattern, summer_trip, swap }
 import ./account { joined }
 import ./calendar
 import ./main { play }
-import ./scenes { household, household_with_pattern }
+import ./scenes { Household, household, household_on_alternate_weeks, household_with_pattern }
 
 with scenarios
 
@@ -206,5 +207,51 @@ test "a crash or a disk fault leaves a swap whole or not at all, and a retry agr
       | "AAABABB agreed agreed lapsed"
     same_call.send(accepting)
     expect them.cy.send(Server.calendar.get(them.id)).agreements.size == 2
+  })
+}
+
+fn every_october(nights: HolidayNights) -> Terms {
+  :holiday(yearly("Fall", on("2027-10-01"), nights, :first))
+}
+
+fn household_with_124_yearly_nights() -> Household {
+  them = household_on_alternate_weeks()
+  them.agree(:holiday(yearly("Spring", on("2027-04-01"), 62, :first)))
+  them.agree(:holiday(yearly("Summer", on("2027-07-01"), 62, :second)))
+  them
+}
+
+test "yearly holidays are held to 150 nights, on proposing and on accepting" {
+  play(() => {
+    them = household_with_124_yearly_nights()
+    expect them.ann_proposes(every_october(27)) fails e and e.message.contains("would make 151")
+    them.agree(:holiday(single("Trip", on("2027-10-01"), 27, :first)))
+    waiting = them.ann_proposes(every_october(26))
+    them.agree(every_october(26))
+    expect them.bo.send(them.accepting(waiting)) fails e
+      and e.message
+        == "Yearly holidays can total 150 nights at most, and this would make 176. Agree to end one first."
+    expect them.outcomes()[waiting] == "open"
+    them.agree(ending(1, "2028-04-01"))
+    them.bo.send(them.accepting(waiting))
+  })
+}
+
+test "when each parent accepts the other's holiday at once, just one gets the last nights" {
+  play(() => {
+    them = household_with_124_yearly_nights()
+    winter = Terms.holiday(yearly("Winter", on("2028-01-10"), 26, :second))
+    anns = them.accepting(them.ann_proposes(every_october(26)))
+    bos = them.accepting(them.bo.send(Server.proposals.propose(them.id, winter, none, "")))
+    replies = simulate(only: [], () => {
+      tasks.map_index(2, i => if i == 0 {
+        them.bo.post_call(anns)
+      } else {
+        them.ann.post_call(bos)
+      })
+    })
+
+    expect replies.count(reply => reply.contains("150 nights at most")) == 1
+    expect them.outcomes()[3..].sorted() == ["agreed", "open"]
   })
 }

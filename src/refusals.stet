@@ -34,6 +34,7 @@ fn reason(refusal: Refusal) -> Text {
     :already_there(night) => "{long_date(night)} is already at that home. Leave it out of the swap."
     :holiday_before_the_pattern(night) =>
       "No agreed pattern covers {long_date(night)}, so a holiday can't begin then."
+    :too_many_yearly_nights(total) => "Yearly holidays can total {plan.max_yearly_nights} nights at most, and this would make {total}. Agree to end one first."
     :no_such_turn(night) => "That holiday has no turn left that begins on {long_date(night)}."
   }
 }

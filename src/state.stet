@@ -272,6 +272,10 @@ fn guard_plans(edit tx: saved_state.Tx, changes: [PlanChange]) {
     "a proposal only expires once its first night has passed",
     changes.all(it => it.expires_only_what_is_late()),
   )
+  tx.guard_rule(
+    "yearly holidays total 150 nights at most",
+    changes.all(it => it.limits_yearly_holidays()),
+  )
   tx.guard_rule("the history says what really happened", changes.all(it => it.records_truly()))
 }
 

@@ -1,5 +1,6 @@
 // These tests break each rule in `State.rules` on purpose. The mutations never do, so nothing else
 // would notice if a rule were weakened or removed.
+import ../share/holidays { yearly }
 import ../share/schedule { march, pattern, swap }
 import ./plan { plan_with_pattern }
 import ./proposal { Ending, Outcome }
@@ -231,6 +232,22 @@ test "a night that has passed never changes home" {
 test "a swap lapses when one of its nights changes" {
   expect broken_plan_rule("bo", it => force(edit it, 2, :agreed))
     == "a swap lapses when one of its nights changes"
+}
+
+test "yearly holidays total 150 nights at most" {
+  var before = plan_with_pattern()
+  for nights in [62, 62, 26, 27] {
+    _ = before.propose(:first, :holiday(yearly("Long", march(9), nights, :first)), "", march(2))
+  }
+
+  for id in [1, 2] { before.accept(id, :second, "", march(2)) }
+  var within = copy before, over = copy before
+  within.accept(3, :second, "", march(2))
+  force(edit over, 4, :agreed)
+  change = PlanChange { before, after: within, parent: :second, today: march(2) }
+  expect rule_broken_by(change) == ""
+  expect rule_broken_by(PlanChange { ..change, after: over })
+    == "yearly holidays total 150 nights at most"
 }
 
 test "a plan belongs to a family" {
