@@ -10,7 +10,7 @@ import ./figures_meaning {
 import ./figures_proof { agree_until, only_later_nights_are_lost, only_terms_matter }
 import ./holidays { Turn }
 import ./homes { Home }
-import ./schedule { Agreement, Pattern, Terms }
+import ./schedule { Agreement, Move, Pattern, Terms }
 
 const nights_around_a_swap = 14
 pub const turns_to_show = 4
@@ -34,12 +34,18 @@ pub data CanceledPattern { starts: Date, longer_routines: List<LongerRoutine> }
 // names only the nights that it moves, so the rest of a trip can be left to the pattern.
 pub data BrokenStay { stay: Stay, nights_lost: Int }
 
+// Nights on which the proposal and the agreement at `source` disagree, each with the home that it
+// would end up at.
+pub data Clash { source: Int, name: Text, nights: List<Move> }
+
 // The figures over some nights, without the proposal and with it. `before` is none for a calendar's
 // first pattern. `turn` is the turn of a holiday that the nights lie around, if any.
 pub data Period { turn: Turn?, from: Date, to: Date, before: Figures?, after: Figures }
 
 pub data Impact {
   periods: List<Period>,
+  kept_by_swaps: List<Clash>,
+  moved_from_holidays: List<Clash>,
   broken_stays: List<BrokenStay>,
   long_stays: List<LongStay>,
   longer_routines: List<LongerRoutine>,
@@ -63,10 +69,13 @@ pub fn of(before: [Agreement], terms: Terms) -> Impact {
 
   after = supposing(before, terms)
   periods = periods_of(before, terms)
+  nights = nights_to_check(before, terms, periods)
   Impact {
     periods,
+    kept_by_swaps: kept_by_swaps(before, terms, nights),
+    moved_from_holidays: moved_from_holidays(before, terms, nights),
     broken_stays: if terms is :pattern(it) { broken_stays(before, after, it.starts) } else { [] },
-    long_stays: long_stays(before, after, nights_to_check(before, terms, periods)),
+    long_stays: long_stays(before, after, nights),
     longer_routines: longer_routines(before, terms),
     canceled_patterns: canceled_patterns(before, terms),
   }
@@ -207,6 +216,40 @@ fn long_stays(before: [Agreement], after: [Agreement], nights: [Date]) -> List<L
   }
 
   found
+}
+
+fn kept_by_swaps(before: [Agreement], terms: Terms, nights: [Date]) -> List<Clash> {
+  if terms is not :holiday(_) { return [] }
+  var found = List<Clash>()
+  for date in nights {
+    now = schedule.night_on(before, date) else continue
+    if before[now.source].terms is :swap(_) and terms.home_on(date) != now.home {
+      add_clash(edit found, before, now.source, Move { night: date, to: now.home })
+    }
+  }
+
+  found
+}
+
+fn moved_from_holidays(before: [Agreement], terms: Terms, nights: [Date]) -> List<Clash> {
+  if terms is :pattern(_) | :holiday_end(_) { return [] }
+  var found = List<Clash>()
+  for date in nights {
+    now = schedule.night_on(before, date) else continue
+    if before[now.source].terms is :holiday(_) and terms.home_on(date) != now.home {
+      add_clash(edit found, before, now.source, Move { night: date, to: now.home.other() })
+    }
+  }
+
+  found
+}
+
+fn add_clash(edit found: List<Clash>, agreements: [Agreement], source: Int, night: Move) {
+  if found.find_where(it => it.source == source) is some(i) {
+    found[i].nights.push(night)
+  } else {
+    found.push(Clash { source, name: schedule.source_name(agreements, source), nights: [night] })
+  }
 }
 
 fn longer_routines(agreements: [Agreement], terms: Terms) -> List<LongerRoutine> {

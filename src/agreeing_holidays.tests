@@ -1,10 +1,12 @@
 // A parent reads and answers a holiday on the page.
 import test_tabs { css }
 import server/scenarios { checkpoint, wait }
-import ../share/holidays { christmas }
+import ../share/holidays { birthday, christmas, summer }
+import ../share/schedule { swap }
 import ./answering { open_proposal }
 import ./main { play }
 import ./notices { mail_to }
+import ./refusals
 import ./scenes { household_on_alternate_weeks }
 
 with scenarios, test_tabs
@@ -52,5 +54,49 @@ test "mail about a holiday doesn't give its name" {
       == ["ann has sent you a proposal. Nothing changes unless you accept it. {link}"]
     expect mail_to("ann", since)
       == ["bo has accepted your proposal, and the calendar has been updated. {link}"]
+  })
+}
+
+test "a birthday warns that it moves a night out of Summer" {
+  play(() => {
+    them = household_on_alternate_weeks()
+    them.agree(:holiday(summer()))
+    tab = open_proposal(them, them.bo, them.ann_proposes(:holiday(birthday())))
+    expect tab.texts(css(".alert")) == [
+      "This moves 1 night out of Summer: Jul 22 to Bo.",
+      "Jul 22, 2029 – Jul 29, 2029 makes 8 nights in a row away from Ann. The pattern's longest is 7.",
+    ]
+    tab.click("Accept the holiday")
+    expect them.nights("2027-07-21", 3) == "A Summer, B Birthday, A Summer"
+  })
+}
+
+// Day 300 is December 25, 2027, and day 665 is December 24, 2028.
+test "Christmas lapses a swap whose night it moves, and adds a warning to one whose night stays" {
+  play(() => {
+    them = household_on_alternate_weeks()
+    ids = [300, 665].map(day => them.ann_proposes(swap(to_second: [day])))
+    as_first_seen = them.accepting(ids[1])
+    them.agree(:holiday(christmas()))
+    expect them.outcomes() == ["agreed", "lapsed", "open", "agreed"]
+    expect open_proposal(them, them.bo, ids[0])
+      .has_text(css("main"), "when Christmas changed at least one of its nights.")
+
+    expect them.bo.send(as_first_seen) fails e and e.message == refusals.figures_changed
+    tab = open_proposal(them, them.bo, ids[1])
+    expect tab.texts(css(".alert")) == ["This moves 1 night out of Christmas: Dec 24, 2028 to Bo."]
+    tab.click("Accept the swap")
+    expect them.nights("2028-12-24", 3) == "B Swap 1, A Christmas, A Christmas"
+  })
+}
+
+test "Christmas warns of a night that an older swap keeps" {
+  play(() => {
+    them = household_on_alternate_weeks()
+    them.agree(swap(to_second: [665]))
+    tab = open_proposal(them, them.bo, them.ann_proposes(:holiday(christmas())))
+    expect tab.texts(css(".alert:not(.long-stay)")) == ["Swap 1 keeps Dec 24, 2028 with Bo."]
+    tab.click("Accept the holiday")
+    expect them.nights("2028-12-24", 3) == "B Swap 1, A Christmas, A Christmas"
   })
 }

@@ -255,3 +255,12 @@ test "when each parent accepts the other's holiday at once, just one gets the la
     expect them.outcomes()[3..].sorted() == ["agreed", "open"]
   })
 }
+
+test "a swap isn't accepted without its warning of a holiday, though no number has changed" {
+  play(() => {
+    them = household_on_alternate_weeks()
+    as_first_seen = them.accepting(them.ann_proposes(swap(to_second: [2])))
+    them.agree(:holiday(single("Visit", march(2), 1, :first)))
+    expect them.bo.send(as_first_seen) fails e and e.message == refusals.figures_changed
+  })
+}

@@ -68,6 +68,14 @@ view Changes(ours: Calendar, period: Period) {
 }
 
 view Warnings(ours: Calendar, effect: Impact) {
+  for kept in effect.kept_by_swaps key kept.source {
+    <p class="alert warning">"{kept.name} keeps {wording.nights_by_home(kept.nights, "with", ours)}."</p>
+  }
+  for moved in effect.moved_from_holidays key moved.source {
+    <p class="alert warning">
+      "This moves {wording.nights(moved.nights.size)} out of {moved.name}: {wording.nights_by_home(moved.nights, "to", ours)}."
+    </p>
+  }
   for broken in effect.broken_stays key broken.stay.first.day_number() {
     <p class="alert warning">{breaking_up(broken, ours)}</p>
   }

@@ -39,15 +39,11 @@ pub table kind(terms: Terms) -> Text {
 
 // A swap reads as "Mar 3 – Mar 4 and Mar 9 to Ann; Mar 6 to Bo".
 pub fn summary(terms: Terms, ours: Calendar) -> Text {
-  (names, today) = (ours.names, ours.today)
+  today = ours.today
   match terms {
     :pattern(pattern) =>
       "A {pattern.cycle.size / 7}-week pattern from {short_date(pattern.starts, today)}"
-    :swap(moves) => {
-      clauses =
-        [moves[0].to, moves[0].to.other()].filter_map(home => clause(home, moves, names, today))
-      clauses.join("; ")
-    }
+    :swap(moves) => nights_by_home(moves, "to", ours)
     :holiday(it) => {
       yearly = if it.is_yearly() { " a year" } else { "" }
       "{it.name}: {nights(it.nights)}{yearly} from {short_date(terms.first_night(), today)}"
@@ -84,9 +80,14 @@ fn weekday_rule(it: WeekdayRule) -> Text {
   if it.nights_before == 0 { weekday } else { "{nights(it.nights_before)} before {weekday}" }
 }
 
-fn clause(home: Home, moves: [Move], names: Names, today: Date) -> Text? {
-  spans = runs_to(home, moves).map(run => stay_dates(run, today))
-  if spans.is_empty() { none } else { "{locale.list(spans)} to {names.parent(home)}" }
+// `link` joins each home's nights to its parent's name.
+pub fn nights_by_home(moves: [Move], link: Str, ours: Calendar) -> Text {
+  [moves[0].to, moves[0].to.other()].filter_map(home => clause(home, moves, link, ours)).join("; ")
+}
+
+fn clause(home: Home, moves: [Move], link: Str, ours: Calendar) -> Text? {
+  spans = runs_to(home, moves).map(run => stay_dates(run, ours.today))
+  if spans.is_empty() { none } else { "{locale.list(spans)} {link} {ours.names.parent(home)}" }
 }
 
 fn runs_to(home: Home, moves: [Move]) -> List<Stay> {
