@@ -18,6 +18,9 @@ pub const turns_to_show = 4
 // Twelve weeks hold a whole number of cycles of any pattern.
 const nights_of_a_pattern = 84
 
+// A pattern can make a long stay beside any swap or holiday. Three years reach past every swap.
+const days_to_check_a_pattern = 1096
+
 // A stay that the proposal makes or lengthens, beyond the `usual` longest in the pattern. It's
 // listed by itself, since a longer stay nearby would hide it in the figures.
 pub data LongStay { stay: Stay, usual: Int }
@@ -69,7 +72,7 @@ pub fn of(before: [Agreement], terms: Terms) -> Impact {
 
   after = supposing(before, terms)
   periods = periods_of(before, terms)
-  nights = nights_to_check(before, terms, periods)
+  nights = nights_to_check(terms, periods)
   Impact {
     periods,
     kept_by_swaps: kept_by_swaps(before, terms, nights),
@@ -186,21 +189,16 @@ fn count_lost(stay: Stay, after: [Agreement]) -> Int {
   stay.first.through(stay.last()).count(date => schedule.home_on(after, date) == stay.home.other())
 }
 
-// Agreed swaps outlast a pattern, so a new one can make a long stay beside any of them. That stay
-// ends within a cycle of the swap, since every cycle uses both homes.
-fn nights_to_check(agreements: [Agreement], terms: Terms, periods: [Period]) -> List<Date> {
+// The nights that warnings are given for, in date order.
+fn nights_to_check(terms: Terms, periods: [Period]) -> List<Date> {
   match terms {
-    :pattern(it) => {
-      swapped = schedule.last_swapped_night(agreements) else it.starts
-      it.starts.through(max(periods[0].to, shifted(swapped, 7 * schedule.max_pattern_weeks)))
-    }
+    :pattern(it) => it.starts.through(shifted(it.starts, days_to_check_a_pattern))
     :swap(moves) => moves.map(move => move.night)
     :holiday(_) | :holiday_end(_) =>
       periods.filter_map(it => it.turn).flat_map(it => it.first.through(it.last()))
   }
 }
 
-// The nights are in date order.
 fn long_stays(before: [Agreement], after: [Agreement], nights: [Date]) -> List<LongStay> {
   var found = List<LongStay>(), next_to_check = nights.first() else return []
   for date in nights {

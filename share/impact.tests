@@ -1,7 +1,8 @@
 import ./figures { stay }
-import ./holidays { christmas, on }
+import ./holidays { christmas, on, summer, yearly }
 import ./schedule {
-  agreed, alternate_weeks, ending, letters_of, march, pattern, summer_trip, swap, two_two_three,
+  agreed, alternate_weeks, ending, letters_of, march, nights_of, pattern, summer_trip, swap,
+  two_two_three,
 }
 
 // From March 15:  AABBAAA BBAABBB AABBAAA
@@ -218,4 +219,30 @@ test "an ending shows only the turns that an earlier ending left" {
   [period] = of(before, ending(1, "2027-12-24")).periods else never
   expect period.turn == Turn { home: :second, first: on("2027-12-24"), nights: 3 }
   expect period.before?.first.nights == 14 and period.after.first.nights == 17
+}
+
+// Summer is from July 19 to August 1, which are days 141 to 154.
+test "Summer keeps all its nights under a new pattern, which warns of the stay beside it" {
+  (plain, with_summer) = (on_alternate_weeks([]), on_alternate_weeks([:holiday(summer())]))
+  moved = march(1)
+    .through(march(800))
+    .filter(it => schedule.home_on(plain, it) != schedule.home_on(with_summer, it))
+  expect moved == on("2027-07-26").through(on("2027-08-01"))
+  expect of(plain, :holiday(summer())).long_stays.map(it => it.stay) == [stay(:first, 141, 21)]
+
+  opposite = pattern(8, alternate_weeks)
+  expect of(with_summer, opposite).long_stays.map(it => it.stay)
+    == [stay(:first, 1, 14), stay(:first, 134, 21)]
+  expect nights_of(supposing(with_summer, opposite), "2027-07-19", 14)
+    == "A Summer" + ", A Summer".repeat(13)
+}
+
+// Three years from its start is Friday, March 8, 2030. The pattern moves only Fridays, or
+// Saturdays.
+test "a pattern's long stays are those with a night that it moves within three years" {
+  visit = Terms.holiday(yearly("Visit", on("2027-03-10"), 1, :first))
+  fridays = of(agreed([pattern(1, "AAAABAB"), visit]), pattern(8, "AAAAAAB"))
+  expect fridays.long_stays.map(it => it.stay)
+    == [Stay { home: :first, first: on("2030-03-04"), nights: 13 }]
+  expect of(agreed([pattern(1, "AAAAABB"), visit]), pattern(8, "AAAAAAB")).long_stays.is_empty()
 }

@@ -4,7 +4,7 @@ import server/scenarios { TestClient, becomes_true, wait }
 import ../share/schedule { swap }
 import ./calendar
 import ./main { play }
-import ./scenes { Household, household_with_pattern }
+import ./scenes { Household, household_on_alternate_weeks, household_with_pattern }
 import ./proposals
 
 with scenarios, test_tabs
@@ -138,5 +138,20 @@ test "a stay's bar is as wide as its nights in the period, and is labeled with a
       expect tab.texts(bar) == ["3"]
         and tab.attribute(bar, "style")?.contains("flex-grow: 2") == true
     }
+  })
+}
+
+// The swap adds 1, 2, 1, 2, 2 and 3 nights to Ann's first six weeks.
+test "the three longest stays are shown, and the rest are folded away" {
+  play(() => {
+    them = household_on_alternate_weeks()
+    id = them.ann_proposes(swap(to_first: [8, 22, 23, 36, 50, 51, 64, 65, 78, 79, 80]))
+    tab = open_proposal(them, them.bo, id)
+    expect tab.texts(css(".effect > .long-stay")).map(it => Text(it.cut_text(" nights").0))
+      == ["Mar 15 – Mar 23 makes 9", "Apr 12 – Apr 20 makes 9", "May 10 – May 19 makes 10"]
+    folded = "Mar 1 – Mar 8 makes 8 nights in a row away from Bo. The pattern's longest is 7."
+    expect not tab.is_visible(folded)
+    tab.click("3 more long stays")
+    expect tab.is_visible(folded) and tab.count(css(".long-stay")) == 6
   })
 }

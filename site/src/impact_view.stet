@@ -1,6 +1,6 @@
 // Shows what a proposal does: the time away first, then the nights and the handovers.
 import ../../share/homes { Home }
-import ../../share/impact { BrokenStay, CanceledPattern, Impact, LongerRoutine, Period }
+import ../../share/impact { BrokenStay, CanceledPattern, Impact, LongStay, LongerRoutine, Period }
 import ../../share/schedule { Agreement, Terms }
 import ../../src/calendar { Calendar }
 import ./timeline { Timeline }
@@ -85,7 +85,26 @@ view Warnings(ours: Calendar, effect: Impact) {
   for routine in effect.longer_routines key routine.home {
     <p class="alert warning">"Swaps aside, {lengthening(routine, ours)}."</p>
   }
-  for long in effect.long_stays key long.stay.first.day_number() {
+  <LongStays ours={ours} found={effect.long_stays}/>
+}
+
+const long_stays_to_show = 3
+
+view LongStays(ours: Calendar, found: [LongStay]) {
+  ranked = found.sorted_by(it => -it.stay.nights)
+  shown = min(found.size, long_stays_to_show)
+
+  <LongStayList ours={ours} found={ranked[..shown]}/>
+  if found.size > shown {
+    <details>
+      <summary>{(found.size - shown).with_noun("more long stay", "more long stays")}</summary>
+      <div class="stack"><LongStayList ours={ours} found={ranked[shown..]}/></div>
+    </details>
+  }
+}
+
+view LongStayList(ours: Calendar, found: [LongStay]) {
+  for long in found.sorted_by(it => it.stay.first) key long.stay.first.day_number() {
     <p class="alert warning long-stay">
       "{wording.stay_dates(long.stay, ours.today)} makes {long.stay.nights} nights in a row away from {ours.names.parent(long.stay.home.other())}. The pattern's longest is {long.usual}."
     </p>

@@ -17,7 +17,7 @@ view PatternScreen(family_id: Text) at "/calendars/{family_id}/pattern" in Calen
   <header>
     <hgroup>
       <h1>"The pattern"</h1>
-      <p>"Where the children sleep, unless an agreed swap says otherwise."</p>
+      <p>"Where the children sleep, unless an agreed swap or holiday says otherwise."</p>
     </hgroup>
     if @ours.my_home is not none {
       <a class="button primary" href="/calendars/{family_id}/pattern/new">"Propose a pattern"</a>
