@@ -35,6 +35,7 @@ main > form, p.alert, p.fine-print { max-width: none }
 .night.arrives { margin-inline-start: var(--handover); border-start-start-radius: var(--corner); border-end-start-radius: var(--corner) }
 .night.leaves { margin-inline-end: var(--handover); border-start-end-radius: var(--corner); border-end-end-radius: var(--corner) }
 .night.swapped .source { padding-inline: 0.5em; border-radius: 1em; background: var(--solid); color: var(--on-solid); font-weight: 600 }
+.night.holiday .source { padding-inline: 0.4em; border-radius: 0.3em; background: var(--background); box-shadow: inset 0 0 0 1px var(--solid); font-weight: 600 }
 .night.past { background: color-mix(in srgb, var(--tint) 45%, transparent) }
 .night.past .parent { font-weight: 400 }
 .night.proposed { background: repeating-linear-gradient(135deg, var(--tint) 0 6px, color-mix(in srgb, var(--tint) 35%, var(--background)) 6px 12px) }
@@ -114,6 +115,10 @@ button.night:enabled[aria-pressed=true] { box-shadow: inset 0 0 0 2px var(--ink)
 .waiting a { color: inherit; font-weight: 600; text-decoration: none }
 .waiting a::after { content: ""; position: absolute; inset: 0 }
 
+/* Holidays */
+.holidays > li { flex-wrap: wrap }
+.holidays > li > div { flex: 1 1 16rem; --gap: 0.25rem }
+
 /* A year */
 .year { display: grid; grid-template-columns: repeat(auto-fill, minmax(10rem, 1fr)); gap: 1.25rem; align-items: start }
 .small-month { display: grid; grid-template-columns: repeat(7, 1fr); gap: 2px; color: inherit; text-decoration: none; break-inside: avoid }
@@ -121,6 +126,7 @@ button.night:enabled[aria-pressed=true] { box-shadow: inset 0 0 0 2px var(--ink)
 .small-month:hover strong { text-decoration: underline }
 .small-month span { display: grid; place-items: center; aspect-ratio: 1; border-radius: 4px; background: var(--tint); color: var(--ink, var(--muted-foreground)); font-size: 0.68rem }
 .small-month .swapped { background: var(--solid); color: var(--on-solid); font-weight: 700 }
+.small-month .holiday { border-radius: 50%; box-shadow: inset 0 0 0 1.5px var(--ink) }
 .small-month .today { outline: 2px solid var(--foreground) }
 
 /* Signing in */
@@ -148,6 +154,7 @@ fieldset[name=code] { display: contents }
   .night .parent { font-size: 0.78rem }
   .night .source { font-size: 0.62rem }
   .night.swapped .source { padding-inline: 0.25em }
+  .night.holiday .source { padding-inline: 1px; font-weight: 500; letter-spacing: -0.02em }
   .waiting li { flex-direction: column; align-items: start; gap: 0.3rem }
 }
 

@@ -41,5 +41,12 @@ test "Christmas is ended from next year while this year's turn is under way" {
       .has_text(css("main"), "It lapsed on Dec 25, when another ending of this holiday was agreed.")
     expect them.nights("2027-12-24", 3) == "B Christmas, B Christmas, B Christmas"
     expect them.nights("2028-12-25") == "B Pattern"
+
+    move_clock(24h)
+    expect them.cy.open_tab("/calendars/{them.id}/holidays")
+      .is_visible("Now: Dec 24 – Dec 26, with Bo")
+    move_clock(24h)
+    expect them.cy.open_tab("/calendars/{them.id}/holidays")
+      .is_visible("No holidays are coming up.")
   })
 }

@@ -4,6 +4,7 @@ import site
 import ./layout { Layout }
 import ./account_screen
 import ./history_screen
+import ./holidays_screen
 import ./lobby_screens
 import ./month_screen
 import ./pattern_editor

@@ -56,6 +56,12 @@ pub view CalendarLayout(family_id: Text, children: view()) at "/calendars/{famil
         <a href="/calendars/{family_id}/pattern" aria-current={if @section == "pattern" { "page" }}>
           <Icon name={icons.repeat}/>"Pattern"
         </a>
+        <a
+          href="/calendars/{family_id}/holidays"
+          aria-current={if @section == "holidays" { "page" }}
+        >
+          <Icon name={icons.gift}/>"Holidays"
+        </a>
         <a href="/calendars/{family_id}/people" aria-current={if @section == "people" { "page" }}>
           <Icon name={icons.users}/>"People"
           if @asked_zone is some(request) and request.author != @ours.my_home {

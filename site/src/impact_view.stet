@@ -26,9 +26,7 @@ pub view TurnFigures(ours: Calendar, before: [Agreement], terms: Terms, effect: 
   for i, period in effect.periods key i {
     turn = period.turn else continue
     <div class="stack turn">
-      <h3 class="dot home-{turn.home.name}">
-        "{wording.turn_dates(turn, ours.today)}, with {ours.names.parent(turn.home)}"
-      </h3>
+      <h3 class="dot home-{turn.home.name}">{wording.turn(turn, ours)}</h3>
       <Changes ours={ours} period={period}/>
       <CountedOver ours={ours} period={period}/>
       <Timeline ours={ours} before={before} terms={terms} period={period}/>
@@ -69,7 +67,9 @@ view Changes(ours: Calendar, period: Period) {
 
 view Warnings(ours: Calendar, effect: Impact) {
   for kept in effect.kept_by_swaps key kept.source {
-    <p class="alert warning">"{kept.name} keeps {wording.nights_by_home(kept.nights, "with", ours)}."</p>
+    <p class="alert warning">
+      "{kept.name} keeps {wording.nights_by_home(kept.nights, "with", ours)}."
+    </p>
   }
   for moved in effect.moved_from_holidays key moved.source {
     <p class="alert warning">

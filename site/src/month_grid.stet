@@ -85,6 +85,7 @@ pub view NightButton(
     class.arrives={home_on(agreements, shifted(date, -1)) != night.home}
     class.leaves={home_on(agreements, shifted(date, 1)) != night.home}
     class.swapped={agreements.get(night.source)?.terms is some(:swap(_))}
+    class.holiday={agreements.get(night.source)?.terms is some(:holiday(_))}
     class.proposed={is_proposed}
     class.past={date < today}
     aria-current={if date == today { "date" }}

@@ -32,8 +32,12 @@ view Source(ours: Calendar, date: Date, night: Night) {
   if agreed.terms is :pattern(_) {
     <p>"From the pattern."</p>
   } else {
-    swap_name = schedule.source_name(ours.agreements, night.source)
-    <p>"From {swap_name}: {wording.summary(agreed.terms, ours)}."</p>
+    name = schedule.source_name(ours.agreements, night.source)
+    if agreed.terms is :holiday(holiday) {
+      <p>"From the holiday {name}: {wording.rule(holiday, names)}"</p>
+    } else {
+      <p>"From {name}: {wording.summary(agreed.terms, ours)}."</p>
+    }
     if schedule.pattern_on(ours.agreements, date)?.home_on(date) is some(usual) {
       <p>"In the pattern, it's with {names.parent(usual)}."</p>
     }

@@ -41,7 +41,9 @@ view NewPatternScreen(
     <h1>"Propose a pattern"</h1>
     <p>
       "Start from a common one, and press any night to move it."
-      if not @ours.agreements.is_empty() { " Swaps and holidays that you've already agreed will still stand." }
+      if not @ours.agreements.is_empty() {
+        " Swaps and holidays that you've already agreed will still stand."
+      }
     </p>
   </hgroup>
   <BasisNotice ours={@ours} basis={@basis}/>

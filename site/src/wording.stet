@@ -26,7 +26,9 @@ pub fn span(first: Date, last: Date, today: Date) -> Text {
 
 pub fn stay_dates(stay: Stay, today: Date) -> Text { span(stay.first, stay.last(), today) }
 
-pub fn turn_dates(turn: Turn, today: Date) -> Text { span(turn.first, turn.last(), today) }
+pub fn turn(it: Turn, ours: Calendar) -> Text {
+  "{span(it.first, it.last(), ours.today)}, with {ours.names.parent(it.home)}"
+}
 
 pub fn zone(name: Str) -> Text { name.replace("_", " ") }
 

@@ -26,7 +26,9 @@ view YearScreen(
   <header class="period-picker">
     <hgroup>
       <h1>"{@shown}"</h1>
-      <p>"Every agreed night, past and to come. The bold ones come from swaps."</p>
+      <p>
+        "Every agreed night, past and to come. The bold ones come from swaps, and the circled ones from holidays."
+      </p>
     </hgroup>
     <button class="ghost" on.click={Window.print()}><Icon name={icons.printer}/>"Print"</button>
     <button class="icon" aria-label="Previous year" on.click={@year = @shown - 1}>
@@ -62,6 +64,7 @@ view SmallMonth(ours: Calendar, month: YearMonth) {
         <span
           class="home-{night.home.name}"
           class.swapped={ours.agreements[night.source].terms is :swap(_)}
+          class.holiday={ours.agreements[night.source].terms is :holiday(_)}
           class.today={date == ours.today}
         >
           "{date.day}"
