@@ -5,6 +5,7 @@ import ./figures_meaning { holds, is_swapped }
 import ./holidays { Holiday, Turn }
 import ./homes { Home }
 
+pub const max_days_ahead = 731
 pub const max_pattern_weeks = 4
 pub const max_swap_nights = 62
 

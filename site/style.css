@@ -118,6 +118,8 @@ button.night:enabled[aria-pressed=true] { box-shadow: inset 0 0 0 2px var(--ink)
 /* Holidays */
 .holidays > li { flex-wrap: wrap }
 .holidays > li > div { flex: 1 1 16rem; --gap: 0.25rem }
+.weekday-rule:not([hidden]) { display: grid; grid-template-columns: 1fr 1fr; gap: 0.75rem }
+.weekday-rule > :first-child { grid-column: 1 / -1 }
 
 /* A year */
 .year { display: grid; grid-template-columns: repeat(auto-fill, minmax(10rem, 1fr)); gap: 1.25rem; align-items: start }

@@ -3,10 +3,9 @@
 import time { Date }
 import ../share/figures_meaning { holds, is_in_a_holiday, is_swapped }
 import ../share/homes { Home }
-import ../share/schedule { Agreement, Terms, home_on }
+import ../share/schedule { Agreement, Terms, home_on, max_days_ahead }
 import ./proposal { Ending, Note, Outcome, Proposal }
 
-const max_days_ahead = 731
 const max_days_back = 366
 
 // Every open swap is checked at every write, and is listed on the other parent's first screen.

@@ -4,6 +4,7 @@ import site
 import ./layout { Layout }
 import ./account_screen
 import ./history_screen
+import ./holiday_editor
 import ./holidays_screen
 import ./lobby_screens
 import ./month_screen

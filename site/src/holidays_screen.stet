@@ -33,6 +33,9 @@ view HolidaysScreen(family_id: Text) at "/calendars/{family_id}/holidays" in Cal
         "These hold whatever the pattern says, unless a swap or a holiday that was agreed later has the night."
       </p>
     </hgroup>
+    if @ours.my_home is not none {
+      <a class="button primary" href="/calendars/{family_id}/holidays/new">"Propose a holiday"</a>
+    }
   </header>
   if @listed.is_empty() {
     <p class="empty">"No holidays are coming up."</p>

@@ -60,7 +60,8 @@ fn editor_address(family_id: Str, review: Review) -> Href {
   match review.proposal.terms {
     :swap(_) => "/calendars/{family_id}/swap?based_on={review.id}"
     :pattern(_) => "/calendars/{family_id}/pattern/new?based_on={review.id}"
-    :holiday(_) | :holiday_end(_) => "/calendars/{family_id}/proposals"
+    :holiday(_) => "/calendars/{family_id}/holidays/new?based_on={review.id}"
+    :holiday_end(_) => "/calendars/{family_id}/proposals"
   }
 }
 

@@ -1,4 +1,4 @@
-// What the editors for a swap and for a pattern share.
+// What the editors for every kind of proposal share.
 import router
 import ../../share/schedule { Terms }
 import ../../src/calendar { Calendar }
