@@ -50,3 +50,39 @@ test "Christmas is ended from next year while this year's turn is under way" {
       .is_visible("No holidays are coming up.")
   })
 }
+
+test "a parent chooses the turn to end from, and the other suggests another" {
+  play(() => {
+    them = household_on_christmas_day()
+    address = "/calendars/{them.id}/holidays"
+    expect not them.cy.open_tab(address).is_visible("Propose ending Christmas")
+    tab = them.ann.open_tab(address)
+    tab.click("Propose ending Christmas")
+    turns: List<Text> = [
+      "Dec 24, 2028 – Dec 26, 2028, with Ann",
+      "Dec 24, 2029 – Dec 26, 2029, with Bo",
+    ]
+    expect tab.texts(css("fieldset label")) == turns
+    tab.click(turns[1])
+    tab.reload()
+    previewed = tab.texts(css(".effect"))
+    tab.click("Send to Bo")
+    expect tab.is_visible("End Christmas from Dec 24, 2029")
+      and tab.texts(css(".effect")) == previewed
+
+    answering = open_proposal(them, them.bo, 2)
+    answering.click("Suggest a change")
+    expect answering.is_checked(turns[1])
+    answering.click(turns[0])
+    answering.click("Send to Ann")
+    open_proposal(them, them.ann, 3).click("Accept the ending")
+    expect them.outcomes()[2..] == ["declined", "agreed"]
+    tab.visit(address)
+    expect tab.is_visible("Agreed to end: there are no turns from Dec 24, 2028 on.")
+    expect not tab.is_visible("Propose ending Christmas")
+    for position in [-1, 0, 1, 9] {
+      tab.visit("{address}/{position}/end?from=9999-12-31")
+      expect tab.is_visible("There's no turn left to end that begins in the next two years.")
+    }
+  })
+}

@@ -5,6 +5,7 @@ import ./layout { Layout }
 import ./account_screen
 import ./history_screen
 import ./holiday_editor
+import ./holiday_end_editor
 import ./holidays_screen
 import ./lobby_screens
 import ./month_screen

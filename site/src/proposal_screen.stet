@@ -61,7 +61,7 @@ fn editor_address(family_id: Str, review: Review) -> Href {
     :swap(_) => "/calendars/{family_id}/swap?based_on={review.id}"
     :pattern(_) => "/calendars/{family_id}/pattern/new?based_on={review.id}"
     :holiday(_) => "/calendars/{family_id}/holidays/new?based_on={review.id}"
-    :holiday_end(_) => "/calendars/{family_id}/proposals"
+    :holiday_end(end) => "/calendars/{family_id}/holidays/{end.holiday}/end?based_on={review.id}"
   }
 }
 
