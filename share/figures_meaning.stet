@@ -136,3 +136,12 @@ pub spec fn nights_lost(stay: Stay, after: [Agreement]) -> Int {
   start = stay.first.day_number()
   range_list(start, start + stay.nights).count(day => home_on_day(after, day) == stay.home.other())
 }
+
+// The terms reach into every later year, and one home has all 40 years from four after they begin.
+pub spec fn shuts_a_home_out(after: [Agreement], terms: Terms) -> Bool {
+  start = terms.first_night().day_number() + 4 * 365 + 1
+  (terms is :pattern(_) | :holiday_end(_) or (terms is :holiday(it) and it.timing is not :once(_)))
+    and every day in start..start + 40 * 365 + 10 {
+      home_on_day(after, day) == home_on_day(after, start)
+    }
+}

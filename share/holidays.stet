@@ -102,6 +102,10 @@ fn Holiday.number_near(self, night: Date) -> Int {
 }
 
 pub fn Holiday.home_on(self, night: Date) -> Home? {
+  // Most nights are months from any turn, which is far quicker to see than to date one.
+  months_on = (night.month - @timing.first_month().month + 1).floor_mod(12) - 1
+  if 28 * (months_on - 1) + 1 >= @nights { return none }
+
   near = try @turn(@number_near(night))
   if near.includes(night) { near.home } else { none }
 }

@@ -26,6 +26,19 @@ pub fn summer() -> Holiday { single("Summer", on("2027-07-19"), 14, :first) }
 
 pub fn birthday() -> Holiday { yearly("Birthday", on("2027-07-22"), 1, :second) }
 
+// These give the first home every Monday from April 2027 on, and total just 60 nights.
+pub fn every_monday() -> List<Holiday> {
+  var mondays = List<Holiday>()
+  for month in 1..=12 {
+    for week in Week.all {
+      rule = WeekdayRule { nights_before: 0, week, weekday: 1, month }
+      mondays.push(by_weekday(rule, if month <= 3 { 2028 } else { 2027 }, 1))
+    }
+  }
+
+  mondays
+}
+
 fn first_nights(holiday: Holiday, from: Str = "2027-03-01") -> Text {
   holiday.turns_from(on(from), 4).map(it => "{it.first}").join(" ")
 }

@@ -5,7 +5,7 @@ import ./dates { shifted }
 import ./figures { Figures, Stay }
 import ./figures_meaning {
   are_the_broken_stays, are_true, comes_true, has_a_swapped_night, is_broken_up, reaches_into,
-  surrounds,
+  shuts_a_home_out, surrounds,
 }
 import ./figures_proof { agree_until, only_later_nights_are_lost, only_terms_matter }
 import ./holidays { Turn }
@@ -20,6 +20,11 @@ const nights_of_a_pattern = 84
 
 // A pattern can make a long stay beside any swap or holiday. Three years reach past every swap.
 const days_to_check_a_pattern = 1096
+
+// After four years, only the last pattern and the yearly holidays are left. The next forty have
+// every date on every weekday.
+const days_until_all_repeats = 1461
+const days_for_every_kind_of_year = 14_610
 
 // A stay that the proposal makes or lengthens, beyond the `usual` longest in the pattern. It's
 // listed by itself, since a longer stay nearby would hide it in the figures.
@@ -45,16 +50,42 @@ pub data Clash { source: Int, name: Text, nights: List<Move> }
 // first pattern. `turn` is the turn of a holiday that the nights lie around, if any.
 pub data Period { turn: Turn?, from: Date, to: Date, before: Figures?, after: Figures }
 
+// If `is_endless`, there's no stay to measure, and the lists are empty.
 pub data Impact {
-  periods: List<Period>,
-  kept_by_swaps: List<Clash>,
-  moved_from_holidays: List<Clash>,
-  broken_stays: List<BrokenStay>,
-  long_stays: List<LongStay>,
-  longer_routines: List<LongerRoutine>,
-  canceled_patterns: List<CanceledPattern>,
+  is_endless: Bool = false,
+  periods: List<Period> = [],
+  kept_by_swaps: List<Clash> = [],
+  moved_from_holidays: List<Clash> = [],
+  broken_stays: List<BrokenStay> = [],
+  long_stays: List<LongStay> = [],
+  longer_routines: List<LongerRoutine> = [],
+  canceled_patterns: List<CanceledPattern> = [],
 }
 
+pub fn to_show(before: [Agreement], terms: Terms) -> Impact {
+  if is_endless(before, terms) { Impact { is_endless: true } } else { of(before, terms) }
+}
+
+pub const endless_reason =
+  "This can't be agreed, since the yearly holidays would then leave one home with no nights at all."
+
+// Whether these terms would keep the children at one home for good. Yearly holidays can do that in
+// 60 nights, by taking every Monday from a parent who has only Mondays.
+pub fn is_endless(before: [Agreement], terms: Terms) -> Bool {
+  claim result == shuts_a_home_out(supposing(before, terms), terms)
+
+  if terms is :swap(_) or (terms is :holiday(it) and not it.is_yearly()) { return false }
+  after = supposing(before, terms)
+  start = shifted(terms.first_night(), days_until_all_repeats)
+  home = schedule.home_on(after, start)
+  for days in 1..days_for_every_kind_of_year {
+    if schedule.home_on(after, shifted(start, days)) != home { return false }
+  }
+
+  true
+}
+
+// The terms mustn't be endless.
 pub fn of(before: [Agreement], terms: Terms) -> Impact {
   claim every period in result.periods { comes_true(period, before, terms) }
   claim if terms is :pattern(_) | :swap(_) { result.periods.size == 1 }

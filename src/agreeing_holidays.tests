@@ -1,8 +1,9 @@
 // A parent reads and answers a holiday on the page.
 import test_tabs { css }
-import server/scenarios { checkpoint, wait }
-import ../share/holidays { birthday, christmas, summer }
-import ../share/schedule { swap }
+import server/scenarios { checkpoint, move_clock, wait }
+import ../share/holidays { birthday, christmas, every_monday, summer }
+import ../share/schedule { pattern, swap }
+import ../share/impact { endless_reason }
 import ./answering { open_proposal }
 import ./main { play }
 import ./notices { mail_to }
@@ -98,5 +99,25 @@ test "Christmas warns of a night that an older swap keeps" {
     expect tab.texts(css(".alert:not(.long-stay)")) == ["Swap 1 keeps Dec 24, 2028 with Bo."]
     tab.click("Accept the holiday")
     expect them.nights("2028-12-24", 3) == "B Swap 1, A Christmas, A Christmas"
+  })
+}
+
+test "a waiting pattern that holidays have since made endless says so, and can be declined" {
+  set_time_limit(2m)
+  play(() => {
+    them = household_on_alternate_weeks()
+    id = them.ann_proposes(pattern(8, "BAAAAAA"))
+    for i, holiday in every_monday() {
+      if i == 30 { move_clock(24h) }  // for another day's allowance
+      them.agree(:holiday(holiday))
+    }
+
+    tab = open_proposal(them, them.bo, id)
+    expect tab.is_visible(endless_reason)
+    tab.click("Accept the pattern")
+    expect tab.has_text(css("form"), endless_reason)
+    tab.click("Decline")
+    tab.click("Start a new proposal from this")
+    expect tab.is_visible(endless_reason) and them.outcomes()[id] == "declined"
   })
 }

@@ -1,8 +1,9 @@
 // How two parents get from proposals to agreements. There's no storage or clock here, so each rule
 // is claimed for every history and every date.
 import time { Date }
-import ../share/figures_meaning { holds, is_in_a_holiday, is_swapped }
+import ../share/figures_meaning { holds, is_in_a_holiday, is_swapped, shuts_a_home_out }
 import ../share/homes { Home }
+import ../share/impact
 import ../share/schedule { Agreement, Terms, home_on, max_days_ahead }
 import ./proposal { Ending, Note, Outcome, Proposal }
 
@@ -30,6 +31,7 @@ pub type Refusal =
   | holiday_before_the_pattern(Date)
   | no_such_turn(Date)
   | too_many_yearly_nights(total: Int)
+  | endless_stay
 
 // Returns the new proposal's id.
 pub fn Plan.propose(edit self, author: Home, terms: Terms, note: Note, today: Date) -> Int {
@@ -104,9 +106,10 @@ fn check_terms(agreements: [Agreement], terms: Terms, today: Date) {
 }
 
 spec fn has_room(agreements: [Agreement], terms: Terms) -> Bool {
-  if terms is :holiday(it) and it.timing is not :once(_) {
-    range_list(0, agreements.size).sum(i => yearly_nights_at(agreements, i)) + it.nights <= 150
-  }
+  not shuts_a_home_out(impact.supposing(agreements, terms), terms)
+    and if terms is :holiday(it) and it.timing is not :once(_) {
+      range_list(0, agreements.size).sum(i => yearly_nights_at(agreements, i)) + it.nights <= 150
+    }
 }
 
 spec fn yearly_nights_at(agreements: [Agreement], position: Int) -> Int {
@@ -123,6 +126,8 @@ fn check_room(agreements: [Agreement], terms: Terms) {
     total = yearly_nights(agreements) + it.nights
     if total > max_yearly_nights { fail Refusal.too_many_yearly_nights(total) }
   }
+
+  if impact.is_endless(agreements, terms) { fail Refusal.endless_stay }
 }
 
 fn yearly_nights(agreements: [Agreement]) -> Int {

@@ -1,4 +1,4 @@
-import ../share/holidays { birthday, christmas, on, single, summer }
+import ../share/holidays { birthday, christmas, every_monday, on, single, summer }
 import ../share/schedule {
   alternate_weeks, ending, letters_of, march, nights_of, pattern, swap, two_two_three,
 }
@@ -156,4 +156,21 @@ test "an ending lapses that holiday's other endings, and just the swaps whose ni
   agree(edit plan, ending(1, "2027-12-24"))
   expect plan.proposals[3..9].map(it => it.ending?.outcome.name else "open")
     == ["lapsed", "lapsed", "open", "open", "open", "open"]
+}
+
+test "neither a pattern nor an ending can leave a home with no nights for good" {
+  var plan = plan_on_alternate_weeks(every_monday().map(it => Terms.holiday(it)))
+  expect propose(edit plan, pattern(8, "BAAAAAA")) fails Refusal.endless_stay
+  agree(edit plan, :holiday(birthday()))
+  waiting = propose(edit plan, ending(61, "2028-07-22"))
+  agree(edit plan, pattern(8, "BAAAAAA"))
+  expect plan.accept(waiting, :second, "", march(1)) fails Refusal.endless_stay
+}
+
+// Without the last Monday of February, the second home keeps a night in 2044 and every 28 years.
+test "holidays are taken for as long as every stay has an end" {
+  var mondays = every_monday().map(it => Terms.holiday(it))
+  last_of_february = mondays.remove(9)
+  var plan = plan_on_alternate_weeks([pattern(1, "BAAAAAA")] + mondays)
+  expect propose(edit plan, last_of_february) fails Refusal.endless_stay
 }

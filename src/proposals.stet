@@ -39,7 +39,7 @@ export query review(user: User, db: State, now: Now, family_id: Text, id: Int) -
 // A proposal that has ended keeps the figures that it had then.
 fn impact_of(current: Plan, made: Proposal) -> Impact {
   count = made.ending?.agreements_before else current.agreements.size
-  impact.of(current.agreements[..count], made.terms)
+  impact.to_show(current.agreements[..count], made.terms)
 }
 
 // Returns the new proposal's id. If it `replaces` an open one, that's closed in the same change, so

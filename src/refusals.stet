@@ -2,6 +2,7 @@
 import calls { CallError }
 import time { Date }
 import zone
+import ../share/impact
 import ./plan { Refusal }
 
 pub const figures_changed = "Something else has been agreed, so these figures have changed. Look at them again before you accept."
@@ -35,6 +36,7 @@ fn reason(refusal: Refusal) -> Text {
     :holiday_before_the_pattern(night) =>
       "No agreed pattern covers {long_date(night)}, so a holiday can't begin then."
     :too_many_yearly_nights(total) => "Yearly holidays can total {plan.max_yearly_nights} nights at most, and this would make {total}. Agree to end one first."
+    :endless_stay => impact.endless_reason
     :no_such_turn(night) => "That holiday has no turn left that begins on {long_date(night)}."
   }
 }

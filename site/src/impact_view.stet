@@ -7,6 +7,10 @@ import ./timeline { Timeline }
 import ./wording
 
 pub view ImpactFigures(ours: Calendar, effect: Impact) {
+  if effect.is_endless {
+    <Endless/>
+    return
+  }
   <Changes ours={ours} period={effect.periods[0]}/>
   <Warnings ours={ours} effect={effect}/>
   <CountedOver ours={ours} period={effect.periods[0]}/>
@@ -14,6 +18,10 @@ pub view ImpactFigures(ours: Calendar, effect: Impact) {
 
 // The warnings come first, since four turns take up several screens.
 pub view TurnFigures(ours: Calendar, before: [Agreement], terms: Terms, effect: Impact) {
+  if effect.is_endless {
+    <Endless/>
+    return
+  }
   <Warnings ours={ours} effect={effect}/>
   <hgroup>
     <h2>
@@ -33,6 +41,8 @@ pub view TurnFigures(ours: Calendar, before: [Agreement], terms: Terms, effect: 
     </div>
   }
 }
+
+view Endless() { <p class="alert danger">{impact.endless_reason}</p> }
 
 view Changes(ours: Calendar, period: Period) {
   before = period.before

@@ -119,7 +119,9 @@ view Effect(ours: Calendar, review: Review) {
   <div class="stack effect">
     if terms is :pattern(_) | :swap(_) {
       <ImpactFigures ours={ours} effect={review.impact}/>
-      <Timeline ours={ours} before={before} terms={terms} period={review.impact.periods[0]}/>
+      if review.impact.periods.first() is some(period) {
+        <Timeline ours={ours} before={before} terms={terms} period={period}/>
+      }
     } else {
       <TurnFigures ours={ours} before={before} terms={terms} effect={review.impact}/>
     }

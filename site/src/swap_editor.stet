@@ -65,7 +65,7 @@ view SwapEditor(ours: Calendar, basis: Listed?, picks: [Move], on.change: List<M
   live stale = picks.filter(move => not is_possible(move, ours))
   live terms =
     Moves.of(picks.filter(move => is_possible(move, ours))).map(moves => Terms.swap(moves))
-  live effect = @terms.map(it => impact.of(ours.agreements, it))
+  live effect = @terms.map(it => impact.to_show(ours.agreements, it))
 
   // Leaving these out unasked could send half of the trade that the parent meant.
   if not @stale.is_empty() {
