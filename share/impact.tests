@@ -1,5 +1,5 @@
 import ./figures { stay }
-import ./holidays { christmas, on, summer, yearly }
+import ./holidays { Holiday, christmas, on, summer, yearly }
 import ./schedule {
   agreed, alternate_weeks, ending, letters_of, march, nights_of, pattern, summer_trip, swap,
   two_two_three,
@@ -245,4 +245,140 @@ test "a pattern's long stays are those with a night that it moves within three y
   expect fridays.long_stays.map(it => it.stay)
     == [Stay { home: :first, first: on("2030-03-04"), nights: 13 }]
   expect of(agreed([pattern(1, "AAAAABB"), visit]), pattern(8, "AAAAAAB")).long_stays.is_empty()
+}
+
+// All of these fall near New Year, so that they overlap.
+type Recent = Int where 0 <= it <= 3
+
+type Event =
+  | holiday(Day, nights: Day, Home, is_yearly: Bool, alternates: Bool)
+  | end(Recent, is_second_turn: Bool)
+  | swap(Day, is_second_year: Bool)
+  | pattern(Day, Routine)
+
+type Events = List<Event> where it.size <= 6
+
+// A plain model, which writes out every agreement's nights for six years. `layers` has a list for
+// each day, of (rank, position, home), and `turns` one for each agreement.
+data Written { layers: List<List<(Int, Int, Home)>>, turns: List<List<Turn>> = [] }
+
+const written_days = 2200
+
+fn day_number(date: Date) -> Int { time.days_between(march(0), date) }
+
+fn Written.top(self, day: Int) -> (Int, Int, Home) {
+  copy (@layers[day].max_by(it => (it.0, it.1)) else never)
+}
+
+// Returns the turns that are added or removed.
+fn Written.add(edit self, terms: Terms) -> List<Turn> {
+  position = @turns.size
+  @turns.push([])
+  match terms {
+    :pattern(_) | :swap(_) => {
+      for day in 1..written_days {
+        home = terms.home_on(march(day)) else continue
+        @layers[day].push((if terms is :swap(_) { 2 } else { 0 }, position, home))
+      }
+
+      []
+    }
+    :holiday(it) => {
+      for year in 0..if it.is_yearly() { 5 } else { 1 } {
+        first = terms.first_night().plus_months(12 * year) else never
+        home = if it.alternates and year is 1 | 3 { it.home.other() } else { it.home }
+        @turns[position].push(Turn { home, first, nights: it.nights })
+        for night in 0..it.nights { @layers[day_number(first) + night].push((1, position, home)) }
+      }
+
+      @turns[position]
+    }
+    :holiday_end(end) => {
+      removed = @turns[end.holiday].filter(it => end.from <= it.first)
+      @turns[end.holiday].retain(it => it.first < end.from)
+      for day in day_number(end.from)..written_days {
+        @layers[day].retain(it => it.1 != end.holiday)
+      }
+
+      removed
+    }
+  }
+}
+
+fn Written.terms(self, event: Event) -> Terms? {
+  match event {
+    :holiday(day, nights, home, is_yearly, alternates) => {
+      timing: holidays.Timing = if is_yearly {
+        :by_date(march(290 + day))
+      } else {
+        :once(march(290 + day))
+      }
+
+      :holiday(Holiday { name: "Any", nights, timing, home, alternates })
+    }
+    :end(recent, is_second_turn) => {
+      position = max(1, @turns.size - 1 - recent)
+      ending(position, "{(try @turns[position].get(Int(is_second_turn))).first}")
+    }
+    :swap(offset, is_second_year) => {
+      day = 295 + offset + 366 * Int(is_second_year)
+      :swap([Move { night: march(day), to: @top(day).2.other() }])
+    }
+    :pattern(day, routine) => pattern(290 + day, routine.letters)
+  }
+}
+
+fn listed(clashes: [Clash]) -> List<(Int, Int, Home)> {
+  clashes
+    .flat_map(it => it.nights.map(move => (day_number(move.night), it.source, move.to)))
+    .sorted_by(it => it.0)
+}
+
+test "the nights, turns and warnings of any holidays match a calendar that's written out" (
+  events: Events,
+) {
+  set_time_limit(2m)
+  var before = agreed([pattern(1, two_two_three), :holiday(christmas())])
+  var written = Written { layers: List.filled_by(written_days, _ => []) }
+  for it in before { _ = written.add(it.terms) }
+  for event in events {
+    terms = written.terms(event) else continue
+    (was, found, after) = (copy written, of(before, terms), supposing(before, terms))
+    turns = written.add(terms)
+    expect found.periods.filter_map(it => it.turn) == turns[..min(4, turns.size)]
+
+    horizon = if terms is :pattern(it) {
+      day_number(it.starts) + 1096
+    } else {
+      turns.get(3).map(it => day_number(it.last())) else written_days
+    }
+
+    var kept = List<(Int, Int, Home)>(), moved_out = List<(Int, Int, Home)>(), long = List<Stay>()
+    var began = 1, first_moved: Int? = none
+    for day in 1..2000 {
+      ((old_rank, old_source, old_home), (rank, source, home)) = (was.top(day), written.top(day))
+      expect schedule.night_on(after, march(day)) == schedule.Night { home, source }
+      if day <= horizon and home != old_home {
+        first_moved = first_moved else day
+        if old_rank == 1 and terms is :holiday(_) | :swap(_) {
+          moved_out.push((day, old_source, home))
+        }
+      }
+
+      if rank == 2 and written.layers[day].has((1, before.size, home.other())) {
+        kept.push((day, source, home))
+      }
+
+      if written.top(day + 1).2 == home { continue }
+      first = replace(edit began, day + 1)
+      usual = schedule.pattern_on(after, march(first_moved.take() else continue)) else never
+      if day + 1 - first > figures.longest_in_pattern(usual, home) {
+        long.push(stay(home, first, day + 1 - first))
+      }
+    }
+
+    expect listed(found.kept_by_swaps) == kept and listed(found.moved_from_holidays) == moved_out
+    expect found.long_stays.map(it => it.stay) == long
+    before = after
+  }
 }

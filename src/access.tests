@@ -2,7 +2,8 @@ import calls { Edit, Seen }
 import server/access_test { Customer }
 import server/scenarios { TestClient, checkpoint }
 import server/two_worlds
-import ../share/schedule { pattern, swap, two_two_three }
+import ../share/holidays { christmas, summer }
+import ../share/schedule { ending, pattern, swap, two_two_three }
 import ./account { joined, mailed_code }
 import ./families { Settings, details_for }
 import ./main { play }
@@ -100,7 +101,10 @@ test "nobody but the parents can tell what's been proposed or declined" with sce
   set_time_limit(5m)
   two_worlds.run(play, worlds => {
     (them, stranger) = (household_with_pattern(), joined("mal"))
+    them.agree(:holiday(christmas()))
     _ = worlds.secretly(owner: them.ann, outsiders: [them.cy, stranger], () => {
+      _ = them.ann_proposes(:holiday(summer()), "Wedding")
+      _ = them.ann_proposes(ending(1, "2028-12-24"), "Moving")
       declined = them.ann_proposes(swap(to_first: [3]), "Hospital")
       them.bo.send(Server.proposals.decline(them.id, declined, "Interview"))
       them.ann.post_call(Server.proposals.propose(them.id, swap(to_first: [4]), none, "Again"))

@@ -3,8 +3,9 @@
 import calls { ExportCall }
 import time { Date }
 import server/scenarios { TestClient, kill, start, wait }
+import ../share/holidays { single }
 import ../share/homes { Home }
-import ../share/schedule { Move, Terms, home_on, march, pattern }
+import ../share/schedule { HolidayEnd, Move, Terms, home_on, march, pattern }
 import ./calendar
 import ./main { play }
 import ./plan { Plan, plan_with_pattern }
@@ -22,9 +23,10 @@ table Place | zone: Str            | hours_ahead: Int {
 type Recent = Int where 0 <= it <= 2
 type DaysAhead = Int where -1 <= it <= 2
 type Hours = Int where 1 <= it <= 30
+type Kind = swap | pattern | holiday | holiday_end
 
 type Action =
-  | propose(DaysAhead, is_pattern: Bool, replaces: Recent?)
+  | propose(DaysAhead, Kind, replaces: Recent?)
   | accept(Recent)
   | decline(Recent)
   | withdraw(Recent)
@@ -49,8 +51,17 @@ fn Model.day_in(self, place: Place) -> Int {
   max(@day, 1 + (@hour + place.hours_ahead).floor_div(24))
 }
 
-fn Model.terms(self, ahead: DaysAhead, is_pattern: Bool) -> Terms {
-  if is_pattern { return pattern(@day + ahead, "ABABABB") }
+fn Model.terms(self, ahead: DaysAhead, kind: Kind) -> Terms {
+  if kind is :pattern { return pattern(@day + ahead, "ABABABB") }
+  if kind is :holiday {
+    return :holiday(single("Trip", march(@day + ahead), 3, :second))
+  }
+
+  if kind is :holiday_end {
+    holiday = @plan.agreements.find_last_where(it => it.terms is :holiday(_)) else 0
+    return :holiday_end(HolidayEnd { holiday, from: @plan.agreements[holiday].terms.first_night() })
+  }
+
   nights: List<Date> = [march(@day + ahead), march(@day + ahead + 2)]
   :swap(nights.map(night => Move {
     night,
@@ -74,8 +85,8 @@ fn take_action(them: Household, edit model: Model, home: Home, action: Action) {
   parent = if home is :first { them.ann } else { them.bo }
   (today, words) = (march(model.day), "From {home.name}")
   match action {
-    :propose(ahead, is_pattern, recent) => {
-      (terms, replaces) = (model.terms(ahead, is_pattern), recent.map(it => model.id(it)))
+    :propose(ahead, kind, recent) => {
+      (terms, replaces) = (model.terms(ahead, kind), recent.map(it => model.id(it)))
       is_allowed = works(() => {
         var changed = copy model.plan
         if replaces is some(id) { changed.make_way(id, home, today) }
@@ -153,17 +164,19 @@ fn play_history(history: [(Home, Action)]) {
   })
 }
 
-// Three proposals and a request for a zone are waiting at the start, so that even a short history
-// has something to answer.
+// At the start a holiday is agreed, and three proposals and a request for a zone are waiting, so
+// that even a short history has something to answer or end.
 test "the server takes and refuses just what a plan does, through moves and restarts" (
   history: History,
   is_eastward: Bool,
 ) with scenarios {
   set_time_limit(3m)
   opening: History = [
-    (:first, :propose(0, false, none)),
-    (:second, :propose(2, false, none)),
-    (:first, :propose(1, true, none)),
+    (:first, :propose(2, :holiday, none)),
+    (:second, :accept(0)),
+    (:first, :propose(0, :swap, none)),
+    (:second, :propose(2, :swap, none)),
+    (:first, :propose(1, :pattern, none)),
     (:second, :ask_for(if is_eastward { :east } else { :west })),
   ]
 

@@ -1,6 +1,7 @@
 // Plays random negotiations against a plain model, which keeps each night's home in a list and
 // counts how often it has moved.
-import ../share/schedule { Move, Terms, march, pattern }
+import ../share/holidays { single, yearly }
+import ../share/schedule { HolidayEnd, Move, Terms, march, pattern }
 import ./plan { plan_with_pattern }
 import ./state { rule_broken_by }
 
@@ -12,18 +13,30 @@ type Recent = Int where 0 <= it <= 3
 type Step =
   | swap(Home, Day, Day)
   | pattern(Home, Day, Bool)
+  | holiday(Home, Day, nights: Day, is_yearly: Bool)
+  | end_holiday(Home, Recent)
   | accept(Recent)
   | decline(Recent)
   | sleep
 
-// The lists are indexed by the day of March.
-data Model { homes: List<Home>, is_swapped: List<Bool>, moves_made: List<Int> }
+// What lies on one night. Each holiday has its position among the agreements.
+data Layers { usual: Home, holidays: List<(Int, Home)> = [], swapped: Home? = none }
 
-fn Model.apply(edit self, terms: Terms) {
+// The lists are indexed by the day of March.
+data Model { homes: List<Home>, layers: List<Layers>, moves_made: List<Int> }
+
+fn Model.apply(edit self, terms: Terms, position: Int) {
   for day in 1..=last_day {
-    home = terms.home_on(march(day)) else continue
-    if terms is :pattern(_) and @is_swapped[day] { continue }
-    if terms is :swap(_) { @is_swapped[day] = true }
+    edit layers = @layers[day]
+    match (terms, terms.home_on(march(day))) {
+      (:pattern(_), some(named)) => layers.usual = named
+      (:holiday(_), some(named)) => layers.holidays.push((position, named))
+      (:swap(_), some(named)) => layers.swapped = named
+      (:holiday_end(end), _) => layers.holidays.retain(it => it.0 != end.holiday)
+      else => {}
+    }
+
+    home = layers.swapped else layers.holidays.last()?.1 else layers.usual
     if @homes[day] != home { @moves_made[day] += 1 }
     @homes[day] = home
   }
@@ -49,12 +62,26 @@ fn take_step(edit current: Plan, edit model: Model, step: Step, today: Date) {
         today,
       )
     }
+    :holiday(home, day, nights, is_yearly) => {
+      holiday = if is_yearly {
+        yearly("Fair", march(day), nights, home)
+      } else {
+        single("Trip", march(day), nights, home)
+      }
+
+      _ = current.propose(home, :holiday(holiday), "", today)
+    }
+    :end_holiday(author, recent) => {
+      holiday = max(0, current.agreements.size - 1 - recent)
+      from = current.agreements[holiday].terms.first_night()
+      _ = current.propose(author, :holiday_end(HolidayEnd { holiday, from }), "", today)
+    }
     :accept(recent) | :decline(recent) => {
       id = max(0, current.proposals.size - 1 - recent)
       answerer = current.proposals[id].author.other()
       if step is :decline(_) { return current.decline(id, answerer, "", today) }
       current.accept(id, answerer, "", today)
-      model.apply(current.proposals[id].terms)
+      model.apply(current.proposals[id].terms, current.agreements.size - 1)
     }
     :sleep => {}
   }
@@ -62,15 +89,18 @@ fn take_step(edit current: Plan, edit model: Model, step: Step, today: Date) {
 
 test "any negotiation matches the model, and passes the store's rules" (steps: List<Step>) {
   var current = plan_with_pattern(), day = 1
+  homes = schedule.homes_from_letters("A AABBAAA BBAABBB AABBAAA")
   var model = Model {
-    homes: schedule.homes_from_letters("A AABBAAA BBAABBB AABBAAA"),
-    is_swapped: List.filled(last_day + 1, false),
+    homes,
+    layers: homes.map(home => Layers { usual: home }),
     moves_made: List.filled(last_day + 1, 0),
   }
 
   var model_when_proposed: List<Model> = [model]
 
-  for step in steps {
+  // A holiday is agreed at the start, so that even a short negotiation has one to end.
+  opening: List<Step> = [:holiday(:second, 4, 3, true), :accept(0)]
+  for step in opening + steps {
     before = copy current
     if step is :sleep { day += 1 }
     current.expire(march(day))
@@ -86,6 +116,8 @@ test "any negotiation matches the model, and passes the store's rules" (steps: L
       if was.is_open() and was.terms is :swap(moves) and outcome != :agreed {
         expect (outcome == :lapsed) == model.has_moved_since(model_when_proposed[id], moves)
       }
+
+      if was.terms is :holiday(_) { expect outcome != :lapsed }
     }
 
     expect Home.all.any(parent => {
