@@ -1,10 +1,13 @@
 #!/bin/sh
 # Starts the built server with no data, and has two parents agree as many of the largest swaps as a
-# day allows, each spread over two years. A pattern then breaks up every stay that they touch.
+# day allows, each spread over two years. A pattern then breaks up every stay that they touch. Two
+# more agree a day's worth of yearly holidays, which total 150 nights, and end the longest.
 exec python3 - <<'END'
 import datetime, json, os, re, socket, subprocess, tempfile, time, urllib.request, uuid
 
 port = int(os.environ["PORT"])
+today = datetime.date.today()
+monday = today + datetime.timedelta(days=14 - today.weekday())
 
 def wait_for(find):
     for _ in range(300):
@@ -33,10 +36,10 @@ class Person:
             self.cookie = "; ".join(c.split(";")[0] for c in reply.headers.get_all("set-cookie", [])) or self.cookie
             return json.loads(reply.read() or "null")
 
-def negotiate():
-    ann, bo = Person("ann"), Person("bo")
+def start_family(first, second):
+    ann, bo = Person(first), Person(second)
     family = ann.call("families/start", details=dict(names=dict(children="Mia", first="Ann", second="Bo"), zone="UTC"))
-    ann.call("invitations/send", family_id=family, role="parent", to="bo@example.com")
+    ann.call("invitations/send", family_id=family, role="parent", to=f"{second}@example.com")
     bo.call("invitations/accept", seen=bo.call("invitations/received")[0])
 
     def agree(terms):
@@ -45,9 +48,11 @@ def negotiate():
         bo.call("proposals/accept", family_id=family, id=id, seen=impact, reply="")
         return impact
 
-    today = datetime.date.today()
-    monday = today + datetime.timedelta(days=14 - today.weekday())
     agree({"pattern": dict(starts=str(monday), cycle=["first"] * 4 + ["second"] * 3)})
+    return ann, bo, family, agree
+
+def swap():
+    ann, bo, family, agree = start_family("ann", "bo")
     mondays = [monday + datetime.timedelta(weeks=week) for week in [*range(61), 101]]
     for home in ["second", "first"] * 18:
         [period] = agree({"swap": [dict(night=str(night), to=home) for night in mondays]})["periods"]
@@ -60,13 +65,32 @@ def negotiate():
     assert impact["broken_stays"] == [dict(stay=dict(home="first", first=str(night), nights=4), nights_lost=3) for night in mondays], impact
     ann.call("proposals/accept", family_id=family, id=id, seen=impact, reply="")
 
+def take_holidays():
+    _, _, _, agree = start_family("cy", "di")
+
+    def holiday(month, week, nights, home):
+        rule = dict(nights_before=6, week=week, weekday=5, month=month)
+        timing = dict(by_weekday=[rule, today.year + 1 + (month < today.month)])
+        return agree({"holiday": dict(name="🎄" * 40, nights=nights, timing=timing, home=home, alternates=False)})
+
+    impact = holiday(6, "last", 62, "second")
+    assert [it["stay"]["nights"] >= 62 for it in impact["long_stays"]] == [True] * 4, impact
+    [clash] = holiday(6, "last", 62, "first")["moved_from_holidays"]
+    assert len(clash["nights"]) == 4 * 62, clash
+    for i in range(26):
+        holiday(1 + i % 12, ["first", "third", "second"][i // 12], 1, "first")
+    agree({"pattern": dict(starts=str(monday), cycle=["second"] * 4 + ["first", "second", "first"])})
+    ending = agree({"holiday_end": {"holiday": 2, "from": impact["periods"][0]["turn"]["first"]}})
+    assert [it["turn"]["nights"] for it in ending["periods"]] == [62] * 4, ending
+
 with tempfile.TemporaryDirectory() as folder:
     log = f"{folder}/log"
     settings = dict(os.environ, SMTP="log", DATA=f"{folder}/data")
     server = subprocess.Popen([os.environ["PROGRAM"]], env=settings, stderr=open(log, "w"))
     try:
         wait_for(is_listening)
-        negotiate()
+        swap()
+        take_holidays()
     except urllib.error.HTTPError as refusal:
         print(refusal.read().decode())
         raise
