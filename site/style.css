@@ -157,6 +157,7 @@ fieldset[name=code] { display: contents }
   .night .source { font-size: 0.62rem }
   .night.swapped .source { padding-inline: 0.25em }
   .night.holiday .source { padding-inline: 1px; font-weight: 500; letter-spacing: -0.02em }
+  .impact > div { padding-inline: 0.45rem }
   .waiting li { flex-direction: column; align-items: start; gap: 0.3rem }
 }
 
