@@ -6,6 +6,23 @@ import ./homes { Home }
 import ./impact { BrokenStay, Period }
 import ./schedule { Agreement, Terms }
 
+// No night of a swap or a turn is left out of the period that's counted, nor are the 14 on either
+// side.
+pub spec fn are_measured(periods: [Period], before: [Agreement], terms: Terms) -> Bool {
+  (every it in periods { comes_true(it, before, terms) }) and match terms {
+    :pattern(_) => periods.size == 1
+    :swap(moves) => periods.size == 1
+      and every move in moves { surrounds(periods[0], move.night, before) }
+    :holiday(_) | :holiday_end(_) => every it in periods { surrounds_its_turn(it, before) }
+  }
+}
+
+pub spec fn surrounds_its_turn(period: Period, agreements: [Agreement]) -> Bool {
+  period.turn is some(turn) and every night: Date {
+    if turn.includes(night) { surrounds(period, night, agreements) }
+  }
+}
+
 // The figures are the calendar's now, and as it will be if these terms are agreed next, whoever
 // proposed them and whenever.
 pub spec fn comes_true(period: Period, before: [Agreement], terms: Terms) -> Bool {
@@ -123,13 +140,14 @@ pub spec fn is_in_a_holiday(agreements: [Agreement], night: Date) -> Bool {
   }
 }
 
-// The agreement at that position gives the night a home, and no later one has ended it by then.
+// The agreement at that position gives the night a home, and isn't a holiday that has ended by
+// then.
 pub spec fn holds(agreements: [Agreement], position: Int, night: Date) -> Bool {
   0 <= position < agreements.size
     and agreements[position].terms.home_on(night) is not none
-    and every i in position + 1..agreements.size {
+    and (agreements[position].terms is not :holiday(_) or every i in position + 1..agreements.size {
       if agreements[i].terms is :holiday_end(end) and end.holiday == position { night < end.from }
-    }
+    })
 }
 
 pub spec fn nights_lost(stay: Stay, after: [Agreement]) -> Int {

@@ -3,11 +3,11 @@
 import time { Date }
 import ./figures { Figures, Stay }
 import ./figures_meaning {
-  are_all_at, are_true, home_on_day, is_handover, is_longest_stay, is_whole, nights_lost,
+  are_all_at, are_true, holds, home_on_day, is_handover, is_longest_stay, is_whole, nights_lost,
   reaches_into,
 }
 import ./homes { Home }
-import ./schedule { Agreement }
+import ./schedule { Agreement, Terms }
 
 pub spec fn lists_nights(nights: [Home?], agreements: [Agreement], first: Int) -> Bool {
   every i in 0..nights.size { nights[i] == home_on_day(agreements, first + i) }
@@ -132,6 +132,13 @@ pub proof fn longest_in_list_is_longest(
   }
 }
 
+// `b` begins with the terms of `a`.
+pub proof fn what_holds_decides(a: [Agreement], b: [Agreement], night: Date) {
+  require a.size <= b.size and every i in 0..a.size { a[i].terms == b[i].terms }
+  require every i in 0..b.size { holds(a, i, night) == holds(b, i, night) }
+  claim schedule.home_on(a, night) == schedule.home_on(b, night)
+}
+
 pub proof fn only_terms_matter(
   counted: Figures,
   a: [Agreement],
@@ -143,7 +150,10 @@ pub proof fn only_terms_matter(
   claim are_true(counted, b, from, to)
 
   prove a.size == b.size and every i in 0..a.size { a[i].terms == b[i].terms }
-  prove every night: Date { schedule.home_on(a, night) == schedule.home_on(b, night) }
+  prove every night: Date { schedule.home_on(a, night) == schedule.home_on(b, night) } by {
+    what_holds_decides(a, b, night)
+  }
+
   prove every day: Int { home_on_day(a, day) == home_on_day(b, day) }
 }
 
@@ -168,6 +178,21 @@ pub proof fn a_night_has_one_stay(a: Stay, b: Stay, agreements: [Agreement], day
 pub spec fn agree_until(a: [Agreement], b: [Agreement], starts: Date) -> Bool {
   every night: Date {
     if night < starts { schedule.home_on(a, night) == schedule.home_on(b, night) }
+  }
+}
+
+pub proof fn earlier_nights_stay(before: [Agreement], after: [Agreement], terms: Terms) {
+  require after.map(it => it.terms) == before.map(it => it.terms) + [terms]
+  claim agree_until(before, after, terms.first_night())
+
+  prove after.size == before.size + 1 and after[before.size].terms == terms
+  prove every i in 0..before.size { before[i].terms == after[i].terms }
+  prove every night: Date {
+    if night < terms.first_night() {
+      schedule.home_on(before, night) == schedule.home_on(after, night)
+    }
+  } by {
+    what_holds_decides(before, after, night)
   }
 }
 

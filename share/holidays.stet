@@ -59,8 +59,10 @@ pub fn Timing.first_night(self) -> Date {
 }
 
 pub fn WeekdayRule.first_night_in(self, year: TurnYear) -> Date {
+  claim result.plus_days(@nights_before) is some(day) and day.year == year and @names(day)
+
   // The weekday is one of the seven days that begin with this one.
-  day = match @week {
+  first_day = match @week {
     :first => 1
     :second => 8
     :third => 15
@@ -68,8 +70,19 @@ pub fn WeekdayRule.first_night_in(self, year: TurnYear) -> Date {
     :last => time.days_in_month(year, @month) - 6
   }
 
-  earliest = Date { year, month: @month, day }
-  shifted(earliest, (@weekday - earliest.weekday()).floor_mod(7) - @nights_before)
+  earliest = Date { year, month: @month, day: first_day }
+  named = Date { ..earliest, day: first_day + (@weekday - earliest.weekday()).floor_mod(7) }
+  shifted(named, -@nights_before)
+}
+
+spec fn WeekdayRule.names(self, day: Date) -> Bool {
+  day.month == @month and day.weekday() == @weekday and match @week {
+    :first => day.day <= 7
+    :second => 7 < day.day <= 14
+    :third => 14 < day.day <= 21
+    :fourth => 21 < day.day <= 28
+    :last => day.day + 7 > time.days_in_month(day.year, day.month)
+  }
 }
 
 // The month that the first turn is dated from.
@@ -84,7 +97,7 @@ fn Timing.first_month(self) -> YearMonth {
 // Turns are numbered from 0. This knows nothing of any ending.
 pub fn Holiday.turn(self, number: Int) -> Turn? {
   if number < 0 { return none }
-  year = try TurnYear.of(@timing.first_month().year + number)
+  year = try TurnYear.of(try number.checked_add(@timing.first_month().year))
   first = match @timing {
     :once(date) => if number == 0 { date } else { return none }
     :by_date(date) => Date { year, month: date.month, day: date.day }
@@ -101,7 +114,60 @@ fn Holiday.number_near(self, night: Date) -> Int {
   (@timing.first_month().months_until(night.year_month()) + 1).floor_div(12)
 }
 
+// How many months the night is after the one that the turn is dated from.
+spec fn Holiday.months_into(self, number: Int, night: Date) -> Int {
+  12 * (night.year - @timing.first_month().year - number)
+    + night.month
+    - @timing.first_month().month
+}
+
+proof fn turns_keep_to_their_months(holiday: Holiday, number: Int, night: Date) {
+  require holiday.turn(number) is some(it) and it.includes(night)
+
+  spec months = holiday.months_into(number, night)
+  claim -1 <= months <= 3 and 28 * (months - 1) + 1 < holiday.nights
+
+  some(turn) = holiday.turn(number) else return
+  lead = if holiday.timing is :by_weekday(rule, _) { rule.nights_before } else { 0 }
+  prove turn.first.plus_days(lead) is not none
+  some(anchor) = turn.first.plus_days(lead) else return
+  prove anchor.year == holiday.timing.first_month().year + number
+    and anchor.month == holiday.timing.first_month().month
+  prove -6 <= time.days_between(anchor, night) < holiday.nights
+  near_days_have_near_months(anchor, night)
+}
+
+proof fn near_days_have_near_months(a: Date, b: Date) {
+  require -6 <= time.days_between(a, b) < 62
+
+  spec months = 12 * (b.year - a.year) + b.month - a.month
+  claim -1 <= months <= 3 and 28 * (months - 1) + 1 <= time.days_between(a, b)
+
+  prove -1 <= b.year - a.year <= 1
+}
+
 pub fn Holiday.home_on(self, night: Date) -> Home? {
+  // Each night of every turn is at that turn's home, and the holiday has no other night.
+  claim every number: Int {
+    if @turn(number) is some(it) and it.includes(night) { result == it.home }
+  }
+
+  claim if result is not none {
+    any number: Int { @turn(number) is some(it) and it.includes(night) }
+  }
+
+  claim if night < @timing.first_night() { result is none }
+
+  prove every number: Int {
+    if @turn(number) is some(it) and it.includes(night) {
+      number == @number_near(night)
+        and -1 <= @months_into(number, night) <= 3
+        and 28 * (@months_into(number, night) - 1) + 1 < @nights
+    }
+  } by {
+    turns_keep_to_their_months(self, number, night)
+  }
+
   // Most nights are months from any turn, which is far quicker to see than to date one.
   months_on = (night.month - @timing.first_month().month + 1).floor_mod(12) - 1
   if 28 * (months_on - 1) + 1 >= @nights { return none }
@@ -112,9 +178,28 @@ pub fn Holiday.home_on(self, night: Date) -> Home? {
 
 // The first `count` turns that have a night on that date or later, or as many as there are.
 pub fn Holiday.turns_from(self, date: Date, count: Size) -> List<Turn> {
+  claim every it in result {
+    any number: Int { @turn(number) == it }
+  }
+
+  claim every number: Int {
+    if count > 0 and @turn(number) is some(it) and it.includes(date) { result.first() == it }
+  }
+
+  prove every number: Int {
+    if @turn(number) is some(it) and it.includes(date) { number == @number_near(date) }
+  } by {
+    turns_keep_to_their_months(self, number, date)
+  }
+
   near = max(0, @number_near(date))
   next = if @turn(near) is some(it) and it.last() < date { near + 1 } else { near }
   var turns = List<Turn>()
-  for number in next..next + count { turns.push(@turn(number) else break) }
+  for number in next..next + count {
+    invariant turns.first() == if number == next { none } else { @turn(next) }
+
+    turns.push(@turn(number) else break)
+  }
+
   turns
 }

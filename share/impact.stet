@@ -4,10 +4,12 @@ import time { Date }
 import ./dates { shifted }
 import ./figures { Figures, Stay }
 import ./figures_meaning {
-  are_the_broken_stays, are_true, comes_true, has_a_swapped_night, is_broken_up, reaches_into,
-  shuts_a_home_out, surrounds,
+  are_measured, are_the_broken_stays, are_true, comes_true, has_a_swapped_night, home_on_day,
+  is_broken_up, reaches_into, shuts_a_home_out, surrounds, surrounds_its_turn,
 }
-import ./figures_proof { agree_until, only_later_nights_are_lost, only_terms_matter }
+import ./figures_proof {
+  agree_until, earlier_nights_stay, only_later_nights_are_lost, only_terms_matter,
+}
 import ./holidays { Turn }
 import ./homes { Home }
 import ./schedule { Agreement, Move, Pattern, Terms }
@@ -79,6 +81,10 @@ pub fn is_endless(before: [Agreement], terms: Terms) -> Bool {
   start = shifted(terms.first_night(), days_until_all_repeats)
   home = schedule.home_on(after, start)
   for days in 1..days_for_every_kind_of_year {
+    invariant every day in start.day_number()..start.day_number() + days {
+      home_on_day(after, day) == home
+    }
+
     if schedule.home_on(after, shifted(start, days)) != home { return false }
   }
 
@@ -87,13 +93,7 @@ pub fn is_endless(before: [Agreement], terms: Terms) -> Bool {
 
 // The terms mustn't be endless.
 pub fn of(before: [Agreement], terms: Terms) -> Impact {
-  claim every period in result.periods { comes_true(period, before, terms) }
-  claim if terms is :pattern(_) | :swap(_) { result.periods.size == 1 }
-
-  // No night of a swap is left out of the period that's counted, nor are the 14 on either side.
-  claim if terms is :swap(moves) {
-    every move in moves { surrounds(result.periods[0], move.night, before) }
-  }
+  claim are_measured(result.periods, before, terms)
 
   // No pattern breaks up an agreed stay without a warning, however far ahead that is.
   claim match terms {
@@ -102,6 +102,7 @@ pub fn of(before: [Agreement], terms: Terms) -> Impact {
   }
 
   after = supposing(before, terms)
+  proof earlier_nights_stay(before, after, terms)
   periods = periods_of(before, terms)
   nights = nights_to_check(terms, periods)
   Impact {
@@ -116,6 +117,8 @@ pub fn of(before: [Agreement], terms: Terms) -> Impact {
 }
 
 fn periods_of(before: [Agreement], terms: Terms) -> List<Period> {
+  claim are_measured(result, before, terms)
+
   match terms {
     :pattern(it) => [measure(before, terms, it.starts, shifted(it.starts, nights_of_a_pattern - 1))]
     :swap(moves) => [measure_around(before, terms, moves[0].night, moves[moves.size - 1].night)]
@@ -129,15 +132,27 @@ fn periods_of(before: [Agreement], terms: Terms) -> List<Period> {
 }
 
 fn measure_turns(before: [Agreement], terms: Terms, turns: [Turn]) -> List<Period> {
+  claim every period in result {
+    comes_true(period, before, terms) and surrounds_its_turn(period, before)
+  }
+
   turns.map(turn => Period { ..measure_around(before, terms, turn.first, turn.last()), turn })
 }
 
 fn measure_around(before: [Agreement], terms: Terms, first: Date, last: Date) -> Period {
+  claim comes_true(result, before, terms) and result.turn is none
+  claim every night: Date {
+    if first <= night <= last { surrounds(result, night, before) }
+  }
+
   measure(before, terms, shifted(first, -nights_around_a_swap), shifted(last, nights_around_a_swap))
 }
 
 fn measure(before: [Agreement], terms: Terms, earliest: Date, to: Date) -> Period {
-  claim comes_true(result, before, terms)
+  claim comes_true(result, before, terms) and result.turn is none and result.to == to
+  claim result.from == earliest or every agreed in before {
+    if agreed.terms is :pattern(it) { result.from <= it.starts }
+  }
 
   after = supposing(before, terms)
   from = max(earliest, schedule.first_night(after) else earliest)

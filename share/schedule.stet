@@ -115,6 +115,18 @@ pub fn night_on(agreements: [Agreement], date: Date) -> Night? {
       }
   }
 
+  // No pattern, older holiday or ending of another holiday ever takes a night from a holiday.
+  claim every i in 0..agreements.size {
+    if agreements[i].terms is :holiday(holiday)
+        and holds(agreements, i, date)
+        and not is_swapped(agreements, date)
+        and (every j in i + 1..agreements.size {
+          agreements[j].terms is :pattern(_) or not holds(agreements, j, date)
+        }) {
+      result?.home == holiday.home_on(date)
+    }
+  }
+
   source = agreements.find_last_where(
     it => it.terms is :swap(_) and it.terms.home_on(date) is not none
   )
@@ -126,6 +138,14 @@ pub fn night_on(agreements: [Agreement], date: Date) -> Night? {
 }
 
 fn latest_holiday_on(agreements: [Agreement], date: Date) -> Int? {
+  claim if result is some(i) {
+    holds(agreements, i, date) and agreements[i].terms is :holiday(_)
+  }
+
+  claim every i in (result else -1) + 1..agreements.size {
+    if agreements[i].terms is :holiday(_) { not holds(agreements, i, date) }
+  }
+
   for i, agreed in reverse agreements {
     if agreed.terms is :holiday(it)
         and it.home_on(date) is not none
@@ -138,6 +158,10 @@ fn latest_holiday_on(agreements: [Agreement], date: Date) -> Int? {
 }
 
 fn is_ended(agreements: [Agreement], position: Int, date: Date) -> Bool {
+  claim result == any i in position + 1..agreements.size {
+    agreements[i].terms is :holiday_end(end) and end.holiday == position and end.from <= date
+  }
+
   agreements[position + 1..].any(
     it => it.terms is :holiday_end(end) and end.holiday == position and end.from <= date
   )

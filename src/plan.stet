@@ -4,7 +4,7 @@ import time { Date }
 import ../share/figures_meaning { holds, is_in_a_holiday, is_swapped, shuts_a_home_out }
 import ../share/homes { Home }
 import ../share/impact
-import ../share/schedule { Agreement, Terms, home_on, max_days_ahead }
+import ../share/schedule { Agreement, HolidayEnd, Terms, home_on, max_days_ahead }
 import ./proposal { Ending, Note, Outcome, Proposal }
 
 const max_days_back = 366
@@ -75,11 +75,15 @@ spec fn can_apply(agreements: [Agreement], terms: Terms, today: Date) -> Bool {
       and any agreed in agreements {
         agreed.terms is :pattern(it) and it.starts <= terms.first_night()
       }
-    :holiday_end(end) => 0 <= time.days_between(today, end.from) <= 731
-      and holds(agreements, end.holiday, end.from)
-      and agreements[end.holiday].terms is :holiday(it)
-      and any number: Int { it.turn(number)?.first == end.from }
+    :holiday_end(end) =>
+      0 <= time.days_between(today, end.from) <= 731 and is_a_remaining_turn(agreements, end)
   }
+}
+
+spec fn is_a_remaining_turn(agreements: [Agreement], end: HolidayEnd) -> Bool {
+  holds(agreements, end.holiday, end.from)
+    and agreements[end.holiday].terms is :holiday(it)
+    and any number: Int { it.turn(number)?.first == end.from }
 }
 
 fn check_terms(agreements: [Agreement], terms: Terms, today: Date) {
@@ -92,9 +96,8 @@ fn check_terms(agreements: [Agreement], terms: Terms, today: Date) {
     fail Refusal.holiday_before_the_pattern(terms.first_night())
   }
 
-  if terms is :holiday_end(end) {
-    next = schedule.remaining_turns(agreements, end.holiday, end.from, 1)
-    if next.first()?.first != end.from { fail Refusal.no_such_turn(end.from) }
+  if terms is :holiday_end(end) and not has_turn(agreements, end) {
+    fail Refusal.no_such_turn(end.from)
   }
 
   :swap(moves) = terms else return
@@ -143,6 +146,12 @@ fn yearly_nights(agreements: [Agreement]) -> Int {
   }
 
   total
+}
+
+fn has_turn(agreements: [Agreement], end: HolidayEnd) -> Bool {
+  claim result == is_a_remaining_turn(agreements, end)
+
+  schedule.remaining_turns(agreements, end.holiday, end.from, 1).any(it => it.first == end.from)
 }
 
 fn has_begun(agreements: [Agreement], night: Date) -> Bool {
@@ -199,6 +208,26 @@ pub fn Plan.accept(edit self, id: Int, parent: Home, reply: Note, today: Date) {
     }
   }
 
+  // A holiday decides each of its nights that no swap has, and moves no other.
+  claim if succeeds and (old @proposals)[id].terms is :holiday(holiday) {
+    every night: Date {
+      if holiday.home_on(night) is none or is_swapped(old @agreements, night) {
+        home_on(@agreements, night) == home_on(old @agreements, night)
+      } else {
+        home_on(@agreements, night) == holiday.home_on(night)
+      }
+    }
+  }
+
+  // An ending moves no night outside the turns that it takes away.
+  claim if succeeds and (old @proposals)[id].terms is :holiday_end(end) {
+    every night: Date {
+      if night < end.from or not holds(old @agreements, end.holiday, night) {
+        home_on(@agreements, night) == home_on(old @agreements, night)
+      }
+    }
+  }
+
   // The record of where the children have already slept is never rewritten.
   claim every night: Date {
     if night < today and home_on(old @agreements, night) is some(home) {
@@ -236,6 +265,22 @@ pub fn Plan.accept(edit self, id: Int, parent: Home, reply: Note, today: Date) {
     }
   }
 
+  // A waiting holiday never lapses, and an ending lapses just if one of the same holiday is
+  // accepted.
+  claim every i, was in old @proposals {
+    if i != id and was.terms is :holiday(_) { @proposals[i] == was }
+  }
+
+  claim every i, was in old @proposals {
+    if succeeds and i != id and was.ending is none and was.terms is :holiday_end(end) {
+      if (old @proposals)[id].terms is :holiday_end(agreed) and agreed.holiday == end.holiday {
+        @has_ended(old self, i, :lapsed, today, "")
+      } else {
+        @proposals[i] == was
+      }
+    }
+  }
+
   // What has ended stays ended, so a swap stays lapsed even if its nights move back.
   claim every i in 0..@proposals.size {
     if (old @proposals)[i].ending is not none { @proposals[i] == (old @proposals)[i] }
@@ -265,7 +310,7 @@ pub fn Plan.accept(edit self, id: Int, parent: Home, reply: Note, today: Date) {
 fn add_agreement(edit agreements: List<Agreement>, added: Agreement) {
   claim agreements == old agreements + [added]
   claim every night: Date {
-    if added.terms.home_on(night) is none {
+    if added.terms is not :holiday_end(_) and added.terms.home_on(night) is none {
       home_on(agreements, night) == home_on(old agreements, night)
     }
   }
@@ -288,6 +333,24 @@ fn add_agreement(edit agreements: List<Agreement>, added: Agreement) {
         home_on(agreements, night) == home_on(old agreements, night)
       } else {
         home_on(agreements, night) == pattern.home_on(night)
+      }
+    }
+  }
+
+  claim if added.terms is :holiday(holiday) {
+    every night: Date {
+      if holiday.home_on(night) is none or is_swapped(old agreements, night) {
+        home_on(agreements, night) == home_on(old agreements, night)
+      } else {
+        home_on(agreements, night) == holiday.home_on(night)
+      }
+    }
+  }
+
+  claim if added.terms is :holiday_end(end) {
+    every night: Date {
+      if night < end.from or not holds(old agreements, end.holiday, night) {
+        home_on(agreements, night) == home_on(old agreements, night)
       }
     }
   }
