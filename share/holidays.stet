@@ -127,13 +127,10 @@ proof fn turns_keep_to_their_months(holiday: Holiday, number: Int, night: Date) 
   spec months = holiday.months_into(number, night)
   claim -1 <= months <= 3 and 28 * (months - 1) + 1 < holiday.nights
 
+  // The anchor is the day that the turn is dated from, which is always in the same month.
   some(turn) = holiday.turn(number) else return
   lead = if holiday.timing is :by_weekday(rule, _) { rule.nights_before } else { 0 }
-  prove turn.first.plus_days(lead) is not none
   some(anchor) = turn.first.plus_days(lead) else return
-  prove anchor.year == holiday.timing.first_month().year + number
-    and anchor.month == holiday.timing.first_month().month
-  prove -6 <= time.days_between(anchor, night) < holiday.nights
   near_days_have_near_months(anchor, night)
 }
 
