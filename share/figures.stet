@@ -133,6 +133,7 @@ pub fn stays_between(agreements: [Agreement], from: Date, to: Date) -> List<Stay
     }
   } by {
     day = max(stay.first.day_number(), from.day_number())
+    prove home_on_day(agreements, day) == stay.home
     prove stays.any(it => includes(it, day))
     prove every it in stays {
       if includes(it, day) { it == stay }
