@@ -1,6 +1,6 @@
 # Nights in Two Homes
 
-A calendar for separated parents. They agree on a repeating pattern of nights, and lay swaps over it. Before a parent answers a swap, they see what it does to the nights at each home, the handovers, and the children's longest time away from each of them. Every night says whether it comes from the pattern or from a numbered swap. Caregivers can be invited to see the agreed nights, without the proposals or the notes.
+A calendar for separated parents. They agree on a repeating pattern of nights, and lay holidays and swaps over it. A holiday happens once or comes round each year. Before a parent answers a proposal, they see what it does to the nights at each home, the handovers, and the children's longest time away from each of them. Every night says whether it comes from the pattern, a named holiday or a numbered swap. Caregivers can be invited to see the agreed nights, without the proposals or the notes.
 
     stet run --watch    # serves it at http://127.0.0.1:8081, and needs Node 22.15 or later
     stet test           # add --scripts to try the built server too, which needs Python 3
@@ -10,24 +10,31 @@ To try it, create an account with the code that `stet run` prints, and start a c
 
 [NOTES.md](NOTES.md) has the rules, and the choices that were made where the brief is silent.
 
+## How far ahead the warnings look
+- **A holiday or an ending:** its first four turns. A long stay, or a clash with another holiday, in a later turn gets no warning.
+- **A pattern's long stays:** the nights that it moves within three years (1,096 days) of its start. That reaches every agreed swap, but not a yearly holiday's later turns. Stays with a swapped night that it breaks up are listed however far ahead they are.
+- **A swap:** all of its nights.
+
 ## What's proved
 Each proof is about a call that returns, and doesn't rule out a panic.
 
 **The nights**
-- From the first pattern's first night, every night has exactly one home. The latest agreed swap that names it decides, and otherwise the latest agreed pattern that has started.
+- From the first pattern's first night, every night has exactly one home. The latest agreed swap that names it decides, then the latest agreed holiday that has it and hasn't been ended by then, and otherwise the latest agreed pattern that has started. So no pattern takes a night from a holiday.
+- A holiday gives each night of each turn to that turn's home, and has no other night. A weekday rule finds the right day in any year. Which years have a turn, and how the homes alternate, are only tested.
 - A pattern's first night takes its weekday's place in the cycle, and later nights follow the cycle round.
 
 **The figures**
 - For any period, the nights at each home and the handovers are exactly those in the calendar.
 - The longest time away is a real stay at the other home, counted whole where it runs past the period, and no longer stay reaches into the period.
-- A proposal's figures are those of the agreements that it's compared with, and those that would hold if it were agreed next. A swap's period runs at least 14 nights past its last, and starts at least 14 before its first or as early as the calendar does. Choosing the agreements to compare with, the exact period, and showing the figures are only tested.
-- A pattern's figures list exactly the stays that have a swapped night and would lose a night to the other home, however far ahead. Each is listed once, whole and in date order, with the number of nights that it would lose. Showing those warnings, and refusing an acceptance that didn't have them, are only tested.
+- A proposal's figures are those of the agreements that it's compared with, and those that would hold if it were agreed next. The period for a swap or a turn runs at least 14 nights past its last, and starts at least 14 before its first or as early as the calendar does. Choosing the agreements to compare with, the turns, the exact period, and showing the figures are only tested.
+- Unless it's refused as endless, a pattern's figures list exactly the stays that have a swapped night and would lose a night to the other home, however far ahead. Each is listed once, whole and in date order, with the number of nights that it would lose. Showing those warnings, and refusing an acceptance that didn't have them, are only tested.
 
 **The steps of a negotiation,** for any history and any date
-- A proposal is taken exactly when it's within the limits on dates and on waiting proposals and, if it's a swap, each of its nights is now at the other home.
-- Accepting is refused to the parent who made the proposal. The other can always accept one that's open and in time. It then ends as agreed, and adds one agreement, with its terms, its proposer and that day's date.
-- An accepted swap gives each of its nights to the home that was proposed, and moves no other. An accepted pattern decides every night from its first, apart from swapped ones. Neither moves a night before today.
-- Accepting lapses the other open swaps that have a night which changed, and accepting a pattern lapses the other open patterns too. The rest stay as they were.
+- A proposal is taken exactly when it's within the limits on dates and on waiting proposals, there's room for it, and it fits the calendar: each of a swap's nights is now at the other home, a pattern covers a holiday's first night, and an ending begins with a remaining turn.
+- There's room unless a yearly holiday would take those with no ending past 150 nights, or the terms are endless, which means that they leave a home with no night for 40 years. NOTES.md has an open question on that.
+- Accepting is refused to the parent who made the proposal. The other can always accept one that's open and in time if there's still room for it, and never otherwise. It then ends as agreed, and adds one agreement, with its terms, its proposer and that day's date.
+- An accepted swap gives each of its nights to the home that was proposed, and moves no other. An accepted pattern decides every night from its first, apart from those of swaps and holidays. An accepted holiday decides each of its nights that no swap has, and moves no other. An accepted ending moves only that holiday's remaining nights, from its date on. None of them moves a night before today.
+- Accepting lapses the other open swaps that have a night which changed. Accepting a pattern lapses the other open patterns too, and accepting an ending the other endings of that holiday. The rest stay as they were.
 - Only the other parent can decline, and only the author can withdraw. Declining, withdrawing and making way for a replacement each end just that one proposal.
 - Expiry ends just the open proposals whose first night has passed, and none until a pattern is agreed.
 - Only accepting moves a night. No step reopens or rewrites a proposal, and a step that's refused changes nothing.
@@ -49,23 +56,24 @@ These are checked at run time, and aren't proved. The store refuses any write th
 - rewrites the history, or has the wrong person propose, answer or withdraw;
 - agrees anything but the one proposal that was accepted, or records the wrong proposer or date for it;
 - moves a past night;
-- leaves a stale swap or a rival pattern open, or marks a proposal as lapsed or expired without cause;
+- takes the yearly holidays past 150 nights;
+- leaves a stale swap or a rival pattern or ending open, or marks a proposal as lapsed or expired without cause;
 - misdates a proposal or its ending, ties an ending to the wrong figures, or adds a reply where nobody answered;
 - adds someone who wasn't invited.
 
 Tests break each of the store's rules on purpose.
 
 ## What's only tested
-The other warnings, a pattern's own figures, the timeline, finding today's date in a zone, who may decline or withdraw a request for a zone, tying an answer to the request and the date that were seen, reading and matching email addresses, telling the parents' names apart, mail, the daily limit, refusing out-of-date figures, keeping addresses and invitations from caregivers, and everything on the page. The tests include plain models of the figures, the warnings and a negotiation, random histories played on the server with requests for a zone and restarts, parents acting at once, lost replies and crashes.
+The other warnings, a pattern's own figures, the timeline, finding today's date in a zone, who may decline or withdraw a request for a zone, tying an answer to the request and the date that were seen, reading and matching email addresses, telling the parents' names apart, mail, the daily limit, refusing out-of-date figures, keeping addresses and invitations from caregivers, and everything on the page. The tests include plain models of a holiday's turns, the figures, the warnings and a negotiation, random histories played on the server with requests for a zone and restarts, parents acting at once, lost replies and crashes.
 
 The app can't tell who is behind an email address, so someone could invite a second address of their own as the other parent. Nor does it detect lookalike letters: a parent can take a name that looks like the other's, as with a Cyrillic А. The other parent is mailed about the rename, but can't undo it, and caregivers aren't told.
 
 ## Reading the code
-- share/ works out the nights and the figures, for both the page and the server. Start at schedule.stet. figures_meaning.stet says what the figures are proved to be.
+- share/ works out the nights and the figures, for both the page and the server. Start at schedule.stet, and see holidays.stet for a holiday's turns. figures_meaning.stet says what the figures are proved to be.
 - src/ is the server. plan.stet has the steps of a negotiation, state.stet what's saved and its rules, and access.stet who may see what.
 - site/src/ is the page, with a file for each screen.
 
-The page uses Stet's look, data table, dialog, toasts, menu, tooltips, combobox, avatar and icons. It leaves out tabs, since each section is a link with its own address. The calendar's grids aren't data tables, since their cells are dates in a fixed order, with no rows to sort or filter. The editors keep unsent nights in the address and not in `drafts.Autosave`, since they're picked outside the form, and each visit should start from the night or the proposal that was pressed.
+The page uses Stet's look, data table, dialog, toasts, menu, tooltips, combobox, avatar and icons. It leaves out tabs, since each section is a link with its own address. The calendar's grids aren't data tables, since their cells are dates in a fixed order, with no rows to sort or filter. The Holidays screen is a list, since each entry is a few sentences in a fixed order. The editors don't use `drafts.Autosave`, since nights are picked outside the form, and each visit should start from the night or the proposal that was pressed.
 
 ## Putting it online
 Stet's pages are experimental, and `stet doc KNOWN.pages` lists their known bugs.
