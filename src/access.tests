@@ -51,6 +51,8 @@ fn set_up_family(name: Str) -> Customer {
 // Leaves a proposal with each kind of answer, and one that's open.
 fn negotiate(them: Household, note: Str) {
   them.bo.send(them.accepting(them.ann_proposes(pattern(1, two_two_three), note)))
+  them.agree(:holiday(christmas()))
+  them.agree(ending(1, "2028-12-24"))
   ids = [17, 18, 22].map(day => them.ann_proposes(swap(to_first: [day]), note))
   them.bo.send(Server.proposals.decline(them.id, ids[0], note))
   them.ann.send(Server.proposals.withdraw(them.id, ids[1]))
