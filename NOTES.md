@@ -1,7 +1,7 @@
 # Notes
 
 ## Open questions
-- **The limit of 150 nights doesn't make every stay end. Is refusing the exception right?** If Bo has only Mondays, 60 yearly holidays of one night, on each month's first, second, third, fourth and last Monday, can give Ann every night for good. That stay has no length to show. So a pattern, a yearly holiday or an ending is also refused, on proposing and on accepting, if one home would have no night in the 40 years that begin four years after its first night. Forty years hold every date on every weekday.
+None.
 
 ## Rules that must always hold
 ### Nights
@@ -39,9 +39,15 @@ Nobody is in charge of the site, so no account can look into other people's cale
 14. A night of an agreed holiday is at that turn's home, whatever pattern is agreed, unless a swap or a later holiday decides it, or both parents ended that turn.
 15. Agreeing or ending a holiday moves no night outside the turns concerned, and none that has passed.
 16. A calendar's yearly holidays with no agreed ending total 150 nights at most, adding their lengths.
+17. No pattern, yearly holiday or ending is proposed or accepted if one home would have no night in the 40 years that begin four years after its first night. Forty years hold every date on every weekday, so that stay would never end. The 150 nights don't rule it out, since 60 holidays of one night can take every Monday.
+
+### Accepting all
+18. "Accept all" agrees only proposals that were listed when it was pressed, and never the parent's own.
+19. It never declines a proposal, and never agrees one twice.
 
 ## Other rules that a user would notice
 - A night is named by the date of its evening. A handover is a day whose night is at a different home from the night before.
+- A date in the present year is shown without its year, but a span that runs from one year into another gives both.
 - Today is the date in the calendar's time zone. Tonight can be swapped until midnight. A change of zone can move today forward but never back. If it's an earlier date in the new zone, today stays as it is until that zone catches up.
 - Once both parents have joined, saving a new zone is a request, and names that are saved with it take effect at once. Only one request can wait at a time, and it doesn't expire. The other parent accepts or declines it, or its author withdraws it.
 - A request is shown on the People screen until it ends, and no history of requests is kept. Before answering, a parent sees both zones, and is told if accepting would move today on. An answer counts only for the request that they saw, and accepting is refused if what it would do to today has changed since.
@@ -60,6 +66,9 @@ Nobody is in charge of the site, so no account can look into other people's cale
 - A proposal expires if its first night passes unanswered. A first pattern doesn't, since it moves no night.
 - A proposed pattern lapses if another pattern is agreed first, and a proposed ending if another ending of that holiday is. A waiting holiday never lapses.
 - The month names the holiday on each night that it decides, and the year marks those nights differently from swapped ones. The Holidays screen lists each holiday with a turn that isn't over, soonest first, even if swaps or later holidays decide all of that turn.
+- When two or more proposals wait for a parent's answer, their Proposals screen links to "Review all". That lists them oldest first, without timelines or any request for a zone. "Accept all" accepts them in that order, and each gets the reply, its own entry in the history and its own mail.
+- On "Review all", each proposal's figures and warnings count those above it as agreed, so that rules 7 and 9 hold when its turn comes. They can therefore differ from those on its own screen. One that couldn't be accepted by then carries a warning that it will be passed over, and isn't counted for those below it.
+- "Accept all" passes over a proposal that can't be accepted when its turn comes, or whose figures or warnings are no longer those that were listed, and the rest go ahead. It stays waiting, unless it has ended or an earlier one makes it lapse. The screen says how many were agreed, and names each that was passed over, with the reason. If the list changes while it's on the screen, the next press is stopped once.
 - Suggesting a change to an open proposal closes it in the same step: it's withdrawn if it's your own, and otherwise declined.
 - The other parent is emailed when a proposal or a request for a zone is made, answered or withdrawn. The mail has a link, and no dates, notes or holidays' names.
 - A parent can rename themselves alone, and it takes effect at once. If the other has joined, they're mailed that it happened, with a link.

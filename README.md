@@ -31,7 +31,7 @@ Each proof is about a call that returns, and doesn't rule out a panic.
 
 **The steps of a negotiation,** for any history and any date
 - A proposal is taken exactly when it's within the limits on dates and on waiting proposals, there's room for it, and it fits the calendar: each of a swap's nights is now at the other home, a pattern covers a holiday's first night, and an ending begins with a remaining turn.
-- There's room unless a yearly holiday would take those with no ending past 150 nights, or the terms are endless, which means that they leave a home with no night for 40 years. NOTES.md has an open question on that.
+- There's room unless a yearly holiday would take those with no ending past 150 nights, or the terms are endless, which means that they leave a home with no night for 40 years.
 - Accepting is refused to the parent who made the proposal. The other can always accept one that's open and in time if there's still room for it, and never otherwise. It then ends as agreed, and adds one agreement, with its terms, its proposer and that day's date.
 - An accepted swap gives each of its nights to the home that was proposed, and moves no other. An accepted pattern decides every night from its first, apart from those of swaps and holidays. An accepted holiday decides each of its nights that no swap has, and moves no other. An accepted ending moves only that holiday's remaining nights, from its date on. None of them moves a night before today.
 - Accepting lapses the other open swaps that have a night which changed. Accepting a pattern lapses the other open patterns too, and accepting an ending the other endings of that holiday. The rest stay as they were.
