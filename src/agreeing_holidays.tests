@@ -28,11 +28,11 @@ test "the other parent sees four turns of Christmas, and accepts it" {
 
     figures = tab.texts(css(".figure"))
     expect figures[..5] == ["7 → 10 nights", "7 nights", "17 → 14", "14 → 17", "4"]
-    expect tab.has_text(css(".effect"), "Counted over Dec 10 – Jan 9, 2028.")
+    expect tab.has_text(css(".effect"), "Counted over Dec 10, 2027 – Jan 9, 2028.")
     expect tab.texts(css(".difference"))[10..15].all(it => it == "No change")
     expect figures[19] == "4 → 6"
     expect tab.texts(css(".alert")) == [
-      "Dec 24 – Jan 2, 2028 makes 10 nights in a row away from Ann. The pattern's longest is 7.",
+      "Dec 24, 2027 – Jan 2, 2028 makes 10 nights in a row away from Ann. The pattern's longest is 7.",
       "Dec 18, 2028 – Dec 26, 2028 makes 9 nights in a row away from Bo. The pattern's longest is 7.",
     ]
 

@@ -1,11 +1,12 @@
 // The parents agree on a pattern, and later change it, on the page.
-import test_tabs { css }
+import test_tabs { css, open_tab }
 import zone
-import server/scenarios
+import server/scenarios { move_clock }
 import ../share/homes { Home }
 import ../share/schedule {
   agreed, alternate_weeks, home_on, march, pattern, summer_trip, swap, two_two_three,
 }
+import ./account { sign_in_by_form }
 import ./answering { open_proposal }
 import ./calendar { shown_nights }
 import ./main { play }
@@ -203,5 +204,24 @@ test "a pattern that breaks up a summer trip says so, in the editor and on the p
     expect answering.texts(css(".alert")) == warnings
     answering.click("Accept the pattern")
     expect them.outcomes() == ["agreed", "agreed", "agreed"]
+  })
+}
+
+// The swap gives Ann December 27 to January 2, between two of her weeks.
+test "a stay that runs into another year gives both, from either side of New Year" {
+  play(() => {
+    them = household()
+    them.agree(pattern(1, alternate_weeks))
+    them.agree(swap(to_first: [302, 303, 304, 305, 306, 307, 308]))
+    id = them.ann_proposes(pattern(8, alternate_weeks))
+    them.bo.send(them.accepting(id))
+    warning = "Ann's stay from Dec 20, 2027 to Jan 9, 2028 would lose 14 of its 21 nights."
+    expect open_proposal(them, them.bo, id).has_text(css(".alert"), warning)
+
+    move_clock(24h * 310)
+    tab = open_tab("/calendars/{them.id}/proposals/{id}")
+    sign_in_by_form(tab, "bo", "a-password")
+    expect tab.has_text(css("main"), "Sent on Mar 1, 2027.")
+      and tab.has_text(css(".alert"), warning)
   })
 }

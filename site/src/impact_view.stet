@@ -129,8 +129,7 @@ view CountedOver(ours: Calendar, period: Period) {
 
 fn breaking_up(broken: BrokenStay, ours: Calendar) -> Text {
   stay = broken.stay
-  (first, last) =
-    (wording.short_date(stay.first, ours.today), wording.short_date(stay.last(), ours.today))
+  (first, last) = wording.span_ends(stay.first, stay.last(), ours.today)
   "{ours.names.parent(stay.home)}'s stay from {first} to {last} would lose {broken.nights_lost} of its {stay.nights} nights. It includes an agreed swap."
 }
 

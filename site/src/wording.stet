@@ -21,7 +21,14 @@ pub fn day(date: Date, today: Date) -> Text {
 
 pub fn span(first: Date, last: Date, today: Date) -> Text {
   if first == last { return short_date(first, today) }
-  "{short_date(first, today)} – {short_date(last, today)}"
+  (from, to) = span_ends(first, last, today)
+  "{from} – {to}"
+}
+
+// A span that runs into another year gives both, or the one year would seem to cover all of it.
+pub fn span_ends(first: Date, last: Date, today: Date) -> (Text, Text) {
+  if first.year != last.year { return (locale.date(first, :medium), locale.date(last, :medium)) }
+  (short_date(first, today), short_date(last, today))
 }
 
 pub fn stay_dates(stay: Stay, today: Date) -> Text { span(stay.first, stay.last(), today) }
