@@ -9,6 +9,29 @@ import ./proposal { Outcome, Proposal }
 // `parent` is the home of whoever made the change, or none if they aren't one of the parents.
 pub data PlanChange { before: Plan, after: Plan, parent: Home?, today: Date }
 
+// A write that agrees several things is checked as a run of writes that each agree one. Each step
+// begins where the last ended, so it can do nothing that those writes couldn't.
+pub fn PlanChange.each_step(self, check: fn(PlanChange)) {
+  if @after.agreements.size <= @before.agreements.size + 1 { return check(self) }
+  var step = PlanChange { before: Plan {}, after: @before, parent: @parent, today: @today }
+  for count in @before.agreements.size + 1..=@after.agreements.size {
+    next = if count == @after.agreements.size { copy @after } else { rewound(@after, count) }
+    step.before = replace(edit step.after, next)
+    check(step)
+  }
+}
+
+// The plan as it was just after its first `count` agreements.
+fn rewound(later: Plan, count: Int) -> Plan {
+  var earlier = copy later
+  earlier.agreements.truncate(count)
+  for edit made in earlier.proposals {
+    if made.ending is some(ending) and ending.agreements_before >= count { made.ending = none }
+  }
+
+  earlier
+}
+
 pub fn PlanChange.keeps_history(self) -> Bool {
   (every i in 0..@before.agreements.size { @after.agreements.get(i) == @before.agreements[i] })
     and every i in 0..@before.proposals.size {
@@ -30,7 +53,7 @@ pub fn PlanChange.is_by_the_right_parent(self) -> Bool {
     })
 }
 
-// A write agrees one thing at most, since a second could be a swap that the first had made lapse.
+// A step agrees one thing at most, since a second could be a swap that the first had made lapse.
 pub fn PlanChange.agrees_what_was_accepted(self) -> Bool {
   accepted = @just_ended_as(:agreed)
     .map(it => Agreement { terms: it.terms, proposed_by: it.author, agreed_on: @today })

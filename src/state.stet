@@ -229,7 +229,7 @@ pub State is saved_state.Stored {
       })
     })
 
-    guard_plans(edit tx, changes)
+    for change in changes { guard_plan(edit tx, change) }
   }
 }
 
@@ -246,37 +246,26 @@ fn changed_owners<T: store.Row + Owned + Copy + Equal>(
   owners
 }
 
-fn guard_plans(edit tx: saved_state.Tx, changes: [PlanChange]) {
-  tx.guard_rule("nobody rewrites the history", changes.all(it => it.keeps_history()))
-  tx.guard_rule(
-    "one parent proposes, and the other answers",
-    changes.all(it => it.is_by_the_right_parent()),
-  )
-  tx.guard_rule(
-    "just what was accepted takes effect",
-    changes.all(it => it.agrees_what_was_accepted()),
-  )
-  tx.guard_rule(
-    "a night that has passed never changes home",
-    changes.all(it => it.leaves_the_past_alone()),
-  )
-  tx.guard_rule(
-    "a swap lapses when one of its nights changes",
-    changes.all(it => it.leaves_no_stale_swap_open()),
-  )
+fn guard_plan(edit tx: saved_state.Tx, change: PlanChange) {
+  change.each_step(step => guard_step(edit tx, step))
+}
+
+fn guard_step(edit tx: saved_state.Tx, step: PlanChange) {
+  tx.guard_rule("nobody rewrites the history", step.keeps_history())
+  tx.guard_rule("one parent proposes, and the other answers", step.is_by_the_right_parent())
+  tx.guard_rule("just what was accepted takes effect", step.agrees_what_was_accepted())
+  tx.guard_rule("a night that has passed never changes home", step.leaves_the_past_alone())
+  tx.guard_rule("a swap lapses when one of its nights changes", step.leaves_no_stale_swap_open())
   tx.guard_rule(
     "a proposal lapses just when an agreement overtakes it",
-    changes.all(it => it.lapses_what_was_overtaken()),
+    step.lapses_what_was_overtaken(),
   )
   tx.guard_rule(
     "a proposal only expires once its first night has passed",
-    changes.all(it => it.expires_only_what_is_late()),
+    step.expires_only_what_is_late(),
   )
-  tx.guard_rule(
-    "yearly holidays total 150 nights at most",
-    changes.all(it => it.limits_yearly_holidays()),
-  )
-  tx.guard_rule("the history says what really happened", changes.all(it => it.records_truly()))
+  tx.guard_rule("yearly holidays total 150 nights at most", step.limits_yearly_holidays())
+  tx.guard_rule("the history says what really happened", step.records_truly())
 }
 
 fn State.invited_role(self, family_id: Str, user_id: Str) -> family.Role? {

@@ -60,7 +60,7 @@ fn broken_rule(user_id: Str, make_edit: fn(edit State)) -> Text {
 // The same for any change to a plan, on any day.
 pub fn rule_broken_by(change: PlanChange) -> Text {
   var tx = saved_state.fake_tx("", change.today.start_of_day())
-  guard_plans(edit tx, [change])
+  guard_plan(edit tx, change)
   broken_rule_in(tx)
 }
 
@@ -120,8 +120,8 @@ fn broken_plan_rule(user_id: Str, make_edit: fn(edit Plan)) -> Text {
 }
 
 // Ends a proposal without any of Plan's checks.
-fn force(edit changed: Plan, id: Int, outcome: Outcome) {
-  changed.proposals[id].ending = Ending { outcome, date: march(2), agreements_before: 1 }
+fn force(edit changed: Plan, id: Int, outcome: Outcome, agreements_before: Int = 1) {
+  changed.proposals[id].ending = Ending { outcome, date: march(2), agreements_before }
   if outcome is :agreed {
     terms = changed.proposals[id].terms
     changed.agreements.push(Agreement { terms, proposed_by: :first, agreed_on: march(2) })
@@ -168,6 +168,36 @@ test "an agreement names its real proposer and date, and comes by itself" {
   date = march(each(1, 3))
   expect broken_after_accepting(it => { it.agreements[1].agreed_on = date }) == rule
   expect broken_after_accepting(it => force(edit it, 2, :agreed)) == rule
+}
+
+// The first swap makes the second lapse, and then the pattern makes its rival lapse.
+fn accept_two(edit changed: Plan) {
+  accept_fairly(edit changed)
+  force(edit changed, 5, :agreed, agreements_before: 2)
+  force(edit changed, 4, :lapsed, agreements_before: 2)
+}
+
+test "a write that agrees several things keeps every rule at each of them" {
+  expect broken_plan_rule("bo", accept_two) == ""
+  expect broken_plan_rule("ann", accept_two) == "one parent proposes, and the other answers"
+  expect broken_after_two(it => it.agreements.push(it.agreements[2]))
+    == "just what was accepted takes effect"
+  expect broken_after_two(it => it.agreements.swap(1, 2)) == "just what was accepted takes effect"
+  expect broken_after_two(it => force(edit it, 3, :agreed, agreements_before: 3))
+    == "a night that has passed never changes home"
+  expect broken_after_two(it => force(edit it, 4, :agreed, agreements_before: 3))
+    == "a proposal lapses just when an agreement overtakes it"
+  expect broken_after_two(it => force(edit it, 2, :agreed, agreements_before: 3))
+    == "a swap lapses when one of its nights changes"
+  expect broken_after_two(it => { it.proposals[0].ending = it.proposals[5].ending })
+    == "nobody rewrites the history"
+}
+
+fn broken_after_two(tamper: fn(edit Plan)) -> Text {
+  broken_plan_rule("bo", changed => {
+    accept_two(edit changed)
+    tamper(edit changed)
+  })
 }
 
 fn broken_after_accepting(tamper: fn(edit Plan)) -> Text {
