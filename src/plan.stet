@@ -3,7 +3,7 @@
 import time { Date }
 import ../share/figures_meaning { holds, is_in_a_holiday, is_swapped, shuts_a_home_out }
 import ../share/homes { Home }
-import ../share/impact
+import ../share/impact { Impact }
 import ../share/schedule { Agreement, HolidayEnd, Terms, home_on, max_days_ahead }
 import ./proposal { Ending, Note, Outcome, Proposal }
 
@@ -32,6 +32,7 @@ pub type Refusal =
   | no_such_turn(Date)
   | too_many_yearly_nights(total: Int)
   | endless_stay
+  | not_as_listed
 
 // Returns the new proposal's id.
 pub fn Plan.propose(edit self, author: Home, terms: Terms, note: Note, today: Date) -> Int {
@@ -286,11 +287,7 @@ pub fn Plan.accept(edit self, id: Int, parent: Home, reply: Note, today: Date) {
     if (old @proposals)[i].ending is not none { @proposals[i] == (old @proposals)[i] }
   }
 
-  accepted = @open_proposal(id)
-  if accepted.author == parent { fail Refusal.own_proposal }
-  if is_too_late(@agreements, accepted.terms, today) { fail Refusal.ended(:expired) }
-  check_room(@agreements, accepted.terms)
-
+  accepted = @acceptable(id, parent, today)
   before = copy @agreements
   lapse = @ending(:lapsed, today)
   @proposals[id].ending = @ending(:agreed, today, reply)
@@ -305,6 +302,14 @@ pub fn Plan.accept(edit self, id: Int, parent: Home, reply: Note, today: Date) {
       other.ending = lapse
     }
   }
+}
+
+fn Plan.acceptable(self, id: Int, parent: Home, today: Date) -> Proposal {
+  found = @open_proposal(id)
+  if found.author == parent { fail Refusal.own_proposal }
+  if is_too_late(@agreements, found.terms, today) { fail Refusal.ended(:expired) }
+  check_room(@agreements, found.terms)
+  found
 }
 
 fn add_agreement(edit agreements: List<Agreement>, added: Agreement) {
@@ -365,6 +370,73 @@ fn is_overtaken(waiting: Terms, accepted: Terms, before: [Agreement], after: [Ag
     :holiday(_) => false
     :holiday_end(end) => accepted is :holiday_end(rival) and rival.holiday == end.holiday
   }
+}
+
+// A proposal that has ended keeps the figures that it had then.
+pub fn Plan.impact_of(self, made: Proposal) -> Impact {
+  count = made.ending?.agreements_before else @agreements.size
+  impact.to_show(@agreements[..count], made.terms)
+}
+
+// `obstacle` is why the proposal would be passed over.
+pub data Forecast { id: Int, impact: Impact, obstacle: Refusal? }
+
+// What accepting all would do with each proposal that's waiting for this parent, oldest first.
+// Agreeing one can change the figures of the next, so each is measured as it would be in its turn.
+pub fn Plan.forecast(self, parent: Home, today: Date) -> List<Forecast> {
+  var supposed = copy self, forecasts = List<Forecast>()
+  for id, made in @proposals {
+    if not made.is_open() or made.author == parent { continue }
+    var obstacle: Refusal? = none
+    supposed.accept(id, parent, "", today) catch refusal { obstacle = refusal }
+    forecasts.push(Forecast { id, impact: supposed.impact_of(supposed.proposals[id]), obstacle })
+  }
+
+  forecasts
+}
+
+// What a parent was shown of one forecast.
+pub data Listing { impact: Impact, has_obstacle: Bool }
+
+// The proposals' ids, oldest first.
+pub data Tally { agreed: List<Int> = [], passed_over: List<(Int, Refusal)> = [] }
+
+// Accepts each listed proposal that still does just what it was listed as doing. They're by id.
+pub fn Plan.accept_all(
+  edit self,
+  listed: Map<Int, Listing>,
+  parent: Home,
+  reply: Note,
+  today: Date,
+) -> Tally {
+  var tally = Tally {}
+  for id in 0..@proposals.size {
+    listing = listed.get(id) else continue
+    @accept_as_listed(id, listing, parent, reply, today) catch refusal {
+      tally.passed_over.push((id, refusal))
+      continue
+    }
+
+    tally.agreed.push(id)
+  }
+
+  tally
+}
+
+// A parent who was told that a proposal would be passed over hasn't agreed to it, even if its
+// obstacle has since gone.
+fn Plan.accept_as_listed(
+  edit self,
+  id: Int,
+  listing: Listing,
+  parent: Home,
+  reply: Note,
+  today: Date,
+) {
+  // This comes first so that a withdrawal or a lapse gets its own explanation.
+  found = @acceptable(id, parent, today)
+  if listing.has_obstacle or listing.impact != @impact_of(found) { fail Refusal.not_as_listed }
+  @accept(id, parent, reply, today)
 }
 
 pub fn Plan.decline(edit self, id: Int, parent: Home, reply: Note, today: Date) {

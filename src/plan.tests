@@ -174,3 +174,85 @@ test "holidays are taken for as long as every stay has an end" {
   var plan = plan_on_alternate_weeks([pattern(1, "BAAAAAA")] + mondays)
   expect propose(edit plan, last_of_february) fails Refusal.endless_stay
 }
+
+pub fn listings(forecasts: [Forecast]) -> Map<Int, Listing> {
+  Map.of(
+    forecasts,
+    it => (it.id, Listing { impact: it.impact, has_obstacle: it.obstacle is not none }),
+  )
+}
+
+// The first parent has proposed these, whose ids count from 1.
+fn plan_with_waiting(waiting: [Terms]) -> Plan {
+  var plan = plan_on_alternate_weeks([])
+  for terms in waiting { _ = propose(edit plan, terms) }
+  plan
+}
+
+test "a forecast counts the earlier proposals, so neighbors are agreed together" {
+  var plan = plan_with_waiting([swap(to_first: [8]), swap(to_first: [9])])
+  forecasts = plan.forecast(:second, march(1))
+  expect forecasts.map(it => it.impact.long_stays[0].stay.nights) == [8, 9]
+  expect plan.accept_all(listings(forecasts), :second, "", march(1)) == Tally { agreed: [1, 2] }
+  expect plan.proposals[1..].map(it => plan.impact_of(it)) == forecasts.map(it => it.impact)
+}
+
+test "nothing is agreed on figures that counted a withdrawn proposal, or missed an agreed one" {
+  var plan = plan_with_waiting([swap(to_first: [8]), swap(to_first: [9]), swap(to_first: [120])])
+  listed = listings(plan.forecast(:second, march(1)))
+  var withdrawn = copy plan
+  withdrawn.withdraw(1, :first, march(1))
+  expect withdrawn.accept_all(listed, :second, "", march(1))
+    == Tally { agreed: [3], passed_over: [(1, :ended(:withdrawn)), (2, :not_as_listed)] }
+  expect withdrawn.proposals[2].is_open()
+
+  agree(edit plan, swap(to_first: [121]))
+  expect plan.accept_all(listed, :second, "", march(1))
+    == Tally { agreed: [1, 2], passed_over: [(3, :not_as_listed)] }
+}
+
+test "of two rivals the older is agreed, and the newer isn't even if the older is withdrawn" {
+  rivals: List<Terms> = each(
+    [swap(to_first: [8]), swap(to_first: [8, 9])],
+    [pattern(8, two_two_three), pattern(15, "AAAAAAB")],
+  )
+
+  var plan = plan_with_waiting(rivals)
+  forecasts = plan.forecast(:second, march(1))
+  expect forecasts.map(it => it.obstacle) == [none, some(:ended(:lapsed))]
+  var withdrawn = copy plan
+  expect plan.accept_all(listings(forecasts), :second, "", march(1))
+    == Tally { agreed: [1], passed_over: [(2, :ended(:lapsed))] }
+
+  withdrawn.withdraw(1, :first, march(1))
+  expect withdrawn.accept_all(listings(forecasts), :second, "", march(1))
+    == Tally { passed_over: [(1, :ended(:withdrawn)), (2, :not_as_listed)] }
+}
+
+test "a pattern's forecast warns of a stay that an earlier swap in the list makes" {
+  plan = plan_with_waiting([schedule.summer_trip(), pattern(8, alternate_weeks)])
+  expect plan.impact_of(plan.proposals[2]).broken_stays.is_empty()
+  expect plan.forecast(:second, march(1))[1].impact.broken_stays.map(it => it.nights_lost) == [14]
+}
+
+test "holidays that would together leave a home with no nights aren't all agreed" {
+  mondays = every_monday().map(it => Terms.holiday(it))
+  var plan = plan_on_alternate_weeks([pattern(1, "BAAAAAA")] + mondays[2..])
+  ids = mondays[..2].map(it => propose(edit plan, it))
+  forecasts = plan.forecast(:second, march(1))
+  expect forecasts.map(it => it.impact.is_endless) == [false, true]
+  expect plan.accept_all(listings(forecasts), :second, "", march(1))
+    == Tally { agreed: [ids[0]], passed_over: [(ids[1], :endless_stay)] }
+}
+
+test "a list is taken oldest first and once, and never for its author or too late" {
+  var plan = plan_with_waiting([swap(to_second: [2]), swap(to_second: [72]), swap(to_second: [16])])
+  listed = listings(plan.forecast(:second, march(1)).reversed())
+  expect plan.forecast(:first, march(1)).is_empty()
+  expect plan.accept_all(listed, :first, "", march(1)).passed_over.all(it => it.1 is :own_proposal)
+  var late = copy plan
+  expect late.accept_all(listed, :second, "", march(3)).passed_over[0] == (1, :ended(:expired))
+  expect plan.accept_all(listed, :second, "", march(1)).agreed == [1, 2, 3]
+  expect plan.accept_all(listed, :second, "", march(1)).agreed.is_empty()
+  expect plan.agreements.size == 4
+}

@@ -2,7 +2,7 @@
 // counts how often it has moved.
 import ../share/holidays { single, yearly }
 import ../share/schedule { HolidayEnd, Move, Terms, march, pattern }
-import ./plan { plan_with_pattern }
+import ./plan { listings, plan_with_pattern }
 import ./state { rule_broken_by }
 
 const last_day = 21
@@ -16,6 +16,7 @@ type Step =
   | holiday(Home, Day, nights: Day, is_yearly: Bool)
   | end_holiday(Home, Recent)
   | accept(Recent)
+  | accept_all(Home)
   | decline(Recent)
   | sleep
 
@@ -82,6 +83,14 @@ fn take_step(edit current: Plan, edit model: Model, step: Step, today: Date) {
       if step is :decline(_) { return current.decline(id, answerer, "", today) }
       current.accept(id, answerer, "", today)
       model.apply(current.proposals[id].terms, current.agreements.size - 1)
+    }
+    :accept_all(parent) => {
+      forecasts = current.forecast(parent, today)
+      agreed = current.accept_all(listings(forecasts), parent, "", today).agreed
+      expect agreed == forecasts.filter(it => it.obstacle is none).map(it => it.id)
+      for i, id in agreed {
+        model.apply(current.proposals[id].terms, current.agreements.size - agreed.size + i)
+      }
     }
     :sleep => {}
   }

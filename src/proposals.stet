@@ -33,13 +33,7 @@ fn with_ids(all_made: [Proposal]) -> List<Listed> {
 export query review(user: User, db: State, now: Now, family_id: Text, id: Int) -> Review {
   current = access.parent(db, user.id, family_id).plan(db, now)
   found = current.proposals.get(id) else fail refusals.explain(:unknown)
-  Review { id, proposal: found, impact: impact_of(current, found) }
-}
-
-// A proposal that has ended keeps the figures that it had then.
-fn impact_of(current: Plan, made: Proposal) -> Impact {
-  count = made.ending?.agreements_before else current.agreements.size
-  impact.to_show(current.agreements[..count], made.terms)
+  Review { id, proposal: found, impact: current.impact_of(found) }
 }
 
 // Returns the new proposal's id. If it `replaces` an open one, that's closed in the same change, so
@@ -75,7 +69,7 @@ export mutation accept(
   parent = access.parent(db, tx.user_id, family_id)
   figures = change_plan(edit db, parent, tx.now, (current, today) => {
     current.accept(id, parent.home, reply, today)
-    impact_of(current, current.proposals[id])
+    current.impact_of(current.proposals[id])
   })
 
   // This comes last so that a lapse gets its own explanation. A refusal here still saves nothing.
