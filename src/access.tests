@@ -3,11 +3,13 @@ import server/access_test { Customer }
 import server/scenarios { TestClient, checkpoint }
 import server/two_worlds
 import ../share/holidays { christmas, summer }
-import ../share/schedule { ending, pattern, swap, two_two_three }
+import ../share/impact { Impact }
+import ../share/schedule { ending, march, pattern, swap, two_two_three }
 import ./account { joined, mailed_code }
 import ./families { Settings, details_for }
 import ./main { play }
-import ./proposals
+import ./proposal { Proposal }
+import ./proposals { InLine }
 import ./reset
 import ./scenes { Household, add_member, household_with_pattern, invite, own_id }
 import ./people
@@ -53,6 +55,8 @@ fn negotiate(them: Household, note: Str) {
   them.bo.send(them.accepting(them.ann_proposes(pattern(1, two_two_three), note)))
   them.agree(:holiday(christmas()))
   them.agree(ending(1, "2028-12-24"))
+  for day in [31, 32] { _ = them.ann_proposes(swap(to_first: [day]), note) }
+  expect them.bo.send(them.accepting_all(them.bo, note)).agreed == 2
   ids = [17, 18, 22].map(day => them.ann_proposes(swap(to_first: [day]), note))
   them.bo.send(Server.proposals.decline(them.id, ids[0], note))
   them.ann.send(Server.proposals.withdraw(them.id, ids[1]))
@@ -97,6 +101,14 @@ fn expect_no_say_in_the_zone(them: Household, outsider: TestClient, refusal: cal
   }
 }
 
+// Nor this one's, which would say how each of the proposals had ended.
+fn expect_no_accepting_all(them: Household, outsider: TestClient, refusal: calls.CallErrorKind) {
+  proposal = Proposal { author: :first, terms: swap(to_first: [3]), note: "", date: march(1) }
+  guesses = List.filled_by(6, id => InLine { id, proposal, impact: Impact {}, obstacle: none })
+  expect outsider.send(Server.proposals.accept_all(them.id, Seen.of(guesses), "")) fails e
+    and e.kind == refusal
+}
+
 // This plays a scene with the proposals and without them, and fails if any route then sends an
 // outsider something different.
 test "nobody but the parents can tell what's been proposed or declined" with scenarios {
@@ -113,7 +125,9 @@ test "nobody but the parents can tell what's been proposed or declined" with sce
     })
 
     expect_no_say_in_the_zone(them, them.cy, :forbidden)
+    expect_no_accepting_all(them, them.cy, :forbidden)
     expect_no_say_in_the_zone(them, stranger, :not_found)
+    expect_no_accepting_all(them, stranger, :not_found)
     reset_another_account(them.cy, "di")
     reset_another_account(stranger, "ed")
   })
@@ -132,6 +146,7 @@ test "a caregiver sees an agreed swap, but not its note" with scenarios {
     them.bo.send(them.accepting(1))
     expect them.first_week() == "AAABAAA"
     expect_no_say_in_the_zone(them, them.cy, :forbidden)
+    expect_no_accepting_all(them, them.cy, :forbidden)
     reset_another_account(them.cy, "di")
   })
 }
@@ -147,7 +162,9 @@ test "nobody but the parents can tell that a zone has been asked for" with scena
       () => them.bo.post_call(asking),
     )
     expect_no_say_in_the_zone(them, them.cy, :forbidden)
+    expect_no_accepting_all(them, them.cy, :forbidden)
     expect_no_say_in_the_zone(them, stranger, :not_found)
+    expect_no_accepting_all(them, stranger, :not_found)
     reset_another_account(them.cy, "di")
     reset_another_account(stranger, "ed")
   })

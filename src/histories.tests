@@ -1,6 +1,6 @@
 // Plan's steps are proved, but not the code that loads and saves around them. This plays random
 // histories on the server and on a Plan in memory, whose date is worked out by hand.
-import calls { ExportCall }
+import calls { ExportCall, Seen }
 import time { Date }
 import server/scenarios { TestClient, kill, start, wait }
 import ../share/holidays { single }
@@ -28,6 +28,7 @@ type Kind = swap | pattern | holiday | holiday_end
 type Action =
   | propose(DaysAhead, Kind, replaces: Recent?)
   | accept(Recent)
+  | accept_all
   | decline(Recent)
   | withdraw(Recent)
   | ask_for(Place)
@@ -69,6 +70,20 @@ fn Model.terms(self, ahead: DaysAhead, kind: Kind) -> Terms {
   }))
 }
 
+// Returns the proposals that were waiting for that parent, and those that were then agreed.
+fn Model.accept_one_by_one(edit self, home: Home, reply: Str) -> (List<Int>, List<Int>) {
+  var waiting = List<Int>(), agreed = List<Int>()
+  for id, made in @plan.proposals {
+    if made.ending is none and made.author == home.other() { waiting.push(id) }
+  }
+
+  for id in waiting {
+    if works(() => @plan.accept(id, home, reply, march(@day))) { agreed.push(id) }
+  }
+
+  (waiting, agreed)
+}
+
 fn works<T, E>(call: fn() -> T fails E) -> Bool {
   _ = call() catch _ { return false }
   true
@@ -101,6 +116,19 @@ fn take_action(them: Household, edit model: Model, home: Home, action: Action) {
       id = max(0, model.id(recent))
       is_allowed = works(() => model.plan.accept(id, home, words, today))
       expect is_taken(parent, them.accepting(id, words)) == is_allowed
+    }
+    :accept_all => {
+      listed = parent.send(Server.proposals.review_all(them.id))
+      (waiting, agreed) = model.accept_one_by_one(home, words)
+      expect listed.map(it => it.id) == waiting
+      expect listed.filter(it => it.obstacle is none).map(it => it.id) == agreed
+      receipt = parent.send(Server.proposals.accept_all(them.id, Seen.of(listed), words))
+      expect receipt.agreed == agreed.size
+      expect receipt.passed_over.map(it => it.id) == waiting.filter(id => not agreed.has(id))
+      for it in listed {
+        expect parent.send(Server.proposals.review(them.id, it.id)).impact == it.impact
+          or model.plan.proposals[it.id].is_open()
+      }
     }
     :decline(recent) => {
       id = model.id(recent)

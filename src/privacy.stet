@@ -39,6 +39,7 @@ pub fn negotiations_change_no_answer(
       answer(() => proposals.list(user, it, now, family_id)),
       answer(() => proposals.waiting(user, it, now, family_id)),
       answer(() => proposals.review(user, it, now, family_id, id)),
+      answer(() => proposals.review_all(user, it, now, family_id)),
       answer(() => zone_requests.waiting(user, it, now, family_id)),
       answer(() => families.mine(user, it)),
       answer(() => invitations.received(user, it)),

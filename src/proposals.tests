@@ -1,4 +1,5 @@
 // These call the server directly, as anyone could.
+import calls { Seen }
 import tasks
 import server/scenarios { anonymous, kill, start, wait }
 import ../share/holidays { HolidayNights, on, single, yearly }
@@ -262,5 +263,77 @@ test "a swap isn't accepted without its warning of a holiday, though no number h
     as_first_seen = them.accepting(them.ann_proposes(swap(to_second: [2])))
     them.agree(:holiday(single("Visit", march(2), 1, :first)))
     expect them.bo.send(as_first_seen) fails e and e.message == refusals.figures_changed
+  })
+}
+
+test "accepting all is only for the other parent, whatever list is sent" {
+  play(() => {
+    (them, stranger) = (household_on_alternate_weeks(), joined("mal"))
+    for day in [16, 72] { _ = them.ann_proposes(swap(to_second: [day])) }
+    accepting = them.accepting_all(them.bo)
+    expect them.cy.send(accepting) fails e and e.kind is :forbidden
+    expect stranger.send(accepting) fails e and e.kind is :not_found
+    expect anonymous().send(accepting) fails e and e.kind is :signed_out
+    expect them.ann.send(accepting).passed_over.count(it => it.reason.contains("your own")) == 2
+    expect them.outcomes() == ["agreed", "open", "open"]
+
+    listed = them.bo.send(Server.proposals.review_all(them.id))
+    jumbled = listed.reversed() + listed + [InLine { ..listed[0], id: each(-1, 3) }]
+    expect them.bo.send(Server.proposals.accept_all(them.id, Seen.of(jumbled), ""))
+      == Receipt { agreed: 2, passed_over: [] }
+    expect them.nights("2027-03-16") == "B Swap 1" and them.nights("2027-05-11") == "B Swap 2"
+  })
+}
+
+test "accepting all passes over one that has expired, and one whose figures have changed" {
+  play(() => {
+    them = household_on_alternate_weeks()
+    for day in [1, 72, 128] { _ = them.ann_proposes(swap(to_second: [day])) }
+    accepting = them.accepting_all(them.bo)
+    them.agree(swap(to_second: [73]))
+    wait(15h)
+    expect them.bo.send(accepting).passed_over.map(it => it.reason) == [
+      "That proposal has expired, because its first night has passed.",
+      "Its figures or warnings have changed since it was listed. Look at it again before you accept.",
+    ]
+    expect them.outcomes() == ["agreed", "expired", "open", "agreed", "agreed"]
+  })
+}
+
+test "when both parents accept all at once, and one of them twice, nothing is agreed twice" {
+  play(() => {
+    them = household_on_alternate_weeks()
+    for day in [16, 72] { _ = them.ann_proposes(swap(to_second: [day])) }
+    for day in [16, 128] {
+      _ = them.bo.send(Server.proposals.propose(them.id, swap(to_second: [day]), none, ""))
+    }
+
+    (bos, anns) = (them.accepting_all(them.bo), them.accepting_all(them.ann))
+    replies = simulate(only: [], () => {
+      tasks.map_index(3, i => if i == 0 {
+        them.ann.post_call(anns)
+      } else {
+        them.bo.post_call(bos)
+      })
+    })
+
+    expect replies.all(reply => reply.status() == 200)
+    expect them.outcomes()[1..].join(" ") is "agreed agreed lapsed agreed"
+      | "lapsed agreed agreed agreed"
+    expect them.cy.send(Server.calendar.get(them.id)).agreements.size == 4
+  })
+}
+
+test "a crash or a disk fault leaves all or none of a list agreed, and a retry agrees it once" {
+  set_time_limit(3m)
+  play(() => {
+    them = household_on_alternate_weeks()
+    for day in [16, 17] { _ = them.ann_proposes(swap(to_second: [day])) }
+    accepting = them.accepting_all(them.bo)
+    same_call = them.bo.with_header("idempotency-key", "accepting")
+    _ = simulate(() => same_call.post_call(accepting))
+    expect them.outcomes().join(" ") is "agreed open open" | "agreed agreed agreed"
+    expect same_call.send(accepting) == Receipt { agreed: 2, passed_over: [] }
+    expect them.cy.send(Server.calendar.get(them.id)).agreements.size == 3
   })
 }

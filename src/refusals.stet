@@ -15,7 +15,12 @@ pub fn explain(refusal: Refusal) -> CallError {
   }
 }
 
-fn reason(refusal: Refusal) -> Text {
+// Why a proposal that's still open would be refused once the earlier ones had been agreed.
+pub fn foretell(refusal: Refusal) -> Text {
+  if refusal is :ended(:lapsed) { "It lapses when one above it is agreed." } else { reason(refusal) }
+}
+
+pub fn reason(refusal: Refusal) -> Text {
   match refusal {
     :unknown => "There's no such proposal."
     :own_proposal => "You can't answer your own proposal. Only the other parent can."

@@ -8,7 +8,7 @@ import ./families { Settings, details_for }
 import ./family { Role }
 import ./invitations
 import ./people
-import ./proposals
+import ./proposals { Receipt }
 import ./zone_requests { ZoneReview }
 
 // Ann has the first home and Bo the second. Cy is a caregiver.
@@ -58,6 +58,11 @@ pub fn Household.ann_proposes(self, terms: Terms, note: Str = "") -> Int {
 pub fn Household.accepting(self, proposal_id: Int, reply: Str = "") -> ExportCall<()> {
   figures = @bo.send(Server.proposals.review(@id, proposal_id)).impact
   Server.proposals.accept(@id, proposal_id, Seen.of(figures), reply)
+}
+
+// The call that accepts all that's listed for that parent now.
+pub fn Household.accepting_all(self, parent: TestClient, reply: Str = "") -> ExportCall<Receipt> {
+  Server.proposals.accept_all(@id, Seen.of(parent.send(Server.proposals.review_all(@id))), reply)
 }
 
 pub fn Household.agree(self, terms: Terms) { @bo.send(@accepting(@ann_proposes(terms))) }
