@@ -68,6 +68,8 @@ button.night:enabled[aria-pressed=true] { box-shadow: inset 0 0 0 2px var(--ink)
 .moves-list li { display: grid; grid-template-columns: 1fr 1fr; gap: 0.5rem }
 .remark { padding: 0.6rem 0.8rem; border-radius: var(--radius); background: var(--muted); white-space: pre-line }
 .fine-print { font-size: 0.8rem }
+.in-line > .review { margin-top: 1rem }
+.passed-over .stack { --gap: 0.25rem }
 .turn { min-width: 0 }
 .turn + .turn { margin-top: 0.75rem; padding-top: 1.5rem; border-top: 1px solid var(--border) }
 

@@ -14,6 +14,7 @@ import ./pattern_screen
 import ./people_screen
 import ./proposal_screen
 import ./reset_screens
+import ./review_all_screen
 import ./swap_editor
 import ./welcome { Welcome }
 import ./year_screen

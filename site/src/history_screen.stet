@@ -18,6 +18,9 @@ view HistoryScreen(family_id: Text) at "/calendars/{family_id}/proposals" in Cal
   <title>"Proposals"</title>
   <header>
     <hgroup><h1>"Proposals"</h1><p>"Only the two of you see these."</p></hgroup>
+    if @open.count(it => status.is_mine_to_answer(it.proposal, @ours)) >= 2 {
+      <a class="button" href="/calendars/{family_id}/proposals/all">"Review all"</a>
+    }
     <a class="button primary" href="/calendars/{family_id}/swap">"Propose a swap"</a>
   </header>
   if @open.is_empty() { <p class="empty">"Nothing is waiting for an answer."</p> }

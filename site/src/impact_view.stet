@@ -16,8 +16,9 @@ pub view ImpactFigures(ours: Calendar, effect: Impact) {
   <CountedOver ours={ours} period={effect.periods[0]}/>
 }
 
-// The warnings come first, since four turns take up several screens.
-pub view TurnFigures(ours: Calendar, before: [Agreement], terms: Terms, effect: Impact) {
+// The warnings come first, since four turns take up several screens. Without the agreements from
+// `before`, there are no timelines.
+pub view TurnFigures(ours: Calendar, before: [Agreement]?, terms: Terms, effect: Impact) {
   if effect.is_endless {
     <Endless/>
     return
@@ -37,7 +38,9 @@ pub view TurnFigures(ours: Calendar, before: [Agreement], terms: Terms, effect: 
       <h3 class="dot home-{turn.home.name}">{wording.turn(turn, ours)}</h3>
       <Changes ours={ours} period={period}/>
       <CountedOver ours={ours} period={period}/>
-      <Timeline ours={ours} before={before} terms={terms} period={period}/>
+      if before is some(agreed) {
+        <Timeline ours={ours} before={agreed} terms={terms} period={period}/>
+      }
     </div>
   }
 }

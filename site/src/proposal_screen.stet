@@ -4,7 +4,7 @@ import widgets/dialog
 import widgets/toasts
 import ../../share/schedule { Moves }
 import ../../src/calendar { Calendar }
-import ../../src/proposal { Note }
+import ../../src/proposal { Note, Proposal }
 import ../../src/proposals { Review }
 import ./calendar_layout { CalendarLayout }
 import ./impact_view { ImpactFigures, TurnFigures }
@@ -39,7 +39,7 @@ view ProposalScreen(
     <StatusBadge made={@made} ours={@ours}/>
   </header>
   <div class="review">
-    <Request ours={@ours} review={@review}/>
+    <Request ours={@ours} made={@made}/>
     <Effect ours={@ours} review={@review}/>
     <div class="stack answer">
       if @made.ending is none and @made.author == @ours.my_home {
@@ -65,9 +65,7 @@ fn editor_address(family_id: Str, review: Review) -> Href {
   }
 }
 
-view Request(ours: Calendar, review: Review) {
-  made = review.proposal
-
+pub view Request(ours: Calendar, made: Proposal) {
   <div class="card stack request">
     match made.terms {
       :swap(moves) => {
@@ -132,27 +130,31 @@ view AnswerForm(family_id: Str, review: Review) {
   live decision = calls.deciding_on(review.impact)
   var reply = ""
 
-  fn checked_reply() -> Note {
-    Note.of(@reply) else fail calls.invalid("Keep your reply to 500 characters.")
-  }
-
   fn accept() {
-    await Server.proposals.accept(family_id, review.id, @decision.seen, checked_reply())
+    await Server.proposals.accept(family_id, review.id, @decision.seen, checked_reply(@reply))
     toasts.show("Agreed. The calendar has been updated.", kind: :success)
   }
 
   <form class="card" on.submit={await accept()}>
-    <label>"A reply, if you like" <textarea maxlength="500" value={edit @reply}></textarea></label>
+    <ReplyField reply={edit @reply}/>
     <footer>
       <button class="primary">"Accept the {wording.kind(review.proposal.terms)}"</button>
       <button
         type="button"
-        on.click={await Server.proposals.decline(family_id, review.id, checked_reply())}
+        on.click={await Server.proposals.decline(family_id, review.id, checked_reply(@reply))}
       >
         "Decline"
       </button>
     </footer>
   </form>
+}
+
+pub view ReplyField(edit reply: Text) {
+  <label>"A reply, if you like" <textarea maxlength="500" value={edit @reply}></textarea></label>
+}
+
+pub fn checked_reply(reply: Str) -> Note {
+  Note.of(reply) else fail calls.invalid("Keep your reply to 500 characters.")
 }
 
 view WithdrawButton(family_id: Str, id: Int) {
