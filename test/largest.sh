@@ -1,7 +1,8 @@
 #!/bin/sh
 # Starts the built server with no data, and has two parents agree as many of the largest swaps as a
 # day allows, each spread over two years. A pattern then breaks up every stay that they touch. Two
-# more agree a day's worth of yearly holidays, which total 150 nights, and end the longest.
+# more agree a day's worth of yearly holidays, which total 150 nights, and end the longest. The last
+# two accept 20 of the largest proposals with one press, each of which changes the next one's figures.
 exec python3 - <<'END'
 import datetime, json, os, re, socket, subprocess, tempfile, time, urllib.request, uuid
 
@@ -83,6 +84,24 @@ def take_holidays():
     ending = agree({"holiday_end": {"holiday": 2, "from": impact["periods"][0]["turn"]["first"]}})
     assert [it["turn"]["nights"] for it in ending["periods"]] == [62] * 4, ending
 
+def accept_all():
+    ann, bo, family, _ = start_family("ed", "flo")
+
+    def night(days):
+        return str(monday + datetime.timedelta(days=days))
+
+    def holiday(timing, days):
+        return {"holiday": dict(name="🎄" * 40, nights=62, timing={timing: night(days)}, home="first", alternates=False)}
+
+    swaps = [[dict(night=night(days), to="second" if days % 7 < 4 else "first") for days in range(first, 62 * 11, 11)] for first in range(11)]
+    pattern = {"pattern": dict(starts=night(0), cycle=["second"] * 4 + ["first"] * 3)}
+    for terms in [*({"swap": moves} for moves in swaps), pattern, *(holiday("once", 80 * i) for i in range(8))]:
+        ann.call("proposals/propose", family_id=family, terms=terms, replaces=None, note="é" * 500)
+    listed = bo.call("proposals/review_all", family_id=family)
+    assert bo.call("proposals/accept_all", family_id=family, seen=listed, reply="é" * 500) == dict(agreed=20, passed_over=[])
+    for it in listed:
+        assert ann.call("proposals/review", family_id=family, id=it["id"])["impact"] == it["impact"], it
+
 with tempfile.TemporaryDirectory() as folder:
     log = f"{folder}/log"
     settings = dict(os.environ, SMTP="log", DATA=f"{folder}/data")
@@ -91,6 +110,7 @@ with tempfile.TemporaryDirectory() as folder:
         wait_for(is_listening)
         swap()
         take_holidays()
+        accept_all()
     except urllib.error.HTTPError as refusal:
         print(refusal.read().decode())
         raise
