@@ -409,8 +409,48 @@ pub fn Plan.accept_all(
   reply: Note,
   today: Date,
 ) -> Tally {
+  // It agrees only what was listed, was still open and is the other parent's.
+  claim every id in result.agreed {
+    listed.has(id)
+      and (old @proposals).get(id) is some(was)
+      and was.ending is none
+      and was.author != parent
+  }
+
+  // It agrees them oldest first, so none twice, and adds just one agreement for each.
+  claim every i in 1..result.agreed.size { result.agreed[i - 1] < result.agreed[i] }
+  claim @adds_just(old self, result.agreed, today)
+
+  // Each has the reply, and nothing else is changed but by lapsing. So nothing is declined.
+  claim @has_only_agreed(old self, result.agreed, today, reply)
+
+  // Each that was listed is accounted for.
+  claim every id in 0..@proposals.size {
+    if listed.has(id) {
+      result.agreed.has(id) != result.passed_over.any(it => it.0 == id)
+    }
+  }
+
   var tally = Tally {}
   for id in 0..@proposals.size {
+    invariant every done in tally.agreed {
+      done < id
+        and listed.has(done)
+        and (old @proposals).get(done) is some(was)
+        and was.ending is none
+        and was.author != parent
+    }
+
+    invariant every it in tally.passed_over { it.0 < id }
+    invariant every i in 1..tally.agreed.size { tally.agreed[i - 1] < tally.agreed[i] }
+    invariant @adds_just(old self, tally.agreed, today)
+    invariant @has_only_agreed(old self, tally.agreed, today, reply)
+    invariant every done in 0..id {
+      if listed.has(done) {
+        tally.agreed.has(done) != tally.passed_over.any(it => it.0 == done)
+      }
+    }
+
     listing = listed.get(id) else continue
     @accept_as_listed(id, listing, parent, reply, today) catch refusal {
       tally.passed_over.push((id, refusal))
@@ -433,6 +473,20 @@ fn Plan.accept_as_listed(
   reply: Note,
   today: Date,
 ) {
+  // It's passed over just if it couldn't be accepted by itself, or isn't as it was listed.
+  claim succeeds
+    == ((old @proposals).get(id) is some(it)
+      and it.ending is none
+      and it.author != parent
+      and has_room(old @agreements, it.terms)
+      and ((old @agreements).is_empty() or today <= it.terms.first_night())
+      and not listing.has_obstacle
+      and listing.impact == impact.to_show(old @agreements, it.terms))
+  claim if fails { identical(self, old self) }
+  claim if succeeds {
+    @adds_just(old self, [id], today) and @has_only_agreed(old self, [id], today, reply)
+  }
+
   // This comes first so that a withdrawal or a lapse gets its own explanation.
   found = @acceptable(id, parent, today)
   if listing.has_obstacle or listing.impact != @impact_of(found) { fail Refusal.not_as_listed }
@@ -532,4 +586,34 @@ spec fn Plan.has_only_ended(
   @has_ended(was, id, outcome, date, reply)
     and @proposals.size == was.proposals.size
     and every i, other in was.proposals { i == id or @proposals[i] == other }
+}
+
+// The agreements are those that there were, and then one for each of these proposals.
+spec fn Plan.adds_just(self, was: Plan, ids: [Int], today: Date) -> Bool {
+  @agreements.size == was.agreements.size + ids.size
+    and (every i, agreed in was.agreements { @agreements[i] == agreed })
+    and every i, id in ids {
+      was.proposals.get(id) is some(it)
+        and @agreements[was.agreements.size + i]
+          == Agreement { terms: it.terms, proposed_by: it.author, agreed_on: today }
+    }
+}
+
+// These proposals have been agreed with this reply. Any other is as it was, or was open and has
+// lapsed.
+spec fn Plan.has_only_agreed(self, was: Plan, ids: [Int], today: Date, reply: Str) -> Bool {
+  @proposals.size == was.proposals.size and every id, now in @proposals {
+    if not ids.has(id) and now == was.proposals[id] {
+      true
+    } else {
+      was.proposals[id] == Proposal { ..now, ending: none }
+        and now.ending is some(ending)
+        and ending.date == today
+        and if ids.has(id) {
+          ending.outcome is :agreed and ending.reply == reply
+        } else {
+          ending.outcome is :lapsed
+        }
+    }
+  }
 }

@@ -17,7 +17,11 @@ pub fn explain(refusal: Refusal) -> CallError {
 
 // Why a proposal that's still open would be refused once the earlier ones had been agreed.
 pub fn foretell(refusal: Refusal) -> Text {
-  if refusal is :ended(:lapsed) { "It lapses when one above it is agreed." } else { reason(refusal) }
+  if refusal is :ended(:lapsed) {
+    "It lapses when one above it is agreed."
+  } else {
+    reason(refusal)
+  }
 }
 
 pub fn reason(refusal: Refusal) -> Text {
@@ -42,8 +46,7 @@ pub fn reason(refusal: Refusal) -> Text {
       "No agreed pattern covers {long_date(night)}, so a holiday can't begin then."
     :too_many_yearly_nights(total) => "Yearly holidays can total {plan.max_yearly_nights} nights at most, and this would make {total}. Agree to end one first."
     :endless_stay => impact.endless_reason
-    :not_as_listed =>
-      "Its figures or warnings have changed since it was listed. Look at it again before you accept."
+    :not_as_listed => "Its figures or warnings have changed since it was listed. Look at it again before you accept."
     :no_such_turn(night) => "That holiday has no turn left that begins on {long_date(night)}."
   }
 }

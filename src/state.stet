@@ -229,7 +229,7 @@ pub State is saved_state.Stored {
       })
     })
 
-    for change in changes { guard_plan(edit tx, change) }
+    guard_plans(edit tx, changes)
   }
 }
 
@@ -246,8 +246,8 @@ fn changed_owners<T: store.Row + Owned + Copy + Equal>(
   owners
 }
 
-fn guard_plan(edit tx: saved_state.Tx, change: PlanChange) {
-  change.each_step(step => guard_step(edit tx, step))
+fn guard_plans(edit tx: saved_state.Tx, changes: [PlanChange]) {
+  for change in changes { change.each_step(step => guard_step(edit tx, step)) }
 }
 
 fn guard_step(edit tx: saved_state.Tx, step: PlanChange) {

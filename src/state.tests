@@ -60,7 +60,7 @@ fn broken_rule(user_id: Str, make_edit: fn(edit State)) -> Text {
 // The same for any change to a plan, on any day.
 pub fn rule_broken_by(change: PlanChange) -> Text {
   var tx = saved_state.fake_tx("", change.today.start_of_day())
-  guard_plan(edit tx, change)
+  guard_plans(edit tx, [change])
   broken_rule_in(tx)
 }
 

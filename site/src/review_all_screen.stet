@@ -59,7 +59,9 @@ view Entry(ours: Calendar, entry: InLine) {
       <Request ours={ours} made={entry.proposal}/>
       <div class="stack effect">
         if entry.obstacle is some(obstacle) {
-          <p class="alert danger">"This will be passed over, and isn't counted below. {obstacle}"</p>
+          <p class="alert danger">
+            "This will be passed over, and isn't counted below. {obstacle}"
+          </p>
         }
         if terms is :pattern(_) | :swap(_) {
           <ImpactFigures ours={ours} effect={entry.impact}/>

@@ -27,7 +27,10 @@ pub fn span(first: Date, last: Date, today: Date) -> Text {
 
 // A span that runs into another year gives both, or the one year would seem to cover all of it.
 pub fn span_ends(first: Date, last: Date, today: Date) -> (Text, Text) {
-  if first.year != last.year { return (locale.date(first, :medium), locale.date(last, :medium)) }
+  if first.year != last.year {
+    return (locale.date(first, :medium), locale.date(last, :medium))
+  }
+
   (short_date(first, today), short_date(last, today))
 }
 
