@@ -424,6 +424,9 @@ pub fn Plan.accept_all(
   // Each has the reply, and nothing else is changed but by lapsing. So nothing is declined.
   claim @has_only_agreed(old self, result.agreed, today, reply)
 
+  // Each is agreed on the figures and warnings that were listed, counting all agreed before it.
+  claim @keeps_to(listed, result.agreed)
+
   // Each that was listed is accounted for.
   claim every id in 0..@proposals.size {
     if listed.has(id) {
@@ -445,6 +448,7 @@ pub fn Plan.accept_all(
     invariant every i in 1..tally.agreed.size { tally.agreed[i - 1] < tally.agreed[i] }
     invariant @adds_just(old self, tally.agreed, today)
     invariant @has_only_agreed(old self, tally.agreed, today, reply)
+    invariant @keeps_to(listed, tally.agreed)
     invariant every done in 0..id {
       if listed.has(done) {
         tally.agreed.has(done) != tally.passed_over.any(it => it.0 == done)
@@ -615,5 +619,15 @@ spec fn Plan.has_only_agreed(self, was: Plan, ids: [Int], today: Date, reply: St
           ending.outcome is :lapsed
         }
     }
+  }
+}
+
+// The latest agreements are these proposals', and each did just what it was listed as doing.
+spec fn Plan.keeps_to(self, listed: Map<Int, Listing>, ids: [Int]) -> Bool {
+  ids.size <= @agreements.size and every i, id in ids {
+    position = @agreements.size - ids.size + i
+    listed.get(id) is some(it)
+      and not it.has_obstacle
+      and it.impact == impact.to_show(@agreements[..position], @agreements[position].terms)
   }
 }
