@@ -1,6 +1,6 @@
 # Nights in Two Homes
 
-A calendar for separated parents. They agree on a repeating pattern of nights, and lay holidays and swaps over it. A holiday happens once or comes round each year. Before a parent answers a proposal, they see what it does to the nights at each home, the handovers, and the children's longest time away from each of them. Every night says whether it comes from the pattern, a named holiday or a numbered swap. Caregivers can be invited to see the agreed nights, without the proposals or the notes.
+A calendar for separated parents. They agree on a repeating pattern of nights, and lay holidays and swaps over it. A holiday happens once or comes round each year. Before a parent answers a proposal, they see what it does to the nights at each home, the handovers, and the children's longest time away from each of them. When several are waiting, they can read them all on one screen and accept them with one press. Every night says whether it comes from the pattern, a named holiday or a numbered swap. Caregivers can be invited to see the agreed nights, without the proposals or the notes.
 
     stet run --watch    # serves it at http://127.0.0.1:8081, and needs Node 22.15 or later
     stet test           # add --scripts to try the built server too, which needs Python 3
@@ -35,6 +35,9 @@ Each proof is about a call that returns, and doesn't rule out a panic.
 - Accepting is refused to the parent who made the proposal. The other can always accept one that's open and in time if there's still room for it, and never otherwise. It then ends as agreed, and adds one agreement, with its terms, its proposer and that day's date.
 - An accepted swap gives each of its nights to the home that was proposed, and moves no other. An accepted pattern decides every night from its first, apart from those of swaps and holidays. An accepted holiday decides each of its nights that no swap has, and moves no other. An accepted ending moves only that holiday's remaining nights, from its date on. None of them moves a night before today.
 - Accepting lapses the other open swaps that have a night which changed. Accepting a pattern lapses the other open patterns too, and accepting an ending the other endings of that holiday. The rest stay as they were.
+- Accepting all agrees only proposals that were listed, were still open and are the other parent's. It agrees them oldest first and once each, and each gets the reply and one agreement. Any other proposal stays as it was or lapses, so none is declined.
+- Each is agreed on exactly the figures and warnings that were listed for it, counting all that was agreed before it, and never if it was listed as one that would be passed over. This assumes that working out those figures comes to an end.
+- Each listed proposal is reported as either agreed or passed over. The step that takes one refuses it just if it couldn't be accepted by itself, or isn't as it was listed. That the rest then go ahead, the reasons, and making and showing the list are only tested.
 - Only the other parent can decline, and only the author can withdraw. Declining, withdrawing and making way for a replacement each end just that one proposal.
 - Expiry ends just the open proposals whose first night has passed, and none until a pattern is agreed.
 - Only accepting moves a night. No step reopens or rewrites a proposal, and a step that's refused changes nothing.
@@ -49,22 +52,22 @@ These stop at `Plan`. Loading a plan, giving it the right parent and date, and s
 
 **Who sees what**
 - The check that opens a calendar's agreements and proposals passes just its parents and caregivers, and the check for parents passes just the two parents.
-- Proposals, notes, replies and requests for a zone make no difference to what anyone but a calendar's parents is told about it, even in a refusal. That covers the eight queries listed in src/privacy.stet. Mutations' replies, and keeping everything else from strangers, are only tested, and timing isn't checked.
+- Proposals, notes, replies and requests for a zone make no difference to what anyone but a calendar's parents is told about it, even in a refusal. That covers the nine queries listed in src/privacy.stet. Mutations' replies, and keeping everything else from strangers, are only tested, and timing isn't checked.
 
 ## What's checked on every write
 These are checked at run time, and aren't proved. The store refuses any write that:
 - rewrites the history, or has the wrong person propose, answer or withdraw;
-- agrees anything but the one proposal that was accepted, or records the wrong proposer or date for it;
+- agrees anything but the proposal that was accepted, or records the wrong proposer or date for it;
 - moves a past night;
 - takes the yearly holidays past 150 nights;
 - leaves a stale swap or a rival pattern or ending open, or marks a proposal as lapsed or expired without cause;
 - misdates a proposal or its ending, ties an ending to the wrong figures, or adds a reply where nobody answered;
 - adds someone who wasn't invited.
 
-Tests break each of the store's rules on purpose.
+A write that agrees several proposals is checked as a run of steps that each agree one, and every step has to pass. Tests break each of the store's rules on purpose.
 
 ## What's only tested
-The other warnings, a pattern's own figures, the timeline, finding today's date in a zone, who may decline or withdraw a request for a zone, tying an answer to the request and the date that were seen, reading and matching email addresses, telling the parents' names apart, mail, the daily limit, refusing out-of-date figures, keeping addresses and invitations from caregivers, and everything on the page. The tests include plain models of a holiday's turns, the figures, the warnings and a negotiation, random histories played on the server with requests for a zone and restarts, parents acting at once, lost replies and crashes.
+The other warnings, a pattern's own figures, the timeline, finding today's date in a zone, who may decline or withdraw a request for a zone, tying an answer to the request and the date that were seen, reading and matching email addresses, telling the parents' names apart, mail, the daily limit, refusing out-of-date figures on a proposal's own screen, keeping addresses and invitations from caregivers, and everything on the page. The tests include plain models of a holiday's turns, the figures, the warnings and a negotiation, random histories played on the server with requests for a zone and restarts, parents acting at once, lost replies and crashes.
 
 The app can't tell who is behind an email address, so someone could invite a second address of their own as the other parent. Nor does it detect lookalike letters: a parent can take a name that looks like the other's, as with a Cyrillic А. The other parent is mailed about the rename, but can't undo it, and caregivers aren't told.
 
@@ -73,7 +76,7 @@ The app can't tell who is behind an email address, so someone could invite a sec
 - src/ is the server. plan.stet has the steps of a negotiation, state.stet what's saved and its rules, and access.stet who may see what.
 - site/src/ is the page, with a file for each screen.
 
-The page uses Stet's look, data table, dialog, toasts, menu, tooltips, combobox, avatar and icons. It leaves out tabs, since each section is a link with its own address. The calendar's grids aren't data tables, since their cells are dates in a fixed order, with no rows to sort or filter. The Holidays screen is a list, since each entry is a few sentences in a fixed order. The editors don't use `drafts.Autosave`, since nights are picked outside the form, and each visit should start from the night or the proposal that was pressed.
+The page uses Stet's look, data table, dialog, toasts, menu, tooltips, combobox, avatar and icons. It leaves out tabs, since each section is a link with its own address. The calendar's grids aren't data tables, since their cells are dates in a fixed order, with no rows to sort or filter. The Holidays screen and the proposals that "Accept all" passed over are lists, since each entry is a few sentences in a fixed order. The editors don't use `drafts.Autosave`, since nights are picked outside the form, and each visit should start from the night or the proposal that was pressed.
 
 ## Putting it online
 Stet's pages are experimental, and `stet doc KNOWN.pages` lists their known bugs.
@@ -86,4 +89,4 @@ For a hosting service, run `stet release --verify --target x86_64-linux-gnu` and
 
 Keep the server's clock right. If it's set back past midnight, a swap that has just expired can be accepted.
 
-A calendar's history is kept whole, with no limit. One parent alone can add about 5 MB a month, all of which the server holds in memory, and the other's Proposals screen and editors download. Working out the figures also slows with each agreed swap: a pattern's take about 25 ms after 60 of the largest. Two accounts that agree hundreds of those can slow other families' saves from 1 ms to 150 ms or more.
+A calendar's history is kept whole, with no limit. One parent alone can add about 5 MB a month, all of which the server holds in memory, and the other's Proposals screen and editors download. Working out the figures also slows with each agreed swap: a pattern's take about 25 ms after 60 of the largest. "Review all" works out up to 20 proposals' figures at once, which for 20 patterns after 36 of those swaps takes about 180 ms. Two accounts that agree hundreds of those can slow other families' saves from 1 ms to 150 ms or more.
