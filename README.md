@@ -36,7 +36,7 @@ Each proof is about a call that returns, and doesn't rule out a panic.
 - An accepted swap gives each of its nights to the home that was proposed, and moves no other. An accepted pattern decides every night from its first, apart from those of swaps and holidays. An accepted holiday decides each of its nights that no swap has, and moves no other. An accepted ending moves only that holiday's remaining nights, from its date on. None of them moves a night before today.
 - Accepting lapses the other open swaps that have a night which changed. Accepting a pattern lapses the other open patterns too, and accepting an ending the other endings of that holiday. The rest stay as they were.
 - Accepting all agrees only proposals that were listed, were still open and are the other parent's. It agrees them oldest first and once each, and each gets the reply and one agreement. Any other proposal stays as it was or lapses, so none is declined.
-- Each is agreed on exactly the figures and warnings that were listed for it, counting all that was agreed before it, and never if it was listed as one that would be passed over. This assumes that working out those figures comes to an end.
+- Each is agreed on exactly the figures and warnings that were listed for it, counting all that was agreed before it, and never if it was listed as one that would be passed over. Comparing two sets of figures is only tested, and this assumes that working them out comes to an end.
 - Each listed proposal is reported as either agreed or passed over. The step that takes one refuses it just if it couldn't be accepted by itself, or isn't as it was listed. That the rest then go ahead, the reasons, and making and showing the list are only tested.
 - Only the other parent can decline, and only the author can withdraw. Declining, withdrawing and making way for a replacement each end just that one proposal.
 - Expiry ends just the open proposals whose first night has passed, and none until a pattern is agreed.

@@ -64,6 +64,20 @@ pub data Impact {
   canceled_patterns: List<CanceledPattern> = [],
 }
 
+// Whether a parent is shown the same for both. A clash's `source` isn't shown, and moves if it was
+// forecast behind a proposal that's then withdrawn.
+pub fn Impact.reads_like(self, other: Impact) -> Bool {
+  without_sources(self) == without_sources(other)
+}
+
+fn without_sources(effect: Impact) -> Impact {
+  Impact {
+    ..effect,
+    kept_by_swaps: effect.kept_by_swaps.map(it => Clash { ..it, source: 0 }),
+    moved_from_holidays: effect.moved_from_holidays.map(it => Clash { ..it, source: 0 }),
+  }
+}
+
 pub fn to_show(before: [Agreement], terms: Terms) -> Impact {
   if is_endless(before, terms) { Impact { is_endless: true } } else { of(before, terms) }
 }

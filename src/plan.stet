@@ -485,7 +485,7 @@ fn Plan.accept_as_listed(
       and has_room(old @agreements, it.terms)
       and ((old @agreements).is_empty() or today <= it.terms.first_night())
       and not listing.has_obstacle
-      and listing.impact == impact.to_show(old @agreements, it.terms))
+      and listing.impact.reads_like(impact.to_show(old @agreements, it.terms)))
   claim if fails { identical(self, old self) }
   claim if succeeds {
     @adds_just(old self, [id], today) and @has_only_agreed(old self, [id], today, reply)
@@ -493,7 +493,10 @@ fn Plan.accept_as_listed(
 
   // This comes first so that a withdrawal or a lapse gets its own explanation.
   found = @acceptable(id, parent, today)
-  if listing.has_obstacle or listing.impact != @impact_of(found) { fail Refusal.not_as_listed }
+  if listing.has_obstacle or not listing.impact.reads_like(@impact_of(found)) {
+    fail Refusal.not_as_listed
+  }
+
   @accept(id, parent, reply, today)
 }
 
@@ -628,6 +631,6 @@ spec fn Plan.keeps_to(self, listed: Map<Int, Listing>, ids: [Int]) -> Bool {
     position = @agreements.size - ids.size + i
     listed.get(id) is some(it)
       and not it.has_obstacle
-      and it.impact == impact.to_show(@agreements[..position], @agreements[position].terms)
+      and it.impact.reads_like(impact.to_show(@agreements[..position], @agreements[position].terms))
   }
 }

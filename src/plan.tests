@@ -256,3 +256,26 @@ test "a list is taken oldest first and once, and never for its author or too lat
   expect plan.accept_all(listed, :second, "", march(1)).agreed.is_empty()
   expect plan.agreements.size == 4
 }
+
+test "a withdrawal doesn't stop later proposals whose warnings still read the same" {
+  var plan = plan_with_waiting([
+    :holiday(christmas()),
+    swap(to_second: [145]),
+    :holiday(summer()),
+    :holiday(birthday()),
+  ])
+
+  forecasts = plan.forecast(:second, march(1))
+  expect forecasts[2].impact.kept_by_swaps.map(it => it.name) == ["Swap 1"]
+  expect forecasts[3].impact.moved_from_holidays.map(it => it.name) == ["Summer"]
+  plan.withdraw(1, :first, march(1))
+  expect plan.accept_all(listings(forecasts), :second, "", march(1)).agreed == [2, 3, 4]
+}
+
+test "a swap is passed over if its only change is a warning of a holiday" {
+  var plan = plan_with_waiting([swap(to_second: [2])])
+  listed = listings(plan.forecast(:second, march(1)))
+  agree(edit plan, one_night("2027-03-02"))
+  expect plan.impact_of(plan.proposals[1]).periods == listed.get(1)?.impact.periods
+  expect plan.accept_all(listed, :second, "", march(1)).passed_over == [(1, :not_as_listed)]
+}
