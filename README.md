@@ -20,39 +20,41 @@ Each proof is about a call that returns, and doesn't rule out a panic.
 
 **The nights**
 - From the first pattern's first night, every night has exactly one home. The latest agreed swap that names it decides, then the latest agreed holiday that has it and hasn't been ended by then, and otherwise the latest agreed pattern that has started. So no pattern takes a night from a holiday.
-- A holiday gives each night of each turn to that turn's home, and has no other night. A weekday rule finds the right day in any year. Which years have a turn, and how the homes alternate, are only tested.
-- A pattern's first night takes its weekday's place in the cycle, and later nights follow the cycle round.
+- Each time that a holiday happens is a turn. A holiday gives each night of a turn to that turn's home, and has no other night. A rule such as "the last Monday of May" finds the right day in any year. Making the turns, with their years, dates, lengths and alternating homes, is only tested.
+- A pattern's first night takes its weekday's place in the pattern's first week, and later nights follow the pattern round.
 
 **The figures**
 - For any period, the nights at each home and the handovers are exactly those in the calendar.
 - The longest time away is a real stay at the other home, counted whole where it runs past the period, and no longer stay reaches into the period.
-- A proposal's figures are those of the agreements that it's compared with, and those that would hold if it were agreed next. The period for a swap or a turn runs at least 14 nights past its last, and starts at least 14 before its first or as early as the calendar does. Choosing the agreements to compare with, the turns, the exact period, and showing the figures are only tested.
-- Unless it's refused as endless, a pattern's figures list exactly the stays that have a swapped night and would lose a night to the other home, however far ahead. Each is listed once, whole and in date order, with the number of nights that it would lose. Showing those warnings, and refusing an acceptance that didn't have them, are only tested.
+- A proposal's figures are true of the calendar without it, and of the calendar as it would be if it were agreed next. For a swap or a turn, they cover at least 14 nights on either side, as far as the calendar goes back.
+- A pattern's warnings list exactly the stays that have a swapped night and would lose a night to the other home, however far ahead. Each is listed once, whole and in date order, with the number of nights that it would lose.
+
+A proposal that breaks the 40-year rule below gets no figures or warnings. That every other proposal gets them is only tested. So are choosing the agreements, the turns and the exact period to measure, showing the results, and refusing out-of-date figures on a proposal's own screen.
 
 **The steps of a negotiation,** for any history and any date
 - A proposal is taken exactly when it's within the limits on dates and on waiting proposals, there's room for it, and it fits the calendar: each of a swap's nights is now at the other home, a pattern covers a holiday's first night, and an ending begins with a remaining turn.
-- There's room unless a yearly holiday would take those with no ending past 150 nights, or the terms are endless, which means that they leave a home with no night for 40 years.
+- There's room unless it breaks one of two rules. Yearly holidays with no agreed ending total 150 nights at most. And no pattern, yearly holiday or ending may leave a home with no night in the 40 years that begin four years after its first night. That doesn't limit a stay to 40 years.
 - Accepting is refused to the parent who made the proposal. The other can always accept one that's open and in time if there's still room for it, and never otherwise. It then ends as agreed, and adds one agreement, with its terms, its proposer and that day's date.
 - An accepted swap gives each of its nights to the home that was proposed, and moves no other. An accepted pattern decides every night from its first, apart from those of swaps and holidays. An accepted holiday decides each of its nights that no swap has, and moves no other. An accepted ending moves only that holiday's remaining nights, from its date on. None of them moves a night before today.
 - Accepting lapses the other open swaps that have a night which changed. Accepting a pattern lapses the other open patterns too, and accepting an ending the other endings of that holiday. The rest stay as they were.
 - Accepting all agrees only proposals that were listed, were still open and are the other parent's. It agrees them oldest first and once each, and each gets the reply and one agreement. Any other proposal stays as it was or lapses, so none is declined.
-- Each is agreed on exactly the figures and warnings that were listed for it, counting all that was agreed before it, and never if it was listed as one that would be passed over. Comparing two sets of figures is only tested, and this assumes that working them out comes to an end.
-- Each listed proposal is reported as either agreed or passed over. The step that takes one refuses it just if it couldn't be accepted by itself, or isn't as it was listed. That the rest then go ahead, the reasons, and making and showing the list are only tested.
+- Accepting all agrees a proposal only if its figures and warnings still match those that were listed, counting all that was agreed before it. It never agrees one that the list said would be passed over. Comparing two sets of figures is only tested.
+- Accepting all reports each listed proposal as either agreed or passed over. That it agrees every one that it can is only tested, as are the reasons that it gives, and making and showing the list.
 - Only the other parent can decline, and only the author can withdraw. Declining, withdrawing and making way for a replacement each end just that one proposal.
 - Expiry ends just the open proposals whose first night has passed, and none until a pattern is agreed.
 - Only accepting moves a night. No step reopens or rewrites a proposal, and a step that's refused changes nothing.
 
-These stop at `Plan`. Loading a plan, giving it the right parent and date, and saving it aren't proved.
+These are proved of the steps themselves, in src/plan.stet. Loading the calendar, giving each step the right parent and date, and saving the result aren't proved.
 
-**Every mutation**
+**Every change that someone makes**
 - None makes a calendar's date earlier than it was just before, whatever zone it sets. That the date then keeps going forward rests on the zones' rules, which are tested, and on the server's clock, which is trusted.
 - Once both parents have joined, the zone changes only to the one in a waiting request, by the parent who didn't make it, and that uses the request up. No other change moves the date. Only a parent can make or end a request, and nobody can make one in the other's name or replace one that's waiting. That the zone changes when they accept, and not when they decline, is only tested.
 - None removes or replaces a parent of a shared calendar, or lets anyone else rename a parent who has joined.
 - Only a parent can send an invitation, change the names or the zone, or remove someone else.
 
 **Who sees what**
-- The check that opens a calendar's agreements and proposals passes just its parents and caregivers, and the check for parents passes just the two parents.
-- Proposals, notes, replies and requests for a zone make no difference to what anyone but a calendar's parents is told about it, even in a refusal. That covers the nine queries listed in src/privacy.stet. Mutations' replies, and keeping everything else from strangers, are only tested, and timing isn't checked.
+- The check for belonging to a calendar passes just its parents and caregivers, and the check for parents passes just the two parents.
+- Nobody but a calendar's parents can learn anything of its notes, replies, waiting requests for a zone or unagreed proposals by reading it, even from a refusal. Caregivers do see what was agreed, who proposed it and the day that it was agreed. This covers the nine queries listed in src/privacy.stet. Mail, the answers to changes, and keeping everything else from strangers are only tested, and timing isn't checked.
 
 ## What's checked on every write
 These are checked at run time, and aren't proved. The store refuses any write that:
