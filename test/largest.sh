@@ -1,10 +1,11 @@
 #!/bin/sh
 # Starts the built server with no data, and has two parents agree as many of the largest swaps as a
 # day allows, each spread over two years. A pattern then breaks up every stay that they touch. Two
-# more agree a day's worth of yearly holidays, which total 150 nights, and end the longest. The last
+# more agree a day's worth of yearly holidays, which total 150 nights, and end the longest. The next
 # two accept 20 of the largest proposals with one press, each of which changes the next one's figures.
+# The rest make stays that last for decades, and their calls are timed while another family saves.
 exec python3 - <<'END'
-import datetime, json, os, re, socket, subprocess, tempfile, time, urllib.request, uuid
+import calendar, concurrent.futures, datetime, json, os, re, socket, subprocess, tempfile, time, urllib.request, uuid
 
 port = int(os.environ["PORT"])
 today = datetime.date.today()
@@ -37,7 +38,7 @@ class Person:
             self.cookie = "; ".join(c.split(";")[0] for c in reply.headers.get_all("set-cookie", [])) or self.cookie
             return json.loads(reply.read() or "null")
 
-def start_family(first, second):
+def start_family(first, second, cycle=["first"] * 4 + ["second"] * 3):
     ann, bo = Person(first), Person(second)
     family = ann.call("families/start", details=dict(names=dict(children="Mia", first="Ann", second="Bo"), zone="UTC"))
     ann.call("invitations/send", family_id=family, role="parent", to=f"{second}@example.com")
@@ -49,7 +50,7 @@ def start_family(first, second):
         bo.call("proposals/accept", family_id=family, id=id, seen=impact, reply="")
         return impact
 
-    agree({"pattern": dict(starts=str(monday), cycle=["first"] * 4 + ["second"] * 3)})
+    agree({"pattern": dict(starts=str(monday), cycle=cycle)})
     return ann, bo, family, agree
 
 def swap():
@@ -102,6 +103,66 @@ def accept_all():
     for it in listed:
         assert ann.call("proposals/review", family_id=family, id=it["id"])["impact"] == it["impact"], it
 
+def in_a_second(person, path, **arguments):
+    began = time.monotonic()
+    answer = person.call(path, **arguments)
+    took = time.monotonic() - began
+    print(f"{path} took {took:.3f} s")
+    assert took < 1, f"{path} took {took:.1f} s"
+    return answer
+
+# The press is made twice: with figures that agree nothing, and with the true ones.
+def review_and_accept_all(parent, family, neighbor):
+    def press(seen):
+        with concurrent.futures.ThreadPoolExecutor() as pool:
+            pressed = pool.submit(in_a_second, parent, "proposals/accept_all", family_id=family, seen=seen, reply="")
+            time.sleep(0.005)
+            neighbor()
+            return pressed.result()["agreed"]
+
+    listed = in_a_second(parent, "proposals/review_all", family_id=family)
+    assert press([dict(it, impact=dict(it["impact"], periods=[])) for it in listed]) == 0
+    assert press(listed) == sum(it["obstacle"] is None for it in listed)
+    return listed
+
+def start_neighbor():
+    ann, _, family, _ = start_family("gus", "hal")
+    terms = {"pattern": dict(starts=str(monday), cycle=["first"] * 6 + ["second"])}
+    return lambda: in_a_second(ann, "proposals/propose", family_id=family, terms=terms, replaces=None, note="")
+
+def holiday(timing, home="first", nights=1):
+    return {"holiday": dict(name="Visit", nights=nights, timing=timing, home=home, alternates=False)}
+
+def by_weekday(day, week, month):
+    first_year = monday.year + (month <= monday.month)
+    return dict(by_weekday=[dict(nights_before=0, week=week, weekday=day.isoweekday(), month=month), first_year])
+
+# Four weeks in which the second home has just the night that falls on that day.
+def cycle_with_only(day):
+    return ["second" if i == (day - monday).days % 28 else "first" for i in range(28)]
+
+weeks = ["first", "second", "third", "fourth", "last"]
+leap_days = [datetime.date(year, 2, 29) for year in range(monday.year, monday.year + 44) if calendar.isleap(year)]
+
+# Holidays take every night from Bo but a fifth Wednesday of February, or whichever weekday is latest.
+def stay_for_forty_years(neighbor):
+    day = leap_days[-1]
+    ann, bo, family, agree = start_family("ida", "jo", cycle_with_only(day))
+    holidays = [holiday(by_weekday(day, week, month)) for month in range(1, 13) for week in weeks if (week, month) != ("last", 2)]
+    for terms in holidays[:36]:
+        agree(terms)
+    for terms in holidays[36:]:
+        bo.call("proposals/propose", family_id=family, terms=terms, replaces=None, note="")
+        ann.call("proposals/accept_all", family_id=family, seen=ann.call("proposals/review_all", family_id=family), reply="")
+    for date in range(1, 18):
+        terms = holiday(dict(by_date=f"{monday.year + 1}-03-{date:02}"))
+        bo.call("proposals/propose", family_id=family, terms=terms, replaces=None, note="")
+
+    listed = review_and_accept_all(ann, family, neighbor)
+    assert [it["obstacle"] for it in listed] == [None] * 17
+    stay = listed[-1]["impact"]["periods"][-1]["after"]["second"]["longest_away"]
+    assert datetime.date.fromisoformat(stay["first"]) + datetime.timedelta(days=stay["nights"]) == day, stay
+
 with tempfile.TemporaryDirectory() as folder:
     log = f"{folder}/log"
     settings = dict(os.environ, SMTP="log", DATA=f"{folder}/data")
@@ -111,6 +172,8 @@ with tempfile.TemporaryDirectory() as folder:
         swap()
         take_holidays()
         accept_all()
+        neighbor = start_neighbor()
+        stay_for_forty_years(neighbor)
     except urllib.error.HTTPError as refusal:
         print(refusal.read().decode())
         raise
