@@ -3,13 +3,15 @@
 # day allows, each spread over two years. A pattern then breaks up every stay that they touch. Two
 # more agree a day's worth of yearly holidays, which total 150 nights, and end the longest. The next
 # two accept 20 of the largest proposals with one press, each of which changes the next one's figures.
-# The rest make stays that last for decades, and their calls are timed while another family saves.
+# The rest make what's slowest to work out, such as stays that last for decades, while another family
+# saves. Changes are saved one at a time, so no call may take a second.
 exec python3 - <<'END'
-import calendar, concurrent.futures, datetime, json, os, re, socket, subprocess, tempfile, time, urllib.request, uuid
+import calendar, concurrent.futures, datetime, json, os, random, re, socket, subprocess, tempfile, time, urllib.request, uuid
 
 port = int(os.environ["PORT"])
 today = datetime.date.today()
 monday = today + datetime.timedelta(days=14 - today.weekday())
+slowest = {}
 
 def wait_for(find):
     for _ in range(300):
@@ -34,9 +36,15 @@ class Person:
     def call(self, path, **arguments):
         headers = {"content-type": "application/json", "idempotency-key": str(uuid.uuid4()), "cookie": self.cookie}
         request = urllib.request.Request(f"http://127.0.0.1:{port}/_calls/{path}", json.dumps(arguments).encode(), headers)
-        with urllib.request.urlopen(request, timeout=30) as reply:
-            self.cookie = "; ".join(c.split(";")[0] for c in reply.headers.get_all("set-cookie", [])) or self.cookie
-            return json.loads(reply.read() or "null")
+        began = time.monotonic()
+        try:
+            with urllib.request.urlopen(request, timeout=30) as reply:
+                self.cookie = "; ".join(c.split(";")[0] for c in reply.headers.get_all("set-cookie", [])) or self.cookie
+                return json.loads(reply.read() or "null")
+        finally:
+            took = time.monotonic() - began
+            slowest[path] = max(took, slowest.get(path, 0))
+            assert took < 1, f"{path} took {took:.1f} s"
 
 def start_family(first, second, cycle=["first"] * 4 + ["second"] * 3):
     ann, bo = Person(first), Person(second)
@@ -103,32 +111,29 @@ def accept_all():
     for it in listed:
         assert ann.call("proposals/review", family_id=family, id=it["id"])["impact"] == it["impact"], it
 
-def in_a_second(person, path, **arguments):
-    began = time.monotonic()
-    answer = person.call(path, **arguments)
-    took = time.monotonic() - began
-    print(f"{path} took {took:.3f} s")
-    assert took < 1, f"{path} took {took:.1f} s"
-    return answer
-
 # The press is made twice: with figures that agree nothing, and with the true ones.
 def review_and_accept_all(parent, family, neighbor):
     def press(seen):
         with concurrent.futures.ThreadPoolExecutor() as pool:
-            pressed = pool.submit(in_a_second, parent, "proposals/accept_all", family_id=family, seen=seen, reply="")
+            pressed = pool.submit(parent.call, "proposals/accept_all", family_id=family, seen=seen, reply="")
             time.sleep(0.005)
             neighbor()
             return pressed.result()["agreed"]
 
-    listed = in_a_second(parent, "proposals/review_all", family_id=family)
-    assert press([dict(it, impact=dict(it["impact"], periods=[])) for it in listed]) == 0
-    assert press(listed) == sum(it["obstacle"] is None for it in listed)
+    listed = parent.call("proposals/review_all", family_id=family)
+    assert press([dict(it, obstacle=None, impact=dict(it["impact"], periods=[])) for it in listed]) == 0
+    assert press(listed) == sum("obstacle" not in it for it in listed)
     return listed
 
 def start_neighbor():
     ann, _, family, _ = start_family("gus", "hal")
     terms = {"pattern": dict(starts=str(monday), cycle=["first"] * 6 + ["second"])}
-    return lambda: in_a_second(ann, "proposals/propose", family_id=family, terms=terms, replaces=None, note="")
+
+    def save():
+        id = ann.call("proposals/propose", family_id=family, terms=terms, replaces=None, note="")
+        ann.call("proposals/withdraw", family_id=family, id=id)
+
+    return save
 
 def holiday(timing, home="first", nights=1):
     return {"holiday": dict(name="Visit", nights=nights, timing=timing, home=home, alternates=False)}
@@ -159,9 +164,82 @@ def stay_for_forty_years(neighbor):
         bo.call("proposals/propose", family_id=family, terms=terms, replaces=None, note="")
 
     listed = review_and_accept_all(ann, family, neighbor)
-    assert [it["obstacle"] for it in listed] == [None] * 17
+    assert [it.get("obstacle") for it in listed] == [None] * 17
     stay = listed[-1]["impact"]["periods"][-1]["after"]["second"]["longest_away"]
     assert datetime.date.fromisoformat(stay["first"]) + datetime.timedelta(days=stay["nights"]) == day, stay
+
+# Two parents spend all of a day's allowance, and leave 20 proposals of one kind for Ann to answer.
+# With a `leap_day`, they first take every night from Bo but a February 29. If that one is soon, a
+# holiday's fourth turn reaches the stay after it, which can last for centuries.
+def spend_the_day(leap_day, kind, neighbor):
+    name = f"{leap_day}-{kind}".lower()
+    draw, is_soon = random.Random(name), leap_day == leap_days[1]
+    cycle = cycle_with_only(leap_day) if leap_day else ["first", "second"] * 14
+    ann, bo, family, _ = start_family(f"ann-{name}", f"bo-{name}", cycle)
+    authors, endings, swapped = [ann] * 37 + [bo] * 20, [], {}
+
+    # Swaps keep off the holidays' weekday, and patterns keep to the cycle, so a swapped night's home is known.
+    day = leap_day or monday
+    nights = [night for days in range(715) if (night := monday + datetime.timedelta(days=days)).weekday() != day.weekday()]
+
+    def propose(author, terms):
+        return author.call("proposals/propose", family_id=family, terms=terms, replaces=None, note="")
+
+    def agree(terms):
+        author = authors.pop()
+        other, id = bo if author is ann else ann, propose(author, terms)
+        impact = other.call("proposals/review", family_id=family, id=id)["impact"]
+        other.call("proposals/accept", family_id=family, id=id, seen=impact, reply="")
+        swapped.update({move["night"]: move["to"] for move in terms.get("swap", [])})
+        if "holiday" in terms and (first := impact["periods"][1]["turn"]["first"]) <= str(nights[-1]):
+            endings.append({"holiday_end": {"holiday": id, "from": first}})
+
+    def swap_of(chosen):
+        homes = [swapped.get(str(night), cycle[(night - monday).days % 28]) for night in chosen]
+        return {"swap": [dict(night=str(night), to="second" if home == "first" else "first") for night, home in zip(chosen, homes)]}
+
+    def draw_terms(kind):
+        late = draw.choice([night for night in nights[-8:] if (night.month, night.day) != (2, 29)])
+        match kind:
+            case "night": return swap_of([nights.pop(0)])
+            case "swap": return swap_of(sorted(draw.sample(nights[20:-8], 61)) + [late])
+            case "pattern": return {"pattern": dict(starts=str(monday + datetime.timedelta(weeks=4 * draw.randrange(3))), cycle=cycle)}
+            case "once": return holiday(dict(once=str(late)), nights=62)
+            case "yearly": return holiday(dict(by_date=str(late)), *(["second", 62] if is_soon else []))
+            case "ending": return draw.choice(endings)
+
+    # Fifteen nights take three of a month's weekdays with one proposal.
+    for month in range(1, 13) if leap_day else []:
+        is_long = month <= (1 if is_soon else 5)
+        if is_long:
+            agree(holiday(by_weekday(day, "first", month), nights=15))
+        for week in weeks[3 if is_long else 0:4 if month == 2 else 5]:
+            agree(holiday(by_weekday(day, week, month)))
+
+    # Every write checks the swaps that are open, so Ann leaves hers for Bo's small ones to pass.
+    while len(authors) > (20 if kind == "night" else 0):
+        agree(draw_terms(draw.choice(["swap", "swap", "swap", "pattern"])))
+    for author in authors:
+        propose(author, draw_terms("swap"))
+    for _ in range(20):
+        propose(bo, draw_terms(kind))
+    assert len(review_and_accept_all(ann, family, neighbor)) == 20
+
+# These are read during a change, and only the size of a request limits them.
+def send_the_longest_texts():
+    ann, _, family, _ = start_family("kit", "lou")
+    text = "".join(chr(0x4e00 + i % 20_000) for i in range(300_000))
+    settings = dict(names=dict(children="Mia", first="Ann", second="Bo"), zone="UTC")
+    ann.call("invitations/cancel", family_id=family, address=f"a@{text}.com")
+    for path, arguments in [
+        ("invitations/send", dict(family_id=family, role="caregiver", to=f"a@{text}.com")),
+        ("families/start", dict(details=dict(settings, zone=text))),
+    ]:
+        try:
+            ann.call(path, **arguments)
+            raise AssertionError(f"{path} took it")
+        except urllib.error.HTTPError as refusal:
+            assert json.load(refusal)["kind"] == "invalid"
 
 with tempfile.TemporaryDirectory() as folder:
     log = f"{folder}/log"
@@ -172,8 +250,15 @@ with tempfile.TemporaryDirectory() as folder:
         swap()
         take_holidays()
         accept_all()
+        send_the_longest_texts()
         neighbor = start_neighbor()
         stay_for_forty_years(neighbor)
+        for kind in ["night", "swap", "pattern", "once", "yearly"]:
+            spend_the_day(None, kind, neighbor)
+        for kind in ["swap", "pattern", "once", "yearly", "ending"]:
+            spend_the_day(leap_days[1], kind, neighbor)
+            spend_the_day(leap_days[-1], kind, neighbor)
+        print(", ".join(f"{path} {took:.3f} s" for path, took in slowest.items()))
     except urllib.error.HTTPError as refusal:
         print(refusal.read().decode())
         raise
