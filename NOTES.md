@@ -45,6 +45,9 @@ Nobody is in charge of the site, so no account can look into other people's cale
 18. "Accept all" agrees only proposals that were listed when it was pressed, and never the parent's own.
 19. It never declines a proposal, and never agrees one twice.
 
+### Other families
+20. Nothing that two accounts can make in a day holds up another family's save for a second.
+
 ## Other rules that a user would notice
 - A night is named by the date of its evening. A handover is a day whose night is at a different home from the night before.
 - A date in the present year is shown without its year, but a span that runs from one year into another gives both.

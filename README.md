@@ -69,12 +69,12 @@ These are checked at run time, and aren't proved. The store refuses any write th
 A write that agrees several proposals is checked as a run of steps that each agree one, and every step has to pass. Tests break each of the store's rules on purpose.
 
 ## What's only tested
-The other warnings, a pattern's own figures, the timeline, finding today's date in a zone, who may decline or withdraw a request for a zone, tying an answer to the request and the date that were seen, reading and matching email addresses, telling the parents' names apart, mail, the daily limit, refusing out-of-date figures on a proposal's own screen, keeping addresses and invitations from caregivers, and everything on the page. The tests include plain models of a holiday's turns, the figures, the warnings and a negotiation, random histories played on the server with requests for a zone and restarts, parents acting at once, lost replies and crashes.
+The other warnings, a pattern's own figures, the timeline, finding today's date in a zone, who may decline or withdraw a request for a zone, tying an answer to the request and the date that were seen, reading and matching email addresses, telling the parents' names apart, mail, the daily limit, refusing out-of-date figures on a proposal's own screen, keeping addresses and invitations from caregivers, and everything on the page. The tests include plain models of a holiday's turns, the figures, the warnings and a negotiation, random histories played on the server with requests for a zone and restarts, parents acting at once, lost replies and crashes. Speed isn't proved either: test/largest.sh times every call to the built server, on calendars that are made to be slow.
 
 The app can't tell who is behind an email address, so someone could invite a second address of their own as the other parent. Nor does it detect lookalike letters: a parent can take a name that looks like the other's, as with a Cyrillic А. The other parent is mailed about the rename, but can't undo it, and caregivers aren't told.
 
 ## Reading the code
-- share/ works out the nights and the figures, for both the page and the server. Start at schedule.stet, and see holidays.stet for a holiday's turns. figures_meaning.stet says what the figures are proved to be.
+- share/ works out the nights and the figures, for both the page and the server. Start at schedule.stet, and see holidays.stet for a holiday's turns. layers.stet works out many nights at once. figures_meaning.stet says what the figures are proved to be.
 - src/ is the server. plan.stet has the steps of a negotiation, state.stet what's saved and its rules, and access.stet who may see what.
 - site/src/ is the page, with a file for each screen.
 
@@ -91,4 +91,4 @@ For a hosting service, run `stet release --verify --target x86_64-linux-gnu` and
 
 Keep the server's clock right. If it's set back past midnight, a swap that has just expired can be accepted.
 
-A calendar's history is kept whole, with no limit. One parent alone can add about 5 MB a month, all of which the server holds in memory, and the other's Proposals screen and editors download. Working out the figures also slows with each agreed swap: a pattern's take about 25 ms after 60 of the largest. "Review all" works out up to 20 proposals' figures at once, which for 20 patterns after 36 of those swaps takes about 180 ms. Two accounts that agree hundreds of those can slow other families' saves from 1 ms to 150 ms or more.
+A calendar's history is kept whole, with no limit. One parent alone can add about 5 MB a month, all of which the server holds in memory, and the other's Proposals screen and editors download. Changes are saved one at a time, so the slowest holds up every family's. The slowest that we could make with two accounts in a day is "Accept all" on 20 proposals, at about 0.2 seconds, whether their stays last for a night or for centuries. That grows with each further day of the largest swaps, and nothing limits how many presses an account sends at once.

@@ -7,7 +7,11 @@ import ./figures_proof {
   is_longest_in_list, is_run, lists_nights, longest_in_list_is_longest, widens_to_whole_stays,
 }
 import ./homes { Home }
+import ./layers
 import ./schedule { Agreement, Pattern }
+
+// How many nights are looked at together, in search of a stay's end.
+const nights_at_once = 1024
 
 // Nights in a row at one home, which the children spend away from the other parent.
 pub data Stay { home: Home, first: Date, nights: Int }
@@ -27,9 +31,8 @@ pub fn between(agreements: [Agreement], from: Date, to: Date) -> Figures {
   require from <= to
   claim are_true(result, agreements, from, to)
 
-  start = shifted(stay_around(agreements, from)?.first else from, -1)
-  end = stay_around(agreements, to)?.last() else to
-  widened = start.through(end).map(date => schedule.home_on(agreements, date))
+  (start, end) = (shifted(start_of_stay(agreements, from), -1), end_of_stay(agreements, to))
+  widened = layers.homes_from(agreements, start, time.days_between(start, end) + 1)
   (low, high) = (time.days_between(start, from), time.days_between(start, to) + 1)
 
   prove 1 <= low < high <= widened.size
@@ -78,7 +81,6 @@ fn count_handovers(nights: [Home?]) -> Int {
   count
 }
 
-// Both searches end, since a calendar has a first night and every pattern uses both homes.
 pub fn stay_around(agreements: [Agreement], date: Date) -> Stay? {
   claim (result is none) == (schedule.home_on(agreements, date) is none)
   claim if result is some(stay) {
@@ -86,20 +88,49 @@ pub fn stay_around(agreements: [Agreement], date: Date) -> Stay? {
   }
 
   home = try schedule.home_on(agreements, date)
-  var first = date, last = date
+  (first, last) = (start_of_stay(agreements, date), end_of_stay(agreements, date))
+  Stay { home, first, nights: time.days_between(first, last) + 1 }
+}
+
+// The search ends, since a calendar has a first night. A night with no home is its own answer.
+fn start_of_stay(agreements: [Agreement], date: Date) -> Date {
+  claim match schedule.home_on(agreements, date) {
+    some(home) => are_all_at(agreements, home, result.day_number(), date.day_number())
+      and home_on_day(agreements, result.day_number() - 1) != home
+    none => result == date
+  }
+
+  home = schedule.home_on(agreements, date) else return date
+  var first = date
   while schedule.home_on(agreements, shifted(first, -1)) == home {
     invariant are_all_at(agreements, home, first.day_number(), date.day_number())
 
-    first = shifted(first, -1)
+    start = shifted(first, -nights_at_once)
+    earlier = layers.homes_from(agreements, start, nights_at_once)
+    first = shifted(start, (earlier.find_last_where(it => it != home) else -1) + 1)
   }
 
+  first
+}
+
+// The search ends, since nothing is agreed that leaves a home with no nights.
+fn end_of_stay(agreements: [Agreement], date: Date) -> Date {
+  claim match schedule.home_on(agreements, date) {
+    some(home) => are_all_at(agreements, home, date.day_number(), result.day_number())
+      and home_on_day(agreements, result.day_number() + 1) != home
+    none => result == date
+  }
+
+  home = schedule.home_on(agreements, date) else return date
+  var last = date
   while schedule.home_on(agreements, shifted(last, 1)) == home {
     invariant are_all_at(agreements, home, date.day_number(), last.day_number())
 
-    last = shifted(last, 1)
+    later = layers.homes_from(agreements, shifted(last, 1), nights_at_once)
+    last = shifted(last, later.find_where(it => it != home) else later.size)
   }
 
-  Stay { home, first, nights: time.days_between(first, last) + 1 }
+  last
 }
 
 // Each stay that has a night in the period.
@@ -112,19 +143,35 @@ pub fn stays_between(agreements: [Agreement], from: Date, to: Date) -> List<Stay
     }
   }
 
-  var stays = List<Stay>()
-  for i, date in from.through(to) {
+  if to < from { return [] }
+  (start, end) = (start_of_stay(agreements, from), end_of_stay(agreements, to))
+  nights = layers.homes_from(agreements, start, time.days_between(start, end) + 1)
+  var stays = List<Stay>(), began = 0
+  spec low = start.day_number()
+  prove widens_to_whole_stays(agreements, from, to, low, end.day_number())
+  prove every day in low..low + nights.size { home_on_day(agreements, day) == nights[day - low] }
+  for i, night in nights {
+    invariant 0 <= began <= i and (i == nights.size) == (began == nights.size)
+    invariant every j in began..min(i + 1, nights.size) { nights[j] == nights[began] }
+    invariant if began < nights.size and nights[began] is some(home) {
+      home_on_day(agreements, low + began - 1) != home
+    }
+
     invariant every it in stays {
-      is_whole(it, agreements) and it.first.day_number() < from.day_number() + i
+      is_whole(it, agreements) and it.first.day_number() < low + began
     }
 
     invariant are_in_order(stays)
-    invariant every day in from.day_number()..from.day_number() + i {
+    invariant every day in low..low + began {
       home_on_day(agreements, day) is none or stays.any(it => includes(it, day))
     }
 
-    if stays.last() is some(latest) and date <= latest.last() { continue }
-    if stay_around(agreements, date) is some(found) { stays.push(found) }
+    if i + 1 < nights.size and nights[i + 1] == night { continue }
+    if night is some(home) {
+      stays.push(Stay { home, first: shifted(start, began), nights: i + 1 - began })
+    }
+
+    began = i + 1
   }
 
   prove every stay: Stay {

@@ -200,3 +200,38 @@ pub fn Holiday.turns_from(self, date: Date, count: Size) -> List<Turn> {
 
   turns
 }
+
+// The turns that have a night from `first` to `last`.
+pub fn Holiday.turns_between(self, first: Date, last: Date) -> List<Turn> {
+  claim every it in result {
+    any number: Int { @turn(number) == it }
+  }
+
+  claim every number: Int {
+    every night: Date {
+      if first <= night <= last and @turn(number) is some(it) and it.includes(night) {
+        result.has(it)
+      }
+    }
+  }
+
+  prove every number: Int {
+    every night: Date {
+      if first <= night <= last and @turn(number) is some(it) and it.includes(night) {
+        @number_near(first) <= number <= @number_near(last)
+      }
+    }
+  } by {
+    turns_keep_to_their_months(self, number, night)
+  }
+
+  var turns = List<Turn>()
+  for number in @number_near(first)..=@number_near(last) {
+    turn = @turn(number) else continue
+    if turn.first <= last and time.days_between(turn.first, first) < turn.nights {
+      turns.push(turn)
+    }
+  }
+
+  turns
+}

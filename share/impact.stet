@@ -12,6 +12,7 @@ import ./figures_proof {
 }
 import ./holidays { Turn }
 import ./homes { Home }
+import ./layers
 import ./schedule { Agreement, Move, Pattern, Terms }
 
 const nights_around_a_swap = 14
@@ -93,16 +94,8 @@ pub fn is_endless(before: [Agreement], terms: Terms) -> Bool {
   if terms is :swap(_) or (terms is :holiday(it) and not it.is_yearly()) { return false }
   after = supposing(before, terms)
   start = shifted(terms.first_night(), days_until_all_repeats)
-  home = schedule.home_on(after, start)
-  for days in 1..days_for_every_kind_of_year {
-    invariant every day in start.day_number()..start.day_number() + days {
-      home_on_day(after, day) == home
-    }
-
-    if schedule.home_on(after, shifted(start, days)) != home { return false }
-  }
-
-  true
+  homes = layers.homes_from(after, start, days_for_every_kind_of_year)
+  homes.all(it => it == homes[0])
 }
 
 // The terms mustn't be endless.
@@ -246,7 +239,7 @@ fn includes_a_swap(stay: Stay, agreements: [Agreement]) -> Bool {
 fn count_lost(stay: Stay, after: [Agreement]) -> Int {
   claim result == figures_meaning.nights_lost(stay, after)
 
-  stay.first.through(stay.last()).count(date => schedule.home_on(after, date) == stay.home.other())
+  layers.homes_from(after, stay.first, stay.nights).count(it => it == stay.home.other())
 }
 
 // The nights that warnings are given for, in date order.
@@ -260,16 +253,17 @@ fn nights_to_check(terms: Terms, periods: [Period]) -> List<Date> {
 }
 
 fn long_stays(before: [Agreement], after: [Agreement], nights: [Date]) -> List<LongStay> {
-  var found = List<LongStay>(), next_to_check = nights.first() else return []
-  for date in nights {
-    if date < next_to_check or schedule.home_on(before, date) == schedule.home_on(after, date) {
-      continue
-    }
-
-    stay = figures.stay_around(after, date) else continue
+  (some(first), some(last)) = (nights.first(), nights.last()) else return []
+  count = time.days_between(first, last) + 1
+  (was, now) = (layers.homes_from(before, first, count), layers.homes_from(after, first, count))
+  moved =
+    nights.filter(it => was[time.days_between(first, it)] != now[time.days_between(first, it)])
+  var found = List<LongStay>()
+  for stay in figures.stays_between(after, first, last) {
+    date = moved.get(moved.partition_point(it => it < stay.first)) else break
+    if stay.last() < date { continue }
     pattern = schedule.pattern_on(after, date) else continue
     usual = figures.longest_in_pattern(pattern, stay.home)
-    next_to_check = shifted(stay.last(), 1)
     if stay.nights > usual { found.push(LongStay { stay, usual }) }
   }
 

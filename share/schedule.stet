@@ -72,7 +72,10 @@ pub fn Terms.home_on(self, date: Date) -> Home? {
 
   match self {
     :pattern(pattern) => pattern.home_on(date)
-    :swap(moves) => moves.first_where(move => move.night == date)?.to
+    :swap(moves) => {
+      next = try moves.get(moves.partition_point(move => move.night < date))
+      if next.night == date { next.to } else { none }
+    }
     :holiday(holiday) => holiday.home_on(date)
     :holiday_end(_) => none
   }

@@ -1,4 +1,6 @@
-import ../share/holidays { birthday, christmas, every_monday, on, single, summer }
+import ../share/holidays {
+  Week, WeekdayRule, birthday, by_weekday, christmas, every_monday, on, single, summer, yearly,
+}
 import ../share/schedule {
   alternate_weeks, ending, letters_of, march, nights_of, pattern, swap, two_two_three,
 }
@@ -278,4 +280,29 @@ test "a swap is passed over if its only change is a warning of a holiday" {
   agree(edit plan, one_night("2027-03-02"))
   expect plan.impact_of(plan.proposals[1]).periods == listed.get(1)?.impact.periods
   expect plan.accept_all(listed, :second, "", march(1)).passed_over == [(1, :not_as_listed)]
+}
+
+test "17 holidays are listed and agreed inside a stay of 41 years, which is counted whole" {
+  today = on("2027-01-08")
+  var history: List<Terms> = [pattern(-48, "AAAAAAA AAAAAAA AABAAAA AAAAAAA")]
+  for month in 1..=12 {
+    for week in Week.all.filter(it => month != 2 or it != :last) {
+      rule = WeekdayRule { nights_before: 0, week, weekday: 3, month }
+      history.push(:holiday(by_weekday(rule, if month == 1 { 2028 } else { 2027 }, 1)))
+    }
+  }
+
+  var plan = Plan { agreements: schedule.agreed(history) }
+  for day in 1..=17 {
+    visit = yearly("Visit", on("2028-03-{day.zero_pad(2)}"), 1, :first)
+    _ = plan.propose(:second, :holiday(visit), "", today)
+  }
+
+  forecasts = plan.forecast(:first, today)
+  for period in forecasts.flat_map(it => it.impact.periods) {
+    away = period.after.second.longest_away else never
+    expect (away.first, away.last()) == (on("2027-01-28"), on("2068-02-28"))
+  }
+
+  expect plan.accept_all(listings(forecasts), :first, "", today).agreed.size == 17
 }

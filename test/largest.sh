@@ -204,6 +204,7 @@ def spend_the_day(leap_day, kind, neighbor):
             case "night": return swap_of([nights.pop(0)])
             case "swap": return swap_of(sorted(draw.sample(nights[20:-8], 61)) + [late])
             case "pattern": return {"pattern": dict(starts=str(monday + datetime.timedelta(weeks=4 * draw.randrange(3))), cycle=cycle)}
+            case "opposite": return {"pattern": dict(starts=str(monday), cycle=cycle[::-1])}
             case "once": return holiday(dict(once=str(late)), nights=62)
             case "yearly": return holiday(dict(by_date=str(late)), *(["second", 62] if is_soon else []))
             case "ending": return draw.choice(endings)
@@ -253,7 +254,7 @@ with tempfile.TemporaryDirectory() as folder:
         send_the_longest_texts()
         neighbor = start_neighbor()
         stay_for_forty_years(neighbor)
-        for kind in ["night", "swap", "pattern", "once", "yearly"]:
+        for kind in ["night", "swap", "opposite", "once", "yearly"]:
             spend_the_day(None, kind, neighbor)
         for kind in ["swap", "pattern", "once", "yearly", "ending"]:
             spend_the_day(leap_days[1], kind, neighbor)
