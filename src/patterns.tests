@@ -10,7 +10,7 @@ import ./account { sign_in_by_form }
 import ./answering { open_proposal }
 import ./calendar { shown_nights }
 import ./main { play }
-import ./scenes { household, household_with_pattern }
+import ./scenes { household, household_on_alternate_weeks, household_with_pattern }
 import ./swapping { expect_work_is_kept }
 
 with scenarios, test_tabs
@@ -223,5 +223,44 @@ test "a stay that runs into another year gives both, from either side of New Yea
     sign_in_by_form(tab, "bo", "a-password")
     expect tab.has_text(css("main"), "Sent on Mar 1, 2027.")
       and tab.has_text(css(".alert"), warning)
+  })
+}
+
+const three_four = "AAABBBB AAAABBB"
+
+fn cancels(date: Str) -> Text {
+  "This cancels the pattern that was agreed to start on {date}."
+}
+
+// Day 99 is June 7.
+test "a pattern names each agreed one that it leaves with no night, wherever it's shown" {
+  (starts, canceled) =
+    each<(Int, List<Text>)>((99, ["Jun 7"]), (98, ["Jun 7"]), (100, []), (1, ["Mar 1", "Jun 7"]))
+
+  play(() => {
+    them = household_on_alternate_weeks()
+    them.agree(pattern(99, three_four))
+    editor = them.ann.open_tab("/calendars/{them.id}/pattern/new")
+    editor.type("First night", "{march(starts)}")
+    editor.click("2-2-3")
+    warnings = css(".effect .alert:not(.long-stay), .editor .alert:not(.long-stay)")
+    expect editor.texts(warnings) == canceled.map(it => cancels(it))
+    editor.click("Send to Bo")
+    for tab in [
+      open_proposal(them, them.bo, 2),
+      them.bo.open_tab("/calendars/{them.id}/proposals/all"),
+    ] {
+      expect tab.texts(warnings) == canceled.map(it => cancels(it))
+    }
+  })
+}
+
+test "a pattern is compared just once with one that it cancels from the same night" {
+  play(() => {
+    them = household_on_alternate_weeks()
+    them.agree(pattern(99, two_two_three))
+    tab = open_proposal(them, them.bo, them.ann_proposes(pattern(99, "AAABBBB")))
+    expect tab.texts(css(".alert:not(.long-stay)"))
+      == [cancels("Jun 7"), "Swaps aside, the longest time away from Ann goes from 3 to 4 nights."]
   })
 }
