@@ -3,7 +3,7 @@
 import time { Date }
 import ./figures { Figures, Stay }
 import ./homes { Home }
-import ./impact { BrokenStay, Period }
+import ./impact { BrokenStay, CanceledPattern, Period }
 import ./schedule { Agreement, Terms }
 
 // No night of a swap or a turn is left out of the period that's counted, nor are the 14 on either
@@ -116,6 +116,20 @@ pub spec fn are_the_broken_stays(
       is_broken_up(it.stay, before, after) and it.nights_lost == nights_lost(it.stay, after)
     })
     and every i in 1..found.size { found[i - 1].stay.first < found[i].stay.first }
+}
+
+// Each pattern that would lose all of its nights is named, and none is named twice.
+pub spec fn name_the_lost_patterns(found: [CanceledPattern], before: [Agreement], after: [Agreement]) -> Bool {
+  (every position, agreed in before {
+    if agreed.terms is :pattern(pattern) and decides_a_night(before, position) and not decides_a_night(after, position) {
+      found.any(it => it.starts == pattern.starts)
+    }
+  })
+    and every i in 1..found.size { found[i - 1].starts < found[i].starts }
+}
+
+pub spec fn decides_a_night(agreements: [Agreement], position: Int) -> Bool {
+  any night: Date { schedule.night_on(agreements, night)?.source == position }
 }
 
 pub spec fn is_broken_up(stay: Stay, before: [Agreement], after: [Agreement]) -> Bool {

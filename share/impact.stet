@@ -5,7 +5,8 @@ import ./dates { shifted }
 import ./figures { Figures, Stay }
 import ./figures_meaning {
   are_measured, are_the_broken_stays, are_true, comes_true, has_a_swapped_night, home_on_day,
-  is_broken_up, reaches_into, shuts_a_home_out, surrounds, surrounds_its_turn,
+  is_broken_up, name_the_lost_patterns, reaches_into, shuts_a_home_out, surrounds,
+  surrounds_its_turn,
 }
 import ./figures_proof {
   agree_until, earlier_nights_stay, only_later_nights_are_lost, only_terms_matter,
@@ -106,6 +107,11 @@ pub fn of(before: [Agreement], terms: Terms) -> Impact {
   claim match terms {
     :pattern(_) => are_the_broken_stays(result.broken_stays, before, supposing(before, terms))
     else => result.broken_stays.is_empty()
+  }
+
+  // Nor does one take every night from an agreed pattern without naming it.
+  claim if terms is :pattern(_) {
+    name_the_lost_patterns(result.canceled_patterns, before, supposing(before, terms))
   }
 
   after = supposing(before, terms)

@@ -1,5 +1,5 @@
 import ./figures { stay }
-import ./holidays { Holiday, christmas, on, summer, yearly }
+import ./holidays { Holiday, christmas, on, single, summer, yearly }
 import ./schedule {
   agreed, alternate_weeks, ending, letters_of, march, nights_of, pattern, summer_trip, swap,
   two_two_three,
@@ -136,29 +136,44 @@ fn lengthened(was: Routine, now: Routine) -> List<LongerRoutine> {
   both.filter(it => it.before < it.after)
 }
 
-test "a pattern is compared with every agreed one that it takes a night from" (
+// Gives the positions of the agreements that decide a night, in the order that they first do.
+fn deciding(agreements: [Agreement]) -> List<Int> {
+  Set.of(march(1).through(march(300)).filter_map(it => schedule.night_on(agreements, it)?.source))
+    .map(it => it)
+}
+
+// A holiday or a swap may cover all the nights from one start to the next.
+type Covers = List<(Start, Bool)> where it.size <= 2
+
+fn cover(start: Start, is_swap: Bool) -> Terms {
+  if is_swap {
+    return swap(to_first: List.filled_by(35, i => day_of(start) + i))
+  }
+
+  :holiday(single("Trip", march(day_of(start)), 35, :first))
+}
+
+test "a pattern names each agreed one that it leaves with no night, and is compared with each once" (
   earlier: Patterns,
+  covers: Covers,
   start: Start,
   routine: Routine,
 ) {
-  before = agreed(earlier.map(((at, it)) => pattern(day_of(at), it.letters)))
-  found = of(before, pattern(day_of(start), routine.letters))
+  patterns = earlier.map(((at, it)) => pattern(day_of(at), it.letters))
+  before = agreed(patterns + covers.map(((at, is_swap)) => cover(at, is_swap)))
+  proposed = pattern(day_of(start), routine.letters)
+  found = of(before, proposed)
 
-  var source = schedule.night_on(before, march(day_of(start)))?.source
-  expect found.longer_routines == (source.map(it => lengthened(earlier[it].1, routine)) else [])
+  present = schedule.night_on(agreed(patterns), march(day_of(start)))?.source
+  expect found.longer_routines == (present.map(it => lengthened(earlier[it].1, routine)) else [])
 
-  var canceled = List<CanceledPattern>()
-  for date in march(day_of(start)).through(march(day_of(6))) {
-    night = schedule.night_on(before, date) else continue
-    if night.source == source { continue }
-    source = night.source
-    canceled.push(CanceledPattern {
-      starts: date,
-      longer_routines: lengthened(earlier[night.source].1, routine),
+  kept = deciding(supposing(before, proposed))
+  replaced = deciding(agreed(patterns)).filter(it => it == present or start < earlier[it].0)
+  expect found.canceled_patterns
+    == replaced.filter(it => not kept.has(it)).map(it => CanceledPattern {
+      starts: march(day_of(earlier[it].0)),
+      longer_routines: if it == present { [] } else { lengthened(earlier[it].1, routine) },
     })
-  }
-
-  expect found.canceled_patterns == canceled
 }
 
 // From day 141, with the swap:  AABBAAA BBAABBB becomes AAAAAAA BBAABBB
