@@ -45,8 +45,11 @@ Nobody is in charge of the site, so no account can look into other people's cale
 18. "Accept all" agrees only proposals that were listed when it was pressed, and never the parent's own.
 19. It never declines a proposal, and never agrees one twice.
 
+### Patterns
+20. No pattern is accepted without a warning that names each agreed pattern which it would leave with no night.
+
 ### Other families
-20. Nothing that two accounts can make in a day holds up another family's save for a second.
+21. Nothing that two accounts can make in a day holds up another family's save for a second.
 
 ## Other rules that a user would notice
 - A night is named by the date of its evening. A handover is a day whose night is at a different home from the night before.
@@ -56,7 +59,7 @@ Nobody is in charge of the site, so no account can look into other people's cale
 - A request is shown on the People screen until it ends, and no history of requests is kept. Before answering, a parent sees both zones, and is told if accepting would move today on. An answer counts only for the request that they saw, and accepting is refused if what it would do to today has changed since.
 - The calendar begins on the first night of an agreed pattern. Earlier nights are nobody's, and aren't shown.
 - A pattern repeats every 1 to 4 weeks, counted from the Monday of the week that it starts in, and gives each home at least one night.
-- From its first night, a newly agreed pattern replaces all earlier ones, including any that hasn't started yet. Its proposal names each one that would never start, and is compared with that too.
+- From its first night, a newly agreed pattern replaces all earlier ones, including any that hasn't started yet. Its proposal names each one that would be left with no night, even if only because swaps and holidays have all those before the new one starts. It's compared once with each that it replaces. A swap or a holiday only lies over a pattern, and cancels none.
 - The first pattern may start up to a year ago. Nothing else can be proposed for the past, or for more than two years (731 days) ahead. For a holiday or an ending, that goes by the first night of its first turn.
 - A swap has 1 to 62 nights, and moves each to the other home. It needn't be even. To undo a swap, agree another.
 - A holiday has a name of 1 to 40 characters, 1 to 62 nights in a row, and a home. It happens once, yearly from a date other than February 29, or yearly from 0 to 6 nights before a month's first, second, third, fourth or last given weekday. Each time is a turn. A yearly one has no last year, and keeps its home or alternates from turn to turn.

@@ -28,6 +28,7 @@ Each proof is about a call that returns, and doesn't rule out a panic.
 - The longest time away is a real stay at the other home, counted whole where it runs past the period, and no longer stay reaches into the period.
 - A proposal's figures are true of the calendar without it, and of the calendar as it would be if it were agreed next. For a swap or a turn, they cover at least 14 nights on either side, as far as the calendar goes back.
 - A pattern's warnings list exactly the stays that have a swapped night and would lose a night to the other home, however far ahead. Each is listed once, whole and in date order, with the number of nights that it would lose.
+- A pattern's warnings name each agreed pattern that decides a night now and would then decide none, and name none twice. That they name no pattern which keeps a night is only tested.
 
 A proposal that breaks the 40-year rule below gets no figures or warnings. That every other proposal gets them is only tested. So are choosing the agreements, the turns and the exact period to measure, showing the results, and refusing out-of-date figures on a proposal's own screen.
 

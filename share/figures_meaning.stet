@@ -119,17 +119,26 @@ pub spec fn are_the_broken_stays(
 }
 
 // Each pattern that would lose all of its nights is named, and none is named twice.
-pub spec fn name_the_lost_patterns(found: [CanceledPattern], before: [Agreement], after: [Agreement]) -> Bool {
+pub spec fn name_the_lost_patterns(
+  found: [CanceledPattern],
+  before: [Agreement],
+  after: [Agreement],
+) -> Bool {
   (every position, agreed in before {
-    if agreed.terms is :pattern(pattern) and decides_a_night(before, position) and not decides_a_night(after, position) {
+    if agreed.terms is :pattern(pattern)
+        and decides_a_night(before, position)
+        and not decides_a_night(after, position) {
       found.any(it => it.starts == pattern.starts)
     }
-  })
-    and every i in 1..found.size { found[i - 1].starts < found[i].starts }
+  }) and every i in 1..found.size { found[i - 1].starts < found[i].starts }
 }
 
 pub spec fn decides_a_night(agreements: [Agreement], position: Int) -> Bool {
   any night: Date { schedule.night_on(agreements, night)?.source == position }
+}
+
+pub spec fn is_from_a_pattern(agreements: [Agreement], night: Date) -> Bool {
+  schedule.night_on(agreements, night) is some(it) and agreements[it.source].terms is :pattern(_)
 }
 
 pub spec fn is_broken_up(stay: Stay, before: [Agreement], after: [Agreement]) -> Bool {

@@ -3,11 +3,11 @@
 import time { Date }
 import ./figures { Figures, Stay }
 import ./figures_meaning {
-  are_all_at, are_true, holds, home_on_day, is_handover, is_longest_stay, is_whole, nights_lost,
-  reaches_into,
+  are_all_at, are_true, decides_a_night, is_from_a_pattern, holds, home_on_day, is_handover,
+  is_longest_stay, is_whole, nights_lost, reaches_into,
 }
 import ./homes { Home }
-import ./schedule { Agreement, Terms }
+import ./schedule { Agreement, Pattern, Terms, is_unreplaced }
 
 pub spec fn lists_nights(nights: [Home?], agreements: [Agreement], first: Int) -> Bool {
   every i in 0..nights.size { nights[i] == home_on_day(agreements, first + i) }
@@ -136,7 +136,7 @@ pub proof fn longest_in_list_is_longest(
 pub proof fn what_holds_decides(a: [Agreement], b: [Agreement], night: Date) {
   require a.size <= b.size and every i in 0..a.size { a[i].terms == b[i].terms }
   require every i in 0..b.size { holds(a, i, night) == holds(b, i, night) }
-  claim schedule.home_on(a, night) == schedule.home_on(b, night)
+  claim schedule.night_on(a, night) == schedule.night_on(b, night)
 }
 
 pub proof fn only_terms_matter(
@@ -210,5 +210,33 @@ pub proof fn only_later_nights_are_lost(
   start = stay.first.day_number()
   if start + stay.nights <= starts.day_number() {
     prove every day in start..start + stay.nights { home_on_day(after, day) == stay.home }
+  }
+}
+
+// A pattern that loses all its nights is in force from the new one's first night or later, and
+// decides none before that.
+pub proof fn a_lost_pattern_is_replaced(
+  before: [Agreement],
+  after: [Agreement],
+  proposed: Pattern,
+  position: Int,
+) {
+  require after.map(it => it.terms) == before.map(it => it.terms) + [Terms.pattern(proposed)]
+  require 0 <= position < before.size and before[position].terms is :pattern(_)
+  require decides_a_night(before, position) and not decides_a_night(after, position)
+  claim if before[position].terms is :pattern(it) {
+    is_unreplaced(before, position, max(it.starts, proposed.starts)) and every night: Date {
+      if it.starts <= night < proposed.starts { not is_from_a_pattern(before, night) }
+    }
+  }
+
+  prove after.size == before.size + 1 and after[before.size].terms == :pattern(proposed)
+  prove every i in 0..before.size { before[i].terms == after[i].terms }
+  prove every night: Date {
+    if night < proposed.starts {
+      schedule.night_on(before, night) == schedule.night_on(after, night)
+    }
+  } by {
+    what_holds_decides(before, after, night)
   }
 }

@@ -4,12 +4,13 @@ import time { Date }
 import ./dates { shifted }
 import ./figures { Figures, Stay }
 import ./figures_meaning {
-  are_measured, are_the_broken_stays, are_true, comes_true, has_a_swapped_night, home_on_day,
-  is_broken_up, name_the_lost_patterns, reaches_into, shuts_a_home_out, surrounds,
-  surrounds_its_turn,
+  are_measured, are_the_broken_stays, are_true, comes_true, decides_a_night, is_from_a_pattern,
+  has_a_swapped_night, home_on_day, is_broken_up, name_the_lost_patterns, reaches_into,
+  shuts_a_home_out, surrounds, surrounds_its_turn,
 }
 import ./figures_proof {
-  agree_until, earlier_nights_stay, only_later_nights_are_lost, only_terms_matter,
+  a_lost_pattern_is_replaced, agree_until, earlier_nights_stay, only_later_nights_are_lost,
+  only_terms_matter,
 }
 import ./holidays { Turn }
 import ./homes { Home }
@@ -38,8 +39,9 @@ pub data LongStay { stay: Stay, usual: Int }
 // that's already agreed would hide that too.
 pub data LongerRoutine { home: Home, before: Int, after: Int }
 
-// An agreed pattern that would never start, which may be long after the period that's counted. The
-// `longer_routines` compare the new pattern with this one.
+// An agreed pattern that would be left with no night, which may be long after the period that's
+// counted. The `longer_routines` compare the new pattern with this one, unless this is in force on
+// its first night, when the Impact's own do.
 pub data CanceledPattern { starts: Date, longer_routines: List<LongerRoutine> }
 
 // A stay, as it is now, that has a swapped night and would lose nights to a new pattern. A swap
@@ -316,14 +318,43 @@ fn longer_routines(agreements: [Agreement], terms: Terms) -> List<LongerRoutine>
   compare_routines(present, proposed)
 }
 
-fn canceled_patterns(agreements: [Agreement], terms: Terms) -> List<CanceledPattern> {
+fn canceled_patterns(before: [Agreement], terms: Terms) -> List<CanceledPattern> {
+  claim if terms is :pattern(_) {
+    name_the_lost_patterns(result, before, supposing(before, terms))
+  }
+
   :pattern(proposed) = terms else return []
-  schedule.patterns_from(agreements, proposed.starts)
-    .filter(it => proposed.starts < it.starts)
-    .map(it => CanceledPattern {
-      starts: it.starts,
-      longer_routines: compare_routines(it, proposed),
-    })
+  replaced = schedule.patterns_from(before, proposed.starts)
+  lost = replaced.filter(it => not has_a_pattern_night(before, it.starts, proposed.starts))
+  prove every position, agreed in before {
+    if agreed.terms is :pattern(it)
+        and decides_a_night(before, position)
+        and not decides_a_night(supposing(before, terms), position) {
+      lost.has(it)
+    }
+  } by {
+    a_lost_pattern_is_replaced(before, supposing(before, terms), proposed, position)
+  }
+
+  lost.map(it => CanceledPattern {
+    starts: it.starts,
+    longer_routines: if proposed.starts < it.starts { compare_routines(it, proposed) } else { [] },
+  })
+}
+
+// Whether a pattern decides any night that's on or after `from`, and before `until`.
+fn has_a_pattern_night(agreements: [Agreement], from: Date, until: Date) -> Bool {
+  claim if result {
+    any night: Date {
+      from <= night < until and is_from_a_pattern(agreements, night)
+    }
+  }
+
+  from.through(until).any(date => {
+    date < until
+      and schedule.night_on(agreements, date) is some(night)
+      and agreements[night.source].terms is :pattern(_)
+  })
 }
 
 fn compare_routines(replaced: Pattern, proposed: Pattern) -> List<LongerRoutine> {

@@ -252,6 +252,13 @@ test "Summer keeps all its nights under a new pattern, which warns of the stay b
     == "A Summer" + ", A Summer".repeat(13)
 }
 
+test "a pattern from the end of Summer cancels one that was to start with it" {
+  before = on_alternate_weeks([pattern(141, two_two_three), :holiday(summer())])
+  expect of(before, pattern(155, alternate_weeks)).canceled_patterns.map(it => it.starts)
+    == [march(141)]
+  expect of(before, pattern(156, alternate_weeks)).canceled_patterns.is_empty()
+}
+
 // Three years from its start is Friday, March 8, 2030. The pattern moves only Fridays, or
 // Saturdays.
 test "a pattern's long stays are those with a night that it moves within three years" {

@@ -195,13 +195,42 @@ pub fn pattern_on(agreements: [Agreement], date: Date) -> Pattern? {
 
 // The patterns that govern that night or any later one, in the order that they start.
 pub fn patterns_from(agreements: [Agreement], date: Date) -> List<Pattern> {
+  claim every i, agreed in agreements {
+    if agreed.terms is :pattern(it) and is_unreplaced(agreements, i, max(it.starts, date)) {
+      result.has(it)
+    }
+  }
+
+  claim every i in 0..result.size {
+    every j in 0..i { result[j].starts < result[i].starts }
+  }
+
   var governing = List<Pattern>()
-  for newer in patterns(agreements) {
+  for done, agreed in agreements {
+    invariant every i in 0..done {
+      if agreements[i].terms is :pattern(it)
+          and is_unreplaced(agreements, i, max(it.starts, date)) {
+        governing.has(it)
+      }
+    }
+
+    invariant every i in 0..governing.size {
+      every j in 0..i { governing[j].starts < governing[i].starts }
+    }
+
+    :pattern(newer) = agreed.terms else continue
     governing.retain(older => max(older.starts, date) < newer.starts)
     governing.push(newer)
   }
 
   governing
+}
+
+// No pattern that was agreed after that position has started by that night.
+pub spec fn is_unreplaced(agreements: [Agreement], position: Int, night: Date) -> Bool {
+  every i in position + 1..agreements.size {
+    if agreements[i].terms is :pattern(later) { night < later.starts }
+  }
 }
 
 // The night on which the calendar begins.
