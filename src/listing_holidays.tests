@@ -72,3 +72,69 @@ test "a turn that has lost all its nights isn't given to its usual parent, even 
     ]
   })
 }
+
+// Reads an entry as a caregiver would: each "with" is about the days of December since the last,
+// and a later one overrules an earlier. Each day gets its parent, and any swap or holiday that's
+// named.
+fn read_entry(sentence: Str) -> Map<Int, (Text, Text)> {
+  words = sentence.replace(",", "").replace("Swap ", "Swap_").split(' ').map(it => Text(it))
+  var nights = Map<Int, (Text, Text)>(), days = List<Int>()
+  for i, word in words {
+    if word == "Dec" {
+      day = words[i + 1].to_int() else never
+      first = if words[i - 1] == "–" { days.pop() else never } else { day }
+      for it in first..=day { days.push(it) }
+    } else if word == "with" {
+      is_explained = words.get(i + 2) is some("by" | "for")
+      source = if is_explained { words[i + 3].replace("_", " ") } else { "" }
+      for day in replace(edit days, []) { nights[day] = (words[i + 1], source) }
+    }
+  }
+
+  nights
+}
+
+type DayOfDecember = Int where 20 <= it <= 25
+type Nights = Int where 1 <= it <= 4
+type Layer = holiday(DayOfDecember, Nights, Home) | swap(DayOfDecember, Nights)
+type Layers = List<Layer> where it.size <= 6
+
+test "every night on the Holidays screen is with the parent whom the month gives" (layers: Layers) {
+  set_time_limit(2m)
+  play(() => {
+    them = household_on_alternate_weeks()
+    var turns = Map<Text, (Int, Int, Text)>()
+    for i, layer in [Layer.holiday(22, 4, :second)] + layers {
+      match layer {
+        :holiday(day, nights, home) => {
+          them.agree(:holiday(single("Trip{i}", on("2027-12-{day}"), nights, home)))
+          turns["Trip{i}"] = (day, nights, if home is :first { "Ann" } else { "Bo" })
+        }
+        :swap(day, nights) => {
+          days = List.filled_by(nights, it => december_24 - 24 + day + it)
+          anns = days.filter(it => them.nights("{schedule.march(it)}").starts_with("A"))
+          them.agree(swap(to_first: days.filter(it => not anns.has(it)), to_second: anns))
+        }
+      }
+    }
+
+    tab = them.cy.open_tab("/calendars/{them.id}?month=2027-12")
+    (parents, sources) = (tab.texts(css(".night .parent")), tab.texts(css(".night .source")))
+    tab.click("Holidays")
+    (names, sentences) = (tab.texts(css(".holidays h2")), tab.texts(css(".holidays .dot")))
+    expect names.size == turns.size
+    for i, name in names {
+      (first, nights, usual) = turns.get(name) else never
+      days = List.filled_by(nights, it => first + it)
+      expect read_entry(sentences[i]) == Map.of(days, day => {
+        (
+          day,
+          (parents[day - 1], if parents[day - 1] == usual { Text("") } else { sources[day - 1] }),
+        )
+      })
+
+      is_all_taken = days.all(day => parents[day - 1] != usual)
+      expect tab.texts(css(".holidays li"))[i].contains("with {usual}") != is_all_taken
+    }
+  })
+}
