@@ -45,11 +45,12 @@ Nobody is in charge of the site, so no account can look into other people's cale
 18. "Accept all" agrees only proposals that were listed when it was pressed, and never the parent's own.
 19. It never declines a proposal, and never agrees one twice.
 
-### Patterns
+### What people are shown
 20. No pattern is accepted without a warning that names each agreed pattern which it would leave with no night.
+21. The Holidays screen never gives a night to a different home than the month does.
 
 ### Other families
-21. Nothing that two accounts can make in a day holds up another family's save for a second.
+22. Nothing that two accounts can make in a day holds up another family's save for a second.
 
 ## Other rules that a user would notice
 - A night is named by the date of its evening. A handover is a day whose night is at a different home from the night before.
@@ -72,6 +73,7 @@ Nobody is in charge of the site, so no account can look into other people's cale
 - A proposal expires if its first night passes unanswered. A first pattern doesn't, since it moves no night.
 - A proposed pattern lapses if another pattern is agreed first, and a proposed ending if another ending of that holiday is. A waiting holiday never lapses.
 - The month names the holiday on each night that it decides, and the year marks those nights differently from swapped ones. The Holidays screen lists each holiday with a turn that isn't over, soonest first, even if swaps or later holidays decide all of that turn.
+- Where an agreed swap or a later holiday puts nights of that turn at the other home, its entry says which, who has them, and the swap's number or the holiday's name. The rule beneath then says only what's usual. If that's every night, the turn isn't given to its usual parent at all. Nights that are taken over at the same home get no remark.
 - When two or more proposals wait for a parent's answer, their Proposals screen links to "Review all". That lists them oldest first, without timelines or any request for a zone. "Accept all" accepts them in that order, and each gets the reply, its own entry in the history and its own mail.
 - On "Review all", each proposal's figures and warnings count those above it as agreed, so that rules 7 and 9 hold when its turn comes. They can therefore differ from those on its own screen. One that couldn't be accepted by then carries a warning that it will be passed over, and isn't counted for those below it.
 - "Accept all" passes over a proposal that can't be accepted when its turn comes, or whose figures or warnings are no longer those that were listed, and the rest go ahead. It stays waiting, unless it has ended or an earlier one makes it lapse. The screen says how many were agreed, and names each that was passed over, with the reason. If the list changes while it's on the screen, the next press is stopped once.

@@ -48,8 +48,8 @@ pub data CanceledPattern { starts: Date, longer_routines: List<LongerRoutine> }
 // names only the nights that it moves, so the rest of a trip can be left to the pattern.
 pub data BrokenStay { stay: Stay, nights_lost: Int }
 
-// Nights on which the proposal and the agreement at `source` disagree, each with the home that it
-// would end up at.
+// Nights on which a proposal or a turn disagrees with the agreement at `source`, each with the home
+// that it ends up at.
 pub data Clash { source: Int, name: Text, nights: List<Move> }
 
 // The figures over some nights, without the proposal and with it. `before` is none for a calendar's
@@ -298,6 +298,19 @@ fn moved_from_holidays(before: [Agreement], terms: Terms, nights: [Date]) -> Lis
     now = schedule.night_on(before, date) else continue
     if before[now.source].terms is :holiday(_) and terms.home_on(date) != now.home {
       add_clash(edit found, before, now.source, Move { night: date, to: now.home.other() })
+    }
+  }
+
+  found
+}
+
+// The nights of an agreed turn that swaps and later holidays put at the other home.
+pub fn taken_from(agreements: [Agreement], turn: Turn) -> List<Clash> {
+  var found = List<Clash>()
+  for date in turn.first.through(turn.last()) {
+    now = schedule.night_on(agreements, date) else continue
+    if now.home != turn.home {
+      add_clash(edit found, agreements, now.source, Move { night: date, to: now.home })
     }
   }
 

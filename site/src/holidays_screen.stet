@@ -1,6 +1,7 @@
 // The agreed holidays that have a night still to come.
 import time { Date }
 import ../../share/holidays { Holiday, Turn }
+import ../../share/impact { Clash }
 import ../../share/schedule
 import ../../src/calendar { Calendar }
 import ./calendar_layout { CalendarLayout }
@@ -49,12 +50,21 @@ view HolidaysScreen(family_id: Text) at "/calendars/{family_id}/holidays" in Cal
 
 view HolidayRow(ours: Calendar, entry: Upcoming) {
   when = if entry.turn.first <= ours.today { "Now" } else { "Next" }
+  taken = impact.taken_from(ours.agreements, entry.turn)
+  is_all_taken = taken.sum(it => it.nights.size) == entry.turn.nights
+  home = if is_all_taken { entry.turn.home.other() } else { entry.turn.home }
 
   <li>
     <div class="stack">
       <h2>{entry.holiday.name}</h2>
-      <p class="dot home-{entry.turn.home.name}">"{when}: {wording.turn(entry.turn, ours)}"</p>
-      <p class="muted">{wording.rule(entry.holiday, ours.names)}</p>
+      <p class="dot home-{home.name}">"{when}: {whereabouts(entry.turn, taken, is_all_taken, ours)}"</p>
+      <p class="muted">
+        if taken.is_empty() {
+          {wording.rule(entry.holiday, ours.names)}
+        } else {
+          {wording.usual_rule(entry.holiday, ours.names)}
+        }
+      </p>
       if entry.ended_from is some(date) {
         <p>"Agreed to end: there are no turns from {wording.short_date(date, ours.today)} on."</p>
       }
@@ -69,4 +79,20 @@ view HolidayRow(ours: Calendar, entry: Upcoming) {
       </a>
     }
   </li>
+}
+
+// As in "Dec 24 – Dec 26, with Bo, apart from Dec 25, which is with Ann for Visit", or just "Dec 25
+// is with Ann for Visit" if that leaves Bo nothing.
+fn whereabouts(turn: Turn, taken: [Clash], is_all_taken: Bool, ours: Calendar) -> Text {
+  if taken.is_empty() { return wording.turn(turn, ours) }
+  (home, which) = (turn.home.other(), if is_all_taken { "" } else { ", which" })
+  clauses = taken.map(it => {
+    dates = wording.dates_to(home, it.nights, ours.today)
+    verb = if it.nights.size == 1 { "is" } else { "are" }
+    link = if ours.agreements[it.source].terms is :swap(_) { "by" } else { "for" }
+    "{dates}{which} {verb} with {ours.names.parent(home)} {link} {it.name}"
+  })
+
+  exceptions = clauses.join(", and ")
+  if is_all_taken { exceptions } else { "{wording.turn(turn, ours)}, apart from {exceptions}" }
 }

@@ -71,11 +71,11 @@ pub fn ended_name(end: HolidayEnd, ours: Calendar) -> Text {
 
 // As in "3 nights every year, from December 24. The homes alternate, beginning with Bo in 2027."
 pub fn rule(holiday: Holiday, names: Names) -> Text {
-  (length, parent) = (nights(holiday.nights), names.parent(holiday.home))
-  (start, first_year) = match holiday.timing {
-    :once(date) => return "{length} from {locale.date(date, :long)}, once, with {parent}."
-    :by_date(date) => ("{locale.month_name(date.month)} {date.day}", Int(date.year))
-    :by_weekday(it, year) => (weekday_rule(it), Int(year))
+  (when, parent) = (timing(holiday), names.parent(holiday.home))
+  first_year = match holiday.timing {
+    :once(_) => return "{when}, with {parent}."
+    :by_date(date) => Int(date.year)
+    :by_weekday(_, year) => Int(year)
   }
 
   homes = if holiday.alternates {
@@ -84,7 +84,24 @@ pub fn rule(holiday: Holiday, names: Names) -> Text {
     "Always with {parent}, beginning"
   }
 
-  "{length} every year, from {start}. {homes} in {first_year}."
+  "{when}. {homes} in {first_year}."
+}
+
+// The rule, without saying who has any one turn.
+pub fn usual_rule(holiday: Holiday, names: Names) -> Text {
+  when = timing(holiday)
+  if not holiday.is_yearly() { return "{when}." }
+  if holiday.alternates { return "{when}. The homes usually alternate." }
+  "{when}. Usually with {names.parent(holiday.home)}."
+}
+
+fn timing(holiday: Holiday) -> Text {
+  length = nights(holiday.nights)
+  match holiday.timing {
+    :once(date) => "{length} from {locale.date(date, :long)}, once"
+    :by_date(date) => "{length} every year, from {locale.month_name(date.month)} {date.day}"
+    :by_weekday(it, _) => "{length} every year, from {weekday_rule(it)}"
+  }
 }
 
 fn weekday_rule(it: WeekdayRule) -> Text {
@@ -98,8 +115,12 @@ pub fn nights_by_home(moves: [Move], link: Str, ours: Calendar) -> Text {
 }
 
 fn clause(home: Home, moves: [Move], link: Str, ours: Calendar) -> Text? {
-  spans = runs_to(home, moves).map(run => stay_dates(run, ours.today))
-  if spans.is_empty() { none } else { "{locale.list(spans)} {link} {ours.names.parent(home)}" }
+  if moves.all(it => it.to != home) { return none }
+  "{dates_to(home, moves, ours.today)} {link} {ours.names.parent(home)}"
+}
+
+pub fn dates_to(home: Home, moves: [Move], today: Date) -> Text {
+  locale.list(runs_to(home, moves).map(run => stay_dates(run, today)))
 }
 
 fn runs_to(home: Home, moves: [Move]) -> List<Stay> {
