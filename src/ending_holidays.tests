@@ -1,6 +1,6 @@
 // The parents end a holiday.
-import test_tabs { css }
-import server/scenarios { move_clock }
+import test_tabs { BrowserTab, css }
+import server/scenarios { move_clock, wait }
 import ../share/holidays { christmas }
 import ../share/schedule { ending }
 import ./answering { open_proposal }
@@ -84,5 +84,69 @@ test "a parent chooses the turn to end from, and the other suggests another" {
       tab.visit("{address}/{position}/end?from=9999-12-31")
       expect tab.is_visible("There's no turn left to end that begins in the next two years.")
     }
+  })
+}
+
+const turn_has_gone = "The turn that you chose can no longer be ended."
+const christmas_2027 = "Dec 24 – Dec 26, with Bo"
+
+fn expect_nothing_is_chosen(tab: BrowserTab) {
+  expect tab.has_text(css("main"), turn_has_gone) and tab.count(css(".turn")) == 0
+  expect not tab.is_checked(christmas_2027) and tab.is_disabled("Send to Bo")
+}
+
+test "a chosen turn that's ended meanwhile holds the ending, and its note, until another is chosen" {
+  play(() => {
+    them = household_on_alternate_weeks()
+    them.agree(:holiday(christmas()))
+    tab = them.ann.open_tab("/calendars/{them.id}/holidays")
+    tab.click("Propose ending Christmas")
+    tab.click("Dec 24, 2028 – Dec 26, 2028, with Ann")
+    tab.type("A note, if you like", "from next year")
+    id = them.bo.send(Server.proposals.propose(them.id, ending(1, "2028-12-24"), none, ""))
+    open_proposal(them, them.ann, id).click("Accept the ending")
+    wait(15s)
+    expect_nothing_is_chosen(tab)
+    for _ in 0..each(0, 1, 2) {
+      tab.reload()
+      expect_nothing_is_chosen(tab)
+    }
+
+    tab.click(christmas_2027)
+    expect not tab.has_text(css("main"), turn_has_gone)
+    tab.click("Send to Bo")
+    expect tab.is_visible("End Christmas from Dec 24") and tab.is_visible("Ann: from next year")
+  })
+}
+
+test "a suggested change whose turn is ended meanwhile doesn't fall back on an earlier one" {
+  play(() => {
+    them = household_on_alternate_weeks()
+    them.agree(:holiday(christmas()))
+    id = them.ann_proposes(ending(1, "2028-12-24"))
+    tab = open_proposal(them, them.ann, id)
+    tab.click("Suggest a change")
+    them.bo.send(them.accepting(id))
+    wait(15s)
+    expect_nothing_is_chosen(tab)
+    tab.reload()
+    expect_nothing_is_chosen(tab)
+    tab.click(christmas_2027)
+    tab.click("Send to Bo")
+    expect tab.is_visible("End Christmas from Dec 24")
+  })
+}
+
+test "a parent is told, and keeps her note, when the last turn goes" {
+  play(() => {
+    them = household_on_alternate_weeks()
+    them.agree(:holiday(christmas()))
+    tab = them.ann.open_tab("/calendars/{them.id}/holidays/1/end")
+    tab.type("A note, if you like", "from this year")
+    them.agree(ending(1, "2027-12-24"))
+    wait(15s)
+    expect tab.has_text(css("main"), turn_has_gone) and tab.is_disabled("Send to Bo")
+    expect tab.is_visible("There's no turn left to end that begins in the next two years.")
+    expect tab.value("A note, if you like") == "from this year"
   })
 }
