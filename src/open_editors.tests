@@ -1,0 +1,64 @@
+// The calendar changes under an editor that's open.
+import test_tabs { BrowserTab, css }
+import server/scenarios { move_clock, wait }
+import ../share/holidays { yearly }
+import ../share/schedule { Terms, alternate_weeks, ending, march, pattern, swap }
+import ./main { play }
+import ./proposals
+import ./scenes { Household, household_on_alternate_weeks }
+
+with scenarios, test_tabs
+
+// Proposal 2 is an ending from 2028, 3 a swap, 4 a pattern and 5 a holiday.
+const editors: List<Text> = [
+  "holidays/1/end",
+  "holidays/1/end?from=2028-03-07",
+  "holidays/1/end?based_on=2",
+  "swap?night=2027-03-10",
+  "swap?based_on=3",
+  "pattern/new",
+  "pattern/new?based_on=4",
+  "holidays/new?based_on=5",
+]
+
+type Event = midnight | ending_agreed | swap_agreed | pattern_agreed
+
+// Presses Send if it can be, and gives what was then proposed.
+fn send(them: Household, tab: BrowserTab) -> Terms? {
+  count = them.outcomes().size
+  if not tab.is_disabled("Send to Bo") { tab.click("Send to Bo") }
+  them.ann.send(Server.proposals.list(them.id)).get(count)?.proposal.terms
+}
+
+// It's late on Sunday, March 7, which is the first night of a turn.
+test "an editor sends what it first showed, or else says why it can't" {
+  set_time_limit(3m)
+  (editor, event, is_reloaded) = (each(editors), each(Event.all), each(false, true))
+  play(() => {
+    move_clock(24h * 6 + 14h)
+    them = household_on_alternate_weeks()
+    fair = Terms.holiday(yearly("Fair", march(7), 2, :first))
+    them.agree(fair)
+    for terms in [ending(1, "2028-03-07"), swap(to_first: [10]), pattern(15, "AAAAAAB"), fair] {
+      _ = them.ann_proposes(terms)
+    }
+
+    address = "/calendars/{them.id}/{editor}"
+    first_shown = send(them, them.ann.open_tab(address)) else never
+    tab = them.ann.open_tab(address)
+    match event {
+      :midnight => move_clock(2h)
+      :ending_agreed => them.agree(ending(1, "2028-03-07"))
+      :swap_agreed => them.agree(swap(to_first: [10]))
+      :pattern_agreed => them.agree(pattern(8, alternate_weeks))
+    }
+
+    wait(2m)
+    if is_reloaded { tab.reload() }
+    if send(them, tab) is some(terms) {
+      expect terms == first_shown
+    } else {
+      expect tab.count(css(".alert.warning:not(.effect *), .empty[role=status]")) == 1
+    }
+  })
+}
