@@ -81,6 +81,7 @@ Nobody is in charge of the site, so no account can look into other people's cale
 - The other parent is emailed when a proposal or a request for a zone is made, answered or withdrawn. The mail has a link, and no dates, notes or holidays' names.
 - A parent can rename themselves alone, and it takes effect at once. If the other has joined, they're mailed that it happened, with a link.
 - The parents' names on a calendar have to differ by more than case, spaces and invisible characters.
+- An editor never changes what it shows as chosen, even if that was its own first suggestion. If an ending's chosen turn can no longer be ended, for any reason, the parent is told, no turn is chosen, and nothing can be sent until they choose another. Their note is kept.
 - A swap, a pattern or an ending that hasn't been sent is kept in its editor's address, so Back and a reload bring it back. Its nights, but not its note, are therefore in the browser's history. An unsent holiday comes back too, but is kept on the device with other typing.
 - Any address that can have an account can be invited, in any script. Capitals make no difference, and nor does writing a domain as müller.de or as xn--mller-kva.de, which is how it's listed.
 - Either parent can remove any caregiver, even one whom the other invited.

@@ -150,3 +150,21 @@ test "a parent is told, and keeps her note, when the last turn goes" {
     expect tab.value("A note, if you like") == "from this year"
   })
 }
+
+test "a chosen turn that begins meanwhile isn't replaced by the one that takes its place" {
+  play(() => {
+    move_clock(24h * 298 + 14h)
+    them = household_on_alternate_weeks()
+    them.agree(:holiday(christmas()))
+    tab = them.ann.open_tab("/calendars/{them.id}/holidays/1/end")
+    next_year = "Dec 24, 2028 – Dec 26, 2028, with Ann"
+    for turn in [next_year, christmas_2027] { tab.click(turn) }
+    move_clock(2h)
+    wait(2m)
+    for _ in 0..2 {
+      expect tab.has_text(css("main"), turn_has_gone) and tab.is_disabled("Send to Bo")
+      expect not tab.is_checked(next_year)
+      tab.reload()
+    }
+  })
+}

@@ -33,7 +33,7 @@ fn send(them: Household, tab: BrowserTab) -> Terms? {
 // It's late on Sunday, March 7, which is the first night of a turn.
 test "an editor sends what it first showed, or else says why it can't" {
   set_time_limit(3m)
-  (editor, event, is_reloaded) = (each(editors), each(Event.all), each(false, true))
+  (editor, event) = (each(editors), each(Event.all))
   play(() => {
     move_clock(24h * 6 + 14h)
     them = household_on_alternate_weeks()
@@ -54,11 +54,29 @@ test "an editor sends what it first showed, or else says why it can't" {
     }
 
     wait(2m)
-    if is_reloaded { tab.reload() }
+    shown = tab.screen()
+    tab.reload()
+    expect tab.screen() == shown
     if send(them, tab) is some(terms) {
       expect terms == first_shown
     } else {
       expect tab.count(css(".alert.warning:not(.effect *), .empty[role=status]")) == 1
     }
+  })
+}
+
+test "keeping an editor's first choice in its address doesn't get in the way of Back" {
+  (screen, link) = each(
+    ("/holidays", "Propose ending Fair"),
+    ("/pattern", "Propose a pattern"),
+    ("", "Swap this night"),
+  )
+  play(() => {
+    them = household_on_alternate_weeks()
+    them.agree(:holiday(yearly("Fair", march(7), 2, :first)))
+    tab = them.ann.open_tab("/calendars/{them.id}{screen}")
+    tab.click(link)
+    tab.back()
+    expect tab.is_visible(link)
   })
 }

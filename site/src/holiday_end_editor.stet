@@ -25,51 +25,87 @@ view EndHolidayScreen(
   live history = await Server.proposals.list(family_id)
   live basis = @history.first_where(it => it.id == based_on)
   live turns = turns_to_end_from(@ours, position)
-  live asked = if @from is none { @basis?.proposal.terms.first_night() } else { @from }
+  live chosen = if @from is not none {
+    @from
+  } else if @basis is some(it) {
+    some(it.proposal.terms.first_night())
+  } else {
+    @turns.first()?.first
+  }
+
+  // Otherwise the first choice would follow the calendar, and move to another turn.
+  task keep_the_first_choice {
+    run while @from is none and @chosen is not none
+
+    @from = @chosen
+  }
+
+  holiday = schedule.holiday_at(@ours.agreements, position)
 
   <title>"End a holiday"</title>
-  if schedule.holiday_at(@ours.agreements, position) is some(holiday) {
-    <hgroup><h1>"End {holiday.name}"</h1><p>{wording.rule(holiday, @ours.names)}</p></hgroup>
+  if holiday is some(it) {
+    <hgroup><h1>"End {it.name}"</h1><p>{wording.rule(it, @ours.names)}</p></hgroup>
   }
-  if @turns.first() is some(soonest) {
-    chosen = @turns.first_where(it => it.first == @asked)?.first else soonest.first
+  if holiday is not none and @chosen is some(first) {
     <BasisNotice ours={@ours} basis={@basis}/>
     <EndEditor
       ours={@ours}
       basis={@basis}
       turns={@turns}
-      end={HolidayEnd { holiday: position, from: chosen }}
+      end={HolidayEnd { holiday: position, from: first }}
       on.change={@from = value}
     />
   } else {
-    <p class="empty">"There's no turn left to end that begins in the next two years."</p>
+    <NoTurnLeft/>
   }
 }
 
-view EndEditor(ours: Calendar, basis: Listed?, turns: [Turn], end: HolidayEnd, on.change: Date) {
-  live terms = Terms.holiday_end(end)
+view NoTurnLeft() {
+  <p class="empty">"There's no turn left to end that begins in the next two years."</p>
+}
 
+// `end` is what was chosen, which may no longer be among the `turns`.
+view EndEditor(ours: Calendar, basis: Listed?, turns: [Turn], end: HolidayEnd, on.change: Date) {
+  live terms = if turns.any(it => it.first == end.from) { some(Terms.holiday_end(end)) } else { none }
+
+  if @terms is none {
+    <p class="alert warning" role="alert">
+      "The turn that you chose can no longer be ended. "
+      "It's the one from {wording.short_date(end.from, ours.today)}."
+      if not turns.is_empty() { " Choose another to send this." }
+    </p>
+  }
   <div class="review">
     <div class="card stack request">
-      <fieldset>
-        <legend>"The first turn to go"</legend>
-        for turn in turns key turn.first.day_number() {
-          <label>
-            <input
-              type="radio"
-              name="from"
-              checked={turn.first == end.from}
-              on.change={on.change(turn.first)}
-            />
-            {wording.turn(turn, ours)}
-          </label>
-        }
-      </fieldset>
-      <p class="muted">
-        "Any later turns go too, and earlier ones stay. To change a holiday, end it and agree another."
-      </p>
+      if turns.is_empty() {
+        <NoTurnLeft/>
+      } else {
+        <TurnChoice ours={ours} turns={turns} chosen={end.from} on.change={on.change(value)}/>
+      }
     </div>
-    <div class="stack effect"><Preview ours={ours} terms={@terms}/></div>
+    <div class="stack effect">
+      if @terms is some(terms) { <Preview ours={ours} terms={terms}/> }
+    </div>
     <div class="stack answer"><SendForm ours={ours} terms={@terms} basis={basis}/></div>
   </div>
+}
+
+view TurnChoice(ours: Calendar, turns: [Turn], chosen: Date, on.change: Date) {
+  <fieldset>
+    <legend>"The first turn to go"</legend>
+    for turn in turns key turn.first.day_number() {
+      <label>
+        <input
+          type="radio"
+          name="from"
+          checked={turn.first == chosen}
+          on.change={on.change(turn.first)}
+        />
+        {wording.turn(turn, ours)}
+      </label>
+    }
+  </fieldset>
+  <p class="muted">
+    "Any later turns go too, and earlier ones stay. To change a holiday, end it and agree another."
+  </p>
 }

@@ -36,6 +36,13 @@ view NewPatternScreen(
   live sketch = unsent.read_sketch(@draft)
     else Sketch { starts: @suggested.starts, cycle: @suggested.cycle }
 
+  // Otherwise the suggestion would follow the calendar, and change under its first night.
+  task keep_the_first_choice {
+    run while @draft.is_empty()
+
+    @draft = unsent.write_sketch(@sketch)
+  }
+
   <title>"Propose a pattern"</title>
   <hgroup>
     <h1>"Propose a pattern"</h1>

@@ -14,8 +14,8 @@ import ./timeline { Timeline }
 import ./unsent
 import ./wording
 
-// The swap starts with one `night`, or with those of the proposal that it's `based_on`. Once it's
-// been changed, it's in `draft`.
+// The swap starts with one `night`, or with those of the proposal that it's `based_on`. From then
+// on, it's in `draft`.
 view SwapScreen(
   family_id: Text,
   night: Date? = none,
@@ -27,6 +27,13 @@ view SwapScreen(
   live basis = @history.first_where(it => it.id == based_on)
   live picks =
     @draft.map(it => unsent.read_picks(it, @ours.today)) else first_picks(@ours, @basis, night)
+
+  // Otherwise the night would turn round if it moved meanwhile.
+  task keep_the_first_choice {
+    run while @draft is none and night is not none
+
+    @draft = unsent.write_picks(@picks)
+  }
 
   <title>"Propose a swap"</title>
   if @ours.agreements.is_empty() {
