@@ -1,9 +1,16 @@
 // A name in any script, or with any control character, leaves the words around it in their order.
-import test_tabs { css }
-import server/scenarios
-import ../share/holidays { on, single }
+import test_tabs { BrowserTab, css }
+import server/scenarios { checkpoint }
+import ../share/holidays { on, single, yearly }
+import ../share/homes { Names }
+import ../share/schedule { Terms, alternate_weeks, ending, march, pattern, swap }
+import ./account { joined }
+import ./families
+import ./family { Details, Role }
 import ./main { play }
-import ./scenes { household_on_alternate_weeks }
+import ./notices { mail_to }
+import ./proposals
+import ./scenes { Household, household_on_alternate_weeks, invite }
 
 with scenarios, test_tabs
 
@@ -25,5 +32,117 @@ test "a name in Hebrew is taken, and is set apart from the number that follows i
     _ = them.ann_proposes(:holiday(single("פסח", on("2027-04-21"), 8, :second)))
     expect them.bo.open_tab("/calendars/{them.id}/proposals").texts(css(".waiting a"))
       == ["\u{2068}פסח\u{2069}: 8 nights from Apr 21"]
+  })
+}
+
+// Hebrew, Arabic, an Arabic digit, Adlam, and marks that count as such letters.
+const right_to_left = "שع٣\u{1e900}\u{200f}\u{61c}"
+
+// The embeddings and overrides, and what ends them.
+const embedding = "\u{202a}\u{202b}\u{202c}\u{202d}\u{202e}"
+const isolating = "\u{2066}\u{2067}\u{2068}"
+const paragraph_ends = "\n\r\u{1c}\u{1d}\u{1e}\u{85}\u{2029}"
+
+// By Unicode's bidirectional algorithm, only these characters change the order of English text, and
+// only outside an isolate. That lasts until its own U+2069 or the paragraph's end.
+fn keeps_its_order(text: Str) -> Bool {
+  var depth = 0
+  for c in text.chars {
+    if isolating.contains("{c}") {
+      depth += 1
+    } else if c == '\u{2069}' {
+      depth = max(0, depth - 1)
+    } else if paragraph_ends.contains("{c}") {
+      depth = 0
+    } else if depth == 0 and "{right_to_left}{embedding}".contains("{c}") {
+      return false
+    }
+  }
+
+  depth == 0
+}
+
+type Picks = List<u8> where it.size <= 8
+
+// Each has a Hebrew letter, so that any place that shows it as it was typed is found.
+fn awkward(letter: Str, picks: Picks) -> Text {
+  var choices = List<Char>(), name = Text(letter)
+  for c in "\u{202e}\u{2069}{right_to_left}{embedding}{isolating}{paragraph_ends}8(".chars {
+    choices.push(c)
+  }
+
+  for pick in picks { name.push_char(choices[pick % choices.size]) }
+  "{name}ש"
+}
+
+fn expect_order_is_kept(tab: BrowserTab) {
+  // An avatar's initials are drawn by themselves.
+  sentences = tab.texts(
+    css(":is(h1, h2, h3, p, dt, dd, a, button, label, td, small, .name):not(:has(.avatar))")
+  )
+  expect (sentences + [tab.title()]).filter(it => not keeps_its_order(it)) == []
+}
+
+test "no name changes the order of the words around it, on any screen or in mail" (picks: Picks) {
+  set_time_limit(3m)
+  play(() => {
+    (ann, bo, cy) = (
+      joined("ann", called: awkward("A", picks)),
+      joined("bo", called: awkward("B", picks)),
+      joined("cy", called: awkward("C", picks)),
+    )
+
+    names = Names {
+      children: awkward("M", picks),
+      first: awkward("A", picks),
+      second: awkward("B", picks),
+    }
+
+    them = Household {
+      id: ann.send(Server.families.start(Details { names, zone: "UTC" })),
+      ann,
+      bo,
+      cy,
+    }
+
+    (calendar, since) = ("/calendars/{them.id}", checkpoint())
+    tab = them.ann.open_tab(calendar)
+    expect_order_is_kept(tab)
+    for (member, name, role) in [(them.bo, "bo", Role.parent), (them.cy, "cy", Role.caregiver)] {
+      invite(them.ann, them.id, name, role)
+      invited = member.open_tab("/calendars")
+      expect_order_is_kept(invited)
+      invited.click("Join the calendar")
+      invited.close()
+    }
+
+    expect mail_to("bo", since).map(it => keeps_its_order(it)) == [true]
+    trip = Terms.holiday(yearly(awkward("T", picks), march(1), 3, :second))
+    visit = Terms.holiday(single(awkward("V", picks), march(1), 1, :first))
+    for terms in [pattern(1, alternate_weeks), trip, visit, swap(to_first: [2])] {
+      them.agree(terms)
+    }
+
+    for terms in [trip, ending(1, "2028-03-01"), swap(to_first: [3]), pattern(1, "AAAAAAB")] {
+      _ = them.bo.send(Server.proposals.propose(them.id, terms, none, ""))
+    }
+
+    them.agree(ending(1, "2029-03-01"))
+    them.bo_asks_for("Europe/Paris")
+    screens: List<Text> = [
+      "", "/year", "/pattern", "/holidays", "/proposals", "/proposals/all", "/proposals/1",
+      "/proposals/4", "/proposals/5", "/proposals/6", "/proposals/7", "/proposals/8",
+      "/holidays/new?based_on=4", "/holidays/1/end", "/swap?based_on=6", "/pattern/new", "/people",
+    ]
+
+    for screen in screens {
+      tab.visit("{calendar}{screen}")
+      expect_order_is_kept(tab)
+    }
+
+    tab.click(css("button", text: "Remove"))
+    expect_order_is_kept(tab)
+    tab.visit("/calendars")
+    expect_order_is_kept(tab)
   })
 }
