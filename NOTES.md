@@ -48,9 +48,10 @@ Nobody is in charge of the site, so no account can look into other people's cale
 ### What people are shown
 20. No pattern is accepted without a warning that names each agreed pattern which it would leave with no night.
 21. The Holidays screen never gives a night to a different home than the month does.
+22. No name that someone types changes the order of the words or numbers around it, on any screen.
 
 ### Other families
-22. Nothing that two accounts can make in a day holds up another family's save for a second.
+23. Nothing that two accounts can make in a day holds up another family's save for a second.
 
 ## Other rules that a user would notice
 - A night is named by the date of its evening. A handover is a day whose night is at a different home from the night before.
@@ -81,6 +82,7 @@ Nobody is in charge of the site, so no account can look into other people's cale
 - The other parent is emailed when a proposal or a request for a zone is made, answered or withdrawn. The mail has a link, and no dates, notes or holidays' names.
 - A parent can rename themselves alone, and it takes effect at once. If the other has joined, they're mailed that it happened, with a link.
 - The parents' names on a calendar have to differ by more than case, spaces and invisible characters.
+- A name in Hebrew or Arabic is drawn from right to left, as one piece of its sentence, on the page and in mail. Unicode's direction overrides, embeddings and isolates are left out wherever a name is shown. Changing a parent's or the children's name to one that has them is refused, but a saved one can stay.
 - An editor never changes what it shows as chosen, even if that was its own first suggestion. If an ending's chosen turn can no longer be ended, for any reason, the parent is told, no turn is chosen, and nothing can be sent until they choose another. Their note is kept.
 - A swap, a pattern or an ending that hasn't been sent is kept in its editor's address, so Back and a reload bring it back. Its nights, but not its note, are therefore in the browser's history. An unsent holiday comes back too, but is kept on the device with other typing.
 - Any address that can have an account can be invited, in any script. Capitals make no difference, and nor does writing a domain as müller.de or as xn--mller-kva.de, which is how it's listed.

@@ -70,7 +70,7 @@ These are checked at run time, and aren't proved. The store refuses any write th
 A write that agrees several proposals is checked as a run of steps that each agree one, and every step has to pass. Tests break each of the store's rules on purpose.
 
 ## What's only tested
-The other warnings, a pattern's own figures, the timeline, finding today's date in a zone, who may decline or withdraw a request for a zone, tying an answer to the request and the date that were seen, reading and matching email addresses, telling the parents' names apart, mail, the daily limit, refusing out-of-date figures on a proposal's own screen, keeping addresses and invitations from caregivers, and everything on the page. The tests include plain models of a holiday's turns, the figures, the warnings and a negotiation, random histories played on the server with requests for a zone and restarts, parents acting at once, lost replies and crashes. Speed isn't proved either: test/largest.sh times every call to the built server, on calendars that are made to be slow.
+The other warnings, a pattern's own figures, the timeline, finding today's date in a zone, who may decline or withdraw a request for a zone, tying an answer to the request and the date that were seen, reading and matching email addresses, telling the parents' names apart, keeping a name from turning the text around it, mail, the daily limit, refusing out-of-date figures on a proposal's own screen, keeping addresses and invitations from caregivers, and everything on the page. The tests include plain models of a holiday's turns, the figures, the warnings and a negotiation, random histories played on the server with requests for a zone and restarts, parents acting at once, lost replies and crashes. Speed isn't proved either: test/largest.sh times every call to the built server, on calendars that are made to be slow.
 
 The app can't tell who is behind an email address, so someone could invite a second address of their own as the other parent. Nor does it detect lookalike letters: a parent can take a name that looks like the other's, as with a Cyrillic А. The other parent is mailed about the rename, but can't undo it, and caregivers aren't told.
 

@@ -1,5 +1,6 @@
 // The two homes, and what a family calls them.
 import unicode
+import ./direction { isolated }
 
 // The first is the home of the parent who started the calendar. That gives them no extra say.
 pub type Home = first | second
@@ -19,7 +20,10 @@ pub type ChildrenNames = Text
 
 pub data Names { children: ChildrenNames, first: ParentName, second: ParentName }
 
-pub fn Names.parent(self, home: Home) -> Text {
+// The parent's name, ready to go in a sentence.
+pub fn Names.parent(self, home: Home) -> Text { isolated(@as_typed(home)) }
+
+pub fn Names.as_typed(self, home: Home) -> Text {
   match home {
     :first => @first
     :second => @second

@@ -1,6 +1,7 @@
 // What two parents have agreed, and which home that gives each night.
 import json { Json }
 import time { Date }
+import ./direction { isolated }
 import ./figures_meaning { holds, is_swapped }
 import ./holidays { Holiday, Turn }
 import ./homes { Home }
@@ -279,7 +280,7 @@ pub fn source_name(agreements: [Agreement], source: Int) -> Text {
   match agreements[source].terms {
     :pattern(_) => "Pattern"
     :swap(_) => "Swap {agreements[..source + 1].count(it => it.terms is :swap(_))}"
-    :holiday(holiday) => holiday.name
+    :holiday(holiday) => isolated(holiday.name)
     :holiday_end(_) => panic("an ending decides no night")
   }
 }

@@ -4,6 +4,7 @@ import codec
 import text_search
 import tzdata
 import server/backend { Tx, User }
+import ../share/direction
 import ../share/homes { Home, Names }
 import ./access
 import ./allowance
@@ -49,14 +50,15 @@ export mutation update(
   typed = change.over(Settings { names: saved.names, zone: saved.zone })
   var details = Details { names: typed.names, zone: typed.zone else "" }
   check_details(details)
+  check_renames(saved.names, typed.names)
 
   // Exchanging the two names would seem to move every night, with nobody's agreement.
   (other, is_shared) = (parent.home.other(), parent.family.second_parent is not none)
-  if is_shared and typed.names.parent(other) != saved.names.parent(other) {
+  if is_shared and typed.names.as_typed(other) != saved.names.as_typed(other) {
     fail calls.forbidden("Only the other parent can change their own name.")
   }
 
-  if is_shared and typed.names.parent(parent.home) != saved.names.parent(parent.home) {
+  if is_shared and typed.names.as_typed(parent.home) != saved.names.as_typed(parent.home) {
     allowance.spend_one(edit db, tx)
     notices.tell_other_parent(db, edit tx, parent, none, :renamed)
   }
@@ -84,6 +86,17 @@ fn check_details(details: Details) {
   }
 
   if tzdata.load(details.zone) is none { fail calls.invalid("Choose a time zone from the list.") }
+}
+
+// If the other parent is editing too, Stet's form quotes a new name to them just as it is. A name
+// that stays is let through, since it may not be this parent's to change.
+fn check_renames(was: Names, now: Names) {
+  pairs = [(was.children, now.children), (was.first, now.first), (was.second, now.second)]
+  if pairs.any(((saved, typed)) => typed != saved and direction.has_controls(typed)) {
+    fail calls.invalid(
+      "That name has a hidden character that changes the direction of text. Clear it, and type it again."
+    )
+  }
 }
 
 const max_zones_offered = 30

@@ -7,6 +7,7 @@ import unicode
 import server/backend { Tx }
 import server/jobs
 import server/mail
+import ../share/direction { isolated }
 import ./access { Parent }
 import ./account_mail
 import ./mail_settings { Mailer }
@@ -39,7 +40,7 @@ Notices is jobs.Queue {
 
 pub fn tell_other_parent(db: State, edit tx: Tx, parent: Parent, proposal_id: Int?, news: News) {
   other_id = parent.family.parent_at(parent.home.other()) else return
-  (to, sender) = (db.person(other_id).email, db.person(tx.user_id).name)
+  (to, sender) = (db.person(other_id).email, isolated(db.person(tx.user_id).name))
   Notices {}.add(edit tx, parent.family_id, Notice {
     to,
     sender,
@@ -51,7 +52,7 @@ pub fn tell_other_parent(db: State, edit tx: Tx, parent: Parent, proposal_id: In
 
 pub fn tell_invited(db: State, edit tx: Tx, family_id: Str, to: Str) {
   inviter = db.person(tx.user_id)
-  sender = "{inviter.name} ({inviter.email})"
+  sender = "{isolated(inviter.name)} ({inviter.email})"
   Notices {}.add(edit tx, family_id, Notice {
     to,
     sender,

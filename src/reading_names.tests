@@ -1,6 +1,7 @@
 // A name in any script, or with any control character, leaves the words around it in their order.
 import test_tabs { BrowserTab, css }
 import server/scenarios { checkpoint }
+import ../share/direction { isolated }
 import ../share/holidays { on, single, yearly }
 import ../share/homes { Names }
 import ../share/schedule { Terms, alternate_weeks, ending, march, pattern, swap }
@@ -10,18 +11,35 @@ import ./family { Details, Role }
 import ./main { play }
 import ./notices { mail_to }
 import ./proposals
-import ./scenes { Household, household_on_alternate_weeks, invite }
+import ./scenes { Household, add_member, household_on_alternate_weeks, invite }
 
 with scenarios, test_tabs
 
 test "a right-to-left override in a saved name turns nothing backwards" {
   play(() => {
-    them = household_on_alternate_weeks()
-    _ = them.bo.send(them.saving(it => { it.names.second = "Bo\u{202e}" }))
+    ann = joined("ann")
+    names = Names { children: "Mia", first: "Ann", second: "Bo\u{202e}" }
+    id = ann.send(Server.families.start(Details { names, zone: "UTC" }))
+    (bo, cy) = (add_member(ann, id, "bo", :parent), add_member(ann, id, "cy", :caregiver))
+    them = Household { id, ann, bo, cy }
+    them.agree(pattern(1, alternate_weeks))
     _ = them.ann_proposes(:holiday(single("Trip\u{202e}", on("2027-08-02"), 12, :first)))
     tab = them.ann.open_tab("/calendars/{them.id}")
     expect tab.texts(css(".tonight p")) == ["Next handover: Mon, Mar 8, to Bo for 7 nights"]
     expect tab.texts(css(".waiting a")) == ["Trip: 12 nights from Aug 2"]
+    expect them.ann.send(them.saving(it => { it.names.first = "أمي" })).names.first == "أمي"
+  })
+}
+
+test "a name can't be changed to one with an override, which a clashing edit would quote" {
+  play(() => {
+    them = household_on_alternate_weeks()
+    is_his_own = each(true, false)
+    renaming = them.saving(it => {
+      if is_his_own { it.names.second = "Bo\u{202e}" } else { it.names.children = "Mia\u{2067}" }
+    })
+
+    expect them.bo.send(renaming) fails e and e.message.contains("changes the direction of text")
   })
 }
 
@@ -145,4 +163,17 @@ test "no name changes the order of the words around it, on any screen or in mail
     tab.visit("/calendars")
     expect_order_is_kept(tab)
   })
+}
+
+// A tab's texts have spaces in place of line breaks, so those are tried here.
+test "any name keeps to itself in a sentence" (picks: Picks, rest: Text) {
+  expect keeps_its_order("{isolated(awkward("", picks) + rest)}: 8 nights")
+}
+
+test "a name keeps all its letters and marks, and one that's written left to right is left alone" {
+  for name in ["פסח 2027!", "عيد الفطر", "می\u{200c}خواهم", "Bo\u{200f}"] {
+    expect isolated(name) == "\u{2068}{name}\u{2069}"
+  }
+
+  for name in ["Mum’s", "妈妈", "👩\u{200d}👧"] { expect isolated(name) == name }
 }

@@ -274,7 +274,7 @@ fn State.invited_role(self, family_id: Str, user_id: Str) -> family.Role? {
 
 fn may_rename(before: Family, after: Family, home: Home, user_id: Str) -> Bool {
   owner = before.parent_at(home) else return true
-  owner == user_id or before.details.names.parent(home) == after.details.names.parent(home)
+  owner == user_id or before.details.names.as_typed(home) == after.details.names.as_typed(home)
 }
 
 fn keeps_parents(before: Family?, after: Family?, user_id: Str) -> Bool {

@@ -2,6 +2,7 @@
 import icons { Icon }
 import locale
 import router
+import ../../share/direction { isolated }
 import ../../src/account
 import ../../src/calendar
 import ../../src/proposals
@@ -35,7 +36,7 @@ pub view CalendarLayout(family_id: Text, children: view()) at "/calendars/{famil
     <header>
       <a class="brand" href="/calendars/{family_id}">
         <Icon name={icons.moon_star}/>
-        <span>{@ours.names.children}</span>
+        <span>{isolated(@ours.names.children)}</span>
       </a>
       <nav>
         <a href="/calendars/{family_id}" aria-current={if @section == "" { "page" }}>

@@ -1,5 +1,6 @@
 // A parent chooses the turn to end a holiday from, and sees the effect before sending it.
 import time { Date }
+import ../../share/direction { isolated }
 import ../../share/holidays { Turn }
 import ../../share/schedule { HolidayEnd, Terms, max_days_ahead }
 import ../../src/calendar { Calendar }
@@ -44,7 +45,7 @@ view EndHolidayScreen(
 
   <title>"End a holiday"</title>
   if holiday is some(it) {
-    <hgroup><h1>"End {it.name}"</h1><p>{wording.rule(it, @ours.names)}</p></hgroup>
+    <hgroup><h1>"End {isolated(it.name)}"</h1><p>{wording.rule(it, @ours.names)}</p></hgroup>
   }
   if holiday is not none and @chosen is some(first) {
     <BasisNotice ours={@ours} basis={@basis}/>

@@ -1,5 +1,6 @@
 // The agreed holidays that have a night still to come.
 import time { Date }
+import ../../share/direction { isolated }
 import ../../share/holidays { Holiday, Turn }
 import ../../share/impact { Clash }
 import ../../share/schedule
@@ -56,7 +57,7 @@ view HolidayRow(ours: Calendar, entry: Upcoming) {
 
   <li>
     <div class="stack">
-      <h2>{entry.holiday.name}</h2>
+      <h2>{isolated(entry.holiday.name)}</h2>
       <p class="dot home-{home.name}">"{when}: {whereabouts(entry.turn, taken, is_all_taken, ours)}"</p>
       <p class="muted">
         if taken.is_empty() {
@@ -73,7 +74,7 @@ view HolidayRow(ours: Calendar, entry: Upcoming) {
       <a
         class="button"
         href="/calendars/{ours.id}/holidays/{entry.position}/end"
-        aria-label="Propose ending {entry.holiday.name}"
+        aria-label="Propose ending {isolated(entry.holiday.name)}"
       >
         "Propose ending"
       </a>

@@ -1,6 +1,7 @@
 // Sending, canceling and answering invitations.
 import calls
 import router
+import ../../share/direction { isolated }
 import ../../src/calendar { Calendar }
 import ../../src/family { Role }
 import ../../src/invitations { ReceivedInvitation }
@@ -9,7 +10,7 @@ import ./layout { EmailField }
 
 pub view InviteOtherParent(ours: Calendar, invited: [Invited]) {
   live as_parent = invited.filter(it => it.role is :parent)
-  live name = ours.names.second
+  live name = ours.names.parent(:second)
 
   if @as_parent.is_empty() {
     <InviteForm family_id={ours.id} role={:parent} label="{@name}'s email" button="Invite {@name}"/>
@@ -59,11 +60,11 @@ pub view InvitationCard(invitation: ReceivedInvitation) {
   live decision = calls.deciding_on(invitation)
 
   <div class="card stack">
-    <h2>"You're invited to the calendar for {invitation.names.children}"</h2>
+    <h2>"You're invited to the calendar for {isolated(invitation.names.children)}"</h2>
     <p>
-      "{invitation.sender} ({invitation.sender_email}) has invited you "
+      "{isolated(invitation.sender)} ({invitation.sender_email}) has invited you "
       match invitation.role {
-        :parent => "as the other parent, “{invitation.names.second}”. Joining doesn't agree to any pattern."
+        :parent => "as the other parent, “{invitation.names.parent(:second)}”. Joining doesn't agree to any pattern."
         :caregiver => "as a caregiver, so you can see where the children are each night."
       }
     </p>

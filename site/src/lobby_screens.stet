@@ -3,6 +3,7 @@ import icons { Icon }
 import locale
 import router
 import widgets/combobox
+import ../../share/direction { isolated }
 import ../../share/homes { ChildrenNames, Names, ParentName }
 import ../../src/families { ListedFamily }
 import ../../src/family { Details }
@@ -46,8 +47,8 @@ view Calendars(mine: [ListedFamily], received: [ReceivedInvitation]) {
       for listed in mine {
         <li>
           <div>
-            <a href="/calendars/{listed.id}">{listed.names.children}</a>
-            <small>"With {listed.names.first} and {listed.names.second}"</small>
+            <a href="/calendars/{listed.id}">{isolated(listed.names.children)}</a>
+            <small>"With {listed.names.parent(:first)} and {listed.names.parent(:second)}"</small>
           </div>
           <span class="badge">
             if listed.my_home is none { "Caregiver" } else { "Parent" }

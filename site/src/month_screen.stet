@@ -3,6 +3,7 @@ import icons { Icon }
 import locale
 import time { Date, YearMonth }
 import ../../share/dates { shifted }
+import ../../share/direction { isolated }
 import ../../share/figures
 import ../../share/schedule
 import ../../src/calendar { Calendar }
@@ -22,7 +23,7 @@ view MonthScreen(
   live ours = await Server.calendar.get(family_id)
   live open = await Server.proposals.waiting(family_id)
 
-  <title>{@ours.names.children}</title>
+  <title>{isolated(@ours.names.children)}</title>
   if @ours.agreements.is_empty() and @ours.my_home is not none {
     <FirstSteps ours={@ours} open={@open}/>
   } else if @ours.agreements.is_empty() {

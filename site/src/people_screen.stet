@@ -2,6 +2,7 @@
 import avatar { Avatar }
 import router
 import widgets/dialog
+import ../../share/direction { isolated }
 import ../../src/calendar { Calendar }
 import ../../src/people { Member }
 import ../../src/zone_requests
@@ -66,7 +67,7 @@ view MemberList(ours: Calendar, members: [Member]) {
         <Avatar name={member.name}/>
         <div>
           <span class="name">
-            {member.name} if member.is_me { " (you)" }
+            {isolated(member.name)} if member.is_me { " (you)" }
           </span>
           if member.email is some(address) { <small>{address}</small> }
         </div>
@@ -75,7 +76,7 @@ view MemberList(ours: Calendar, members: [Member]) {
         } else if member.is_me {
           <button on.click={await leave(ours.id, member)}>"Leave"</button>
         } else if ours.my_home is not none {
-          <button aria-label="Remove {member.name}" on.click={await remove(ours.id, member)}>
+          <button aria-label="Remove {isolated(member.name)}" on.click={await remove(ours.id, member)}>
             "Remove"
           </button>
         }
@@ -100,7 +101,7 @@ fn leave(family_id: Str, member: Member) {
 fn remove(family_id: Str, member: Member) {
   detail = "They'll no longer see the calendar."
   if await dialog.confirm(
-    "Remove {member.name}?",
+    "Remove {isolated(member.name)}?",
     detail,
     accept: "Remove them",
     is_destructive: true,

@@ -2,6 +2,7 @@
 import calls
 import widgets/dialog
 import widgets/toasts
+import ../../share/direction { isolated }
 import ../../share/schedule { Moves }
 import ../../src/calendar { Calendar }
 import ../../src/proposal { Note, Proposal }
@@ -77,7 +78,7 @@ pub view Request(ours: Calendar, made: Proposal) {
         <PatternGrid ours={ours} cycle={pattern.cycle} from={pattern.starts}/>
       }
       :holiday(holiday) => {
-        <h2>{holiday.name}</h2>
+        <h2>{isolated(holiday.name)}</h2>
         <p>{wording.rule(holiday, ours.names)}</p>
       }
       :holiday_end(end) => {

@@ -2,6 +2,7 @@
 import locale
 import time { Date }
 import ../../share/dates { shifted }
+import ../../share/direction { isolated }
 import ../../share/figures { Stay }
 import ../../share/holidays { Holiday, Turn, WeekdayRule }
 import ../../share/homes { Home, Names }
@@ -58,7 +59,7 @@ pub fn summary(terms: Terms, ours: Calendar) -> Text {
     :swap(moves) => nights_by_home(moves, "to", ours)
     :holiday(it) => {
       yearly = if it.is_yearly() { " a year" } else { "" }
-      "{it.name}: {nights(it.nights)}{yearly} from {short_date(terms.first_night(), today)}"
+      "{isolated(it.name)}: {nights(it.nights)}{yearly} from {short_date(terms.first_night(), today)}"
     }
     :holiday_end(end) => "End {ended_name(end, ours)} from {short_date(end.from, today)}"
   }
@@ -66,7 +67,7 @@ pub fn summary(terms: Terms, ours: Calendar) -> Text {
 
 // The calendar's query may be a moment behind the proposal's.
 pub fn ended_name(end: HolidayEnd, ours: Calendar) -> Text {
-  schedule.holiday_at(ours.agreements, end.holiday)?.name else "a holiday"
+  isolated(schedule.holiday_at(ours.agreements, end.holiday)?.name else "a holiday")
 }
 
 // As in "3 nights every year, from December 24. The homes alternate, beginning with Bo in 2027."

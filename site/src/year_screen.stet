@@ -2,6 +2,7 @@
 import icons { Icon }
 import locale
 import time { YearMonth }
+import ../../share/direction { isolated }
 import ../../share/schedule
 import ../../src/calendar { Calendar }
 import ./calendar_layout { CalendarLayout }
@@ -22,7 +23,7 @@ view YearScreen(
   live january = YearMonth { year: @shown, month: 1 }
   live december = YearMonth { year: @shown, month: 12 }
 
-  <title>"{@ours.names.children} in {@shown}"</title>
+  <title>"{isolated(@ours.names.children)} in {@shown}"</title>
   <header class="period-picker">
     <hgroup>
       <h1>"{@shown}"</h1>
