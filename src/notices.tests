@@ -101,7 +101,7 @@ test "whatever is saved, a parent is mailed once each time that the other's name
       now = them.cy.send(Server.calendar.get(them.id)).names
       for (home, other) in [(Home.first, "bo"), (Home.second, "ann")] {
         expect mail_to(other, since).count(it => it.contains("has changed their name"))
-          == Int(now.parent(home) != was.parent(home))
+          == Int(now.as_typed(home) != was.as_typed(home))
       }
     }
   })
