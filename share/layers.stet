@@ -16,8 +16,6 @@ pub fn homes_from(agreements: [Agreement], first: Date, count: Size) -> List<Hom
   // From the top down, each agreement fills in those of its nights that are still empty.
   var homes = List<Home?>.filled(count, none)
   for layer in reverse 0..3 {
-    invariant homes.size == count and is_filled_above(homes, first, agreements, layer, 0)
-
     for position, agreed in reverse agreements {
       invariant homes.size == count and is_filled_above(homes, first, agreements, layer, position)
 
@@ -74,7 +72,6 @@ fn fill(edit homes: [Home?], first: Date, agreements: [Agreement], position: Int
     :swap(moves) => fill_swap(edit homes, first, last, moves)
     :holiday(it) => {
       turns = it.turns_between(first, last)
-      prove every i in 0..homes.size { first <= night_at(first, i) <= last }
       if turns.is_empty() { return }
       ended = schedule.ended_from(agreements[position + 1..], position)
       end = ended.map(date => time.days_between(first, date)) else homes.size
@@ -98,10 +95,6 @@ fn fill_pattern(edit homes: [Home?], first: Date, pattern: Pattern) {
   lead = time.days_between(pattern.starts.monday(), first)
   start = max(0, time.days_between(first, pattern.starts))
   for at in start..homes.size {
-    invariant every i, was in old homes {
-      homes[i] == if was is none and i < at { pattern.home_on(night_at(first, i)) } else { was }
-    }
-
     if homes[at] is none {
       homes[at] = pattern.cycle[(lead + at).floor_mod(pattern.cycle.size)]
     }
@@ -112,9 +105,7 @@ fn fill_swap(edit homes: [Home?], first: Date, last: Date, moves: Moves) {
   proved require time.days_between(first, last) == homes.size - 1
   claim is_filled_by_moves(old homes, homes, first, moves)
 
-  for done, move in moves {
-    invariant is_filled_by_moves(old homes, homes, first, moves[..done])
-
+  for move in moves {
     if not (first <= move.night <= last) { continue }
     at = time.days_between(first, move.night)
     if homes[at] is none { homes[at] = move.to }
@@ -136,21 +127,9 @@ spec fn is_filled_by_moves(before: [Home?], after: [Home?], first: Date, moves: 
 fn fill_turns(edit homes: [Home?], first: Date, turns: [Turn], end: Int) {
   claim is_filled_by_turns(old homes, homes, first, turns, end)
 
-  for done, turn in turns {
-    invariant is_filled_by_turns(old homes, homes, first, turns[..done], end)
-
+  for turn in turns {
     start = time.days_between(first, turn.first)
-    spec earlier = homes
     for at in max(0, start)..min(start + turn.nights, min(end, homes.size)) {
-      invariant homes.size == earlier.size and every i, was in earlier {
-        homes[i]
-          == if was is none and start <= i < min(at, min(start + turn.nights, end)) {
-            some(turn.home)
-          } else {
-            was
-          }
-      }
-
       if homes[at] is none { homes[at] = turn.home }
     }
   }

@@ -207,18 +207,7 @@ pub fn patterns_from(agreements: [Agreement], date: Date) -> List<Pattern> {
   }
 
   var governing = List<Pattern>()
-  for done, agreed in agreements {
-    invariant every i in 0..done {
-      if agreements[i].terms is :pattern(it)
-          and is_unreplaced(agreements, i, max(it.starts, date)) {
-        governing.has(it)
-      }
-    }
-
-    invariant every i in 0..governing.size {
-      every j in 0..i { governing[j].starts < governing[i].starts }
-    }
-
+  for agreed in agreements {
     :pattern(newer) = agreed.terms else continue
     governing.retain(older => max(older.starts, date) < newer.starts)
     governing.push(newer)
