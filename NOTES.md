@@ -1,7 +1,7 @@
 # Notes
 
 ## Open questions
-None.
+- **Should a swap or a holiday warn if it covers every night of a short pattern?** Say that one pattern is agreed from July 19 and another from August 2, and a holiday then takes those 14 nights. It gets no warning, since the pattern is still agreed and lies beneath it. Rule 20 is only about a new pattern.
 
 ## Rules that must always hold
 ### Nights

@@ -92,4 +92,4 @@ For a hosting service, run `stet release --verify --target x86_64-linux-gnu` and
 
 Keep the server's clock right. If it's set back past midnight, a swap that has just expired can be accepted.
 
-A calendar's history is kept whole, with no limit. One parent alone can add about 5 MB a month, all of which the server holds in memory, and the other's Proposals screen and editors download. Changes are saved one at a time, so the slowest holds up every family's. The slowest that we could make with two accounts in a day is "Accept all" on 20 proposals, at about 0.2 seconds, whether their stays last for a night or for centuries. That grows with each further day of the largest swaps, and nothing limits how many presses an account sends at once.
+A calendar's history is kept whole, with no limit. One parent alone can add about 5 MB a month, all of which the server holds in memory, and the other's Proposals screen and editors download. Changes are saved one at a time, so a slow one holds up every family's. The slowest that we could make with two accounts in a day is "Accept all" on 20 proposals, at about 0.2 seconds, whether their stays last for a night or for centuries. With 100 such presses sent at once, another family's save waited no longer than for one. The time grows with each further day's worth of the largest swaps.

@@ -1,4 +1,5 @@
 # Reviews
+Still open: bug 3 of the first review, and bugs 4 to 7 of the second. The other bugs are fixed, and the owner has settled the questions as the app stands.
 
 ## January 8, 2027, at 832c669
 Three bugs. None loses data, shows someone what isn't theirs, or puts a night at the wrong home.
