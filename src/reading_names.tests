@@ -101,8 +101,11 @@ fn expect_order_is_kept(tab: BrowserTab) {
   expect (sentences + [tab.title()]).filter(it => not keeps_its_order(it)) == []
 }
 
-test "no name changes the order of the words around it, on any screen or in mail" (picks: Picks) {
+// Between them, these names have every awkward character. The next test draws their mixtures.
+test "no name changes the order of the words around it, on any screen or in mail" {
   set_time_limit(3m)
+  start: u8 = each(0, 8, 16, 24)
+  picks: Picks = List.filled_by(8, i => start + u8(i))
   play(() => {
     (ann, bo, cy) = (
       joined("ann", called: awkward("A", picks)),
@@ -165,7 +168,6 @@ test "no name changes the order of the words around it, on any screen or in mail
   })
 }
 
-// A tab's texts have spaces in place of line breaks, so those are tried here.
 test "any name keeps to itself in a sentence" (picks: Picks, rest: Text) {
   expect keeps_its_order("{isolated(awkward("", picks) + rest)}: 8 nights")
 }
