@@ -19,7 +19,9 @@ pub fn has_controls(name: Str) -> Bool { name.chars.any(c => sets_a_direction(c)
 fn sets_a_direction(c: Char) -> Bool { c is '\u{202a}'..='\u{202e}' | '\u{2066}'..='\u{2069}' }
 
 // An isolate ends with its paragraph, and a tab goes back to the paragraph's direction.
-fn is_a_separator(c: Char) -> Bool { c is '\t'..='\r' | '\u{1c}'..='\u{1f}' | '\u{85}' | '\u{2029}' }
+fn is_a_separator(c: Char) -> Bool {
+  c is '\t'..='\r' | '\u{1c}'..='\u{1f}' | '\u{85}' | '\u{2029}'
+}
 
 // The right-to-left mark, and the blocks that Unicode keeps for such scripts and their digits.
 fn is_right_to_left(c: Char) -> Bool {

@@ -67,7 +67,11 @@ view NoTurnLeft() {
 
 // `end` is what was chosen, which may no longer be among the `turns`.
 view EndEditor(ours: Calendar, basis: Listed?, turns: [Turn], end: HolidayEnd, on.change: Date) {
-  live terms = if turns.any(it => it.first == end.from) { some(Terms.holiday_end(end)) } else { none }
+  live terms = if turns.any(it => it.first == end.from) {
+    some(Terms.holiday_end(end))
+  } else {
+    none
+  }
 
   if @terms is none {
     <p class="alert warning" role="alert">

@@ -58,7 +58,9 @@ view HolidayRow(ours: Calendar, entry: Upcoming) {
   <li>
     <div class="stack">
       <h2>{isolated(entry.holiday.name)}</h2>
-      <p class="dot home-{home.name}">"{when}: {whereabouts(entry.turn, taken, is_all_taken, ours)}"</p>
+      <p class="dot home-{home.name}">
+        "{when}: {whereabouts(entry.turn, taken, is_all_taken, ours)}"
+      </p>
       <p class="muted">
         if taken.is_empty() {
           {wording.rule(entry.holiday, ours.names)}

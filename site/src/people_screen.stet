@@ -76,7 +76,10 @@ view MemberList(ours: Calendar, members: [Member]) {
         } else if member.is_me {
           <button on.click={await leave(ours.id, member)}>"Leave"</button>
         } else if ours.my_home is not none {
-          <button aria-label="Remove {isolated(member.name)}" on.click={await remove(ours.id, member)}>
+          <button
+            aria-label="Remove {isolated(member.name)}"
+            on.click={await remove(ours.id, member)}
+          >
             "Remove"
           </button>
         }
