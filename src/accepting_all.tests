@@ -252,3 +252,18 @@ test "on a phone, the count comes into view above a long list of those passed ov
     expect not tab.overflows_horizontally(css(".passed-over li:first-child p"))
   })
 }
+
+test "of two endings of one holiday, the older is agreed, though the newer would end it sooner" {
+  play(() => {
+    them = household_on_alternate_weeks()
+    them.agree(:holiday(christmas()))
+    for from in ["2028-12-24", "2027-12-24"] { _ = them.ann_proposes(ending(1, from)) }
+    tab = open_review_all(them, them.bo)
+    expect tab.texts(css(".in-line + .in-line .alert.danger")) == [
+      "This will be passed over, and isn't counted below. It lapses when one above it is agreed.",
+    ]
+    tab.click("Accept all")
+    expect status(tab) == "1 proposal was agreed."
+    expect them.nights("2027-12-25") == "B Christmas" and them.nights("2028-12-25") == "B Pattern"
+  })
+}

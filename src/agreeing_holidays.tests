@@ -1,14 +1,14 @@
 // A parent reads and answers a holiday on the page.
 import test_tabs { css }
 import server/scenarios { checkpoint, move_clock, wait }
-import ../share/holidays { birthday, christmas, every_monday, summer }
+import ../share/holidays { Holiday, birthday, christmas, every_monday, on, single, summer }
 import ../share/schedule { pattern, swap }
 import ../share/impact { endless_reason }
 import ./answering { open_proposal }
 import ./main { play }
 import ./notices { mail_to }
 import ./refusals
-import ./scenes { household_on_alternate_weeks }
+import ./scenes { Household, household_on_alternate_weeks }
 
 with scenarios, test_tabs
 
@@ -119,5 +119,48 @@ test "a waiting pattern that holidays have since made endless says so, and can b
     tab.click("Decline")
     tab.click("Start a new proposal from this")
     expect tab.is_visible(endless_reason) and them.outcomes()[id] == "declined"
+  })
+}
+
+// Summer is agreed, then a swap that gives Bo one of its nights, and then this.
+fn household_with_a_busy_summer(fair: Holiday) -> Household {
+  them = household_on_alternate_weeks()
+  for terms in [:holiday(summer()), swap(to_second: [145]), :holiday(fair)] { them.agree(terms) }
+  them
+}
+
+test "a holiday warns of a swap, another holiday and a long stay in turn, and is then listed" {
+  play(() => {
+    them = household_with_a_busy_summer(single("Fair", on("2027-07-24"), 1, :second))
+    camp = single("Camp", on("2027-07-22"), 3, :first)
+    tab = open_proposal(them, them.bo, them.ann_proposes(:holiday(camp)))
+    expect tab.texts(css(".alert")) == [
+      "Swap 1 keeps Jul 23 with Bo.",
+      "This moves 1 night out of Fair: Jul 24 to Ann.",
+      "Jul 24 – Aug 8 makes 16 nights in a row away from Bo. The pattern's longest is 7.",
+    ]
+
+    tab.click("Accept the holiday")
+    expect them.cy.open_tab("/calendars/{them.id}/holidays").texts(css(".holidays :is(h2, .dot)"))
+      == [
+        "Summer",
+        "Next: Jul 19 – Aug 1, with Ann, apart from Jul 23, which is with Bo by Swap 1",
+        "Camp",
+        "Next: Jul 22 – Jul 24, with Ann, apart from Jul 23, which is with Bo by Swap 1",
+        "Fair",
+        "Next: Jul 24 is with Ann for Camp",
+      ]
+  })
+}
+
+test "a holiday warns of each that it moves nights out of, but not of a swap that agrees with it" {
+  play(() => {
+    them = household_with_a_busy_summer(single("Fair", on("2027-08-02"), 2, :first))
+    camp = single("Camp", on("2027-07-22"), 13, :second)
+    expect open_proposal(them, them.bo, them.ann_proposes(:holiday(camp))).texts(css(".alert")) == [
+      "This moves 10 nights out of Summer: Jul 22 and Jul 24 – Aug 1 to Bo.",
+      "This moves 2 nights out of Fair: Aug 2 – Aug 3 to Bo.",
+      "Jul 22 – Aug 3 makes 13 nights in a row away from Ann. The pattern's longest is 7.",
+    ]
   })
 }

@@ -2,7 +2,7 @@
 import test_tabs { BrowserTab, css }
 import server/scenarios { move_clock, wait }
 import ../share/holidays { christmas }
-import ../share/schedule { ending }
+import ../share/schedule { ending, swap }
 import ./answering { open_proposal }
 import ./main { play }
 import ./proposals
@@ -166,5 +166,19 @@ test "a chosen turn that begins meanwhile isn't replaced by the one that takes i
       expect not tab.is_checked(next_year)
       tab.reload()
     }
+  })
+}
+
+test "a swap that an ending makes lapse says so, as does an editor that starts from it" {
+  play(() => {
+    them = household_on_alternate_weeks()
+    them.agree(:holiday(christmas()))
+    id = them.ann_proposes(swap(to_first: [300]))
+    them.agree(ending(1, "2027-12-24"))
+    why = "It lapsed on Mar 1, when the ending of Christmas changed at least one of its nights."
+    tab = open_proposal(them, them.ann, id)
+    expect tab.has_text(css("main"), why)
+    tab.click("Start a new proposal from this")
+    expect tab.is_visible("This starts from an earlier proposal. {why}")
   })
 }

@@ -1,9 +1,9 @@
 // The Holidays screen, when swaps and later holidays take a turn's nights.
 import test_tabs { BrowserTab, css }
-import server/scenarios
+import server/scenarios { move_clock }
 import ../share/holidays { birthday, christmas, on, single, summer }
 import ../share/homes { Home }
-import ../share/schedule { swap }
+import ../share/schedule { march, swap }
 import ./main { play }
 import ./scenes { Household, household_on_alternate_weeks }
 
@@ -73,6 +73,19 @@ test "a turn that has lost all its nights isn't given to its usual parent, even 
   })
 }
 
+test "a turn that's under way still names its swapped nights once they've passed" {
+  play(() => {
+    them = household_on_alternate_weeks()
+    them.agree(:holiday(single("Ski trip", march(1), 5, :second)))
+    them.agree(swap(to_first: [2, 3]))
+    move_clock(72h)
+    expect entries(them) == [
+      "Now: Mar 1 – Mar 5, with Bo, apart from Mar 2 – Mar 3, which are with Ann by Swap 1",
+      "5 nights from March 1, 2027, once.",
+    ]
+  })
+}
+
 // Reads an entry as a caregiver would: each "with" is about the days of December since the last,
 // and a later one overrules an earlier. Each day gets its parent, and any swap or holiday that's
 // named.
@@ -112,7 +125,7 @@ test "every night on the Holidays screen is with the parent whom the month gives
         }
         :swap(day, nights) => {
           days = List.filled_by(nights, it => december_24 - 24 + day + it)
-          anns = days.filter(it => them.nights("{schedule.march(it)}").starts_with("A"))
+          anns = days.filter(it => them.nights("{march(it)}").starts_with("A"))
           them.agree(swap(to_first: days.filter(it => not anns.has(it)), to_second: anns))
         }
       }

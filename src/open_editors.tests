@@ -1,8 +1,9 @@
-// The calendar changes under an editor that's open.
+// What an editor opens with, and what it does when the calendar changes under it.
 import test_tabs { BrowserTab, css }
 import server/scenarios { move_clock, wait }
-import ../share/holidays { yearly }
-import ../share/schedule { Terms, alternate_weeks, ending, march, pattern, swap }
+import ../share/holidays { christmas, summer, yearly }
+import ../share/schedule { Terms, alternate_weeks, ending, march, pattern, swap, two_two_three }
+import ./answering { open_proposal }
 import ./main { play }
 import ./proposals
 import ./scenes { Household, household_on_alternate_weeks }
@@ -78,5 +79,43 @@ test "keeping an editor's first choice in its address doesn't get in the way of 
     tab.click(link)
     tab.back()
     expect tab.is_visible(link)
+  })
+}
+
+test "each editor says what a suggested change will do to the proposal that it starts from" {
+  terms: Terms = each(
+    swap(to_second: [16]),
+    pattern(8, two_two_three),
+    :holiday(summer()),
+    ending(1, "2028-12-24"),
+  )
+
+  play(() => {
+    them = household_on_alternate_weeks()
+    them.agree(:holiday(christmas()))
+    id = them.ann_proposes(terms)
+    for (parent, notice) in [
+      (them.bo, "Sending this declines Ann's proposal, and offers yours in its place."),
+      (them.ann, "Sending this withdraws your earlier proposal."),
+    ] {
+      tab = open_proposal(them, parent, id)
+      tab.click("Suggest a change")
+      expect tab.texts(css(".alert[role=status]")) == [notice]
+    }
+  })
+}
+
+test "an editor's address that was kept from earlier still opens what it held" {
+  play(() => {
+    them = household_on_alternate_weeks()
+    them.agree(:holiday(christmas()))
+    calendar = "/calendars/{them.id}"
+    tab = them.ann.open_tab("{calendar}/swap?draft=2027-03-05.second_2027-03-08.first")
+    expect tab.is_visible("Mar 5 to Bo; Mar 8 to Ann")
+    tab.visit("{calendar}/pattern/new?draft=AAAABBAAAAAAAA_2027-03-15")
+    expect tab.texts(css(".preset[aria-pressed=true]")) == ["Alternate weekends"]
+    expect tab.value("First night") == "2027-03-15"
+    tab.visit("{calendar}/holidays/1/end?from=2028-12-24")
+    expect tab.is_checked("Dec 24, 2028 – Dec 26, 2028, with Ann")
   })
 }

@@ -1,11 +1,11 @@
 // A parent puts a swap together on the page.
 import test_tabs { BrowserTab, css }
-import server/scenarios { becomes_true, wait }
+import server/scenarios { becomes_true, move_clock, wait }
 import ../share/schedule { swap }
 import ./answering { open_proposal }
 import ./calendar { shown_nights }
 import ./main { play }
-import ./scenes { household_with_pattern }
+import ./scenes { household_on_alternate_weeks, household_with_pattern }
 
 with scenarios, test_tabs
 
@@ -135,5 +135,24 @@ test "an address holds the largest swap, and one that's been tampered with picks
       tab.visit("/calendars/{them.id}/swap?draft={draft}")
       expect tab.is_disabled("Send to Bo") and tab.count(css(".alert")) == 0
     }
+  })
+}
+
+test "a new swap starts from one that has expired, once its past night is left out" {
+  play(() => {
+    them = household_on_alternate_weeks()
+    id = them.ann_proposes(swap(to_second: [2, 16]))
+    move_clock(48h)
+    tab = open_proposal(them, them.ann, id)
+    expect tab.has_text(
+      css("main"),
+      "It expired, because the night of Mar 2 passed without an answer.",
+    )
+    tab.click("Start a new proposal from this")
+    expect tab.is_visible("Already moved, or in the past: Mar 2.") and tab.is_disabled("Send to Bo")
+    tab.click("Leave out 1 night")
+    tab.click("Send to Bo")
+    expect tab.texts(css(".moves-list li")) == ["Tue, Mar 16 to Bo"]
+    expect them.outcomes() == ["agreed", "expired", "open"]
   })
 }
