@@ -65,7 +65,7 @@ test "Bo reads two holidays and a swap, and accepts them all with one reply" {
     tab.click("Accept all")
     expect status(tab) == "3 proposals were agreed." and passed_over(tab).is_empty()
     expect them.ann.send(Server.proposals.list(them.id))[1..]
-        .map(it => it.proposal.ending?.reply else "")
+        .map(it => it.proposal.closing?.reply else "")
       == ["All fine", "All fine", "All fine"]
     expect mail_to("ann", since).sorted() == [1, 2, 3].map(id => {
       "bo has accepted your proposal, and the calendar has been updated. https://app.example/calendars/{them.id}/proposals/{id}"

@@ -101,7 +101,7 @@ fn expect_no_say_in_the_zone(them: Household, outsider: TestClient, refusal: cal
   }
 }
 
-// Nor this one's, which would say how each of the proposals had ended.
+// Nor this one's, which would say how each of the proposals had closed.
 fn expect_no_accepting_all(them: Household, outsider: TestClient, refusal: calls.CallErrorKind) {
   proposal = Proposal { author: :first, terms: swap(to_first: [3]), note: "", date: march(1) }
   guesses = List.filled_by(6, id => InLine { id, proposal, impact: Impact {}, obstacle: none })

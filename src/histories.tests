@@ -74,7 +74,7 @@ fn Model.terms(self, ahead: DaysAhead, kind: Kind) -> Terms {
 fn Model.accept_one_by_one(edit self, home: Home, reply: Str) -> (List<Int>, List<Int>) {
   var waiting = List<Int>(), agreed = List<Int>()
   for id, made in @plan.proposals {
-    if made.ending is none and made.author == home.other() { waiting.push(id) }
+    if made.closing is none and made.author == home.other() { waiting.push(id) }
   }
 
   for id in waiting {

@@ -5,7 +5,7 @@ import ../share/figures_meaning { holds, is_in_a_holiday, is_swapped, shuts_a_ho
 import ../share/homes { Home }
 import ../share/impact { Impact }
 import ../share/schedule { Agreement, HolidayEnd, Terms, home_on, max_days_ahead }
-import ./proposal { Ending, Note, Outcome, Proposal }
+import ./proposal { Closing, Note, Outcome, Proposal }
 
 const max_days_back = 366
 
@@ -19,7 +19,7 @@ pub data Plan { proposals: List<Proposal> = [], agreements: List<Agreement> = []
 
 pub type Refusal =
   | unknown
-  | ended(Outcome)
+  | closed(Outcome)
   | own_proposal
   | not_own_proposal
   | has_passed(Date)
@@ -40,7 +40,7 @@ pub fn Plan.propose(edit self, author: Home, terms: Terms, note: Note, today: Da
   claim succeeds
     == (can_apply(old @agreements, terms, today)
       and has_room(old @agreements, terms)
-      and (old @proposals).count(it => it.ending is none and it.author == author) < 20)
+      and (old @proposals).count(it => it.closing is none and it.author == author) < 20)
   claim if fails { identical(self, old self) }
   claim @agreements == old @agreements
   claim if succeeds {
@@ -169,7 +169,7 @@ pub fn Plan.accept(edit self, id: Int, parent: Home, reply: Note, today: Date) {
   // ever can.
   claim succeeds
     == ((old @proposals).get(id) is some(it)
-      and it.ending is none
+      and it.closing is none
       and it.author != parent
       and has_room(old @agreements, it.terms)
       and ((old @agreements).is_empty() or today <= it.terms.first_night()))
@@ -180,7 +180,7 @@ pub fn Plan.accept(edit self, id: Int, parent: Home, reply: Note, today: Date) {
     @agreements
         == old @agreements
           + [Agreement { terms: it.terms, proposed_by: it.author, agreed_on: today }]
-      and @has_ended(old self, id, :agreed, today, reply)
+      and @has_closed(old self, id, :agreed, today, reply)
   }
 
   // A swap takes effect whole, and moves no other night.
@@ -240,12 +240,12 @@ pub fn Plan.accept(edit self, id: Int, parent: Home, reply: Note, today: Date) {
   claim @proposals.size == (old @proposals).size
   claim every i in 0..@proposals.size {
     if i != id
-        and (old @proposals)[i].ending is none
+        and (old @proposals)[i].closing is none
         and (old @proposals)[i].terms is :swap(moves) {
       if any move in moves {
         home_on(@agreements, move.night) != home_on(old @agreements, move.night)
       } {
-        @has_ended(old self, i, :lapsed, today, "")
+        @has_closed(old self, i, :lapsed, today, "")
       } else {
         @proposals[i] == (old @proposals)[i]
       }
@@ -256,10 +256,10 @@ pub fn Plan.accept(edit self, id: Int, parent: Home, reply: Note, today: Date) {
   claim every i in 0..@proposals.size {
     if succeeds
         and i != id
-        and (old @proposals)[i].ending is none
+        and (old @proposals)[i].closing is none
         and (old @proposals)[i].terms is :pattern(_) {
       if (old @proposals)[id].terms is :pattern(_) {
-        @has_ended(old self, i, :lapsed, today, "")
+        @has_closed(old self, i, :lapsed, today, "")
       } else {
         @proposals[i] == (old @proposals)[i]
       }
@@ -273,24 +273,24 @@ pub fn Plan.accept(edit self, id: Int, parent: Home, reply: Note, today: Date) {
   }
 
   claim every i, was in old @proposals {
-    if succeeds and i != id and was.ending is none and was.terms is :holiday_end(end) {
+    if succeeds and i != id and was.closing is none and was.terms is :holiday_end(end) {
       if (old @proposals)[id].terms is :holiday_end(agreed) and agreed.holiday == end.holiday {
-        @has_ended(old self, i, :lapsed, today, "")
+        @has_closed(old self, i, :lapsed, today, "")
       } else {
         @proposals[i] == was
       }
     }
   }
 
-  // What has ended stays ended, so a swap stays lapsed even if its nights move back.
+  // What has closed stays closed, so a swap stays lapsed even if its nights move back.
   claim every i in 0..@proposals.size {
-    if (old @proposals)[i].ending is not none { @proposals[i] == (old @proposals)[i] }
+    if (old @proposals)[i].closing is not none { @proposals[i] == (old @proposals)[i] }
   }
 
   accepted = @acceptable(id, parent, today)
   before = copy @agreements
-  lapse = @ending(:lapsed, today)
-  @proposals[id].ending = @ending(:agreed, today, reply)
+  lapse = @closing(:lapsed, today)
+  @proposals[id].closing = @closing(:agreed, today, reply)
   add_agreement(edit @agreements, Agreement {
     terms: accepted.terms,
     proposed_by: accepted.author,
@@ -299,7 +299,7 @@ pub fn Plan.accept(edit self, id: Int, parent: Home, reply: Note, today: Date) {
 
   for edit other in @proposals {
     if other.is_open() and is_overtaken(other.terms, accepted.terms, before, @agreements) {
-      other.ending = lapse
+      other.closing = lapse
     }
   }
 }
@@ -307,7 +307,7 @@ pub fn Plan.accept(edit self, id: Int, parent: Home, reply: Note, today: Date) {
 fn Plan.acceptable(self, id: Int, parent: Home, today: Date) -> Proposal {
   found = @open_proposal(id)
   if found.author == parent { fail Refusal.own_proposal }
-  if is_too_late(@agreements, found.terms, today) { fail Refusal.ended(:expired) }
+  if is_too_late(@agreements, found.terms, today) { fail Refusal.closed(:expired) }
   check_room(@agreements, found.terms)
   found
 }
@@ -372,9 +372,9 @@ fn is_overtaken(waiting: Terms, accepted: Terms, before: [Agreement], after: [Ag
   }
 }
 
-// A proposal that has ended keeps the figures that it had then.
+// A proposal that has closed keeps the figures that it had then.
 pub fn Plan.impact_of(self, made: Proposal) -> Impact {
-  count = made.ending?.agreements_before else @agreements.size
+  count = made.closing?.agreements_before else @agreements.size
   impact.to_show(@agreements[..count], made.terms)
 }
 
@@ -413,7 +413,7 @@ pub fn Plan.accept_all(
   claim every id in result.agreed {
     listed.has(id)
       and (old @proposals).get(id) is some(was)
-      and was.ending is none
+      and was.closing is none
       and was.author != parent
   }
 
@@ -440,7 +440,7 @@ pub fn Plan.accept_all(
       done < id
         and listed.has(done)
         and (old @proposals).get(done) is some(was)
-        and was.ending is none
+        and was.closing is none
         and was.author != parent
     }
 
@@ -480,7 +480,7 @@ fn Plan.accept_as_listed(
   // It's passed over just if it couldn't be accepted by itself, or isn't as it was listed.
   claim succeeds
     == ((old @proposals).get(id) is some(it)
-      and it.ending is none
+      and it.closing is none
       and it.author != parent
       and has_room(old @agreements, it.terms)
       and ((old @agreements).is_empty() or today <= it.terms.first_night())
@@ -502,34 +502,34 @@ fn Plan.accept_as_listed(
 
 pub fn Plan.decline(edit self, id: Int, parent: Home, reply: Note, today: Date) {
   claim succeeds
-    == ((old @proposals).get(id) is some(it) and it.ending is none and it.author != parent)
+    == ((old @proposals).get(id) is some(it) and it.closing is none and it.author != parent)
   claim @agreements == old @agreements
   claim if fails { identical(self, old self) }
-  claim if succeeds { @has_only_ended(old self, id, :declined, today, reply) }
+  claim if succeeds { @has_only_closed(old self, id, :declined, today, reply) }
 
   if @open_proposal(id).author == parent { fail Refusal.own_proposal }
-  @proposals[id].ending = @ending(:declined, today, reply)
+  @proposals[id].closing = @closing(:declined, today, reply)
 }
 
 pub fn Plan.withdraw(edit self, id: Int, parent: Home, today: Date) {
   claim succeeds
-    == ((old @proposals).get(id) is some(it) and it.ending is none and it.author == parent)
+    == ((old @proposals).get(id) is some(it) and it.closing is none and it.author == parent)
   claim @agreements == old @agreements
   claim if fails { identical(self, old self) }
-  claim if succeeds { @has_only_ended(old self, id, :withdrawn, today, "") }
+  claim if succeeds { @has_only_closed(old self, id, :withdrawn, today, "") }
 
   if @open_proposal(id).author != parent { fail Refusal.not_own_proposal }
-  @proposals[id].ending = @ending(:withdrawn, today)
+  @proposals[id].closing = @closing(:withdrawn, today)
 }
 
 // Closes an open proposal, because this parent is making another in its place.
 pub fn Plan.make_way(edit self, id: Int, parent: Home, today: Date) {
-  claim succeeds == ((old @proposals).get(id) is some(it) and it.ending is none)
+  claim succeeds == ((old @proposals).get(id) is some(it) and it.closing is none)
   claim @agreements == old @agreements
   claim if fails { identical(self, old self) }
   claim if succeeds {
     outcome: Outcome = if (old @proposals)[id].author == parent { :withdrawn } else { :declined }
-    @has_only_ended(old self, id, outcome, today, "")
+    @has_only_closed(old self, id, outcome, today, "")
   }
 
   if @open_proposal(id).author == parent {
@@ -539,14 +539,14 @@ pub fn Plan.make_way(edit self, id: Int, parent: Home, today: Date) {
   }
 }
 
-// Ends each proposal whose first night has passed. This runs whenever a plan is read, so nothing
+// Closes each proposal whose first night has passed. This runs whenever a plan is read, so nothing
 // depends on a job having run at midnight.
 pub fn Plan.expire(edit self, today: Date) {
   claim @agreements == old @agreements
   claim @proposals.size == (old @proposals).size
   claim every i, was in old @proposals {
-    if was.ending is none and not @agreements.is_empty() and was.terms.first_night() < today {
-      @has_ended(old self, i, :expired, was.terms.first_night(), "")
+    if was.closing is none and not @agreements.is_empty() and was.terms.first_night() < today {
+      @has_closed(old self, i, :expired, was.terms.first_night(), "")
     } else {
       @proposals[i] == was
     }
@@ -555,34 +555,23 @@ pub fn Plan.expire(edit self, today: Date) {
   for edit waiting in @proposals {
     if waiting.is_open() and is_too_late(@agreements, waiting.terms, today) {
       date = waiting.terms.first_night()
-      waiting.ending = Ending { outcome: :expired, date, agreements_before: @agreements.size }
+      waiting.closing = Closing { outcome: :expired, date, agreements_before: @agreements.size }
     }
   }
 }
 
 fn Plan.open_proposal(self, id: Int) -> Proposal {
   found = @proposals.get(id) else fail Refusal.unknown
-  if found.ending is some(ending) { fail Refusal.ended(ending.outcome) }
+  if found.closing is some(closing) { fail Refusal.closed(closing.outcome) }
   found
 }
 
-fn Plan.ending(self, outcome: Outcome, date: Date, reply: Note = "") -> Ending {
-  Ending { outcome, date, agreements_before: @agreements.size, reply }
+fn Plan.closing(self, outcome: Outcome, date: Date, reply: Note = "") -> Closing {
+  Closing { outcome, date, agreements_before: @agreements.size, reply }
 }
 
-// The proposal has been given this ending, and is otherwise as it was.
-spec fn Plan.has_ended(self, was: Plan, id: Int, outcome: Outcome, date: Date, reply: Str) -> Bool {
-  @proposals.get(id) is some(now)
-    and was.proposals.get(id) == Proposal { ..now, ending: none }
-    and now.ending is some(ending)
-    and ending.outcome == outcome
-    and ending.date == date
-    and ending.agreements_before == was.agreements.size
-    and ending.reply == reply
-}
-
-// The same, and no other proposal has been added, removed, changed or reopened.
-spec fn Plan.has_only_ended(
+// The proposal has been given this closing, and is otherwise as it was.
+spec fn Plan.has_closed(
   self,
   was: Plan,
   id: Int,
@@ -590,7 +579,25 @@ spec fn Plan.has_only_ended(
   date: Date,
   reply: Str,
 ) -> Bool {
-  @has_ended(was, id, outcome, date, reply)
+  @proposals.get(id) is some(now)
+    and was.proposals.get(id) == Proposal { ..now, closing: none }
+    and now.closing is some(closing)
+    and closing.outcome == outcome
+    and closing.date == date
+    and closing.agreements_before == was.agreements.size
+    and closing.reply == reply
+}
+
+// The same, and no other proposal has been added, removed, changed or reopened.
+spec fn Plan.has_only_closed(
+  self,
+  was: Plan,
+  id: Int,
+  outcome: Outcome,
+  date: Date,
+  reply: Str,
+) -> Bool {
+  @has_closed(was, id, outcome, date, reply)
     and @proposals.size == was.proposals.size
     and every i, other in was.proposals { i == id or @proposals[i] == other }
 }
@@ -613,13 +620,13 @@ spec fn Plan.has_only_agreed(self, was: Plan, ids: [Int], today: Date, reply: St
     if not ids.has(id) and now == was.proposals[id] {
       true
     } else {
-      was.proposals[id] == Proposal { ..now, ending: none }
-        and now.ending is some(ending)
-        and ending.date == today
+      was.proposals[id] == Proposal { ..now, closing: none }
+        and now.closing is some(closing)
+        and closing.date == today
         and if ids.has(id) {
-          ending.outcome is :agreed and ending.reply == reply
+          closing.outcome is :agreed and closing.reply == reply
         } else {
-          ending.outcome is :lapsed
+          closing.outcome is :lapsed
         }
     }
   }

@@ -26,7 +26,7 @@ test "a swap moves its nights once the other parent accepts it" {
   expect letters_of(plan.agreements, 7) == "AABBAAA"
   plan.accept(id, :second, "", march(3))
   expect letters_of(plan.agreements, 7) == "AAABABB"
-  expect plan.withdraw(id, :first, march(3)) fails Refusal.ended(:agreed)
+  expect plan.withdraw(id, :first, march(3)) fails Refusal.closed(:agreed)
 }
 
 test "a swap stays lapsed when its night moves back" {
@@ -35,7 +35,7 @@ test "a swap stays lapsed when its night moves back" {
     (propose(edit plan, swap(to_second: [5, 6])), propose(edit plan, swap(to_first: [4])))
   agree(edit plan, swap(to_second: [6]))
   agree(edit plan, swap(to_first: [6]))
-  expect plan.accept(overlapping, :second, "", march(1)) fails Refusal.ended(:lapsed)
+  expect plan.accept(overlapping, :second, "", march(1)) fails Refusal.closed(:lapsed)
   plan.accept(apart, :second, "", march(1))
   expect letters_of(plan.agreements, 7) == "AABAAAA"
 }
@@ -47,7 +47,7 @@ test "a new pattern ends rival patterns, and just the swaps whose nights it move
   }
 
   agree(edit plan, pattern(2, "AAAAAAB"))
-  expect plan.proposals[1..4].map(it => it.ending?.outcome.name else "open")
+  expect plan.proposals[1..4].map(it => it.closing?.outcome.name else "open")
     == ["lapsed", "open", "lapsed"]
 }
 
@@ -61,7 +61,7 @@ test "a proposal expires when its first night has passed, unless it's the first 
   plan.expire(march(3))
   expect plan.proposals[id].is_open()
   plan.expire(march(4))
-  expect plan.proposals[id].ending?.outcome == :expired
+  expect plan.proposals[id].closing?.outcome == :expired
 }
 
 test "terms that can't apply are refused" {
@@ -111,7 +111,7 @@ test "a waiting holiday outlasts every agreement, until its first night has pass
   plan.expire(march(3))
   expect plan.proposals[id].is_open()
   plan.expire(march(4))
-  expect plan.proposals[id].ending?.outcome == :expired
+  expect plan.proposals[id].closing?.outcome == :expired
 }
 
 fn plan_on_alternate_weeks(later: [Terms]) -> Plan {
@@ -156,7 +156,7 @@ test "an ending lapses that holiday's other endings, and just the swaps whose ni
 
   for terms in waiting { _ = propose(edit plan, terms) }
   agree(edit plan, ending(1, "2027-12-24"))
-  expect plan.proposals[3..9].map(it => it.ending?.outcome.name else "open")
+  expect plan.proposals[3..9].map(it => it.closing?.outcome.name else "open")
     == ["lapsed", "lapsed", "open", "open", "open", "open"]
 }
 
@@ -205,7 +205,7 @@ test "nothing is agreed on figures that counted a withdrawn proposal, or missed 
   var withdrawn = copy plan
   withdrawn.withdraw(1, :first, march(1))
   expect withdrawn.accept_all(listed, :second, "", march(1))
-    == Tally { agreed: [3], passed_over: [(1, :ended(:withdrawn)), (2, :not_as_listed)] }
+    == Tally { agreed: [3], passed_over: [(1, :closed(:withdrawn)), (2, :not_as_listed)] }
   expect withdrawn.proposals[2].is_open()
 
   agree(edit plan, swap(to_first: [121]))
@@ -221,14 +221,14 @@ test "of two rivals the older is agreed, and the newer isn't even if the older i
 
   var plan = plan_with_waiting(rivals)
   forecasts = plan.forecast(:second, march(1))
-  expect forecasts.map(it => it.obstacle) == [none, some(:ended(:lapsed))]
+  expect forecasts.map(it => it.obstacle) == [none, some(:closed(:lapsed))]
   var withdrawn = copy plan
   expect plan.accept_all(listings(forecasts), :second, "", march(1))
-    == Tally { agreed: [1], passed_over: [(2, :ended(:lapsed))] }
+    == Tally { agreed: [1], passed_over: [(2, :closed(:lapsed))] }
 
   withdrawn.withdraw(1, :first, march(1))
   expect withdrawn.accept_all(listings(forecasts), :second, "", march(1))
-    == Tally { passed_over: [(1, :ended(:withdrawn)), (2, :not_as_listed)] }
+    == Tally { passed_over: [(1, :closed(:withdrawn)), (2, :not_as_listed)] }
 }
 
 test "a pattern's forecast warns of a stay that an earlier swap in the list makes" {
@@ -253,7 +253,7 @@ test "a list is taken oldest first and once, and never for its author or too lat
   expect plan.forecast(:first, march(1)).is_empty()
   expect plan.accept_all(listed, :first, "", march(1)).passed_over.all(it => it.1 is :own_proposal)
   var late = copy plan
-  expect late.accept_all(listed, :second, "", march(3)).passed_over[0] == (1, :ended(:expired))
+  expect late.accept_all(listed, :second, "", march(3)).passed_over[0] == (1, :closed(:expired))
   expect plan.accept_all(listed, :second, "", march(1)).agreed == [1, 2, 3]
   expect plan.accept_all(listed, :second, "", march(1)).agreed.is_empty()
   expect plan.agreements.size == 4

@@ -26,7 +26,7 @@ fn rewound(later: Plan, count: Int) -> Plan {
   var earlier = copy later
   earlier.agreements.truncate(count)
   for edit made in earlier.proposals {
-    if made.ending is some(ending) and ending.agreements_before >= count { made.ending = none }
+    if made.closing is some(closing) and closing.agreements_before >= count { made.closing = none }
   }
 
   earlier
@@ -35,27 +35,27 @@ fn rewound(later: Plan, count: Int) -> Plan {
 pub fn PlanChange.keeps_history(self) -> Bool {
   (every i in 0..@before.agreements.size { @after.agreements.get(i) == @before.agreements[i] })
     and every i in 0..@before.proposals.size {
-      @after.proposals.get(i) is some(now) and is_same_or_ended(@before.proposals[i], now)
+      @after.proposals.get(i) is some(now) and is_same_or_closed(@before.proposals[i], now)
     }
 }
 
-fn is_same_or_ended(was: Proposal, now: Proposal) -> Bool {
-  was == now or was == Proposal { ..now, ending: none }
+fn is_same_or_closed(was: Proposal, now: Proposal) -> Bool {
+  was == now or was == Proposal { ..now, closing: none }
 }
 
 pub fn PlanChange.is_by_the_right_parent(self) -> Bool {
   home = @parent else return false
   (every i in @before.proposals.size..@after.proposals.size { @after.proposals[i].author == home })
-    and @just_ended().all(ended => match ended.ending?.outcome {
-      some(:agreed) | some(:declined) => ended.author != home
-      some(:withdrawn) => ended.author == home
+    and @just_closed().all(closed => match closed.closing?.outcome {
+      some(:agreed) | some(:declined) => closed.author != home
+      some(:withdrawn) => closed.author == home
       else => true
     })
 }
 
 // A step agrees one thing at most, since a second could be a swap that the first had made lapse.
 pub fn PlanChange.agrees_what_was_accepted(self) -> Bool {
-  accepted = @just_ended_as(:agreed)
+  accepted = @just_closed_as(:agreed)
     .map(it => Agreement { terms: it.terms, proposed_by: it.author, agreed_on: @today })
   accepted.size <= 1 and @after.agreements == @before.agreements + accepted
 }
@@ -75,7 +75,7 @@ pub fn PlanChange.leaves_no_stale_swap_open(self) -> Bool {
 }
 
 pub fn PlanChange.lapses_what_was_overtaken(self) -> Bool {
-  @just_ended_as(:lapsed).all(it => @overtakes(it.terms)) and every i, was in @before.proposals {
+  @just_closed_as(:lapsed).all(it => @overtakes(it.terms)) and every i, was in @before.proposals {
     not (@after.proposals.get(i) is some(now) and now.is_open() and @overtakes(was.terms))
   }
 }
@@ -108,34 +108,34 @@ pub fn PlanChange.limits_yearly_holidays(self) -> Bool {
 }
 
 pub fn PlanChange.expires_only_what_is_late(self) -> Bool {
-  @just_ended_as(:expired)
+  @just_closed_as(:expired)
     .all(it => not @before.agreements.is_empty() and it.terms.first_night() < @today)
 }
 
-// An ending's `agreements_before` picks the figures that are shown for it ever after, and its reply
+// A closing's `agreements_before` picks the figures that are shown for it ever after, and its reply
 // is shown as the words of the parent who answered.
 pub fn PlanChange.records_truly(self) -> Bool {
   (every i in @before.proposals.size..@after.proposals.size {
     @after.proposals[i].date == @today and @after.proposals[i].is_open()
   })
-    and @just_ended().all(ended => {
-      ending = ended.ending else return false
-      date = if ending.outcome is :expired { ended.terms.first_night() } else { @today }
-      ending.date == date
-        and ending.agreements_before == @before.agreements.size
-        and (ending.reply.is_empty() or ending.outcome is :agreed | :declined)
+    and @just_closed().all(closed => {
+      closing = closed.closing else return false
+      date = if closing.outcome is :expired { closed.terms.first_night() } else { @today }
+      closing.date == date
+        and closing.agreements_before == @before.agreements.size
+        and (closing.reply.is_empty() or closing.outcome is :agreed | :declined)
     })
 }
 
-fn PlanChange.just_ended_as(self, outcome: Outcome) -> List<Proposal> {
-  @just_ended().filter(ended => ended.ending?.outcome == outcome)
+fn PlanChange.just_closed_as(self, outcome: Outcome) -> List<Proposal> {
+  @just_closed().filter(closed => closed.closing?.outcome == outcome)
 }
 
-fn PlanChange.just_ended(self) -> List<Proposal> {
-  var ended = List<Proposal>()
+fn PlanChange.just_closed(self) -> List<Proposal> {
+  var closed = List<Proposal>()
   for i, now in @after.proposals {
-    if not now.is_open() and @before.proposals.get(i) != now { ended.push(now) }
+    if not now.is_open() and @before.proposals.get(i) != now { closed.push(now) }
   }
 
-  ended
+  closed
 }

@@ -121,7 +121,7 @@ test "any negotiation matches the model, and passes the store's rules" (steps: L
     }
 
     for id, was in before.proposals {
-      outcome = current.proposals[id].ending?.outcome
+      outcome = current.proposals[id].closing?.outcome
       if was.is_open() and was.terms is :swap(moves) and outcome != :agreed {
         expect (outcome == :lapsed) == model.has_moved_since(model_when_proposed[id], moves)
       }

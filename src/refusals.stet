@@ -17,7 +17,7 @@ pub fn explain(refusal: Refusal) -> CallError {
 
 // Why a proposal that's still open would be refused once the earlier ones had been agreed.
 pub fn foretell(refusal: Refusal) -> Text {
-  if refusal is :ended(:lapsed) {
+  if refusal is :closed(:lapsed) {
     "It lapses when one above it is agreed."
   } else {
     reason(refusal)
@@ -29,11 +29,11 @@ pub fn reason(refusal: Refusal) -> Text {
     :unknown => "There's no such proposal."
     :own_proposal => "You can't answer your own proposal. Only the other parent can."
     :not_own_proposal => "Only the parent who proposed this can withdraw it."
-    :ended(:agreed) => "That proposal has already been agreed."
-    :ended(:declined) => "That proposal has already been declined."
-    :ended(:withdrawn) => "That proposal has been withdrawn."
-    :ended(:lapsed) => "That proposal has lapsed, because the calendar changed after it was made."
-    :ended(:expired) => "That proposal has expired, because its first night has passed."
+    :closed(:agreed) => "That proposal has already been agreed."
+    :closed(:declined) => "That proposal has already been declined."
+    :closed(:withdrawn) => "That proposal has been withdrawn."
+    :closed(:lapsed) => "That proposal has lapsed, because the calendar changed after it was made."
+    :closed(:expired) => "That proposal has expired, because its first night has passed."
     :has_passed(night) => "{long_date(night)} has already passed."
     :too_many_open =>
       "You already have {plan.max_open_proposals} proposals waiting. Withdraw one first."

@@ -115,5 +115,5 @@ pub fn Household.nights(self, from: Str, count: Int = 1) -> Text {
 
 pub fn Household.outcomes(self) -> List<Text> {
   @ann.send(Server.proposals.list(@id))
-    .map(it => Text(it.proposal.ending?.outcome.name else "open"))
+    .map(it => Text(it.proposal.closing?.outcome.name else "open"))
 }

@@ -3,7 +3,7 @@
 import ../share/holidays { yearly }
 import ../share/schedule { march, pattern, swap }
 import ./plan { plan_with_pattern }
-import ./proposal { Ending, Outcome }
+import ./proposal { Closing, Outcome }
 import ./families { details_for }
 
 // Ann and Bo are the parents in "both", where Cy is a caregiver and Ann has asked for Honolulu.
@@ -119,9 +119,9 @@ fn broken_plan_rule(user_id: Str, make_edit: fn(edit Plan)) -> Text {
   broken_rule(user_id, db => db.save_plan("both", changed))
 }
 
-// Ends a proposal without any of Plan's checks.
+// Closes a proposal without any of Plan's checks.
 fn force(edit changed: Plan, id: Int, outcome: Outcome, agreements_before: Int = 1) {
-  changed.proposals[id].ending = Ending { outcome, date: march(2), agreements_before }
+  changed.proposals[id].closing = Closing { outcome, date: march(2), agreements_before }
   if outcome is :agreed {
     terms = changed.proposals[id].terms
     changed.agreements.push(Agreement { terms, proposed_by: :first, agreed_on: march(2) })
@@ -145,7 +145,7 @@ test "one parent proposes, and the other answers" {
 test "nobody rewrites the history" {
   rule = "nobody rewrites the history"
   expect broken_plan_rule("ann", it => { it.proposals[1].terms = swap(to_second: [7]) }) == rule
-  expect broken_plan_rule("bo", it => { it.proposals[0].ending = none }) == rule
+  expect broken_plan_rule("bo", it => { it.proposals[0].closing = none }) == rule
   expect broken_plan_rule("bo", it => { it.agreements[0].agreed_on = march(2) }) == rule
   expect broken_rule("ann", db => db.proposals.remove(("both", 3))) == rule
   expect broken_rule("ann", db => db.proposals.remove(("both", 5))) == rule
@@ -189,7 +189,7 @@ test "a write that agrees several things keeps every rule at each of them" {
     == "a proposal lapses just when an agreement overtakes it"
   expect broken_after_two(it => force(edit it, 2, :agreed, agreements_before: 3))
     == "a swap lapses when one of its nights changes"
-  expect broken_after_two(it => { it.proposals[0].ending = it.proposals[5].ending })
+  expect broken_after_two(it => { it.proposals[0].closing = it.proposals[5].closing })
     == "nobody rewrites the history"
 }
 
@@ -237,20 +237,20 @@ test "a proposal only expires once its first night has passed" {
 test "the history says what really happened" {
   rule = "the history says what really happened"
   fresh = Proposal { ..sample_plan().proposals[1], date: march(2) }
-  withdrawal = Ending { outcome: :withdrawn, date: march(2), agreements_before: 1 }
+  withdrawal = Closing { outcome: :withdrawn, date: march(2), agreements_before: 1 }
   expect broken_plan_rule("ann", it => it.proposals.push(fresh)) == ""
-  for untrue in [Proposal { ..fresh, date: march(1) }, Proposal { ..fresh, ending: withdrawal }] {
+  for untrue in [Proposal { ..fresh, date: march(1) }, Proposal { ..fresh, closing: withdrawal }] {
     expect broken_plan_rule("ann", it => it.proposals.push(untrue)) == rule
   }
 
-  expect broken_plan_rule("ann", it => { it.proposals[3].ending = withdrawal }) == ""
+  expect broken_plan_rule("ann", it => { it.proposals[3].closing = withdrawal }) == ""
   for untrue in [
-    Ending { ..withdrawal, date: march(1) },
-    Ending { ..withdrawal, agreements_before: 0 },
-    Ending { ..withdrawal, reply: "Words that Bo never wrote" },
-    Ending { ..withdrawal, outcome: :expired },
+    Closing { ..withdrawal, date: march(1) },
+    Closing { ..withdrawal, agreements_before: 0 },
+    Closing { ..withdrawal, reply: "Words that Bo never wrote" },
+    Closing { ..withdrawal, outcome: :expired },
   ] {
-    expect broken_plan_rule("ann", it => { it.proposals[3].ending = untrue }) == rule
+    expect broken_plan_rule("ann", it => { it.proposals[3].closing = untrue }) == rule
   }
 }
 

@@ -12,8 +12,8 @@ import ./wording
 view HistoryScreen(family_id: Text) at "/calendars/{family_id}/proposals" in CalendarLayout {
   live ours = await Server.calendar.get(family_id)
   live history = await Server.proposals.list(family_id)
-  live open = @history.filter(it => it.proposal.ending is none)
-  live ended = @history.filter(it => it.proposal.ending is not none).reversed()
+  live open = @history.filter(it => it.proposal.closing is none)
+  live closed = @history.filter(it => it.proposal.closing is not none).reversed()
 
   <title>"Proposals"</title>
   <header>
@@ -25,9 +25,9 @@ view HistoryScreen(family_id: Text) at "/calendars/{family_id}/proposals" in Cal
   </header>
   if @open.is_empty() { <p class="empty">"Nothing is waiting for an answer."</p> }
   <WaitingList ours={@ours} waiting={@open}/>
-  if not @ended.is_empty() {
+  if not @closed.is_empty() {
     <h2>"History"</h2>
-    <History ours={@ours} entries={@ended.map(it => Entry(it, @ours))}/>
+    <History ours={@ours} entries={@closed.map(it => Entry(it, @ours))}/>
   }
 }
 
@@ -45,10 +45,10 @@ Entry is fields.Fields
 
 fn Entry.new(listed: Listed, ours: Calendar) -> Entry {
   made = listed.proposal
-  is_agreed = made.ending?.outcome == :agreed
+  is_agreed = made.closing?.outcome == :agreed
   var summary = wording.summary(made.terms, ours)
-  if is_agreed and made.terms is :swap(_) and made.ending is some(ending) {
-    summary = "{status.agreement_name(ours, ending.agreements_before)}: {summary}"
+  if is_agreed and made.terms is :swap(_) and made.closing is some(closing) {
+    summary = "{status.agreement_name(ours, closing.agreements_before)}: {summary}"
   }
 
   Entry {

@@ -43,14 +43,14 @@ view ProposalScreen(
     <Request ours={@ours} made={@made}/>
     <Effect ours={@ours} review={@review}/>
     <div class="stack answer">
-      if @made.ending is none and @made.author == @ours.my_home {
+      if @made.closing is none and @made.author == @ours.my_home {
         <WithdrawButton family_id={family_id} id={id}/>
-      } else if @made.ending is none {
+      } else if @made.closing is none {
         <AnswerForm family_id={family_id} review={@review}/>
       }
-      if @made.ending?.outcome != :agreed {
+      if @made.closing?.outcome != :agreed {
         <a class="button ghost" href={editor_address(family_id, @review)}>
-          if @made.ending is none { "Suggest a change" } else { "Start a new proposal from this" }
+          if @made.closing is none { "Suggest a change" } else { "Start a new proposal from this" }
         </a>
       }
     </div>
@@ -90,7 +90,7 @@ pub view Request(ours: Calendar, made: Proposal) {
       }
     }
     <Remark author={ours.names.parent(made.author)} text={made.note}/>
-    <Remark author={ours.names.parent(made.author.other())} text={made.ending?.reply else ""}/>
+    <Remark author={ours.names.parent(made.author.other())} text={made.closing?.reply else ""}/>
   </div>
 }
 
@@ -111,7 +111,7 @@ view Remark(author: Str, text: Str) {
 
 view Effect(ours: Calendar, review: Review) {
   live agreed_then =
-    min(review.proposal.ending?.agreements_before else ours.agreements.size, ours.agreements.size)
+    min(review.proposal.closing?.agreements_before else ours.agreements.size, ours.agreements.size)
 
   (before, terms) = (ours.agreements[..@agreed_then], review.proposal.terms)
 

@@ -11,7 +11,7 @@ pub view BasisNotice(ours: Calendar, basis: Listed?) {
   earlier = basis?.proposal else return
 
   <p class="alert" role="status">
-    if earlier.ending is not none {
+    if earlier.closing is not none {
       "This starts from an earlier proposal. {status.sentence(earlier, ours)}"
     } else if earlier.author == ours.my_home {
       "Sending this withdraws your earlier proposal."
@@ -27,7 +27,7 @@ pub view SendForm(ours: Calendar, terms: Terms?, basis: Listed?) {
 
   fn send(note: Note) {
     ready = terms else return
-    replaces = if basis is some(it) and it.proposal.ending is none { some(it.id) } else { none }
+    replaces = if basis is some(it) and it.proposal.closing is none { some(it.id) } else { none }
     id = await Server.proposals.propose(ours.id, ready, replaces, note)
     router.replace("/calendars/{ours.id}/proposals/{id}")
   }

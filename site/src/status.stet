@@ -5,11 +5,11 @@ import ../../src/proposal { Proposal }
 import ./wording
 
 pub fn is_mine_to_answer(made: Proposal, ours: Calendar) -> Bool {
-  made.ending is none and made.author != ours.my_home
+  made.closing is none and made.author != ours.my_home
 }
 
 pub fn label(made: Proposal, ours: Calendar) -> Text {
-  match made.ending?.outcome {
+  match made.closing?.outcome {
     none => if is_mine_to_answer(made, ours) { "Yours to answer" } else { "Waiting" }
     some(:agreed) => "Agreed"
     some(:declined) => "Declined"
@@ -22,8 +22,8 @@ pub fn label(made: Proposal, ours: Calendar) -> Text {
 pub view StatusBadge(made: Proposal, ours: Calendar) {
   <span
     class="badge"
-    class.primary={made.ending is none}
-    class.success={made.ending?.outcome == :agreed}
+    class.primary={made.closing is none}
+    class.success={made.closing?.outcome == :agreed}
   >
     {label(made, ours)}
   </span>
@@ -31,14 +31,14 @@ pub view StatusBadge(made: Proposal, ours: Calendar) {
 
 pub fn sentence(made: Proposal, ours: Calendar) -> Text {
   answerer = ours.names.parent(made.author.other())
-  ending = made.ending else {
+  closing = made.closing else {
     if is_mine_to_answer(made, ours) { return "Nothing changes unless you accept." }
     return "Nothing changes unless {answerer} accepts."
   }
 
-  date = wording.short_date(ending.date, ours.today)
-  agreement = agreement_name(ours, ending.agreements_before)
-  match ending.outcome {
+  date = wording.short_date(closing.date, ours.today)
+  agreement = agreement_name(ours, closing.agreements_before)
+  match closing.outcome {
     :agreed => "{answerer} accepted it on {date}, as {agreement}."
     :declined => "{answerer} declined it on {date}."
     :withdrawn => "It was withdrawn on {date}."
