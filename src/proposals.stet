@@ -7,9 +7,9 @@ import ../share/schedule { Terms }
 import ./access { Parent }
 import ./allowance
 import ./notices
-import ./plan { Listing, Plan, Refusal }
+import ./plan { Listing, Plan }
 import ./proposal { Note, Proposal }
-import ./refusals
+import ./refusals { Refusal }
 import ./state { State }
 
 pub data Listed { key id: Int, proposal: Proposal }

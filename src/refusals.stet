@@ -1,9 +1,28 @@
-// Tells a parent why a proposal or an answer was refused.
+// Why a proposal or an answer can be refused, and how a parent is told.
 import calls { CallError }
 import time { Date }
 import zone
 import ../share/impact
-import ./plan { Refusal }
+import ./plan
+import ./proposal { Outcome }
+import ./terms_limits
+
+pub type Refusal =
+  | unknown
+  | closed(Outcome)
+  | own_proposal
+  | not_own_proposal
+  | has_passed(Date)
+  | too_far_ahead
+  | too_far_back
+  | too_many_open
+  | before_the_pattern(Date)
+  | already_there(Date)
+  | holiday_before_the_pattern(Date)
+  | no_such_turn(Date)
+  | too_many_yearly_nights(total: Int)
+  | endless_stay
+  | not_as_listed
 
 pub const figures_changed = "Something else has been agreed, so these figures have changed. Look at them again before you accept."
 
@@ -44,7 +63,7 @@ pub fn reason(refusal: Refusal) -> Text {
     :already_there(night) => "{long_date(night)} is already at that home. Leave it out of the swap."
     :holiday_before_the_pattern(night) =>
       "No agreed pattern covers {long_date(night)}, so a holiday can't begin then."
-    :too_many_yearly_nights(total) => "Yearly holidays can total {plan.max_yearly_nights} nights at most, and this would make {total}. Agree to end one first."
+    :too_many_yearly_nights(total) => "Yearly holidays can total {terms_limits.max_yearly_nights} nights at most, and this would make {total}. Agree to end one first."
     :endless_stay => impact.endless_reason
     :not_as_listed => "Its figures or warnings have changed since it was listed. Look at it again before you accept."
     :no_such_turn(night) => "That holiday has no turn left that begins on {long_date(night)}."
