@@ -1,14 +1,14 @@
 // The steps by which two parents get from proposals to agreements. There's no storage or clock
 // here, so each rule is claimed for every history and every date.
 import time { Date }
-import ../share/figures_meaning { holds, is_in_a_holiday, is_swapped }
 import ../share/homes { Home }
 import ../share/impact { Impact }
 import ../share/schedule { Agreement, Terms, home_on }
 import ./proposal { Closing, Note, Outcome, Proposal }
 import ./refusals { Refusal }
 import ./terms_limits
-import ./terms_meaning { can_apply, has_room }
+import ./terms_meaning { can_apply, has_room, overtakes, takes_effect }
+import ./terms_proof { agreeing_takes_effect }
 
 part plan_accept_all, plan_meaning
 
@@ -20,7 +20,7 @@ pub data Plan { proposals: List<Proposal> = [], agreements: List<Agreement> = []
 
 // Returns the new proposal's id.
 pub fn Plan.propose(edit self, author: Home, terms: Terms, note: Note, today: Date) -> Int {
-  // The claims take their limits from NOTES.md, so that they'd catch a slip in a constant too.
+  // The 20 is written out, so that the claim would catch a slip in the constant too.
   claim succeeds
     == (can_apply(old @agreements, terms, today)
       and has_room(old @agreements, terms)
@@ -47,14 +47,7 @@ pub fn Plan.propose(edit self, author: Home, terms: Terms, note: Note, today: Da
 }
 
 pub fn Plan.accept(edit self, id: Int, parent: Home, reply: Note, today: Date) {
-  // The other parent can accept an open proposal in time if there's room for it, and nobody else
-  // ever can.
-  claim succeeds
-    == ((old @proposals).get(id) is some(it)
-      and it.closing is none
-      and it.author != parent
-      and has_room(old @agreements, it.terms)
-      and ((old @agreements).is_empty() or today <= it.terms.first_night()))
+  claim succeeds == (old self).can_accept(id, parent, today)
   claim if fails { identical(self, old self) }
 
   // The record says what was agreed, who proposed it and when.
@@ -65,51 +58,13 @@ pub fn Plan.accept(edit self, id: Int, parent: Home, reply: Note, today: Date) {
       and @has_closed(old self, id, :agreed, today, reply)
   }
 
-  // A swap takes effect whole, and moves no other night.
-  claim if succeeds and (old @proposals)[id].terms is :swap(moves) {
-    every move in moves { home_on(@agreements, move.night) == move.to }
-  }
-
-  claim if succeeds and (old @proposals)[id].terms is :swap(moves) {
+  claim if succeeds {
     every night: Date {
-      if moves.all(move => move.night != night) {
-        home_on(@agreements, night) == home_on(old @agreements, night)
-      }
+      takes_effect((old @proposals)[id].terms, night, old @agreements, @agreements)
     }
   }
 
-  // A pattern decides every night from its first, apart from those of swaps and holidays.
-  claim if succeeds and (old @proposals)[id].terms is :pattern(pattern) {
-    every night: Date {
-      if night < pattern.starts
-          or is_swapped(old @agreements, night)
-          or is_in_a_holiday(old @agreements, night) {
-        home_on(@agreements, night) == home_on(old @agreements, night)
-      } else {
-        home_on(@agreements, night) == pattern.home_on(night)
-      }
-    }
-  }
-
-  // A holiday decides each of its nights that no swap has, and moves no other.
-  claim if succeeds and (old @proposals)[id].terms is :holiday(holiday) {
-    every night: Date {
-      if holiday.home_on(night) is none or is_swapped(old @agreements, night) {
-        home_on(@agreements, night) == home_on(old @agreements, night)
-      } else {
-        home_on(@agreements, night) == holiday.home_on(night)
-      }
-    }
-  }
-
-  // An ending moves no night outside the turns that it takes away.
-  claim if succeeds and (old @proposals)[id].terms is :holiday_end(end) {
-    every night: Date {
-      if night < end.from or not holds(old @agreements, end.holiday, night) {
-        home_on(@agreements, night) == home_on(old @agreements, night)
-      }
-    }
-  }
+  claim if succeeds { @lapses_just_the_overtaken(old self, id, today) }
 
   // The record of where the children have already slept is never rewritten.
   claim every night: Date {
@@ -118,67 +73,17 @@ pub fn Plan.accept(edit self, id: Int, parent: Home, reply: Note, today: Date) {
     }
   }
 
-  // Any other open swap lapses if one of its nights has changed, and otherwise stays open.
-  claim @proposals.size == (old @proposals).size
-  claim every i in 0..@proposals.size {
-    if i != id
-        and (old @proposals)[i].closing is none
-        and (old @proposals)[i].terms is :swap(moves) {
-      if any move in moves {
-        home_on(@agreements, move.night) != home_on(old @agreements, move.night)
-      } {
-        @has_closed(old self, i, :lapsed, today, "")
-      } else {
-        @proposals[i] == (old @proposals)[i]
-      }
-    }
-  }
-
-  // Any other open pattern lapses if a pattern was accepted, and otherwise stays open.
-  claim every i in 0..@proposals.size {
-    if succeeds
-        and i != id
-        and (old @proposals)[i].closing is none
-        and (old @proposals)[i].terms is :pattern(_) {
-      if (old @proposals)[id].terms is :pattern(_) {
-        @has_closed(old self, i, :lapsed, today, "")
-      } else {
-        @proposals[i] == (old @proposals)[i]
-      }
-    }
-  }
-
-  // A waiting holiday never lapses, and an ending lapses just if one of the same holiday is
-  // accepted.
-  claim every i, was in old @proposals {
-    if i != id and was.terms is :holiday(_) { @proposals[i] == was }
-  }
-
-  claim every i, was in old @proposals {
-    if succeeds and i != id and was.closing is none and was.terms is :holiday_end(end) {
-      if (old @proposals)[id].terms is :holiday_end(agreed) and agreed.holiday == end.holiday {
-        @has_closed(old self, i, :lapsed, today, "")
-      } else {
-        @proposals[i] == was
-      }
-    }
-  }
-
-  // What has closed stays closed, so a swap stays lapsed even if its nights move back.
-  claim every i in 0..@proposals.size {
-    if (old @proposals)[i].closing is not none { @proposals[i] == (old @proposals)[i] }
-  }
-
   accepted = @acceptable(id, parent, today)
   before = copy @agreements
   lapse = @closing(:lapsed, today)
   @proposals[id].closing = @closing(:agreed, today, reply)
-  add_agreement(edit @agreements, Agreement {
+  @agreements.push(Agreement {
     terms: accepted.terms,
     proposed_by: accepted.author,
     agreed_on: today,
   })
 
+  proof agreeing_takes_effect(accepted.terms, before, @agreements)
   for edit other in @proposals {
     if other.is_open() and is_overtaken(other.terms, accepted.terms, before, @agreements) {
       other.closing = lapse
@@ -192,57 +97,6 @@ fn Plan.acceptable(self, id: Int, parent: Home, today: Date) -> Proposal {
   if terms_limits.is_too_late(@agreements, found.terms, today) { fail Refusal.closed(:expired) }
   terms_limits.check_room(@agreements, found.terms)
   found
-}
-
-fn add_agreement(edit agreements: List<Agreement>, added: Agreement) {
-  claim agreements == old agreements + [added]
-  claim every night: Date {
-    if added.terms is not :holiday_end(_) and added.terms.home_on(night) is none {
-      home_on(agreements, night) == home_on(old agreements, night)
-    }
-  }
-
-  claim every night: Date {
-    if night < added.terms.first_night() {
-      home_on(agreements, night) == home_on(old agreements, night)
-    }
-  }
-
-  claim if added.terms is :swap(moves) {
-    every move in moves { home_on(agreements, move.night) == move.to }
-  }
-
-  claim if added.terms is :pattern(pattern) {
-    every night: Date {
-      if night < pattern.starts
-          or is_swapped(old agreements, night)
-          or is_in_a_holiday(old agreements, night) {
-        home_on(agreements, night) == home_on(old agreements, night)
-      } else {
-        home_on(agreements, night) == pattern.home_on(night)
-      }
-    }
-  }
-
-  claim if added.terms is :holiday(holiday) {
-    every night: Date {
-      if holiday.home_on(night) is none or is_swapped(old agreements, night) {
-        home_on(agreements, night) == home_on(old agreements, night)
-      } else {
-        home_on(agreements, night) == holiday.home_on(night)
-      }
-    }
-  }
-
-  claim if added.terms is :holiday_end(end) {
-    every night: Date {
-      if night < end.from or not holds(old agreements, end.holiday, night) {
-        home_on(agreements, night) == home_on(old agreements, night)
-      }
-    }
-  }
-
-  agreements.push(added)
 }
 
 fn is_overtaken(waiting: Terms, accepted: Terms, before: [Agreement], after: [Agreement]) -> Bool {

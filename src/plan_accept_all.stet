@@ -102,13 +102,9 @@ fn Plan.accept_as_listed(
 ) {
   // It's passed over just if it couldn't be accepted by itself, or isn't as it was listed.
   claim succeeds
-    == ((old @proposals).get(id) is some(it)
-      and it.closing is none
-      and it.author != parent
-      and has_room(old @agreements, it.terms)
-      and ((old @agreements).is_empty() or today <= it.terms.first_night())
+    == ((old self).can_accept(id, parent, today)
       and not listing.has_obstacle
-      and listing.impact.reads_like(impact.to_show(old @agreements, it.terms)))
+      and listing.impact.reads_like(impact.to_show(old @agreements, (old @proposals)[id].terms)))
   claim if fails { identical(self, old self) }
   claim if succeeds {
     @adds_just(old self, [id], today) and @has_only_agreed(old self, [id], today, reply)

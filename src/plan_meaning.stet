@@ -1,6 +1,31 @@
 // What the steps are proved to do to a plan. Don't have this share code with them.
 part of plan
 
+// The other parent can accept an open proposal in time if there's room for it, and nobody else ever
+// can.
+spec fn Plan.can_accept(self, id: Int, parent: Home, today: Date) -> Bool {
+  @proposals.get(id) is some(it)
+    and it.closing is none
+    and it.author != parent
+    and has_room(@agreements, it.terms)
+    and (@agreements.is_empty() or today <= it.terms.first_night())
+}
+
+// Each other open proposal has lapsed if the accepted one overtakes it, and the rest are as they
+// were. What has closed stays closed, so a swap stays lapsed even if its nights move back.
+spec fn Plan.lapses_just_the_overtaken(self, was: Plan, accepted: Int, today: Date) -> Bool {
+  @proposals.size == was.proposals.size and every i, other in was.proposals {
+    if i != accepted {
+      if other.closing is none
+          and overtakes(was.proposals[accepted].terms, other.terms, was.agreements, @agreements) {
+        @has_closed(was, i, :lapsed, today, "")
+      } else {
+        @proposals[i] == other
+      }
+    }
+  }
+}
+
 // The proposal has been given this closing, and is otherwise as it was.
 spec fn Plan.has_closed(
   self,
