@@ -2,6 +2,7 @@
 // server uses it for the figures that the other parent answers.
 import time { Date }
 import ./dates { shifted }
+import ./endless { is_endless }
 import ./figures { Figures, Stay }
 import ./figures_meaning {
   are_measured, are_the_broken_stays, are_true, comes_true, decides_a_night, is_from_a_pattern,
@@ -15,7 +16,7 @@ import ./figures_proof {
 import ./holidays { Turn }
 import ./homes { Home }
 import ./layers
-import ./schedule { Agreement, Move, Pattern, Terms }
+import ./schedule { Agreement, Move, Pattern, Terms, supposing }
 
 const nights_around_a_swap = 14
 pub const turns_to_show = 4
@@ -25,11 +26,6 @@ const nights_of_a_pattern = 84
 
 // A pattern can make a long stay beside any swap or holiday. Three years reach past every swap.
 const days_to_check_a_pattern = 1096
-
-// After four years, only the last pattern and the yearly holidays are left. The next forty have
-// every date on every weekday.
-const days_until_all_repeats = 1461
-const days_for_every_kind_of_year = 14_610
 
 // A stay that the proposal makes or lengthens, beyond the `usual` longest in the pattern. It's
 // listed by itself, since a longer stay nearby would hide it in the figures.
@@ -82,39 +78,24 @@ fn without_sources(effect: Impact) -> Impact {
   }
 }
 
-pub fn to_show(before: [Agreement], terms: Terms) -> Impact {
-  if is_endless(before, terms) { Impact { is_endless: true } } else { of(before, terms) }
-}
-
-pub const endless_reason =
-  "This can't be agreed, since the yearly holidays would then leave one home with no nights at all."
-
-// Whether these terms would keep the children at one home for good. Yearly holidays can do that in
-// 60 nights, by taking every Monday from a parent who has only Mondays.
-pub fn is_endless(before: [Agreement], terms: Terms) -> Bool {
-  claim result == shuts_a_home_out(supposing(before, terms), terms)
-
-  if terms is :swap(_) or (terms is :holiday(it) and not it.is_yearly()) { return false }
-  after = supposing(before, terms)
-  start = shifted(terms.first_night(), days_until_all_repeats)
-  homes = layers.homes_from(after, start, days_for_every_kind_of_year)
-  homes.all(it => it == homes[0])
-}
-
-// The terms mustn't be endless.
 pub fn of(before: [Agreement], terms: Terms) -> Impact {
-  claim are_measured(result.periods, before, terms)
+  claim result.is_endless == shuts_a_home_out(supposing(before, terms), terms)
+  claim if not result.is_endless { are_measured(result.periods, before, terms) }
 
   // No pattern breaks up an agreed stay without a warning, however far ahead that is.
-  claim match terms {
-    :pattern(_) => are_the_broken_stays(result.broken_stays, before, supposing(before, terms))
-    else => result.broken_stays.is_empty()
+  claim if terms is :pattern(_) and not result.is_endless {
+    are_the_broken_stays(result.broken_stays, before, supposing(before, terms))
+  } else {
+    result.broken_stays.is_empty()
   }
 
   // Nor does one take every night from an agreed pattern without naming it.
-  claim if terms is :pattern(_) {
+  claim if terms is :pattern(_) and not result.is_endless {
     name_the_lost_patterns(result.canceled_patterns, before, supposing(before, terms))
   }
+
+  // This comes first, since the search for the end of such a stay would never stop.
+  if is_endless(before, terms) { return Impact { is_endless: true } }
 
   after = supposing(before, terms)
   proof earlier_nights_stay(before, after, terms)
@@ -185,13 +166,6 @@ fn measure(before: [Agreement], terms: Terms, earliest: Date, to: Date) -> Perio
     before: if before.is_empty() { none } else { figures.between(before, from, to) },
     after: counted,
   }
-}
-
-// The agreements as they'd be with these terms. Who proposed them, and when, affects no night.
-pub fn supposing(agreements: [Agreement], terms: Terms) -> List<Agreement> {
-  claim result.map(it => it.terms) == agreements.map(it => it.terms) + [terms]
-
-  agreements + [Agreement { terms, proposed_by: :first, agreed_on: terms.first_night() }]
 }
 
 // The stay that the pattern starts in is always looked at, since its swapped night may be earlier.

@@ -185,6 +185,13 @@ spec fn outranks(agreements: [Agreement], winner: Int, loser: Int) -> Bool {
 
 pub fn home_on(agreements: [Agreement], date: Date) -> Home? { night_on(agreements, date)?.home }
 
+// The agreements as they'd be with these terms. Who proposed them, and when, affects no night.
+pub fn supposing(agreements: [Agreement], terms: Terms) -> List<Agreement> {
+  claim result.map(it => it.terms) == agreements.map(it => it.terms) + [terms]
+
+  agreements + [Agreement { terms, proposed_by: :first, agreed_on: terms.first_night() }]
+}
+
 fn patterns(agreements: [Agreement]) -> List<Pattern> {
   agreements.filter_map(it => if it.terms is :pattern(pattern) { some(pattern) } else { none })
 }

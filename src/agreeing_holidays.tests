@@ -1,9 +1,9 @@
 // A parent reads and answers a holiday on the page.
 import test_tabs { css }
 import server/scenarios { checkpoint, move_clock, wait }
+import ../share/endless { endless_reason }
 import ../share/holidays { Holiday, birthday, christmas, every_monday, on, single, summer }
 import ../share/schedule { pattern, swap }
-import ../share/impact { endless_reason }
 import ./answering { open_proposal }
 import ./main { play }
 import ./notices { mail_to }

@@ -111,7 +111,7 @@ fn is_overtaken(waiting: Terms, accepted: Terms, before: [Agreement], after: [Ag
 // A proposal that has closed keeps the figures that it had then.
 pub fn Plan.impact_of(self, made: Proposal) -> Impact {
   count = made.closing?.agreements_before else @agreements.size
-  impact.to_show(@agreements[..count], made.terms)
+  impact.of(@agreements[..count], made.terms)
 }
 
 pub fn Plan.decline(edit self, id: Int, parent: Home, reply: Note, today: Date) {

@@ -104,7 +104,7 @@ fn Plan.accept_as_listed(
   claim succeeds
     == ((old self).can_accept(id, parent, today)
       and not listing.has_obstacle
-      and listing.impact.reads_like(impact.to_show(old @agreements, (old @proposals)[id].terms)))
+      and listing.impact.reads_like(impact.of(old @agreements, (old @proposals)[id].terms)))
   claim if fails { identical(self, old self) }
   claim if succeeds {
     @adds_just(old self, [id], today) and @has_only_agreed(old self, [id], today, reply)

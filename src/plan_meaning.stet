@@ -94,6 +94,6 @@ spec fn Plan.keeps_to(self, listed: Map<Int, Listing>, ids: [Int]) -> Bool {
     position = @agreements.size - ids.size + i
     listed.get(id) is some(it)
       and not it.has_obstacle
-      and it.impact.reads_like(impact.to_show(@agreements[..position], @agreements[position].terms))
+      and it.impact.reads_like(impact.of(@agreements[..position], @agreements[position].terms))
   }
 }

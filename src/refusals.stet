@@ -2,7 +2,7 @@
 import calls { CallError }
 import time { Date }
 import zone
-import ../share/impact
+import ../share/endless { endless_reason }
 import ./plan
 import ./proposal { Outcome }
 import ./terms_limits
@@ -64,7 +64,7 @@ pub fn reason(refusal: Refusal) -> Text {
     :holiday_before_the_pattern(night) =>
       "No agreed pattern covers {long_date(night)}, so a holiday can't begin then."
     :too_many_yearly_nights(total) => "Yearly holidays can total {terms_limits.max_yearly_nights} nights at most, and this would make {total}. Agree to end one first."
-    :endless_stay => impact.endless_reason
+    :endless_stay => endless_reason
     :not_as_listed => "Its figures or warnings have changed since it was listed. Look at it again before you accept."
     :no_such_turn(night) => "That holiday has no turn left that begins on {long_date(night)}."
   }

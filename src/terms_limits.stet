@@ -1,6 +1,6 @@
 // The limits on what can be proposed: its dates, its fit with the calendar, and the room for it.
 import time { Date }
-import ../share/impact
+import ../share/endless { is_endless }
 import ../share/schedule { Agreement, HolidayEnd, Terms, home_on, max_days_ahead }
 import ./terms_meaning { can_apply, has_room, is_a_remaining_turn, yearly_nights_at }
 import ./refusals { Refusal }
@@ -39,7 +39,7 @@ pub fn check_room(agreements: [Agreement], terms: Terms) {
     if total > max_yearly_nights { fail Refusal.too_many_yearly_nights(total) }
   }
 
-  if impact.is_endless(agreements, terms) { fail Refusal.endless_stay }
+  if is_endless(agreements, terms) { fail Refusal.endless_stay }
 }
 
 fn yearly_nights(agreements: [Agreement]) -> Int {

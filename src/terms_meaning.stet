@@ -2,8 +2,7 @@
 // so it takes its limits from the written rules, and not from the code's constants.
 import time { Date }
 import ../share/figures_meaning { holds, is_in_a_holiday, is_swapped, shuts_a_home_out }
-import ../share/impact
-import ../share/schedule { Agreement, HolidayEnd, Terms, home_on }
+import ../share/schedule { Agreement, HolidayEnd, Terms, home_on, supposing }
 
 pub spec fn can_apply(agreements: [Agreement], terms: Terms, today: Date) -> Bool {
   match terms {
@@ -31,7 +30,7 @@ pub spec fn is_a_remaining_turn(agreements: [Agreement], end: HolidayEnd) -> Boo
 }
 
 pub spec fn has_room(agreements: [Agreement], terms: Terms) -> Bool {
-  not shuts_a_home_out(impact.supposing(agreements, terms), terms)
+  not shuts_a_home_out(supposing(agreements, terms), terms)
     and if terms is :holiday(it) and it.timing is not :once(_) {
       range_list(0, agreements.size).sum(i => yearly_nights_at(agreements, i)) + it.nights <= 150
     }

@@ -139,7 +139,7 @@ view HolidayEditor(ours: Calendar, basis: Listed?) {
 }
 
 pub view Preview(ours: Calendar, terms: Terms) {
-  live effect = impact.to_show(ours.agreements, terms)
+  live effect = impact.of(ours.agreements, terms)
 
   <TurnFigures ours={ours} before={ours.agreements} terms={terms} effect={@effect}/>
 }

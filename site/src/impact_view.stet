@@ -1,4 +1,5 @@
 // Shows what a proposal does: the time away first, then the nights and the handovers.
+import ../../share/endless { endless_reason }
 import ../../share/homes { Home }
 import ../../share/impact { BrokenStay, CanceledPattern, Impact, LongStay, LongerRoutine, Period }
 import ../../share/schedule { Agreement, Terms }
@@ -45,7 +46,7 @@ pub view TurnFigures(ours: Calendar, before: [Agreement]?, terms: Terms, effect:
   }
 }
 
-view Endless() { <p class="alert danger">{impact.endless_reason}</p> }
+view Endless() { <p class="alert danger">{endless_reason}</p> }
 
 view Changes(ours: Calendar, period: Period) {
   before = period.before

@@ -85,7 +85,7 @@ view PatternEditor(ours: Calendar, basis: Listed?, sketch: Sketch, on.change: Sk
   var starts = sketch.starts  // Only a tied field reports a date that's half erased.
   live cycle = sketch.cycle
   live terms = terms_of(ours, @starts, @cycle)
-  live effect = @terms.map(it => impact.to_show(ours.agreements, it))
+  live effect = @terms.map(it => impact.of(ours.agreements, it))
   live dated_from = if @starts is some(date) and month_grid.is_near(date.year, ours.today) {
     date
   } else {

@@ -72,7 +72,7 @@ view SwapEditor(ours: Calendar, basis: Listed?, picks: [Move], on.change: List<M
   live stale = picks.filter(move => not is_possible(move, ours))
   live terms =
     Moves.of(picks.filter(move => is_possible(move, ours))).map(moves => Terms.swap(moves))
-  live effect = @terms.map(it => impact.to_show(ours.agreements, it))
+  live effect = @terms.map(it => impact.of(ours.agreements, it))
 
   // Leaving these out unasked could send half of the trade that the parent meant.
   if not @stale.is_empty() {
@@ -107,7 +107,7 @@ view SwapEditor(ours: Calendar, basis: Listed?, picks: [Move], on.change: List<M
 view NightPicker(ours: Calendar, terms: Terms?, picks: [Move], on.change: List<Move>) {
   var month: YearMonth? = picks.first()?.night.year_month()
   live shown = month_grid.month_to_show(@month, ours.today)
-  live supposed = terms.map(it => impact.supposing(ours.agreements, it)) else ours.agreements
+  live supposed = terms.map(it => schedule.supposing(ours.agreements, it)) else ours.agreements
 
   fn toggle(night: Date) {
     if picks.any(move => move.night == night) {

@@ -9,7 +9,7 @@ import ../../src/calendar { Calendar }
 import ./wording
 
 pub view Timeline(ours: Calendar, before: [Agreement], terms: Terms, period: Period) {
-  live after = impact.supposing(before, terms)
+  live after = schedule.supposing(before, terms)
 
   (from, to) = (period.from, period.to)
 
