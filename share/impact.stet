@@ -1,6 +1,7 @@
 // What a proposal would do to the children's nights. The page previews a draft with this, and the
 // server uses it for the figures that the other parent answers.
 import time { Date }
+import ./clashes { Clash }
 import ./dates { shifted }
 import ./endless { is_endless }
 import ./figures { Figures, Stay }
@@ -16,7 +17,7 @@ import ./figures_proof {
 import ./holidays { Turn }
 import ./homes { Home }
 import ./layers
-import ./schedule { Agreement, Move, Pattern, Terms, supposing }
+import ./schedule { Agreement, Pattern, Terms, supposing }
 
 const nights_around_a_swap = 14
 pub const turns_to_show = 4
@@ -43,10 +44,6 @@ pub data CanceledPattern { starts: Date, longer_routines: List<LongerRoutine> }
 // A stay, as it is now, that has a swapped night and would lose nights to a new pattern. A swap
 // names only the nights that it moves, so the rest of a trip can be left to the pattern.
 pub data BrokenStay { stay: Stay, nights_lost: Int }
-
-// Nights on which a proposal or a turn disagrees with the agreement at `source`, each with the home
-// that it ends up at.
-pub data Clash { source: Int, name: Text, nights: List<Move> }
 
 // The figures over some nights, without the proposal and with it. `before` is none for a calendar's
 // first pattern. `turn` is the turn of a holiday that the nights lie around, if any.
@@ -103,8 +100,8 @@ pub fn of(before: [Agreement], terms: Terms) -> Impact {
   nights = nights_to_check(terms, periods)
   Impact {
     periods,
-    kept_by_swaps: kept_by_swaps(before, terms, nights),
-    moved_from_holidays: moved_from_holidays(before, terms, nights),
+    kept_by_swaps: clashes.kept_by_swaps(before, terms, nights),
+    moved_from_holidays: clashes.moved_from_holidays(before, terms, nights),
     broken_stays: if terms is :pattern(it) { broken_stays(before, after, it.starts) } else { [] },
     long_stays: long_stays(before, after, nights),
     longer_routines: longer_routines(before, terms),
@@ -250,53 +247,6 @@ fn long_stays(before: [Agreement], after: [Agreement], nights: [Date]) -> List<L
   }
 
   found
-}
-
-fn kept_by_swaps(before: [Agreement], terms: Terms, nights: [Date]) -> List<Clash> {
-  if terms is not :holiday(_) { return [] }
-  var found = List<Clash>()
-  for date in nights {
-    now = schedule.night_on(before, date) else continue
-    if before[now.source].terms is :swap(_) and terms.home_on(date) != now.home {
-      add_clash(edit found, before, now.source, Move { night: date, to: now.home })
-    }
-  }
-
-  found
-}
-
-fn moved_from_holidays(before: [Agreement], terms: Terms, nights: [Date]) -> List<Clash> {
-  if terms is :pattern(_) | :holiday_end(_) { return [] }
-  var found = List<Clash>()
-  for date in nights {
-    now = schedule.night_on(before, date) else continue
-    if before[now.source].terms is :holiday(_) and terms.home_on(date) != now.home {
-      add_clash(edit found, before, now.source, Move { night: date, to: now.home.other() })
-    }
-  }
-
-  found
-}
-
-// The nights of an agreed turn that swaps and later holidays put at the other home.
-pub fn taken_from(agreements: [Agreement], turn: Turn) -> List<Clash> {
-  var found = List<Clash>()
-  for date in turn.first.through(turn.last()) {
-    now = schedule.night_on(agreements, date) else continue
-    if now.home != turn.home {
-      add_clash(edit found, agreements, now.source, Move { night: date, to: now.home })
-    }
-  }
-
-  found
-}
-
-fn add_clash(edit found: List<Clash>, agreements: [Agreement], source: Int, night: Move) {
-  if found.find_where(it => it.source == source) is some(i) {
-    found[i].nights.push(night)
-  } else {
-    found.push(Clash { source, name: schedule.source_name(agreements, source), nights: [night] })
-  }
 }
 
 fn longer_routines(agreements: [Agreement], terms: Terms) -> List<LongerRoutine> {

@@ -1,7 +1,7 @@
 import ./figures { stay }
 import ./holidays { Holiday, christmas, on, single, summer, yearly }
 import ./schedule {
-  agreed, alternate_weeks, ending, letters_of, march, nights_of, pattern, summer_trip, swap,
+  Move, agreed, alternate_weeks, ending, letters_of, march, nights_of, pattern, summer_trip, swap,
   two_two_three,
 }
 
@@ -350,8 +350,8 @@ fn Written.terms(self, event: Event) -> Terms? {
   }
 }
 
-fn listed(clashes: [Clash]) -> List<(Int, Int, Home)> {
-  clashes
+fn listed(found: [Clash]) -> List<(Int, Int, Home)> {
+  found
     .flat_map(it => it.nights.map(move => (day_number(move.night), it.source, move.to)))
     .sorted_by(it => it.0)
 }

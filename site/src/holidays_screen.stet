@@ -1,8 +1,8 @@
 // The agreed holidays that have a night still to come.
 import time { Date }
+import ../../share/clashes { Clash }
 import ../../share/direction { isolated }
 import ../../share/holidays { Holiday, Turn }
-import ../../share/impact { Clash }
 import ../../share/schedule
 import ../../src/calendar { Calendar }
 import ./calendar_layout { CalendarLayout }
@@ -51,7 +51,7 @@ view HolidaysScreen(family_id: Text) at "/calendars/{family_id}/holidays" in Cal
 
 view HolidayRow(ours: Calendar, entry: Upcoming) {
   when = if entry.turn.first <= ours.today { "Now" } else { "Next" }
-  taken = impact.taken_from(ours.agreements, entry.turn)
+  taken = clashes.taken_from(ours.agreements, entry.turn)
   is_all_taken = taken.sum(it => it.nights.size) == entry.turn.nights
   home = if is_all_taken { entry.turn.home.other() } else { entry.turn.home }
 
