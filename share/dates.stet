@@ -6,3 +6,6 @@ pub fn shifted(date: Date, days: Int) -> Date {
 
   date.plus_days(days) else panic("a date is far outside the range that the app accepts")
 }
+
+// An address can name any date, so the screens keep to those within a lifetime of today.
+pub fn is_near(year: Int, today: Date) -> Bool { today.year - 50 <= year <= today.year + 50 }

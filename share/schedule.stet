@@ -271,6 +271,13 @@ pub fn remaining_turns(
   holiday.turns_from(date, count).filter(turn => not is_ended(agreements, position, turn.first))
 }
 
+// The turns that an ending can be proposed from. One turn may be under way, and at most three more
+// begin within two years.
+pub fn turns_to_end_from(agreements: [Agreement], position: Int, today: Date) -> List<Turn> {
+  remaining_turns(agreements, position, today, 4)
+    .filter(it => 0 <= time.days_between(today, it.first) <= max_days_ahead)
+}
+
 // Swaps are numbered in the order that they were agreed, so the higher number wins a night.
 pub fn source_name(agreements: [Agreement], source: Int) -> Text {
   match agreements[source].terms {

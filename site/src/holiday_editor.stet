@@ -5,12 +5,11 @@ import ../../share/holidays {
   Holiday, HolidayName, HolidayNights, Timing, TurnYear, Week, WeekdayRule, YearlyDate,
 }
 import ../../share/homes { Home }
-import ../../share/impact
 import ../../share/schedule { Terms, max_days_ahead }
 import ../../src/calendar { Calendar }
 import ../../src/proposals { Listed }
 import ./calendar_layout { CalendarLayout }
-import ./impact_view { TurnFigures }
+import ./impact_view { Preview }
 import ./sending { BasisNotice, SendForm }
 import ./wording
 
@@ -136,12 +135,6 @@ view HolidayEditor(ours: Calendar, basis: Listed?) {
       <SendForm ours={ours} terms={@terms} basis={basis}/>
     </div>
   </div>
-}
-
-pub view Preview(ours: Calendar, terms: Terms) {
-  live effect = impact.of(ours.agreements, terms)
-
-  <TurnFigures ours={ours} before={ours.agreements} terms={terms} effect={@effect}/>
 }
 
 view Fields(ours: Calendar, edit choices: Choices) {

@@ -2,19 +2,13 @@
 import time { Date }
 import ../../share/direction { isolated }
 import ../../share/holidays { Turn }
-import ../../share/schedule { HolidayEnd, Terms, max_days_ahead }
+import ../../share/schedule { HolidayEnd, Terms }
 import ../../src/calendar { Calendar }
 import ../../src/proposals { Listed }
 import ./calendar_layout { CalendarLayout }
-import ./holiday_editor { Preview }
+import ./impact_view { Preview }
 import ./sending { BasisNotice, SendForm }
 import ./wording
-
-// One turn may be under way, and at most three more begin within two years.
-pub fn turns_to_end_from(ours: Calendar, position: Int) -> List<Turn> {
-  schedule.remaining_turns(ours.agreements, position, ours.today, 4)
-    .filter(it => 0 <= time.days_between(ours.today, it.first) <= max_days_ahead)
-}
 
 view EndHolidayScreen(
   family_id: Text,
@@ -25,7 +19,7 @@ view EndHolidayScreen(
   live ours = await Server.calendar.get(family_id)
   live history = await Server.proposals.list(family_id)
   live basis = @history.first_where(it => it.id == based_on)
-  live turns = turns_to_end_from(@ours, position)
+  live turns = schedule.turns_to_end_from(@ours.agreements, position, @ours.today)
   live chosen = if @from is not none {
     @from
   } else if @basis is some(it) {

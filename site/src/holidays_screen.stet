@@ -6,7 +6,6 @@ import ../../share/holidays { Holiday, Turn }
 import ../../share/schedule
 import ../../src/calendar { Calendar }
 import ./calendar_layout { CalendarLayout }
-import ./holiday_end_editor { turns_to_end_from }
 import ./wording
 
 // `turn` is the one that's under way, or else the next.
@@ -72,7 +71,7 @@ view HolidayRow(ours: Calendar, entry: Upcoming) {
         <p>"Agreed to end: there are no turns from {wording.short_date(date, ours.today)} on."</p>
       }
     </div>
-    if ours.my_home is not none and not turns_to_end_from(ours, entry.position).is_empty() {
+    if ours.my_home is not none and not schedule.turns_to_end_from(ours.agreements, entry.position, ours.today).is_empty() {
       <a
         class="button"
         href="/calendars/{ours.id}/holidays/{entry.position}/end"

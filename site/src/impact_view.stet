@@ -7,6 +7,27 @@ import ../../src/calendar { Calendar }
 import ./timeline { Timeline }
 import ./wording
 
+// The figures and warnings of any kind of proposal. Without the agreements from `before`, there are
+// no timelines.
+pub view ProposalFigures(ours: Calendar, before: [Agreement]?, terms: Terms, effect: Impact) {
+  if terms is :pattern(_) | :swap(_) {
+    <ImpactFigures ours={ours} effect={effect}/>
+    if before is some(agreed) and effect.periods.first() is some(period) {
+      <Timeline ours={ours} before={agreed} terms={terms} period={period}/>
+    }
+  } else {
+    <TurnFigures ours={ours} before={before} terms={terms} effect={effect}/>
+  }
+}
+
+// The same, for terms that haven't been sent yet.
+pub view Preview(ours: Calendar, terms: Terms) {
+  live effect = impact.of(ours.agreements, terms)
+
+  <ProposalFigures ours={ours} before={ours.agreements} terms={terms} effect={@effect}/>
+}
+
+// A pattern's or a swap's figures, whose editors draw the timeline in another column.
 pub view ImpactFigures(ours: Calendar, effect: Impact) {
   if effect.is_endless {
     <Endless/>
@@ -17,9 +38,8 @@ pub view ImpactFigures(ours: Calendar, effect: Impact) {
   <CountedOver ours={ours} period={effect.periods[0]}/>
 }
 
-// The warnings come first, since four turns take up several screens. Without the agreements from
-// `before`, there are no timelines.
-pub view TurnFigures(ours: Calendar, before: [Agreement]?, terms: Terms, effect: Impact) {
+// The warnings come first, since four turns take up several screens.
+view TurnFigures(ours: Calendar, before: [Agreement]?, terms: Terms, effect: Impact) {
   if effect.is_endless {
     <Endless/>
     return

@@ -10,7 +10,7 @@ import ../../src/family { Details }
 import ../../src/invitations { ReceivedInvitation }
 import ./inviting { InvitationCard }
 import ./layout { Field, Lobby }
-import ./wording
+import ./zone_options { zone_option }
 
 view FirstScreen() at "/" in Lobby {
   live mine = await Server.families.mine()
@@ -57,10 +57,6 @@ view Calendars(mine: [ListedFamily], received: [ReceivedInvitation]) {
       }
     </ul>
   }
-}
-
-pub fn zone_option(zone: Str) -> combobox.Option {
-  combobox.Option { value: zone, label: wording.zone(zone) }
 }
 
 view StartScreen() at "/start" in Lobby {

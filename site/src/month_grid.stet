@@ -2,12 +2,9 @@
 import icons { Icon }
 import locale
 import time { Date, YearMonth }
-import ../../share/dates { shifted }
+import ../../share/dates { is_near, shifted }
 import ../../share/homes { Names }
 import ../../share/schedule { Agreement, Night, home_on }
-
-// An address can name any date, so the screens keep to those within a lifetime of today.
-pub fn is_near(year: Int, today: Date) -> Bool { today.year - 50 <= year <= today.year + 50 }
 
 pub fn month_to_show(asked: YearMonth?, today: Date) -> YearMonth {
   if asked is some(month) and is_near(month.year, today) { month } else { today.year_month() }

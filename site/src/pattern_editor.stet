@@ -1,7 +1,7 @@
 // A parent chooses a common pattern or draws their own, and sees its effect before sending it.
 import icons { Icon }
 import time { Date }
-import ../../share/dates { shifted }
+import ../../share/dates { is_near, shifted }
 import ../../share/homes { Home }
 import ../../share/impact
 import ../../share/schedule { Cycle, Pattern, Terms, homes_from_letters, max_pattern_weeks }
@@ -9,7 +9,6 @@ import ../../src/calendar { Calendar }
 import ../../src/proposals { Listed }
 import ./calendar_layout { CalendarLayout }
 import ./impact_view { ImpactFigures }
-import ./month_grid
 import ./pattern_grid { PatternGrid }
 import ./sending { BasisNotice, SendForm }
 import ./timeline { Timeline }
@@ -77,7 +76,7 @@ fn suggestion(ours: Calendar, basis: Listed?) -> Pattern {
 
 fn terms_of(ours: Calendar, first_night: Date?, nights: [Home]) -> Terms? {
   starts = try first_night
-  if not month_grid.is_near(starts.year, ours.today) { return none }
+  if not is_near(starts.year, ours.today) { return none }
   :pattern(Pattern { starts, cycle: try Cycle.of(nights) })
 }
 
@@ -86,7 +85,7 @@ view PatternEditor(ours: Calendar, basis: Listed?, sketch: Sketch, on.change: Sk
   live cycle = sketch.cycle
   live terms = terms_of(ours, @starts, @cycle)
   live effect = @terms.map(it => impact.of(ours.agreements, it))
-  live dated_from = if @starts is some(date) and month_grid.is_near(date.year, ours.today) {
+  live dated_from = if @starts is some(date) and is_near(date.year, ours.today) {
     date
   } else {
     ours.today

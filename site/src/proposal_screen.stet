@@ -2,16 +2,13 @@
 import calls
 import widgets/dialog
 import widgets/toasts
-import ../../share/direction { isolated }
-import ../../share/schedule { Moves }
 import ../../src/calendar { Calendar }
-import ../../src/proposal { Note, Proposal }
 import ../../src/proposals { Review }
 import ./calendar_layout { CalendarLayout }
-import ./impact_view { ImpactFigures, TurnFigures }
-import ./pattern_grid { PatternGrid }
+import ./impact_view { ProposalFigures }
+import ./replying { ReplyField, checked_reply }
+import ./request_card { Request }
 import ./status { StatusBadge }
-import ./timeline { Timeline }
 import ./wording
 
 view ProposalScreen(
@@ -66,64 +63,12 @@ fn editor_address(family_id: Str, review: Review) -> Href {
   }
 }
 
-pub view Request(ours: Calendar, made: Proposal) {
-  <div class="card stack request">
-    match made.terms {
-      :swap(moves) => {
-        <h2>"{wording.nights(moves.size)} to move"</h2>
-        <MoveList ours={ours} moves={moves}/>
-      }
-      :pattern(pattern) => {
-        <h2>{wording.summary(made.terms, ours)}</h2>
-        <PatternGrid ours={ours} cycle={pattern.cycle} from={pattern.starts}/>
-      }
-      :holiday(holiday) => {
-        <h2>{isolated(holiday.name)}</h2>
-        <p>{wording.rule(holiday, ours.names)}</p>
-      }
-      :holiday_end(end) => {
-        <h2>{wording.summary(made.terms, ours)}</h2>
-        <p>"That turn and any later ones go. Earlier turns stay."</p>
-        if schedule.holiday_at(ours.agreements, end.holiday) is some(holiday) {
-          <p class="muted">{wording.rule(holiday, ours.names)}</p>
-        }
-      }
-    }
-    <Remark author={ours.names.parent(made.author)} text={made.note}/>
-    <Remark author={ours.names.parent(made.author.other())} text={made.closing?.reply else ""}/>
-  </div>
-}
-
-view MoveList(ours: Calendar, moves: Moves) {
-  <ul class="moves-list">
-    for move in moves key move.night.day_number() {
-      <li>
-        <span>"{wording.day(move.night, ours.today)} "</span>
-        <strong class="dot home-{move.to.name}">"to {ours.names.parent(move.to)}"</strong>
-      </li>
-    }
-  </ul>
-}
-
-view Remark(author: Str, text: Str) {
-  if not text.is_blank() { <p class="remark"><strong>"{author}: "</strong>{text}</p> }
-}
-
 view Effect(ours: Calendar, review: Review) {
   live agreed_then =
     min(review.proposal.closing?.agreements_before else ours.agreements.size, ours.agreements.size)
 
-  (before, terms) = (ours.agreements[..@agreed_then], review.proposal.terms)
-
   <div class="stack effect">
-    if terms is :pattern(_) | :swap(_) {
-      <ImpactFigures ours={ours} effect={review.impact}/>
-      if review.impact.periods.first() is some(period) {
-        <Timeline ours={ours} before={before} terms={terms} period={period}/>
-      }
-    } else {
-      <TurnFigures ours={ours} before={before} terms={terms} effect={review.impact}/>
-    }
+    <ProposalFigures ours={ours} before={ours.agreements[..@agreed_then]} terms={review.proposal.terms} effect={review.impact}/>
   </div>
 }
 
@@ -148,14 +93,6 @@ view AnswerForm(family_id: Str, review: Review) {
       </button>
     </footer>
   </form>
-}
-
-pub view ReplyField(edit reply: Text) {
-  <label>"A reply, if you like" <textarea maxlength="500" value={edit @reply}></textarea></label>
-}
-
-pub fn checked_reply(reply: Str) -> Note {
-  Note.of(reply) else fail calls.invalid("Keep your reply to 500 characters.")
 }
 
 view WithdrawButton(family_id: Str, id: Int) {

@@ -3,8 +3,9 @@ import calls
 import ../../src/calendar { Calendar }
 import ../../src/proposals { InLine, Listed, Receipt }
 import ./calendar_layout { CalendarLayout }
-import ./impact_view { ImpactFigures, TurnFigures }
-import ./proposal_screen { ReplyField, Request, checked_reply }
+import ./impact_view { ProposalFigures }
+import ./replying { ReplyField, checked_reply }
+import ./request_card { Request }
 import ./waiting { WaitingList }
 import ./wording
 
@@ -63,11 +64,7 @@ view Entry(ours: Calendar, entry: InLine) {
             "This will be passed over, and isn't counted below. {obstacle}"
           </p>
         }
-        if terms is :pattern(_) | :swap(_) {
-          <ImpactFigures ours={ours} effect={entry.impact}/>
-        } else {
-          <TurnFigures ours={ours} before={none} terms={terms} effect={entry.impact}/>
-        }
+        <ProposalFigures ours={ours} before={none} terms={terms} effect={entry.impact}/>
       </div>
     </div>
   </section>

@@ -7,7 +7,7 @@ import widgets/toasts
 import ../../src/calendar { Calendar }
 import ../../src/families { Settings }
 import ./layout { Field }
-import ./lobby_screens { zone_option }
+import ./zone_options { zone_option }
 
 pub view SettingsForm(ours: Calendar) {
   var draft = Draft.of(Settings { names: ours.names, zone: ours.zone })

@@ -2,6 +2,7 @@
 import locale
 import time { Date, YearMonth }
 import widgets/toasts
+import ../../share/dates { is_near }
 import ../../share/impact
 import ../../share/schedule { Move, Moves, Terms, home_on, max_swap_nights }
 import ../../src/calendar { Calendar }
@@ -56,7 +57,7 @@ view SwapScreen(
 fn first_picks(ours: Calendar, basis: Listed?, night: Date?) -> List<Move> {
   if basis?.proposal.terms is some(:swap(moves)) { return moves }
   if night is some(date)
-      and month_grid.is_near(date.year, ours.today)
+      and is_near(date.year, ours.today)
       and home_on(ours.agreements, date) is some(home) {
     return [Move { night: date, to: home.other() }]
   }

@@ -1,9 +1,9 @@
 // Writes what's in an editor as text for its address, so that it outlasts Back and a reload. JSON
 // would make the largest swap's address too long for the server.
 import time { Date }
+import ../../share/dates { is_near }
 import ../../share/homes { Home }
 import ../../share/schedule { Move, Moves, homes_from_letters, max_pattern_weeks }
-import ./month_grid
 
 // As in "2027-03-05.second_2027-03-08.first". An address leaves out an empty text.
 pub fn write_picks(picks: [Move]) -> Text {
@@ -21,7 +21,7 @@ pub fn read_picks(text: Str, today: Date) -> List<Move> {
 fn read_move(text: Str, today: Date) -> Move? {
   (date, home) = text.cut('.')
   night = try Date.parse(date)
-  if not month_grid.is_near(night.year, today) { return none }
+  if not is_near(night.year, today) { return none }
   Move { night, to: try Home.from_name(try home) }
 }
 

@@ -2,11 +2,11 @@
 import icons { Icon }
 import locale
 import time { YearMonth }
+import ../../share/dates { is_near }
 import ../../share/direction { isolated }
 import ../../share/schedule
 import ../../src/calendar { Calendar }
 import ./calendar_layout { CalendarLayout }
-import ./month_grid
 import ./totals { Totals }
 
 view YearScreen(
@@ -14,7 +14,7 @@ view YearScreen(
   edit year: Int? = none,
 ) at "/calendars/{family_id}/year" in CalendarLayout {
   live ours = await Server.calendar.get(family_id)
-  live shown = if @year is some(asked) and month_grid.is_near(asked, @ours.today) {
+  live shown = if @year is some(asked) and is_near(asked, @ours.today) {
     asked
   } else {
     @ours.today.year
