@@ -10,7 +10,7 @@ import ../../src/calendar { Calendar }
 import ../../src/proposals { Listed }
 import ./calendar_layout { CalendarLayout }
 import ./impact_view { Preview }
-import ./sending { BasisNotice, SendForm }
+import ./sending { BasisNotice, SendForm, find_basis }
 import ./wording
 
 view NewHolidayScreen(
@@ -19,7 +19,7 @@ view NewHolidayScreen(
 ) at "/calendars/{family_id}/holidays/new" in CalendarLayout {
   live ours = await Server.calendar.get(family_id)
   live history = await Server.proposals.list(family_id)
-  live basis = @history.first_where(it => it.id == based_on)
+  live basis = find_basis(@history, based_on)
 
   <title>"Propose a holiday"</title>
   if @ours.agreements.is_empty() {
@@ -116,6 +116,8 @@ fn terms_of(reading: Reading, name: Str) -> Terms? {
 }
 
 view HolidayEditor(ours: Calendar, basis: Listed?) {
+  // This needs no KeepFirstChoice. The choices aren't in the address but in a var, which takes its
+  // first value once, and so doesn't follow the calendar.
   var choices = first_choices(ours, basis)
   live reading = @choices.read_unnamed(ours)
   live terms = terms_of(@reading, @choices.name)

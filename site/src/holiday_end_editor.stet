@@ -7,7 +7,7 @@ import ../../src/calendar { Calendar }
 import ../../src/proposals { Listed }
 import ./calendar_layout { CalendarLayout }
 import ./impact_view { Preview }
-import ./sending { BasisNotice, SendForm }
+import ./sending { BasisNotice, KeepFirstChoice, SendForm, find_basis }
 import ./wording
 
 view EndHolidayScreen(
@@ -18,7 +18,7 @@ view EndHolidayScreen(
 ) at "/calendars/{family_id}/holidays/{position}/end" in CalendarLayout {
   live ours = await Server.calendar.get(family_id)
   live history = await Server.proposals.list(family_id)
-  live basis = @history.first_where(it => it.id == based_on)
+  live basis = find_basis(@history, based_on)
   live turns = schedule.turns_to_end_from(@ours.agreements, position, @ours.today)
   live chosen = if @from is not none {
     @from
@@ -28,16 +28,10 @@ view EndHolidayScreen(
     @turns.first()?.first
   }
 
-  // Otherwise the first choice would follow the calendar, and move to another turn.
-  task keep_the_first_choice {
-    run while @from is none and @chosen is not none
-
-    @from = @chosen
-  }
-
   holiday = schedule.holiday_at(@ours.agreements, position)
 
   <title>"End a holiday"</title>
+  <KeepFirstChoice is_only_suggested={@from is none and @chosen is not none} on.keep={@from = @chosen}/>
   if holiday is some(it) {
     <hgroup><h1>"End {isolated(it.name)}"</h1><p>{wording.rule(it, @ours.names)}</p></hgroup>
   }

@@ -10,7 +10,7 @@ import ../../src/proposals { Listed }
 import ./calendar_layout { CalendarLayout }
 import ./impact_view { ImpactFigures }
 import ./pattern_grid { PatternGrid }
-import ./sending { BasisNotice, SendForm }
+import ./sending { BasisNotice, KeepFirstChoice, SendForm, find_basis }
 import ./timeline { Timeline }
 import ./unsent { Sketch }
 
@@ -30,19 +30,13 @@ view NewPatternScreen(
 ) at "/calendars/{family_id}/pattern/new" in CalendarLayout {
   live ours = await Server.calendar.get(family_id)
   live history = await Server.proposals.list(family_id)
-  live basis = @history.first_where(it => it.id == based_on)
+  live basis = find_basis(@history, based_on)
   live suggested = suggestion(@ours, @basis)
   live sketch = unsent.read_sketch(@draft)
     else Sketch { starts: @suggested.starts, cycle: @suggested.cycle }
 
-  // Otherwise the suggestion would follow the calendar, and change under its first night.
-  task keep_the_first_choice {
-    run while @draft.is_empty()
-
-    @draft = unsent.write_sketch(@sketch)
-  }
-
   <title>"Propose a pattern"</title>
+  <KeepFirstChoice is_only_suggested={@draft.is_empty()} on.keep={@draft = unsent.write_sketch(@sketch)}/>
   <hgroup>
     <h1>"Propose a pattern"</h1>
     <p>

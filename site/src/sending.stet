@@ -6,7 +6,21 @@ import ../../src/proposal { Note }
 import ../../src/proposals { Listed }
 import ./status
 
-// `basis` is the earlier proposal that the editor started from, if any.
+// An editor's basis is the earlier proposal that it started from, if any.
+pub fn find_basis(history: [Listed], based_on: Int?) -> Listed? {
+  history.first_where(it => it.id == based_on)
+}
+
+// An editor whose choice is in its address shows a suggestion until there's one there. That would
+// follow the calendar, and change what's chosen, so this has it written to the address at once.
+pub view KeepFirstChoice(is_only_suggested: Bool, on.keep) {
+  task keep {
+    run while is_only_suggested
+
+    on.keep()
+  }
+}
+
 pub view BasisNotice(ours: Calendar, basis: Listed?) {
   earlier = basis?.proposal else return
 

@@ -10,7 +10,7 @@ import ../../src/proposals { Listed }
 import ./calendar_layout { CalendarLayout }
 import ./impact_view { ImpactFigures }
 import ./month_grid { MonthGrid, MonthPicker, NightButton }
-import ./sending { BasisNotice, SendForm }
+import ./sending { BasisNotice, KeepFirstChoice, SendForm, find_basis }
 import ./timeline { Timeline }
 import ./unsent
 import ./wording
@@ -25,18 +25,12 @@ view SwapScreen(
 ) at "/calendars/{family_id}/swap" in CalendarLayout {
   live ours = await Server.calendar.get(family_id)
   live history = await Server.proposals.list(family_id)
-  live basis = @history.first_where(it => it.id == based_on)
+  live basis = find_basis(@history, based_on)
   live picks =
     @draft.map(it => unsent.read_picks(it, @ours.today)) else first_picks(@ours, @basis, night)
 
-  // Otherwise the night would turn round if it moved meanwhile.
-  task keep_the_first_choice {
-    run while @draft is none and night is not none
-
-    @draft = unsent.write_picks(@picks)
-  }
-
   <title>"Propose a swap"</title>
+  <KeepFirstChoice is_only_suggested={@draft is none and night is not none} on.keep={@draft = unsent.write_picks(@picks)}/>
   if @ours.agreements.is_empty() {
     <p class="empty">"Agree on a pattern first, and then you can swap its nights."</p>
   } else {
