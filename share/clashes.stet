@@ -34,7 +34,11 @@ pub fn taken_from(agreements: [Agreement], turn: Turn) -> List<Clash> {
 
 // Groups the nights by their source, in the order that the sources first come. `ends_up_at` gives
 // none for a night that's no clash.
-fn gather(agreements: [Agreement], nights: [Date], ends_up_at: fn(Date, Night) -> Home?) -> List<Clash> {
+fn gather(
+  agreements: [Agreement],
+  nights: [Date],
+  ends_up_at: fn(Date, Night) -> Home?,
+) -> List<Clash> {
   var found = List<Clash>()
   for date in nights {
     now = schedule.night_on(agreements, date) else continue

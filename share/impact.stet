@@ -7,8 +7,8 @@ import ./endless { is_endless }
 import ./figures { Figures, Stay }
 import ./figures_meaning {
   are_measured, are_the_broken_stays, are_true, comes_true, decides_a_night, is_from_a_pattern,
-  has_a_swapped_night, home_on_day, is_broken_up, name_the_lost_patterns, reaches_into,
-  shuts_a_home_out, surrounds, surrounds_its_turn,
+  has_a_swapped_night, is_broken_up, name_the_lost_patterns, reaches_into, shuts_a_home_out,
+  surrounds, surrounds_its_turn,
 }
 import ./figures_proof {
   a_lost_pattern_is_replaced, agree_until, earlier_nights_stay, only_later_nights_are_lost,

@@ -31,7 +31,10 @@ view EndHolidayScreen(
   holiday = schedule.holiday_at(@ours.agreements, position)
 
   <title>"End a holiday"</title>
-  <KeepFirstChoice is_only_suggested={@from is none and @chosen is not none} on.keep={@from = @chosen}/>
+  <KeepFirstChoice
+    is_only_suggested={@from is none and @chosen is not none}
+    on.keep={@from = @chosen}
+  />
   if holiday is some(it) {
     <hgroup><h1>"End {isolated(it.name)}"</h1><p>{wording.rule(it, @ours.names)}</p></hgroup>
   }

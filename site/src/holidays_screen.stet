@@ -71,7 +71,8 @@ view HolidayRow(ours: Calendar, entry: Upcoming) {
         <p>"Agreed to end: there are no turns from {wording.short_date(date, ours.today)} on."</p>
       }
     </div>
-    if ours.my_home is not none and not schedule.turns_to_end_from(ours.agreements, entry.position, ours.today).is_empty() {
+    if ours.my_home is not none
+        and not schedule.turns_to_end_from(ours.agreements, entry.position, ours.today).is_empty() {
       <a
         class="button"
         href="/calendars/{ours.id}/holidays/{entry.position}/end"

@@ -36,7 +36,10 @@ view NewPatternScreen(
     else Sketch { starts: @suggested.starts, cycle: @suggested.cycle }
 
   <title>"Propose a pattern"</title>
-  <KeepFirstChoice is_only_suggested={@draft.is_empty()} on.keep={@draft = unsent.write_sketch(@sketch)}/>
+  <KeepFirstChoice
+    is_only_suggested={@draft.is_empty()}
+    on.keep={@draft = unsent.write_sketch(@sketch)}
+  />
   <hgroup>
     <h1>"Propose a pattern"</h1>
     <p>

@@ -68,7 +68,12 @@ view Effect(ours: Calendar, review: Review) {
     min(review.proposal.closing?.agreements_before else ours.agreements.size, ours.agreements.size)
 
   <div class="stack effect">
-    <ProposalFigures ours={ours} before={ours.agreements[..@agreed_then]} terms={review.proposal.terms} effect={review.impact}/>
+    <ProposalFigures
+      ours={ours}
+      before={ours.agreements[..@agreed_then]}
+      terms={review.proposal.terms}
+      effect={review.impact}
+    />
   </div>
 }
 

@@ -30,7 +30,10 @@ view SwapScreen(
     @draft.map(it => unsent.read_picks(it, @ours.today)) else first_picks(@ours, @basis, night)
 
   <title>"Propose a swap"</title>
-  <KeepFirstChoice is_only_suggested={@draft is none and night is not none} on.keep={@draft = unsent.write_picks(@picks)}/>
+  <KeepFirstChoice
+    is_only_suggested={@draft is none and night is not none}
+    on.keep={@draft = unsent.write_picks(@picks)}
+  />
   if @ours.agreements.is_empty() {
     <p class="empty">"Agree on a pattern first, and then you can swap its nights."</p>
   } else {
