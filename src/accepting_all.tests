@@ -6,9 +6,8 @@ import ../share/schedule { ending, pattern, swap, two_two_three }
 import ./account { joined }
 import ./calendar
 import ./main { play }
-import ./notices { mail_to }
 import ./proposals
-import ./scenes { Household, household, household_on_alternate_weeks }
+import ./scenes { Household, household, household_on_alternate_weeks, mail_to }
 
 with scenarios, test_tabs
 
@@ -82,7 +81,7 @@ test "the list has just the other parent's proposals, and takes two of them for 
   play(() => {
     them = household_on_alternate_weeks()
     for day in [may_11, 16] { _ = them.ann_proposes(swap(to_second: [day])) }
-    _ = them.bo.send(Server.proposals.propose(them.id, swap(to_first: [september_7]), none, ""))
+    _ = them.bo_proposes(swap(to_first: [september_7]))
     them.bo_asks_for("Europe/Paris")
     expect not them.ann.open_tab("/calendars/{them.id}/proposals").is_visible("Review all")
     tab = them.bo.open_tab("/calendars/{them.id}/proposals")

@@ -6,12 +6,12 @@ import ../share/holidays { christmas, summer }
 import ../share/impact { Impact }
 import ../share/schedule { ending, march, pattern, swap, two_two_three }
 import ./account { joined, mailed_code }
-import ./families { Settings, details_for }
+import ./families { Settings }
 import ./main { play }
 import ./proposal { Proposal }
 import ./proposals { InLine }
 import ./reset
-import ./scenes { Household, add_member, household_with_pattern, invite, own_id }
+import ./scenes { Household, add_member, details_for, household_with_pattern, invite, own_id }
 import ./people
 import ./zone_requests { ZoneReview }
 
@@ -60,7 +60,7 @@ fn negotiate(them: Household, note: Str) {
   ids = [17, 18, 22].map(day => them.ann_proposes(swap(to_first: [day]), note))
   them.bo.send(Server.proposals.decline(them.id, ids[0], note))
   them.ann.send(Server.proposals.withdraw(them.id, ids[1]))
-  _ = them.ann.send(Server.proposals.propose(them.id, swap(to_first: [23]), ids[2], note))
+  _ = them.ann_proposes(swap(to_first: [23]), note, replaces: ids[2])
 }
 
 // Ends a request in each way, and leaves one waiting.

@@ -4,11 +4,9 @@ import server/scenarios { checkpoint, move_clock, wait }
 import ../share/endless { endless_reason }
 import ../share/holidays { Holiday, birthday, christmas, every_monday, on, single, summer }
 import ../share/schedule { pattern, swap }
-import ./answering { open_proposal }
 import ./main { play }
-import ./notices { mail_to }
 import ./refusals
-import ./scenes { Household, household_on_alternate_weeks }
+import ./scenes { Household, household_on_alternate_weeks, mail_to, open_proposal }
 
 with scenarios, test_tabs
 

@@ -1,17 +1,12 @@
 // A parent reads and answers a proposal on the page.
-import test_tabs { BrowserTab, css }
-import server/scenarios { TestClient, becomes_true, wait }
+import test_tabs { css }
+import server/scenarios { becomes_true, wait }
 import ../share/schedule { swap }
 import ./calendar
 import ./main { play }
-import ./scenes { Household, household_on_alternate_weeks, household_with_pattern }
-import ./proposals
+import ./scenes { household_on_alternate_weeks, household_with_pattern, open_proposal }
 
 with scenarios, test_tabs
-
-pub fn open_proposal(them: Household, member: TestClient, id: Int) -> BrowserTab {
-  member.open_tab("/calendars/{them.id}/proposals/{id}")
-}
 
 // March 1 to 28 before:  AABBAAA BBAABBB AABBAAA BBAABBB
 // With the swap:         AABBAAA BBBBBBA AABBAAA BBAABBB
@@ -116,7 +111,7 @@ test "the parents see what's waiting on the calendar, and a caregiver doesn't" {
 test "the history lists how each proposal ended, newest first" {
   play(() => {
     them = household_with_pattern()
-    _ = them.bo.send(Server.proposals.propose(them.id, swap(to_second: [5, 6]), none, ""))
+    _ = them.bo_proposes(swap(to_second: [5, 6]))
     them.agree(swap(to_second: [6]))
     _ = them.ann_proposes(swap(to_first: [3]))
     tab = them.ann.open_tab("/calendars/{them.id}/proposals")

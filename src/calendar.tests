@@ -1,17 +1,12 @@
-import test_tabs { BrowserTab, css }
+import test_tabs { css }
 import server/scenarios { wait }
-import ../share/holidays { WeekdayRule, birthday, by_weekday, christmas, single, summer }
-import ../share/schedule { ending, march, pattern, swap, two_two_three }
+import ../share/holidays { single }
+import ../share/schedule { march, pattern, swap, two_two_three }
 import ./account { joined }
 import ./main { play }
-import ./scenes { household, household_on_alternate_weeks, household_with_pattern }
+import ./scenes { household, household_on_alternate_weeks, household_with_pattern, shown_nights }
 
 with scenarios, test_tabs
-
-// The initial of the parent who's named on each night that's drawn.
-pub fn shown_nights(tab: BrowserTab) -> Text {
-  tab.texts(css(".night .parent")).map(name => Text(name.first_bytes(1))).join("")
-}
 
 test "a caregiver sees each night's home and source, and the month's figures" {
   play(() => {
@@ -103,30 +98,5 @@ test "the month names a holiday's nights, the year marks them, and the figures c
     tab.click("Year")
     expect tab.texts(css(".year .holiday")) == ["5", "6", "7", "8"]
     expect tab.texts(css(".year .swapped")) == ["9"]
-  })
-}
-
-test "the holidays that are agreed and still to come are listed, soonest first" {
-  play(() => {
-    them = household_on_alternate_weeks()
-    _ = them.ann_proposes(:holiday(single("Surprise", march(5), 1, :second)))
-    tab = them.cy.open_tab("/calendars/{them.id}/holidays")
-    expect tab.is_visible("No holidays are coming up.")
-
-    may = by_weekday(WeekdayRule { nights_before: 3, week: :last, weekday: 1, month: 5 }, 2027, 3)
-    for it in [christmas(), birthday(), summer(), may] { them.agree(:holiday(it)) }
-    them.agree(ending(1, "2028-12-24"))
-    them.agree(ending(2, "2027-07-22"))
-    tab.reload()
-    expect tab.texts(css(".holidays h2")) == ["Break", "Summer", "Christmas"]
-    expect tab.texts(css(".holidays p")) == [
-      "Next: May 28 – May 30, with Ann",
-      "3 nights every year, from 3 nights before the last Monday of May. Always with Ann, beginning in 2027.",
-      "Next: Jul 19 – Aug 1, with Ann",
-      "14 nights from July 19, 2027, once, with Ann.",
-      "Next: Dec 24 – Dec 26, with Bo",
-      "3 nights every year, from December 24. The homes alternate, beginning with Bo in 2027.",
-      "Agreed to end: there are no turns from Dec 24, 2028 on.",
-    ]
   })
 }

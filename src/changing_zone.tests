@@ -3,8 +3,7 @@ import test_tabs { css }
 import server/scenarios { becomes_true, wait }
 import ./calendar
 import ./main { play }
-import ./scenes { household }
-import ./zone_requests { late_in_honolulu, standing }
+import ./scenes { household, late_in_honolulu, standing }
 
 with scenarios, test_tabs
 

@@ -3,10 +3,8 @@ import test_tabs { BrowserTab, css }
 import server/scenarios { move_clock, wait }
 import ../share/holidays { christmas }
 import ../share/schedule { ending, swap }
-import ./answering { open_proposal }
 import ./main { play }
-import ./proposals
-import ./scenes { Household, household_on_alternate_weeks }
+import ./scenes { Household, household_on_alternate_weeks, open_proposal }
 
 with scenarios, test_tabs
 
@@ -25,7 +23,7 @@ test "Christmas is ended from next year while this year's turn is under way" {
     expect them.ann_proposes(ending(1, "2027-12-24")) fails e
       and e.message == "December 24, 2027 has already passed."
     anns = them.ann_proposes(ending(1, "2028-12-24"))
-    bos = them.bo.send(Server.proposals.propose(them.id, ending(1, "2029-12-24"), none, ""))
+    bos = them.bo_proposes(ending(1, "2029-12-24"))
     tab = open_proposal(them, them.bo, anns)
     expect tab.texts(css("h2")) == ["End Christmas from Dec 24, 2028", "Turns removed"]
     expect tab.texts(css(".turn h3")) == [
@@ -103,7 +101,7 @@ test "a chosen turn that's ended meanwhile holds the ending, and its note, until
     tab.click("Propose ending Christmas")
     tab.click("Dec 24, 2028 – Dec 26, 2028, with Ann")
     tab.type("A note, if you like", "from next year")
-    id = them.bo.send(Server.proposals.propose(them.id, ending(1, "2028-12-24"), none, ""))
+    id = them.bo_proposes(ending(1, "2028-12-24"))
     open_proposal(them, them.ann, id).click("Accept the ending")
     wait(15s)
     expect_nothing_is_chosen(tab)

@@ -5,11 +5,7 @@ import ./account { join_by_form, joined }
 import ./calendar
 import ./main { play }
 import ./proposals
-import ./scenes { add_member, household, household_with_pattern, invite }
-
-pub fn details_for(children: Str, zone: Str = "UTC") -> Details {
-  Details { names: Names { children, first: "Ann", second: "Bo" }, zone }
-}
+import ./scenes { add_member, details_for, household, household_with_pattern, invite }
 
 test "a newcomer starts a calendar, once the parents' names differ" with scenarios, test_tabs {
   play(() => {

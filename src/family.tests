@@ -1,5 +1,5 @@
 import ../share/schedule { march }
-import ./families { details_for }
+import ./scenes { details_for }
 
 fn family_in(zone: Str) -> Family {
   Family { details: details_for("Mia", zone), first_parent: "ann" }

@@ -1,9 +1,9 @@
 import server/scenarios
 import ./account { joined }
-import ./families { details_for }
-import ./scenes { Household, add_member, household, invite, own_id }
+import ./scenes { Household, add_member, details_for, household, invite, own_id }
 import ./main { play }
 import ./people
+import ./families
 
 with scenarios
 

@@ -1,9 +1,9 @@
-// The Holidays screen, when swaps and later holidays take a turn's nights.
-import test_tabs { BrowserTab, css }
+// The Holidays screen: what it lists, and what it says when a turn's nights are taken.
+import test_tabs { css }
 import server/scenarios { move_clock }
-import ../share/holidays { birthday, christmas, on, single, summer }
+import ../share/holidays { WeekdayRule, birthday, by_weekday, christmas, on, single, summer }
 import ../share/homes { Home }
-import ../share/schedule { march, swap }
+import ../share/schedule { ending, march, swap }
 import ./main { play }
 import ./scenes { Household, household_on_alternate_weeks }
 
@@ -15,6 +15,31 @@ const december_24 = 299
 
 fn entries(them: Household) -> List<Text> {
   them.cy.open_tab("/calendars/{them.id}/holidays").texts(css(".holidays p"))
+}
+
+test "the holidays that are agreed and still to come are listed, soonest first" {
+  play(() => {
+    them = household_on_alternate_weeks()
+    _ = them.ann_proposes(:holiday(single("Surprise", march(5), 1, :second)))
+    tab = them.cy.open_tab("/calendars/{them.id}/holidays")
+    expect tab.is_visible("No holidays are coming up.")
+
+    may = by_weekday(WeekdayRule { nights_before: 3, week: :last, weekday: 1, month: 5 }, 2027, 3)
+    for it in [christmas(), birthday(), summer(), may] { them.agree(:holiday(it)) }
+    them.agree(ending(1, "2028-12-24"))
+    them.agree(ending(2, "2027-07-22"))
+    tab.reload()
+    expect tab.texts(css(".holidays h2")) == ["Break", "Summer", "Christmas"]
+    expect tab.texts(css(".holidays p")) == [
+      "Next: May 28 – May 30, with Ann",
+      "3 nights every year, from 3 nights before the last Monday of May. Always with Ann, beginning in 2027.",
+      "Next: Jul 19 – Aug 1, with Ann",
+      "14 nights from July 19, 2027, once, with Ann.",
+      "Next: Dec 24 – Dec 26, with Bo",
+      "3 nights every year, from December 24. The homes alternate, beginning with Bo in 2027.",
+      "Agreed to end: there are no turns from Dec 24, 2028 on.",
+    ]
+  })
 }
 
 test "a birthday that's swapped is with the other parent, until it's swapped back" {

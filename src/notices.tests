@@ -1,21 +1,16 @@
 import calls { Edit }
 import unicode
-import server/scenarios { Checkpoint, checkpoint, move_clock, wait }
+import server/scenarios { checkpoint, move_clock, wait }
 import ../share/homes { ChildrenNames, Home, Names, ParentName }
 import ../share/schedule { swap }
 import ./account { joined }
 import ./calendar
-import ./families { Settings, details_for }
+import ./families { Settings }
 import ./main { play }
 import ./proposals
-import ./scenes { household, household_with_pattern, invite }
+import ./scenes { details_for, household, household_with_pattern, invite, mail_to }
 
 with scenarios
-
-pub fn mail_to(name: Str, since: Checkpoint) -> List<Text> {
-  wait(20s)
-  since.outgoing_calls("MAIL {name}@example.com").map(call => call.body.words().list().join(" "))
-}
 
 test "each parent hears of the other's step, but not their note, and a caregiver hears nothing" {
   play(() => {
@@ -117,7 +112,7 @@ test "a parent who floods the other is stopped until tomorrow, but can still ans
 
     expect them.ann_proposes(swap(to_first: [3])) fails e and e.message.contains("tomorrow")
     expect invite(them.ann, them.id, "di", :caregiver) fails e and e.message.contains("tomorrow")
-    bos = them.bo.send(Server.proposals.propose(them.id, swap(to_first: [4]), none, ""))
+    bos = them.bo_proposes(swap(to_first: [4]))
     them.ann.send(them.accepting(bos))
     move_clock(15h)
     _ = them.ann_proposes(swap(to_first: [3]))

@@ -3,10 +3,9 @@ import test_tabs { BrowserTab, css }
 import server/scenarios { move_clock, wait }
 import ../share/holidays { christmas, summer, yearly }
 import ../share/schedule { Terms, alternate_weeks, ending, march, pattern, swap, two_two_three }
-import ./answering { open_proposal }
 import ./main { play }
 import ./proposals
-import ./scenes { Household, household_on_alternate_weeks }
+import ./scenes { Household, household_on_alternate_weeks, open_proposal }
 
 with scenarios, test_tabs
 

@@ -7,11 +7,11 @@ import ../share/schedule {
   agreed, alternate_weeks, home_on, march, pattern, summer_trip, swap, two_two_three,
 }
 import ./account { sign_in_by_form }
-import ./answering { open_proposal }
-import ./calendar { shown_nights }
 import ./main { play }
-import ./scenes { household, household_on_alternate_weeks, household_with_pattern }
-import ./swapping { expect_work_is_kept }
+import ./scenes {
+  expect_work_is_kept, household, household_on_alternate_weeks, household_with_pattern,
+  open_proposal, shown_nights,
+}
 
 with scenarios, test_tabs
 

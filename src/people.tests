@@ -1,10 +1,9 @@
 import test_tabs { css, open_tab }
 import server/scenarios { becomes_true, checkpoint }
 import ./account { join_by_form, joined }
-import ./families { details_for }
 import ./main { play }
-import ./notices { mail_to }
-import ./scenes { household, household_with_pattern, invite }
+import ./scenes { details_for, household, household_with_pattern, invite, mail_to }
+import ./families
 
 with scenarios, test_tabs
 

@@ -1,13 +1,14 @@
 // These call the server directly, as anyone could.
 import calls { Seen }
-import tasks
 import server/scenarios { anonymous, kill, start, wait }
 import ../share/holidays { HolidayNights, on, single, yearly }
 import ../share/schedule { alternate_weeks, ending, march, pattern, summer_trip, swap }
 import ./account { joined }
 import ./calendar
 import ./main { play }
-import ./scenes { Household, household, household_on_alternate_weeks, household_with_pattern }
+import ./scenes {
+  Household, at_once, household, household_on_alternate_weeks, household_with_pattern,
+}
 
 with scenarios
 
@@ -74,7 +75,7 @@ test "a pattern isn't accepted as it looked before a trip that it breaks up was 
   play(() => {
     them = household()
     them.agree(pattern(1, alternate_weeks))
-    id = them.bo.send(Server.proposals.propose(them.id, pattern(8, alternate_weeks), none, ""))
+    id = them.bo_proposes(pattern(8, alternate_weeks))
     as_first_seen = them.accepting(id)
     them.agree(summer_trip())
     expect them.ann.send(as_first_seen) fails e and e.message == refusals.figures_changed
@@ -148,11 +149,11 @@ test "a replacement closes the proposal that it replaces, unless it's refused it
   play(() => {
     them = household_with_pattern()
     first = them.ann_proposes(swap(to_first: [3]))
-    expect them.bo.send(Server.proposals.propose(them.id, swap(to_first: [5]), first, "")) fails e
+    expect them.bo_proposes(swap(to_first: [5]), replaces: first) fails e
       and e.message.contains("already at that home")
-    second = them.bo.send(Server.proposals.propose(them.id, swap(to_first: [4]), first, ""))
-    _ = them.bo.send(Server.proposals.propose(them.id, swap(to_first: [8]), second, ""))
-    expect them.ann.send(Server.proposals.propose(them.id, swap(to_first: [9]), first, "")) fails e
+    second = them.bo_proposes(swap(to_first: [4]), replaces: first)
+    _ = them.bo_proposes(swap(to_first: [8]), replaces: second)
+    expect them.ann_proposes(swap(to_first: [9]), replaces: first) fails e
       and e.message.contains("already been declined")
     expect them.outcomes() == ["agreed", "declined", "withdrawn", "open"]
   })
@@ -162,17 +163,8 @@ test "when each parent accepts the other's overlapping swap at once, just one ta
   play(() => {
     them = household_with_pattern()
     anns = them.accepting(them.ann_proposes(swap(to_second: [5, 6])))
-    bos = them.accepting(
-      them.bo.send(Server.proposals.propose(them.id, swap(to_second: [6, 7]), none, ""))
-    )
-    replies = simulate(only: [], () => {
-      tasks.map_index(2, i => if i == 0 {
-        them.bo.post_call(anns)
-      } else {
-        them.ann.post_call(bos)
-      })
-    })
-
+    bos = them.accepting(them.bo_proposes(swap(to_second: [6, 7])))
+    replies = at_once([(them.bo, anns), (them.ann, bos)])
     expect replies.count(reply => reply.contains("has lapsed")) == 1
     expect them.first_week() == if replies[0].status() == 200 { "AABBBBA" } else { "AABBABB" }
   })
@@ -183,14 +175,7 @@ test "a swap that's accepted as it's withdrawn ends just one way" {
     them = household_with_pattern()
     id = them.ann_proposes(swap(to_second: [5, 6]))
     (accepting, withdrawing) = (them.accepting(id), Server.proposals.withdraw(them.id, id))
-    replies = simulate(only: [], () => {
-      tasks.map_index(2, i => if i == 0 {
-        them.bo.post_call(accepting)
-      } else {
-        them.ann.post_call(withdrawing)
-      })
-    })
-
+    replies = at_once([(them.bo, accepting), (them.ann, withdrawing)])
     expect replies.count(reply => reply.status() == 200) == 1
     expect them.first_week() == if replies[0].status() == 200 { "AABBBBA" } else { "AABBAAA" }
   })
@@ -243,15 +228,8 @@ test "when each parent accepts the other's holiday at once, just one gets the la
     them = household_with_124_yearly_nights()
     winter = Terms.holiday(yearly("Winter", on("2028-01-10"), 26, :second))
     anns = them.accepting(them.ann_proposes(every_october(26)))
-    bos = them.accepting(them.bo.send(Server.proposals.propose(them.id, winter, none, "")))
-    replies = simulate(only: [], () => {
-      tasks.map_index(2, i => if i == 0 {
-        them.bo.post_call(anns)
-      } else {
-        them.ann.post_call(bos)
-      })
-    })
-
+    bos = them.accepting(them.bo_proposes(winter))
+    replies = at_once([(them.bo, anns), (them.ann, bos)])
     expect replies.count(reply => reply.contains("150 nights at most")) == 1
     expect them.outcomes()[3..].sorted() == ["agreed", "open"]
   })
@@ -304,19 +282,10 @@ test "when both parents accept all at once, and one of them twice, nothing is ag
   play(() => {
     them = household_on_alternate_weeks()
     for day in [16, 72] { _ = them.ann_proposes(swap(to_second: [day])) }
-    for day in [16, 128] {
-      _ = them.bo.send(Server.proposals.propose(them.id, swap(to_second: [day]), none, ""))
-    }
+    for day in [16, 128] { _ = them.bo_proposes(swap(to_second: [day])) }
 
     (bos, anns) = (them.accepting_all(them.bo), them.accepting_all(them.ann))
-    replies = simulate(only: [], () => {
-      tasks.map_index(3, i => if i == 0 {
-        them.ann.post_call(anns)
-      } else {
-        them.bo.post_call(bos)
-      })
-    })
-
+    replies = at_once([(them.ann, anns), (them.bo, bos), (them.bo, bos)])
     expect replies.all(reply => reply.status() == 200)
     expect them.outcomes()[1..].join(" ") is "agreed agreed lapsed agreed"
       | "lapsed agreed agreed agreed"

@@ -3,10 +3,9 @@ import test_tabs { BrowserTab, css }
 import server/scenarios
 import ../share/holidays { WeekdayRule, by_weekday, christmas, summer }
 import ../share/schedule { alternate_weeks, pattern }
-import ./answering { open_proposal }
 import ./main { play }
 import ./proposals
-import ./scenes { Household, household, household_on_alternate_weeks }
+import ./scenes { Household, household, household_on_alternate_weeks, open_proposal }
 
 with scenarios, test_tabs
 

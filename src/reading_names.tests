@@ -9,9 +9,7 @@ import ./account { joined }
 import ./families
 import ./family { Details, Role }
 import ./main { play }
-import ./notices { mail_to }
-import ./proposals
-import ./scenes { Household, add_member, household_on_alternate_weeks, invite }
+import ./scenes { Household, add_member, household_on_alternate_weeks, invite, mail_to }
 
 with scenarios, test_tabs
 
@@ -145,7 +143,7 @@ test "no name changes the order of the words around it, on any screen or in mail
     }
 
     for terms in [trip, ending(1, "2028-03-01"), swap(to_first: [3]), pattern(1, "AAAAAAB")] {
-      _ = them.bo.send(Server.proposals.propose(them.id, terms, none, ""))
+      _ = them.bo_proposes(terms)
     }
 
     them.agree(ending(1, "2029-03-01"))

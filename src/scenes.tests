@@ -1,11 +1,14 @@
-// The people whom most scenes begin with.
+// What the features' scenes share: a family, what its people do, and what they're then shown.
 import calls { Edit, ExportCall, Seen }
-import server/scenarios { TestClient }
-import ../share/schedule { Terms, alternate_weeks, letters_of, pattern, two_two_three }
+import tasks
+import test_tabs { BrowserTab, css }
+import server/scenarios { Checkpoint, Reply, TestClient, move_clock, wait }
+import ../share/homes { Names }
+import ../share/schedule { Terms, alternate_weeks, letters_of, pattern, swap, two_two_three }
 import ./account { joined }
 import ./calendar
-import ./families { Settings, details_for }
-import ./family { Role }
+import ./families { Settings }
+import ./family { Details, Role }
 import ./invitations
 import ./people
 import ./proposals { Receipt }
@@ -13,6 +16,10 @@ import ./zone_requests { ZoneReview }
 
 // Ann has the first home and Bo the second. Cy is a caregiver.
 pub data Household { id: Text, ann: TestClient, bo: TestClient, cy: TestClient }
+
+pub fn details_for(children: Str, zone: Str = "UTC") -> Details {
+  Details { names: Names { children, first: "Ann", second: "Bo" }, zone }
+}
 
 pub fn household(zone: Str = "UTC") -> Household {
   ann = joined("ann")
@@ -50,8 +57,21 @@ pub fn household_on_alternate_weeks() -> Household {
   them
 }
 
-pub fn Household.ann_proposes(self, terms: Terms, note: Str = "") -> Int {
-  @ann.send(Server.proposals.propose(@id, terms, none, note))
+// It's 23:30 on March 1 in Honolulu, and Ann's swap for tonight is waiting.
+pub fn late_in_honolulu() -> Household {
+  them = household(zone: "Pacific/Honolulu")
+  them.agree(pattern(1, alternate_weeks))
+  move_clock(24h + 30m)
+  _ = them.ann_proposes(swap(to_second: [1]))
+  them
+}
+
+pub fn Household.ann_proposes(self, terms: Terms, note: Str = "", replaces: Int? = none) -> Int {
+  @ann.send(Server.proposals.propose(@id, terms, replaces, note))
+}
+
+pub fn Household.bo_proposes(self, terms: Terms, note: Str = "", replaces: Int? = none) -> Int {
+  @bo.send(Server.proposals.propose(@id, terms, replaces, note))
 }
 
 // The call that accepts a proposal, on the figures that it has now.
@@ -103,6 +123,12 @@ pub fn Household.agree_on_zone(self, zone: Str) {
   @ann.send(@accepting_zone())
 }
 
+// Each person sends their call at the same moment, in one order after another. The replies are in
+// the order of the list.
+pub fn at_once<T: Owned>(racers: [(TestClient, ExportCall<T>)]) -> List<Reply> {
+  simulate(only: [], () => tasks.map_index(racers.size, i => racers[i].0.post_call(racers[i].1)))
+}
+
 // The first week of March, as the caregiver is sent it.
 pub fn Household.first_week(self) -> Text {
   letters_of(@cy.send(Server.calendar.get(@id)).agreements, 7)
@@ -116,4 +142,36 @@ pub fn Household.nights(self, from: Str, count: Int = 1) -> Text {
 pub fn Household.outcomes(self) -> List<Text> {
   @ann.send(Server.proposals.list(@id))
     .map(it => Text(it.proposal.closing?.outcome.name else "open"))
+}
+
+// The zone, the date, and how the latest proposal stands.
+pub fn standing(them: Household) -> Text {
+  ours = them.cy.send(Server.calendar.get(them.id))
+  "{ours.zone} {ours.today} {them.outcomes().last() else never}"
+}
+
+// The text of each mail that they've been sent, once any that's on its way has come.
+pub fn mail_to(name: Str, since: Checkpoint) -> List<Text> {
+  wait(20s)
+  since.outgoing_calls("MAIL {name}@example.com").map(call => call.body.words().list().join(" "))
+}
+
+pub fn open_proposal(them: Household, member: TestClient, id: Int) -> BrowserTab {
+  member.open_tab("/calendars/{them.id}/proposals/{id}")
+}
+
+// The initial of the parent who's named on each night that's drawn.
+pub fn shown_nights(tab: BrowserTab) -> Text {
+  tab.texts(css(".night .parent")).map(name => Text(name.first_bytes(1))).join("")
+}
+
+// Expects what's in an editor, with its note, to outlast each way of leaving it.
+pub fn expect_work_is_kept(tab: BrowserTab) {
+  tab.type("A note, if you like", "Half term")
+  made = tab.texts(css(".editor"))
+  tab.click("Month")
+  tab.back()
+  expect tab.texts(css(".editor")) == made and tab.value("A note, if you like") == "Half term"
+  tab.reload()
+  expect tab.texts(css(".editor")) == made and tab.value("A note, if you like") == "Half term"
 }

@@ -4,7 +4,7 @@ import ../share/holidays { yearly }
 import ../share/schedule { march, pattern, swap }
 import ./plan { plan_with_pattern }
 import ./proposal { Closing, Outcome }
-import ./families { details_for }
+import ./scenes { details_for }
 
 // Ann and Bo are the parents in "both", where Cy is a caregiver and Ann has asked for Honolulu.
 // Ann is still alone in "alone", and has invited Di there as a caregiver.

@@ -2,14 +2,15 @@
 import test_tabs { BrowserTab, css }
 import server/scenarios { becomes_true, move_clock, wait }
 import ../share/schedule { swap }
-import ./answering { open_proposal }
-import ./calendar { shown_nights }
 import ./main { play }
-import ./scenes { household_on_alternate_weeks, household_with_pattern }
+import ./scenes {
+  expect_work_is_kept, household_on_alternate_weeks, household_with_pattern, open_proposal,
+  shown_nights,
+}
 
 with scenarios, test_tabs
 
-pub fn pick(tab: BrowserTab, days: [Int]) {
+fn pick(tab: BrowserTab, days: [Int]) {
   for day in days { tab.click(css("#night-{day}")) }
 }
 
@@ -84,17 +85,6 @@ test "the picked nights are still there after a look at the month" {
     tab.back()
     expect tab.is_visible("Mar 5 to Bo; Mar 8 to Ann")
   })
-}
-
-// Expects what's in an editor, with its note, to outlast each way of leaving it.
-pub fn expect_work_is_kept(tab: BrowserTab) {
-  tab.type("A note, if you like", "Half term")
-  made = tab.texts(css(".editor"))
-  tab.click("Month")
-  tab.back()
-  expect tab.texts(css(".editor")) == made and tab.value("A note, if you like") == "Half term"
-  tab.reload()
-  expect tab.texts(css(".editor")) == made and tab.value("A note, if you like") == "Half term"
 }
 
 type Day = Int where 1 <= it <= 8

@@ -1,26 +1,10 @@
-import tasks
 import server/scenarios { kill, move_clock, start }
-import ../share/schedule { alternate_weeks, march, pattern, swap }
+import ../share/schedule { march }
 import ./calendar
 import ./main { play }
-import ./scenes { Household, household }
+import ./scenes { at_once, household, late_in_honolulu, standing }
 
 with scenarios
-
-// It's 23:30 on March 1 in Honolulu, and Ann's swap for tonight is waiting.
-pub fn late_in_honolulu() -> Household {
-  them = household(zone: "Pacific/Honolulu")
-  them.agree(pattern(1, alternate_weeks))
-  move_clock(24h + 30m)
-  _ = them.ann_proposes(swap(to_second: [1]))
-  them
-}
-
-// The zone, the date, and how the latest proposal stands.
-pub fn standing(them: Household) -> Text {
-  ours = them.cy.send(Server.calendar.get(them.id))
-  "{ours.zone} {ours.today} {them.outcomes().last() else never}"
-}
 
 test "one parent can't end tonight alone, by moving the zone east and straight back" {
   play(() => {
@@ -116,8 +100,7 @@ test "a request that's accepted as it's withdrawn ends just one way" {
   play(() => {
     them = household()
     them.bo_asks_for("Asia/Tokyo")
-    steps = [(them.ann, them.accepting_zone()), (them.bo, them.withdrawing_zone())]
-    replies = simulate(only: [], () => tasks.map_index(2, i => steps[i].0.post_call(steps[i].1)))
+    replies = at_once([(them.ann, them.accepting_zone()), (them.bo, them.withdrawing_zone())])
     expect replies.count(reply => reply.contains(no_longer_waiting)) == 1
     expect them.cy.send(Server.calendar.get(them.id)).zone
       == if replies[0].status() == 200 { "Asia/Tokyo" } else { "UTC" }
@@ -127,8 +110,8 @@ test "a request that's accepted as it's withdrawn ends just one way" {
 test "when both parents ask at once, just one request waits" {
   play(() => {
     them = household()
-    steps = [(them.ann, them.moving_to("Asia/Tokyo")), (them.bo, them.moving_to("Europe/Paris"))]
-    replies = simulate(only: [], () => tasks.map_index(2, i => steps[i].0.post_call(steps[i].1)))
+    replies =
+      at_once([(them.ann, them.moving_to("Asia/Tokyo")), (them.bo, them.moving_to("Europe/Paris"))])
     expect replies.count(reply => reply.contains("already waiting")) == 1
     expect them.zone_review()?.zone
       == if replies[0].status() == 200 { "Asia/Tokyo" } else { "Europe/Paris" }
