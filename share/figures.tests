@@ -1,20 +1,18 @@
 import ./schedule { Terms, agreed, march, pattern, swap, two_two_three }
 
-pub fn stay(home: Home, first: Int, nights: Int) -> Stay {
-  Stay { home, first: march(first), nights }
-}
+pub fn stay(home: Home, first: Date, nights: Int) -> Stay { Stay { home, first, nights } }
 
 test "two weeks of 2-2-3 are even, and the calendar's first night isn't a handover" {
-  expect between(agreed([pattern(1, two_two_three)]), march(1), march(14)) == Figures {
-    first: HomeFigures { nights: 7, longest_away: stay(:second, 12, 3) },
-    second: HomeFigures { nights: 7, longest_away: stay(:first, 5, 3) },
+  expect between(agreed([pattern(march(1), two_two_three)]), march(1), march(14)) == Figures {
+    first: HomeFigures { nights: 7, longest_away: stay(:second, march(12), 3) },
+    second: HomeFigures { nights: 7, longest_away: stay(:first, march(5), 3) },
     handovers: 5,
   }
 }
 
 test "a stay that runs past the period is counted whole, but its nights aren't" {
-  expect between(agreed([pattern(1, "AAAAAAA BBBBBBB")]), march(8), march(9)) == Figures {
-    first: HomeFigures { nights: 0, longest_away: stay(:second, 8, 7) },
+  expect between(agreed([pattern(march(1), "AAAAAAA BBBBBBB")]), march(8), march(9)) == Figures {
+    first: HomeFigures { nights: 0, longest_away: stay(:second, march(8), 7) },
     second: HomeFigures { nights: 2, longest_away: none },
     handovers: 1,
   }
@@ -34,9 +32,11 @@ test "the figures match a count made night by night" (
   a: Day,
   b: Day,
 ) {
-  var terms: List<Terms> = [pattern(starts, two_two_three)]
+  var terms: List<Terms> = [pattern(march(starts), two_two_three)]
   for (day, is_to_first) in moves {
-    terms.push(if is_to_first { swap(to_first: [day]) } else { swap(to_second: [day]) })
+    terms.push(
+      if is_to_first { swap(to_first: [march(day)]) } else { swap(to_second: [march(day)]) }
+    )
   }
 
   // Day n is at position n.

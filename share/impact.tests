@@ -9,60 +9,66 @@ import ./schedule {
 // With the swap:  AABBAAA BBBBBBB AAAAAAA
 test "an even swap can more than double the time away" {
   found = of(
-    agreed([pattern(1, two_two_three)]),
-    swap(to_first: [31, 32], to_second: [24, 25]),
+    agreed([pattern(march(1), two_two_three)]),
+    swap(to_first: [march(31), on("2027-04-01")], to_second: [march(24), march(25)]),
   ).periods[0]
   before = found.before else never
-  expect (found.from, found.to) == (march(10), march(46))
+  expect (found.from, found.to) == (march(10), on("2027-04-15"))
   expect (before.first.nights, before.second.nights, before.handovers) == (18, 19, 16)
   expect (found.after.first.nights, found.after.second.nights, found.after.handovers)
     == (18, 19, 12)
-  expect before.first.longest_away == stay(:second, 12, 3)
-  expect found.after.first.longest_away == stay(:second, 22, 7)
-  expect found.after.second.longest_away == stay(:first, 29, 7)
+  expect before.first.longest_away == stay(:second, march(12), 3)
+  expect found.after.first.longest_away == stay(:second, march(22), 7)
+  expect found.after.second.longest_away == stay(:first, march(29), 7)
 }
 
 test "a holiday nearby doesn't hide a long stay that the swap makes" {
-  holiday = swap(to_second: [10, 11, 15, 16])
-  found = of(agreed([pattern(1, two_two_three), holiday]), swap(to_second: [24, 25]))
-  expect found.periods[0].before?.first.longest_away == stay(:second, 8, 11)
-  expect found.periods[0].after.first.longest_away == stay(:second, 8, 11)
-  expect found.long_stays == [LongStay { stay: stay(:second, 22, 7), usual: 3 }]
+  holiday = swap(to_second: [march(10), march(11), march(15), march(16)])
+  found =
+    of(agreed([pattern(march(1), two_two_three), holiday]), swap(to_second: [march(24), march(25)]))
+  expect found.periods[0].before?.first.longest_away == stay(:second, march(8), 11)
+  expect found.periods[0].after.first.longest_away == stay(:second, march(8), 11)
+  expect found.long_stays == [LongStay { stay: stay(:second, march(22), 7), usual: 3 }]
 }
 
 test "a swap that only shortens a long stay gets no warning" {
-  holiday = swap(to_second: [10, 11, 15, 16])
-  found = of(agreed([pattern(1, two_two_three), holiday]), swap(to_first: [13]))
+  holiday = swap(to_second: [march(10), march(11), march(15), march(16)])
+  found = of(agreed([pattern(march(1), two_two_three), holiday]), swap(to_first: [march(13)]))
   expect found.periods[0].from == march(1) and found.long_stays.is_empty()
 }
 
 test "the changeover between two patterns can make a stay that neither has" {
-  found = of(agreed([pattern(1, "AAAAAAA BBBBBBB")]), pattern(8, "AAAAAAA BBBBBBB"))
-  expect found.long_stays == [LongStay { stay: stay(:first, 1, 14), usual: 7 }]
+  found = of(agreed([pattern(march(1), "AAAAAAA BBBBBBB")]), pattern(march(8), "AAAAAAA BBBBBBB"))
+  expect found.long_stays == [LongStay { stay: stay(:first, march(1), 14), usual: 7 }]
 }
 
 test "a first pattern has nothing to be compared with" {
-  found = of([], pattern(1, two_two_three))
+  found = of([], pattern(march(1), two_two_three))
   expect found.periods[0].before is none and found.long_stays.is_empty()
   expect (found.periods[0].after.first.nights, found.periods[0].after.second.nights) == (42, 42)
 }
 
 test "a holiday doesn't hide that a new pattern has longer stays" {
-  holiday = swap(to_second: [10, 11, 15, 16])
-  found = of(agreed([pattern(1, two_two_three), holiday]), pattern(8, "AAABBBB"))
+  holiday = swap(to_second: [march(10), march(11), march(15), march(16)])
+  found = of(agreed([pattern(march(1), two_two_three), holiday]), pattern(march(8), "AAABBBB"))
   expect found.longer_routines == [LongerRoutine { home: :second, before: 3, after: 4 }]
 }
 
 test "one night over the usual gets a warning, as does a long stay straight after another" {
-  found = of(agreed([pattern(1, "AAABBBB")]), swap(to_first: [7], to_second: [15]))
+  found =
+    of(agreed([pattern(march(1), "AAABBBB")]), swap(to_first: [march(7)], to_second: [march(15)]))
   expect found.long_stays == [
-    LongStay { stay: stay(:first, 7, 4), usual: 3 },
-    LongStay { stay: stay(:second, 11, 5), usual: 4 },
+    LongStay { stay: stay(:first, march(7), 4), usual: 3 },
+    LongStay { stay: stay(:second, march(11), 5), usual: 4 },
   ]
 
   // Here the second stay's only changed night is its first.
-  joined = of(agreed([pattern(1, "AAABBBB")]), swap(to_first: [6, 7], to_second: [10]))
-  expect joined.long_stays.map(it => it.stay) == [stay(:first, 6, 4), stay(:second, 10, 5)]
+  joined = of(
+    agreed([pattern(march(1), "AAABBBB")]),
+    swap(to_first: [march(6), march(7)], to_second: [march(10)]),
+  )
+  expect joined.long_stays.map(it => it.stay)
+    == [stay(:first, march(6), 4), stay(:second, march(10), 5)]
 }
 
 table Routine | letters: Str      | longest_first: Int | longest_second: Int {
@@ -76,13 +82,17 @@ type DaysLater = Int where 0 <= it <= 710
 type Change = swap(Day, Day) | pattern(Day, Routine)
 
 fn trade(a: Int, b: Int) -> Terms {
-  if a == b { swap(to_first: [a]) } else { swap(to_first: [a], to_second: [b]) }
+  if a == b {
+    swap(to_first: [march(a)])
+  } else {
+    swap(to_first: [march(a)], to_second: [march(b)])
+  }
 }
 
 fn terms_of(change: Change) -> Terms {
   match change {
     :swap(a, b) => trade(a, b)
-    :pattern(starts, routine) => pattern(starts, routine.letters)
+    :pattern(starts, routine) => pattern(march(starts), routine.letters)
   }
 }
 
@@ -92,8 +102,10 @@ test "the warnings and the timeline's stays match a reading made night by night"
   holiday: (DaysLater, Day, Day),
   change: Change,
 ) {
-  history = [pattern(1, routine.letters), trade(holiday.0 + holiday.1, holiday.0 + holiday.2)]
-    + earlier_swaps.map(((a, b)) => trade(a, b))
+  history = [
+    pattern(march(1), routine.letters),
+    trade(holiday.0 + holiday.1, holiday.0 + holiday.2),
+  ] + earlier_swaps.map(((a, b)) => trade(a, b))
   (before, after) = (agreed(history), agreed(history + [terms_of(change)]))
   found = of(before, terms_of(change))
   in_force = if change is :pattern(_, proposed) { proposed } else { routine }
@@ -104,7 +116,7 @@ test "the warnings and the timeline's stays match a reading made night by night"
   for day in 1..800 {
     if now[day + 1] == now[day] { continue }
     first = replace(edit began, day + 1)
-    whole = stay(if now[day] == 'A' { :first } else { :second }, first, day + 1 - first)
+    whole = stay(if now[day] == 'A' { :first } else { :second }, march(first), day + 1 - first)
     if found.periods[0].from <= march(day) and march(first) <= found.periods[0].to {
       stays.push(whole)
     }
@@ -125,7 +137,7 @@ test "the warnings and the timeline's stays match a reading made night by night"
 type Start = Int where 0 <= it <= 6
 type Patterns = List<(Start, Routine)> where it.size <= 6
 
-fn day_of(start: Start) -> Int { 3 + 35 * start }
+fn date_of(start: Start) -> Date { march(3 + 35 * start) }
 
 fn lengthened(was: Routine, now: Routine) -> List<LongerRoutine> {
   both = [
@@ -138,8 +150,8 @@ fn lengthened(was: Routine, now: Routine) -> List<LongerRoutine> {
 
 // Gives the positions of the agreements that decide a night, in the order that they first do.
 fn deciding(agreements: [Agreement]) -> List<Int> {
-  Set.of(march(1).through(march(300)).filter_map(it => schedule.night_on(agreements, it)?.source))
-    .map(it => it)
+  nights = march(1).through(march(300))
+  Set.of(nights.filter_map(it => schedule.night_on(agreements, it)?.source)).map(it => it)
 }
 
 // A holiday or a swap may cover all the nights from one start to the next.
@@ -147,10 +159,10 @@ type Covers = List<(Start, Bool)> where it.size <= 2
 
 fn cover(start: Start, is_swap: Bool) -> Terms {
   if is_swap {
-    return swap(to_first: List.filled_by(35, i => day_of(start) + i))
+    return swap(to_first: List.filled_by(35, i => shifted(date_of(start), i)))
   }
 
-  :holiday(single("Trip", march(day_of(start)), 35, :first))
+  :holiday(single("Trip", date_of(start), 35, :first))
 }
 
 test "a pattern names each agreed one that it leaves with no night, and is compared with each once" (
@@ -159,39 +171,42 @@ test "a pattern names each agreed one that it leaves with no night, and is compa
   start: Start,
   routine: Routine,
 ) {
-  patterns = earlier.map(((at, it)) => pattern(day_of(at), it.letters))
+  patterns = earlier.map(((at, it)) => pattern(date_of(at), it.letters))
   before = agreed(patterns + covers.map(((at, is_swap)) => cover(at, is_swap)))
-  proposed = pattern(day_of(start), routine.letters)
+  proposed = pattern(date_of(start), routine.letters)
   found = of(before, proposed)
 
-  present = schedule.night_on(agreed(patterns), march(day_of(start)))?.source
+  present = schedule.night_on(agreed(patterns), date_of(start))?.source
   expect found.longer_routines == (present.map(it => lengthened(earlier[it].1, routine)) else [])
 
   kept = deciding(supposing(before, proposed))
   replaced = deciding(agreed(patterns)).filter(it => it == present or start < earlier[it].0)
   expect found.canceled_patterns
     == replaced.filter(it => not kept.has(it)).map(it => CanceledPattern {
-      starts: march(day_of(earlier[it].0)),
+      starts: date_of(earlier[it].0),
       longer_routines: if it == present { [] } else { lengthened(earlier[it].1, routine) },
     })
 }
 
-// From day 141, with the swap:  AABBAAA BBAABBB becomes AAAAAAA BBAABBB
+// From July 19, with the swap:  AABBAAA BBAABBB becomes AAAAAAA BBAABBB
 // With the new pattern too:     AAAAAAA AABBAAA, after three more nights at A.
 test "a pattern is warned of a long stay that it makes with a holiday that's months away" {
-  holiday = swap(to_first: [143, 144])
-  found = of(agreed([pattern(1, two_two_three), holiday]), pattern(15, "AABBAAA"))
-  expect found.long_stays == [LongStay { stay: stay(:first, 138, 12), usual: 5 }]
+  holiday = swap(to_first: [on("2027-07-21"), on("2027-07-22")])
+  found = of(agreed([pattern(march(1), two_two_three), holiday]), pattern(march(15), "AABBAAA"))
+  expect found.long_stays == [LongStay { stay: stay(:first, on("2027-07-16"), 12), usual: 5 }]
 }
 
-// The stay is from July 19 to August 8, which are days 141 to 161.
+// The stay is from July 19 to August 8.
 test "a pattern is warned of the nights that it takes from a trip, and not of those that it adds" {
-  (before, trip) = (agreed([pattern(1, alternate_weeks), summer_trip()]), stay(:first, 141, 21))
-  expect of(before, pattern(8, alternate_weeks)).broken_stays
+  (before, trip) = (
+    agreed([pattern(march(1), alternate_weeks), summer_trip()]),
+    stay(:first, on("2027-07-19"), 21),
+  )
+  expect of(before, pattern(march(8), alternate_weeks)).broken_stays
     == [BrokenStay { stay: trip, nights_lost: 14 }]
-  expect of(before, pattern(155, "BBBBBBB AAAAAAA")).broken_stays
+  expect of(before, pattern(on("2027-08-02"), "BBBBBBB AAAAAAA")).broken_stays
     == [BrokenStay { stay: trip, nights_lost: 7 }]
-  expect of(before, pattern(162, alternate_weeks)).broken_stays.is_empty()
+  expect of(before, pattern(on("2027-08-09"), alternate_weeks)).broken_stays.is_empty()
 }
 
 type Trades = List<(Day, Day)> where it.size <= 6
@@ -205,9 +220,11 @@ test "the stays that a pattern breaks up match a reading made night by night" (
   starts: Day,
   starts_late: Bool,
 ) {
-  history = [pattern(1, routines.0.letters), pattern(later + changeover, routines.1.letters)]
-    + trades.map(((a, b)) => trade(later + a, later + b))
-  proposed = pattern(if starts_late { later + starts } else { starts }, routines.2.letters)
+  history = [
+    pattern(march(1), routines.0.letters),
+    pattern(march(later + changeover), routines.1.letters),
+  ] + trades.map(((a, b)) => trade(later + a, later + b))
+  proposed = pattern(march(if starts_late { later + starts } else { starts }), routines.2.letters)
 
   // Day n is at position n.
   (was, now) =
@@ -217,7 +234,7 @@ test "the stays that a pattern breaks up match a reading made night by night" (
     if now[day] != was[day] { lost += 1 }
     if trades.any(((a, b)) => day == later + a or day == later + b) { has_swap = true }
     if was[day + 1] == was[day] { continue }
-    whole = stay(if was[day] == 'A' { :first } else { :second }, first, day + 1 - first)
+    whole = stay(if was[day] == 'A' { :first } else { :second }, march(first), day + 1 - first)
     if has_swap and lost > 0 { warnings.push(BrokenStay { stay: whole, nights_lost: lost }) }
     (first, lost, has_swap) = (day + 1, 0, false)
   }
@@ -226,7 +243,7 @@ test "the stays that a pattern breaks up match a reading made night by night" (
 }
 
 fn on_alternate_weeks(later: [Terms]) -> List<Agreement> {
-  agreed([pattern(1, alternate_weeks)] + later)
+  agreed([pattern(march(1), alternate_weeks)] + later)
 }
 
 test "an ending shows only the turns that an earlier ending left" {
@@ -236,37 +253,39 @@ test "an ending shows only the turns that an earlier ending left" {
   expect period.before?.first.nights == 14 and period.after.first.nights == 17
 }
 
-// Summer is from July 19 to August 1, which are days 141 to 154.
 test "Summer keeps all its nights under a new pattern, which warns of the stay beside it" {
   (plain, with_summer) = (on_alternate_weeks([]), on_alternate_weeks([:holiday(summer())]))
   moved = march(1)
     .through(march(800))
     .filter(it => schedule.home_on(plain, it) != schedule.home_on(with_summer, it))
   expect moved == on("2027-07-26").through(on("2027-08-01"))
-  expect of(plain, :holiday(summer())).long_stays.map(it => it.stay) == [stay(:first, 141, 21)]
+  expect of(plain, :holiday(summer())).long_stays.map(it => it.stay)
+    == [stay(:first, on("2027-07-19"), 21)]
 
-  opposite = pattern(8, alternate_weeks)
+  opposite = pattern(march(8), alternate_weeks)
   expect of(with_summer, opposite).long_stays.map(it => it.stay)
-    == [stay(:first, 1, 14), stay(:first, 134, 21)]
+    == [stay(:first, march(1), 14), stay(:first, on("2027-07-12"), 21)]
   expect nights_of(supposing(with_summer, opposite), "2027-07-19", 14)
     == "A Summer" + ", A Summer".repeat(13)
 }
 
 test "a pattern from the end of Summer cancels one that was to start with it" {
-  before = on_alternate_weeks([pattern(141, two_two_three), :holiday(summer())])
-  expect of(before, pattern(155, alternate_weeks)).canceled_patterns.map(it => it.starts)
-    == [march(141)]
-  expect of(before, pattern(156, alternate_weeks)).canceled_patterns.is_empty()
+  before = on_alternate_weeks([pattern(on("2027-07-19"), two_two_three), :holiday(summer())])
+  expect of(before, pattern(on("2027-08-02"), alternate_weeks)).canceled_patterns
+      .map(it => it.starts)
+    == [on("2027-07-19")]
+  expect of(before, pattern(on("2027-08-03"), alternate_weeks)).canceled_patterns.is_empty()
 }
 
 // Three years from its start is Friday, March 8, 2030. The pattern moves only Fridays, or
 // Saturdays.
 test "a pattern's long stays are those with a night that it moves within three years" {
   visit = Terms.holiday(yearly("Visit", on("2027-03-10"), 1, :first))
-  fridays = of(agreed([pattern(1, "AAAABAB"), visit]), pattern(8, "AAAAAAB"))
+  fridays = of(agreed([pattern(march(1), "AAAABAB"), visit]), pattern(march(8), "AAAAAAB"))
   expect fridays.long_stays.map(it => it.stay)
     == [Stay { home: :first, first: on("2030-03-04"), nights: 13 }]
-  expect of(agreed([pattern(1, "AAAAABB"), visit]), pattern(8, "AAAAAAB")).long_stays.is_empty()
+  expect of(agreed([pattern(march(1), "AAAAABB"), visit]), pattern(march(8), "AAAAAAB")).long_stays
+    .is_empty()
 }
 
 // All of these fall near New Year, so that they overlap.
@@ -278,6 +297,8 @@ type Event =
   | swap(Day, is_second_year: Bool)
   | pattern(Day, Routine)
 
+fn near_new_year(day: Int) -> Date { shifted(on("2027-12-15"), day) }
+
 type Events = List<Event> where it.size <= 6
 
 // A plain model, which writes out every agreement's nights for six years. `layers` has a list for
@@ -286,7 +307,7 @@ data Written { layers: List<List<(Int, Int, Home)>>, turns: List<List<Turn>> = [
 
 const written_days = 2200
 
-fn day_number(date: Date) -> Int { time.days_between(march(0), date) }
+fn day_number(date: Date) -> Int { time.days_between(march(1), date) + 1 }
 
 fn Written.top(self, day: Int) -> (Int, Int, Home) {
   copy (@layers[day].max_by(it => (it.0, it.1)) else never)
@@ -331,9 +352,9 @@ fn Written.terms(self, event: Event) -> Terms? {
   match event {
     :holiday(day, nights, home, is_yearly, alternates) => {
       timing: holidays.Timing = if is_yearly {
-        :by_date(march(290 + day))
+        :by_date(near_new_year(day))
       } else {
-        :once(march(290 + day))
+        :once(near_new_year(day))
       }
 
       :holiday(Holiday { name: "Any", nights, timing, home, alternates })
@@ -343,10 +364,10 @@ fn Written.terms(self, event: Event) -> Terms? {
       ending(position, "{(try @turns[position].get(Int(is_second_turn))).first}")
     }
     :swap(offset, is_second_year) => {
-      day = 295 + offset + 366 * Int(is_second_year)
-      :swap([Move { night: march(day), to: @top(day).2.other() }])
+      night = near_new_year(5 + offset + 366 * Int(is_second_year))
+      :swap([Move { night, to: @top(day_number(night)).2.other() }])
     }
-    :pattern(day, routine) => pattern(290 + day, routine.letters)
+    :pattern(day, routine) => pattern(near_new_year(day), routine.letters)
   }
 }
 
@@ -360,7 +381,7 @@ test "the nights, turns and warnings of any holidays match a calendar that's wri
   events: Events,
 ) {
   set_time_limit(2m)
-  var before = agreed([pattern(1, two_two_three), :holiday(christmas())])
+  var before = agreed([pattern(march(1), two_two_three), :holiday(christmas())])
   var written = Written { layers: List.filled_by(written_days, _ => []) }
   for it in before { _ = written.add(it.terms) }
   for event in events {
@@ -395,7 +416,7 @@ test "the nights, turns and warnings of any holidays match a calendar that's wri
       first = replace(edit began, day + 1)
       usual = schedule.pattern_on(after, march(first_moved.take() else continue)) else never
       if day + 1 - first > figures.longest_in_pattern(usual, home) {
-        long.push(stay(home, first, day + 1 - first))
+        long.push(stay(home, march(first), day + 1 - first))
       }
     }
 

@@ -1,19 +1,20 @@
 import ./dates { shifted }
 import ./holidays { on, single }
 
-// March 1, 2027 is a Monday. Days past the month's ends run on into the next one, or the last.
+// March 1, 2027 is a Monday. Days past the month's ends run on into other months, which is for
+// tests that draw or count their days. Write any other date with `on`.
 pub fn march(day: Int) -> Date { shifted(Date { year: 2027, month: 3, day: 1 }, day - 1) }
 
 pub const two_two_three = "AABBAAA BBAABBB"
 pub const alternate_weeks = "AAAAAAA BBBBBBB"
 
-pub fn pattern(starts: Int, letters: Str) -> Terms {
-  :pattern(Pattern { starts: march(starts), cycle: homes_from_letters(letters) })
+pub fn pattern(starts: Date, letters: Str) -> Terms {
+  :pattern(Pattern { starts, cycle: homes_from_letters(letters) })
 }
 
-pub fn swap(to_first: [Int] = [], to_second: [Int] = []) -> Terms {
-  moves = to_first.map(day => Move { night: march(day), to: :first })
-    + to_second.map(day => Move { night: march(day), to: :second })
+pub fn swap(to_first: [Date] = [], to_second: [Date] = []) -> Terms {
+  moves = to_first.map(night => Move { night, to: :first })
+    + to_second.map(night => Move { night, to: :second })
   :swap(moves.sorted_by(move => move.night))
 }
 
@@ -21,9 +22,8 @@ pub fn ending(holiday: Int, from: Str) -> Terms {
   :holiday_end(HolidayEnd { holiday, from: on(from) })
 }
 
-// On alternate weeks from March 1, this gives the first home the week between two of its own, July
-// 26 to August 1.
-pub fn summer_trip() -> Terms { swap(to_first: [148, 149, 150, 151, 152, 153, 154]) }
+// On alternate weeks from March 1, this gives the first home the week between two of its own.
+pub fn summer_trip() -> Terms { swap(to_first: on("2027-07-26").through(on("2027-08-01"))) }
 
 pub fn agreed(all_terms: [Terms]) -> List<Agreement> {
   all_terms.map(terms => Agreement { terms, proposed_by: :first, agreed_on: march(1) })
@@ -49,25 +49,35 @@ table letter(home: Home?) -> Text {
 
 test "a pattern repeats from its first night, and keeps to its weekdays" {
   expect letters_of([], 3) == "..."
-  expect letters_of(agreed([pattern(1, two_two_three)]), 18) == "AABBAAABBAABBBAABB"
-  expect letters_of(agreed([pattern(4, two_two_three)]), 18) == "...BAAABBAABBBAABB"
-  expect letters_of(agreed([pattern(-6, two_two_three)]), 9) == "BBAABBBAA"
+  expect letters_of(agreed([pattern(march(1), two_two_three)]), 18) == "AABBAAABBAABBBAABB"
+  expect letters_of(agreed([pattern(march(4), two_two_three)]), 18) == "...BAAABBAABBBAABB"
+  expect letters_of(agreed([pattern(on("2027-02-22"), two_two_three)]), 9) == "BBAABBBAA"
 }
 
 test "the latest swap wins a night, and is named as its source" {
-  agreements = agreed([pattern(1, two_two_three), swap(to_second: [1, 2]), swap(to_first: [2, 3])])
+  agreements = agreed([
+    pattern(march(1), two_two_three),
+    swap(to_second: [march(1), march(2)]),
+    swap(to_first: [march(2), march(3)]),
+  ])
   expect letters_of(agreements, 5) == "BAABA"
   sources = [1, 2, 3, 4].filter_map(day => night_on(agreements, march(day))?.source)
   expect sources.map(it => source_name(agreements, it)) == ["Swap 1", "Swap 2", "Swap 2", "Pattern"]
 }
 
 test "a new pattern leaves earlier nights and agreed swaps alone" {
-  agreements = agreed([pattern(1, two_two_three), swap(to_second: [10]), pattern(8, "AAAAAAB")])
+  agreements = agreed([
+    pattern(march(1), two_two_three),
+    swap(to_second: [march(10)]),
+    pattern(march(8), "AAAAAAB"),
+  ])
   expect letters_of(agreements, 14) == "AABBAAAAABAAAB"
 }
 
 test "a new pattern replaces one that hasn't started yet" {
-  agreements = agreed([pattern(1, "AAAAAAB"), pattern(8, "ABBBBBB"), pattern(3, "BABABAB")])
+  agreements = agreed([
+    pattern(march(1), "AAAAAAB"), pattern(march(8), "ABBBBBB"), pattern(march(3), "BABABAB"),
+  ])
   expect letters_of(agreements, 14) == "AABABABBABABAB"
   expect patterns_from(agreements, march(2)).map(it => it.starts) == [march(1), march(3)]
   expect patterns_from(agreements, march(3)).map(it => it.starts) == [march(3)]
@@ -82,11 +92,11 @@ test "a pattern needs whole weeks and both homes, and a swap needs different nig
 
 test "an older swap outranks a holiday, which outranks older holidays and newer patterns" {
   agreements = agreed([
-    pattern(1, alternate_weeks),
-    swap(to_second: [2]),
+    pattern(march(1), alternate_weeks),
+    swap(to_second: [march(2)]),
     :holiday(single("Fair", march(1), 4, :second)),
     :holiday(single("Trip", march(2), 2, :first)),
-    pattern(1, "AABABAA"),
+    pattern(march(1), "AABABAA"),
   ])
 
   expect nights_of(agreements, "2027-03-01", 5) == "B Fair, B Swap 1, A Trip, B Fair, B Pattern"

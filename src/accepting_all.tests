@@ -2,7 +2,7 @@
 import test_tabs { BrowserTab, css }
 import server/scenarios { TestClient, becomes_true, checkpoint, wait }
 import ../share/holidays { christmas, on, summer, yearly }
-import ../share/schedule { ending, pattern, swap, two_two_three }
+import ../share/schedule { ending, march, pattern, swap, two_two_three }
 import ./account { joined }
 import ./calendar
 import ./main { play }
@@ -10,10 +10,6 @@ import ./proposals
 import ./scenes { Household, household, household_on_alternate_weeks, mail_to }
 
 with scenarios, test_tabs
-
-// These count from March 1.
-const may_11 = 72
-const september_7 = 191
 
 fn open_review_all(them: Household, member: TestClient) -> BrowserTab {
   member.open_tab("/calendars/{them.id}/proposals/all")
@@ -30,7 +26,7 @@ fn household_with_three_waiting() -> Household {
   them = household_on_alternate_weeks()
   _ = them.ann_proposes(:holiday(christmas()), "As we said")
   _ = them.ann_proposes(:holiday(summer()))
-  _ = them.ann_proposes(swap(to_second: [16]), "A late shift")
+  _ = them.ann_proposes(swap(to_second: [march(16)]), "A late shift")
   wait(20s)  // for the mail so far
   them
 }
@@ -80,8 +76,8 @@ test "Bo reads two holidays and a swap, and accepts them all with one reply" {
 test "the list has just the other parent's proposals, and takes two of them for a link" {
   play(() => {
     them = household_on_alternate_weeks()
-    for day in [may_11, 16] { _ = them.ann_proposes(swap(to_second: [day])) }
-    _ = them.bo_proposes(swap(to_first: [september_7]))
+    for night in [on("2027-05-11"), march(16)] { _ = them.ann_proposes(swap(to_second: [night])) }
+    _ = them.bo_proposes(swap(to_first: [on("2027-09-07")]))
     them.bo_asks_for("Europe/Paris")
     expect not them.ann.open_tab("/calendars/{them.id}/proposals").is_visible("Review all")
     tab = them.bo.open_tab("/calendars/{them.id}/proposals")
@@ -101,14 +97,14 @@ test "one that's withdrawn unseen is passed over, and one that's proposed unseen
   play(() => {
     them = household_on_alternate_weeks()
     withdrawn = them.ann_proposes(:holiday(christmas()))
-    _ = them.ann_proposes(swap(to_second: [16]))
+    _ = them.ann_proposes(swap(to_second: [march(16)]))
     tab = open_review_all(them, them.bo)
 
     // The page would hear of Ann's changes at once, so his press is held until she has made them.
     tab.set_network(:late_request(3s))
     tab.click("Accept all")
     them.ann.send(Server.proposals.withdraw(them.id, withdrawn))
-    _ = them.ann_proposes(swap(to_second: [may_11]))
+    _ = them.ann_proposes(swap(to_second: [on("2027-05-11")]))
     wait(15s)
     expect status(tab) == "1 proposal was agreed."
     expect passed_over(tab)
@@ -122,7 +118,7 @@ test "Accept all is stopped once if a proposal has slipped into the list" {
   play(() => {
     them = household_with_three_waiting()
     tab = open_review_all(them, them.bo)
-    _ = them.ann_proposes(swap(to_second: [may_11]))
+    _ = them.ann_proposes(swap(to_second: [on("2027-05-11")]))
     expect becomes_true(15s, () => listed(tab).size == 4)
     tab.click("Accept all")
     expect tab.has_text(css("form"), "changed") and them.outcomes().count(it => it == "open") == 4
@@ -138,7 +134,7 @@ test "a holiday that would pass the 150 nights is passed over, and the rest go a
     them.agree(:holiday(yearly("Summer", on("2027-07-02"), 62, :second)))
     _ = them.ann_proposes(:holiday(yearly("Fall", on("2027-10-01"), 26, :first)))
     _ = them.ann_proposes(:holiday(yearly("Winter", on("2028-01-05"), 26, :second)))
-    _ = them.ann_proposes(swap(to_second: [16]))
+    _ = them.ann_proposes(swap(to_second: [march(16)]))
     tab = open_review_all(them, them.bo)
     reason = "Yearly holidays can total 150 nights at most, and this would make 176. Agree to end one first."
     expect tab.texts(css(".alert.danger"))
@@ -203,7 +199,7 @@ test "each one's warnings count those above it, and are the ones that its histor
   play(() => {
     them = household_on_alternate_weeks()
     them.agree(:holiday(christmas()))
-    for terms in [swap(to_first: [8]), swap(to_first: [9]), ending(1, "2028-12-24")] {
+    for terms in [swap(to_first: [march(8)]), swap(to_first: [march(9)]), ending(1, "2028-12-24")] {
       _ = them.ann_proposes(terms)
     }
 
@@ -224,7 +220,7 @@ test "each one's warnings count those above it, and are the ones that its histor
 test "of two first patterns, the newer is marked beforehand as one that will lapse" {
   play(() => {
     them = household()
-    for letters in [two_two_three, "AAAAAAB"] { _ = them.ann_proposes(pattern(1, letters)) }
+    for letters in [two_two_three, "AAAAAAB"] { _ = them.ann_proposes(pattern(march(1), letters)) }
     tab = open_review_all(them, them.bo)
     expect tab.texts(css(".in-line + .in-line .alert.danger")) == [
       "This will be passed over, and isn't counted below. It lapses when one above it is agreed.",
@@ -241,7 +237,10 @@ test "of two first patterns, the newer is marked beforehand as one that will lap
 test "on a phone, the count comes into view above a long list of those passed over" {
   play(() => {
     them = household_with_three_waiting()
-    for _ in 0..10 { _ = them.ann_proposes(swap(to_second: [16, 17])) }
+    for _ in 0..10 {
+      _ = them.ann_proposes(swap(to_second: [march(16), march(17)]))
+    }
+
     tab = open_review_all(them, them.bo)
     tab.resize(320, 600)
     expect not tab.overflows_horizontally(css("html"))

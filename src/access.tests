@@ -2,7 +2,7 @@ import calls { Edit, Seen }
 import server/access_test { Customer }
 import server/scenarios { TestClient, checkpoint }
 import server/two_worlds
-import ../share/holidays { christmas, summer }
+import ../share/holidays { christmas, on, summer }
 import ../share/impact { Impact }
 import ../share/schedule { ending, march, pattern, swap, two_two_three }
 import ./account { joined, mailed_code }
@@ -52,15 +52,20 @@ fn set_up_family(name: Str) -> Customer {
 
 // Leaves a proposal with each kind of answer, and one that's open.
 fn negotiate(them: Household, note: Str) {
-  them.bo.send(them.accepting(them.ann_proposes(pattern(1, two_two_three), note)))
+  them.bo.send(them.accepting(them.ann_proposes(pattern(march(1), two_two_three), note)))
   them.agree(:holiday(christmas()))
   them.agree(ending(1, "2028-12-24"))
-  for day in [31, 32] { _ = them.ann_proposes(swap(to_first: [day]), note) }
+  for night in [march(31), on("2027-04-01")] {
+    _ = them.ann_proposes(swap(to_first: [night]), note)
+  }
+
   expect them.bo.send(them.accepting_all(them.bo, note)).agreed == 2
-  ids = [17, 18, 22].map(day => them.ann_proposes(swap(to_first: [day]), note))
+  ids = [march(17), march(18), march(22)].map(
+    night => them.ann_proposes(swap(to_first: [night]), note)
+  )
   them.bo.send(Server.proposals.decline(them.id, ids[0], note))
   them.ann.send(Server.proposals.withdraw(them.id, ids[1]))
-  _ = them.ann_proposes(swap(to_first: [23]), note, replaces: ids[2])
+  _ = them.ann_proposes(swap(to_first: [march(23)]), note, replaces: ids[2])
 }
 
 // Ends a request in each way, and leaves one waiting.
@@ -103,7 +108,13 @@ fn expect_no_say_in_the_zone(them: Household, outsider: TestClient, refusal: cal
 
 // Nor this one's, which would say how each of the proposals had closed.
 fn expect_no_accepting_all(them: Household, outsider: TestClient, refusal: calls.CallErrorKind) {
-  proposal = Proposal { author: :first, terms: swap(to_first: [3]), note: "", date: march(1) }
+  proposal = Proposal {
+    author: :first,
+    terms: swap(to_first: [march(3)]),
+    note: "",
+    date: march(1),
+  }
+
   guesses = List.filled_by(6, id => InLine { id, proposal, impact: Impact {}, obstacle: none })
   expect outsider.send(Server.proposals.accept_all(them.id, Seen.of(guesses), "")) fails e
     and e.kind == refusal
@@ -119,9 +130,11 @@ test "nobody but the parents can tell what's been proposed or declined" with sce
     _ = worlds.secretly(owner: them.ann, outsiders: [them.cy, stranger], () => {
       _ = them.ann_proposes(:holiday(summer()), "Wedding")
       _ = them.ann_proposes(ending(1, "2028-12-24"), "Moving")
-      declined = them.ann_proposes(swap(to_first: [3]), "Hospital")
+      declined = them.ann_proposes(swap(to_first: [march(3)]), "Hospital")
       them.bo.send(Server.proposals.decline(them.id, declined, "Interview"))
-      them.ann.post_call(Server.proposals.propose(them.id, swap(to_first: [4]), none, "Again"))
+      them.ann.post_call(
+        Server.proposals.propose(them.id, swap(to_first: [march(4)]), none, "Again")
+      )
     })
 
     expect_no_say_in_the_zone(them, them.cy, :forbidden)
@@ -136,7 +149,7 @@ test "nobody but the parents can tell what's been proposed or declined" with sce
 test "a caregiver sees an agreed swap, but not its note" with scenarios {
   set_time_limit(5m)
   two_worlds.run(play, worlds => {
-    (them, terms) = (household_with_pattern(), swap(to_first: [3]))
+    (them, terms) = (household_with_pattern(), swap(to_first: [march(3)]))
     _ = worlds.secretly_either(
       owner: them.ann,
       outsiders: [them.cy],

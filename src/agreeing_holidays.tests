@@ -3,7 +3,7 @@ import test_tabs { css }
 import server/scenarios { checkpoint, move_clock, wait }
 import ../share/endless { endless_reason }
 import ../share/holidays { Holiday, birthday, christmas, every_monday, on, single, summer }
-import ../share/schedule { pattern, swap }
+import ../share/schedule { march, pattern, swap }
 import ./main { play }
 import ./refusals
 import ./scenes { Household, household_on_alternate_weeks, mail_to, open_proposal }
@@ -70,11 +70,11 @@ test "a birthday warns that it moves a night out of Summer" {
   })
 }
 
-// Day 300 is December 25, 2027, and day 665 is December 24, 2028.
 test "Christmas lapses a swap whose night it moves, and adds a warning to one whose night stays" {
   play(() => {
     them = household_on_alternate_weeks()
-    ids = [300, 665].map(day => them.ann_proposes(swap(to_second: [day])))
+    nights = [on("2027-12-25"), on("2028-12-24")]
+    ids = nights.map(night => them.ann_proposes(swap(to_second: [night])))
     as_first_seen = them.accepting(ids[1])
     them.agree(:holiday(christmas()))
     expect them.outcomes() == ["agreed", "lapsed", "open", "agreed"]
@@ -92,7 +92,7 @@ test "Christmas lapses a swap whose night it moves, and adds a warning to one wh
 test "Christmas warns of a night that an older swap keeps" {
   play(() => {
     them = household_on_alternate_weeks()
-    them.agree(swap(to_second: [665]))
+    them.agree(swap(to_second: [on("2028-12-24")]))
     tab = open_proposal(them, them.bo, them.ann_proposes(:holiday(christmas())))
     expect tab.texts(css(".alert:not(.long-stay)")) == ["Swap 1 keeps Dec 24, 2028 with Bo."]
     tab.click("Accept the holiday")
@@ -104,7 +104,7 @@ test "a waiting pattern that holidays have since made endless says so, and can b
   set_time_limit(2m)
   play(() => {
     them = household_on_alternate_weeks()
-    id = them.ann_proposes(pattern(8, "BAAAAAA"))
+    id = them.ann_proposes(pattern(march(8), "BAAAAAA"))
     for i, holiday in every_monday() {
       if i == 30 { move_clock(24h) }  // for another day's allowance
       them.agree(:holiday(holiday))
@@ -123,7 +123,10 @@ test "a waiting pattern that holidays have since made endless says so, and can b
 // Summer is agreed, then a swap that gives Bo one of its nights, and then this.
 fn household_with_a_busy_summer(fair: Holiday) -> Household {
   them = household_on_alternate_weeks()
-  for terms in [:holiday(summer()), swap(to_second: [145]), :holiday(fair)] { them.agree(terms) }
+  for terms in [:holiday(summer()), swap(to_second: [on("2027-07-23")]), :holiday(fair)] {
+    them.agree(terms)
+  }
+
   them
 }
 

@@ -1,7 +1,8 @@
 // A parent reads and answers a proposal on the page.
 import test_tabs { css }
 import server/scenarios { becomes_true, wait }
-import ../share/schedule { swap }
+import ../share/holidays { on }
+import ../share/schedule { march, swap }
 import ./calendar
 import ./main { play }
 import ./scenes { household_on_alternate_weeks, household_with_pattern, open_proposal }
@@ -13,7 +14,10 @@ with scenarios, test_tabs
 test "the other parent sees what a swap does, and accepts it" {
   play(() => {
     them = household_with_pattern()
-    id = them.ann_proposes(swap(to_first: [14], to_second: [10, 11]), "I'm away for work.")
+    id = them.ann_proposes(
+      swap(to_first: [march(14)], to_second: [march(10), march(11)]),
+      "I'm away for work.",
+    )
     tab = open_proposal(them, them.bo, id)
     expect tab.texts(css(".moves-list li"))
       == ["Wed, Mar 10 to Bo", "Thu, Mar 11 to Bo", "Sun, Mar 14 to Ann"]
@@ -43,13 +47,13 @@ test "the other parent sees what a swap does, and accepts it" {
 test "its author can only withdraw a proposal, and a caregiver can't open it" {
   play(() => {
     them = household_with_pattern()
-    id = them.ann_proposes(swap(to_first: [3]))
+    id = them.ann_proposes(swap(to_first: [march(3)]))
     expect open_proposal(them, them.cy, id).is_visible("That's only for the two parents.")
     tab = open_proposal(them, them.ann, id)
     expect not tab.is_visible("Accept the swap")
     tab.click("Withdraw")
     tab.click("Withdraw it")
-    open_proposal(them, them.bo, them.ann_proposes(swap(to_first: [4]))).click("Decline")
+    open_proposal(them, them.bo, them.ann_proposes(swap(to_first: [march(4)]))).click("Decline")
     expect them.outcomes() == ["agreed", "withdrawn", "declined"] and them.first_week() == "AABBAAA"
   })
 }
@@ -57,8 +61,8 @@ test "its author can only withdraw a proposal, and a caregiver can't open it" {
 test "Accept is stopped once if the figures have changed on the screen" {
   play(() => {
     them = household_with_pattern()
-    tab = open_proposal(them, them.bo, them.ann_proposes(swap(to_first: [3])))
-    them.agree(swap(to_first: [4]))
+    tab = open_proposal(them, them.bo, them.ann_proposes(swap(to_first: [march(3)])))
+    them.agree(swap(to_first: [march(4)]))
     expect becomes_true(15s, () => tab.texts(css(".figure"))[1] == "4 → 7 nights")
     tab.click("Accept the swap")
     expect tab.has_text(css("form"), "changed") and them.first_week() == "AABAAAA"
@@ -70,10 +74,10 @@ test "Accept is stopped once if the figures have changed on the screen" {
 test "a swap that lapses while its Accept is on the way says why" {
   play(() => {
     them = household_with_pattern()
-    tab = open_proposal(them, them.bo, them.ann_proposes(swap(to_first: [3, 4])))
+    tab = open_proposal(them, them.bo, them.ann_proposes(swap(to_first: [march(3), march(4)])))
     tab.set_network(:late_request(3s))
     tab.click("Accept the swap")
-    them.agree(swap(to_first: [4]))
+    them.agree(swap(to_first: [march(4)]))
     wait(15s)
     expect tab.has_text(
       css("main"),
@@ -86,7 +90,7 @@ test "a swap that lapses while its Accept is on the way says why" {
 test "a swap is agreed once, whatever the network does" {
   play(() => {
     them = household_with_pattern()
-    tab = open_proposal(them, them.bo, them.ann_proposes(swap(to_first: [3])))
+    tab = open_proposal(them, them.bo, them.ann_proposes(swap(to_first: [march(3)])))
     tab.set_network(each(:lost_request(1), :lost_reply(1), :repeat(5s)))
     tab.click("Accept the swap")
     wait(45s)
@@ -98,7 +102,7 @@ test "a swap is agreed once, whatever the network does" {
 test "the parents see what's waiting on the calendar, and a caregiver doesn't" {
   play(() => {
     them = household_with_pattern()
-    _ = them.ann_proposes(swap(to_first: [3, 4, 8]))
+    _ = them.ann_proposes(swap(to_first: [march(3), march(4), march(8)]))
     tabs = [them.ann, them.bo, them.cy].map(it => it.open_tab("/calendars/{them.id}"))
     expect tabs.map(it => it.texts(css(".proposed .date")).join(" ")) == ["3 4 8", "3 4 8", ""]
     expect tabs.map(it => it.texts(css(".badge")).join(" ")) == ["Waiting", "1 Yours to answer", ""]
@@ -111,9 +115,9 @@ test "the parents see what's waiting on the calendar, and a caregiver doesn't" {
 test "the history lists how each proposal ended, newest first" {
   play(() => {
     them = household_with_pattern()
-    _ = them.bo_proposes(swap(to_second: [5, 6]))
-    them.agree(swap(to_second: [6]))
-    _ = them.ann_proposes(swap(to_first: [3]))
+    _ = them.bo_proposes(swap(to_second: [march(5), march(6)]))
+    them.agree(swap(to_second: [march(6)]))
+    _ = them.ann_proposes(swap(to_first: [march(3)]))
     tab = them.ann.open_tab("/calendars/{them.id}/proposals")
     expect tab.texts(css(".waiting a")) == ["Mar 3 to Ann"]
     expect tab.texts(css("td a"))
@@ -127,7 +131,7 @@ test "the history lists how each proposal ended, newest first" {
 test "a stay's bar is as wide as its nights in the period, and is labeled with all of them" {
   play(() => {
     them = household_with_pattern()
-    tab = open_proposal(them, them.bo, them.ann_proposes(swap(to_second: [20])))
+    tab = open_proposal(them, them.bo, them.ann_proposes(swap(to_second: [march(20)])))
     for edge in ["began-earlier", "ends-later"] {
       bar = css("[aria-label=Before] .{edge}")
       expect tab.texts(bar) == ["3"]
@@ -140,7 +144,10 @@ test "a stay's bar is as wide as its nights in the period, and is labeled with a
 test "the three longest stays are shown, and the rest are folded away" {
   play(() => {
     them = household_on_alternate_weeks()
-    id = them.ann_proposes(swap(to_first: [8, 22, 23, 36, 50, 51, 64, 65, 78, 79, 80]))
+    id = them.ann_proposes(swap(to_first: [
+      march(8), march(22), march(23), on("2027-04-05"), on("2027-04-19"), on("2027-04-20"),
+      on("2027-05-03"), on("2027-05-04"), on("2027-05-17"), on("2027-05-18"), on("2027-05-19"),
+    ]))
     tab = open_proposal(them, them.bo, id)
     expect tab.texts(css(".effect > .long-stay")).map(it => Text(it.cut_text(" nights").0))
       == ["Mar 15 – Mar 23 makes 9", "Apr 12 – Apr 20 makes 9", "May 10 – May 19 makes 10"]

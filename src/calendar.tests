@@ -11,8 +11,8 @@ with scenarios, test_tabs
 test "a caregiver sees each night's home and source, and the month's figures" {
   play(() => {
     them = household_with_pattern()
-    them.agree(swap(to_first: [3], to_second: [6, 7]))
-    them.agree(swap(to_first: [6]))
+    them.agree(swap(to_first: [march(3)], to_second: [march(6), march(7)]))
+    them.agree(swap(to_first: [march(6)]))
     tab = them.cy.open_tab("/calendars/{them.id}")
     expect shown_nights(tab) == "AAABAAB BBAABBB AABBAAA BBAABBB AAB".replace(" ", "")
     expect tab.texts(css(".night .source"))[1..7]
@@ -41,7 +41,7 @@ test "a page that's left open follows new agreements, and the date" {
   play(() => {
     them = household_with_pattern(zone: "Pacific/Kiritimati")
     tab = them.cy.open_tab("/calendars/{them.id}")
-    them.agree(swap(to_second: [2]))
+    them.agree(swap(to_second: [march(2)]))
     wait(58m)
     expect tab.is_visible("Tonight with Ann") and shown_nights(tab).starts_with("ABBB")
     wait(4m)
@@ -52,7 +52,7 @@ test "a page that's left open follows new agreements, and the date" {
 test "a calendar that hasn't begun says when it will, and a stranger sees none of it" {
   play(() => {
     them = household()
-    them.agree(pattern(29, two_two_three))
+    them.agree(pattern(march(29), two_two_three))
     tab = them.ann.open_tab("/calendars/{them.id}?month=9999-12")
     expect tab.is_visible("The calendar begins on Mon, Mar 29") and shown_nights(tab) == "AAB"
     stranger = joined("mal").open_tab("/calendars/{them.id}")
@@ -64,7 +64,7 @@ test "a calendar that hasn't begun says when it will, and a stranger sees none o
 test "the year counts the nights since the calendar began, swaps included" {
   play(() => {
     them = household_with_pattern()
-    them.agree(swap(to_first: [8, 9]))
+    them.agree(swap(to_first: [march(8), march(9)]))
     tab = them.cy.open_tab("/calendars/{them.id}/year")
     expect tab.texts(css(".totals dd")) == [
       "156 nights", "150 nights", "129", "3 nights", "Mar 12 – Mar 14", "7 nights",
@@ -83,7 +83,7 @@ test "the month names a holiday's nights, the year marks them, and the figures c
   play(() => {
     them = household_on_alternate_weeks()
     them.agree(:holiday(single("Ski trip", march(5), 5, :second)))
-    them.agree(swap(to_first: [9]))
+    them.agree(swap(to_first: [march(9)]))
     tab = them.cy.open_tab("/calendars/{them.id}")
     expect tab.texts(css(".night .source"))[3..9]
       == ["Pattern", "Ski trip", "Ski trip", "Ski trip", "Ski trip", "Swap 1"]

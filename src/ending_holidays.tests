@@ -1,7 +1,7 @@
 // The parents end a holiday.
 import test_tabs { BrowserTab, css }
 import server/scenarios { move_clock, wait }
-import ../share/holidays { christmas }
+import ../share/holidays { christmas, on }
 import ../share/schedule { ending, swap }
 import ./main { play }
 import ./scenes { Household, household_on_alternate_weeks, open_proposal }
@@ -171,7 +171,7 @@ test "a swap that an ending makes lapse says so, as does an editor that starts f
   play(() => {
     them = household_on_alternate_weeks()
     them.agree(:holiday(christmas()))
-    id = them.ann_proposes(swap(to_first: [300]))
+    id = them.ann_proposes(swap(to_first: [on("2027-12-25")]))
     them.agree(ending(1, "2027-12-24"))
     why = "It lapsed on Mar 1, when the ending of Christmas changed at least one of its nights."
     tab = open_proposal(them, them.ann, id)

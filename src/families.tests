@@ -1,6 +1,6 @@
 import test_tabs { css, open_tab }
 import server/scenarios { becomes_true }
-import ../share/schedule { pattern, two_two_three }
+import ../share/schedule { march, pattern, two_two_three }
 import ./account { join_by_form, joined }
 import ./calendar
 import ./main { play }
@@ -50,7 +50,7 @@ test "a parent changes their own name, and asks for a time zone" with scenarios,
 test "the parents can correct the zone while a first pattern waits" with scenarios {
   play(() => {
     them = household()
-    _ = them.ann_proposes(pattern(1, two_two_three))
+    _ = them.ann_proposes(pattern(march(1), two_two_three))
     them.agree_on_zone("America/Chicago")
     expect them.bo.send(Server.calendar.get(them.id)).zone == "America/Chicago"
   })
@@ -121,7 +121,7 @@ test "a calendar that was started by mistake is deleted, with its invitations"
     (ann, bo) = (joined("ann"), joined("bo"))
     id = ann.send(Server.families.start(details_for("Mia")))
     invite(ann, id, "bo", :parent)
-    _ = ann.send(Server.proposals.propose(id, pattern(1, two_two_three), none, ""))
+    _ = ann.send(Server.proposals.propose(id, pattern(march(1), two_two_three), none, ""))
     tab = ann.open_tab("/calendars/{id}/people")
     tab.click("Delete this calendar")
     tab.click("Delete it")

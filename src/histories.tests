@@ -53,7 +53,7 @@ fn Model.day_in(self, place: Place) -> Int {
 }
 
 fn Model.terms(self, ahead: DaysAhead, kind: Kind) -> Terms {
-  if kind is :pattern { return pattern(@day + ahead, "ABABABB") }
+  if kind is :pattern { return pattern(march(@day + ahead), "ABABABB") }
   if kind is :holiday {
     return :holiday(single("Trip", march(@day + ahead), 3, :second))
   }

@@ -9,10 +9,6 @@ import ./scenes { Household, household_on_alternate_weeks }
 
 with scenarios, test_tabs
 
-// These count from March 1.
-const july_22 = 144
-const december_24 = 299
-
 fn entries(them: Household) -> List<Text> {
   them.cy.open_tab("/calendars/{them.id}/holidays").texts(css(".holidays p"))
 }
@@ -46,7 +42,7 @@ test "a birthday that's swapped is with the other parent, until it's swapped bac
   play(() => {
     them = household_on_alternate_weeks()
     them.agree(:holiday(birthday()))
-    id = them.ann_proposes(swap(to_first: [july_22]))
+    id = them.ann_proposes(swap(to_first: [on("2027-07-22")]))
     as_agreed: List<Text> = [
       "Next: Jul 22, with Bo",
       "1 night every year, from July 22. Always with Bo, beginning in 2027.",
@@ -59,7 +55,7 @@ test "a birthday that's swapped is with the other parent, until it's swapped bac
       "1 night every year, from July 22. Usually with Bo.",
     ]
 
-    them.agree(swap(to_second: [july_22]))
+    them.agree(swap(to_second: [on("2027-07-22")]))
     expect entries(them) == as_agreed
   })
 }
@@ -84,7 +80,7 @@ test "a turn that has lost all its nights isn't given to its usual parent, even 
     them = household_on_alternate_weeks()
     them.agree(:holiday(christmas()))
     them.agree(:holiday(single("Visit", on("2027-12-25"), 1, :first)))
-    them.agree(swap(to_first: [december_24, december_24 + 2]))
+    them.agree(swap(to_first: [on("2027-12-24"), on("2027-12-26")]))
     them.agree(:holiday(single("Fair", on("2027-07-22"), 1, :second)))
     them.agree(:holiday(summer()))
     expect entries(them)[..6] == [
@@ -102,7 +98,7 @@ test "a turn that's under way still names its swapped nights once they've passed
   play(() => {
     them = household_on_alternate_weeks()
     them.agree(:holiday(single("Ski trip", march(1), 5, :second)))
-    them.agree(swap(to_first: [2, 3]))
+    them.agree(swap(to_first: [march(2), march(3)]))
     move_clock(72h)
     expect entries(them) == [
       "Now: Mar 1 – Mar 5, with Bo, apart from Mar 2 – Mar 3, which are with Ann by Swap 1",
@@ -149,8 +145,8 @@ test "every night on the Holidays screen is with the parent whom the month gives
           turns["Trip{i}"] = (day, nights, if home is :first { "Ann" } else { "Bo" })
         }
         :swap(day, nights) => {
-          days = List.filled_by(nights, it => december_24 - 24 + day + it)
-          anns = days.filter(it => them.nights("{march(it)}").starts_with("A"))
+          days = List.filled_by(nights, it => on("2027-12-{day + it}"))
+          anns = days.filter(it => them.nights("{it}").starts_with("A"))
           them.agree(swap(to_first: days.filter(it => not anns.has(it)), to_second: anns))
         }
       }

@@ -2,7 +2,7 @@ import calls { Edit }
 import unicode
 import server/scenarios { checkpoint, move_clock, wait }
 import ../share/homes { ChildrenNames, Home, Names, ParentName }
-import ../share/schedule { swap }
+import ../share/schedule { march, swap }
 import ./account { joined }
 import ./calendar
 import ./families { Settings }
@@ -17,7 +17,7 @@ test "each parent hears of the other's step, but not their note, and a caregiver
     them = household_with_pattern()
     wait(20s)
     since = checkpoint()
-    id = them.ann_proposes(swap(to_first: [3]), "A private note")
+    id = them.ann_proposes(swap(to_first: [march(3)]), "A private note")
     them.bo.send(them.accepting(id))
     link = "https://app.example/calendars/{them.id}/proposals/{id}"
     expect mail_to("bo", since)
@@ -25,8 +25,9 @@ test "each parent hears of the other's step, but not their note, and a caregiver
     expect mail_to("ann", since)
       == ["bo has accepted your proposal, and the calendar has been updated. {link}"]
 
-    them.bo.send(Server.proposals.decline(them.id, them.ann_proposes(swap(to_first: [4])), ""))
-    them.ann.send(Server.proposals.withdraw(them.id, them.ann_proposes(swap(to_first: [4]))))
+    another = swap(to_first: [march(4)])
+    them.bo.send(Server.proposals.decline(them.id, them.ann_proposes(another), ""))
+    them.ann.send(Server.proposals.withdraw(them.id, them.ann_proposes(another)))
     invite(them.bo, them.id, "di", :caregiver)
     expect mail_to("ann", since).count(it => it.starts_with("bo has declined")) == 1
     expect mail_to("bo", since).count(it => it.starts_with("ann has withdrawn")) == 1
@@ -107,15 +108,16 @@ test "a parent who floods the other is stopped until tomorrow, but can still ans
     // Ann has already made a calendar, two invitations and a proposal.
     them = household_with_pattern()
     for _ in 0..36 {
-      them.ann.send(Server.proposals.withdraw(them.id, them.ann_proposes(swap(to_first: [3]))))
+      id = them.ann_proposes(swap(to_first: [march(3)]))
+      them.ann.send(Server.proposals.withdraw(them.id, id))
     }
 
-    expect them.ann_proposes(swap(to_first: [3])) fails e and e.message.contains("tomorrow")
+    expect them.ann_proposes(swap(to_first: [march(3)])) fails e and e.message.contains("tomorrow")
     expect invite(them.ann, them.id, "di", :caregiver) fails e and e.message.contains("tomorrow")
-    bos = them.bo_proposes(swap(to_first: [4]))
+    bos = them.bo_proposes(swap(to_first: [march(4)]))
     them.ann.send(them.accepting(bos))
     move_clock(15h)
-    _ = them.ann_proposes(swap(to_first: [3]))
+    _ = them.ann_proposes(swap(to_first: [march(3)]))
   })
 }
 

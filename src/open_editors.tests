@@ -39,7 +39,12 @@ test "an editor sends what it first showed, or else says why it can't" {
     them = household_on_alternate_weeks()
     fair = Terms.holiday(yearly("Fair", march(7), 2, :first))
     them.agree(fair)
-    for terms in [ending(1, "2028-03-07"), swap(to_first: [10]), pattern(15, "AAAAAAB"), fair] {
+    for terms in [
+      ending(1, "2028-03-07"),
+      swap(to_first: [march(10)]),
+      pattern(march(15), "AAAAAAB"),
+      fair,
+    ] {
       _ = them.ann_proposes(terms)
     }
 
@@ -49,8 +54,8 @@ test "an editor sends what it first showed, or else says why it can't" {
     match event {
       :midnight => move_clock(2h)
       :ending_agreed => them.agree(ending(1, "2028-03-07"))
-      :swap_agreed => them.agree(swap(to_first: [10]))
-      :pattern_agreed => them.agree(pattern(8, alternate_weeks))
+      :swap_agreed => them.agree(swap(to_first: [march(10)]))
+      :pattern_agreed => them.agree(pattern(march(8), alternate_weeks))
     }
 
     wait(2m)
@@ -83,8 +88,8 @@ test "keeping an editor's first choice in its address doesn't get in the way of 
 
 test "each editor says what a suggested change will do to the proposal that it starts from" {
   terms: Terms = each(
-    swap(to_second: [16]),
-    pattern(8, two_two_three),
+    swap(to_second: [march(16)]),
+    pattern(march(8), two_two_three),
     :holiday(summer()),
     ending(1, "2028-12-24"),
   )

@@ -2,6 +2,7 @@
 import test_tabs { css, open_tab }
 import zone
 import server/scenarios { move_clock }
+import ../share/holidays { on }
 import ../share/homes { Home }
 import ../share/schedule {
   agreed, alternate_weeks, home_on, march, pattern, summer_trip, swap, two_two_three,
@@ -40,7 +41,7 @@ test "one parent adapts a common pattern, and the other accepts it" {
 test "a change starts from the present pattern, and its mistakes are explained" {
   play(() => {
     them = household_with_pattern()
-    them.agree(swap(to_first: [22]))
+    them.agree(swap(to_first: [march(22)]))
     tab = them.bo.open_tab("/calendars/{them.id}/pattern/new")
     expect shown_nights(tab) == "BBAABBB" + "AABBAAA" and tab.count(css(".moved")) == 0
     tab.click("Alternate weekends")
@@ -66,7 +67,7 @@ test "a change starts from the present pattern, and its mistakes are explained" 
 test "an old pattern is dated by the cycle that's under way" {
   play(() => {
     them = household()
-    them.agree(pattern(-18, two_two_three))
+    them.agree(pattern(on("2027-02-10"), two_two_three))
     expect them.cy.open_tab("/calendars/{them.id}/pattern").is_visible("Mon, Mar 1: with Bo")
     expect them.first_week() == "BBAABBB"
   })
@@ -75,20 +76,20 @@ test "an old pattern is dated by the cycle that's under way" {
 test "a pattern that starts midweek shows no date before its first night" {
   play(() => {
     them = household()
-    tab = open_proposal(them, them.bo, them.ann_proposes(pattern(10, "AAABBBB")))
+    tab = open_proposal(them, them.bo, them.ann_proposes(pattern(march(10), "AAABBBB")))
     expect tab.texts(css(".night .date")).join(" ") == "15 16 10 11 12 13 14"
     tab.click("Suggest a change")
     expect shown_nights(tab) == "AAABBBB" and tab.value("First night") == "2027-03-10"
   })
 }
 
-// Day 183 is August 30, long after the 12 weeks that the figures cover.
+// August 30 is long after the 12 weeks that the figures cover.
 test "a parent is told that a pattern would cancel one that's agreed for later" {
   play(() => {
     them = household()
-    them.agree(pattern(1, "AAABBBB"))
-    them.agree(pattern(183, two_two_three))
-    tab = open_proposal(them, them.bo, them.ann_proposes(pattern(8, "AAABBBB")))
+    them.agree(pattern(march(1), "AAABBBB"))
+    them.agree(pattern(on("2027-08-30"), two_two_three))
+    tab = open_proposal(them, them.bo, them.ann_proposes(pattern(march(8), "AAABBBB")))
     expect tab.texts(css(".difference")).all(it => it == "No change")
     expect tab.texts(css(".alert")) == [
       "This cancels the pattern that was agreed to start on Aug 30. Compared with that, the longest time away from Ann goes from 3 to 4 nights.",
@@ -99,8 +100,8 @@ test "a parent is told that a pattern would cancel one that's agreed for later" 
 test "a pattern that starts before the calendar does is compared with the one that it cancels" {
   play(() => {
     them = household()
-    them.agree(pattern(183, two_two_three))
-    tab = open_proposal(them, them.bo, them.ann_proposes(pattern(8, "AAAABBA AAAAAAA")))
+    them.agree(pattern(on("2027-08-30"), two_two_three))
+    tab = open_proposal(them, them.bo, them.ann_proposes(pattern(march(8), "AAAABBA AAAAAAA")))
     expect tab.texts(css(".alert")) == [
       "This cancels the pattern that was agreed to start on Aug 30. Compared with that, the longest time away from Bo goes from 3 to 12 nights.",
     ]
@@ -110,7 +111,7 @@ test "a pattern that starts before the calendar does is compared with the one th
 test "the pattern screen doesn't put one night at both homes when the pattern changes midweek" {
   play(() => {
     them = household_with_pattern()
-    them.agree(pattern(10, "AABBBBA"))
+    them.agree(pattern(march(10), "AABBBBA"))
     tab = them.cy.open_tab("/calendars/{them.id}/pattern")
     expect tab.is_visible("Mon, Mar 8: with Bo") and not tab.is_visible("Mon, Mar 8: with Ann")
     expect tab.is_visible("Wed, Mar 10: with Bo") and not tab.is_visible("Wed, Mar 10: with Ann")
@@ -126,7 +127,7 @@ test "each date on the pattern screen has the home that the calendar gives it" (
   set_time_limit(2m)
   play(() => {
     them = household()
-    history = [pattern(first - 14, two_two_three), pattern(second, "ABABABB")]
+    history = [pattern(march(first - 14), two_two_three), pattern(march(second), "ABABABB")]
     for terms in history { them.agree(terms) }
     tab = them.cy.open_tab("/calendars/{them.id}/pattern")
     screen = tab.screen()
@@ -187,7 +188,7 @@ test "a pattern can't be sent while its first night is half erased" {
 test "a pattern that breaks up a summer trip says so, in the editor and on the proposal" {
   play(() => {
     them = household()
-    them.agree(pattern(1, alternate_weeks))
+    them.agree(pattern(march(1), alternate_weeks))
     them.agree(summer_trip())
     editor = them.bo.open_tab("/calendars/{them.id}/pattern/new")
     editor.type("First night", "2027-03-08")
@@ -207,13 +208,13 @@ test "a pattern that breaks up a summer trip says so, in the editor and on the p
   })
 }
 
-// The swap gives Ann December 27 to January 2, between two of her weeks.
+// The swap gives Ann the week between two of her own.
 test "a stay that runs into another year gives both, from either side of New Year" {
   play(() => {
     them = household()
-    them.agree(pattern(1, alternate_weeks))
-    them.agree(swap(to_first: [302, 303, 304, 305, 306, 307, 308]))
-    id = them.ann_proposes(pattern(8, alternate_weeks))
+    them.agree(pattern(march(1), alternate_weeks))
+    them.agree(swap(to_first: on("2027-12-27").through(on("2028-01-02"))))
+    id = them.ann_proposes(pattern(march(8), alternate_weeks))
     them.bo.send(them.accepting(id))
     warning = "Ann's stay from Dec 20, 2027 to Jan 9, 2028 would lose 14 of its 21 nights."
     expect open_proposal(them, them.bo, id).has_text(css(".alert"), warning)
@@ -232,16 +233,19 @@ fn cancels(date: Str) -> Text {
   "This cancels the pattern that was agreed to start on {date}."
 }
 
-// Day 99 is June 7.
 test "a pattern names each agreed one that it leaves with no night, wherever it's shown" {
-  (starts, canceled) =
-    each<(Int, List<Text>)>((99, ["Jun 7"]), (98, ["Jun 7"]), (100, []), (1, ["Mar 1", "Jun 7"]))
+  (starts, canceled) = each<(Text, List<Text>)>(
+    ("2027-06-07", ["Jun 7"]),
+    ("2027-06-06", ["Jun 7"]),
+    ("2027-06-08", []),
+    ("2027-03-01", ["Mar 1", "Jun 7"]),
+  )
 
   play(() => {
     them = household_on_alternate_weeks()
-    them.agree(pattern(99, three_four))
+    them.agree(pattern(on("2027-06-07"), three_four))
     editor = them.ann.open_tab("/calendars/{them.id}/pattern/new")
-    editor.type("First night", "{march(starts)}")
+    editor.type("First night", starts)
     editor.click("2-2-3")
     warnings = css(".effect .alert:not(.long-stay), .editor .alert:not(.long-stay)")
     expect editor.texts(warnings) == canceled.map(it => cancels(it))
@@ -258,8 +262,8 @@ test "a pattern names each agreed one that it leaves with no night, wherever it'
 test "a pattern is compared just once with one that it cancels from the same night" {
   play(() => {
     them = household_on_alternate_weeks()
-    them.agree(pattern(99, two_two_three))
-    tab = open_proposal(them, them.bo, them.ann_proposes(pattern(99, "AAABBBB")))
+    them.agree(pattern(on("2027-06-07"), two_two_three))
+    tab = open_proposal(them, them.bo, them.ann_proposes(pattern(on("2027-06-07"), "AAABBBB")))
     expect tab.texts(css(".alert:not(.long-stay)"))
       == [cancels("Jun 7"), "Swaps aside, the longest time away from Ann goes from 3 to 4 nights."]
   })

@@ -1,3 +1,4 @@
+import ../share/dates { shifted }
 import ../share/holidays {
   Week, WeekdayRule, birthday, by_weekday, christmas, every_monday, on, single, summer, yearly,
 }
@@ -8,7 +9,7 @@ import ../share/schedule {
 // The first week is AABBAAA.
 pub fn plan_with_pattern() -> Plan {
   var plan = Plan {}
-  agree(edit plan, pattern(1, two_two_three))
+  agree(edit plan, pattern(march(1), two_two_three))
   plan
 }
 
@@ -21,7 +22,7 @@ fn agree(edit plan: Plan, terms: Terms) {
 
 test "a swap moves its nights once the other parent accepts it" {
   var plan = plan_with_pattern()
-  id = propose(edit plan, swap(to_first: [3], to_second: [6, 7]))
+  id = propose(edit plan, swap(to_first: [march(3)], to_second: [march(6), march(7)]))
   expect plan.accept(id, :first, "", march(1)) fails Refusal.own_proposal
   expect letters_of(plan.agreements, 7) == "AABBAAA"
   plan.accept(id, :second, "", march(3))
@@ -31,10 +32,12 @@ test "a swap moves its nights once the other parent accepts it" {
 
 test "a swap stays lapsed when its night moves back" {
   var plan = plan_with_pattern()
-  (overlapping, apart) =
-    (propose(edit plan, swap(to_second: [5, 6])), propose(edit plan, swap(to_first: [4])))
-  agree(edit plan, swap(to_second: [6]))
-  agree(edit plan, swap(to_first: [6]))
+  (overlapping, apart) = (
+    propose(edit plan, swap(to_second: [march(5), march(6)])),
+    propose(edit plan, swap(to_first: [march(4)])),
+  )
+  agree(edit plan, swap(to_second: [march(6)]))
+  agree(edit plan, swap(to_first: [march(6)]))
   expect plan.accept(overlapping, :second, "", march(1)) fails Refusal.closed(:lapsed)
   plan.accept(apart, :second, "", march(1))
   expect letters_of(plan.agreements, 7) == "AABAAAA"
@@ -42,22 +45,26 @@ test "a swap stays lapsed when its night moves back" {
 
 test "a new pattern ends rival patterns, and just the swaps whose nights it moves" {
   var plan = plan_with_pattern()
-  for terms in [swap(to_first: [3]), swap(to_second: [5]), pattern(8, "ABABABA")] {
+  for terms in [
+    swap(to_first: [march(3)]),
+    swap(to_second: [march(5)]),
+    pattern(march(8), "ABABABA"),
+  ] {
     _ = propose(edit plan, terms)
   }
 
-  agree(edit plan, pattern(2, "AAAAAAB"))
+  agree(edit plan, pattern(march(2), "AAAAAAB"))
   expect plan.proposals[1..4].map(it => it.closing?.outcome.name else "open")
     == ["lapsed", "open", "lapsed"]
 }
 
 test "a proposal expires when its first night has passed, unless it's the first pattern" {
   var plan = Plan {}
-  first = propose(edit plan, pattern(1, two_two_three))
+  first = propose(edit plan, pattern(march(1), two_two_three))
   plan.expire(march(2))
   plan.accept(first, :second, "", march(2))
 
-  id = propose(edit plan, each(swap(to_first: [3, 12]), pattern(3, "AAAAAAB")))
+  id = propose(edit plan, each(swap(to_first: [march(3), march(12)]), pattern(march(3), "AAAAAAB")))
   plan.expire(march(3))
   expect plan.proposals[id].is_open()
   plan.expire(march(4))
@@ -66,20 +73,22 @@ test "a proposal expires when its first night has passed, unless it's the first 
 
 test "terms that can't apply are refused" {
   var empty = Plan {}, plan = plan_with_pattern()
-  expect propose(edit empty, swap(to_first: [3])) fails Refusal.before_the_pattern(_)
-  expect propose(edit empty, pattern(-366, two_two_three)) fails Refusal.too_far_back
-  expect propose(edit empty, pattern(733, two_two_three)) fails Refusal.too_far_ahead
-  expect propose(edit plan, swap(to_first: [3, 5])) fails Refusal.already_there(_)
-  expect propose(edit plan, swap(to_first: [3, 733])) fails Refusal.too_far_ahead
-  expect propose(edit plan, pattern(0, "AAAAAAB")) fails Refusal.has_passed(_)
-  expect plan.propose(:first, swap(to_first: [3, 4]), "", march(4)) fails Refusal.has_passed(_)
+  (too_early, too_late) = (shifted(march(1), -367), shifted(march(1), 732))
+  expect propose(edit empty, swap(to_first: [march(3)])) fails Refusal.before_the_pattern(_)
+  expect propose(edit empty, pattern(too_early, two_two_three)) fails Refusal.too_far_back
+  expect propose(edit empty, pattern(too_late, two_two_three)) fails Refusal.too_far_ahead
+  expect propose(edit plan, swap(to_first: [march(3), march(5)])) fails Refusal.already_there(_)
+  expect propose(edit plan, swap(to_first: [march(3), too_late])) fails Refusal.too_far_ahead
+  expect propose(edit plan, pattern(on("2027-02-28"), "AAAAAAB")) fails Refusal.has_passed(_)
+  begun = swap(to_first: [march(3), march(4)])
+  expect plan.propose(:first, begun, "", march(4)) fails Refusal.has_passed(_)
 }
 
 test "one parent's waiting proposals are limited, which doesn't stop the other's" {
   var plan = plan_with_pattern()
-  for _ in 0..20 { _ = propose(edit plan, swap(to_first: [3])) }
-  expect propose(edit plan, swap(to_first: [3])) fails Refusal.too_many_open
-  expect plan.propose(:second, swap(to_first: [3]), "", march(1)) == 21
+  for _ in 0..20 { _ = propose(edit plan, swap(to_first: [march(3)])) }
+  expect propose(edit plan, swap(to_first: [march(3)])) fails Refusal.too_many_open
+  expect plan.propose(:second, swap(to_first: [march(3)]), "", march(1)) == 21
 }
 
 fn one_night(date: Str) -> Terms { :holiday(single("Visit", on(date), 1, :first)) }
@@ -87,7 +96,7 @@ fn one_night(date: Str) -> Terms { :holiday(single("Visit", on(date), 1, :first)
 test "a holiday begins within two years, on a night that a pattern covers" {
   var unplanned = Plan {}, plan = plan_with_pattern()
   expect propose(edit unplanned, :holiday(christmas())) fails Refusal.holiday_before_the_pattern(_)
-  agree(edit unplanned, pattern(3, two_two_three))
+  agree(edit unplanned, pattern(march(3), two_two_three))
   expect propose(edit unplanned, one_night("2027-03-02")) fails Refusal.holiday_before_the_pattern(
     _
   )
@@ -104,7 +113,11 @@ test "a holiday begins within two years, on a night that a pattern covers" {
 test "a waiting holiday outlasts every agreement, until its first night has passed" {
   var plan = plan_with_pattern()
   id = propose(edit plan, one_night("2027-03-03"))
-  for terms in [pattern(2, "AAAAAAB"), one_night("2027-03-03"), swap(to_second: [3])] {
+  for terms in [
+    pattern(march(2), "AAAAAAB"),
+    one_night("2027-03-03"),
+    swap(to_second: [march(3)]),
+  ] {
     agree(edit plan, terms)
   }
 
@@ -116,7 +129,7 @@ test "a waiting holiday outlasts every agreement, until its first night has pass
 
 fn plan_on_alternate_weeks(later: [Terms]) -> Plan {
   var plan = Plan {}
-  for terms in [pattern(1, alternate_weeks)] + later { agree(edit plan, terms) }
+  for terms in [pattern(march(1), alternate_weeks)] + later { agree(edit plan, terms) }
   plan
 }
 
@@ -142,16 +155,16 @@ test "a holiday is ended from the start of a remaining turn, within two years" {
   agree(edit plan, ending(1, "2027-12-24"))
 }
 
-// Day 300 is December 25, 2027, which Christmas moved. It didn't move day 665, December 24, 2028.
+// Christmas moved December 25, 2027, but not December 24, 2028.
 test "an ending lapses that holiday's other endings, and just the swaps whose nights it moves" {
   var plan = plan_on_alternate_weeks([:holiday(christmas()), :holiday(summer())])
   waiting: List<Terms> = [
     ending(1, "2028-12-24"),
-    swap(to_first: [300]),
-    swap(to_second: [665]),
+    swap(to_first: [on("2027-12-25")]),
+    swap(to_second: [on("2028-12-24")]),
     ending(2, "2027-07-19"),
     :holiday(christmas()),
-    pattern(8, two_two_three),
+    pattern(march(8), two_two_three),
   ]
 
   for terms in waiting { _ = propose(edit plan, terms) }
@@ -162,10 +175,10 @@ test "an ending lapses that holiday's other endings, and just the swaps whose ni
 
 test "neither a pattern nor an ending can leave a home with no nights for good" {
   var plan = plan_on_alternate_weeks(every_monday().map(it => Terms.holiday(it)))
-  expect propose(edit plan, pattern(8, "BAAAAAA")) fails Refusal.endless_stay
+  expect propose(edit plan, pattern(march(8), "BAAAAAA")) fails Refusal.endless_stay
   agree(edit plan, :holiday(birthday()))
   waiting = propose(edit plan, ending(61, "2028-07-22"))
-  agree(edit plan, pattern(8, "BAAAAAA"))
+  agree(edit plan, pattern(march(8), "BAAAAAA"))
   expect plan.accept(waiting, :second, "", march(1)) fails Refusal.endless_stay
 }
 
@@ -173,7 +186,7 @@ test "neither a pattern nor an ending can leave a home with no nights for good" 
 test "holidays are taken for as long as every stay has an end" {
   var mondays = every_monday().map(it => Terms.holiday(it))
   last_of_february = mondays.remove(9)
-  var plan = plan_on_alternate_weeks([pattern(1, "BAAAAAA")] + mondays)
+  var plan = plan_on_alternate_weeks([pattern(march(1), "BAAAAAA")] + mondays)
   expect propose(edit plan, last_of_february) fails Refusal.endless_stay
 }
 
@@ -192,7 +205,7 @@ fn plan_with_waiting(waiting: [Terms]) -> Plan {
 }
 
 test "a forecast counts the earlier proposals, so neighbors are agreed together" {
-  var plan = plan_with_waiting([swap(to_first: [8]), swap(to_first: [9])])
+  var plan = plan_with_waiting([swap(to_first: [march(8)]), swap(to_first: [march(9)])])
   forecasts = plan.forecast(:second, march(1))
   expect forecasts.map(it => it.impact.long_stays[0].stay.nights) == [8, 9]
   expect plan.accept_all(listings(forecasts), :second, "", march(1)) == Tally { agreed: [1, 2] }
@@ -200,7 +213,11 @@ test "a forecast counts the earlier proposals, so neighbors are agreed together"
 }
 
 test "nothing is agreed on figures that counted a withdrawn proposal, or missed an agreed one" {
-  var plan = plan_with_waiting([swap(to_first: [8]), swap(to_first: [9]), swap(to_first: [120])])
+  var plan = plan_with_waiting([
+    swap(to_first: [march(8)]),
+    swap(to_first: [march(9)]),
+    swap(to_first: [on("2027-06-28")]),
+  ])
   listed = listings(plan.forecast(:second, march(1)))
   var withdrawn = copy plan
   withdrawn.withdraw(1, :first, march(1))
@@ -208,15 +225,15 @@ test "nothing is agreed on figures that counted a withdrawn proposal, or missed 
     == Tally { agreed: [3], passed_over: [(1, :closed(:withdrawn)), (2, :not_as_listed)] }
   expect withdrawn.proposals[2].is_open()
 
-  agree(edit plan, swap(to_first: [121]))
+  agree(edit plan, swap(to_first: [on("2027-06-29")]))
   expect plan.accept_all(listed, :second, "", march(1))
     == Tally { agreed: [1, 2], passed_over: [(3, :not_as_listed)] }
 }
 
 test "of two rivals the older is agreed, and the newer isn't even if the older is withdrawn" {
   rivals: List<Terms> = each(
-    [swap(to_first: [8]), swap(to_first: [8, 9])],
-    [pattern(8, two_two_three), pattern(15, "AAAAAAB")],
+    [swap(to_first: [march(8)]), swap(to_first: [march(8), march(9)])],
+    [pattern(march(8), two_two_three), pattern(march(15), "AAAAAAB")],
   )
 
   var plan = plan_with_waiting(rivals)
@@ -232,14 +249,14 @@ test "of two rivals the older is agreed, and the newer isn't even if the older i
 }
 
 test "a pattern's forecast warns of a stay that an earlier swap in the list makes" {
-  plan = plan_with_waiting([schedule.summer_trip(), pattern(8, alternate_weeks)])
+  plan = plan_with_waiting([schedule.summer_trip(), pattern(march(8), alternate_weeks)])
   expect plan.impact_of(plan.proposals[2]).broken_stays.is_empty()
   expect plan.forecast(:second, march(1))[1].impact.broken_stays.map(it => it.nights_lost) == [14]
 }
 
 test "holidays that would together leave a home with no nights aren't all agreed" {
   mondays = every_monday().map(it => Terms.holiday(it))
-  var plan = plan_on_alternate_weeks([pattern(1, "BAAAAAA")] + mondays[2..])
+  var plan = plan_on_alternate_weeks([pattern(march(1), "BAAAAAA")] + mondays[2..])
   ids = mondays[..2].map(it => propose(edit plan, it))
   forecasts = plan.forecast(:second, march(1))
   expect forecasts.map(it => it.impact.is_endless) == [false, true]
@@ -248,7 +265,11 @@ test "holidays that would together leave a home with no nights aren't all agreed
 }
 
 test "a list is taken oldest first and once, and never for its author or too late" {
-  var plan = plan_with_waiting([swap(to_second: [2]), swap(to_second: [72]), swap(to_second: [16])])
+  var plan = plan_with_waiting([
+    swap(to_second: [march(2)]),
+    swap(to_second: [on("2027-05-11")]),
+    swap(to_second: [march(16)]),
+  ])
   listed = listings(plan.forecast(:second, march(1)).reversed())
   expect plan.forecast(:first, march(1)).is_empty()
   expect plan.accept_all(listed, :first, "", march(1)).passed_over.all(it => it.1 is :own_proposal)
@@ -262,7 +283,7 @@ test "a list is taken oldest first and once, and never for its author or too lat
 test "a withdrawal doesn't stop later proposals whose warnings still read the same" {
   var plan = plan_with_waiting([
     :holiday(christmas()),
-    swap(to_second: [145]),
+    swap(to_second: [on("2027-07-23")]),
     :holiday(summer()),
     :holiday(birthday()),
   ])
@@ -275,7 +296,7 @@ test "a withdrawal doesn't stop later proposals whose warnings still read the sa
 }
 
 test "a swap is passed over if its only change is a warning of a holiday" {
-  var plan = plan_with_waiting([swap(to_second: [2])])
+  var plan = plan_with_waiting([swap(to_second: [march(2)])])
   listed = listings(plan.forecast(:second, march(1)))
   agree(edit plan, one_night("2027-03-02"))
   expect plan.impact_of(plan.proposals[1]).periods == listed.get(1)?.impact.periods
@@ -284,7 +305,7 @@ test "a swap is passed over if its only change is a warning of a holiday" {
 
 test "17 holidays are listed and agreed inside a stay of 41 years, which is counted whole" {
   today = on("2027-01-08")
-  var history: List<Terms> = [pattern(-48, "AAAAAAA AAAAAAA AABAAAA AAAAAAA")]
+  var history: List<Terms> = [pattern(on("2027-01-11"), "AAAAAAA AAAAAAA AABAAAA AAAAAAA")]
   for month in 1..=12 {
     for week in Week.all.filter(it => month != 2 or it != :last) {
       rule = WeekdayRule { nights_before: 0, week, weekday: 3, month }

@@ -58,7 +58,7 @@ fn take_step(edit current: Plan, edit model: Model, step: Step, today: Date) {
     :pattern(author, day, is_even) => {
       _ = current.propose(
         author,
-        pattern(day, if is_even { "ABABABA" } else { "BBBBBAA" }),
+        pattern(march(day), if is_even { "ABABABA" } else { "BBBBBAA" }),
         "",
         today,
       )

@@ -15,7 +15,7 @@ with scenarios
 test "only the other parent answers, and only the author withdraws" {
   play(() => {
     (them, stranger) = (household_with_pattern(), joined("mal"))
-    id = them.ann_proposes(swap(to_first: [3], to_second: [6, 7]))
+    id = them.ann_proposes(swap(to_first: [march(3)], to_second: [march(6), march(7)]))
     for answer in [them.accepting(id), Server.proposals.decline(them.id, id, "")] {
       expect them.ann.send(answer) fails e and e.message.contains("your own proposal")
       expect them.cy.send(answer) fails e and e.message == "That's only for the two parents."
@@ -34,9 +34,10 @@ test "only the other parent answers, and only the author withdraws" {
 test "a lapsed swap moves none of its nights, even after a restart" {
   play(() => {
     them = household_with_pattern()
-    accepting = them.accepting(them.ann_proposes(swap(to_first: [3], to_second: [6, 7])))
-    them.agree(swap(to_second: [7]))
-    them.agree(swap(to_first: [7]))
+    accepting =
+      them.accepting(them.ann_proposes(swap(to_first: [march(3)], to_second: [march(6), march(7)])))
+    them.agree(swap(to_second: [march(7)]))
+    them.agree(swap(to_first: [march(7)]))
     kill()
     start([])
     expect them.bo.send(accepting) fails e and e.message.contains("has lapsed")
@@ -47,9 +48,9 @@ test "a lapsed swap moves none of its nights, even after a restart" {
 test "a swap isn't accepted on figures that a neighboring swap has changed" {
   play(() => {
     them = household_with_pattern()
-    id = them.ann_proposes(swap(to_first: [3]))
+    id = them.ann_proposes(swap(to_first: [march(3)]))
     as_first_seen = them.accepting(id)
-    them.agree(swap(to_first: [4]))
+    them.agree(swap(to_first: [march(4)]))
     expect them.bo.send(as_first_seen) fails e and e.message == refusals.figures_changed
     expect them.first_week() == "AABAAAA"
     them.bo.send(them.accepting(id))
@@ -60,10 +61,10 @@ test "a swap isn't accepted on figures that a neighboring swap has changed" {
 test "a pattern isn't accepted without a warning that has come since, though its figures stand" {
   play(() => {
     them = household_with_pattern()
-    id = them.ann_proposes(pattern(15, "AABBAAA"))
+    id = them.ann_proposes(pattern(march(15), "AABBAAA"))
     (seen, as_first_seen) =
       (them.bo.send(Server.proposals.review(them.id, id)).impact, them.accepting(id))
-    them.agree(swap(to_first: [143, 144]))
+    them.agree(swap(to_first: [on("2027-07-21"), on("2027-07-22")]))
     latest = them.bo.send(Server.proposals.review(them.id, id)).impact
     expect latest.periods == seen.periods
     expect them.bo.send(as_first_seen) fails e and e.message == refusals.figures_changed
@@ -74,8 +75,8 @@ test "a pattern isn't accepted without a warning that has come since, though its
 test "a pattern isn't accepted as it looked before a trip that it breaks up was agreed" {
   play(() => {
     them = household()
-    them.agree(pattern(1, alternate_weeks))
-    id = them.bo_proposes(pattern(8, alternate_weeks))
+    them.agree(pattern(march(1), alternate_weeks))
+    id = them.bo_proposes(pattern(march(8), alternate_weeks))
     as_first_seen = them.accepting(id)
     them.agree(summer_trip())
     expect them.ann.send(as_first_seen) fails e and e.message == refusals.figures_changed
@@ -86,10 +87,10 @@ test "a pattern isn't accepted as it looked before a trip that it breaks up was 
 test "an answered proposal keeps the figures that it was answered on" {
   play(() => {
     them = household_with_pattern()
-    id = them.ann_proposes(swap(to_first: [3]))
+    id = them.ann_proposes(swap(to_first: [march(3)]))
     seen = them.bo.send(Server.proposals.review(them.id, id)).impact
     them.bo.send(them.accepting(id))
-    them.agree(swap(to_first: [4]))
+    them.agree(swap(to_first: [march(4)]))
     expect them.bo.send(Server.proposals.review(them.id, id)).impact == seen
   })
 }
@@ -98,14 +99,14 @@ test "tonight's swap expires at the family's own midnight" {
   play(() => {
     // The scene starts just after 22:00 there.
     them = household_with_pattern(zone: "Pacific/Auckland")
-    accepting = them.accepting(them.ann_proposes(swap(to_second: [1, 5])))
+    accepting = them.accepting(them.ann_proposes(swap(to_second: [march(1), march(5)])))
     wait(110m)
     expect them.outcomes() == ["agreed", "open"]
     wait(10m)
     expect them.bo.send(accepting) fails e and e.message.contains("has expired")
-    expect them.ann_proposes(swap(to_second: [1])) fails e
+    expect them.ann_proposes(swap(to_second: [march(1)])) fails e
       and e.message == "March 1, 2027 has already passed."
-    them.agree(swap(to_second: [5]))
+    them.agree(swap(to_second: [march(5)]))
     expect them.outcomes() == ["agreed", "expired", "agreed"]
   })
 }
@@ -113,7 +114,7 @@ test "tonight's swap expires at the family's own midnight" {
 test "changing the time zone doesn't bring back a night that has passed" {
   play(() => {
     them = household_with_pattern(zone: "Europe/London")
-    accepting = them.accepting(them.ann_proposes(swap(to_second: [1, 5])))
+    accepting = them.accepting(them.ann_proposes(swap(to_second: [march(1), march(5)])))
 
     // It's then 07:00 on March 2 in London, and still March 1 in both of the other zones.
     wait(22h)
@@ -123,11 +124,11 @@ test "changing the time zone doesn't bring back a night that has passed" {
       start([])
       expect them.bo.send(accepting) fails e and e.message.contains("has expired")
       expect them.outcomes() == ["agreed", "expired"]
-      expect them.ann_proposes(swap(to_second: [1])) fails e
+      expect them.ann_proposes(swap(to_second: [march(1)])) fails e
         and e.message == "March 1, 2027 has already passed."
     }
 
-    them.agree(swap(to_second: [2]))
+    them.agree(swap(to_second: [march(2)]))
     expect them.first_week() == "ABBBAAA"
     expect them.cy.send(Server.calendar.get(them.id)).agreements[1].agreed_on == march(2)
   })
@@ -137,7 +138,7 @@ test "a parent can't move the zone west so as to accept a swap after its night i
   play(() => {
     // The scene starts just after 22:00 there, and Pago Pago is 24 hours behind.
     them = household_with_pattern(zone: "Pacific/Auckland")
-    accepting = them.accepting(them.ann_proposes(swap(to_second: [1, 5])))
+    accepting = them.accepting(them.ann_proposes(swap(to_second: [march(1), march(5)])))
     them.bo_asks_for("Pacific/Pago_Pago")
     wait(24h)
     expect them.bo.send(accepting) fails e and e.message.contains("has expired")
@@ -148,12 +149,12 @@ test "a parent can't move the zone west so as to accept a swap after its night i
 test "a replacement closes the proposal that it replaces, unless it's refused itself" {
   play(() => {
     them = household_with_pattern()
-    first = them.ann_proposes(swap(to_first: [3]))
-    expect them.bo_proposes(swap(to_first: [5]), replaces: first) fails e
+    first = them.ann_proposes(swap(to_first: [march(3)]))
+    expect them.bo_proposes(swap(to_first: [march(5)]), replaces: first) fails e
       and e.message.contains("already at that home")
-    second = them.bo_proposes(swap(to_first: [4]), replaces: first)
-    _ = them.bo_proposes(swap(to_first: [8]), replaces: second)
-    expect them.ann_proposes(swap(to_first: [9]), replaces: first) fails e
+    second = them.bo_proposes(swap(to_first: [march(4)]), replaces: first)
+    _ = them.bo_proposes(swap(to_first: [march(8)]), replaces: second)
+    expect them.ann_proposes(swap(to_first: [march(9)]), replaces: first) fails e
       and e.message.contains("already been declined")
     expect them.outcomes() == ["agreed", "declined", "withdrawn", "open"]
   })
@@ -162,8 +163,8 @@ test "a replacement closes the proposal that it replaces, unless it's refused it
 test "when each parent accepts the other's overlapping swap at once, just one takes effect" {
   play(() => {
     them = household_with_pattern()
-    anns = them.accepting(them.ann_proposes(swap(to_second: [5, 6])))
-    bos = them.accepting(them.bo_proposes(swap(to_second: [6, 7])))
+    anns = them.accepting(them.ann_proposes(swap(to_second: [march(5), march(6)])))
+    bos = them.accepting(them.bo_proposes(swap(to_second: [march(6), march(7)])))
     replies = at_once([(them.bo, anns), (them.ann, bos)])
     expect replies.count(reply => reply.contains("has lapsed")) == 1
     expect them.first_week() == if replies[0].status() == 200 { "AABBBBA" } else { "AABBABB" }
@@ -173,7 +174,7 @@ test "when each parent accepts the other's overlapping swap at once, just one ta
 test "a swap that's accepted as it's withdrawn ends just one way" {
   play(() => {
     them = household_with_pattern()
-    id = them.ann_proposes(swap(to_second: [5, 6]))
+    id = them.ann_proposes(swap(to_second: [march(5), march(6)]))
     (accepting, withdrawing) = (them.accepting(id), Server.proposals.withdraw(them.id, id))
     replies = at_once([(them.bo, accepting), (them.ann, withdrawing)])
     expect replies.count(reply => reply.status() == 200) == 1
@@ -185,8 +186,9 @@ test "a crash or a disk fault leaves a swap whole or not at all, and a retry agr
   set_time_limit(3m)
   play(() => {
     them = household_with_pattern()
-    accepting = them.accepting(them.ann_proposes(swap(to_first: [3], to_second: [6, 7])))
-    _ = them.ann_proposes(swap(to_second: [7]))
+    accepting =
+      them.accepting(them.ann_proposes(swap(to_first: [march(3)], to_second: [march(6), march(7)])))
+    _ = them.ann_proposes(swap(to_second: [march(7)]))
     same_call = them.bo.with_header("idempotency-key", "accepting")
     _ = simulate(() => same_call.post_call(accepting))
     expect "{them.first_week()} {them.outcomes().join(" ")}" is "AABBAAA agreed open open"
@@ -238,7 +240,7 @@ test "when each parent accepts the other's holiday at once, just one gets the la
 test "a swap isn't accepted without its warning of a holiday, though no number has changed" {
   play(() => {
     them = household_on_alternate_weeks()
-    as_first_seen = them.accepting(them.ann_proposes(swap(to_second: [2])))
+    as_first_seen = them.accepting(them.ann_proposes(swap(to_second: [march(2)])))
     them.agree(:holiday(single("Visit", march(2), 1, :first)))
     expect them.bo.send(as_first_seen) fails e and e.message == refusals.figures_changed
   })
@@ -247,7 +249,7 @@ test "a swap isn't accepted without its warning of a holiday, though no number h
 test "accepting all is only for the other parent, whatever list is sent" {
   play(() => {
     (them, stranger) = (household_on_alternate_weeks(), joined("mal"))
-    for day in [16, 72] { _ = them.ann_proposes(swap(to_second: [day])) }
+    for night in [march(16), on("2027-05-11")] { _ = them.ann_proposes(swap(to_second: [night])) }
     accepting = them.accepting_all(them.bo)
     expect them.cy.send(accepting) fails e and e.kind is :forbidden
     expect stranger.send(accepting) fails e and e.kind is :not_found
@@ -266,9 +268,12 @@ test "accepting all is only for the other parent, whatever list is sent" {
 test "accepting all passes over one that has expired, and one whose figures have changed" {
   play(() => {
     them = household_on_alternate_weeks()
-    for day in [1, 72, 128] { _ = them.ann_proposes(swap(to_second: [day])) }
+    for night in [march(1), on("2027-05-11"), on("2027-07-06")] {
+      _ = them.ann_proposes(swap(to_second: [night]))
+    }
+
     accepting = them.accepting_all(them.bo)
-    them.agree(swap(to_second: [73]))
+    them.agree(swap(to_second: [on("2027-05-12")]))
     wait(15h)
     expect them.bo.send(accepting).passed_over.map(it => it.reason) == [
       "That proposal has expired, because its first night has passed.",
@@ -281,8 +286,8 @@ test "accepting all passes over one that has expired, and one whose figures have
 test "when both parents accept all at once, and one of them twice, nothing is agreed twice" {
   play(() => {
     them = household_on_alternate_weeks()
-    for day in [16, 72] { _ = them.ann_proposes(swap(to_second: [day])) }
-    for day in [16, 128] { _ = them.bo_proposes(swap(to_second: [day])) }
+    for night in [march(16), on("2027-05-11")] { _ = them.ann_proposes(swap(to_second: [night])) }
+    for night in [march(16), on("2027-07-06")] { _ = them.bo_proposes(swap(to_second: [night])) }
 
     (bos, anns) = (them.accepting_all(them.bo), them.accepting_all(them.ann))
     replies = at_once([(them.ann, anns), (them.bo, bos), (them.bo, bos)])
@@ -297,7 +302,7 @@ test "a crash or a disk fault leaves all or none of a list agreed, and a retry a
   set_time_limit(3m)
   play(() => {
     them = household_on_alternate_weeks()
-    for day in [16, 17] { _ = them.ann_proposes(swap(to_second: [day])) }
+    for night in [march(16), march(17)] { _ = them.ann_proposes(swap(to_second: [night])) }
     accepting = them.accepting_all(them.bo)
     same_call = them.bo.with_header("idempotency-key", "accepting")
     _ = simulate(() => same_call.post_call(accepting))

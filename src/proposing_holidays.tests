@@ -2,7 +2,7 @@
 import test_tabs { BrowserTab, css }
 import server/scenarios
 import ../share/holidays { WeekdayRule, by_weekday, christmas, summer }
-import ../share/schedule { alternate_weeks, pattern }
+import ../share/schedule { alternate_weeks, march, pattern }
 import ./main { play }
 import ./proposals
 import ./scenes { Household, household, household_on_alternate_weeks, open_proposal }
@@ -67,7 +67,7 @@ test "the editor says why a holiday can't be sent" {
     them = household()
     expect open_editor(them)
       .is_visible("Agree on a pattern first, and then you can add holidays to it.")
-    them.agree(pattern(8, alternate_weeks))
+    them.agree(pattern(march(8), alternate_weeks))
     tab = open_editor(them)
     mistakes = [
       ("Name", " ", "Give it a name of up to 40 characters."),

@@ -20,7 +20,7 @@ test "a right-to-left override in a saved name turns nothing backwards" {
     id = ann.send(Server.families.start(Details { names, zone: "UTC" }))
     (bo, cy) = (add_member(ann, id, "bo", :parent), add_member(ann, id, "cy", :caregiver))
     them = Household { id, ann, bo, cy }
-    them.agree(pattern(1, alternate_weeks))
+    them.agree(pattern(march(1), alternate_weeks))
     _ = them.ann_proposes(:holiday(single("Trip\u{202e}", on("2027-08-02"), 12, :first)))
     tab = them.ann.open_tab("/calendars/{them.id}")
     expect tab.texts(css(".tonight p")) == ["Next handover: Mon, Mar 8, to Bo for 7 nights"]
@@ -138,11 +138,16 @@ test "no name changes the order of the words around it, on any screen or in mail
     expect mail_to("bo", since).map(it => keeps_its_order(it)) == [true]
     trip = Terms.holiday(yearly(awkward("T", picks), march(1), 3, :second))
     visit = Terms.holiday(single(awkward("V", picks), march(1), 1, :first))
-    for terms in [pattern(1, alternate_weeks), trip, visit, swap(to_first: [2])] {
+    for terms in [pattern(march(1), alternate_weeks), trip, visit, swap(to_first: [march(2)])] {
       them.agree(terms)
     }
 
-    for terms in [trip, ending(1, "2028-03-01"), swap(to_first: [3]), pattern(1, "AAAAAAB")] {
+    for terms in [
+      trip,
+      ending(1, "2028-03-01"),
+      swap(to_first: [march(3)]),
+      pattern(march(1), "AAAAAAB"),
+    ] {
       _ = them.bo_proposes(terms)
     }
 

@@ -4,7 +4,7 @@ import tasks
 import test_tabs { BrowserTab, css }
 import server/scenarios { Checkpoint, Reply, TestClient, move_clock, wait }
 import ../share/homes { Names }
-import ../share/schedule { Terms, alternate_weeks, letters_of, pattern, swap, two_two_three }
+import ../share/schedule { Terms, alternate_weeks, letters_of, march, pattern, swap, two_two_three }
 import ./account { joined }
 import ./calendar
 import ./families { Settings }
@@ -46,23 +46,23 @@ pub fn own_id(member: TestClient, id: Str) -> Text {
 // A scene starts on Monday, March 1. From then the nights are AABBAAA BBAABBB, where A is Ann's.
 pub fn household_with_pattern(zone: Str = "UTC") -> Household {
   them = household(zone)
-  them.agree(pattern(1, two_two_three))
+  them.agree(pattern(march(1), two_two_three))
   them
 }
 
 // Ann has the week of March 1, and every second one after it.
 pub fn household_on_alternate_weeks() -> Household {
   them = household()
-  them.agree(pattern(1, alternate_weeks))
+  them.agree(pattern(march(1), alternate_weeks))
   them
 }
 
 // It's 23:30 on March 1 in Honolulu, and Ann's swap for tonight is waiting.
 pub fn late_in_honolulu() -> Household {
   them = household(zone: "Pacific/Honolulu")
-  them.agree(pattern(1, alternate_weeks))
+  them.agree(pattern(march(1), alternate_weeks))
   move_clock(24h + 30m)
-  _ = them.ann_proposes(swap(to_second: [1]))
+  _ = them.ann_proposes(swap(to_second: [march(1)]))
   them
 }
 

@@ -34,11 +34,11 @@ fn sample_state() -> State {
 fn sample_plan() -> Plan {
   var sample = plan_with_pattern()
   for terms in [
-    swap(to_second: [5, 6]),
-    swap(to_second: [6]),
-    swap(to_second: [1]),
-    pattern(2, "ABBBAAA"),
-    pattern(8, "AAAAAAB"),
+    swap(to_second: [march(5), march(6)]),
+    swap(to_second: [march(6)]),
+    swap(to_second: [march(1)]),
+    pattern(march(2), "ABBBAAA"),
+    pattern(march(8), "AAAAAAB"),
   ] {
     _ = sample.propose(:first, terms, "", march(1))
   }
@@ -144,7 +144,8 @@ test "one parent proposes, and the other answers" {
 
 test "nobody rewrites the history" {
   rule = "nobody rewrites the history"
-  expect broken_plan_rule("ann", it => { it.proposals[1].terms = swap(to_second: [7]) }) == rule
+  expect broken_plan_rule("ann", it => { it.proposals[1].terms = swap(to_second: [march(7)]) })
+    == rule
   expect broken_plan_rule("bo", it => { it.proposals[0].closing = none }) == rule
   expect broken_plan_rule("bo", it => { it.agreements[0].agreed_on = march(2) }) == rule
   expect broken_rule("ann", db => db.proposals.remove(("both", 3))) == rule
@@ -156,7 +157,7 @@ test "just what was accepted takes effect" {
   expect broken_plan_rule("bo", it => it.agreements.push(it.agreements[0])) == rule
   half_a_swap = broken_plan_rule("bo", it => {
     accept_fairly(edit it)
-    it.agreements[1].terms = swap(to_second: [5])
+    it.agreements[1].terms = swap(to_second: [march(5)])
   })
 
   expect half_a_swap == rule
@@ -228,7 +229,7 @@ test "a proposal only expires once its first night has passed" {
   expect broken_plan_rule("ann", it => force(edit it, 1, :expired)) == rule
 
   var before = Plan {}
-  first_pattern = before.propose(:first, pattern(1, "AAAAAAB"), "", march(1))
+  first_pattern = before.propose(:first, pattern(march(1), "AAAAAAB"), "", march(1))
   var after = copy before
   force(edit after, first_pattern, :expired)
   expect rule_broken_by(PlanChange { before, after, parent: :second, today: march(2) }) == rule

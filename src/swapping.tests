@@ -1,7 +1,7 @@
 // A parent puts a swap together on the page.
 import test_tabs { BrowserTab, css }
 import server/scenarios { becomes_true, move_clock, wait }
-import ../share/schedule { swap }
+import ../share/schedule { march, swap }
 import ./main { play }
 import ./scenes {
   expect_work_is_kept, household_on_alternate_weeks, household_with_pattern, open_proposal,
@@ -55,7 +55,7 @@ test "a picked night that moves meanwhile holds the swap until it's left out" {
     them = household_with_pattern()
     tab = them.bo.open_tab("/calendars/{them.id}/swap")
     pick(tab, [3, 5])
-    them.agree(swap(to_first: [3]))
+    them.agree(swap(to_first: [march(3)]))
     expect becomes_true(15s, () => tab.is_visible("Already moved, or in the past: Mar 3."))
     expect tab.is_disabled("Send to Ann")
     tab.click("Leave out 1 night")
@@ -67,7 +67,7 @@ test "a picked night that moves meanwhile holds the swap until it's left out" {
 test "the other parent answers with a swap of their own" {
   play(() => {
     them = household_with_pattern()
-    tab = open_proposal(them, them.bo, them.ann_proposes(swap(to_first: [3])))
+    tab = open_proposal(them, them.bo, them.ann_proposes(swap(to_first: [march(3)])))
     tab.click("Suggest a change")
     pick(tab, [5])
     tab.click("Send to Ann")
@@ -97,7 +97,7 @@ test "any swap that's being put together outlasts leaving the editor" (
   set_time_limit(2m)
   play(() => {
     them = household_with_pattern()
-    id = them.ann_proposes(swap(to_second: [1]))
+    id = them.ann_proposes(swap(to_second: [march(1)]))
     start = if is_based { "based_on={id}" } else { "night=2027-03-01" }
     tab = them.bo.open_tab("/calendars/{them.id}/swap?{start}")
     pick(tab, presses)
@@ -131,7 +131,7 @@ test "an address holds the largest swap, and one that's been tampered with picks
 test "a new swap starts from one that has expired, once its past night is left out" {
   play(() => {
     them = household_on_alternate_weeks()
-    id = them.ann_proposes(swap(to_second: [2, 16]))
+    id = them.ann_proposes(swap(to_second: [march(2), march(16)]))
     move_clock(48h)
     tab = open_proposal(them, them.ann, id)
     expect tab.has_text(
