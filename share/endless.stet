@@ -1,8 +1,8 @@
 // The 40-year rule, which refuses terms that would keep the children at one home for good.
 import ./dates { shifted }
-import ./figures_meaning { shuts_a_home_out }
 import ./layers
 import ./schedule { Agreement, Terms, supposing }
+import ./schedule_meaning { shuts_a_home_out }
 
 // After four years, only the last pattern and the yearly holidays are left. The next forty have
 // every date on every weekday.

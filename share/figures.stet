@@ -1,14 +1,15 @@
 // Counts nights, handovers and time away over a period.
 import time { Date }
 import ./dates { shifted }
-import ./figures_meaning { are_all_at, are_true, home_on_day, is_whole, reaches_into }
+import ./figures_meaning { are_all_at, are_true, is_whole, reaches_into }
 import ./figures_proof {
   a_night_has_one_stay, are_in_order, counts_match, handovers_in, has_no_run_over, includes,
-  is_longest_in_list, is_run, lists_nights, longest_in_list_is_longest, widens_to_whole_stays,
+  is_longest_in_list, is_run, longest_in_list_is_longest, widens_to_whole_stays,
 }
 import ./homes { Home }
 import ./layers
 import ./schedule { Agreement, Pattern }
+import ./schedule_meaning { home_on_day, lists_nights }
 
 // How many nights are looked at together, in search of a stay's end.
 const nights_at_once = 1024

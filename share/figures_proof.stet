@@ -1,17 +1,11 @@
-// figures.stet counts along a list of nights. This shows that doing so gives the calendar's
-// figures.
+// figures.stet counts along a list of nights. This shows that doing so gives the calendar's figures
+// and stays.
 import time { Date }
-import ./figures { Figures, Stay }
-import ./figures_meaning {
-  are_all_at, are_true, decides_a_night, is_from_a_pattern, holds, home_on_day, is_handover,
-  is_longest_stay, is_whole, nights_lost, reaches_into,
-}
+import ./figures { Stay }
+import ./figures_meaning { are_all_at, is_handover, is_longest_stay, is_whole, reaches_into }
 import ./homes { Home }
-import ./schedule { Agreement, Pattern, Terms, is_unreplaced }
-
-pub spec fn lists_nights(nights: [Home?], agreements: [Agreement], first: Int) -> Bool {
-  every i in 0..nights.size { nights[i] == home_on_day(agreements, first + i) }
-}
+import ./schedule { Agreement }
+import ./schedule_meaning { home_on_day, lists_nights }
 
 pub spec fn handovers_in(nights: [Home?]) -> Int {
   if nights.size < 2 { return 0 }
@@ -132,31 +126,6 @@ pub proof fn longest_in_list_is_longest(
   }
 }
 
-// `b` begins with the terms of `a`.
-pub proof fn what_holds_decides(a: [Agreement], b: [Agreement], night: Date) {
-  require a.size <= b.size and every i in 0..a.size { a[i].terms == b[i].terms }
-  require every i in 0..b.size { holds(a, i, night) == holds(b, i, night) }
-  claim schedule.night_on(a, night) == schedule.night_on(b, night)
-}
-
-pub proof fn only_terms_matter(
-  counted: Figures,
-  a: [Agreement],
-  b: [Agreement],
-  from: Date,
-  to: Date,
-) {
-  require a.map(it => it.terms) == b.map(it => it.terms) and are_true(counted, a, from, to)
-  claim are_true(counted, b, from, to)
-
-  prove a.size == b.size and every i in 0..a.size { a[i].terms == b[i].terms }
-  prove every night: Date { schedule.home_on(a, night) == schedule.home_on(b, night) } by {
-    what_holds_decides(a, b, night)
-  }
-
-  prove every day: Int { home_on_day(a, day) == home_on_day(b, day) }
-}
-
 pub spec fn includes(stay: Stay, day: Int) -> Bool {
   stay.first.day_number() <= day < stay.first.day_number() + stay.nights
 }
@@ -173,70 +142,4 @@ pub proof fn a_night_has_one_stay(a: Stay, b: Stay, agreements: [Agreement], day
     and includes(a, day)
     and includes(b, day)
   claim a == b
-}
-
-pub spec fn agree_until(a: [Agreement], b: [Agreement], starts: Date) -> Bool {
-  every night: Date {
-    if night < starts { schedule.home_on(a, night) == schedule.home_on(b, night) }
-  }
-}
-
-pub proof fn earlier_nights_stay(before: [Agreement], after: [Agreement], terms: Terms) {
-  require after.map(it => it.terms) == before.map(it => it.terms) + [terms]
-  claim agree_until(before, after, terms.first_night())
-
-  prove after.size == before.size + 1 and after[before.size].terms == terms
-  prove every i in 0..before.size { before[i].terms == after[i].terms }
-  prove every night: Date {
-    if night < terms.first_night() {
-      schedule.home_on(before, night) == schedule.home_on(after, night)
-    }
-  } by {
-    what_holds_decides(before, after, night)
-  }
-}
-
-pub proof fn only_later_nights_are_lost(
-  stay: Stay,
-  before: [Agreement],
-  after: [Agreement],
-  starts: Date,
-) {
-  require agree_until(before, after, starts) and is_whole(stay, before)
-  claim if nights_lost(stay, after) > 0 {
-    starts.day_number() < stay.first.day_number() + stay.nights
-  }
-
-  start = stay.first.day_number()
-  if start + stay.nights <= starts.day_number() {
-    prove every day in start..start + stay.nights { home_on_day(after, day) == stay.home }
-  }
-}
-
-// A pattern that loses all its nights is in force from the new one's first night or later, and
-// decides none before that.
-pub proof fn a_lost_pattern_is_replaced(
-  before: [Agreement],
-  after: [Agreement],
-  proposed: Pattern,
-  position: Int,
-) {
-  require after.map(it => it.terms) == before.map(it => it.terms) + [Terms.pattern(proposed)]
-  require 0 <= position < before.size and before[position].terms is :pattern(_)
-  require decides_a_night(before, position) and not decides_a_night(after, position)
-  claim if before[position].terms is :pattern(it) {
-    is_unreplaced(before, position, max(it.starts, proposed.starts)) and every night: Date {
-      if it.starts <= night < proposed.starts { not is_from_a_pattern(before, night) }
-    }
-  }
-
-  prove after.size == before.size + 1 and after[before.size].terms == :pattern(proposed)
-  prove every i in 0..before.size { before[i].terms == after[i].terms }
-  prove every night: Date {
-    if night < proposed.starts {
-      schedule.night_on(before, night) == schedule.night_on(after, night)
-    }
-  } by {
-    what_holds_decides(before, after, night)
-  }
 }

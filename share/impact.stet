@@ -5,19 +5,20 @@ import ./clashes { Clash }
 import ./dates { shifted }
 import ./endless { is_endless }
 import ./figures { Figures, Stay }
-import ./figures_meaning {
-  are_measured, are_the_broken_stays, are_true, comes_true, decides_a_night, is_from_a_pattern,
-  has_a_swapped_night, is_broken_up, name_the_lost_patterns, reaches_into, shuts_a_home_out,
-  surrounds, surrounds_its_turn,
+import ./figures_meaning { are_true, reaches_into }
+import ./holidays { Turn }
+import ./homes { Home }
+import ./impact_meaning {
+  are_measured, are_the_broken_stays, comes_true, has_a_swapped_night, is_broken_up,
+  name_the_lost_patterns, surrounds, surrounds_its_turn,
 }
-import ./figures_proof {
+import ./impact_proof {
   a_lost_pattern_is_replaced, agree_until, earlier_nights_stay, only_later_nights_are_lost,
   only_terms_matter,
 }
-import ./holidays { Turn }
-import ./homes { Home }
 import ./layers
 import ./schedule { Agreement, Pattern, Terms, supposing }
+import ./schedule_meaning { decides_a_night, is_from_a_pattern, shuts_a_home_out }
 
 const nights_around_a_swap = 14
 pub const turns_to_show = 4
@@ -185,7 +186,7 @@ fn broken_stays(before: [Agreement], after: [Agreement], starts: Date) -> List<B
   for i, stay in stays {
     invariant every it in found {
       is_broken_up(it.stay, before, after)
-        and it.nights_lost == figures_meaning.nights_lost(it.stay, after)
+        and it.nights_lost == impact_meaning.nights_lost(it.stay, after)
     }
 
     invariant every j in 0..i {
@@ -216,7 +217,7 @@ fn includes_a_swap(stay: Stay, agreements: [Agreement]) -> Bool {
 }
 
 fn count_lost(stay: Stay, after: [Agreement]) -> Int {
-  claim result == figures_meaning.nights_lost(stay, after)
+  claim result == impact_meaning.nights_lost(stay, after)
 
   layers.homes_from(after, stay.first, stay.nights).count(it => it == stay.home.other())
 }

@@ -2,11 +2,10 @@
 // agreement about each of its nights would take seconds.
 import time { Date }
 import ./dates { shifted }
-import ./figures_meaning { holds }
-import ./figures_proof { lists_nights }
 import ./holidays { Turn }
 import ./homes { Home }
 import ./schedule { Agreement, Move, Moves, Pattern, Terms }
+import ./schedule_meaning { holds, lists_nights }
 
 // The homes of `count` nights in a row.
 pub fn homes_from(agreements: [Agreement], first: Date, count: Size) -> List<Home?> {
@@ -73,7 +72,11 @@ fn fill(edit homes: [Home?], first: Date, agreements: [Agreement], position: Int
     :holiday(it) => {
       turns = it.turns_between(first, last)
       if turns.is_empty() { return }
-      ended = schedule.ended_from(agreements[position + 1..], position)
+
+      // A holiday's endings always come after it. The claim is about any list, though, and `holds`
+      // ignores one that comes before, so this has to as well.
+      later = agreements[position + 1..]
+      ended = schedule.ended_from(later, position)
       end = ended.map(date => time.days_between(first, date)) else homes.size
       prove every i in 0..homes.size {
         holds(agreements, position, night_at(first, i))

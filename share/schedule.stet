@@ -2,9 +2,9 @@
 import json { Json }
 import time { Date }
 import ./direction { isolated }
-import ./figures_meaning { holds, is_swapped }
 import ./holidays { Holiday, Turn }
 import ./homes { Home }
+import ./schedule_meaning { holds, is_swapped, is_unreplaced, outranks }
 
 pub const max_days_ahead = 731
 pub const max_pattern_weeks = 4
@@ -171,18 +171,6 @@ fn is_ended(agreements: [Agreement], position: Int, date: Date) -> Bool {
   )
 }
 
-// A swap outranks any holiday, and a holiday any pattern. Between two of a kind, the later one
-// wins.
-spec fn outranks(agreements: [Agreement], winner: Int, loser: Int) -> Bool {
-  match (agreements.get(winner)?.terms, agreements.get(loser)?.terms) {
-    (some(:swap(_)), some(:holiday(_) | :pattern(_))) => true
-    (some(:holiday(_)), some(:pattern(_))) => true
-    (some(:holiday(_)), some(:swap(_))) => false
-    (some(:pattern(_)), some(:holiday(_) | :swap(_))) => false
-    else => winner > loser
-  }
-}
-
 pub fn home_on(agreements: [Agreement], date: Date) -> Home? { night_on(agreements, date)?.home }
 
 // The agreements as they'd be with these terms. Who proposed them, and when, affects no night.
@@ -223,13 +211,6 @@ pub fn patterns_from(agreements: [Agreement], date: Date) -> List<Pattern> {
   governing
 }
 
-// No pattern that was agreed after that position has started by that night.
-pub spec fn is_unreplaced(agreements: [Agreement], position: Int, night: Date) -> Bool {
-  every i in position + 1..agreements.size {
-    if agreements[i].terms is :pattern(later) { night < later.starts }
-  }
-}
-
 // The night on which the calendar begins.
 pub fn first_night(agreements: [Agreement]) -> Date? {
   patterns(agreements).map(pattern => pattern.starts).min()
@@ -249,7 +230,8 @@ pub fn holiday_at(agreements: [Agreement], position: Int) -> Holiday? {
   if agreements.get(position)?.terms is some(:holiday(holiday)) { holiday } else { none }
 }
 
-// The first night of the earliest turn that the parents have ended that holiday from.
+// The first night of the earliest turn that these agreements end that holiday from. `position` is
+// only compared with what each ending names, so they needn't be the whole list that it counts in.
 pub fn ended_from(agreements: [Agreement], position: Int) -> Date? {
   agreements
     .filter_map(it => if it.terms is :holiday_end(end) and end.holiday == position {

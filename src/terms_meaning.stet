@@ -1,8 +1,8 @@
 // When each kind of terms is allowed, and what agreeing it does. The steps are proved against this,
 // so it takes its limits from the written rules, and not from the code's constants.
 import time { Date }
-import ../share/figures_meaning { holds, is_in_a_holiday, is_swapped, shuts_a_home_out }
 import ../share/schedule { Agreement, HolidayEnd, Terms, home_on, supposing }
+import ../share/schedule_meaning { holds, is_in_a_holiday, is_swapped, shuts_a_home_out }
 
 pub spec fn can_apply(agreements: [Agreement], terms: Terms, today: Date) -> Bool {
   match terms {

@@ -1,7 +1,7 @@
 // Shows that adding an agreement to the list does to the nights what terms_meaning.stet says.
 import time { Date }
-import ../share/figures_meaning { holds }
 import ../share/schedule { Agreement, Terms, home_on }
+import ../share/schedule_meaning { holds }
 import ./terms_meaning { takes_effect }
 
 pub proof fn agreeing_takes_effect(terms: Terms, before: [Agreement], after: [Agreement]) {
