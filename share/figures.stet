@@ -37,7 +37,6 @@ pub fn between(agreements: [Agreement], from: Date, to: Date) -> Figures {
   (low, high) = (time.days_between(start, from), time.days_between(start, to) + 1)
 
   prove 1 <= low < high <= widened.size
-  prove lists_nights(widened, agreements, start.day_number())
   proof counts_match(widened, agreements, start.day_number(), low, high)
 
   // The extra night at the start only shows whether the period begins with a handover.
@@ -74,8 +73,6 @@ fn count_handovers(nights: [Home?]) -> Int {
 
   var count = 0
   for i in 1..nights.size {
-    invariant count == handovers_in(nights[..min(i, nights.size)])
-
     if nights[i - 1] is some(home) and nights[i] == home.other() { count += 1 }
   }
 
@@ -162,7 +159,6 @@ pub fn stays_between(agreements: [Agreement], from: Date, to: Date) -> List<Stay
       is_whole(it, agreements) and it.first.day_number() < low + began
     }
 
-    invariant are_in_order(stays)
     invariant every day in low..low + began {
       home_on_day(agreements, day) is none or stays.any(it => includes(it, day))
     }

@@ -119,6 +119,8 @@ pub proof fn longest_in_list_is_longest(
     end = start + stay.nights
     prove not is_run(nights, home, start - 1, end) and not is_run(nights, home, start, end + 1)
     prove are_all_at(agreements, home, low + start, low + end - 1)
+
+    // The run can't be made longer at either end, so it's a whole stay.
     prove home_on_day(agreements, low + start - 1) != home
     prove home_on_day(agreements, low + end) != home
     prove is_whole(stay, agreements)

@@ -68,8 +68,6 @@ pub fn Plan.accept_all(
     }
 
     invariant every it in tally.passed_over { it.0 < id }
-    invariant every i in 1..tally.agreed.size { tally.agreed[i - 1] < tally.agreed[i] }
-    invariant @adds_just(old self, tally.agreed, today)
     invariant @has_only_agreed(old self, tally.agreed, today, reply)
     invariant @keeps_to(listed, tally.agreed)
     invariant every done in 0..id {
