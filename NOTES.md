@@ -1,4 +1,5 @@
 # Notes
+README.md has the limits on sizes, dates and counts, and the known bugs.
 
 ## Rules that must always hold
 ### Nights
@@ -47,10 +48,9 @@
 
 ### Patterns, swaps and holidays
 - The calendar begins on the first night of an agreed pattern. Earlier nights are nobody's, and aren't shown.
-- A pattern repeats every 1 to 4 weeks, counted from the Monday of the week that it starts in, and gives each home at least one night. From its first night, a newly agreed pattern replaces all earlier ones, including any that hasn't started yet.
-- The first pattern may start up to a year ago. Nothing else can be proposed for the past, or for more than two years (731 days) ahead. For a holiday or an ending, that goes by the first night of its first turn.
-- A swap has 1 to 62 nights, and moves each to the other home. It needn't be even. To undo a swap, agree another.
-- A holiday has a name of 1 to 40 characters, 1 to 62 nights in a row, and a home. It happens once, yearly from a date other than February 29, or yearly from 0 to 6 nights before a month's first, second, third, fourth or last given weekday. Each time is a turn. A yearly one has no last year, and keeps its home or alternates from turn to turn.
+- A pattern's weeks are counted from the Monday of the week that it starts in, and it gives each home at least one night. From its first night, a newly agreed pattern replaces all earlier ones, including any that hasn't started yet.
+- A swap moves each of its nights to the other home. It needn't be even. To undo a swap, agree another.
+- A holiday has a name, some nights in a row, and a home. It happens once, yearly from a date other than February 29, or yearly from 0 to 6 nights before a month's first, second, third, fourth or last given weekday. A yearly one has no last year, and keeps its home or alternates from turn to turn.
 - An agreed pattern has to cover a holiday's first night, and the holiday needn't move any. The 150 nights are checked on proposing and on accepting, and a holiday whose acceptance is refused stays open.
 - A holiday can be ended from any turn that hasn't been ended. That turn and all later ones go, uncovering what lay beneath. So a holiday with an agreed ending can be ended again from an earlier turn. To change a holiday, end it and agree another.
 
@@ -69,8 +69,6 @@
   - They're listed in that order, without timelines or any request for a zone. Each one's figures and warnings count those above it as agreed, so they can differ from those on its own screen. If the list changes while it's on the screen, the next press is stopped once.
   - One is passed over if it can't be accepted when its turn comes, or if its figures or warnings are no longer those that were listed. It stays waiting, unless it has closed or an earlier one makes it lapse. Where that can be foreseen, the list says so, and doesn't count it for those below.
   - The rest go ahead, and each gets the reply, its own entry in the history and its own mail. The screen says how many were agreed, and names each that was passed over, with the reason.
-- Each parent can have 20 proposals waiting at once.
-- One person can make 40 calendars, invitations, proposals, requests for a zone and mailed renames in a day (UTC), so that nobody can flood an inbox. A save that both renames and asks for a zone counts as two, and is taken or refused whole. Answers and withdrawals aren't limited.
 
 ### Screens
 - The month names the holiday on each night that it decides, and the year marks those nights differently from swapped ones.
