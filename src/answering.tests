@@ -112,7 +112,7 @@ test "the parents see what's waiting on the calendar, and a caregiver doesn't" {
   })
 }
 
-test "the history lists how each proposal ended, newest first" {
+test "the history lists how each proposal closed, newest first" {
   play(() => {
     them = household_with_pattern()
     _ = them.bo_proposes(swap(to_second: [march(5), march(6)]))

@@ -43,7 +43,7 @@ test "a swap stays lapsed when its night moves back" {
   expect letters_of(plan.agreements, 7) == "AABAAAA"
 }
 
-test "a new pattern ends rival patterns, and just the swaps whose nights it moves" {
+test "a new pattern lapses rival patterns, and just the swaps whose nights it moves" {
   var plan = plan_with_pattern()
   for terms in [
     swap(to_first: [march(3)]),

@@ -171,7 +171,7 @@ test "when each parent accepts the other's overlapping swap at once, just one ta
   })
 }
 
-test "a swap that's accepted as it's withdrawn ends just one way" {
+test "a swap that's accepted as it's withdrawn closes just one way" {
   play(() => {
     them = household_with_pattern()
     id = them.ann_proposes(swap(to_second: [march(5), march(6)]))
